@@ -1,0 +1,36 @@
+# Notes
+
+## Open questions about the spec
+Each has been decided for now, as it says here.
+
+- **Does the host play, and do they know the strengths?** The host has a seat unless they give it up before the deal. The server picks the strengths, so the host knows no more than anyone else.
+- **What are the strengths?** Whole numbers from −5 to +5, each picked at random, so two jars may be the same and a jar may have no perfect match. A deal always has at least one acid and one base.
+- **Is it a secret who tested with whom?** No. Everyone at the table sees that, as they would in a kitchen. Only the color is private, and so is an invitation until it's accepted.
+- **What if someone won't pair off?** Choosing a partner takes both players' consent. Whoever is still single at the reveal is paired off in the order they sat down, so nobody wins by cutting the others short. With an odd number, the last of them has no partner and can't win.
+- **What about a tie?** Every pair that's equally close to neutral wins. −1 and +1 are equally close.
+
+## Rules that must always hold
+
+### Who may see and do what
+- **A visitor** may read how to play, create an account and sign in.
+- **Anyone who is signed in** may host a game. With a game's code they see who hosts it and whether there's room, and may take a seat until the deal. They see nothing else of it.
+- **A player** sees who is at the table, who tested with whom, every report and the table talk. They see the colors of their own tests and the invitations that they sent or got. They invite, answer, report and talk only in their own name.
+- **The host** may also remove players before the deal, deal, move the game on, and call it off before the reveal. The host sees no secret that a player wouldn't.
+- Nobody is in charge of the site, and there are no roles outside a game.
+
+### The game
+1. Nobody sees a strength before the end, not even their own.
+2. A jar never changes once it's dealt.
+3. A test needs both players' consent, given for that round.
+4. Nobody joins two tests in one round.
+5. A test is pink when the two strengths total below zero, green above zero, and purple at exactly zero.
+6. Until the end, only the two who made a test see its color.
+7. A player may report any color for their own test, true or not, or say nothing. Nobody reports for anyone else.
+8. A test, a report or a final pair is never changed or taken back.
+9. There are exactly four rounds, then the pairing off, then the reveal. No stage is skipped or played twice.
+10. Nobody ends up in two final pairs.
+11. The pair whose total is closest to zero wins.
+12. Nobody joins or leaves once the jars are dealt.
+
+## Other rules that a user would notice
+- A game has 4 to 12 players.
