@@ -1,0 +1,20 @@
+// The short code that names a game, and lets whoever knows it take a seat.
+
+// With no vowels, a code can't spell a word or confuse O with 0.
+const letters = "BCDFGHJKLMNPQRSTVWXZ"
+const length = 6
+
+pub fn random() -> Text {
+  var code = ""
+  for _ in 0..length {
+    at = Random.below(letters.size)
+    code.add(letters[at..at + 1])
+  }
+
+  code
+}
+
+// Forgives the case and the spacing of a code that someone has typed.
+pub fn tidy(typed: Str) -> Text { typed.replace(" ", "").replace("-", "").upper_ascii() }
+
+expect tidy(" bcd-fg h ") == "BCDFGH"
