@@ -7,7 +7,7 @@ import ./state { State }
 
 // Opens a game with the host in its first seat, and returns its code.
 export mutation host(user: User, edit db: State) -> Text {
-  name = account.name_of(db, user.id)
+  name = account.name_of(db, user)
   var game = Game { host_id: user.id, host_name: name }
   game.players[user.id] = Player { name }
 
