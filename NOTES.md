@@ -35,3 +35,5 @@ Each has been decided for now, as it says here.
 ## Other rules that a user would notice
 - A game has 4 to 12 players.
 - An account is a name of up to 16 characters and a password. No two names are the same, whatever their case. There is no mail, so a lost password can't be reset.
+- One person can host up to 20 unfinished games.
+- A code is six letters, and its case and spacing don't matter. A player whom the host has removed can sit down again with it.

@@ -6,7 +6,12 @@ import ./main { play }
 // This fails if a user can see or change what's another's. It finds each export by itself.
 test "each route keeps users apart" with scenarios {
   set_time_limit(5m)
-  access_test.run(play, set_up_users, [:shared("/_calls/account/join")])
+  access_test.run(play, set_up_users, [
+    :shared("/_calls/account/join"),
+    // A code is an invitation, so these two work for whoever has it.
+    :shared("/_calls/board/visit"),
+    :shared("/_calls/lobby/sit_down"),
+  ])
 }
 
 // This is called for each of two users, on one server.

@@ -1,18 +1,57 @@
-// Hosting a game.
-import server/backend { User }
+// Hosting a game, and gathering its players.
+import calls
+import server/backend { Now, User }
+import ./access
 import ./account
 import ./codes
 import ./game { Game, Player }
 import ./state { State }
 
+const max_open_games = 20
+
 // Opens a game with the host in its first seat, and returns its code.
-export mutation host(user: User, edit db: State) -> Text {
+export mutation host(user: User, edit db: State, now: Now) -> Text {
+  if db.games.count_by(it => it.open_by_host, user.id) >= max_open_games {
+    fail calls.invalid("You're hosting {max_open_games} games. Finish one or call it off first.")
+  }
+
   name = account.name_of(db, user)
-  var game = Game { host_id: user.id, host_name: name }
+  var game = Game { host_id: user.id, host_name: name, created: now }
   game.players[user.id] = Player { name }
 
   var code = codes.random()
   while db.games.has(code) { code = codes.random() }
   db.games.insert(code, game)
   code
+}
+
+// Takes a code as someone typed it, and returns it as it's saved.
+export mutation sit_down(user: User, edit db: State, typed_code: Text) -> Text {
+  code = codes.tidy(typed_code)
+  var game = access.game_by_code(db, code)
+  if game.players.has(user.id) { return code }
+  if game.why_closed() is some(reason) { fail calls.invalid(reason) }
+  game.players[user.id] = Player { name: account.name_of(db, user) }
+  db.games.put(code, game)
+  code
+}
+
+// A host who does this goes on hosting.
+export mutation stand_up(user: User, edit db: State, code: Text) {
+  var game = access.game(db, user, code)
+  unseat(edit game, user.id)
+  db.games.put(code, game)
+}
+
+export mutation remove_player(user: User, edit db: State, code: Text, player_id: Text) {
+  var game = access.hosted_game(db, user, code)
+  unseat(edit game, player_id)
+  db.games.put(code, game)
+}
+
+fn unseat(edit game: Game, player_id: Str) { game.players.retain((id, _) => id != player_id) }
+
+export mutation call_off(user: User, edit db: State, code: Text) {
+  _ = access.hosted_game(db, user, code)
+  db.games.remove(code)
 }

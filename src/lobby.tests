@@ -1,6 +1,9 @@
+import tasks
 import server/scenarios { anonymous }
 import ./account { joined }
 import ./main { play }
+import ./party { gather }
+import ./board
 
 with scenarios
 
@@ -10,5 +13,49 @@ test "each game gets a code of its own, and a visitor can't host" {
     (first, second) = (ann.send(Server.lobby.host()), ann.send(Server.lobby.host()))
     expect first.size == 6 and first != second
     expect anonymous().send(Server.lobby.host()) fails e and e.kind is :signed_out
+  })
+}
+
+test "friends sit down in order, once each, however they type the code" {
+  play(() => {
+    [ann, bo] = gather(["Ann", "Bo"]) else panic("two friends")
+    expect joined("Cy").send(Server.lobby.sit_down(" {ann.code.lower_ascii()} ")) == ann.code
+    _ = bo.client.send(Server.lobby.sit_down(bo.code))
+    expect ann.board().seats.map(seat => seat.name) == ["Ann", "Bo", "Cy"]
+    expect bo.client.send(Server.lobby.sit_down("AAAAAA")) fails e and e.kind is :not_found
+  })
+}
+
+test "of three people who race for the last seat, one gets it" {
+  play(() => {
+    ann = copy gather(["Ann", "B", "C", "D", "E", "F", "G", "H", "I", "J", "K"])[0]
+    late = ["X", "Y", "Z"].map(name => joined(name))
+    replies = tasks.map_index(3, i => late[i].post_call(Server.lobby.sit_down(ann.code)))
+    expect replies.count(reply => reply.contains("The table is full.")) == 2
+    expect ann.board().seats.size == 12
+  })
+}
+
+test "only the host removes a player or calls the game off, even without a seat" {
+  play(() => {
+    [ann, bo, cy] = gather(["Ann", "Bo", "Cy"]) else panic("three friends")
+    (code, remove_cy) = (ann.code, Server.lobby.remove_player(ann.code, cy.id))
+    expect bo.client.send(remove_cy) fails e and e.message == "Only the host can do that."
+    expect bo.client.send(Server.lobby.call_off(code)) fails e and e.kind is :forbidden
+
+    ann.client.send(Server.lobby.stand_up(code))
+    ann.client.send(remove_cy)
+    expect ann.board().seats.map(seat => seat.name) == ["Bo"]
+    expect cy.client.send(Server.board.visit(code)) is :outside(_)
+    ann.client.send(Server.lobby.call_off(code))
+    expect bo.client.send(Server.board.visit(code)) fails e and e.kind is :not_found
+  })
+}
+
+test "one person can't fill the server with games" {
+  play(() => {
+    ann = joined("Ann")
+    for _ in 0..20 { _ = ann.send(Server.lobby.host()) }
+    expect ann.send(Server.lobby.host()) fails e and e.message.contains("hosting 20 games")
   })
 }

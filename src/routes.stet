@@ -2,6 +2,7 @@
 import server/backend
 import server/http
 import ./account
+import ./board
 import ./lobby
 import ./state { database }
 
@@ -11,6 +12,7 @@ pub fn config() -> http.Config { http.Config { calls_per_tenant: 64 } }
 // A file's add_routes serves its queries and mutations.
 pub fn add(edit router: backend.Router) {
   account.add_routes(edit router)
+  board.add_routes(edit router)
   lobby.add_routes(edit router)
   backend.add_sign_out(edit router, database)
 }

@@ -5,9 +5,15 @@ import server/saved_state
 import server/store
 import ./game { Game }
 
+pub data GameIndexes { open_by_host: store.Index<Text> }
+
+pub GameIndexes is store.Indexes<Text, Game> {
+  fn add_keys(edit self, _code: Text, game: Game) { @open_by_host.add(game.host_id) }
+}
+
 pub type State {
-  pub names: store.Table<Text, Text> = store.Table(),  // by account id
-  pub games: store.Table<Text, Game> = store.Table(),  // by code
+  pub names: store.Table<Text, Text> = store.Table(),                               // by account id
+  pub games: store.Table<Text, Game, store.InMemory, GameIndexes> = store.Table(),  // by code
 }
 
 pub State is store.Tables

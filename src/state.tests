@@ -16,7 +16,7 @@ test "nobody sets someone else's name" {
 }
 
 test "nobody hosts a game in someone else's name" {
-  anns_game = Game { host_id: "ann", host_name: "Ann" }
+  anns_game = Game { host_id: "ann", host_name: "Ann", created: Moment.epoch() }
   expect is_allowed("ann", current => current.games.put("BCDFGH", anns_game))
   expect not is_allowed("bo", current => current.games.put("BCDFGH", anns_game))
 }

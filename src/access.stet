@@ -1,0 +1,30 @@
+// Who may see and do what. Queries and mutations get their rows from these functions, and don't
+// test the user themselves.
+import calls
+import server/backend { User }
+import ./game { Game }
+import ./state { State }
+
+// The code is the invitation, so this is for whoever has it. They may only be shown what an
+// invitation would say.
+pub fn game_by_code(db: State, code: Str) -> Game {
+  db.games.get(code)
+    else fail calls.not_found("There's no game with that code. It may have been called off.")
+}
+
+// For the players and the host.
+pub fn game(db: State, user: User, code: Str) -> Game {
+  claim if succeeds { result.host_id == user.id or result.players.has(user.id) }
+
+  found = game_by_code(db, code)
+  if not found.has_member(user.id) { fail calls.forbidden("You aren't in this game.") }
+  found
+}
+
+pub fn hosted_game(db: State, user: User, code: Str) -> Game {
+  claim if succeeds { result.host_id == user.id }
+
+  found = game(db, user, code)
+  if found.host_id != user.id { fail calls.forbidden("Only the host can do that.") }
+  found
+}

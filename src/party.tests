@@ -1,0 +1,29 @@
+// Helpers for scenes in which several friends play one game.
+import test_tabs { BrowserTab }
+import server/scenarios { TestClient }
+import ./account { joined }
+import ./board { Board }
+import ./lobby
+
+pub data Friend { client: TestClient, id: Text, code: Text }
+
+// The first of them hosts.
+pub fn gather(names: [Str]) -> List<Friend> {
+  clients = names.map(name => joined(name))
+  code = clients[0].send(Server.lobby.host())
+  clients.map(client => sit_down(client, code))
+}
+
+pub fn sit_down(client: TestClient, code: Str) -> Friend {
+  _ = client.send(Server.lobby.sit_down(code))
+  seat = board_of(client, code).seats.first_where(it => it.is_me) else panic("they sat down")
+  Friend { client, id: seat.id, code }
+}
+
+pub fn board_of(client: TestClient, code: Str) -> Board {
+  :inside(shown) = client.send(Server.board.visit(code)) else panic("they aren't in the game")
+  shown
+}
+
+pub fn Friend.board(self) -> Board { board_of(@client, @code) }
+pub fn Friend.open_tab(self) -> BrowserTab { @client.open_tab("/games/{@code}") }
