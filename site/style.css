@@ -1,9 +1,26 @@
 @import "stet/look";
 
-/* The build works out the page's colors from this one. `stet doc PAGE-PARTS.look` has the other settings, and the classes. */
-@palette { color: #0f766e }
+/* The build works out the page's colors from this one, which is red cabbage. */
+@palette { color: #7b35b0 }
+
+:root {
+  --radius: 0.8rem;
+  --font-heading: "Iowan Old Style", "Palatino Linotype", Georgia, serif;
+  --glass: light-dark(#8d7c9f, #a695b8);
+  --clear: light-dark(#d9e4f0, #46506a);
+}
+
+/* --tint fills a shape, and --tint-text can be read on the page or on a wash of the tint. */
+.tint-pink { --tint: #f0559a; --tint-text: light-dark(#b3125d, #ff9cc6) }
+.tint-purple { --tint: light-dark(#7b35b0, #a666dd); --tint-text: light-dark(#6a2a9c, #d3adf7) }
+.tint-green { --tint: #2fae6d; --tint-text: light-dark(#13693c, #7fe0ac) }
+.tint-clear { --tint: var(--clear); --tint-text: var(--muted-foreground) }
+.tinted { color: var(--tint-text) }
+
+body { background: color-mix(in oklab, var(--background), var(--primary) 4%) }
 
 .sign-in { width: 100%; max-width: 24rem; margin-inline: auto }
+.sign-in .segmented > button { flex: 1 }
 .signed-out { visibility: hidden }
 .sign-in-again { width: 26rem; border: 0; background: none; box-shadow: none }
 .sign-in-again[open] { display: grid; gap: 1rem }

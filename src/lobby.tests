@@ -1,6 +1,7 @@
 import tasks
-import server/scenarios { anonymous }
-import ./account { joined }
+import test_tabs { css, open_tab }
+import server/scenarios { anonymous, becomes_true, wait }
+import ./account { join_by_form, joined }
 import ./main { play }
 import ./party { gather }
 import ./board
@@ -57,5 +58,42 @@ test "one person can't fill the server with games" {
     ann = joined("Ann")
     for _ in 0..20 { _ = ann.send(Server.lobby.host()) }
     expect ann.send(Server.lobby.host()) fails e and e.message.contains("hosting 20 games")
+  })
+}
+
+// ## Through the page
+
+test "friends join by the link and by the code, and the host sees them arrive" with test_tabs {
+  play(() => {
+    host = joined("Ann").open_tab("/")
+    host.click("Set up a table")
+    code = copy host.texts(css(".code"))[0]
+    expect host.address() == "/games/{code}" and host.count(css(".vacant")) == 3
+
+    newcomer = open_tab("/games/{code}", browser: "phone")
+    expect newcomer.is_visible("You've been invited to a game. Sign in to take your seat.")
+    join_by_form(newcomer, "Bo")
+    expect newcomer.is_visible("1 at the table so far, and there's a jar for you.")
+    newcomer.click("Take a seat")
+
+    regular = joined("Cy").open_tab("/")
+    regular.type("Game code", "AAAAAA")
+    regular.click("Join")
+    expect regular.has_text(css("form"), "There's no game with that code.")
+    regular.type("Game code", code.lower_ascii())
+    regular.click("Join")
+    expect becomes_true(2s, () => host.texts(css(".shelf strong")) == ["Ann", "Bo", "Cy"])
+    expect not regular.is_visible("Remove Bo") and not regular.is_visible("Call off")
+  })
+}
+
+test "a player is told when the host calls the game off" with test_tabs {
+  play(() => {
+    [ann, bo] = gather(["Ann", "Bo"]) else panic("two friends")
+    (host, guest) = (ann.open_tab(), bo.open_tab())
+    host.click("Call off")
+    host.click("Call it off")
+    expect host.address() == "/" and not host.has_text(css("body"), "no game with that code")
+    expect becomes_true(2s, () => guest.has_text(css("body"), "It may have been called off."))
   })
 }

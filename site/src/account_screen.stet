@@ -1,13 +1,23 @@
 // A user's own account.
 import ../../src/account
-import ./layout { Field, Layout }
+import ./layout { Field, Shell }
 
-view AccountScreen() at "/account" in Layout {
+view AccountScreen() at "/account" in Shell {
   live name = await Server.account.my_name()
-  var is_changed = false
 
   <title>"Your account"</title>
-  <hgroup><h1>"Your account"</h1><p>"You play as {@name}."</p></hgroup>
+  <main class="flow narrow">
+    <header>
+      <hgroup><h1>"Your account"</h1><p>"You play as {@name}."</p></hgroup>
+      <button on.click={Server.sign_out("/")}>"Sign out"</button>
+    </header>
+    <PasswordForm/>
+  </main>
+}
+
+view PasswordForm() {
+  var is_changed = false
+
   <form
     class="card"
     on.submit={

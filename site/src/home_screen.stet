@@ -1,14 +1,73 @@
-// The first screen, where a game is hosted.
+// The first screen, where a game is hosted or joined.
+import icons { Icon }
+import router
 import ../../src/account
 import ../../src/lobby
-import ./layout { Layout }
+import ./layout { Shell }
+import ./rules { HowToPlay }
 
-view HomeScreen() at "/" in Layout {
+view HomeScreen() at "/" in Shell {
   live name = await Server.account.my_name()
-  var code: Text? = none
 
-  <h1>"Hello, {@name}"</h1>
-  <button class="primary" on.click={@code = await Server.lobby.host()}>"Host a game"</button>
-  if @code is some(code) { <p>"Your game's code is {code}."</p> }
-  <button on.click={Server.sign_out("/")}>"Sign out"</button>
+  <main class="flow">
+    <hgroup>
+      <h1>"Hello, {@name}"</h1>
+      <p>"The cabbage is boiled and the jars are washed. Who's playing?"</p>
+    </hgroup>
+    <div class="columns">
+      <HostCard/>
+      <JoinCard/>
+    </div>
+    <section>
+      <h2>"How to play"</h2>
+      <HowToPlay/>
+    </section>
+  </main>
+}
+
+view HostCard() {
+  <div class="card stack">
+    <h2>"Host a game"</h2>
+    <p class="muted">"You'll get a link and a code to share with your friends."</p>
+    <div class="row">
+      <button
+        class="primary"
+        on.click={
+          code = await Server.lobby.host()
+          router.push("/games/{code}")
+        }
+      >
+        <Icon name={icons.flask_conical}/>
+        "Set up a table"
+      </button>
+    </div>
+  </div>
+}
+
+view JoinCard() {
+  <div class="card stack">
+    <h2>"Join a game"</h2>
+    <p class="muted">"Type the six letters on your host's screen."</p>
+    <form
+      class="row"
+      on.submit={
+        code = await Server.lobby.sit_down(form)
+        form.reset()
+        router.push("/games/{code}")
+      }
+    >
+      <div>
+        <input
+          name="typed_code"
+          aria-label="Game code"
+          placeholder="Game code"
+          autocomplete="off"
+          autocapitalize="characters"
+          spellcheck="false"
+          required
+        />
+      </div>
+      <button>"Join"</button>
+    </form>
+  </div>
 }

@@ -1,0 +1,36 @@
+// One game, from the invitation to the reveal.
+import ../../src/board { Doorstep }
+import ../../src/lobby
+import ./glassware { Jar }
+import ./layout { Shell }
+import ./lobby_view { Lobby }
+
+view GameScreen(code: Text) at "/games/{code}" in Shell {
+  live visit = await Server.board.visit(code)
+
+  match @visit {
+    :outside(doorstep) => <Invitation doorstep={doorstep}/>
+    :inside(board) => <Lobby board={board}/>
+  }
+}
+
+view Invitation(doorstep: Doorstep) {
+  <title>"{doorstep.host_name}'s game"</title>
+  <main class="flow narrow">
+    <div class="card stack invitation">
+      <Jar/>
+      <h1>"{doorstep.host_name}'s game"</h1>
+      if doorstep.why_closed is some(reason) {
+        <p class="muted">{reason}</p>
+        <a class="button" href="/">"Back to your games"</a>
+      } else {
+        <p class="muted">
+          "{doorstep.player_count} at the table so far, and there's a jar for you."
+        </p>
+        <button class="primary" on.click={_ = await Server.lobby.sit_down(doorstep.code)}>
+          "Take a seat"
+        </button>
+      }
+    </div>
+  </main>
+}

@@ -1,0 +1,108 @@
+// A game before the deal, while its players gather.
+import browser
+import icons { Icon }
+import router
+import widgets/dialog
+import widgets/toasts
+import ../../share/limits { max_players, min_players }
+import ../../src/board { Board, Seat }
+import ../../src/lobby
+import ./glassware { Jar }
+import ./rules { HowToPlay }
+
+pub view Lobby(board: Board) {
+  <title>"{board.host_name}'s game"</title>
+  <main class="flow">
+    <header>
+      <hgroup>
+        <h1>"{board.host_name}'s game"</h1>
+        <p>"For {min_players} to {max_players} players. An even number is best."</p>
+      </hgroup>
+      <Exits board={board}/>
+    </header>
+    <CodeCard code={board.code}/>
+    <ul class="shelf" aria-label="Players">
+      for seat in board.seats { <LobbySeat board={board} seat={seat}/> }
+      for _vacancy in board.seats.size..min_players {
+        <li class="vacant"><Jar/><span class="muted">"Empty seat"</span></li>
+      }
+    </ul>
+    <section>
+      <h2>"While you wait"</h2>
+      <HowToPlay/>
+    </section>
+  </main>
+}
+
+view CodeCard(code: Text) {
+  action copy_link() {
+    skip if running
+
+    link = "{browser.window.location.origin}/games/{code}"
+    if await Clipboard.write(link) {
+      toasts.show("The link is copied.", kind: :success)
+    } else {
+      toasts.show("It couldn't be copied. Share this page's address.", kind: :warning)
+    }
+  }
+
+  <div class="card code-card">
+    <div><small class="muted">"Friends join with this code"</small><p class="code">{code}</p></div>
+    <button on.click={copy_link()}><Icon name={icons.link}/>"Copy the link"</button>
+  </div>
+}
+
+view LobbySeat(board: Board, seat: Seat) {
+  <li class="card">
+    <Jar/>
+    <strong>{seat.name}</strong>
+    <span class="row">
+      if seat.is_me { <span class="badge primary">"You"</span> }
+      if seat.is_host { <span class="badge">"Host"</span> }
+    </span>
+    if board.is_host and not seat.is_me {
+      <button
+        class="ghost icon small remove"
+        aria-label="Remove {seat.name}"
+        on.click={await Server.lobby.remove_player(board.code, seat.id)}
+      >
+        <Icon name={icons.x}/>
+      </button>
+    }
+  </li>
+}
+
+view Exits(board: Board) {
+  <div class="row">
+    if board.is_playing {
+      <button class="ghost" on.click={await Server.lobby.stand_up(board.code)}>
+        if board.is_host { "Host without playing" } else { "Leave" }
+      </button>
+    } else {
+      <button class="ghost" on.click={_ = await Server.lobby.sit_down(board.code)}>
+        "Take a seat"
+      </button>
+    }
+    if board.is_host { <CallOffButton code={board.code}/> }
+  </div>
+}
+
+pub view CallOffButton(code: Text) {
+  <button
+    class="ghost"
+    on.click={
+      detail = "It will be gone for everyone."
+      if await dialog.confirm(
+        "Call off this game?",
+        detail: detail,
+        accept: "Call it off",
+        is_destructive: true,
+      ) {
+        await Server.lobby.call_off(code)
+        router.push("/")
+      }
+    }
+  >
+    "Call off"
+  </button>
+}
