@@ -2,6 +2,8 @@ import server/access_test { Customer }
 import server/scenarios
 import ./account { joined }
 import ./main { play }
+import ./party { sit_down }
+import ./lobby
 
 // This fails if a user can see or change what's another's. It finds each export by itself.
 test "each route keeps users apart" with scenarios {
@@ -14,9 +16,15 @@ test "each route keeps users apart" with scenarios {
   ])
 }
 
-// This is called for each of two users, on one server.
+// This is called for each of two hosts, on one server. Each has a game that's under way.
 fn set_up_users(name: Str) -> Customer {
   (user, signed_out) = (joined(name), joined("old-{name}"))
   expect signed_out.post("/_calls/sign_out", "").status() == 204
+
+  code = user.send(Server.lobby.host())
+  host = sit_down(user, code)
+  _friends = ["b", "c", "d"].map(letter => sit_down(joined("{letter}-{name}"), code))
+  host.deal()
+  _ = user.send(Server.lobby.host())
   Customer { people: [user], refused: [(signed_out, "/_calls/account/my_name")] }
 }

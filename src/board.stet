@@ -1,5 +1,6 @@
 // What one person is shown of a game.
 import server/backend { User }
+import ../share/stage { Stage }
 import ./access
 import ./codes
 import ./game { Game, PlayerId }
@@ -7,7 +8,14 @@ import ./state { State }
 
 pub data Seat { key id: PlayerId, name: Text, is_me: Bool, is_host: Bool }
 
-pub data Board { code: Text, host_name: Text, is_host: Bool, is_playing: Bool, seats: List<Seat> }
+pub data Board {
+  code: Text,
+  host_name: Text,
+  is_host: Bool,
+  is_playing: Bool,
+  stage: Stage,
+  seats: List<Seat>,
+}
 
 // All that's shown to someone who has the code but isn't in the game.
 pub data Doorstep { code: Text, host_name: Text, player_count: Int, why_closed: Text? }
@@ -36,6 +44,7 @@ fn board(code: Str, game: Game, me: Str) -> Board {
     host_name: game.host_name,
     is_host: me == game.host_id,
     is_playing: game.players.has(me),
+    stage: game.stage,
     seats: game.players.map((id, player) => Seat {
       id,
       name: player.name,

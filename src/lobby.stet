@@ -16,7 +16,7 @@ export mutation host(user: User, edit db: State, now: Now) -> Text {
   }
 
   name = account.name_of(db, user)
-  var game = Game { host_id: user.id, host_name: name, created: now }
+  var game = Game { host_id: user.id, host_name: name, created: now, stage_began: now }
   game.players[user.id] = Player { name }
 
   var code = codes.random()
@@ -49,9 +49,13 @@ export mutation remove_player(user: User, edit db: State, code: Text, player_id:
   db.games.put(code, game)
 }
 
-fn unseat(edit game: Game, player_id: Str) { game.players.retain((id, _) => id != player_id) }
+fn unseat(edit game: Game, player_id: Str) {
+  game.check_not_dealt()
+  game.players.retain((id, _) => id != player_id)
+}
 
 export mutation call_off(user: User, edit db: State, code: Text) {
   _ = access.hosted_game(db, user, code)
   db.games.remove(code)
+  db.jars.remove(code)
 }

@@ -1,8 +1,12 @@
 // Helpers for scenes in which several friends play one game.
+import calls { Seen }
 import test_tabs { BrowserTab }
 import server/scenarios { TestClient }
+import ../share/chemistry { Strength }
 import ./account { joined }
 import ./board { Board }
+import ./deal
+import ./dealer { Dealer }
 import ./lobby
 
 pub data Friend { client: TestClient, id: Text, code: Text }
@@ -27,3 +31,15 @@ pub fn board_of(client: TestClient, code: Str) -> Board {
 
 pub fn Friend.board(self) -> Board { board_of(@client, @code) }
 pub fn Friend.open_tab(self) -> BrowserTab { @client.open_tab("/games/{@code}") }
+
+pub fn Friend.deal(self) {
+  @client.send(Server.deal.start(@code, Seen.of(@board().seats.map(seat => seat.id))))
+}
+
+// Starts a game in which Ann, who hosts, Bo, Cy and Di have these strengths.
+pub fn four_with(strengths: List<Strength>) -> (Friend, Friend, Friend, Friend) {
+  friends = gather(["Ann", "Bo", "Cy", "Di"])
+  Dealer.fill.answer_next(strengths)
+  friends[0].deal()
+  (friends[0], friends[1], friends[2], friends[3])
+}

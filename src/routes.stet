@@ -3,6 +3,7 @@ import server/backend
 import server/http
 import ./account
 import ./board
+import ./deal
 import ./lobby
 import ./state { database }
 
@@ -13,6 +14,7 @@ pub fn config() -> http.Config { http.Config { calls_per_tenant: 64 } }
 pub fn add(edit router: backend.Router) {
   account.add_routes(edit router)
   board.add_routes(edit router)
+  deal.add_routes(edit router)
   lobby.add_routes(edit router)
   backend.add_sign_out(edit router, database)
 }

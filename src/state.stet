@@ -1,9 +1,12 @@
 // What the server saves, and the rules that it follows. Rows are held in memory, and each change is
 // synced to a log on disk before the reply is sent.
 import server/members
+import server/private_rows { Private }
 import server/saved_state
 import server/store
-import ./game { Game }
+import ../share/chemistry { Strength }
+import ./fair_play
+import ./game { Game, PlayerId }
 
 pub data GameIndexes { open_by_host: store.Index<Text> }
 
@@ -11,9 +14,14 @@ pub GameIndexes is store.Indexes<Text, Game> {
   fn add_keys(edit self, _code: Text, game: Game) { @open_by_host.add(game.host_id) }
 }
 
+pub type Jars = Map<PlayerId, Strength>
+
 pub type State {
   pub names: store.Table<Text, Text> = store.Table(),                               // by account id
   pub games: store.Table<Text, Game, store.InMemory, GameIndexes> = store.Table(),  // by code
+
+  // By the game's code, which is their owner too, since not even the host may look inside.
+  pub jars: store.Table<Text, Private<Jars>> = store.Table(),
 }
 
 pub State is store.Tables
@@ -28,16 +36,34 @@ pub const store_options: saved_state.Options = saved_state.Options {
 pub State is saved_state.Stored {
   keeps_members = true
 
-  // This runs after every change, whichever mutation, job or sign-up made it. If a rule is broken,
-  // nothing is saved. To add a rule, copy one of these, and test it in state.tests.
+  // This runs after every change, whichever mutation made it. If a rule is broken, nothing is
+  // saved.
   fn rules(before: State, after: State, edit tx: saved_state.Tx) {
-    // A new table won't compile until it's listed here. Give it a rule, or write `name: _`.
-    State { names, games } = after
+    State { names, games, jars } = after
+    actor = tx.user_id
 
-    only_own_name = names.all_changes(before.names, (member_id, _, _) => member_id == tx.user_id)
+    only_own_name = names.all_changes(before.names, (id, _, _) => id == actor)
     tx.guard_rule("nobody sets someone else's name", only_own_name)
 
-    is_host = games.all_new_values(before.games, game => game.host_id, id => id == tx.user_id)
-    tx.guard_rule("nobody hosts a game in someone else's name", is_host)
+    host_decides =
+      games.all_changes(before.games, (_, was, now) => { fair_play.host_decides(was, now, actor) })
+    tx.guard_rule("only its host opens, deals or calls off a game", host_decides)
+
+    fair_seats = all_edits(before, after, (was, now) => fair_play.seats_are_fair(was, now, actor))
+    tx.guard_rule("people choose to sit down, and nobody comes or goes after the deal", fair_seats)
+
+    in_order = all_edits(before, after, fair_play.stages_are_in_order)
+    tx.guard_rule("no stage is skipped or played twice", in_order)
+
+    jars_are_fixed =
+      jars.all_changes(before.jars, (code, was, _) => { was is none or not games.has(code) })
+    tx.guard_rule("a jar never changes once it's dealt", jars_are_fixed)
   }
+}
+
+// Whether `rule` is true of each game that a change edited, as it was and as it is now.
+fn all_edits(before: State, after: State, rule: fn(Game, Game) -> Bool) -> Bool {
+  after.games.all_changes(before.games, (_, old_game, new_game) => {
+    if old_game is some(was) and new_game is some(now) { rule(was, now) } else { true }
+  })
 }

@@ -1,22 +1,72 @@
 // These tests break each rule in `State.rules` on purpose. The mutations never do, so nothing else
-// would notice if a rule were weakened or removed. The same works for a rule that you add.
+// would notice if a rule were weakened or removed.
+import ../share/stage { Stage }
+import ./game { Player }
 
-// Returns whether the rules let `user_id` make this edit.
-fn is_allowed(user_id: Str, make_edit: fn(edit State)) -> Bool {
-  before = State {}
-  var after = copy before, tx = saved_state.fake_tx(user_id, Moment.epoch())
+const code = "BCDFGH"
+
+// Ann hosts, and plays with Bo, Cy and Di.
+fn sample_game(stage: Stage) -> Game {
+  start = Moment.epoch()
+  var sample = Game { host_id: "ann", host_name: "Ann", created: start, stage, stage_began: start }
+  for id in ["ann", "bo", "cy", "di"] { sample.players[id] = Player { name: id } }
+  sample
+}
+
+fn jars_of(strength: Strength) -> Private<Jars> {
+  Private(code, Map.of(["ann", "bo", "cy", "di"], id => (Text(id), strength)))
+}
+
+// Whether the rules let `actor` make this edit to a State that has just this game.
+fn allows(actor: Str, start: Game, make_edit: fn(edit State)) -> Bool {
+  var before = State {}
+  before.games.insert(code, start)
+  if start.stage is not :lobby { before.jars.insert(code, jars_of(1)) }
+  var after = copy before, tx = saved_state.fake_tx(actor, Moment.epoch())
   make_edit(edit after)
   saved_state.run_rules(before, after, edit tx)
-  tx.broken_rule is none  // It's an Error, whose text() is the rule's message, or else its name.
+  tx.broken_rule is none
+}
+
+fn allows_edit(actor: Str, start: Game, make_edit: fn(edit Game)) -> Bool {
+  var edited = copy start
+  make_edit(edit edited)
+  allows(actor, start, db => db.games.put(code, edited))
 }
 
 test "nobody sets someone else's name" {
-  expect is_allowed("ann", current => current.names.put("ann", "Ann"))
-  expect not is_allowed("bo", current => current.names.put("ann", "Ann"))
+  expect allows("ann", sample_game(:lobby), db => db.names.put("ann", "Ann"))
+  expect not allows("bo", sample_game(:lobby), db => db.names.put("ann", "Ann"))
 }
 
-test "nobody hosts a game in someone else's name" {
-  anns_game = Game { host_id: "ann", host_name: "Ann", created: Moment.epoch() }
-  expect is_allowed("ann", current => current.games.put("BCDFGH", anns_game))
-  expect not is_allowed("bo", current => current.games.put("BCDFGH", anns_game))
+test "only its host opens, deals or calls off a game" {
+  (lobby, actor) = (sample_game(:lobby), each("ann", "bo"))
+  expect allows(actor, lobby, db => db.games.put("OTHER", lobby)) == (actor == "ann")
+  expect allows(actor, lobby, db => db.games.remove(code)) == (actor == "ann")
+  expect allows_edit(actor, lobby, it => it.stage = :round(1)) == (actor == "ann")
+  expect not allows_edit(actor, lobby, it => it.host_id = "bo")
+  expect not allows(actor, sample_game(:over), db => db.games.remove(code))
+}
+
+test "people choose to sit down, and nobody comes or goes after the deal" {
+  (lobby, dealt, actor) =
+    (sample_game(:lobby), sample_game(:round(1)), each("ann", "bo", "cy", "ed"))
+  expect allows_edit(actor, lobby, it => it.players["ed"] = Player { name: "Ed" })
+    == (actor == "ed")
+  expect allows_edit(actor, lobby, it => it.players.retain((id, _) => id != "bo"))
+    == (actor is "ann" | "bo")
+  expect not allows_edit(actor, dealt, it => it.players["ed"] = Player { name: "Ed" })
+  expect not allows_edit(actor, dealt, it => it.players.retain((id, _) => id != "bo"))
+}
+
+test "no stage is skipped or played twice" {
+  expect allows_edit("ann", sample_game(:round(4)), it => it.stage = :pairing)
+  expect not allows_edit("ann", sample_game(:round(4)), it => it.stage = each(:round(3), :over))
+  expect not allows_edit("ann", sample_game(:round(3)), it => it.stage = :pairing)
+}
+
+test "a jar never changes once it's dealt" {
+  expect allows("ann", sample_game(:lobby), db => db.jars.put(code, jars_of(2)))
+  expect not allows("ann", sample_game(:round(1)), db => db.jars.put(code, jars_of(2)))
+  expect not allows("ann", sample_game(:round(1)), db => db.jars.remove(code))
 }

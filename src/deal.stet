@@ -1,0 +1,36 @@
+// Dealing the jars, which starts a game.
+import calls { Seen }
+import server/backend { After, Tx, User }
+import server/private_rows { Private }
+import ../share/chemistry { Strength }
+import ../share/limits { max_players, min_players }
+import ./access
+import ./dealer { Dealer }
+import ./game { PlayerId }
+import ./state { Jars, State }
+
+// `players` is the table as the host saw it, so that nobody is dealt in behind their back.
+export mutation start(_user: User, code: Text, players: Seen<List<PlayerId>>) -> After<Deal, ()> {
+  count = players.value.size
+  if not (min_players <= count <= max_players) {
+    fail calls.invalid("It takes {min_players} to {max_players} players.")
+  }
+
+  After(Deal { code, players, strengths: Dealer.fill(count) })
+}
+
+data Deal { code: Text, players: Seen<List<PlayerId>>, strengths: List<Strength> }
+
+Deal is backend.Change {
+  fn save(self, user: User, edit db: State, edit tx: Tx) {
+    var game = access.hosted_game(db, user, @code)
+    game.check_not_dealt()
+    @players.check_unchanged(game.players.keys(), message: "Someone has just come or gone.")
+
+    var jars = Jars()
+    for seat, id in game.players.keys() { jars[id] = @strengths[seat] }
+    game.begin_next_stage(tx.now)
+    db.jars.insert(@code, Private(@code, jars))
+    db.games.put(@code, game)
+  }
+}

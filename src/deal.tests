@@ -1,0 +1,43 @@
+import server/scenarios
+import ./account { joined }
+import ./main { play }
+import ./party { four_with, gather, sit_down }
+import ./lobby
+
+with scenarios
+
+test "only the host deals, only once, and only to four or more" {
+  play(() => {
+    var friends = gather(["Ann", "Bo", "Cy"])
+    (ann, bo) = (copy friends[0], copy friends[1])
+    expect ann.deal() fails e and e.message == "It takes 4 to 12 players."
+    friends.push(sit_down(joined("Di"), ann.code))
+    expect bo.deal() fails e and e.message == "Only the host can do that."
+    ann.deal()
+    expect bo.board().stage == :round(1)
+    expect ann.deal() fails e and e.message == "The jars have already been dealt."
+  })
+}
+
+test "the host is asked again if someone sat down just before the deal" {
+  play(() => {
+    ann = copy gather(["Ann", "Bo", "Cy", "Di"])[0]
+    seen = Seen.of(ann.board().seats.map(seat => seat.id))
+    _ = sit_down(joined("Ed"), ann.code)
+    expect ann.client.send(Server.deal.start(ann.code, seen)) fails e
+      and e.message.contains("Someone has just come or gone.")
+    expect ann.board().stage == :lobby
+  })
+}
+
+test "nobody comes or goes once the jars are dealt" {
+  play(() => {
+    (ann, bo, _, _) = four_with([-3, 3, -1, 2])
+    (code, ed) = (ann.code, joined("Ed"))
+    expect ed.send(Server.lobby.sit_down(code)) fails e
+      and e.message == "The jars have already been dealt."
+    expect bo.client.send(Server.lobby.stand_up(code)) fails e and e.kind is :invalid
+    expect ann.client.send(Server.lobby.remove_player(code, bo.id)) fails e and e.kind is :invalid
+    expect ann.board().seats.size == 4
+  })
+}

@@ -1,0 +1,26 @@
+// How a game may change. State.rules asks these of every change, with the game as it `was` and as
+// it is `now`, and the `actor` who made the change. They use none of the moves' own helpers, so a
+// slip in one of those can't get into its rule too.
+import ./game { Game }
+
+pub fn host_decides(old_game: Game?, new_game: Game?, actor: Str) -> Bool {
+  match (old_game, new_game) {
+    (none, some(now)) => now.host_id == actor and now.stage is :lobby
+    (some(was), none) => was.host_id == actor and was.stage is not :over
+    (some(was), some(now)) => {
+      is_dealt = was.stage is :lobby and now.stage is not :lobby
+      now.host_id == was.host_id and (actor == was.host_id or not is_dealt)
+    }
+    (none, none) => true
+  }
+}
+
+pub fn seats_are_fair(was: Game, now: Game, actor: Str) -> Bool {
+  if now.stage is not :lobby { return now.players == was.players }
+  now.players.all((id, _) => was.players.has(id) or id == actor)
+    and was.players.all((id, _) => now.players.has(id) or id == actor or actor == was.host_id)
+}
+
+pub fn stages_are_in_order(was: Game, now: Game) -> Bool {
+  now.stage.position() - was.stage.position() is 0 | 1
+}
