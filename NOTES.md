@@ -37,3 +37,5 @@ Each has been decided for now, as it says here.
 - An account is a name of up to 16 characters and a password. No two names are the same, whatever their case. There is no mail, so a lost password can't be reset.
 - One person can host up to 20 unfinished games.
 - A code is six letters, and its case and spacing don't matter. A player whom the host has removed can sit down again with it.
+- A player has one invitation out at a time. It lapses when either of the two mixes with someone else, or the stage ends. Two who invite each other mix at once.
+- The same two may test again in a later round.

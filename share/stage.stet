@@ -24,6 +24,8 @@ pub fn Stage.next(self) -> Stage {
   }
 }
 
+pub fn Stage.is_in_play(self) -> Bool { self is :round(_) | :pairing }
+
 pub fn Stage.title(self) -> Text {
   match self {
     :lobby => "Gathering"

@@ -2,7 +2,9 @@
 // test the user themselves.
 import calls
 import server/backend { User }
+import server/private_rows
 import ./game { Game }
+import ./sight { Sight }
 import ./state { State }
 
 // The code is the invitation, so this is for whoever has it. They may only be shown what an
@@ -21,10 +23,26 @@ pub fn game(db: State, user: User, code: Str) -> Game {
   found
 }
 
+pub fn game_to_play(db: State, user: User, code: Str) -> Game {
+  claim if succeeds { result.players.has(user.id) }
+
+  found = game(db, user, code)
+  if not found.players.has(user.id) { fail calls.forbidden("You don't have a jar in this game.") }
+  found
+}
+
 pub fn hosted_game(db: State, user: User, code: Str) -> Game {
   claim if succeeds { result.host_id == user.id }
 
   found = game(db, user, code)
   if found.host_id != user.id { fail calls.forbidden("Only the host can do that.") }
   found
+}
+
+// What this user may know about a game's jars. It's the only way into their table.
+pub fn own_sight(db: State, user: User, code: Str) -> Sight {
+  found = game(db, user, code)
+  stored = db.jars.get(code) else return sight.of(found, Map(), user.id)
+  jars = stored.read(private_rows.read_as(stored.owner)) else panic("that's their owner")
+  sight.of(found, jars, user.id)
 }

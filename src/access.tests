@@ -4,6 +4,7 @@ import ./account { joined }
 import ./main { play }
 import ./party { sit_down }
 import ./lobby
+import ./moves
 
 // This fails if a user can see or change what's another's. It finds each export by itself.
 test "each route keeps users apart" with scenarios {
@@ -23,8 +24,13 @@ fn set_up_users(name: Str) -> Customer {
 
   code = user.send(Server.lobby.host())
   host = sit_down(user, code)
-  _friends = ["b", "c", "d"].map(letter => sit_down(joined("{letter}-{name}"), code))
+  friends = ["b", "c", "d"].map(letter => sit_down(joined("{letter}-{name}"), code))
   host.deal()
+  host.invite(friends[0])
+  user.send(Server.moves.withdraw(code, :round(1)))
+  friends[0].invite(host)
+  user.send(Server.moves.decline(code, :round(1), friends[0].id))
+  friends[1].mix_with(host)
   _ = user.send(Server.lobby.host())
   Customer { people: [user], refused: [(signed_out, "/_calls/account/my_name")] }
 }

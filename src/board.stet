@@ -1,12 +1,29 @@
 // What one person is shown of a game.
 import server/backend { User }
-import ../share/stage { Stage }
+import ../share/chemistry { Color }
+import ../share/stage { Round, Stage }
 import ./access
 import ./codes
-import ./game { Game, PlayerId }
+import ./game { Game, Mix, PlayerId }
+import ./sight { Sight }
 import ./state { State }
 
-pub data Seat { key id: PlayerId, name: Text, is_me: Bool, is_host: Bool }
+// Any invitation between the viewer and another player. Nobody else is shown it.
+pub type Asking = nobody | they_invite_me | i_invite_them | they_declined
+
+pub data Seat {
+  key id: PlayerId,
+  name: Text,
+  is_me: Bool,
+  is_host: Bool,
+  partner: Text?,  // The name of whoever they've mixed with in this stage.
+  asking: Asking,
+}
+
+pub data Tester { id: PlayerId, name: Text, is_me: Bool }
+
+// `color` is none unless the viewer may see it.
+pub data Test { round: Round, first: Tester, second: Tester, color: Color? }
 
 pub data Board {
   code: Text,
@@ -15,6 +32,7 @@ pub data Board {
   is_playing: Bool,
   stage: Stage,
   seats: List<Seat>,
+  tests: List<Test>,
 }
 
 // All that's shown to someone who has the code but isn't in the game.
@@ -26,7 +44,7 @@ export query visit(user: User, db: State, typed_code: Text) -> Visit {
   code = codes.tidy(typed_code)
   game = access.game_by_code(db, code)
   if not game.has_member(user.id) { return :outside(doorstep(code, game)) }
-  :inside(board(code, game, user.id))
+  :inside(board(code, game, access.own_sight(db, user, code), user.id))
 }
 
 fn doorstep(code: Str, game: Game) -> Doorstep {
@@ -38,18 +56,47 @@ fn doorstep(code: Str, game: Game) -> Doorstep {
   }
 }
 
-fn board(code: Str, game: Game, me: Str) -> Board {
+fn board(code: Str, game: Game, seen: Sight, me: Str) -> Board {
   Board {
     code,
     host_name: game.host_name,
     is_host: me == game.host_id,
     is_playing: game.players.has(me),
     stage: game.stage,
-    seats: game.players.map((id, player) => Seat {
-      id,
-      name: player.name,
-      is_me: id == me,
-      is_host: id == game.host_id,
-    }),
+    seats: game.players.keys().map(id => seat(game, id, me)),
+    tests: tests(game, seen, me),
   }
+}
+
+fn seat(game: Game, id: Str, me: Str) -> Seat {
+  mix = game.mixes.first_where(it => it.stage == game.stage and it.has(id))
+  Seat {
+    id,
+    name: game.name_of(id),
+    is_me: id == me,
+    is_host: id == game.host_id,
+    partner: mix.map(it => game.name_of(it.other_than(id))),
+    asking: asking(game, id, me),
+  }
+}
+
+fn asking(game: Game, other: Str, me: Str) -> Asking {
+  if game.is_inviting(other, me) { return :they_invite_me }
+  mine = game.invitations.first_where(it => it.from == me and it.to == other) else return :nobody
+  if mine.is_declined { :they_declined } else { :i_invite_them }
+}
+
+fn tests(game: Game, seen: Sight, me: Str) -> List<Test> {
+  var shown = List<Test>()
+  for i, mix in game.mixes {
+    :round(round) = mix.stage else continue
+    (first, second) = (tester(game, mix.first, me), tester(game, mix.second, me))
+    shown.push(Test { round, first, second, color: seen.colors[i] })
+  }
+
+  shown
+}
+
+fn tester(game: Game, id: Str, me: Str) -> Tester {
+  Tester { id, name: game.name_of(id), is_me: id == me }
 }

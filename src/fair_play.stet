@@ -1,7 +1,7 @@
 // How a game may change. State.rules asks these of every change, with the game as it `was` and as
 // it is `now`, and the `actor` who made the change. They use none of the moves' own helpers, so a
 // slip in one of those can't get into its rule too.
-import ./game { Game }
+import ./game { Game, Invitation, Mix }
 
 pub fn host_decides(old_game: Game?, new_game: Game?, actor: Str) -> Bool {
   match (old_game, new_game) {
@@ -24,3 +24,23 @@ pub fn seats_are_fair(was: Game, now: Game, actor: Str) -> Bool {
 pub fn stages_are_in_order(was: Game, now: Game) -> Bool {
   now.stage.position() - was.stage.position() is 0 | 1
 }
+
+pub fn invitations_are_own(was: Game, now: Game, actor: Str) -> Bool {
+  now.invitations.all(it => was.invitations.has(it) or it.is_declined or it.from == actor)
+}
+
+pub fn both_consent(was: Game, now: Game, actor: Str) -> Bool {
+  now.mixes.all(
+    mix => was.mixes.has(mix)
+      or (consents(was, mix, mix.first, mix.second, actor)
+        and consents(was, mix, mix.second, mix.first, actor))
+  )
+}
+
+// A player consents by making the change, or by an open invitation to that partner for that stage.
+fn consents(was: Game, mix: Mix, player: Str, partner: Str, actor: Str) -> Bool {
+  invitation = Invitation { stage: mix.stage, from: player, to: partner, is_declined: false }
+  mix.stage == was.stage and (player == actor or was.invitations.has(invitation))
+}
+
+pub fn history_is_kept(was: Game, now: Game) -> Bool { was.mixes.all(mix => now.mixes.has(mix)) }

@@ -8,6 +8,23 @@ pub type PlayerId = Text
 
 pub data Player { name: Text }
 
+pub data Invitation { stage: Stage, from: PlayerId, to: PlayerId, is_declined: Bool = false }
+
+// Two players who agreed to mix. In a round that's a test, and at the pairing off it's for good.
+pub data Mix { stage: Stage, first: PlayerId, second: PlayerId } where first != second
+
+pub fn Mix.has(self, id: Str) -> Bool { @first == id or @second == id }
+
+pub fn Mix.other_than(self, id: Str) -> PlayerId {
+  if @first == id { @second } else { @first }
+}
+
+// Whether these two would have someone mixing twice in one stage.
+fn clash(a: Mix, b: Mix) -> Bool {
+  a.stage == b.stage
+    and (a.first == b.first or a.first == b.second or a.second == b.first or a.second == b.second)
+}
+
 pub data Game {
   host_id: PlayerId,
   host_name: Text,
@@ -15,10 +32,28 @@ pub data Game {
   players: Map<PlayerId, Player> = Map(),  // in the order they sat down
   stage: Stage = :lobby,
   stage_began: Moment,
-} where players.size <= max_players
+  invitations: List<Invitation> = [],  // in this stage
+  mixes: List<Mix> = [],               // oldest first
+}
+  where players.size <= max_players
+    // Nobody joins two tests in one round, or two final pairs.
+    and every i in 0..mixes.size {
+      every j in 0..i { not clash(mixes[i], mixes[j]) }
+    }
 
 // The host needn't have a seat.
 pub fn Game.has_member(self, id: Str) -> Bool { id == @host_id or @players.has(id) }
+
+pub fn Game.name_of(self, id: Str) -> Text { @players.get(id)?.name else "Someone" }
+
+// Whether they have yet to mix in this stage.
+pub fn Game.is_free(self, id: Str) -> Bool {
+  not @mixes.any(mix => mix.stage == @stage and mix.has(id))
+}
+
+pub fn Game.is_inviting(self, from: Str, to: Str) -> Bool {
+  @invitations.has(Invitation { stage: @stage, from, to })
+}
 
 // Returns why nobody can sit down, or none if they can.
 pub fn Game.why_closed(self) -> Text? {
@@ -33,7 +68,17 @@ pub fn Game.check_not_dealt(self) {
 
 const already_dealt = "The jars have already been dealt."
 
+// Refuses a move from a screen that's out of date.
+pub fn Game.check_stage(self, seen: Stage) {
+  if @stage is :lobby { fail calls.invalid("The jars haven't been dealt yet.") }
+  if @stage is :over { fail calls.invalid("This game is over.") }
+  if @stage != seen {
+    fail calls.invalid("Too late: the game has moved on to {@stage.title().lower_ascii()}.")
+  }
+}
+
 pub fn Game.begin_next_stage(edit self, now: Moment) {
   @stage = @stage.next()
   @stage_began = now
+  @invitations.clear()
 }

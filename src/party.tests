@@ -4,10 +4,11 @@ import test_tabs { BrowserTab }
 import server/scenarios { TestClient }
 import ../share/chemistry { Strength }
 import ./account { joined }
-import ./board { Board }
+import ./board { Board, Seat }
 import ./deal
 import ./dealer { Dealer }
 import ./lobby
+import ./moves
 
 pub data Friend { client: TestClient, id: Text, code: Text }
 
@@ -42,4 +43,22 @@ pub fn four_with(strengths: List<Strength>) -> (Friend, Friend, Friend, Friend) 
   Dealer.fill.answer_next(strengths)
   friends[0].deal()
   (friends[0], friends[1], friends[2], friends[3])
+}
+
+pub fn Friend.seat_of(self, other: Friend) -> Seat {
+  @board().seats.first_where(seat => seat.id == other.id) else panic("they have a seat")
+}
+
+// These moves are made from a screen that's up to date.
+pub fn Friend.invite(self, other: Friend) {
+  @client.send(Server.moves.invite(@code, @board().stage, other.id))
+}
+
+pub fn Friend.accept(self, other: Friend) {
+  @client.send(Server.moves.accept(@code, @board().stage, other.id))
+}
+
+pub fn Friend.mix_with(self, other: Friend) {
+  @invite(other)
+  other.accept(self)
 }

@@ -5,6 +5,7 @@ import ./account
 import ./board
 import ./deal
 import ./lobby
+import ./moves
 import ./state { database }
 
 // The limit keeps one account from taking up the whole server.
@@ -16,6 +17,7 @@ pub fn add(edit router: backend.Router) {
   board.add_routes(edit router)
   deal.add_routes(edit router)
   lobby.add_routes(edit router)
+  moves.add_routes(edit router)
   backend.add_sign_out(edit router, database)
 }
 

@@ -55,6 +55,16 @@ pub State is saved_state.Stored {
     in_order = all_edits(before, after, fair_play.stages_are_in_order)
     tx.guard_rule("no stage is skipped or played twice", in_order)
 
+    own_invitations =
+      all_edits(before, after, (was, now) => fair_play.invitations_are_own(was, now, actor))
+    tx.guard_rule("nobody sends an invitation in someone else's name", own_invitations)
+
+    both_consent = all_edits(before, after, (was, now) => fair_play.both_consent(was, now, actor))
+    tx.guard_rule("a test or a chosen pair needs both players' consent", both_consent)
+
+    is_kept = all_edits(before, after, fair_play.history_is_kept)
+    tx.guard_rule("what has happened is never changed or taken back", is_kept)
+
     jars_are_fixed =
       jars.all_changes(before.jars, (code, was, _) => { was is none or not games.has(code) })
     tx.guard_rule("a jar never changes once it's dealt", jars_are_fixed)

@@ -1,7 +1,7 @@
 // These tests break each rule in `State.rules` on purpose. The mutations never do, so nothing else
 // would notice if a rule were weakened or removed.
 import ../share/stage { Stage }
-import ./game { Player }
+import ./game { Invitation, Mix, Player }
 
 const code = "BCDFGH"
 
@@ -69,4 +69,35 @@ test "a jar never changes once it's dealt" {
   expect allows("ann", sample_game(:lobby), db => db.jars.put(code, jars_of(2)))
   expect not allows("ann", sample_game(:round(1)), db => db.jars.put(code, jars_of(2)))
   expect not allows("ann", sample_game(:round(1)), db => db.jars.remove(code))
+}
+
+const ann_invites_bo = Invitation { stage: :round(2), from: "ann", to: "bo" }
+const ann_with_bo = Mix { stage: :round(2), first: "ann", second: "bo" }
+
+test "nobody sends an invitation in someone else's name" {
+  actor = each("ann", "bo", "cy")
+  expect allows_edit(actor, sample_game(:round(2)), it => it.invitations.push(ann_invites_bo))
+    == (actor == "ann")
+}
+
+test "a test needs both players' consent" {
+  (uninvited, actor) = (sample_game(:round(2)), each("ann", "bo", "cy"))
+  invited = Game { ..uninvited, invitations: [ann_invites_bo] }
+  expect allows_edit(actor, invited, it => it.mixes.push(ann_with_bo)) == (actor == "bo")
+  expect not allows_edit(actor, uninvited, it => it.mixes.push(ann_with_bo))
+}
+
+test "an invitation isn't consent once it's declined, or for another stage or partner" {
+  other = each(
+    Invitation { ..ann_invites_bo, is_declined: true },
+    Invitation { ..ann_invites_bo, stage: :round(1) },
+    Invitation { ..ann_invites_bo, to: "cy" },
+  )
+  start = Game { ..sample_game(:round(2)), invitations: [other] }
+  expect not allows_edit("bo", start, it => it.mixes.push(ann_with_bo))
+}
+
+test "a test is never taken back" {
+  start = Game { ..sample_game(:round(2)), mixes: [ann_with_bo] }
+  expect not allows_edit("ann", start, it => it.mixes.clear())
 }
