@@ -14,7 +14,7 @@ Each has been decided for now, as it says here.
 ### Who may see and do what
 - **A visitor** may read how to play, create an account and sign in.
 - **Anyone who is signed in** may host a game. With a game's code they see who hosts it and whether there's room, and may take a seat until the deal. They see nothing else of it.
-- **A player** sees who is at the table, who tested with whom, every report and the table talk. They see the colors of their own tests and the invitations that they sent or got. They invite, answer, report and talk only in their own name.
+- **A player** sees who is at the table, who tested with whom, every report and the table talk. They see the colors of their own tests and the invitations that they sent or got. They invite, answer, report and talk only in their own name. They may move on a game that has stalled.
 - **The host** may also remove players before the deal, deal, move the game on, and call it off before the reveal. The host sees no secret that a player wouldn't.
 - Nobody is in charge of the site, and there are no roles outside a game.
 
@@ -39,3 +39,5 @@ Each has been decided for now, as it says here.
 - A code is six letters, and its case and spacing don't matter. A player whom the host has removed can sit down again with it.
 - A player has one invitation out at a time. It lapses when either of the two mixes with someone else, or the stage ends. Two who invite each other mix at once.
 - The same two may test again in a later round.
+- A stage ends when every player is ready. A new test clears both testers' readiness, and pairing off counts as being ready.
+- The host may end a stage early, and so may any player once it has lasted ten minutes. Nothing ends by the clock alone.

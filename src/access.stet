@@ -39,6 +39,20 @@ pub fn hosted_game(db: State, user: User, code: Str) -> Game {
   found
 }
 
+// The host may end a stage at any time. So that a host who has left can't strand the others, so may
+// any player once it has dragged on.
+pub fn may_move_on(found: Game, user: User, now: Moment) -> Bool {
+  found.stage.is_in_play() and (found.host_id == user.id or now >= found.stage_began + patience)
+}
+
+const patience = 10m
+
+pub fn check_may_move_on(found: Game, user: User, now: Moment) {
+  if not may_move_on(found, user, now) {
+    fail calls.forbidden("Only the host can move on, until a round has lasted ten minutes.")
+  }
+}
+
 // What this user may know about a game's jars. It's the only way into their table.
 pub fn own_sight(db: State, user: User, code: Str) -> Sight {
   found = game(db, user, code)

@@ -2,7 +2,7 @@ import server/access_test { Customer }
 import server/scenarios
 import ./account { joined }
 import ./main { play }
-import ./party { sit_down }
+import ./party { Friend, sit_down }
 import ./lobby
 import ./moves
 
@@ -17,7 +17,7 @@ test "each route keeps users apart" with scenarios {
   ])
 }
 
-// This is called for each of two hosts, on one server. Each has a game that's under way.
+// This is called for each of two hosts, on one server. Each plays a game, and opens another.
 fn set_up_users(name: Str) -> Customer {
   (user, signed_out) = (joined(name), joined("old-{name}"))
   expect signed_out.post("/_calls/sign_out", "").status() == 204
@@ -26,11 +26,22 @@ fn set_up_users(name: Str) -> Customer {
   host = sit_down(user, code)
   friends = ["b", "c", "d"].map(letter => sit_down(joined("{letter}-{name}"), code))
   host.deal()
-  host.invite(friends[0])
-  user.send(Server.moves.withdraw(code, :round(1)))
-  friends[0].invite(host)
-  user.send(Server.moves.decline(code, :round(1), friends[0].id))
-  friends[1].mix_with(host)
+  take_turn(host, friends[0])
+  host.move_on_to(:pairing)
+  take_turn(host, friends[1])
+  host.move_on()
   _ = user.send(Server.lobby.host())
   Customer { people: [user], refused: [(signed_out, "/_calls/account/my_name")] }
+}
+
+// Makes every kind of move once, which shows the test what a request that works looks like.
+fn take_turn(host: Friend, friend: Friend) {
+  stage = host.board().stage
+  host.set_ready(true)
+  host.set_ready(false)
+  host.invite(friend)
+  host.client.send(Server.moves.withdraw(host.code, stage))
+  friend.invite(host)
+  host.client.send(Server.moves.decline(host.code, stage, friend.id))
+  friend.mix_with(host)
 }

@@ -18,6 +18,7 @@ pub data Seat {
   is_host: Bool,
   partner: Text?,  // The name of whoever they've mixed with in this stage.
   asking: Asking,
+  is_ready: Bool,
 }
 
 pub data Tester { id: PlayerId, name: Text, is_me: Bool }
@@ -77,6 +78,7 @@ fn seat(game: Game, id: Str, me: Str) -> Seat {
     is_host: id == game.host_id,
     partner: mix.map(it => game.name_of(it.other_than(id))),
     asking: asking(game, id, me),
+    is_ready: game.is_ready(id),
   }
 }
 

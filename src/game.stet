@@ -33,6 +33,7 @@ pub data Game {
   stage: Stage = :lobby,
   stage_began: Moment,
   invitations: List<Invitation> = [],  // in this stage
+  ready: List<PlayerId> = [],          // for the next stage
   mixes: List<Mix> = [],               // oldest first
 }
   where players.size <= max_players
@@ -49,6 +50,11 @@ pub fn Game.name_of(self, id: Str) -> Text { @players.get(id)?.name else "Someon
 // Whether they have yet to mix in this stage.
 pub fn Game.is_free(self, id: Str) -> Bool {
   not @mixes.any(mix => mix.stage == @stage and mix.has(id))
+}
+
+// Someone who has paired off for good has nothing left to do.
+pub fn Game.is_ready(self, id: Str) -> Bool {
+  @ready.has(id) or (@stage is :pairing and not @is_free(id))
 }
 
 pub fn Game.is_inviting(self, from: Str, to: Str) -> Bool {
@@ -81,4 +87,9 @@ pub fn Game.begin_next_stage(edit self, now: Moment) {
   @stage = @stage.next()
   @stage_began = now
   @invitations.clear()
+  @ready.clear()
+}
+
+pub fn Game.go_on_if_all_ready(edit self, now: Moment) {
+  if @players.all((id, _) => @is_ready(id)) { @begin_next_stage(now) }
 }

@@ -55,7 +55,11 @@ fn unseat(edit game: Game, player_id: Str) {
 }
 
 export mutation call_off(user: User, edit db: State, code: Text) {
-  _ = access.hosted_game(db, user, code)
+  game = access.hosted_game(db, user, code)
+  if game.stage is :over {
+    fail calls.invalid("This game is over, and its result stands.")
+  }
+
   db.games.remove(code)
   db.jars.remove(code)
 }

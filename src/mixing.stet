@@ -46,5 +46,6 @@ fn check_can_mix(game: Game, player: Str, other: Str) {
 fn mix(edit game: Game, first: Str, second: Str) {
   made = Mix { stage: game.stage, first, second }
   game.invitations.retain(it => not made.has(it.from) and not made.has(it.to))
+  game.ready.retain(id => not made.has(id))  // They need time to see the color.
   game.mixes.push(made)
 }

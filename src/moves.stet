@@ -1,22 +1,38 @@
 // The moves of a game. Each takes the stage that was on the player's screen, so that a yes to a
 // test can't arrive late and be taken as a yes to something else.
-import server/backend { User }
+import server/backend { Now, User }
 import ../share/stage { Stage }
 import ./access
 import ./mixing
 import ./state { State }
 
-export mutation invite(user: User, edit db: State, code: Text, stage: Stage, player_id: Text) {
+export mutation invite(
+  user: User,
+  edit db: State,
+  now: Now,
+  code: Text,
+  stage: Stage,
+  player_id: Text,
+) {
   var game = access.game_to_play(db, user, code)
   game.check_stage(stage)
   mixing.invite(edit game, user.id, player_id)
+  game.go_on_if_all_ready(now)
   db.games.put(code, game)
 }
 
-export mutation accept(user: User, edit db: State, code: Text, stage: Stage, player_id: Text) {
+export mutation accept(
+  user: User,
+  edit db: State,
+  now: Now,
+  code: Text,
+  stage: Stage,
+  player_id: Text,
+) {
   var game = access.game_to_play(db, user, code)
   game.check_stage(stage)
   mixing.accept(edit game, user.id, player_id)
+  game.go_on_if_all_ready(now)
   db.games.put(code, game)
 }
 

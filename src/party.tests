@@ -3,11 +3,13 @@ import calls { Seen }
 import test_tabs { BrowserTab }
 import server/scenarios { TestClient }
 import ../share/chemistry { Strength }
+import ../share/stage { Stage }
 import ./account { joined }
 import ./board { Board, Seat }
 import ./deal
 import ./dealer { Dealer }
 import ./lobby
+import ./pace
 import ./moves
 
 pub data Friend { client: TestClient, id: Text, code: Text }
@@ -61,4 +63,14 @@ pub fn Friend.accept(self, other: Friend) {
 pub fn Friend.mix_with(self, other: Friend) {
   @invite(other)
   other.accept(self)
+}
+
+pub fn Friend.set_ready(self, is_ready: Bool) {
+  @client.send(Server.pace.set_ready(@code, @board().stage, is_ready))
+}
+
+pub fn Friend.move_on(self) { @client.send(Server.pace.move_on(@code, @board().stage)) }
+
+pub fn Friend.move_on_to(self, stage: Stage) {
+  while @board().stage != stage { @move_on() }
 }

@@ -5,6 +5,7 @@ import ./account
 import ./board
 import ./deal
 import ./lobby
+import ./pace
 import ./moves
 import ./state { database }
 
@@ -17,6 +18,7 @@ pub fn add(edit router: backend.Router) {
   board.add_routes(edit router)
   deal.add_routes(edit router)
   lobby.add_routes(edit router)
+  pace.add_routes(edit router)
   moves.add_routes(edit router)
   backend.add_sign_out(edit router, database)
 }

@@ -11,7 +11,9 @@ import ./game { Game, PlayerId }
 pub data GameIndexes { open_by_host: store.Index<Text> }
 
 pub GameIndexes is store.Indexes<Text, Game> {
-  fn add_keys(edit self, _code: Text, game: Game) { @open_by_host.add(game.host_id) }
+  fn add_keys(edit self, _code: Text, game: Game) {
+    if game.stage is not :over { @open_by_host.add(game.host_id) }
+  }
 }
 
 pub type Jars = Map<PlayerId, Strength>
