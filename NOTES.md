@@ -41,3 +41,4 @@ Each has been decided for now, as it says here.
 - The same two may test again in a later round.
 - A stage ends when every player is ready. A new test clears both testers' readiness, and pairing off counts as being ready.
 - The host may end a stage early, and so may any player once it has lasted ten minutes. Nothing ends by the clock alone.
+- A test can be reported at any time until the reveal, once by each tester.

@@ -27,6 +27,7 @@ fn set_up_users(name: Str) -> Customer {
   friends = ["b", "c", "d"].map(letter => sit_down(joined("{letter}-{name}"), code))
   host.deal()
   take_turn(host, friends[0])
+  host.report(1, :pink)
   host.move_on_to(:pairing)
   take_turn(host, friends[1])
   host.move_on()

@@ -21,7 +21,7 @@ pub data Seat {
   is_ready: Bool,
 }
 
-pub data Tester { id: PlayerId, name: Text, is_me: Bool }
+pub data Tester { id: PlayerId, name: Text, is_me: Bool, said: Color? }
 
 // `color` is none unless the viewer may see it.
 pub data Test { round: Round, first: Tester, second: Tester, color: Color? }
@@ -92,13 +92,14 @@ fn tests(game: Game, seen: Sight, me: Str) -> List<Test> {
   var shown = List<Test>()
   for i, mix in game.mixes {
     :round(round) = mix.stage else continue
-    (first, second) = (tester(game, mix.first, me), tester(game, mix.second, me))
+    first = tester(game, round, mix.first, me)
+    second = tester(game, round, mix.second, me)
     shown.push(Test { round, first, second, color: seen.colors[i] })
   }
 
   shown
 }
 
-fn tester(game: Game, id: Str, me: Str) -> Tester {
-  Tester { id, name: game.name_of(id), is_me: id == me }
+fn tester(game: Game, round: Round, id: Str, me: Str) -> Tester {
+  Tester { id, name: game.name_of(id), is_me: id == me, said: game.reported_color(round, id) }
 }

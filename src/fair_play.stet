@@ -1,7 +1,7 @@
 // How a game may change. State.rules asks these of every change, with the game as it `was` and as
 // it is `now`, and the `actor` who made the change. They use none of the moves' own helpers, so a
 // slip in one of those can't get into its rule too.
-import ./game { Game, Invitation, Mix }
+import ./game { Game, Invitation, Mix, Report }
 
 pub fn host_decides(old_game: Game?, new_game: Game?, actor: Str) -> Bool {
   match (old_game, new_game) {
@@ -43,4 +43,20 @@ fn consents(was: Game, mix: Mix, player: Str, partner: Str, actor: Str) -> Bool 
   mix.stage == was.stage and (player == actor or was.invitations.has(invitation))
 }
 
-pub fn history_is_kept(was: Game, now: Game) -> Bool { was.mixes.all(mix => now.mixes.has(mix)) }
+// A new report is the actor's own, and the first that they've made of a test that they were in.
+pub fn reports_are_own(was: Game, now: Game, actor: Str) -> Bool {
+  now.reports.all(
+    report => was.reports.has(report) or (report.by == actor and is_first_word(was, now, report))
+  )
+}
+
+fn is_first_word(was: Game, now: Game, report: Report) -> Bool {
+  now.mixes.any(
+    mix => mix.stage == :round(report.round) and (mix.first == report.by or mix.second == report.by)
+  ) and not was.reports.any(it => it.round == report.round and it.by == report.by)
+}
+
+pub fn history_is_kept(was: Game, now: Game) -> Bool {
+  if was.stage is :over { return now.mixes == was.mixes and now.reports == was.reports }
+  was.mixes.all(mix => now.mixes.has(mix)) and was.reports.all(report => now.reports.has(report))
+}

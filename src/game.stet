@@ -1,7 +1,8 @@
 // One game, as it's saved.
 import calls
+import ../share/chemistry { Color }
 import ../share/limits { max_players }
-import ../share/stage { Stage }
+import ../share/stage { Round, Stage }
 
 // A person's is their account's id.
 pub type PlayerId = Text
@@ -25,6 +26,9 @@ fn clash(a: Mix, b: Mix) -> Bool {
     and (a.first == b.first or a.first == b.second or a.second == b.first or a.second == b.second)
 }
 
+// What a player told the table about their test, which needn't be true.
+pub data Report { round: Round, by: PlayerId, color: Color }
+
 pub data Game {
   host_id: PlayerId,
   host_name: Text,
@@ -35,6 +39,7 @@ pub data Game {
   invitations: List<Invitation> = [],  // in this stage
   ready: List<PlayerId> = [],          // for the next stage
   mixes: List<Mix> = [],               // oldest first
+  reports: List<Report> = [],
 }
   where players.size <= max_players
     // Nobody joins two tests in one round, or two final pairs.
@@ -61,6 +66,10 @@ pub fn Game.is_inviting(self, from: Str, to: Str) -> Bool {
   @invitations.has(Invitation { stage: @stage, from, to })
 }
 
+pub fn Game.reported_color(self, round: Round, id: Str) -> Color? {
+  @reports.first_where(report => report.round == round and report.by == id)?.color
+}
+
 // Returns why nobody can sit down, or none if they can.
 pub fn Game.why_closed(self) -> Text? {
   if @stage is not :lobby { return already_dealt }
@@ -74,10 +83,14 @@ pub fn Game.check_not_dealt(self) {
 
 const already_dealt = "The jars have already been dealt."
 
-// Refuses a move from a screen that's out of date.
-pub fn Game.check_stage(self, seen: Stage) {
+pub fn Game.check_in_play(self) {
   if @stage is :lobby { fail calls.invalid("The jars haven't been dealt yet.") }
   if @stage is :over { fail calls.invalid("This game is over.") }
+}
+
+// Refuses a move from a screen that's out of date.
+pub fn Game.check_stage(self, seen: Stage) {
+  @check_in_play()
   if @stage != seen {
     fail calls.invalid("Too late: the game has moved on to {@stage.title().lower_ascii()}.")
   }

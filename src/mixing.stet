@@ -1,7 +1,9 @@
-// Inviting someone to mix, and answering. In a round that makes a test, and at the pairing off it
-// makes a final pair.
+// Inviting someone to mix, answering, and reporting the color. In a round, mixing makes a test, and
+// at the pairing off it makes a final pair.
 import calls
-import ./game { Game, Invitation, Mix }
+import ../share/chemistry { Color }
+import ../share/stage { Round }
+import ./game { Game, Invitation, Mix, Report }
 
 // A player has one invitation out at a time, so this replaces any other. Two who have invited each
 // other have both consented, and mix at once.
@@ -30,11 +32,22 @@ pub fn decline(edit game: Game, guest: Str, from: Str) {
 
 pub fn withdraw(edit game: Game, from: Str) { game.invitations.retain(it => it.from != from) }
 
-fn check_can_mix(game: Game, player: Str, other: Str) {
-  if not game.stage.is_in_play() {
-    fail calls.invalid("This game isn't being played right now.")
+// This isn't given the jars, so nothing about it can show whether the report is true.
+pub fn report(edit game: Game, by: Str, round: Round, color: Color) {
+  game.check_in_play()
+  if not game.mixes.any(it => it.stage == :round(round) and it.has(by)) {
+    fail calls.invalid("You didn't test in round {round}.")
   }
 
+  if game.reported_color(round, by) is some(said) {
+    fail calls.invalid("You've already told the table that it was {said.name}.")
+  }
+
+  game.reports.push(Report { round, by, color })
+}
+
+fn check_can_mix(game: Game, player: Str, other: Str) {
+  game.check_in_play()
   if player == other { fail calls.invalid("You can't mix with yourself.") }
   if not game.players.has(other) { fail calls.invalid("That player isn't in this game.") }
 

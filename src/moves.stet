@@ -1,7 +1,8 @@
-// The moves of a game. Each takes the stage that was on the player's screen, so that a yes to a
-// test can't arrive late and be taken as a yes to something else.
+// The moves of a game. An invitation and its answer take the stage that was on the player's screen,
+// so that a yes to a test can't arrive late and be taken as a yes to something else.
 import server/backend { Now, User }
-import ../share/stage { Stage }
+import ../share/chemistry { Color }
+import ../share/stage { Round, Stage }
 import ./access
 import ./mixing
 import ./state { State }
@@ -47,5 +48,12 @@ export mutation withdraw(user: User, edit db: State, code: Text, stage: Stage) {
   var game = access.game_to_play(db, user, code)
   game.check_stage(stage)
   mixing.withdraw(edit game, user.id)
+  db.games.put(code, game)
+}
+
+// A test may be reported in a later round too, up to the reveal.
+export mutation report(user: User, edit db: State, code: Text, round: Round, color: Color) {
+  var game = access.game_to_play(db, user, code)
+  mixing.report(edit game, user.id, round, color)
   db.games.put(code, game)
 }

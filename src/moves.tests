@@ -108,3 +108,29 @@ test "a test is made once, and keeps its color, through a crash and a repeat" {
     expect colors_seen(ann) == [some(:pink)]
   })
 }
+
+test "a player may report any color, and the table can't tell a fib from the truth" {
+  said = each(Color.pink, Color.purple, Color.green)
+  play(() => {
+    (ann, bo, cy, _) = four_with([-3, 3, -1, 2])
+    ann.mix_with(bo)
+    ann.report(1, said)
+    heard = copy cy.board().tests[0]
+    expect heard.first.said == said and heard.second.said is none and heard.color is none
+  })
+}
+
+test "a report is of one's own test, may come late, and can't be changed" {
+  play(() => {
+    (ann, bo, cy, _) = four_with([-3, 3, -1, 2])
+    ann.mix_with(bo)
+    expect cy.report(1, :pink) fails e and e.message == "You didn't test in round 1."
+    ann.move_on_to(:pairing)
+    expect ann.report(2, :pink) fails e and e.message == "You didn't test in round 2."
+    ann.report(1, :green)
+    expect ann.report(1, :purple) fails e
+      and e.message == "You've already told the table that it was green."
+    ann.move_on()
+    expect bo.report(1, :purple) fails e and e.message == "This game is over."
+  })
+}

@@ -2,8 +2,8 @@
 import calls { Seen }
 import test_tabs { BrowserTab }
 import server/scenarios { TestClient }
-import ../share/chemistry { Strength }
-import ../share/stage { Stage }
+import ../share/chemistry { Color, Strength }
+import ../share/stage { Round, Stage }
 import ./account { joined }
 import ./board { Board, Seat }
 import ./deal
@@ -63,6 +63,10 @@ pub fn Friend.accept(self, other: Friend) {
 pub fn Friend.mix_with(self, other: Friend) {
   @invite(other)
   other.accept(self)
+}
+
+pub fn Friend.report(self, round: Round, color: Color) {
+  @client.send(Server.moves.report(@code, round, color))
 }
 
 pub fn Friend.set_ready(self, is_ready: Bool) {

@@ -64,6 +64,9 @@ pub State is saved_state.Stored {
     both_consent = all_edits(before, after, (was, now) => fair_play.both_consent(was, now, actor))
     tx.guard_rule("a test or a chosen pair needs both players' consent", both_consent)
 
+    own_reports = all_edits(before, after, (was, now) => fair_play.reports_are_own(was, now, actor))
+    tx.guard_rule("a player reports only their own tests, and each only once", own_reports)
+
     is_kept = all_edits(before, after, fair_play.history_is_kept)
     tx.guard_rule("what has happened is never changed or taken back", is_kept)
 

@@ -1,7 +1,7 @@
 // These tests break each rule in `State.rules` on purpose. The mutations never do, so nothing else
 // would notice if a rule were weakened or removed.
 import ../share/stage { Stage }
-import ./game { Invitation, Mix, Player }
+import ./game { Invitation, Mix, Player, Report }
 
 const code = "BCDFGH"
 
@@ -97,7 +97,26 @@ test "an invitation isn't consent once it's declined, or for another stage or pa
   expect not allows_edit("bo", start, it => it.mixes.push(ann_with_bo))
 }
 
-test "a test is never taken back" {
-  start = Game { ..sample_game(:round(2)), mixes: [ann_with_bo] }
+const ann_says_pink = Report { round: 2, by: "ann", color: :pink }
+
+test "a player reports only their own tests, and each only once" {
+  (tested, actor) = (Game { ..sample_game(:round(3)), mixes: [ann_with_bo] }, each("ann", "bo"))
+  expect allows_edit(actor, tested, it => it.reports.push(ann_says_pink)) == (actor == "ann")
+  expect not allows_edit("cy", tested, it => it.reports.push(Report { ..ann_says_pink, by: "cy" }))
+  expect not allows_edit("ann", tested, it => it.reports.push(Report { ..ann_says_pink, round: 1 }))
+
+  reported = Game { ..tested, reports: [ann_says_pink] }
+  expect not allows_edit("ann", reported, it => it.reports.push(Report {
+    ..ann_says_pink,
+    color: :green,
+  }))
+}
+
+test "what has happened is never changed or taken back" {
+  start = Game { ..sample_game(:round(2)), mixes: [ann_with_bo], reports: [ann_says_pink] }
   expect not allows_edit("ann", start, it => it.mixes.clear())
+  expect not allows_edit("ann", start, it => it.reports.clear())
+
+  finished = Game { ..sample_game(:over), mixes: [ann_with_bo] }
+  expect not allows_edit("ann", finished, it => it.reports.push(ann_says_pink))
 }
