@@ -5,6 +5,9 @@ pub const strongest = 5
 // An acid is below zero, and a base is above it.
 pub type Strength = Int where -strongest <= it <= strongest
 
+// Two strengths, added.
+pub type Total = Int where -2 * strongest <= it <= 2 * strongest
+
 pub type Color = pink | purple | green
 
 pub fn color_of(total: Int) -> Color {

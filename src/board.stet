@@ -5,6 +5,7 @@ import ../share/stage { Round, Stage }
 import ./access
 import ./codes
 import ./game { Game, Mix, PlayerId }
+import ./results { Results }
 import ./sight { Sight }
 import ./state { State }
 
@@ -34,6 +35,7 @@ pub data Board {
   stage: Stage,
   seats: List<Seat>,
   tests: List<Test>,
+  results: Results?,
 }
 
 // All that's shown to someone who has the code but isn't in the game.
@@ -66,6 +68,7 @@ fn board(code: Str, game: Game, seen: Sight, me: Str) -> Board {
     stage: game.stage,
     seats: game.players.keys().map(id => seat(game, id, me)),
     tests: tests(game, seen, me),
+    results: seen.jars.map(jars => results.of(game, jars, me)),
   }
 }
 
