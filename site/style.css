@@ -6,6 +6,8 @@
 :root {
   --radius: 0.8rem;
   --font-heading: "Iowan Old Style", "Palatino Linotype", Georgia, serif;
+  --font-size: 15px;
+  --wash: color-mix(in oklab, var(--primary) 12%, var(--card));
   --glass: light-dark(#8d7c9f, #a695b8);
   --clear: light-dark(#d9e4f0, #46506a);
 }
@@ -17,6 +19,8 @@
 .tint-clear { --tint: var(--clear); --tint-text: var(--muted-foreground) }
 .tinted { color: var(--tint-text) }
 
+main.flow > section { border-top: 1px solid var(--border) }
+h2 { font-family: var(--font-heading); font-size: 1.2rem }
 body { background: color-mix(in oklab, var(--background), var(--primary) 4%) }
 
 .sign-in { width: 100%; max-width: 24rem; margin-inline: auto }

@@ -4,13 +4,15 @@ import ../../src/lobby
 import ./glassware { Jar }
 import ./layout { Shell }
 import ./lobby_view { Lobby }
+import ./play_view { Play }
 
 view GameScreen(code: Text) at "/games/{code}" in Shell {
   live visit = await Server.board.visit(code)
 
   match @visit {
     :outside(doorstep) => <Invitation doorstep={doorstep}/>
-    :inside(board) => <Lobby board={board}/>
+    :inside(board) if board.stage is :lobby => <Lobby board={board}/>
+    :inside(board) => <Play board={board}/>
   }
 }
 

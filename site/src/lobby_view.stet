@@ -1,11 +1,13 @@
 // A game before the deal, while its players gather.
 import browser
+import calls
 import icons { Icon }
 import router
 import widgets/dialog
 import widgets/toasts
 import ../../share/limits { max_players, min_players }
 import ../../src/board { Board, Seat }
+import ../../src/deal
 import ../../src/lobby
 import ./glassware { Jar }
 import ./rules { HowToPlay }
@@ -27,6 +29,7 @@ pub view Lobby(board: Board) {
         <li class="vacant"><Jar/><span class="muted">"Empty seat"</span></li>
       }
     </ul>
+    <DealRow board={board}/>
     <section>
       <h2>"While you wait"</h2>
       <HowToPlay/>
@@ -70,6 +73,35 @@ view LobbySeat(board: Board, seat: Seat) {
       </button>
     }
   </li>
+}
+
+view DealRow(board: Board) {
+  // Arrivals are expected here, so only one that the host hasn't been shown yet stops the deal.
+  live players = board.seats.map(seat => seat.id)
+  live missing = min_players - board.seats.size
+
+  <div class="row">
+    <p class="muted" role="status">
+      if @missing > 0 {
+        "It takes {@missing.with_noun("more player", "more players")}."
+      } else if board.seats.size % 2 == 1 {
+        "With {board.seats.size} players, one will end up without a partner."
+      } else if board.is_host {
+        "Is everyone here? Nobody can join after the deal."
+      } else {
+        "{board.host_name} will deal when everyone's here."
+      }
+    </p>
+    if board.is_host {
+      <button
+        class="primary end"
+        disabled={@missing > 0}
+        on.click={await Server.deal.start(board.code, calls.Seen.of(@players))}
+      >
+        "Deal the jars"
+      </button>
+    }
+  </div>
 }
 
 view Exits(board: Board) {

@@ -14,7 +14,7 @@
   width: 1.75rem;
   height: 1.75rem;
   border-radius: 50%;
-  background: color-mix(in oklab, var(--primary) 14%, transparent);
+  background: var(--wash);
   color: var(--primary-text);
   font-weight: 700;
 }

@@ -1,0 +1,40 @@
+// Who the game is waiting for, and the buttons that take it on.
+import widgets/dialog
+import ../../src/board { Board }
+import ../../src/pace
+import ./reading { join_names, my_seat }
+
+pub view PaceBar(board: Board) {
+  live may_move_on = Server.pace.may_move_on(board.code)
+  live unready = board.seats.filter(seat => not seat.is_ready)
+  live waiting_for = join_names(@unready.map(seat => if seat.is_me { "you" } else { seat.name }))
+  live next = board.stage.next().title().lower_ascii()
+
+  <div class="pace">
+    <p class="muted waiting">
+      if not @unready.is_empty() { "Waiting for {@waiting_for}." }
+    </p>
+    if @may_move_on else false {
+      <button
+        class="ghost"
+        on.click={
+          stage = board.stage
+          detail = "Anyone who isn't ready will lose the rest of their turn."
+          if await dialog.confirm("Go on to {@next} now?", detail: detail, accept: "Go on") {
+            await Server.pace.move_on(board.code, stage)
+          }
+        }
+      >
+        "Don't wait"
+      </button>
+    }
+    if my_seat(board) is some(mine) and not (board.stage is :pairing and mine.partner is not none) {
+      <button
+        class.primary={mine.partner is not none and not mine.is_ready}
+        on.click={await Server.pace.set_ready(board.code, board.stage, not mine.is_ready)}
+      >
+        if mine.is_ready { "I'm not ready" } else { "Ready for {@next}" }
+      </button>
+    }
+  </div>
+}

@@ -1,0 +1,39 @@
+// A game that's under way.
+import ../../share/stage { Stage, round_count }
+import ../../src/board { Board }
+import ./move_card { MoveCard }
+import ./pace_bar { PaceBar }
+import ./seats { Seats }
+
+pub view Play(board: Board) {
+  live is_invited = board.seats.any(seat => seat.asking is :they_invite_me)
+
+  <title>"{if @is_invited { "You're invited! " } else { "" }}{board.stage.title()}"</title>
+  <main class="flow">
+    <header>
+      <hgroup>
+        <h1 aria-live="polite">{board.stage.title()}</h1>
+        <p>"{board.host_name}'s game"</p>
+      </hgroup>
+      <Progress stage={board.stage}/>
+    </header>
+    <div class="card move">
+      <MoveCard board={board}/>
+      <PaceBar board={board}/>
+    </div>
+    <Seats board={board}/>
+  </main>
+}
+
+view Progress(stage: Stage) {
+  <ol class="progress" aria-label="Stages">
+    for position in 1..=round_count + 1 {
+      <li
+        class.done={position < stage.position()}
+        aria-current={if position == stage.position() { "step" }}
+      >
+        if position <= round_count { "{position}" } else { "Pair off" }
+      </li>
+    }
+  </ol>
+}

@@ -1,0 +1,19 @@
+.seats { display: grid; grid-template-columns: repeat(auto-fill, minmax(10rem, 1fr)); gap: 0.6rem; padding: 0 }
+
+.seats li {
+  position: relative;
+  display: grid;
+  grid-template: 1fr auto / auto 1fr;
+  align-items: center;
+  column-gap: 0.6rem;
+  margin: 0;
+  padding: 0.75rem;
+  --jar-width: 2.4rem;
+}
+
+.seats .mine { border-color: var(--primary) }
+.who { display: grid; overflow-wrap: anywhere }
+.ready { position: absolute; top: -0.5rem; inset-inline-end: 0.5rem }
+button { grid-column: 1 / -1; margin-top: 0.6rem }
+.invite { background: var(--wash); color: var(--primary-text); font-weight: 600 }
+.invite:hover { background: var(--primary); color: var(--primary-foreground) }

@@ -1,0 +1,66 @@
+// The players of a game that's under way, with the buttons that invite them.
+import icons { Icon }
+import ../../src/board { Board, Seat }
+import ../../src/moves
+import ./glassware { Jar }
+import ./move_card { confirm_partner }
+import ./reading { my_seat }
+
+pub view Seats(board: Board) {
+  live is_choosing = my_seat(board) is some(mine) and mine.partner is none
+
+  <ul class="seats" aria-label="Players">
+    for seat in board.seats {
+      <li class="card" class.mine={seat.is_me}>
+        <Jar/>
+        <div class="who">
+          <strong>{seat.name}</strong>
+          <small class="muted state">{situation(board, seat)}</small>
+        </div>
+        if seat.is_ready {
+          <span class="badge success ready"><Icon name={icons.check}/>"Ready"</span>
+        }
+        if @is_choosing and not seat.is_me and seat.partner is none {
+          <InviteButton board={board} seat={seat}/>
+        }
+      </li>
+    }
+  </ul>
+}
+
+fn situation(board: Board, seat: Seat) -> Text {
+  if seat.partner is some(partner) {
+    return if board.stage is :pairing { "Paired with {partner}" } else { "Tested with {partner}" }
+  }
+
+  match seat.asking {
+    :they_invite_me => "Is inviting you"
+    :i_invite_them => "Hasn't answered yet"
+    :they_declined => "Said no thanks"
+    :nobody => if seat.is_me { "That's you" } else { "Free" }
+  }
+}
+
+view InviteButton(board: Board, seat: Seat) {
+  if seat.asking is :i_invite_them {
+    <button
+      class="small"
+      aria-label="Stop inviting {seat.name}"
+      on.click={await Server.moves.withdraw(board.code, board.stage)}
+    >
+      "Take it back"
+    </button>
+  } else {
+    <button
+      class="small invite"
+      aria-label="Invite {seat.name}"
+      on.click={
+        stage = board.stage
+        if stage is :pairing and not await confirm_partner(seat.name) { return }
+        await Server.moves.invite(board.code, stage, seat.id)
+      }
+    >
+      if board.stage is :pairing { "Invite to pair off" } else { "Invite to test" }
+    </button>
+  }
+}

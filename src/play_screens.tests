@@ -1,0 +1,113 @@
+// Scenes in which a game is played through the page.
+import test_tabs { BrowserTab, css }
+import server/scenarios { becomes_true, wait }
+import ./account { joined }
+import ./main { play }
+import ./party { four_with, gather, sit_down }
+
+with scenarios, test_tabs
+
+// Waits for someone else's move to show, and then for the page to trust a click again.
+fn sees(tab: BrowserTab, text: Str) -> Bool {
+  is_shown = becomes_true(3s, () => tab.is_visible(text))
+  wait(1s)
+  is_shown
+}
+
+test "the host can deal once four have sat down" {
+  play(() => {
+    [ann, bo, _] = gather(["Ann", "Bo", "Cy"]) else panic("three friends")
+    (host, guest) = (ann.open_tab(), bo.open_tab())
+    expect host.is_disabled("Deal the jars") and host.is_visible("It takes 1 more player.")
+    _ = sit_down(joined("Di"), ann.code)
+    expect sees(guest, "Ann will deal when everyone's here.")
+      and not guest.is_visible("Deal the jars")
+    host.click("Deal the jars")
+    expect sees(guest, "Who will you test with?") and guest.title() == "Round 1"
+  })
+}
+
+test "two players agree to a test, and see a color that the others don't" {
+  play(() => {
+    (ann, bo, cy, _) = four_with([-3, 2, -1, 2])
+    (anns, bos, cys) = (ann.open_tab(), bo.open_tab(), cy.open_tab())
+    anns.click("Invite Bo")
+    expect anns.is_visible("Waiting for Bo to answer")
+    expect sees(bos, "Ann wants to test with you") and not cys.is_visible("Accept Ann")
+    bos.click("Accept Ann")
+    expect bos.is_visible("It turned pink")
+    expect sees(anns, "You and Bo add up to less than zero. Nobody else saw it.")
+    expect cys.texts(css(".seats .state"))
+      == ["Tested with Bo", "Tested with Ann", "That's you", "Free"]
+    expect cys.texts(css(".seats button")) == ["Invite to test"]
+      and anns.count(css(".seats button")) == 0
+    expect not cys.has_text(css("main"), "It turned")
+
+    anns.click("Say green for round 1")
+    bos.click("Say pink for round 1")
+    expect anns.is_visible("You told the table green, which is a fib.")
+    expect bos.is_visible("You told the table pink, which is true.")
+  })
+}
+
+test "whoever is turned down is told, and can take back another invitation" {
+  play(() => {
+    (ann, bo, _, _) = four_with([-3, 2, -1, 2])
+    (anns, bos) = (ann.open_tab(), bo.open_tab())
+    anns.click("Invite Bo")
+    expect sees(bos, "Decline Ann")
+    bos.click("Decline Ann")
+    expect sees(anns, "Said no thanks")
+    anns.click("Invite Cy")
+    wait(1s)
+    anns.click("Stop inviting Cy")
+    expect anns.is_visible("Who will you test with?")
+  })
+}
+
+test "a player whose yes is overtaken is told why" {
+  play(() => {
+    (ann, bo, cy, _) = four_with([-3, 2, -1, 2])
+    ann.invite(bo)
+    bos = bo.open_tab()
+    bos.set_network(:late_request(1s))
+    bos.click("Accept Ann")
+    cy.mix_with(ann)
+    expect sees(bos, "Ann has already tested this round.")
+  })
+}
+
+test "a lost or repeated Ready doesn't carry over into the next round" {
+  play(() => {
+    (ann, bo, cy, di) = four_with([-3, 2, -1, 2])
+    for friend in [ann, cy] { friend.set_ready(true) }
+    bos = bo.open_tab()
+    expect bos.is_visible("Waiting for you and Di.") and not bos.is_visible("Don't wait")
+    di.set_ready(true)
+    expect sees(bos, "Waiting for you.")
+    bos.set_network(each(:lost_request(1), :lost_reply(1), :repeat(5s)))
+    bos.click("Ready for round 2")
+    wait(45s)
+    expect bos.texts(css("h1")) == ["Round 2"] and bos.texts(css("[aria-current=step]")) == ["2"]
+    expect bos.is_visible("Waiting for Ann, you, Cy and Di.")
+  })
+}
+
+test "pairing off and not waiting both ask first" {
+  play(() => {
+    (ann, bo, _, _) = four_with([-3, 2, -1, 2])
+    ann.move_on_to(:round(4))
+    anns = ann.open_tab()
+    anns.click("Don't wait")
+    anns.click("Go on")
+    bo.invite(ann)
+    expect sees(anns, "Bo wants to pair off with you")
+    anns.click("Accept Bo")
+    anns.click("Cancel")
+    expect ann.seat_of(ann).partner is none
+    anns.click("Accept Bo")
+    anns.click(css("dialog button", text: "Pair off"))
+    expect anns.is_visible("You've paired off with Bo")
+      and not anns.has_text(css("main"), "It turned")
+  })
+}
