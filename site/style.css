@@ -19,6 +19,15 @@
 .tint-clear { --tint: var(--clear); --tint-text: var(--muted-foreground) }
 .tinted { color: var(--tint-text) }
 
+.swatch {
+  padding: 0.1rem 0.55rem;
+  border-radius: 1rem;
+  background: color-mix(in oklab, var(--tint) 18%, var(--card));
+  color: var(--tint-text);
+  font-size: 0.85rem;
+  font-weight: 600;
+}
+
 main.flow > section { border-top: 1px solid var(--border) }
 h2 { font-family: var(--font-heading); font-size: 1.2rem }
 body { background: color-mix(in oklab, var(--background), var(--primary) 4%) }

@@ -111,3 +111,30 @@ test "pairing off and not waiting both ask first" {
       and not anns.has_text(css("main"), "It turned")
   })
 }
+
+test "the list and the map show what was said, and not what was seen" {
+  play(() => {
+    (ann, bo, cy, di) = four_with([-3, 3, -1, 2])
+    ann.mix_with(bo)
+    ann.report(1, :pink)
+    bo.report(1, :green)
+    ann.move_on()
+    di.mix_with(cy)
+    cy.report(2, :purple)
+
+    tab = ann.open_tab()
+    expect tab.texts(css(".testimony h3")) == ["Round 2", "Round 1"]
+    expect tab.texts(css(".word strong")) == ["Di", "Cy", "Ann", "Bo"]
+    expect tab.texts(css(".word small"))
+      == ["hasn't said", "says purple", "says pink", "says green"]
+    expect tab.texts(css(".between")) == ["+", "Someone fibs"]
+
+    // Ann sits at the top of the map, and the others follow clockwise.
+    expect tab.texts(css("svg .name")) == ["Ann", "Bo", "Cy", "Di"]
+    starts = ["pink", "green", "purple", "clear"].map(tint => {
+      Text((tab.attribute(css(".half.tint-{tint}"), "d") else "").cut('Q').0)
+    })
+
+    expect starts == ["M190 45 ", "M325 180 ", "M190 315 ", "M55 180 "]
+  })
+}

@@ -4,6 +4,7 @@ import ../../src/board { Board }
 import ./move_card { MoveCard }
 import ./pace_bar { PaceBar }
 import ./seats { Seats }
+import ./testimony { Testimony }
 
 pub view Play(board: Board) {
   live is_invited = board.seats.any(seat => seat.asking is :they_invite_me)
@@ -22,6 +23,7 @@ pub view Play(board: Board) {
       <PaceBar board={board}/>
     </div>
     <Seats board={board}/>
+    <Testimony board={board}/>
   </main>
 }
 

@@ -1,0 +1,88 @@
+// The table from above, with a line for each test. Each half of a line has the color that the
+// player at that end reported, until the reveal gives the whole line its true one.
+import ../../share/chemistry { Color, color_of, signed }
+import ../../share/stage { round_count }
+import ../../src/board { Board, Test }
+import ./glassware { JarShape, tint_class }
+
+data Point { x: F64, y: F64 }
+
+const center = Point { x: 190.0, y: 180.0 }
+const radius = 135.0
+const full_turn = 6.283185307179586
+
+// The first seat is at the top, and the rest follow clockwise.
+fn seat_point(seat: Int, count: Int) -> Point {
+  angle = full_turn * F64(seat) / F64(count)
+  Point { x: center.x + radius * angle.sin(), y: center.y - radius * angle.cos() }
+}
+
+// Each round's lines bend by a different amount, so that a repeated test doesn't hide the first.
+fn bend_point(from: Point, to: Point, round: Int) -> Point {
+  (dx, dy) = (to.x - from.x, to.y - from.y)
+  sideways = 19.0 * (F64(round) - F64(round_count + 1) / 2.0) / (dx * dx + dy * dy).sqrt()
+  Point { x: (from.x + to.x) / 2.0 - dy * sideways, y: (from.y + to.y) / 2.0 + dx * sideways }
+}
+
+fn Point.text(self) -> Text { "{@x.to_fixed(0)} {@y.to_fixed(0)}" }
+
+pub view TestMap(board: Board) {
+  <figure>
+    <svg viewBox="0 0 380 370" role="img" aria-label="Who has tested with whom">
+      <circle class="tabletop" cx={center.x} cy={center.y} r={radius}/>
+      for i, made in board.tests key i { <TestLine board={board} made={made}/> }
+      for i, seat in board.seats {
+        at = seat_point(i, board.seats.size)
+        strength = board.results?.jars.get(i)?.strength
+        <g transform="translate({at.text()})">
+          <g class={tint_class(strength.map(color_of))} transform="scale(0.62) translate(-30 -36)">
+            <JarShape label={strength.map(signed) else "?"}/>
+          </g>
+          <text class="name" y={if at.y < center.y - 1.0 { -28 } else { 37 }}>
+            {short_name(seat.name)}
+          </text>
+        </g>
+      }
+    </svg>
+    <figcaption class="muted">
+      if board.stage is :over {
+        "Each line is a test, in its true color."
+      } else {
+        "Each line is a test. Its ends show what each player says."
+      }
+    </figcaption>
+  </figure>
+}
+
+fn short_name(name: Str) -> Text {
+  if name.char_count() <= 10 { name } else { "{name.first_bytes(9)}…" }
+}
+
+view TestLine(board: Board, made: Test) {
+  first = board.seats.find_where(seat => seat.id == made.first.id) else return
+  second = board.seats.find_where(seat => seat.id == made.second.id) else return
+  (from, to) = (seat_point(first, board.seats.size), seat_point(second, board.seats.size))
+  bend = if first < second {
+    bend_point(from, to, made.round)
+  } else {
+    bend_point(to, from, made.round)
+  }
+
+  colors = if board.stage is :over {
+    (made.color, made.color)
+  } else {
+    (made.first.said, made.second.said)
+  }
+
+  <Half end={from} far_end={to} bend={bend} color={colors.0}/>
+  <Half end={to} far_end={from} bend={bend} color={colors.1}/>
+  <g class="round" transform="translate({bend.text()})">
+    <circle r="8"/><text y="4">"{made.round}"</text>
+  </g>
+}
+
+view Half(end: Point, far_end: Point, bend: Point, color: Color?) {
+  pull = Point { x: bend.x + (end.x - far_end.x) / 4.0, y: bend.y + (end.y - far_end.y) / 4.0 }
+
+  <path class="half {tint_class(color)}" d="M{end.text()} Q{pull.text()} {bend.text()}"/>
+}
