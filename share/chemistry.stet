@@ -20,6 +20,21 @@ pub fn color_of(total: Int) -> Color {
 
 expect [-10, -1, 0, 1, 10].map(color_of) == [:pink, :pink, :purple, :green, :green]
 
+// These are in the order of their real pH.
+pub table contents(strength: Strength) -> Str {
+  -5 => "lemon juice"
+  -4 => "vinegar"
+  -3 => "orange juice"
+  -2 => "tomato juice"
+  -1 => "black coffee"
+  0  => "plain water"
+  1  => "seawater"
+  2  => "baking soda"
+  3  => "hand soap"
+  4  => "washing soda"
+  5  => "limewater"
+}
+
 // Writes a strength or a total with its sign.
 pub fn signed(number: Int) -> Text {
   if number < 0 { "−{number.abs()}" } else if number > 0 { "+{number}" } else { "0" }

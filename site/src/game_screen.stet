@@ -5,6 +5,7 @@ import ./glassware { Jar }
 import ./layout { Shell }
 import ./lobby_view { Lobby }
 import ./play_view { Play }
+import ./reveal_view { Reveal }
 
 view GameScreen(code: Text) at "/games/{code}" in Shell {
   live visit = await Server.board.visit(code)
@@ -12,6 +13,7 @@ view GameScreen(code: Text) at "/games/{code}" in Shell {
   match @visit {
     :outside(doorstep) => <Invitation doorstep={doorstep}/>
     :inside(board) if board.stage is :lobby => <Lobby board={board}/>
+    :inside(board) if board.results is some(results) => <Reveal board={board} results={results}/>
     :inside(board) => <Play board={board}/>
   }
 }

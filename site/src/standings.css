@@ -1,0 +1,1 @@
+.pair { white-space: normal }
