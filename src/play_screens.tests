@@ -138,3 +138,26 @@ test "the list and the map show what was said, and not what was seen" {
     expect starts == ["M190 45 ", "M325 180 ", "M190 315 ", "M55 180 "]
   })
 }
+
+test "the notebook has one's own tests, and odds that go by them" {
+  play(() => {
+    (ann, bo, cy, di) = four_with([-3, 3, -1, 2])
+    cy.mix_with(ann)
+    bo.mix_with(di)
+    ann.move_on()
+    ann.mix_with(cy)
+    ann.move_on()
+
+    tab = ann.open_tab()
+    expect tab.texts(css(".entry")) == ["pink with Cy in round 1", "pink with Cy in round 2"]
+
+    // Counted separately, 5,395 deals fit. Ann has an acid in 3,760 of them, and a base in 1,210.
+    expect tab.is_visible("By your tests alone, it's 70% likely an acid and 22% a base.")
+    bars = tab.texts(css(".bars li"))
+    expect [bars[0], bars[5], bars[10]] == ["−5 is 18% likely", "0 is 8% likely", "+5 is 0% likely"]
+
+    tab.click("Say green for round 1")
+    expect tab.is_visible("You told the table green, which is a fib.")
+    expect bo.board().tests.map(it => it.second.said) == [some(:green), none, none]
+  })
+}

@@ -2,6 +2,7 @@
 import ../../share/stage { Stage, round_count }
 import ../../src/board { Board }
 import ./move_card { MoveCard }
+import ./notebook { Notebook }
 import ./pace_bar { PaceBar }
 import ./seats { Seats }
 import ./testimony { Testimony }
@@ -18,12 +19,19 @@ pub view Play(board: Board) {
       </hgroup>
       <Progress stage={board.stage}/>
     </header>
-    <div class="card move">
-      <MoveCard board={board}/>
-      <PaceBar board={board}/>
+    <div class="kitchen">
+      <div class="stack bench">
+        <div class="card move">
+          <MoveCard board={board}/>
+          <PaceBar board={board}/>
+        </div>
+        <Seats board={board}/>
+      </div>
+      <div class="stack side">
+        if board.is_playing { <Notebook board={board}/> }
+      </div>
+      <Testimony board={board}/>
     </div>
-    <Seats board={board}/>
-    <Testimony board={board}/>
   </main>
 }
 

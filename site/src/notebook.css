@@ -1,0 +1,10 @@
+ul { display: grid; gap: 0.75rem; margin: 0; padding: 0 }
+ul li { display: flex; align-items: start; gap: 0.75rem; margin: 0; font-size: 0.9rem; --tube-width: 0.9rem }
+.entry { font-size: 1rem }
+.entry strong { text-transform: capitalize }
+.hunch { font-size: 0.9rem }
+
+.bars { display: flex; align-items: end; gap: 3px; margin: 0.75rem 0 0; padding: 0; list-style: none }
+.bars li { position: relative; display: grid; flex: 1; margin: 0; text-align: center }
+.bar { border-radius: 4px 4px 0 0; background: var(--tint); transition: height 0.6s }
+.bars small { border-top: 1px solid var(--border); color: var(--muted-foreground); font-size: 0.72rem }
