@@ -15,7 +15,7 @@ Each has been decided for now, as it says here.
 - **A visitor** may read how to play, create an account and sign in.
 - **Anyone who is signed in** may host a game. With a game's code they see who hosts it and whether there's room, and may take a seat until the deal. They see nothing else of it.
 - **A player** sees who is at the table, who tested with whom, every report and the table talk. They see the colors of their own tests and the invitations that they sent or got. They invite, answer, report and talk only in their own name. They may move on a game that has stalled.
-- **The host** may also remove players before the deal, deal, move the game on, and call it off before the reveal. The host sees no secret that a player wouldn't.
+- **The host** may also seat bots and remove players before the deal, deal, move the game on, and call it off before the reveal. The host sees no secret that a player wouldn't.
 - Nobody is in charge of the site, and there are no roles outside a game.
 
 ### The game
@@ -42,3 +42,5 @@ Each has been decided for now, as it says here.
 - A stage ends when every player is ready. A new test clears both testers' readiness, and pairing off counts as being ready.
 - The host may end a stage early, and so may any player once it has lasted ten minutes. Nothing ends by the clock alone.
 - A test can be reported at any time until the reveal, once by each tester.
+- The host may seat bots, which see just what a person would. A bot tests with whoever asks, and turns to other bots only once every person has tested or is ready. It reports every test, always fibs about purple, and fibs about one other test in five.
+- At the pairing off, a bot holds out for a free partner with whom it saw purple, until they say no. Otherwise it takes whoever asks.

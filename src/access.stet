@@ -53,10 +53,21 @@ pub fn check_may_move_on(found: Game, user: User, now: Moment) {
   }
 }
 
-// What this user may know about a game's jars. It's the only way into their table.
+// ## The jars
+// These two functions are the only way into their table.
+
 pub fn own_sight(db: State, user: User, code: Str) -> Sight {
-  found = game(db, user, code)
-  stored = db.jars.get(code) else return sight.of(found, Map(), user.id)
+  sight_of(db, code, game(db, user, code), user.id)
+}
+
+// This is none for anyone but a bot.
+pub fn bot_sight(db: State, code: Str, id: Str) -> Sight? {
+  found = try db.games.get(code)
+  if found.is_bot(id) { sight_of(db, code, found, id) } else { none }
+}
+
+fn sight_of(db: State, code: Str, found: Game, viewer: Str) -> Sight {
+  stored = db.jars.get(code) else return sight.of(found, Map(), viewer)
   jars = stored.read(private_rows.read_as(stored.owner)) else panic("that's their owner")
-  sight.of(found, jars, user.id)
+  sight.of(found, jars, viewer)
 }

@@ -17,6 +17,7 @@ pub data Seat {
   name: Text,
   is_me: Bool,
   is_host: Bool,
+  is_bot: Bool,
   partner: Text?,  // The name of whoever they've mixed with in this stage.
   asking: Asking,
   is_ready: Bool,
@@ -47,7 +48,7 @@ export query visit(user: User, db: State, typed_code: Text) -> Visit {
   code = codes.tidy(typed_code)
   game = access.game_by_code(db, code)
   if not game.has_member(user.id) { return :outside(doorstep(code, game)) }
-  :inside(board(code, game, access.own_sight(db, user, code), user.id))
+  :inside(of(code, game, access.own_sight(db, user, code), user.id))
 }
 
 fn doorstep(code: Str, game: Game) -> Doorstep {
@@ -59,7 +60,7 @@ fn doorstep(code: Str, game: Game) -> Doorstep {
   }
 }
 
-fn board(code: Str, game: Game, seen: Sight, me: Str) -> Board {
+pub fn of(code: Str, game: Game, seen: Sight, me: Str) -> Board {
   Board {
     code,
     host_name: game.host_name,
@@ -79,6 +80,7 @@ fn seat(game: Game, id: Str, me: Str) -> Seat {
     name: game.name_of(id),
     is_me: id == me,
     is_host: id == game.host_id,
+    is_bot: game.is_bot(id),
     partner: mix.map(it => game.name_of(it.other_than(id))),
     asking: asking(game, id, me),
     is_ready: game.is_ready(id),

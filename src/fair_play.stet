@@ -17,16 +17,25 @@ pub fn host_decides(old_game: Game?, new_game: Game?, actor: Str) -> Bool {
 
 pub fn seats_are_fair(was: Game, now: Game, actor: Str) -> Bool {
   if now.stage is not :lobby { return now.players == was.players }
-  now.players.all((id, _) => was.players.has(id) or id == actor)
-    and was.players.all((id, _) => now.players.has(id) or id == actor or actor == was.host_id)
+  now.players.all((id, player) => match was.players.get(id) {
+    some(seated) => seated == player
+    none => actor == if player.is_bot { was.host_id } else { id }
+  }) and was.players.all((id, _) => now.players.has(id) or id == actor or actor == was.host_id)
 }
 
 pub fn stages_are_in_order(was: Game, now: Game) -> Bool {
   now.stage.position() - was.stage.position() is 0 | 1
 }
 
+// The server makes the bots' moves, and does that for no user.
+fn speaks_for(was: Game, actor: Str, player: Str) -> Bool {
+  actor == player or (actor == "" and was.players.get(player)?.is_bot == true)
+}
+
 pub fn invitations_are_own(was: Game, now: Game, actor: Str) -> Bool {
-  now.invitations.all(it => was.invitations.has(it) or it.is_declined or it.from == actor)
+  now.invitations.all(
+    it => was.invitations.has(it) or it.is_declined or speaks_for(was, actor, it.from)
+  )
 }
 
 pub fn both_consent(was: Game, now: Game, actor: Str) -> Bool {
@@ -40,13 +49,14 @@ pub fn both_consent(was: Game, now: Game, actor: Str) -> Bool {
 // A player consents by making the change, or by an open invitation to that partner for that stage.
 fn consents(was: Game, mix: Mix, player: Str, partner: Str, actor: Str) -> Bool {
   invitation = Invitation { stage: mix.stage, from: player, to: partner, is_declined: false }
-  mix.stage == was.stage and (player == actor or was.invitations.has(invitation))
+  mix.stage == was.stage and (speaks_for(was, actor, player) or was.invitations.has(invitation))
 }
 
 // A new report is the actor's own, and the first that they've made of a test that they were in.
 pub fn reports_are_own(was: Game, now: Game, actor: Str) -> Bool {
   now.reports.all(
-    report => was.reports.has(report) or (report.by == actor and is_first_word(was, now, report))
+    report => was.reports.has(report)
+      or (speaks_for(was, actor, report.by) and is_first_word(was, now, report))
   )
 }
 

@@ -4,10 +4,10 @@ import ../share/chemistry { Color }
 import ../share/limits { max_players }
 import ../share/stage { Round, Stage }
 
-// A person's is their account's id.
+// A person's is their account's id, and a bot's is made from its name.
 pub type PlayerId = Text
 
-pub data Player { name: Text }
+pub data Player { name: Text, is_bot: Bool = false }
 
 pub data Invitation { stage: Stage, from: PlayerId, to: PlayerId, is_declined: Bool = false }
 
@@ -40,6 +40,7 @@ pub data Game {
   ready: List<PlayerId> = [],          // for the next stage
   mixes: List<Mix> = [],               // oldest first
   reports: List<Report> = [],
+  bots_due: Moment? = none,  // when its bots next look for a move
 }
   where players.size <= max_players
     // Nobody joins two tests in one round, or two final pairs.
@@ -49,6 +50,8 @@ pub data Game {
 
 // The host needn't have a seat.
 pub fn Game.has_member(self, id: Str) -> Bool { id == @host_id or @players.has(id) }
+
+pub fn Game.is_bot(self, id: Str) -> Bool { @players.get(id)?.is_bot == true }
 
 pub fn Game.name_of(self, id: Str) -> Text { @players.get(id)?.name else "Someone" }
 
@@ -101,8 +104,20 @@ pub fn Game.begin_next_stage(edit self, now: Moment) {
   @stage_began = now
   @invitations.clear()
   @ready.clear()
+  @wake_bots(now)
 }
 
-pub fn Game.go_on_if_all_ready(edit self, now: Moment) {
-  if @players.all((id, _) => @is_ready(id)) { @begin_next_stage(now) }
+pub fn Game.set_ready(edit self, id: Str, is_ready: Bool) {
+  @ready.retain(other => other != id)
+  if is_ready { @ready.push(id) }
+}
+
+// A move may have been the last that the stage was waiting for, or may need a bot's answer.
+pub fn Game.follow_move(edit self, now: Moment) {
+  if @players.all((id, _) => @is_ready(id)) { @begin_next_stage(now) } else { @wake_bots(now) }
+}
+
+// The pause lets people see each move happen.
+fn Game.wake_bots(edit self, now: Moment) {
+  if @players.any((_, player) => player.is_bot) { @bots_due = now + 300ms }
 }

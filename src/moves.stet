@@ -18,7 +18,7 @@ export mutation invite(
   var game = access.game_to_play(db, user, code)
   game.check_stage(stage)
   mixing.invite(edit game, user.id, player_id)
-  game.go_on_if_all_ready(now)
+  game.follow_move(now)
   db.games.put(code, game)
 }
 
@@ -33,14 +33,22 @@ export mutation accept(
   var game = access.game_to_play(db, user, code)
   game.check_stage(stage)
   mixing.accept(edit game, user.id, player_id)
-  game.go_on_if_all_ready(now)
+  game.follow_move(now)
   db.games.put(code, game)
 }
 
-export mutation decline(user: User, edit db: State, code: Text, stage: Stage, player_id: Text) {
+export mutation decline(
+  user: User,
+  edit db: State,
+  now: Now,
+  code: Text,
+  stage: Stage,
+  player_id: Text,
+) {
   var game = access.game_to_play(db, user, code)
   game.check_stage(stage)
   mixing.decline(edit game, user.id, player_id)
+  game.follow_move(now)
   db.games.put(code, game)
 }
 

@@ -14,9 +14,8 @@ export mutation set_ready(
 ) {
   var game = access.game_to_play(db, user, code)
   game.check_stage(stage)
-  game.ready.retain(id => id != user.id)
-  if is_ready { game.ready.push(user.id) }
-  game.go_on_if_all_ready(now)
+  game.set_ready(user.id, is_ready)
+  game.follow_move(now)
   db.games.put(code, game)
 }
 

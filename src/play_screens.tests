@@ -161,3 +161,26 @@ test "the notebook has one's own tests, and odds that go by them" {
     expect bo.board().tests.map(it => it.second.said) == [some(:green), none, none]
   })
 }
+
+test "someone on their own plays a whole game against bots" {
+  play(() => {
+    tab = joined("Ann").open_tab("/")
+    tab.click("Set up a table")
+    for _ in 0..3 { tab.click("Add a bot") }
+    tab.click("Deal the jars")
+    for (bot, next) in [
+      ("Bunsen", "round 2"), ("Fizz", "round 3"), ("Litmus", "round 4"), ("Fizz", "pairing off"),
+    ] {
+      wait(5s)
+      tab.click("Invite {bot}")
+      wait(5s)
+      expect tab.has_text(css("main"), "You and {bot}")
+      tab.click("Ready for {next}")
+    }
+
+    wait(5s)
+    expect tab.count(css(".entry")) == 4 and tab.count(css(".test-row")) == 8
+    tab.click("Ready for the reveal")
+    expect sees(tab, "What really happened")
+  })
+}

@@ -3,6 +3,7 @@ import server/backend
 import server/http
 import ./account
 import ./board
+import ./bots
 import ./deal
 import ./lobby
 import ./pace
@@ -16,11 +17,13 @@ pub fn config() -> http.Config { http.Config { calls_per_tenant: 64 } }
 pub fn add(edit router: backend.Router) {
   account.add_routes(edit router)
   board.add_routes(edit router)
+  bots.add_routes(edit router)
   deal.add_routes(edit router)
   lobby.add_routes(edit router)
   pace.add_routes(edit router)
   moves.add_routes(edit router)
   backend.add_sign_out(edit router, database)
+  router.background(bots.keep_playing)
 }
 
 // Says who sent each request.

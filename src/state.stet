@@ -8,11 +8,12 @@ import ../share/chemistry { Strength }
 import ./fair_play
 import ./game { Game, PlayerId }
 
-pub data GameIndexes { open_by_host: store.Index<Text> }
+pub data GameIndexes { open_by_host: store.Index<Text>, bots_due: store.Due }
 
 pub GameIndexes is store.Indexes<Text, Game> {
   fn add_keys(edit self, _code: Text, game: Game) {
     if game.stage is not :over { @open_by_host.add(game.host_id) }
+    @bots_due.add(game.bots_due)
   }
 }
 

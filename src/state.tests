@@ -59,6 +59,13 @@ test "people choose to sit down, and nobody comes or goes after the deal" {
   expect not allows_edit(actor, dealt, it => it.players.retain((id, _) => id != "bo"))
 }
 
+test "only the host seats a bot, and nobody can be turned into one" {
+  (lobby, actor) = (sample_game(:lobby), each("ann", "bo"))
+  bot = Player { name: "Fizz", is_bot: true }
+  expect allows_edit(actor, lobby, it => it.players["bot:Fizz"] = bot) == (actor == "ann")
+  expect not allows_edit(actor, lobby, it => it.players["bo"] = bot)
+}
+
 test "no stage is skipped or played twice" {
   expect allows_edit("ann", sample_game(:round(4)), it => it.stage = :pairing)
   expect not allows_edit("ann", sample_game(:round(4)), it => it.stage = each(:round(3), :over))
@@ -85,6 +92,14 @@ test "a test needs both players' consent" {
   invited = Game { ..uninvited, invitations: [ann_invites_bo] }
   expect allows_edit(actor, invited, it => it.mixes.push(ann_with_bo)) == (actor == "bo")
   expect not allows_edit(actor, uninvited, it => it.mixes.push(ann_with_bo))
+}
+
+test "the server consents for a bot, but never for a person" {
+  var start = Game { ..sample_game(:round(2)), invitations: [ann_invites_bo] }
+  expect not allows_edit("", start, it => it.mixes.push(ann_with_bo))
+  start.players["bo"] = Player { name: "Fizz", is_bot: true }
+  expect allows_edit("", start, it => it.mixes.push(ann_with_bo))
+  expect not allows_edit("ann", start, it => it.mixes.push(ann_with_bo))
 }
 
 test "an invitation isn't consent once it's declined, or for another stage or partner" {

@@ -28,7 +28,7 @@ view HomeScreen() at "/" in Shell {
 view HostCard() {
   <div class="card stack">
     <h2>"Host a game"</h2>
-    <p class="muted">"You'll get a link and a code to share with your friends."</p>
+    <p class="muted">"Share a link with your friends, or add bots and practice."</p>
     <div class="row">
       <button
         class="primary"

@@ -7,6 +7,7 @@ import widgets/dialog
 import widgets/toasts
 import ../../share/limits { max_players, min_players }
 import ../../src/board { Board, Seat }
+import ../../src/bots
 import ../../src/deal
 import ../../src/lobby
 import ./glassware { Jar }
@@ -61,6 +62,7 @@ view LobbySeat(board: Board, seat: Seat) {
     <strong>{seat.name}</strong>
     <span class="row">
       if seat.is_me { <span class="badge primary">"You"</span> }
+      if seat.is_bot { <span class="badge"><Icon name={icons.bot}/>"Bot"</span> }
       if seat.is_host { <span class="badge">"Host"</span> }
     </span>
     if board.is_host and not seat.is_me {
@@ -80,6 +82,12 @@ view DealRow(board: Board) {
   live players = board.seats.map(seat => seat.id)
   live missing = min_players - board.seats.size
 
+  action add_bot() {
+    queue if running
+
+    await Server.bots.add(board.code)
+  }
+
   <div class="row">
     <p class="muted" role="status">
       if @missing > 0 {
@@ -93,8 +101,12 @@ view DealRow(board: Board) {
       }
     </p>
     if board.is_host {
+      <button class="end" disabled={board.seats.size >= max_players} on.click={add_bot()}>
+        <Icon name={icons.bot}/>
+        "Add a bot"
+      </button>
       <button
-        class="primary end"
+        class="primary"
         disabled={@missing > 0}
         on.click={await Server.deal.start(board.code, calls.Seen.of(@players))}
       >

@@ -14,7 +14,10 @@ pub view Seats(board: Board) {
       <li class="card" class.mine={seat.is_me}>
         <Jar/>
         <div class="who">
-          <strong>{seat.name}</strong>
+          <strong>
+            {seat.name}
+            if seat.is_bot { <small class="muted">" bot"</small> }
+          </strong>
           <small class="muted state">{situation(board, seat)}</small>
         </div>
         if seat.is_ready {

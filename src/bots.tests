@@ -1,0 +1,102 @@
+import server/scenarios { becomes_true, kill, start, wait }
+import ../share/chemistry { Strength }
+import ./board { Seat }
+import ./dealer { Dealer }
+import ./lobby
+import ./main { play }
+import ./moves
+import ./party { Friend, gather }
+
+with scenarios
+
+// Ann has the first of these, and bots have the rest.
+fn ann_with_bots(strengths: List<Strength>) -> Friend {
+  ann = copy gather(["Ann"])[0]
+  for _ in 1..strengths.size { ann.client.send(Server.bots.add(ann.code)) }
+  Dealer.fill.answer_next(strengths)
+  ann.deal()
+  ann
+}
+
+fn invite_bot(ann: Friend, name: Str) {
+  ann.client.send(Server.moves.invite(ann.code, ann.board().stage, id_for(name)))
+  wait(10s)
+}
+
+fn seat_named(ann: Friend, name: Str) -> Seat {
+  ann.board().seats.first_where(seat => seat.name == name) else panic("they have a seat")
+}
+
+test "only the host adds a bot, and only while there's room" {
+  play(() => {
+    [ann, bo] = gather(["Ann", "Bo"]) else panic("two friends")
+    adding = Server.bots.add(ann.code)
+    expect bo.client.send(adding) fails e and e.kind is :forbidden
+    for _ in 0..10 { ann.client.send(adding) }
+    expect ann.client.send(adding) fails e and e.message == "The table is full."
+    ann.client.send(Server.lobby.remove_player(ann.code, id_for("Fizz")))
+    ann.deal()
+    expect ann.client.send(adding) fails e and e.message == "The jars have already been dealt."
+  })
+}
+
+test "bots let a person choose first, and then test, report and get ready, through a restart" {
+  play(() => {
+    ann = ann_with_bots([-3, 1, 3, 2])
+    wait(1m)
+    expect ann.board().tests.is_empty()
+    ann.client.send(Server.moves.invite(ann.code, :round(1), id_for("Fizz")))
+    kill()
+    start([])
+    wait(10s)
+
+    [mine, theirs] = ann.board().tests else panic("two tests")
+    expect mine.second.name == "Fizz" and mine.color == some(:purple)
+    expect mine.second.said is some(:pink | :green)
+    expect theirs.color is none and theirs.first.said is not none and theirs.second.said is not none
+    expect ann.board().seats.map(seat => seat.is_ready) == [false, true, true, true]
+  })
+}
+
+test "a bot holds out for its perfect match, and one with none takes whoever asks" {
+  play(() => {
+    ann = ann_with_bots([-3, 1, 2, -2])
+    invite_bot(ann, "Bunsen")  // That leaves Fizz and Litmus, who cancel out.
+    ann.move_on_to(:pairing)
+    wait(10s)
+    expect seat_named(ann, "Fizz").partner == "Litmus"
+    invite_bot(ann, "Bunsen")
+    expect ann.board().results?.standings.map(it => it.total) == [0, -2]
+  })
+}
+
+test "a bot invites a person who's its perfect match, and takes no for an answer" {
+  play(() => {
+    ann = ann_with_bots([-3, 3, 1, 2])
+    invite_bot(ann, "Bunsen")
+    ann.move_on_to(:pairing)
+    wait(10s)
+    expect seat_named(ann, "Bunsen").asking is :they_invite_me
+    ann.client.send(Server.moves.decline(ann.code, :pairing, id_for("Bunsen")))
+    wait(10s)
+    expect seat_named(ann, "Bunsen").asking is :nobody
+    invite_bot(ann, "Bunsen")
+    winners = ann.board().results?.standings.first() else panic("that was the last choice")
+    expect winners.is_chosen and (winners.first.name, winners.second.name) == ("Ann", "Bunsen")
+  })
+}
+
+test "bots never hold up a game, even at a full table of perfect matches" {
+  count = each(4, 5, 12)
+  play(() => {
+    ann = ann_with_bots(List.filled_by(count, i => if i % 2 == 0 { Strength(1) } else { -1 }))
+    for _ in 0..5 {
+      stage = ann.board().stage
+      ann.set_ready(true)
+      wait(20s)
+      expect ann.board().stage == stage.next()
+    }
+
+    expect ann.board().tests.size == 4 * ((count - 1) / 2)
+  })
+}
