@@ -44,3 +44,4 @@ Each has been decided for now, as it says here.
 - A test can be reported at any time until the reveal, once by each tester.
 - The host may seat bots, which see just what a person would. A bot tests with whoever asks, and turns to other bots only once every person has tested or is ready. It reports every test, always fibs about purple, and fibs about one other test in five.
 - At the pairing off, a bot holds out for a free partner with whom it saw purple, until they say no. Otherwise it takes whoever asks.
+- Table talk is open before, during and after a game. A message has up to 280 characters, and a game keeps its last 200.

@@ -32,6 +32,14 @@ main.flow > section { border-top: 1px solid var(--border) }
 h2 { font-family: var(--font-heading); font-size: 1.2rem }
 body { background: color-mix(in oklab, var(--background), var(--primary) 4%) }
 
+/* A game's screens have a main column, and one beside it that a phone puts second. */
+.kitchen { display: grid; grid-template-columns: minmax(0, 1fr); gap: 1rem; align-items: start }
+
+@media (min-width: 58rem) {
+  .kitchen { grid-template: auto 1fr / minmax(0, 1fr) 21rem }
+  .kitchen > .aside { grid-area: 1 / 2 / 3 }
+}
+
 .sign-in { width: 100%; max-width: 24rem; margin-inline: auto }
 .sign-in .segmented > button { flex: 1 }
 .signed-out { visibility: hidden }

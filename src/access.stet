@@ -5,7 +5,7 @@ import server/backend { User }
 import server/private_rows
 import ./game { Game }
 import ./sight { Sight }
-import ./state { State }
+import ./state { Message, State }
 
 // The code is the invitation, so this is for whoever has it. They may only be shown what an
 // invitation would say.
@@ -51,6 +51,12 @@ pub fn check_may_move_on(found: Game, user: User, now: Moment) {
   if not may_move_on(found, user, now) {
     fail calls.forbidden("Only the host can move on, until a round has lasted ten minutes.")
   }
+}
+
+// Each comes with its id, and the oldest is first.
+pub fn messages(db: State, user: User, code: Str) -> List<(Text, Message)> {
+  _ = game(db, user, code)
+  db.messages.all().under(code).map(row => (row.key().1, row.value()))
 }
 
 // ## The jars

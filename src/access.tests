@@ -5,6 +5,7 @@ import ./main { play }
 import ./party { Friend, sit_down }
 import ./lobby
 import ./moves
+import ./talk
 
 // This fails if a user can see or change what's another's. It finds each export by itself.
 test "each route keeps users apart" with scenarios {
@@ -25,6 +26,7 @@ fn set_up_users(name: Str) -> Customer {
   code = user.send(Server.lobby.host())
   host = sit_down(user, code)
   friends = ["b", "c", "d"].map(letter => sit_down(joined("{letter}-{name}"), code))
+  user.send(Server.talk.say(code, "Hello from {name}"))
   host.deal()
   take_turn(host, friends[0])
   host.report(1, :pink)

@@ -9,6 +9,7 @@ import ./lobby
 import ./pace
 import ./moves
 import ./state { database }
+import ./talk
 
 // The limit keeps one account from taking up the whole server.
 pub fn config() -> http.Config { http.Config { calls_per_tenant: 64 } }
@@ -22,6 +23,7 @@ pub fn add(edit router: backend.Router) {
   lobby.add_routes(edit router)
   pace.add_routes(edit router)
   moves.add_routes(edit router)
+  talk.add_routes(edit router)
   backend.add_sign_out(edit router, database)
   router.background(bots.keep_playing)
 }

@@ -19,12 +19,19 @@ pub GameIndexes is store.Indexes<Text, Game> {
 
 pub type Jars = Map<PlayerId, Strength>
 
+pub type MessageText = Text
+  where not it.is_blank() and it.char_count() <= 280, "Say something, in up to 280 characters."
+
+pub data Message { author_id: Text, author_name: Text, text: MessageText }
+
 pub type State {
   pub names: store.Table<Text, Text> = store.Table(),                               // by account id
   pub games: store.Table<Text, Game, store.InMemory, GameIndexes> = store.Table(),  // by code
 
   // By the game's code, which is their owner too, since not even the host may look inside.
   pub jars: store.Table<Text, Private<Jars>> = store.Table(),
+
+  pub messages: store.Table<(Text, Text), Message> = store.Table(),  // by code and id
 }
 
 pub State is store.Tables
@@ -42,7 +49,7 @@ pub State is saved_state.Stored {
   // This runs after every change, whichever mutation made it. If a rule is broken, nothing is
   // saved.
   fn rules(before: State, after: State, edit tx: saved_state.Tx) {
-    State { names, games, jars } = after
+    State { names, games, jars, messages } = after
     actor = tx.user_id
 
     only_own_name = names.all_changes(before.names, (id, _, _) => id == actor)
@@ -74,6 +81,16 @@ pub State is saved_state.Stored {
     jars_are_fixed =
       jars.all_changes(before.jars, (code, was, _) => { was is none or not games.has(code) })
     tx.guard_rule("a jar never changes once it's dealt", jars_are_fixed)
+
+    own_words = messages.all_changes(before.messages, (key, was, now) => {
+      said = now else return true
+      was is none
+        and said.author_id == actor
+        and games.get(key.0) is some(game)
+        and game.has_member(actor)
+    })
+
+    tx.guard_rule("people talk only in their own name, and only in their own games", own_words)
   }
 }
 

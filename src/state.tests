@@ -135,3 +135,10 @@ test "what has happened is never changed or taken back" {
   finished = Game { ..sample_game(:over), mixes: [ann_with_bo] }
   expect not allows_edit("ann", finished, it => it.reports.push(ann_says_pink))
 }
+
+test "people talk only in their own name, and only in their own games" {
+  (actor, author) = (each("bo", "mal"), each("bo", "mal"))
+  hello = Message { author_id: author, author_name: author, text: "Hello" }
+  expect allows(actor, sample_game(:lobby), db => db.messages.put((code, "1"), hello))
+    == (actor == "bo" and author == "bo")
+}

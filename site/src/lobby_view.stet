@@ -12,6 +12,7 @@ import ../../src/deal
 import ../../src/lobby
 import ./glassware { Jar }
 import ./rules { HowToPlay }
+import ./table_talk { TableTalk }
 
 pub view Lobby(board: Board) {
   <title>"{board.host_name}'s game"</title>
@@ -23,14 +24,19 @@ pub view Lobby(board: Board) {
       </hgroup>
       <Exits board={board}/>
     </header>
-    <CodeCard code={board.code}/>
-    <ul class="shelf" aria-label="Players">
-      for seat in board.seats { <LobbySeat board={board} seat={seat}/> }
-      for _vacancy in board.seats.size..min_players {
-        <li class="vacant"><Jar/><span class="muted">"Empty seat"</span></li>
-      }
-    </ul>
-    <DealRow board={board}/>
+    <div class="kitchen">
+      <div class="stack">
+        <CodeCard code={board.code}/>
+        <ul class="shelf" aria-label="Players">
+          for seat in board.seats { <LobbySeat board={board} seat={seat}/> }
+          for _vacancy in board.seats.size..min_players {
+            <li class="vacant"><Jar/><span class="muted">"Empty seat"</span></li>
+          }
+        </ul>
+        <DealRow board={board}/>
+      </div>
+      <div class="aside"><TableTalk code={board.code}/></div>
+    </div>
     <section>
       <h2>"While you wait"</h2>
       <HowToPlay/>

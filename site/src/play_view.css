@@ -1,10 +1,3 @@
-.kitchen { display: grid; grid-template-columns: minmax(0, 1fr); gap: 1rem; align-items: start }
-
-@media (min-width: 58rem) {
-  .kitchen { grid-template: auto 1fr / minmax(0, 1fr) 21rem }
-  .side { grid-area: 1 / 2 / 3 }
-}
-
 .move { padding: 0; overflow: hidden }
 
 .progress { display: flex; gap: 0.3rem; margin: 0; padding: 0; list-style: none }

@@ -5,6 +5,7 @@ import ./move_card { MoveCard }
 import ./notebook { Notebook }
 import ./pace_bar { PaceBar }
 import ./seats { Seats }
+import ./table_talk { TableTalk }
 import ./testimony { Testimony }
 
 pub view Play(board: Board) {
@@ -20,15 +21,16 @@ pub view Play(board: Board) {
       <Progress stage={board.stage}/>
     </header>
     <div class="kitchen">
-      <div class="stack bench">
+      <div class="stack">
         <div class="card move">
           <MoveCard board={board}/>
           <PaceBar board={board}/>
         </div>
         <Seats board={board}/>
       </div>
-      <div class="stack side">
+      <div class="stack aside">
         if board.is_playing { <Notebook board={board}/> }
+        <TableTalk code={board.code}/>
       </div>
       <Testimony board={board}/>
     </div>

@@ -5,6 +5,7 @@ import ../../src/results { OpenJar, Results, Standing }
 import ./glassware { Jar, Tube, tint_class }
 import ./reading { join_names }
 import ./standings { Standings }
+import ./table_talk { TableTalk }
 import ./testimony { Testimony }
 
 pub view Reveal(board: Board, results: Results) {
@@ -19,20 +20,23 @@ pub view Reveal(board: Board, results: Results) {
       </hgroup>
       for pair in @winners key pair.first.id { <WinningPair pair={pair}/> }
     </div>
-    <div class="columns">
-      <div class="card stack wide">
+    <div class="kitchen">
+      <div class="card stack">
         <h2>"The pairs"</h2>
         <Standings results={results}/>
       </div>
-      <div class="card stack">
-        if results.jars.first_where(jar => jar.is_me) is some(mine) {
-          <MyJar mine={mine} jars={results.jars}/>
-        }
-        <h2>"The fibs"</h2>
-        <p class="fibs">{fib_summary(board)}</p>
+      <div class="stack aside">
+        <div class="card stack">
+          if results.jars.first_where(jar => jar.is_me) is some(mine) {
+            <MyJar mine={mine} jars={results.jars}/>
+          }
+          <h2>"The fibs"</h2>
+          <p>{fib_summary(board)}</p>
+        </div>
+        <TableTalk code={board.code}/>
       </div>
+      <Testimony board={board}/>
     </div>
-    <Testimony board={board}/>
   </main>
 }
 

@@ -1,0 +1,28 @@
+// Table talk, which everyone in a game can read.
+import server/backend { Tx, User }
+import ./access
+import ./account
+import ./state { Message, State }
+
+pub type MessageText = state.MessageText
+
+pub data Line { key id: Text, author: Text, is_mine: Bool, text: Text }
+
+const max_messages = 200
+
+// The oldest comes first.
+export query lines(user: User, db: State, code: Text) -> List<Line> {
+  access.messages(db, user, code).map(((id, message)) => Line {
+    id,
+    author: message.author_name,
+    is_mine: message.author_id == user.id,
+    text: message.text,
+  })
+}
+
+export mutation say(user: User, edit db: State, edit tx: Tx, code: Text, text: MessageText) {
+  earlier = access.messages(db, user, code)
+  if earlier.size >= max_messages { db.messages.remove((code, earlier[0].0)) }
+  message = Message { author_id: user.id, author_name: account.name_of(db, user), text }
+  db.messages.insert((code, tx.new_id()), message)
+}

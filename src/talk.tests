@@ -1,0 +1,48 @@
+import test_tabs { css }
+import server/scenarios { becomes_true }
+import ./account { joined }
+import ./lobby
+import ./main { play }
+import ./party { four_with, gather }
+
+with scenarios
+
+test "what one player says, the others read in order" with test_tabs {
+  play(() => {
+    (ann, bo, _, _) = four_with([-3, 3, -1, 2])
+    (anns, bos) = (ann.open_tab(), bo.open_tab())
+    bo.client.send(Server.talk.say(bo.code, "I feel sour"))
+    anns.type("Message", "Trust me")
+    anns.click("Send")
+    expect anns.value("Message") == ""
+    expect becomes_true(3s, () => bos.texts(css(".line p")) == ["I feel sour", "Trust me"])
+    expect bos.texts(css(".line small")) == ["You", "Ann"]
+
+    anns.type("Message", " ")
+    anns.click("Send")
+    expect anns.is_visible("Say something, in up to 280 characters.")
+  })
+}
+
+test "nobody outside a game reads its talk or adds to it" {
+  play(() => {
+    [ann, bo] = gather(["Ann", "Bo"]) else panic("two friends")
+    ann.client.send(Server.talk.say(ann.code, "Hello"))
+    ann.client.send(Server.lobby.remove_player(ann.code, bo.id))
+    for outsider in [joined("Mal"), copy bo.client] {
+      expect outsider.send(Server.talk.lines(ann.code)) fails e and e.kind is :forbidden
+      expect outsider.send(Server.talk.say(ann.code, "Hi")) fails e and e.kind is :forbidden
+    }
+
+    expect ann.client.send(Server.talk.lines(ann.client.send(Server.lobby.host()))).is_empty()
+  })
+}
+
+test "a game keeps its last 200 messages" {
+  play(() => {
+    ann = copy gather(["Ann"])[0]
+    for number in 1..=202 { ann.client.send(Server.talk.say(ann.code, "{number}")) }
+    kept = ann.client.send(Server.talk.lines(ann.code))
+    expect kept.size == 200 and kept[0].text == "3" and kept[199].text == "202"
+  })
+}
