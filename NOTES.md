@@ -45,3 +45,4 @@ Each has been decided for now, as it says here.
 - The host may seat bots, which see just what a person would. A bot tests with whoever asks, and turns to other bots only once every person has tested or is ready. It reports every test, always fibs about purple, and fibs about one other test in five.
 - At the pairing off, a bot holds out for a free partner with whom it saw purple, until they say no. Otherwise it takes whoever asks.
 - Table talk is open before, during and after a game. A message has up to 280 characters, and a game keeps its last 200.
+- The first screen lists every unfinished game that someone is in, and their last 20 finished ones. An older one still opens by its link.

@@ -53,6 +53,15 @@ pub fn check_may_move_on(found: Game, user: User, now: Moment) {
   }
 }
 
+// Each comes with its code, and the newest is first.
+pub fn open_games(db: State, user: User) -> List<(Text, Game)> {
+  db.games.all_by(it => it.open_by_member).under(user.id).reversed().to_list()
+}
+
+pub fn past_games(db: State, user: User, limit: Int) -> List<(Text, Game)> {
+  db.games.all_by(it => it.past_by_member).under(user.id).reversed().limit(limit).to_list()
+}
+
 // Each comes with its id, and the oldest is first.
 pub fn messages(db: State, user: User, code: Str) -> List<(Text, Message)> {
   _ = game(db, user, code)

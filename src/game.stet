@@ -51,6 +51,11 @@ pub data Game {
 // The host needn't have a seat.
 pub fn Game.has_member(self, id: Str) -> Bool { id == @host_id or @players.has(id) }
 
+// The host, and the other players who aren't bots.
+pub fn Game.members(self) -> List<PlayerId> {
+  [@host_id] + @players.keys().filter(id => id != @host_id and not @is_bot(id))
+}
+
 pub fn Game.is_bot(self, id: Str) -> Bool { @players.get(id)?.is_bot == true }
 
 pub fn Game.name_of(self, id: Str) -> Text { @players.get(id)?.name else "Someone" }

@@ -5,6 +5,7 @@ import ./account
 import ./board
 import ./bots
 import ./deal
+import ./history
 import ./lobby
 import ./pace
 import ./moves
@@ -20,6 +21,7 @@ pub fn add(edit router: backend.Router) {
   board.add_routes(edit router)
   bots.add_routes(edit router)
   deal.add_routes(edit router)
+  history.add_routes(edit router)
   lobby.add_routes(edit router)
   pace.add_routes(edit router)
   moves.add_routes(edit router)

@@ -8,12 +8,22 @@ import ../share/chemistry { Strength }
 import ./fair_play
 import ./game { Game, PlayerId }
 
-pub data GameIndexes { open_by_host: store.Index<Text>, bots_due: store.Due }
+pub data GameIndexes {
+  open_by_host: store.Index<Text>,
+  open_by_member: store.Index<(Text, Moment)>,
+  past_by_member: store.Index<(Text, Moment)>,
+  bots_due: store.Due,
+}
 
 pub GameIndexes is store.Indexes<Text, Game> {
   fn add_keys(edit self, _code: Text, game: Game) {
-    if game.stage is not :over { @open_by_host.add(game.host_id) }
     @bots_due.add(game.bots_due)
+    if game.stage is :over {
+      for id in game.members() { @past_by_member.add((id, game.stage_began)) }
+    } else {
+      @open_by_host.add(game.host_id)
+      for id in game.members() { @open_by_member.add((id, game.created)) }
+    }
   }
 }
 

@@ -2,12 +2,15 @@
 import icons { Icon }
 import router
 import ../../src/account
+import ../../src/history
 import ../../src/lobby
 import ./layout { Shell }
+import ./my_games { MyGames }
 import ./rules { HowToPlay }
 
 view HomeScreen() at "/" in Shell {
   live name = await Server.account.my_name()
+  live games = await Server.history.mine()
 
   <main class="flow">
     <hgroup>
@@ -18,6 +21,7 @@ view HomeScreen() at "/" in Shell {
       <HostCard/>
       <JoinCard/>
     </div>
+    <MyGames games={@games}/>
     <section>
       <h2>"How to play"</h2>
       <HowToPlay/>

@@ -1,0 +1,48 @@
+import test_tabs { css }
+import server/scenarios { wait }
+import ./account { joined }
+import ./dealer { Dealer }
+import ./lobby
+import ./main { play }
+import ./party { Friend, four_with, gather }
+
+with scenarios, test_tabs
+
+test "the first screen lists one's own games, newest first, and leads back to them" {
+  play(() => {
+    (ann, bo, _, _) = four_with([-3, 3, -1, 2])
+    ann.move_on()
+    _ = ann.client.send(Server.lobby.host())
+    wait(1m)
+    _ = bo.client.send(Server.lobby.host())
+
+    tab = bo.client.open_tab("/")
+    expect tab.texts(css(".open a")) == ["Bo's game", "Ann's game"]
+    expect tab.texts(css(".open small")) == ["1 player", "4 players"]
+    expect tab.texts(css(".open .badge")) == ["Gathering", "Round 2"]
+    tab.click("Ann's game")
+    expect tab.address() == "/games/{ann.code}"
+    expect not joined("Mal").open_tab("/").is_visible("Your games")
+  })
+}
+
+fn past_lines(friend: Friend) -> List<Text> {
+  friend.client.open_tab("/").texts(css(".past .outcome"))
+}
+
+test "a past game says how it ended for each person" {
+  play(() => {
+    [host, ann, bo, cy, di, ed] = gather(["Flo", "Ann", "Bo", "Cy", "Di", "Ed"]) else panic("six")
+    host.client.send(Server.lobby.stand_up(host.code))
+    Dealer.fill.answer_next([5, -2, 1, -2, 0])
+    host.deal()
+    expect host.invite(ann) fails e and e.message == "You don't have a jar in this game."
+    host.move_on_to(:over)
+
+    expect past_lines(ann) == ["You and Bo totaled +3, in place 2"]
+    expect past_lines(di) == ["You won with Cy, at −1"]
+    expect past_lines(ed) == ["You were left without a partner"]
+    expect past_lines(host) == ["You hosted"]
+    expect cy.client.send(Server.history.mine()).open.is_empty()
+  })
+}
