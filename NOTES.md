@@ -46,3 +46,4 @@ Each has been decided for now, as it says here.
 - At the pairing off, a bot holds out for a free partner with whom it saw purple, until they say no. Otherwise it takes whoever asks.
 - Table talk is open before, during and after a game. A message has up to 280 characters, and a game keeps its last 200.
 - The first screen lists every unfinished game that someone is in, and their last 20 finished ones. An older one still opens by its link.
+- After the reveal, the host can open a rematch. It has the same bots, and the other players are offered a link to it.

@@ -33,7 +33,7 @@ fn set_up_users(name: Str) -> Customer {
   host.move_on_to(:pairing)
   take_turn(host, friends[1])
   host.move_on()
-  _ = user.send(Server.lobby.host())
+  _ = user.send(Server.lobby.rematch(code))
   Customer { people: [user], refused: [(signed_out, "/_calls/account/my_name")] }
 }
 

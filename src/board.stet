@@ -37,6 +37,7 @@ pub data Board {
   seats: List<Seat>,
   tests: List<Test>,
   results: Results?,
+  rematch_code: Text?,
 }
 
 // All that's shown to someone who has the code but isn't in the game.
@@ -70,6 +71,7 @@ pub fn of(code: Str, game: Game, seen: Sight, me: Str) -> Board {
     seats: game.players.keys().map(id => seat(game, id, me)),
     tests: tests(game, seen, me),
     results: seen.jars.map(jars => results.of(game, jars, me)),
+    rematch_code: game.rematch_code,
   }
 }
 

@@ -5,7 +5,7 @@ import ./game { Game, Invitation, Mix, Report }
 
 pub fn host_decides(old_game: Game?, new_game: Game?, actor: Str) -> Bool {
   match (old_game, new_game) {
-    (none, some(now)) => now.host_id == actor and now.stage is :lobby
+    (none, some(now)) => now.host_id == actor and is_fresh(now)
     (some(was), none) => was.host_id == actor and was.stage is not :over
     (some(was), some(now)) => {
       is_dealt = was.stage is :lobby and now.stage is not :lobby
@@ -13,6 +13,15 @@ pub fn host_decides(old_game: Game?, new_game: Game?, actor: Str) -> Bool {
     }
     (none, none) => true
   }
+}
+
+// A new game mustn't bring with it what the other rules would have refused.
+fn is_fresh(now: Game) -> Bool {
+  now.stage is :lobby
+    and now.players.all((id, player) => id == now.host_id or player.is_bot)
+    and now.invitations.is_empty()
+    and now.mixes.is_empty()
+    and now.reports.is_empty()
 }
 
 pub fn seats_are_fair(was: Game, now: Game, actor: Str) -> Bool {

@@ -41,6 +41,7 @@ pub data Game {
   mixes: List<Mix> = [],               // oldest first
   reports: List<Report> = [],
   bots_due: Moment? = none,  // when its bots next look for a move
+  rematch_code: Text? = none,
 }
   where players.size <= max_players
     // Nobody joins two tests in one round, or two final pairs.

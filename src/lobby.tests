@@ -2,6 +2,7 @@ import tasks
 import test_tabs { css, open_tab }
 import server/scenarios { anonymous, becomes_true, wait }
 import ./account { join_by_form, joined }
+import ./bots
 import ./main { play }
 import ./party { gather }
 import ./board
@@ -95,5 +96,26 @@ test "a player is told when the host calls the game off" with test_tabs {
     host.click("Call it off")
     expect host.address() == "/" and not host.has_text(css("body"), "no game with that code")
     expect becomes_true(2s, () => guest.has_text(css("body"), "It may have been called off."))
+  })
+}
+
+test "a rematch keeps the host and the bots, and invites the others" with test_tabs {
+  play(() => {
+    [ann, bo] = gather(["Ann", "Bo"]) else panic("two friends")
+    for _ in 0..2 { ann.client.send(Server.bots.add(ann.code)) }
+    ann.deal()
+    rematch = Server.lobby.rematch(ann.code)
+    expect ann.client.send(rematch) fails e and e.message == "Finish this game first."
+    ann.move_on_to(:over)
+    expect bo.client.send(rematch) fails e and e.kind is :forbidden
+
+    (host, guest) = (ann.open_tab(), bo.open_tab())
+    host.click("Play again")
+    expect host.address() == "/games/{ann.client.send(rematch)}"
+    expect becomes_true(3s, () => guest.is_visible("Join the rematch"))
+    wait(1s)
+    guest.click("Join the rematch")
+    guest.click("Take a seat")
+    expect guest.texts(css(".shelf strong")) == ["Ann", "Bunsen", "Fizz", "Bo"]
   })
 }

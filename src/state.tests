@@ -41,7 +41,14 @@ test "nobody sets someone else's name" {
 
 test "only its host opens, deals or calls off a game" {
   (lobby, actor) = (sample_game(:lobby), each("ann", "bo"))
-  expect allows(actor, lobby, db => db.games.put("OTHER", lobby)) == (actor == "ann")
+  fresh = Game { ..lobby, players: Map() }
+  expect allows(actor, lobby, db => db.games.put("OTHER", fresh)) == (actor == "ann")
+  expect not allows(actor, lobby, db => db.games.put("OTHER", lobby))
+  expect not allows(actor, lobby, db => db.games.put("OTHER", Game {
+    ..fresh,
+    mixes: [ann_with_bo],
+  }))
+
   expect allows(actor, lobby, db => db.games.remove(code)) == (actor == "ann")
   expect allows_edit(actor, lobby, it => it.stage = :round(1)) == (actor == "ann")
   expect not allows_edit(actor, lobby, it => it.host_id = "bo")

@@ -1,6 +1,8 @@
 // A game that's over: who won, what was in each jar, and who fibbed.
+import router
 import ../../share/chemistry { color_of, contents, signed }
 import ../../src/board { Board }
+import ../../src/lobby
 import ../../src/results { OpenJar, Results, Standing }
 import ./glassware { Jar, Tube, tint_class }
 import ./reading { join_names }
@@ -19,6 +21,7 @@ pub view Reveal(board: Board, results: Results) {
         <h1>{headline(@winners)}</h1>
       </hgroup>
       for pair in @winners key pair.first.id { <WinningPair pair={pair}/> }
+      <Rematch board={board}/>
     </div>
     <div class="kitchen">
       <div class="card stack">
@@ -45,6 +48,22 @@ fn headline(winners: [Standing]) -> Text {
   if only.first.is_me { return "You and {only.second.name} win!" }
   if only.second.is_me { return "You and {only.first.name} win!" }
   "{only.first.name} and {only.second.name} win!"
+}
+
+view Rematch(board: Board) {
+  if board.is_host {
+    <button
+      class="primary"
+      on.click={
+        code = await Server.lobby.rematch(board.code)
+        router.push("/games/{code}")
+      }
+    >
+      "Play again"
+    </button>
+  } else if board.rematch_code is some(code) {
+    <a class="button primary" href="/games/{code}">"Join the rematch"</a>
+  }
 }
 
 view WinningPair(pair: Standing) {
