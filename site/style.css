@@ -19,6 +19,8 @@
 .tint-clear { --tint: var(--clear); --tint-text: var(--muted-foreground) }
 .tinted { color: var(--tint-text) }
 
+.card.stack { gap: 0.75rem }
+
 .swatch {
   padding: 0.1rem 0.55rem;
   border-radius: 1rem;

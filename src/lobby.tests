@@ -84,7 +84,7 @@ test "friends join by the link and by the code, and the host sees them arrive" w
     regular.type("Game code", code.lower_ascii())
     regular.click("Join")
     expect becomes_true(2s, () => host.texts(css(".shelf strong")) == ["Ann", "Bo", "Cy"])
-    expect not regular.is_visible("Remove Bo") and not regular.is_visible("Call off")
+    expect not regular.is_visible("Remove Bo") and not regular.is_visible("Call off the game")
   })
 }
 
@@ -92,7 +92,7 @@ test "a player is told when the host calls the game off" with test_tabs {
   play(() => {
     [ann, bo] = gather(["Ann", "Bo"]) else panic("two friends")
     (host, guest) = (ann.open_tab(), bo.open_tab())
-    host.click("Call off")
+    host.click("Call off the game")
     host.click("Call it off")
     expect host.address() == "/" and not host.has_text(css("body"), "no game with that code")
     expect becomes_true(2s, () => guest.has_text(css("body"), "It may have been called off."))

@@ -156,6 +156,8 @@ test "the notebook has one's own tests, and odds that go by them" {
     bars = tab.texts(css(".bars li"))
     expect [bars[0], bars[5], bars[10]] == ["−5 is 18% likely", "0 is 8% likely", "+5 is 0% likely"]
 
+    expect tab.texts(css(".seats .seen")) == ["You saw pink"]
+    expect tab.has_text(css(".seats li", showing: "Cy"), "You saw pink")
     tab.click("Say green for round 1")
     expect tab.is_visible("You told the table green, which is a fib.")
     expect bo.board().tests.map(it => it.second.said) == [some(:green), none, none]
@@ -182,5 +184,21 @@ test "someone on their own plays a whole game against bots" {
     expect tab.count(css(".entry")) == 4 and tab.count(css(".test-row")) == 8
     tab.click("Ready for the reveal")
     expect sees(tab, "What really happened")
+  })
+}
+
+test "the rules are at hand during a game, and only the host can call it off" {
+  play(() => {
+    (ann, bo, _, _) = four_with([-3, 3, -1, 2])
+    tab = bo.open_tab()
+    tab.click("How to play")
+    expect tab.is_visible("You cancel out exactly")
+    tab.click("Back to the game")
+    expect not tab.is_visible("Call off the game")
+
+    host = ann.open_tab()
+    host.click("Call off the game")
+    host.click("Call it off")
+    expect host.address() == "/" and not host.is_visible("Your games")
   })
 }

@@ -27,13 +27,13 @@ pub view Lobby(board: Board) {
     <div class="kitchen">
       <div class="stack">
         <CodeCard code={board.code}/>
+        <DealRow board={board}/>
         <ul class="shelf" aria-label="Players">
           for seat in board.seats { <LobbySeat board={board} seat={seat}/> }
           for _vacancy in board.seats.size..min_players {
             <li class="vacant"><Jar/><span class="muted">"Empty seat"</span></li>
           }
         </ul>
-        <DealRow board={board}/>
       </div>
       <div class="aside"><TableTalk code={board.code}/></div>
     </div>
@@ -153,6 +153,6 @@ pub view CallOffButton(code: Text) {
       }
     }
   >
-    "Call off"
+    "Call off the game"
   </button>
 }

@@ -111,15 +111,17 @@ pub view Telling(code: Text, mine: Test) {
   } else {
     <div class="row tell" role="group" aria-label="Report round {mine.round}">
       <span class="muted">"Tell the table, if you like:"</span>
-      for color in Color.all {
-        <button
-          class="small {tint_class(color)}"
-          aria-label="Say {color.name} for round {mine.round}"
-          on.click={await Server.moves.report(code, mine.round, color)}
-        >
-          "“{color.name}”"
-        </button>
-      }
+      <span class="row">
+        for color in Color.all {
+          <button
+            class="small {tint_class(color)}"
+            aria-label="Say {color.name} for round {mine.round}"
+            on.click={await Server.moves.report(code, mine.round, color)}
+          >
+            "“{color.name}”"
+          </button>
+        }
+      </span>
     </div>
   }
 }

@@ -1,6 +1,6 @@
 ul { display: grid; gap: 0.75rem; margin: 0; padding: 0 }
 ul li { display: flex; align-items: start; gap: 0.75rem; margin: 0; font-size: 0.9rem; --tube-width: 0.9rem }
-.entry { font-size: 1rem }
+.entry { margin: 0; font-size: 1rem }
 .entry strong { text-transform: capitalize }
 .hunch { font-size: 0.9rem }
 

@@ -8,4 +8,4 @@
   border-top: 1px solid var(--border);
 }
 
-.waiting { flex: 1 1 14rem }
+.waiting { flex: 1 1 14rem; margin: 0 }

@@ -1,9 +1,13 @@
 // A game that's under way.
+import icons { Icon }
+import widgets/dialog
 import ../../share/stage { Stage, round_count }
 import ../../src/board { Board }
+import ./lobby_view { CallOffButton }
 import ./move_card { MoveCard }
 import ./notebook { Notebook }
 import ./pace_bar { PaceBar }
+import ./rules { ColorKey, Steps }
 import ./seats { Seats }
 import ./table_talk { TableTalk }
 import ./testimony { Testimony }
@@ -18,7 +22,7 @@ pub view Play(board: Board) {
         <h1 aria-live="polite">{board.stage.title()}</h1>
         <p>"{board.host_name}'s game"</p>
       </hgroup>
-      <Progress stage={board.stage}/>
+      <div class="row"><Progress stage={board.stage}/><RulesButton/></div>
     </header>
     <div class="kitchen">
       <div class="stack">
@@ -34,6 +38,7 @@ pub view Play(board: Board) {
       </div>
       <Testimony board={board}/>
     </div>
+    if board.is_host { <div class="row"><CallOffButton code={board.code}/></div> }
   </main>
 }
 
@@ -48,4 +53,22 @@ view Progress(stage: Stage) {
       </li>
     }
   </ol>
+}
+
+view RulesButton() {
+  var is_open = false
+
+  <button class="ghost icon" aria-label="How to play" on.click={@is_open = true}>
+    <Icon name={icons.book_open}/>
+  </button>
+  if @is_open {
+    <dialog.Dialog aria-label="The rules" on.close={@is_open = false}>
+      <div class="stack">
+        <h2>"How to play"</h2>
+        <Steps/>
+        <ColorKey/>
+        <button on.click={@is_open = false}>"Back to the game"</button>
+      </div>
+    </dialog.Dialog>
+  }
 }

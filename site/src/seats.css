@@ -1,4 +1,4 @@
-.seats { display: grid; grid-template-columns: repeat(auto-fill, minmax(10rem, 1fr)); gap: 0.6rem; padding: 0 }
+.seats { display: grid; grid-template-columns: repeat(auto-fill, minmax(10rem, 1fr)); gap: 0.9rem 0.6rem; margin-top: 0.25rem; padding: 0 }
 
 .seats li {
   position: relative;
@@ -17,3 +17,4 @@
 button { grid-column: 1 / -1; margin-top: 0.6rem }
 .invite { background: var(--wash); color: var(--primary-text); font-weight: 600 }
 .invite:hover { background: var(--primary); color: var(--primary-foreground) }
+.seen { font-weight: 600 }

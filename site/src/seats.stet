@@ -2,9 +2,9 @@
 import icons { Icon }
 import ../../src/board { Board, Seat }
 import ../../src/moves
-import ./glassware { Jar }
+import ./glassware { Jar, tint_class }
 import ./move_card { confirm_partner }
-import ./reading { my_seat }
+import ./reading { my_seat, my_tests, their_side }
 
 pub view Seats(board: Board) {
   live is_choosing = my_seat(board) is some(mine) and mine.partner is none
@@ -19,6 +19,9 @@ pub view Seats(board: Board) {
             if seat.is_bot { <small class="muted">" bot"</small> }
           </strong>
           <small class="muted state">{situation(board, seat)}</small>
+          if my_tests(board).first_where(it => their_side(it).id == seat.id)?.color is some(color) {
+            <small class="seen tinted {tint_class(color)}">"You saw {color.name}"</small>
+          }
         </div>
         if seat.is_ready {
           <span class="badge success ready"><Icon name={icons.check}/>"Ready"</span>

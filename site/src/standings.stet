@@ -5,7 +5,7 @@ import ../../share/chemistry { color_of, signed }
 import ../../src/results { OpenJar, Results }
 import ./glassware { tint_class }
 
-data Row { id: Text, place: Int, pair: Text, total: Int, is_chosen: Bool }
+data Row { id: Text, place: Text, pair: Text, total: Int, is_chosen: Bool }
 
 Row is fields.Fields
 
@@ -14,14 +14,14 @@ fn label(jar: OpenJar) -> Text { "{jar.name} ({signed(jar.strength)})" }
 pub view Standings(results: Results) {
   live rows = results.standings.map(standing => Row {
     id: standing.first.id,
-    place: standing.place,
+    place: "{standing.place}",
     pair: "{label(standing.first)} and {label(standing.second)}",
     total: standing.total,
     is_chosen: standing.is_chosen,
   })
 
   live columns = [
-    data_table.column("place", "Place", sortable: false, width: 64),
+    data_table.column("place", "Place", sortable: false, width: 56),
     data_table.column("pair", "Pair", sortable: false),
     data_table.column("total", "Total", sortable: false, width: 72, numeric: true),
   ]
@@ -31,7 +31,7 @@ pub view Standings(results: Results) {
   <data_table.Table table={@table} label="The pairs" cards={false}>
     view cell(row, field) {
       match field {
-        "place" => <strong>"{row.place}"</strong>
+        "place" => <strong>{row.place}</strong>
         "total" => <span class="swatch {tint_class(color_of(row.total))}">{signed(row.total)}</span>
         else => {
           <span class="pair">
