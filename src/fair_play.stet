@@ -41,9 +41,11 @@ fn speaks_for(was: Game, actor: Str, player: Str) -> Bool {
   actor == player or (actor == "" and was.players.get(player)?.is_bot == true)
 }
 
+// An invitation comes from its sender, and a no from its guest.
 pub fn invitations_are_own(was: Game, now: Game, actor: Str) -> Bool {
   now.invitations.all(
-    it => was.invitations.has(it) or it.is_declined or speaks_for(was, actor, it.from)
+    it => was.invitations.has(it)
+      or speaks_for(was, actor, if it.is_declined { it.to } else { it.from })
   )
 }
 

@@ -11,7 +11,9 @@ const max_open_games = 20
 
 // Opens a game with the host in its first seat, and returns its code.
 export mutation host(user: User, edit db: State, now: Now) -> Text {
-  open_game(edit db, user, now, bots: Map())
+  var players = Map<PlayerId, Player>()
+  players[user.id] = Player { name: account.name_of(db, user) }
+  open_game(edit db, user, now, players)
 }
 
 // Opens another game with the same bots, and returns its code. The people choose whether to come.
@@ -20,29 +22,21 @@ export mutation rematch(user: User, edit db: State, now: Now, code: Text) -> Tex
   if game.stage is not :over { fail calls.invalid("Finish this game first.") }
   if game.rematch_code is some(next) and db.games.has(next) { return next }
 
-  var bots = copy game.players
-  bots.retain((_, player) => player.is_bot)
-  next_code = open_game(edit db, user, now, bots, is_playing: game.players.has(user.id))
+  var players = copy game.players
+  players.retain((id, player) => id == user.id or player.is_bot)
+  next_code = open_game(edit db, user, now, players)
   game.rematch_code = next_code
   db.games.put(code, game)
   next_code
 }
 
-fn open_game(
-  edit db: State,
-  user: User,
-  now: Moment,
-  bots: Map<PlayerId, Player>,
-  is_playing: Bool = true,
-) -> Text {
+fn open_game(edit db: State, user: User, now: Moment, take players: Map<PlayerId, Player>) -> Text {
   if db.games.count_by(it => it.open_by_host, user.id) >= max_open_games {
     fail calls.invalid("You're hosting {max_open_games} games. Finish one or call it off first.")
   }
 
-  name = account.name_of(db, user)
-  var game = Game { host_id: user.id, host_name: name, created: now, stage_began: now }
-  if is_playing { game.players[user.id] = Player { name } }
-  for id, bot in bots { game.players[id] = bot }
+  host_name = account.name_of(db, user)
+  game = Game { host_id: user.id, host_name, created: now, players, stage_began: now }
 
   var code = codes.random()
   while db.games.has(code) { code = codes.random() }

@@ -56,41 +56,56 @@ pub const store_options: saved_state.Options = saved_state.Options {
 pub State is saved_state.Stored {
   keeps_members = true
 
-  // This runs after every change, whichever mutation made it. If a rule is broken, nothing is
-  // saved.
+  // This runs after every change, and nothing is saved if a rule is broken. It's also proved that
+  // no mutation and no bot ever breaks one.
   fn rules(before: State, after: State, edit tx: saved_state.Tx) {
     State { names, games, jars, messages } = after
     actor = tx.user_id
 
     only_own_name = names.all_changes(before.names, (id, _, _) => id == actor)
-    tx.guard_rule("nobody sets someone else's name", only_own_name)
+    kept_names = tx.keeps_rule("nobody sets someone else's name", only_own_name)
+    proved require kept_names
 
     host_decides =
-      games.all_changes(before.games, (_, was, now) => { fair_play.host_decides(was, now, actor) })
-    tx.guard_rule("only its host opens, deals or calls off a game", host_decides)
+      games.all_changes(before.games, (_, was, now) => fair_play.host_decides(was, now, actor))
+    kept_host = tx.keeps_rule("only its host opens, deals or calls off a game", host_decides)
+    proved require kept_host
 
     fair_seats = all_edits(before, after, (was, now) => fair_play.seats_are_fair(was, now, actor))
-    tx.guard_rule("people choose to sit down, and nobody comes or goes after the deal", fair_seats)
+    kept_seats = tx.keeps_rule(
+      "people choose to sit down, and nobody comes or goes after the deal",
+      fair_seats,
+    )
+    proved require kept_seats
 
     in_order = all_edits(before, after, fair_play.stages_are_in_order)
-    tx.guard_rule("no stage is skipped or played twice", in_order)
+    kept_order = tx.keeps_rule("no stage is skipped or played twice", in_order)
+    proved require kept_order
 
     own_invitations =
       all_edits(before, after, (was, now) => fair_play.invitations_are_own(was, now, actor))
-    tx.guard_rule("nobody sends an invitation in someone else's name", own_invitations)
+    kept_invitations =
+      tx.keeps_rule("nobody invites or declines in someone else's name", own_invitations)
+    proved require kept_invitations
 
     both_consent = all_edits(before, after, (was, now) => fair_play.both_consent(was, now, actor))
-    tx.guard_rule("a test or a chosen pair needs both players' consent", both_consent)
+    kept_consent =
+      tx.keeps_rule("a test or a chosen pair needs both players' consent", both_consent)
+    proved require kept_consent
 
     own_reports = all_edits(before, after, (was, now) => fair_play.reports_are_own(was, now, actor))
-    tx.guard_rule("a player reports only their own tests, and each only once", own_reports)
+    kept_reports =
+      tx.keeps_rule("a player reports only their own tests, and each only once", own_reports)
+    proved require kept_reports
 
-    is_kept = all_edits(before, after, fair_play.history_is_kept)
-    tx.guard_rule("what has happened is never changed or taken back", is_kept)
+    is_unchanged = all_edits(before, after, fair_play.history_is_kept)
+    kept_history = tx.keeps_rule("what has happened is never changed or taken back", is_unchanged)
+    proved require kept_history
 
     jars_are_fixed =
-      jars.all_changes(before.jars, (code, was, _) => { was is none or not games.has(code) })
-    tx.guard_rule("a jar never changes once it's dealt", jars_are_fixed)
+      jars.all_changes(before.jars, (code, was, _) => was is none or not games.has(code))
+    kept_jars = tx.keeps_rule("a jar never changes once it's dealt", jars_are_fixed)
+    proved require kept_jars
 
     own_words = messages.all_changes(before.messages, (key, was, now) => {
       said = now else return true
@@ -100,7 +115,9 @@ pub State is saved_state.Stored {
         and game.has_member(actor)
     })
 
-    tx.guard_rule("people talk only in their own name, and only in their own games", own_words)
+    kept_words =
+      tx.keeps_rule("people talk only in their own name, and only in their own games", own_words)
+    proved require kept_words
   }
 }
 

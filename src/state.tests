@@ -88,10 +88,13 @@ test "a jar never changes once it's dealt" {
 const ann_invites_bo = Invitation { stage: :round(2), from: "ann", to: "bo" }
 const ann_with_bo = Mix { stage: :round(2), first: "ann", second: "bo" }
 
-test "nobody sends an invitation in someone else's name" {
+test "nobody invites or declines in someone else's name" {
   actor = each("ann", "bo", "cy")
   expect allows_edit(actor, sample_game(:round(2)), it => it.invitations.push(ann_invites_bo))
     == (actor == "ann")
+  declined = Invitation { ..ann_invites_bo, is_declined: true }
+  expect allows_edit(actor, sample_game(:round(2)), it => it.invitations.push(declined))
+    == (actor == "bo")
 }
 
 test "a test needs both players' consent" {

@@ -22,7 +22,7 @@ export query lines(user: User, db: State, code: Text) -> List<Line> {
 
 export mutation say(user: User, edit db: State, edit tx: Tx, code: Text, text: MessageText) {
   earlier = access.messages(db, user, code)
-  if earlier.size >= max_messages { db.messages.remove((code, earlier[0].0)) }
   message = Message { author_id: user.id, author_name: account.name_of(db, user), text }
   db.messages.insert((code, tx.new_id()), message)
+  if earlier.size >= max_messages { db.messages.remove((code, earlier[0].0)) }
 }

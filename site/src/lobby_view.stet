@@ -84,7 +84,6 @@ view LobbySeat(board: Board, seat: Seat) {
 }
 
 view DealRow(board: Board) {
-  // Arrivals are expected here, so only one that the host hasn't been shown yet stops the deal.
   live players = board.seats.map(seat => seat.id)
   live missing = min_players - board.seats.size
 
@@ -114,7 +113,10 @@ view DealRow(board: Board) {
       <button
         class="primary"
         disabled={@missing > 0}
-        on.click={await Server.deal.start(board.code, calls.Seen.of(@players))}
+        on.click={
+          // allow(unchecked-edit): the host watches people arrive, so only an unseen one matters.
+          await Server.deal.start(board.code, calls.Seen.of(@players))
+        }
       >
         "Deal the jars"
       </button>
