@@ -1,8 +1,13 @@
+import calls { Seen }
 import server/access_test { Customer }
-import server/scenarios
+import server/scenarios { Reply }
+import server/two_worlds
+import ../share/chemistry { Strength }
 import ./account { joined }
 import ./main { play }
-import ./party { Friend, sit_down }
+import ./party { Friend, four_with, gather, sit_down }
+import ./deal
+import ./dealer { Dealer }
 import ./lobby
 import ./moves
 import ./talk
@@ -16,6 +21,59 @@ test "each route keeps users apart" with scenarios {
     :shared("/_calls/board/visit"),
     :shared("/_calls/lobby/sit_down"),
   ])
+}
+
+// These two play a scene twice, changing only a secret, and fail if any route then sends an
+// outsider something different. Here Ann and Di see pink both times, but Bo and Cy don't.
+test "nothing tells a player or the host a strength, or another test's color" with scenarios {
+  set_time_limit(5m)
+  two_worlds.run(play, worlds => {
+    [ann, bo, cy, di] = gather(["Ann", "Bo", "Cy", "Di"]) else panic("four friends")
+    _ = worlds.secretly_either(
+      owner: bo.client,
+      outsiders: [copy ann.client, copy di.client, joined("Mal")],
+      () => post_deal(ann, [-5, 3, -3, 1]),
+      () => post_deal(ann, [2, 4, -1, -3]),
+    )
+
+    bo.mix_with(cy)
+    ann.mix_with(di)
+    bo.report(1, :purple)
+    ann.report(1, :green)
+    ann.move_on()
+    cy.invite(di)
+    di.client.send(Server.moves.decline(di.code, :round(2), cy.id))
+  })
+}
+
+fn post_deal(host: Friend, strengths: List<Strength>) -> Reply {
+  Dealer.fill.answer_next(strengths)
+  players = Seen.of(host.board().seats.map(seat => seat.id))
+  host.client.post_call(Server.deal.start(host.code, players))
+}
+
+test "nothing tells the others that one player has invited another" with scenarios {
+  set_time_limit(5m)
+  two_worlds.run(play, worlds => {
+    (ann, bo, cy, di) = four_with([-3, 3, -1, 2])
+    _ = worlds.secretly(
+      owner: cy.client,
+      outsiders: [copy ann.client, copy di.client],
+      () => bo.client.post_call(Server.moves.invite(bo.code, :round(1), cy.id)),
+    )
+
+    _ = cy.board()
+    for other in [bo, cy] {
+      _ = di.client.post_call(Server.moves.accept(di.code, :round(1), other.id))
+      di.client.send(Server.moves.decline(di.code, :round(1), other.id))
+      di.invite(other)
+      di.client.send(Server.moves.withdraw(di.code, :round(1)))
+    }
+
+    _ = di.client.post_call(Server.moves.report(di.code, 1, :pink))
+    di.set_ready(true)
+    ann.move_on()
+  })
 }
 
 // This is called for each of two hosts, on one server. Each plays a game, and opens another.

@@ -15,6 +15,15 @@ pub fn of(game: Game, jars: Jars, viewer: Str) -> Sight {
 
 // A final pair's color would be a fifth test, so it waits for the reveal.
 fn seen_color(game: Game, jars: Jars, viewer: Str, mix: Mix) -> Color? {
+  // Each tester does see their test's color, and it's the right one.
+  claim if mix.stage is :round(_)
+      and (viewer == mix.first or viewer == mix.second)
+      and jars.get(mix.first) is some(a)
+      and jars.get(mix.second) is some(b) {
+    result
+      == some(if a + b < 0 { Color.pink } else if a + b == 0 { Color.purple } else { Color.green })
+  }
+
   may_see = game.stage is :over or (mix.stage is :round(_) and mix.has(viewer))
   if not may_see { return none }
   color_of((try jars.get(mix.first)) + (try jars.get(mix.second)))
