@@ -8,6 +8,9 @@ import ./game { Game, Invitation, Mix, Report }
 // A player has one invitation out at a time, so this replaces any other. Two who have invited each
 // other have both consented, and mix at once.
 pub fn invite(edit game: Game, from: Str, to: Str) {
+  claim succeeds == could_mix(old game, from, to)
+  claim never panics
+
   check_can_mix(game, from, to)
   if game.is_inviting(to, from) { return mix(edit game, to, from) }
   withdraw(edit game, from)
@@ -15,6 +18,15 @@ pub fn invite(edit game: Game, from: Str, to: Str) {
 }
 
 pub fn accept(edit game: Game, guest: Str, from: Str) {
+  spec is_invited =
+    (old game).invitations.has(Invitation { stage: (old game).stage, from, to: guest })
+  claim succeeds == (is_invited and could_mix(old game, guest, from))
+  claim if succeeds {
+    game.mixes.last() == Mix { stage: game.stage, first: from, second: guest }
+  }
+
+  claim never panics
+
   check_can_mix(game, guest, from)
   if not game.is_inviting(from, guest) {
     fail calls.invalid("{game.name_of(from)} isn't inviting you any more.")
@@ -44,6 +56,17 @@ pub fn report(edit game: Game, by: Str, round: Round, color: Color) {
   }
 
   game.reports.push(Report { round, by, color })
+}
+
+// The rules would all hold if every move were refused, so the claims above say when one works.
+spec fn could_mix(game: Game, player: Str, other: Str) -> Bool {
+  game.stage is :round(_) | :pairing
+    and player != other
+    and game.players.has(other)
+    and every made in game.mixes {
+      made.stage != game.stage
+        or every id in [player, other] { made.first != id and made.second != id }
+    }
 }
 
 fn check_can_mix(game: Game, player: Str, other: Str) {
