@@ -100,3 +100,19 @@ test "bots never hold up a game, even at a full table of perfect matches" {
     expect ann.board().tests.size == 4 * ((count - 1) / 2)
   })
 }
+
+test "a bot turns others down while its perfect match is free, and not after" {
+  play(() => {
+    [ann, bo, cy] = gather(["Ann", "Bo", "Cy"]) else panic("three friends")
+    ann.client.send(Server.bots.add(ann.code))
+    Dealer.fill.answer_next([-3, 1, 2, 3])
+    ann.deal()
+    invite_bot(ann, "Bunsen")
+    ann.move_on_to(:pairing)
+    invite_bot(bo, "Bunsen")
+    expect seat_named(bo, "Bunsen").asking is :they_declined
+    ann.mix_with(cy)
+    invite_bot(bo, "Bunsen")
+    expect bo.board().results?.standings.map(it => it.is_chosen) == [true, true]
+  })
+}
