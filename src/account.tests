@@ -51,5 +51,7 @@ test "a name has to fit on a jar" with test_tabs {
     tab = open_tab("/")
     join_by_form(tab, each(" ", "Bartholomew the Third"))
     expect tab.is_visible("Enter a name of up to 16 characters.")
+    join_by_form(tab, "AC/DC")
+    expect tab.is_visible("A name can't have a slash or an invisible character.")
   })
 }

@@ -43,8 +43,9 @@ fn find_test(shown: Board, me: Seat) -> Move? {
   if free.any(seat => not seat.is_bot and not seat.is_ready) { return none }
 
   bots = free.filter(seat => seat.is_bot)
-  least_known = bots.min_by(seat => tests_with(shown, seat).size) else return finish(me)
-  :invite(least_known.id)
+  fewest = bots.map(seat => tests_with(shown, seat).size).min() else return finish(me)
+  least_known = bots.filter(seat => tests_with(shown, seat).size == fewest)
+  :invite(least_known[Random.below(least_known.size)].id)
 }
 
 // A bot holds out for a perfect match if it has found one, until it's turned down. Otherwise it

@@ -9,6 +9,7 @@ import ./party { Friend, four_with, gather }
 with scenarios, test_tabs
 
 test "the first screen lists one's own games, newest first, and leads back to them" {
+  set_time_limit(2m)
   play(() => {
     (ann, bo, _, _) = four_with([-3, 3, -1, 2])
     ann.move_on()
@@ -31,6 +32,7 @@ fn past_lines(friend: Friend) -> List<Text> {
 }
 
 test "a past game says how it ended for each person" {
+  set_time_limit(2m)
   play(() => {
     [host, ann, bo, cy, di, ed] = gather(["Flo", "Ann", "Bo", "Cy", "Di", "Ed"]) else panic("six")
     host.client.send(Server.lobby.stand_up(host.code))

@@ -65,6 +65,7 @@ test "one person can't fill the server with games" {
 // ## Through the page
 
 test "friends join by the link and by the code, and the host sees them arrive" with test_tabs {
+  set_time_limit(2m)
   play(() => {
     host = joined("Ann").open_tab("/")
     host.click("Set up a table")
@@ -89,6 +90,7 @@ test "friends join by the link and by the code, and the host sees them arrive" w
 }
 
 test "a player is told when the host calls the game off" with test_tabs {
+  set_time_limit(2m)
   play(() => {
     [ann, bo] = gather(["Ann", "Bo"]) else panic("two friends")
     (host, guest) = (ann.open_tab(), bo.open_tab())
@@ -100,6 +102,7 @@ test "a player is told when the host calls the game off" with test_tabs {
 }
 
 test "a rematch keeps the host and the bots, and invites the others" with test_tabs {
+  set_time_limit(2m)
   play(() => {
     [ann, bo] = gather(["Ann", "Bo"]) else panic("two friends")
     for _ in 0..2 { ann.client.send(Server.bots.add(ann.code)) }

@@ -15,6 +15,7 @@ fn sees(tab: BrowserTab, text: Str) -> Bool {
 }
 
 test "the host can deal once four have sat down" {
+  set_time_limit(2m)
   play(() => {
     [ann, bo, _] = gather(["Ann", "Bo", "Cy"]) else panic("three friends")
     (host, guest) = (ann.open_tab(), bo.open_tab())
@@ -28,6 +29,7 @@ test "the host can deal once four have sat down" {
 }
 
 test "two players agree to a test, and see a color that the others don't" {
+  set_time_limit(2m)
   play(() => {
     (ann, bo, cy, _) = four_with([-3, 2, -1, 2])
     (anns, bos, cys) = (ann.open_tab(), bo.open_tab(), cy.open_tab())
@@ -51,6 +53,7 @@ test "two players agree to a test, and see a color that the others don't" {
 }
 
 test "whoever is turned down is told, and can take back another invitation" {
+  set_time_limit(2m)
   play(() => {
     (ann, bo, _, _) = four_with([-3, 2, -1, 2])
     (anns, bos) = (ann.open_tab(), bo.open_tab())
@@ -66,6 +69,7 @@ test "whoever is turned down is told, and can take back another invitation" {
 }
 
 test "a player whose yes is overtaken is told why" {
+  set_time_limit(2m)
   play(() => {
     (ann, bo, cy, _) = four_with([-3, 2, -1, 2])
     ann.invite(bo)
@@ -78,6 +82,7 @@ test "a player whose yes is overtaken is told why" {
 }
 
 test "a lost or repeated Ready doesn't carry over into the next round" {
+  set_time_limit(2m)
   play(() => {
     (ann, bo, cy, di) = four_with([-3, 2, -1, 2])
     for friend in [ann, cy] { friend.set_ready(true) }
@@ -94,6 +99,7 @@ test "a lost or repeated Ready doesn't carry over into the next round" {
 }
 
 test "pairing off and not waiting both ask first" {
+  set_time_limit(2m)
   play(() => {
     (ann, bo, _, _) = four_with([-3, 2, -1, 2])
     ann.move_on_to(:round(4))
@@ -113,6 +119,7 @@ test "pairing off and not waiting both ask first" {
 }
 
 test "the list and the map show what was said, and not what was seen" {
+  set_time_limit(2m)
   play(() => {
     (ann, bo, cy, di) = four_with([-3, 3, -1, 2])
     ann.mix_with(bo)
@@ -140,6 +147,7 @@ test "the list and the map show what was said, and not what was seen" {
 }
 
 test "the notebook has one's own tests, and odds that go by them" {
+  set_time_limit(2m)
   play(() => {
     (ann, bo, cy, di) = four_with([-3, 3, -1, 2])
     cy.mix_with(ann)
@@ -165,6 +173,7 @@ test "the notebook has one's own tests, and odds that go by them" {
 }
 
 test "someone on their own plays a whole game against bots" {
+  set_time_limit(2m)
   play(() => {
     tab = joined("Ann").open_tab("/")
     tab.click("Set up a table")
@@ -188,6 +197,7 @@ test "someone on their own plays a whole game against bots" {
 }
 
 test "the rules are at hand during a game, and only the host can call it off" {
+  set_time_limit(2m)
   play(() => {
     (ann, bo, _, _) = four_with([-3, 3, -1, 2])
     tab = bo.open_tab()

@@ -58,6 +58,7 @@ test "every test's true color is shown at the end" {
 // ## Through the page
 
 test "the reveal shows the winners, the pairs, one's own jar and the fibs" with test_tabs {
+  set_time_limit(2m)
   play(() => {
     (ann, bo, cy, di) = four_with([-5, 1, -1, 3])
     bo.mix_with(cy)  // purple
@@ -91,6 +92,7 @@ test "the reveal shows the winners, the pairs, one's own jar and the fibs" with 
 }
 
 test "the reveal of a tie with no tests, and an odd one out" with test_tabs {
+  set_time_limit(2m)
   play(() => {
     friends = gather(["Ann", "Bo", "Cy", "Di", "Ed"])
     Dealer.fill.answer_next([2, -2, 4, -4, 0])

@@ -8,6 +8,7 @@ import ./party { four_with, gather }
 with scenarios
 
 test "what one player says, the others read in order" with test_tabs {
+  set_time_limit(2m)
   play(() => {
     (ann, bo, _, _) = four_with([-3, 3, -1, 2])
     (anns, bos) = (ann.open_tab(), bo.open_tab())

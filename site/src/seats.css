@@ -7,13 +7,13 @@
   align-items: center;
   column-gap: 0.6rem;
   margin: 0;
-  padding: 0.75rem;
+  padding: 0.95rem 0.75rem 0.75rem;
   --jar-width: 2.4rem;
 }
 
 .seats .mine { border-color: var(--primary) }
 .who { display: grid; overflow-wrap: anywhere }
-.ready { position: absolute; top: -0.5rem; inset-inline-end: 0.5rem }
+.ready { position: absolute; top: -0.7rem; inset-inline-end: 0.5rem }
 button { grid-column: 1 / -1; margin-top: 0.6rem }
 .invite { background: var(--wash); color: var(--primary-text); font-weight: 600 }
 .invite:hover { background: var(--primary); color: var(--primary-foreground) }

@@ -42,6 +42,10 @@ view JoinForm() {
         fail calls.invalid("Someone has that name. Try adding an initial.", field: "name")
       }
 
+      if error.code == "bad-name" {
+        fail calls.invalid("A name can't have a slash or an invisible character.", field: "name")
+      }
+
       fail error
     }
   }

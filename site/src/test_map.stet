@@ -17,11 +17,15 @@ fn seat_point(seat: Int, count: Int) -> Point {
   Point { x: center.x + radius * angle.sin(), y: center.y - radius * angle.cos() }
 }
 
-// Each round's lines bend by a different amount, so that a repeated test doesn't hide the first.
+// A line bows toward the middle, which keeps it clear of the jars. Each round's bows by a different
+// amount, so that a repeated test doesn't hide the first.
 fn bend_point(from: Point, to: Point, round: Int) -> Point {
   (dx, dy) = (to.x - from.x, to.y - from.y)
-  sideways = 19.0 * (F64(round) - F64(round_count + 1) / 2.0) / (dx * dx + dy * dy).sqrt()
-  Point { x: (from.x + to.x) / 2.0 - dy * sideways, y: (from.y + to.y) / 2.0 + dx * sideways }
+  sideways = 17.0 * (F64(round) - F64(round_count + 1) / 2.0) / (dx * dx + dy * dy).sqrt()
+  Point {
+    x: 0.3 * (from.x + to.x) + 0.4 * center.x - dy * sideways,
+    y: 0.3 * (from.y + to.y) + 0.4 * center.y + dx * sideways,
+  }
 }
 
 fn Point.text(self) -> Text { "{@x.to_fixed(0)} {@y.to_fixed(0)}" }
