@@ -70,10 +70,10 @@ test "nobody joins two tests in one round, or tests alone" {
 
 test "someone who accepts three invitations at once is in one test" {
   play(() => {
+    (ann, bo, cy, di) = four_with([-3, 3, -1, 2])
+    askers = [bo, cy, di]
+    for asker in askers { asker.invite(ann) }
     simulate(only: [], () => {
-      (ann, bo, cy, di) = four_with([-3, 3, -1, 2])
-      askers = [bo, cy, di]
-      for asker in askers { asker.invite(ann) }
       replies = tasks.map_index(3, i => {
         ann.client.post_call(Server.moves.accept(ann.code, :round(1), askers[i].id))
       })

@@ -36,9 +36,9 @@ test "a new test gives both testers time to look at it, even if they were ready"
 
 test "presses that arrive together end just one round" {
   play(() => {
+    (ann, bo, cy, di) = four_with([-3, 3, -1, 2])
+    friends = [copy ann, bo, cy, di]
     simulate(only: [], () => {
-      (ann, bo, cy, di) = four_with([-3, 3, -1, 2])
-      friends = [copy ann, bo, cy, di]
       _ = tasks.map_index(6, i => {
         if i >= 4 {
           return ann.client.post_call(Server.pace.move_on(ann.code, :round(1)))
