@@ -1,11 +1,13 @@
 import calls { Seen }
 import server/access_test { Customer }
-import server/scenarios { Reply }
+import server/scenarios { Reply, wait }
 import server/two_worlds
 import ../share/chemistry { Strength }
+import ../share/stage { Stage }
 import ./account { joined }
 import ./main { play }
 import ./party { Friend, four_with, gather, sit_down }
+import ./bots
 import ./deal
 import ./dealer { Dealer }
 import ./lobby
@@ -43,6 +45,31 @@ test "nothing tells a player or the host a strength, or another test's color" wi
     ann.move_on()
     cy.invite(di)
     di.client.send(Server.moves.decline(di.code, :round(2), cy.id))
+  })
+}
+
+// Bo and the bot cancel out in one world, and make green in the other. The bot fibs "pink" in both.
+test "nothing tells the others what a bot saw, at any stage up to the reveal" with scenarios {
+  set_time_limit(5m)
+  last_stage = each(Stage.round(4), Stage.pairing)
+  two_worlds.run(play, worlds => {
+    [ann, bo, cy] = gather(["Ann", "Bo", "Cy"]) else panic("three friends")
+    ann.client.send(Server.bots.add(ann.code))
+    _ = worlds.secretly_either(
+      owner: bo.client,
+      outsiders: [copy ann.client, copy cy.client, joined("Mal")],
+      () => post_deal(ann, [-5, 3, 1, -3]),
+      () => post_deal(ann, [2, 4, -3, -1]),
+    )
+
+    bo.client.send(Server.moves.invite(bo.code, :round(1), "bot:Bunsen"))
+    for _ in 0..2 { Random.below.answer_next(0) }
+    wait(10s)
+    _ = Random.below(1)  // A fib about purple takes just one number, so this uses up the other.
+    expect ann.board().tests[0].second.said == some(:pink)
+    ann.mix_with(cy)
+    ann.move_on_to(last_stage)
+    wait(10s)
   })
 }
 

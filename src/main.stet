@@ -13,13 +13,29 @@ import server/http
 import server/private_rows
 import server/saved_state
 import ./access
+import ./board
+import ./bots
+import ./deal
 import ./dealer { Dealer }
+import ./history
 import ./routes
 import ./secrecy  // so that its proof is checked
 import ./state { database }
 
-// Nothing else can look inside a jar.
+// Nothing else can look inside a jar, or make up some jars to compare with the saved ones.
 claim never uses private_rows.read_as except [access.own_sight, access.bot_sight]
+claim never uses private_rows.Private.new except [deal.Deal.save]
+
+// What a bot has seen is only for choosing its moves, so no query or mutation can learn it.
+claim never uses access.bot_sight except [bots.keep_playing]
+
+// These are the only exports that learn anything of the jars, and secrecy.stet has a proof for
+// each.
+claim never uses access.own_sight except [board.visit, history.mine]
+
+// Their replies go only to whoever asked, so a mutation can't copy a color to where others see it.
+claim never uses board.visit except [board.add_routes]
+claim never uses history.mine except [history.add_routes]
 
 fn main() {
   system.private_file_modes()  // so that this machine's other users can't read what it saves

@@ -1,8 +1,12 @@
-// The proof that a game's screen gives nothing away. Nothing calls this.
+// The proofs that nothing gives a jar away. There's one for each function that main.stet lets learn
+// about them. Nothing calls these.
 import server/backend { User }
 import server/private_rows { Private }
+import ./access
 import ./board
 import ./game { Game, Mix }
+import ./history
+import ./sight
 import ./state { Jars, State }
 
 // Take a game that isn't over, and any two ways of filling its jars in which this user's own tests
@@ -22,11 +26,72 @@ pub fn shows_only_own_colors(
     return proof_only(true)
   }
 
+  proof sights_agree(played, user.id, one, other)
   db.jars.put(code, Private(code, one))
   first_reply = outcome(() => board.visit(user, db, asked_code))
   db.jars.put(code, Private(code, other))
   second_reply = outcome(() => board.visit(user, db, asked_code))
   proof_only(identical(first_reply, second_reply))
+}
+
+// The same goes for the user's list of games.
+pub fn history_shows_only_own_colors(
+  edit db: State,
+  user: User,
+  code: Text,
+  one: Jars,
+  other: Jars,
+) -> ProofOnly<Bool> fails nothing {
+  claim result
+
+  played = db.games.get(code) else return proof_only(true)
+  if played.stage is :over or not looks_alike(played, user.id, one, other) {
+    return proof_only(true)
+  }
+
+  proof sights_agree(played, user.id, one, other)
+  db.jars.put(code, Private(code, one))
+  spec first_db = db
+  first_reply = outcome(() => history.mine(user, db))
+  db.jars.put(code, Private(code, other))
+  spec limit = history.past_games_shown
+  prove identical(access.open_games(first_db, user), access.open_games(db, user))
+  prove identical(access.past_games(first_db, user, limit), access.past_games(db, user, limit))
+  prove every asked: Text {
+    if access.own_sight(db, user, asked) returns seen {
+      identical(access.own_sight(first_db, user, asked), seen)
+    }
+  }
+
+  second_reply = outcome(() => history.mine(user, db))
+  proof_only(identical(first_reply, second_reply))
+}
+
+// A bot knows no more than a person in its seat would.
+pub fn bots_see_only_own_colors(
+  edit db: State,
+  bot: Text,
+  asked_code: Text,
+  code: Text,
+  one: Jars,
+  other: Jars,
+) -> ProofOnly<Bool> fails nothing {
+  claim result
+
+  played = db.games.get(code) else return proof_only(true)
+  if played.stage is :over or not looks_alike(played, bot, one, other) { return proof_only(true) }
+
+  proof sights_agree(played, bot, one, other)
+  db.jars.put(code, Private(code, one))
+  first_sight = access.bot_sight(db, asked_code, bot)
+  db.jars.put(code, Private(code, other))
+  second_sight = access.bot_sight(db, asked_code, bot)
+  proof_only(identical(first_sight, second_sight))
+}
+
+proof fn sights_agree(played: Game, viewer: Str, one: Jars, other: Jars) {
+  require played.stage is not :over and looks_alike(played, viewer, one, other)
+  claim identical(sight.of(played, one, viewer), sight.of(played, other, viewer))
 }
 
 // This doesn't use sight.stet's helpers, or a slip in one would change the claim with the code.
