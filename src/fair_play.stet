@@ -41,12 +41,31 @@ fn speaks_for(was: Game, actor: Str, player: Str) -> Bool {
   actor == player or (actor == "" and was.players.get(player)?.is_bot == true)
 }
 
-// An invitation comes from its sender, and a no from its guest.
+// An invitation comes from its sender, and a no from the guest of one that was open.
 pub fn invitations_are_own(was: Game, now: Game, actor: Str) -> Bool {
-  now.invitations.all(
-    it => was.invitations.has(it)
-      or speaks_for(was, actor, if it.is_declined { it.to } else { it.from })
-  )
+  now.invitations.all(it => {
+    if was.invitations.has(it) { return true }
+    if not it.is_declined { return speaks_for(was, actor, it.from) }
+    speaks_for(was, actor, it.to) and was.invitations.has(Invitation { ..it, is_declined: false })
+  })
+}
+
+// An invitation stands until its sender takes it back, its guest says no, either of them mixes, or
+// the stage ends.
+pub fn invitations_stand(was: Game, now: Game, actor: Str) -> Bool {
+  if now.stage != was.stage { return now.invitations.is_empty() }
+  was.invitations.all(it => {
+    no = Invitation { ..it, is_declined: true }
+    now.invitations.has(it)
+      or speaks_for(was, actor, it.from)
+      or (speaks_for(was, actor, it.to) and now.invitations.has(no))
+      or has_just_mixed(was, now, it.from)
+      or has_just_mixed(was, now, it.to)
+  })
+}
+
+fn has_just_mixed(was: Game, now: Game, player: Str) -> Bool {
+  now.mixes.any(mix => (mix.first == player or mix.second == player) and not was.mixes.has(mix))
 }
 
 pub fn both_consent(was: Game, now: Game, actor: Str) -> Bool {

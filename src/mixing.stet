@@ -38,8 +38,9 @@ pub fn accept(edit game: Game, guest: Str, from: Str) {
 // The invitation is kept, so that whoever sent it sees the answer.
 pub fn decline(edit game: Game, guest: Str, from: Str) {
   if not game.is_inviting(from, guest) { return }
-  withdraw(edit game, from)
-  game.invitations.push(Invitation { stage: game.stage, from, to: guest, is_declined: true })
+  open = Invitation { stage: game.stage, from, to: guest }
+  game.invitations.retain(it => it != open)
+  game.invitations.push(Invitation { ..open, is_declined: true })
 }
 
 pub fn withdraw(edit game: Game, from: Str) { game.invitations.retain(it => it.from != from) }

@@ -48,6 +48,22 @@ test "an invitation that was withdrawn, replaced or declined can't be accepted" 
   })
 }
 
+test "an invitation outlasts whatever the other players do" {
+  play(() => {
+    (ann, bo, cy, di) = four_with([-3, 3, -1, 2])
+    ann.invite(bo)
+    cy.invite(bo)
+    bo.client.send(Server.moves.decline(bo.code, :round(1), cy.id))
+    for other in [copy bo, copy cy, copy di] {
+      other.client.send(Server.moves.withdraw(other.code, :round(1)))
+    }
+
+    di.client.send(Server.moves.decline(di.code, :round(1), ann.id))
+    cy.mix_with(di)
+    expect bo.accept(ann) succeeds
+  })
+}
+
 test "two who invite each other at the same moment make one test" {
   play(() => {
     (ann, bo, _, _) = four_with([-3, 3, -1, 2])

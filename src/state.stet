@@ -88,6 +88,11 @@ pub State is saved_state.Stored {
       tx.keeps_rule("nobody invites or declines in someone else's name", own_invitations)
     proved require kept_invitations
 
+    still_invited =
+      all_edits(before, after, (was, now) => fair_play.invitations_stand(was, now, actor))
+    kept_standing = tx.keeps_rule("nobody cancels someone else's invitation", still_invited)
+    proved require kept_standing
+
     both_consent = all_edits(before, after, (was, now) => fair_play.both_consent(was, now, actor))
     kept_consent =
       tx.keeps_rule("a test or a chosen pair needs both players' consent", both_consent)

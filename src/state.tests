@@ -86,15 +86,38 @@ test "a jar never changes once it's dealt" {
 }
 
 const ann_invites_bo = Invitation { stage: :round(2), from: "ann", to: "bo" }
+const bo_says_no = Invitation { ..ann_invites_bo, is_declined: true }
 const ann_with_bo = Mix { stage: :round(2), first: "ann", second: "bo" }
 
 test "nobody invites or declines in someone else's name" {
   actor = each("ann", "bo", "cy")
   expect allows_edit(actor, sample_game(:round(2)), it => it.invitations.push(ann_invites_bo))
     == (actor == "ann")
-  declined = Invitation { ..ann_invites_bo, is_declined: true }
-  expect allows_edit(actor, sample_game(:round(2)), it => it.invitations.push(declined))
-    == (actor == "bo")
+  invited = Game { ..sample_game(:round(2)), invitations: [ann_invites_bo] }
+  expect allows_edit(actor, invited, it => it.invitations = [bo_says_no]) == (actor == "bo")
+  expect not allows_edit(actor, sample_game(:round(2)), it => it.invitations.push(bo_says_no))
+}
+
+test "nobody cancels someone else's invitation" {
+  invited = Game { ..sample_game(:round(2)), invitations: [ann_invites_bo] }
+  actor = each("ann", "bo", "cy", "")
+  expect allows_edit(actor, invited, it => it.invitations.clear()) == (actor == "ann")
+}
+
+test "an invitation lapses when one of its two mixes, and not when others do" {
+  tester = each("ann", "bo", "cy")
+  di_invites = Invitation { stage: :round(2), from: "di", to: tester }
+  start = Game { ..sample_game(:round(2)), invitations: [ann_invites_bo, di_invites] }
+  expect allows_edit(tester, start, it => {
+    it.mixes.push(Mix { stage: :round(2), first: "di", second: tester })
+    it.invitations.clear()
+  }) == (tester != "cy")
+}
+
+test "an invitation ends with its stage" {
+  invited = Game { ..sample_game(:round(2)), invitations: [ann_invites_bo] }
+  expect not allows_edit("ann", invited, it => it.stage = :round(3))
+  expect allows_edit("ann", invited, it => it = sample_game(:round(3)))
 }
 
 test "a test needs both players' consent" {
