@@ -1,6 +1,7 @@
 // How a game may change. State.rules asks these of every change, with the game as it `was` and as
 // it is `now`, and the `actor` who made the change. They use none of the moves' own helpers, so a
 // slip in one of those can't get into its rule too.
+import ../share/stage { Stage }
 import ./game { Game, Invitation, Mix, Report }
 
 pub fn host_decides(old_game: Game?, new_game: Game?, actor: Str) -> Bool {
@@ -20,6 +21,7 @@ fn is_fresh(now: Game) -> Bool {
   now.stage is :lobby
     and now.players.all((id, player) => id == now.host_id or player.is_bot)
     and now.invitations.is_empty()
+    and now.ready.is_empty()
     and now.mixes.is_empty()
     and now.reports.is_empty()
 }
@@ -34,6 +36,31 @@ pub fn seats_are_fair(was: Game, now: Game, actor: Str) -> Bool {
 
 pub fn stages_are_in_order(was: Game, now: Game) -> Bool {
   now.stage.position() - was.stage.position() is 0 | 1
+}
+
+// A stage's clock starts when the stage does, since that decides when a player may end it. `at` is
+// the time of the change.
+pub fn stage_ends_fairly(was: Game, now: Game, actor: Str, at: Moment) -> Bool {
+  if now.stage == was.stage { return now.stage_began == was.stage_began }
+  has_stalled = was.players.has(actor) and at >= was.stage_began + 10m
+  now.stage_began == at and (actor == was.host_id or has_stalled or nobody_waits(was, now, actor))
+}
+
+// The change that ends a stage also clears `ready`, so the actor's own word can't be seen there.
+fn nobody_waits(was: Game, now: Game, actor: Str) -> Bool {
+  was.players.all((id, _) => {
+    if was.stage is :pairing and has_mixed(now, :pairing, id) { return true }
+    not has_just_mixed(was, now, id) and (was.ready.has(id) or speaks_for(was, actor, id))
+  })
+}
+
+// Only a player says whether they're ready, but a new test or a new stage undoes it.
+pub fn readiness_is_own(was: Game, now: Game, actor: Str) -> Bool {
+  if now.stage != was.stage { return now.ready.is_empty() }
+  now.ready.all(id => was.ready.has(id) or speaks_for(was, actor, id))
+    and was.ready.all(
+      id => now.ready.has(id) or speaks_for(was, actor, id) or has_just_mixed(was, now, id)
+    )
 }
 
 // The server makes the bots' moves, and does that for no user.
@@ -64,6 +91,10 @@ pub fn invitations_stand(was: Game, now: Game, actor: Str) -> Bool {
   })
 }
 
+fn has_mixed(now: Game, stage: Stage, player: Str) -> Bool {
+  now.mixes.any(mix => mix.stage == stage and (mix.first == player or mix.second == player))
+}
+
 fn has_just_mixed(was: Game, now: Game, player: Str) -> Bool {
   now.mixes.any(mix => (mix.first == player or mix.second == player) and not was.mixes.has(mix))
 }
@@ -91,9 +122,7 @@ pub fn reports_are_own(was: Game, now: Game, actor: Str) -> Bool {
 }
 
 fn is_first_word(was: Game, now: Game, report: Report) -> Bool {
-  now.mixes.any(
-    mix => mix.stage == :round(report.round) and (mix.first == report.by or mix.second == report.by)
-  ) and not was.reports.any(it => it.round == report.round and it.by == report.by)
+  has_mixed(now, :round(report.round), report.by) and not was.reports.any(it => it.round == report.round and it.by == report.by)
 }
 
 pub fn history_is_kept(was: Game, now: Game) -> Bool {

@@ -82,6 +82,20 @@ pub State is saved_state.Stored {
     kept_order = tx.keeps_rule("no stage is skipped or played twice", in_order)
     proved require kept_order
 
+    at = tx.now
+    fair_pace =
+      all_edits(before, after, (was, now) => fair_play.stage_ends_fairly(was, now, actor, at))
+    kept_pace = tx.keeps_rule(
+      "a stage ends when all are ready, when the host says, or after ten minutes when a player does",
+      fair_pace,
+    )
+    proved require kept_pace
+
+    own_readiness =
+      all_edits(before, after, (was, now) => fair_play.readiness_is_own(was, now, actor))
+    kept_readiness = tx.keeps_rule("only a player says whether they're ready", own_readiness)
+    proved require kept_readiness
+
     own_invitations =
       all_edits(before, after, (was, now) => fair_play.invitations_are_own(was, now, actor))
     kept_invitations =

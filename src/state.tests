@@ -79,6 +79,42 @@ test "no stage is skipped or played twice" {
   expect not allows_edit("ann", sample_game(:round(3)), it => it.stage = :pairing)
 }
 
+test "only the host ends a stage early, until it has lasted ten minutes" {
+  (actor, lasted) = (each("ann", "bo", "mal", ""), each(10m - 1ms, 10m))
+  start = Game { ..sample_game(:round(1)), stage_began: Moment.epoch() - lasted }
+  expect allows_edit(actor, start, it => it = sample_game(:round(2)))
+    == (actor == "ann" or (actor == "bo" and lasted == 10m))
+}
+
+test "a stage's clock starts with it, and is never moved" {
+  earlier = Moment.epoch() - 10m
+  expect not allows_edit("ann", sample_game(:round(1)), it => it.stage_began = earlier)
+  start = Game { ..sample_game(:round(1)), stage_began: earlier }
+  expect not allows_edit("ann", start, it => it.stage = :round(2))
+}
+
+test "the last player who isn't ready can end a stage, and nobody can for them" {
+  (start, actor) =
+    (Game { ..sample_game(:round(1)), ready: ["ann", "bo", "cy"] }, each("cy", "di", ""))
+  expect allows_edit(actor, start, it => it = sample_game(:round(2))) == (actor == "di")
+}
+
+test "pairing off counts as being ready, but a test doesn't" {
+  stage = each(Stage.round(4), Stage.pairing)
+  invitation = Invitation { stage, from: "cy", to: "di" }
+  start = Game { ..sample_game(stage), ready: ["ann", "bo", "cy"], invitations: [invitation] }
+  ended = Game { ..sample_game(stage.next()), mixes: [Mix { stage, first: "cy", second: "di" }] }
+  expect allows_edit("di", start, it => it = ended) == (stage is :pairing)
+}
+
+test "only a player says whether they're ready, and that's for one stage" {
+  (waiting, actor) = (sample_game(:round(1)), each("ann", "bo", ""))
+  ready = Game { ..waiting, ready: ["bo"] }
+  expect allows_edit(actor, waiting, it => it = ready) == (actor == "bo")
+  expect allows_edit(actor, ready, it => it = waiting) == (actor == "bo")
+  expect not allows_edit("ann", ready, it => it.stage = :round(2))
+}
+
 test "a jar never changes once it's dealt" {
   expect allows("ann", sample_game(:lobby), db => db.jars.put(code, jars_of(2)))
   expect not allows("ann", sample_game(:round(1)), db => db.jars.put(code, jars_of(2)))
