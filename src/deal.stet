@@ -6,7 +6,7 @@ import ../share/chemistry { Strength }
 import ../share/limits { max_players, min_players }
 import ./access
 import ./dealer { Dealer }
-import ./game { PlayerId }
+import ./game { Player, PlayerId }
 import ./state { Jars, State }
 
 // `players` is the table as the host saw it, so that nobody is dealt in behind their back.
@@ -20,6 +20,7 @@ export mutation start(_user: User, code: Text, players: Seen<List<PlayerId>>) ->
 }
 
 data Deal { code: Text, players: Seen<List<PlayerId>>, strengths: List<Strength> }
+  where min_players <= players.value.size <= max_players
 
 Deal is backend.Change {
   fn save(self, user: User, edit db: State, edit tx: Tx) {
@@ -27,10 +28,23 @@ Deal is backend.Change {
     game.check_not_dealt()
     @players.check_unchanged(game.players.keys(), message: "Someone has just come or gone.")
 
-    var jars = Jars()
-    for seat, id in game.players.keys() { jars[id] = @strengths[seat] }
+    jars = hand_out(game.players, @strengths)
     game.begin_next_stage(tx.now)
     db.jars.insert(@code, Private(@code, jars))
     db.games.put(@code, game)
   }
+}
+
+fn hand_out(players: Map<PlayerId, Player>, strengths: [Strength]) -> Jars {
+  claim result.keys() == players.keys()
+
+  seats = players.keys()
+  var jars = Jars()
+  for seat, id in seats {
+    invariant jars.keys() == seats[..seat]
+
+    jars[id] = strengths[seat]
+  }
+
+  jars
 }

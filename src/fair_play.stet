@@ -122,7 +122,8 @@ pub fn reports_are_own(was: Game, now: Game, actor: Str) -> Bool {
 }
 
 fn is_first_word(was: Game, now: Game, report: Report) -> Bool {
-  has_mixed(now, :round(report.round), report.by) and not was.reports.any(it => it.round == report.round and it.by == report.by)
+  has_mixed(now, :round(report.round), report.by)
+    and not was.reports.any(it => it.round == report.round and it.by == report.by)
 }
 
 pub fn history_is_kept(was: Game, now: Game) -> Bool {

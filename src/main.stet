@@ -23,7 +23,7 @@ import ./secrecy  // so that its proof is checked
 import ./state { database }
 
 // Nothing else can look inside a jar, or make up some jars to compare with the saved ones.
-claim never uses private_rows.read_as except [access.own_sight, access.bot_sight]
+claim never uses private_rows.read_as except [access.own_sight, access.bot_sight, state.holders]
 claim never uses private_rows.Private.new except [deal.Deal.save]
 
 // What a bot has seen is only for choosing its moves, so no query or mutation can learn it.

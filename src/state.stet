@@ -138,6 +138,37 @@ pub State is saved_state.Stored {
       tx.keeps_rule("people talk only in their own name, and only in their own games", own_words)
     proved require kept_words
   }
+
+  // These are proved for every change too, and a new release tests all the saved rows against them.
+  fn invariants(before: State, after: State, edit checks: saved_state.Checks) {
+    jars_match = after.games.all_changes(
+      before.games,
+      (code, _, _) => jars_still_fit(before, after, code),
+    ) and after.jars.all_changes(before.jars, (code, _, _) => jars_still_fit(before, after, code))
+    kept_match =
+      checks.keeps_rule("a dealt game has 4 to 12 players, and one jar for each", jars_match)
+    proved require kept_match
+  }
+}
+
+// A proof starts from any rows at all, so this says that a change breaks nothing that was right. A
+// release's test starts from no rows, so there it asks about every game.
+fn jars_still_fit(before: State, after: State, code: Str) -> Bool {
+  jars_fit(after, code) or not jars_fit(before, code)
+}
+
+// Only a game that has been dealt has jars.
+pub fn jars_fit(db: State, code: Str) -> Bool {
+  game = db.games.get(code) else return not db.jars.has(code)
+  stored = db.jars.get(code) else return game.stage is :lobby
+  game.stage is not :lobby
+    and 4 <= game.players.size <= 12
+    and holders(stored) == game.players.keys()
+}
+
+// Whose jars these are, which is no secret.
+fn holders(stored: Private<Jars>) -> List<PlayerId> {
+  stored.read(private_rows.read_as(stored.owner))?.keys() else []
 }
 
 // Whether `rule` is true of each game that a change edited, as it was and as it is now.

@@ -1,4 +1,4 @@
-// These tests break each rule in `State.rules` on purpose. The mutations never do, so nothing else
+// These tests break each of State's rules on purpose. The mutations never do, so nothing else
 // would notice if a rule were weakened or removed.
 import ../share/stage { Stage }
 import ./game { Invitation, Mix, Player, Report }
@@ -34,6 +34,13 @@ fn allows_edit(actor: Str, start: Game, make_edit: fn(edit Game)) -> Bool {
   allows(actor, start, db => db.games.put(code, edited))
 }
 
+fn allows_deal(actor: Str, start: Game, holders: [Text]) -> Bool {
+  allows(actor, start, db => {
+    db.games.put(code, Game { ..start, stage: :round(1) })
+    db.jars.put(code, Private(code, Map.of(holders, id => (Text(id), Strength(2)))))
+  })
+}
+
 test "nobody sets someone else's name" {
   expect allows("ann", sample_game(:lobby), db => db.names.put("ann", "Ann"))
   expect not allows("bo", sample_game(:lobby), db => db.names.put("ann", "Ann"))
@@ -50,7 +57,7 @@ test "only its host opens, deals or calls off a game" {
   }))
 
   expect allows(actor, lobby, db => db.games.remove(code)) == (actor == "ann")
-  expect allows_edit(actor, lobby, it => it.stage = :round(1)) == (actor == "ann")
+  expect allows_deal(actor, lobby, lobby.players.keys()) == (actor == "ann")
   expect not allows_edit(actor, lobby, it => it.host_id = "bo")
   expect not allows(actor, sample_game(:over), db => db.games.remove(code))
 }
@@ -116,9 +123,32 @@ test "only a player says whether they're ready, and that's for one stage" {
 }
 
 test "a jar never changes once it's dealt" {
-  expect allows("ann", sample_game(:lobby), db => db.jars.put(code, jars_of(2)))
+  expect allows_deal("ann", sample_game(:lobby), ["ann", "bo", "cy", "di"])
   expect not allows("ann", sample_game(:round(1)), db => db.jars.put(code, jars_of(2)))
   expect not allows("ann", sample_game(:round(1)), db => db.jars.remove(code))
+}
+
+test "a deal takes four players or more" {
+  var start = sample_game(:lobby)
+  start.players.retain((id, _) => id != "di")
+  expect not allows_deal("ann", start, ["ann", "bo", "cy"])
+}
+
+test "each player is dealt one jar, and nobody else is" {
+  holders: List<Text> = ["ann", "bo", "cy"]
+  expect not allows_deal("ann", sample_game(:lobby), holders)
+  expect not allows_deal("ann", sample_game(:lobby), holders + ["ed"])
+  expect not allows_deal("ann", sample_game(:lobby), holders + ["di", "ed"])
+}
+
+test "jars come with the deal, and go with the game" {
+  expect not allows_edit("ann", sample_game(:lobby), it => it.stage = :round(1))
+  expect not allows("ann", sample_game(:lobby), db => db.jars.put(code, jars_of(2)))
+  expect not allows("ann", sample_game(:round(1)), db => db.games.remove(code))
+  expect allows("ann", sample_game(:round(1)), db => {
+    db.games.remove(code)
+    db.jars.remove(code)
+  })
 }
 
 const ann_invites_bo = Invitation { stage: :round(2), from: "ann", to: "bo" }
