@@ -10,7 +10,10 @@ pub fn host_decides(old_game: Game?, new_game: Game?, actor: Str) -> Bool {
     (some(was), none) => was.host_id == actor and was.stage is not :over
     (some(was), some(now)) => {
       is_dealt = was.stage is :lobby and now.stage is not :lobby
-      now.host_id == was.host_id and (actor == was.host_id or not is_dealt)
+      is_rematched = now.rematch_code != was.rematch_code
+      now.host_id == was.host_id
+        and (actor == was.host_id or not is_dealt)
+        and ((actor == was.host_id and was.stage is :over) or not is_rematched)
     }
     (none, none) => true
   }
@@ -26,8 +29,12 @@ fn is_fresh(now: Game) -> Bool {
     and now.reports.is_empty()
 }
 
+// The order of the seats decides how those left over are paired, and `==` on a Map ignores it.
 pub fn seats_are_fair(was: Game, now: Game, actor: Str) -> Bool {
-  if now.stage is not :lobby { return now.players == was.players }
+  if now.stage is not :lobby {
+    return now.players == was.players and now.players.keys() == was.players.keys()
+  }
+
   now.players.all((id, player) => match was.players.get(id) {
     some(seated) => seated == player
     none => actor == if player.is_bot { was.host_id } else { id }
@@ -108,25 +115,30 @@ pub fn both_consent(was: Game, now: Game, actor: Str) -> Bool {
 }
 
 // A player consents by making the change, or by an open invitation to that partner for that stage.
+// It takes a seat, in a game that's being played.
 fn consents(was: Game, mix: Mix, player: Str, partner: Str, actor: Str) -> Bool {
   invitation = Invitation { stage: mix.stage, from: player, to: partner, is_declined: false }
-  mix.stage == was.stage and (speaks_for(was, actor, player) or was.invitations.has(invitation))
+  mix.stage == was.stage
+    and was.stage is :round(_) | :pairing
+    and was.players.has(player)
+    and (speaks_for(was, actor, player) or was.invitations.has(invitation))
 }
 
-// A new report is the actor's own, and the first that they've made of a test that they were in.
+// A new report is the actor's own, and the only one that they've made of a test that they were in.
 pub fn reports_are_own(was: Game, now: Game, actor: Str) -> Bool {
-  now.reports.all(
-    report => was.reports.has(report)
-      or (speaks_for(was, actor, report.by) and is_first_word(was, now, report))
-  )
+  every i in was.reports.size..now.reports.size {
+    speaks_for(was, actor, now.reports[i].by)
+      and is_first_word(now, now.reports[..i], now.reports[i])
+  }
 }
 
-fn is_first_word(was: Game, now: Game, report: Report) -> Bool {
+fn is_first_word(now: Game, earlier: [Report], report: Report) -> Bool {
   has_mixed(now, :round(report.round), report.by)
-    and not was.reports.any(it => it.round == report.round and it.by == report.by)
+    and not earlier.any(it => it.round == report.round and it.by == report.by)
 }
 
+// Mixes and reports are only ever added at the end, and not once the game is over.
 pub fn history_is_kept(was: Game, now: Game) -> Bool {
   if was.stage is :over { return now.mixes == was.mixes and now.reports == was.reports }
-  was.mixes.all(mix => now.mixes.has(mix)) and was.reports.all(report => now.reports.has(report))
+  now.mixes.starts_with(was.mixes) and now.reports.starts_with(was.reports)
 }

@@ -68,7 +68,8 @@ pub State is saved_state.Stored {
 
     host_decides =
       games.all_changes(before.games, (_, was, now) => fair_play.host_decides(was, now, actor))
-    kept_host = tx.keeps_rule("only its host opens, deals or calls off a game", host_decides)
+    kept_host =
+      tx.keeps_rule("only its host opens, deals, calls off or rematches a game", host_decides)
     proved require kept_host
 
     fair_seats = all_edits(before, after, (was, now) => fair_play.seats_are_fair(was, now, actor))

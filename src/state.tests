@@ -73,6 +73,18 @@ test "people choose to sit down, and nobody comes or goes after the deal" {
   expect not allows_edit(actor, dealt, it => it.players.retain((id, _) => id != "bo"))
 }
 
+test "only its host links a game to a rematch, and only once it's over" {
+  (actor, stage) = (each("ann", "bo"), each(Stage.pairing, Stage.over))
+  expect allows_edit(actor, sample_game(stage), it => it.rematch_code = "OTHER")
+    == (actor == "ann" and stage is :over)
+}
+
+test "the seats keep their order after the deal" {
+  start = sample_game(:round(1))
+  reversed = Map.of(start.players.keys().reversed(), id => (Text(id), Player { name: id }))
+  expect not allows_edit("ann", start, it => it.players = reversed)
+}
+
 test "only the host seats a bot, and nobody can be turned into one" {
   (lobby, actor) = (sample_game(:lobby), each("ann", "bo"))
   bot = Player { name: "Fizz", is_bot: true }
@@ -193,6 +205,13 @@ test "a test needs both players' consent" {
   expect not allows_edit(actor, uninvited, it => it.mixes.push(ann_with_bo))
 }
 
+test "only those with a jar mix, and only while the game is being played" {
+  (stage, guest) = (each(Stage.lobby, Stage.round(2), Stage.pairing, Stage.over), each("bo", "ed"))
+  start = Game { ..sample_game(stage), invitations: [Invitation { stage, from: "ann", to: guest }] }
+  expect allows_edit(guest, start, it => it.mixes.push(Mix { stage, first: "ann", second: guest }))
+    == (guest == "bo" and stage.is_in_play())
+}
+
 test "the server consents for a bot, but never for a person" {
   var start = Game { ..sample_game(:round(2)), invitations: [ann_invites_bo] }
   expect not allows_edit("", start, it => it.mixes.push(ann_with_bo))
@@ -226,10 +245,24 @@ test "a player reports only their own tests, and each only once" {
   }))
 }
 
+test "a report isn't repeated, or made in two colors at once" {
+  tested = Game { ..sample_game(:round(3)), mixes: [ann_with_bo] }
+  second = each(ann_says_pink, Report { ..ann_says_pink, color: :green })
+  expect not allows_edit("ann", tested, it => it.reports = [ann_says_pink, second])
+  expect not allows_edit(
+    "bo",
+    Game { ..tested, reports: [ann_says_pink] },
+    it => it.reports.push(second),
+  )
+}
+
 test "what has happened is never changed or taken back" {
   start = Game { ..sample_game(:round(2)), mixes: [ann_with_bo], reports: [ann_says_pink] }
   expect not allows_edit("ann", start, it => it.mixes.clear())
   expect not allows_edit("ann", start, it => it.reports.clear())
+
+  two_tests = Game { ..start, mixes: [Mix { ..ann_with_bo, stage: :round(1) }, ann_with_bo] }
+  expect not allows_edit("ann", two_tests, it => it.mixes.reverse())
 
   finished = Game { ..sample_game(:over), mixes: [ann_with_bo] }
   expect not allows_edit("ann", finished, it => it.reports.push(ann_says_pink))
