@@ -96,8 +96,22 @@ fn asking(game: Game, other: Str, me: Str) -> Asking {
 }
 
 fn tests(game: Game, seen: Sight, me: Str) -> List<Test> {
+  claim lists_each_test(game.mixes, result)
+  claim every it in result {
+    any i in 0..game.mixes.size {
+      who_and_when(it) == who_mixed(game.mixes[i]) and it.color == seen.colors[i]
+    }
+  }
+
+  claim every it in result {
+    it.first.said == game.reported_color(it.round, it.first.id)
+      and it.second.said == game.reported_color(it.round, it.second.id)
+  }
+
   var shown = List<Test>()
   for i, mix in game.mixes {
+    invariant lists_each_test(game.mixes[..i], shown)
+
     :round(round) = mix.stage else continue
     first = tester(game, round, mix.first, me)
     second = tester(game, round, mix.second, me)
@@ -110,3 +124,14 @@ fn tests(game: Game, seen: Sight, me: Str) -> List<Test> {
 fn tester(game: Game, round: Round, id: Str, me: Str) -> Tester {
   Tester { id, name: game.name_of(id), is_me: id == me, said: game.reported_color(round, id) }
 }
+
+// Whether these are the tests that were made, each once and in order.
+pub spec fn lists_each_test(mixes: [Mix], shown: [Test]) -> Bool {
+  shown.map(who_and_when) == mixes.filter(mix => mix.stage is :round(_)).map(who_mixed)
+}
+
+spec fn who_and_when(shown: Test) -> (Stage, PlayerId, PlayerId) {
+  (:round(shown.round), shown.first.id, shown.second.id)
+}
+
+spec fn who_mixed(mix: Mix) -> (Stage, PlayerId, PlayerId) { (mix.stage, mix.first, mix.second) }

@@ -17,6 +17,7 @@ import ./board
 import ./bots
 import ./deal
 import ./dealer { Dealer }
+import ./disclosure  // so that its proof is checked
 import ./history
 import ./routes
 import ./secrecy  // so that its proof is checked
