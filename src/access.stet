@@ -3,6 +3,7 @@
 import calls
 import server/backend { User }
 import server/private_rows
+import ../share/stage { Stage }
 import ./game { Game }
 import ./sight { Sight }
 import ./state { Message, State }
@@ -29,6 +30,13 @@ pub fn game_to_play(db: State, user: User, code: Str) -> Game {
   found = game(db, user, code)
   if not found.players.has(user.id) { fail calls.forbidden("You don't have a jar in this game.") }
   found
+}
+
+// For the claims about moves: the game, if the user has a seat and this stage is being played.
+pub spec fn playing(db: State, user: User, code: Str, stage: Stage) -> Game? {
+  found = try db.games.row(code)
+  is_open = found.players.has(user.id) and found.stage == stage and stage is :round(_) | :pairing
+  if is_open { found } else { none }
 }
 
 pub fn hosted_game(db: State, user: User, code: Str) -> Game {

@@ -120,6 +120,8 @@ pub fn Game.set_ready(edit self, id: Str, is_ready: Bool) {
 
 // A move may have been the last that the stage was waiting for, or may need a bot's answer.
 pub fn Game.follow_move(edit self, now: Moment) {
+  claim never panics
+
   if @players.all((id, _) => @is_ready(id)) { @begin_next_stage(now) } else { @wake_bots(now) }
 }
 

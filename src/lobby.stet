@@ -46,6 +46,14 @@ fn open_game(edit db: State, user: User, now: Moment, take players: Map<PlayerId
 
 // Takes a code as someone typed it, and returns it as it's saved.
 export mutation sit_down(user: User, edit db: State, typed_code: Text) -> Text {
+  spec table = old db.games.row(codes.tidy(typed_code))
+  claim succeeds
+    == (table is some(was)
+      and (was.players.has(user.id) or (was.stage is :lobby and was.players.size < 12)))
+  claim if succeeds {
+    db.games.row(result) is some(saved) and saved.players.has(user.id)
+  }
+
   code = codes.tidy(typed_code)
   var game = access.game_by_code(db, code)
   if game.players.has(user.id) { return code }

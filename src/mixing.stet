@@ -47,6 +47,9 @@ pub fn withdraw(edit game: Game, from: Str) { game.invitations.retain(it => it.f
 
 // This isn't given the jars, so nothing about it can show whether the report is true.
 pub fn report(edit game: Game, by: Str, round: Round, color: Color) {
+  claim succeeds == could_report(old game, by, round)
+  claim never panics
+
   game.check_in_play()
   if not game.mixes.any(it => it.stage == :round(round) and it.has(by)) {
     fail calls.invalid("You didn't test in round {round}.")
@@ -59,8 +62,8 @@ pub fn report(edit game: Game, by: Str, round: Round, color: Color) {
   game.reports.push(Report { round, by, color })
 }
 
-// The rules would all hold if every move were refused, so the claims above say when one works.
-spec fn could_mix(game: Game, player: Str, other: Str) -> Bool {
+// When a move works, for the claims here and in moves.stet.
+pub spec fn could_mix(game: Game, player: Str, other: Str) -> Bool {
   game.stage is :round(_) | :pairing
     and player != other
     and game.players.has(other)
@@ -68,6 +71,14 @@ spec fn could_mix(game: Game, player: Str, other: Str) -> Bool {
       made.stage != game.stage
         or every id in [player, other] { made.first != id and made.second != id }
     }
+}
+
+pub spec fn could_report(game: Game, player: Str, round: Round) -> Bool {
+  game.stage is :round(_) | :pairing
+    and any made in game.mixes {
+      made.stage == :round(round) and (made.first == player or made.second == player)
+    }
+    and every said in game.reports { said.round != round or said.by != player }
 }
 
 fn check_can_mix(game: Game, player: Str, other: Str) {

@@ -1,9 +1,13 @@
 // The moves of a game. An invitation and its answer take the stage that was on the player's screen,
 // so that a yes to a test can't arrive late and be taken as a yes to something else.
+//
+// State's rules would all hold if every move were refused or ignored. So the claims here say when
+// each is accepted, and what it saves.
 import server/backend { Now, User }
 import ../share/chemistry { Color }
 import ../share/stage { Round, Stage }
 import ./access
+import ./game { Game, Invitation, Mix, Report }
 import ./mixing
 import ./state { State }
 
@@ -15,11 +19,30 @@ export mutation invite(
   stage: Stage,
   player_id: Text,
 ) {
+  spec playing = access.playing(old db, user, code, stage)
+  claim succeeds == (playing is some(was) and mixing.could_mix(was, user.id, player_id))
+  claim if succeeds and playing is some(was) {
+    db.games.row(code) is some(saved) and has_invited(was, saved, user.id, player_id)
+  }
+
   var game = access.game_to_play(db, user, code)
   game.check_stage(stage)
   mixing.invite(edit game, user.id, player_id)
   game.follow_move(now)
   db.games.put(code, game)
+}
+
+// They mix if the guest had invited them too. If not, this is their only invitation out.
+spec fn has_invited(was: Game, saved: Game, from: Str, to: Str) -> Bool {
+  if was.invitations.has(Invitation { stage: was.stage, from: to, to: from }) {
+    return saved.mixes.last() == Mix { stage: was.stage, first: to, second: from }
+  }
+
+  sent = Invitation { stage: was.stage, from, to }
+  saved.mixes == was.mixes
+    and (saved.stage != was.stage
+      or (saved.invitations.has(sent)
+        and every it in saved.invitations { it.from != from or it == sent }))
 }
 
 export mutation accept(
@@ -30,6 +53,16 @@ export mutation accept(
   stage: Stage,
   player_id: Text,
 ) {
+  spec playing = access.playing(old db, user, code, stage)
+  claim succeeds
+    == (playing is some(was)
+      and mixing.could_mix(was, user.id, player_id)
+      and was.invitations.has(Invitation { stage, from: player_id, to: user.id }))
+  claim if succeeds {
+    db.games.row(code) is some(saved)
+      and saved.mixes.last() == Mix { stage, first: player_id, second: user.id }
+  }
+
   var game = access.game_to_play(db, user, code)
   game.check_stage(stage)
   mixing.accept(edit game, user.id, player_id)
@@ -45,6 +78,14 @@ export mutation decline(
   stage: Stage,
   player_id: Text,
 ) {
+  spec playing = access.playing(old db, user, code, stage)
+  claim succeeds == (playing is not none)
+  claim if succeeds and playing is some(was) {
+    db.games.row(code) is some(saved)
+      and saved.mixes == was.mixes
+      and not saved.invitations.has(Invitation { stage, from: player_id, to: user.id })
+  }
+
   var game = access.game_to_play(db, user, code)
   game.check_stage(stage)
   mixing.decline(edit game, user.id, player_id)
@@ -53,6 +94,12 @@ export mutation decline(
 }
 
 export mutation withdraw(user: User, edit db: State, code: Text, stage: Stage) {
+  spec playing = access.playing(old db, user, code, stage)
+  claim succeeds == (playing is not none)
+  claim if succeeds {
+    db.games.row(code) is some(saved) and every it in saved.invitations { it.from != user.id }
+  }
+
   var game = access.game_to_play(db, user, code)
   game.check_stage(stage)
   mixing.withdraw(edit game, user.id)
@@ -61,6 +108,16 @@ export mutation withdraw(user: User, edit db: State, code: Text, stage: Stage) {
 
 // A test may be reported in a later round too, up to the reveal.
 export mutation report(user: User, edit db: State, code: Text, round: Round, color: Color) {
+  // Whether it's accepted doesn't depend on the color, and that's saved just as it was given.
+  claim succeeds
+    == (old db.games.row(code) is some(was)
+      and was.players.has(user.id)
+      and mixing.could_report(was, user.id, round))
+  claim if succeeds {
+    db.games.row(code) is some(saved)
+      and saved.reports.last() == Report { round, by: user.id, color }
+  }
+
   var game = access.game_to_play(db, user, code)
   mixing.report(edit game, user.id, round, color)
   db.games.put(code, game)

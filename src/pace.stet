@@ -2,6 +2,7 @@
 import server/backend { Now, User }
 import ../share/stage { Stage }
 import ./access
+import ./game { Game }
 import ./state { State }
 
 export mutation set_ready(
@@ -12,11 +13,32 @@ export mutation set_ready(
   stage: Stage,
   is_ready: Bool,
 ) {
+  spec playing = access.playing(old db, user, code, stage)
+  claim succeeds == (playing is not none)
+  claim if succeeds and playing is some(was) {
+    if all_would_be_ready(was, user.id, is_ready) {
+      db.games.row(code)?.stage == stage.next()
+    } else {
+      db.games.row(code) is some(saved)
+        and saved.stage == stage
+        and saved.ready.has(user.id) == is_ready
+    }
+  }
+
   var game = access.game_to_play(db, user, code)
   game.check_stage(stage)
   game.set_ready(user.id, is_ready)
   game.follow_move(now)
   db.games.put(code, game)
+}
+
+spec fn all_would_be_ready(was: Game, speaker: Str, is_ready: Bool) -> Bool {
+  every id, _ in was.players {
+    (if id == speaker { is_ready } else { was.ready.has(id) })
+      or (was.stage is :pairing and any mix in was.mixes {
+        mix.stage is :pairing and (mix.first == id or mix.second == id)
+      })
+  }
 }
 
 // This is apart from the board, since a query that takes the time is run every two seconds.
@@ -26,6 +48,13 @@ export query may_move_on(user: User, db: State, now: Now, code: Text) -> Bool {
 
 // Ends a stage without waiting for everyone.
 export mutation move_on(user: User, edit db: State, now: Now, code: Text, stage: Stage) {
+  claim succeeds
+    == (old db.games.row(code) is some(was)
+      and was.stage == stage
+      and stage is :round(_) | :pairing
+      and (user.id == was.host_id or (was.players.has(user.id) and now >= was.stage_began + 10m)))
+  claim if succeeds { db.games.row(code)?.stage == stage.next() }
+
   var game = access.game(db, user, code)
   game.check_stage(stage)
   access.check_may_move_on(game, user, now)
