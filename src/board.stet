@@ -46,6 +46,12 @@ pub data Doorstep { code: Text, host_name: Text, player_count: Int, why_closed: 
 pub type Visit = outside(Doorstep) | inside(Board)
 
 export query visit(user: User, db: State, typed_code: Text) -> Visit {
+  // Anyone who isn't in the game gets no further than its doorstep.
+  claim if succeeds and result is :inside(_) {
+    db.games.row(codes.tidy(typed_code)) is some(found)
+      and (found.host_id == user.id or found.players.has(user.id))
+  }
+
   code = codes.tidy(typed_code)
   game = access.game_by_code(db, code)
   if not game.has_member(user.id) { return :outside(doorstep(code, game)) }

@@ -1,12 +1,12 @@
-// The proofs that nothing gives a jar away. There's one for each function that main.stet lets learn
-// about them. Nothing calls these.
+// The proofs that secrets are kept. There's one for each function that main.stet lets learn about
+// the jars, and one for invitations. Nothing calls these.
 import server/backend { User }
 import server/private_rows { Private }
 import ./access
 import ./board
 import ./game { Game, Mix }
 import ./history
-import ./sight
+import ./sight { Sight }
 import ./state { Jars, State }
 
 // Take a game that isn't over, and any two ways of filling its jars in which this user's own tests
@@ -87,6 +87,31 @@ pub fn bots_see_only_own_colors(
   db.jars.put(code, Private(code, other))
   second_sight = access.bot_sight(db, asked_code, bot)
   proof_only(identical(first_sight, second_sight))
+}
+
+// A game's screen is just as it would be if the other players had never invited each other.
+pub fn shows_only_own_invitations(
+  code: Text,
+  played: Game,
+  jars: Jars,
+  me: Text,
+) -> ProofOnly<Bool> {
+  claim result
+
+  without = Game {
+    ..played,
+    invitations: played.invitations.filter(it => it.from == me or it.to == me),
+  }
+
+  seen = sight.of(played, jars, me)
+  seen_without = sight.of(without, jars, me)
+  prove identical(seen, seen_without)
+  one = board.of(code, played, seen, me)
+  other = board.of(code, without, seen_without, me)
+  prove identical(one.seats, other.seats)
+  prove identical(one.tests, other.tests)
+  prove identical(one.results, other.results)
+  proof_only(identical(one, other))
 }
 
 proof fn sights_agree(played: Game, viewer: Str, one: Jars, other: Jars) {

@@ -12,6 +12,10 @@ const max_messages = 200
 
 // The oldest comes first.
 export query lines(user: User, db: State, code: Text) -> List<Line> {
+  claim succeeds
+    == (db.games.row(code) is some(found)
+      and (found.host_id == user.id or found.players.has(user.id)))
+
   access.messages(db, user, code).map(((id, message)) => Line {
     id,
     author: message.author_name,
