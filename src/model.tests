@@ -1,0 +1,235 @@
+// Plays generated games on both the real exports and a plain model of NOTES.md, and compares what
+// each person is shown after every move. The model uses none of the game's code.
+import server/backend
+import server/private_rows { Private }
+import server/saved_state
+import ../share/chemistry { Color, Strength }
+import ../share/stage { Round, Stage }
+import ./board { Asking }
+import ./game { Game, Player }
+import ./history { Outcome }
+import ./moves
+import ./pace
+import ./state { State }
+
+// Ann hosts. With five players, there's an odd one out.
+type Who = ann | bo | cy | di | ed
+
+type Action =
+  | invite(Who, Who)
+  | accept(Who, Who)
+  | decline(Who, Who)
+  | withdraw(Who)
+  | report(Who, Round, Color)
+  | set_ready(Who, Bool)
+  | move_on(Who)
+  | wait_five_minutes
+
+const code = "BCDFGH"
+const stages: List<Stage> = [:round(1), :round(2), :round(3), :round(4), :pairing, :over]
+const pairing = 4
+const over = 5
+
+// Someone's invitation, to a guest who may have said no.
+data Offer { guest: Who, is_declined: Bool }
+
+// The lists of five have an entry for each player.
+data Model {
+  strengths: [Strength; 5],
+  stage: Int = 0,
+  minutes: Int = 0,
+  offers: List<Offer?> = List.filled(5, none),
+  ready: List<Bool> = List.filled(5, false),
+  pairs: List<(Int, Who, Who)> = [],
+  said: Map<(Int, Int), Color> = Map(),  // by round and player
+}
+
+fn Model.partner(self, stage: Int, who: Who) -> Who? {
+  for (when, a, b) in @pairs {
+    if when == stage and a == who { return b }
+    if when == stage and b == who { return a }
+  }
+
+  none
+}
+
+fn Model.is_ready(self, who: Who) -> Bool {
+  @ready[Int(who)] or (@stage == pairing and @partner(pairing, who) is not none)
+}
+
+fn Model.is_inviting(self, from: Who, to: Who) -> Bool {
+  @offers[Int(from)] == Offer { guest: to, is_declined: false }
+}
+
+fn Model.can_mix(self, a: Who, b: Who) -> Bool {
+  a != b and @partner(@stage, a) is none and @partner(@stage, b) is none
+}
+
+fn Model.mix(edit self, a: Who, b: Who) {
+  @pairs.push((@stage, a, b))
+  for who in Who.all {
+    if who == a or who == b { @ready[Int(who)] = false }
+    if [a, b].any(it => it == who or @offers[Int(who)]?.guest == it) { @offers[Int(who)] = none }
+  }
+}
+
+fn Model.end_stage(edit self) {
+  self = Model { strengths: @strengths, stage: @stage + 1, pairs: @pairs, said: @said }
+}
+
+// Returns whether the action is accepted.
+fn Model.apply(edit self, action: Action) -> Bool {
+  if @stage == over { return action is :wait_five_minutes }
+  match action {
+    :invite(from, to) if not @can_mix(from, to) => return false
+    :invite(from, to) if @is_inviting(to, from) => @mix(to, from)
+    :invite(from, to) => @offers[Int(from)] = Offer { guest: to, is_declined: false }
+    :accept(guest, from) if @is_inviting(from, guest) => @mix(from, guest)
+    :accept(_, _) => return false
+    :decline(guest, from) => if @is_inviting(from, guest) {
+      @offers[Int(from)] = Offer { guest, is_declined: true }
+    }
+    :withdraw(who) => @offers[Int(who)] = none
+    :report(who, round, color) => {
+      if @partner(round - 1, who) is none or @said.has((round, Int(who))) { return false }
+      @said[(round, Int(who))] = color
+    }
+    :set_ready(who, is_ready) => @ready[Int(who)] = is_ready
+    :move_on(who) if who is :ann or @minutes >= 10 => @end_stage()
+    :move_on(_) => return false
+    :wait_five_minutes => @minutes += 5
+  }
+
+  if Who.all.all(who => @is_ready(who)) { @end_stage() }
+  true
+}
+
+fn Model.total(self, a: Who, b: Who) -> Int { @strengths[Int(a)] + @strengths[Int(b)] }
+
+fn Model.asking(self, me: Who, other: Who) -> Asking {
+  if @is_inviting(other, me) { return :they_invite_me }
+  if @is_inviting(me, other) { return :i_invite_them }
+  if @offers[Int(me)]?.guest == other { :they_declined } else { :nobody }
+}
+
+fn Model.color_seen(self, me: Who, a: Who, b: Who) -> Color? {
+  if @stage != over and me != a and me != b { return none }
+  if @total(a, b) < 0 { :pink } else if @total(a, b) > 0 { :green } else { :purple }
+}
+
+fn Model.final_partner(self, who: Who) -> Who? {
+  if @partner(pairing, who) is some(chosen) { return chosen }
+  singles = Who.all.filter(it => @partner(pairing, it) is none)
+  position = try singles.find(who)
+  singles.get(if position % 2 == 0 { position + 1 } else { position - 1 })
+}
+
+fn Model.outcome(self, me: Who) -> Outcome {
+  partner = @final_partner(me) else return :odd_one_out
+  total = @total(me, partner)
+  players_ahead =
+    Who.all.count(it => @final_partner(it) is some(other) and @total(it, other).abs() < total.abs())
+  :paired(1 + players_ahead / 2, partner.name, total)
+}
+
+// ## The real game
+
+data Real { db: State, now: Moment = Moment.epoch() }
+
+fn Real.new(strengths: [Strength; 5]) -> Real {
+  start = Moment.epoch()
+  players = Map.of(Who.all, who => (Text(who.name), Player { name: who.name }))
+  var db = State {}
+  db.games.put(code, Game {
+    host_id: "ann",
+    host_name: "ann",
+    created: start,
+    players,
+    stage: :round(1),
+    stage_began: start,
+  })
+
+  db.jars.put(code, Private(code, Map.of(Who.all, who => (Text(who.name), strengths[Int(who)]))))
+  Real { db }
+}
+
+fn user(who: Who) -> backend.User { backend.fake_user(who.name) }
+
+fn Real.apply(edit self, stage: Stage, action: Action) {
+  match action {
+    :invite(who, other) => moves.invite(user(who), edit @db, @now, code, stage, other.name)
+    :accept(who, other) => moves.accept(user(who), edit @db, @now, code, stage, other.name)
+    :decline(who, other) => moves.decline(user(who), edit @db, @now, code, stage, other.name)
+    :withdraw(who) => moves.withdraw(user(who), edit @db, code, stage)
+    :report(who, round, color) => moves.report(user(who), edit @db, code, round, color)
+    :set_ready(who, is_ready) => pace.set_ready(user(who), edit @db, @now, code, stage, is_ready)
+    :move_on(who) => pace.move_on(user(who), edit @db, @now, code, stage)
+    :wait_five_minutes => @now += 5m
+  }
+}
+
+fn play(edit real: Real, edit model: Model, action: Action) {
+  stage = stages[model.stage]
+  if model.apply(action) {
+    expect real.apply(stage, action) succeeds
+  } else {
+    expect real.apply(stage, action) fails _
+  }
+
+  for me in Who.all { compare(real.db, model, me) }
+}
+
+fn compare(db: State, model: Model, me: Who) {
+  :inside(shown) = board.visit(user(me), db, code) else panic("they have a seat")
+  expect shown.stage == stages[model.stage]
+  for who in Who.all {
+    seat = shown.seats[Int(who)]
+    expect seat.id == who.name and seat.is_me == (who == me) and seat.is_host == (who is :ann)
+    expect seat.partner == model.partner(model.stage, who).map(it => Text(it.name))
+    expect seat.asking == model.asking(me, who) and seat.is_ready == model.is_ready(who)
+  }
+
+  tests = model.pairs.filter(((stage, _, _)) => stage != pairing)
+  expect shown.tests.size == tests.size
+  for i, (stage, a, b) in tests {
+    it = shown.tests[i]
+    expect it.round == stage + 1 and it.first.name == a.name and it.second.name == b.name
+    expect it.first.is_me == (a == me) and it.second.is_me == (b == me)
+    expect it.color == model.color_seen(me, a, b)
+    expect it.first.said == model.said.get((stage + 1, Int(a)))
+    expect it.second.said == model.said.get((stage + 1, Int(b)))
+  }
+
+  games = history.mine(user(me), db)
+  if model.stage == over {
+    expect games.open.is_empty() and games.past.map(it => it.outcome) == [model.outcome(me)]
+  } else {
+    expect shown.results is none and games.past.is_empty()
+    expect games.open.map(it => (it.stage, it.player_count)) == [(shown.stage, 5)]
+  }
+}
+
+// Single actions seldom add up to a test, or to a table that's ready, so these do several at once.
+type Step = one(Action) | mix(Who, Who) | refuse(Who, Who) | all_ready_but(Who) | stall(Who)
+
+fn actions(step: Step) -> List<Action> {
+  match step {
+    :one(action) => [action]
+    :mix(from, to) => [:invite(from, to), :accept(to, from)]
+    :refuse(from, to) => [:invite(from, to), :decline(to, from)]
+    :all_ready_but(last) => Who.all.filter(it => it != last).map(it => Action.set_ready(it, true))
+    :stall(who) => [:wait_five_minutes, :move_on(who), :wait_five_minutes, :move_on(who)]
+  }
+}
+
+type Steps = List<Step> where it.size <= 10
+
+test "a whole game agrees with the model" (strengths: [Strength; 5], plans: [Steps; 6]) {
+  var real = Real(strengths), model = Model { strengths }
+  for stage, steps in plans {
+    for action in steps.flat_map(actions) { play(edit real, edit model, action) }
+    if model.stage == stage { play(edit real, edit model, :move_on(:ann)) }
+  }
+
+  expect model.stage == over
+}
