@@ -1,10 +1,16 @@
+import calls { CallError }
+import server/backend
+import server/private_rows { Private }
+import server/saved_state
 import server/scenarios { becomes_true, kill, start, wait }
 import ../share/chemistry { Strength }
+import ../share/stage { Stage }
 import ./board { Seat }
 import ./dealer { Dealer }
 import ./lobby
 import ./main { play }
 import ./moves
+import ./pace
 import ./party { Friend, gather }
 
 with scenarios
@@ -115,4 +121,107 @@ test "a bot turns others down while its perfect match is free, and not after" {
     invite_bot(bo, "Bunsen")
     expect bo.board().results?.standings.map(it => it.is_chosen) == [true, true]
   })
+}
+
+// ## Generated games
+// These call the exports and the bots' job directly, so that people can move between any two turns.
+
+const game_code = "BCDFGH"
+
+// Ann hosts.
+type Person = ann | bo
+type Sitter = ann | bo | fizz | tongs | pestle
+
+// With such weak jars, a third of the tests are purple.
+type Weak = Int where -1 <= it <= 1
+
+type Step =
+  | invite(Person, Sitter)
+  | accept_all(Person)
+  | decline_all(Person)
+  | withdraw(Person)
+  | set_ready(Person, Bool)
+  | one_turn
+  | all_turns
+
+type Steps = List<Step> where it.size <= 8
+
+fn dealt_game(strengths: [Weak; 5]) -> State {
+  now = Moment.epoch()
+  players = Map.of(
+    Sitter.all,
+    it => (Text(it.name), Player { name: it.name, is_bot: it is not :ann | :bo }),
+  )
+  var game = Game { host_id: "ann", host_name: "ann", created: now, players, stage_began: now }
+  game.begin_next_stage(now)
+  var db = State {}
+  db.games.put(game_code, game)
+  db.jars.put(
+    game_code,
+    Private(game_code, Map.of(Sitter.all, it => (Text(it.name), Strength(strengths[Int(it)])))),
+  )
+  db
+}
+
+fn saved_game(db: State) -> Game { db.games.get(game_code) else panic("it isn't called off") }
+
+// Gives the bots up to this many turns, while they want one.
+fn run_bots(edit db: State, turns: Int) {
+  for _ in 0..turns {
+    if saved_game(db).bots_due is none { return }
+    var tx = saved_state.fake_tx("", Moment.epoch())
+    take_turn(edit db, edit tx, game_code)
+  }
+}
+
+fn let_bots_finish(edit db: State) {
+  run_bots(edit db, 40)
+  expect saved_game(db).bots_due is none
+}
+
+// A person's move may be refused, as when the bots have got there first.
+fn take_step(edit db: State, stage: Stage, step: Step) {
+  now = Moment.epoch()
+  match step {
+    :invite(who, other) =>
+      moves.invite(backend.fake_user(who.name), edit db, now, game_code, stage, other.name)
+    :accept_all(who) => for it in saved_game(db).invitations.filter(it => it.to == who.name) {
+      moves.accept(backend.fake_user(who.name), edit db, now, game_code, stage, it.from)
+    }
+    :decline_all(who) => for other in Sitter.all {
+      moves.decline(backend.fake_user(who.name), edit db, now, game_code, stage, other.name)
+    }
+    :withdraw(who) => moves.withdraw(backend.fake_user(who.name), edit db, game_code, stage)
+    :set_ready(who, is_ready) =>
+      pace.set_ready(backend.fake_user(who.name), edit db, now, game_code, stage, is_ready)
+    :one_turn => run_bots(edit db, 1)
+    :all_turns => let_bots_finish(edit db)
+  }
+}
+
+test "whatever people do, the bots answer, report, come to rest and let the game end" (
+  strengths: [Weak; 5],
+  plans: [Steps; 5],
+) {
+  var db = dealt_game(strengths)
+  for steps in plans {
+    stage = saved_game(db).stage
+    for step in steps + [:all_turns, :set_ready(:ann, true), :set_ready(:bo, true), :all_turns] {
+      take_step(edit db, stage, step) catch CallError(e) { expect e.kind is :invalid }
+      game = saved_game(db)
+      if step is :all_turns {
+        expect game.invitations.all(it => it.is_declined or not game.is_bot(it.to))
+      }
+    }
+
+    expect saved_game(db).stage != stage
+  }
+
+  :inside(shown) = board.visit(backend.fake_user("ann"), db, game_code) else panic("she hosts")
+  expect shown.stage == :over
+  for it in shown.tests {
+    for side in [it.first, it.second].filter(side => side.id != "ann" and side.id != "bo") {
+      expect side.said is not none and not (it.color == some(:purple) and side.said == it.color)
+    }
+  }
 }
