@@ -48,6 +48,9 @@ fn take_turn(edit db: State, edit tx: Tx, code: Str) {
 fn first_move(db: State, code: Str, game: Game) -> (PlayerId, Move)? {
   claim if result is some((bot, _)) { game.is_bot(bot) }
 
+  // Each bot's board has its own colors, and not another bot's.
+  claim before board.of(_, _, seen, me) { last access.bot_sight(id: me) returned some(seen) }
+
   for id in game.players.keys() {
     if not game.is_bot(id) { continue }
     shown = board.of(code, game, try access.bot_sight(db, code, id), id)

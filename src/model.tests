@@ -2,7 +2,6 @@
 // each person is shown after every move. The model uses none of the game's code.
 import server/backend
 import server/private_rows { Private }
-import server/saved_state
 import ../share/chemistry { Color, Strength }
 import ../share/stage { Round, Stage }
 import ./board { Asking }

@@ -159,7 +159,7 @@ fn jars_still_fit(before: State, after: State, code: Str) -> Bool {
 }
 
 // Only a game that has been dealt has jars.
-pub fn jars_fit(db: State, code: Str) -> Bool {
+fn jars_fit(db: State, code: Str) -> Bool {
   game = db.games.get(code) else return not db.jars.has(code)
   stored = db.jars.get(code) else return game.stage is :lobby
   game.stage is not :lobby
