@@ -30,17 +30,18 @@ Each has been decided for now, as it says here.
 9. There are exactly four rounds, then the pairing off, then the reveal. No stage is skipped or played twice.
 10. Nobody ends up in two final pairs.
 11. The pair whose total is closest to zero wins.
-12. Nobody joins or leaves once the jars are dealt.
+12. Nobody joins, leaves or changes seats once the jars are dealt.
+13. A dealt game has 4 to 12 players, and one jar for each.
+14. An invitation stands until its sender takes it back or replaces it, its guest says no, either of the two mixes, or the stage ends.
+15. Only a player says whether they're ready. A new test clears both testers' readiness, and pairing off counts as being ready.
+16. A stage ends when every player is ready. The host may end it early, and so may any player once it has lasted ten minutes. Nothing ends by the clock alone.
 
 ## Other rules that a user would notice
-- A game has 4 to 12 players.
 - An account is a name of up to 16 characters and a password. No two names are the same, whatever their case. There is no mail, so a lost password can't be reset.
 - One person can host up to 20 unfinished games.
 - A code is six letters, and its case and spacing don't matter. A player whom the host has removed can sit down again with it.
-- A player has one invitation out at a time. It lapses when either of the two mixes with someone else, or the stage ends. Two who invite each other mix at once.
+- A player has one invitation out at a time. Two who invite each other mix at once.
 - The same two may test again in a later round.
-- A stage ends when every player is ready. A new test clears both testers' readiness, and pairing off counts as being ready.
-- The host may end a stage early, and so may any player once it has lasted ten minutes. Nothing ends by the clock alone.
 - A test can be reported at any time until the reveal, once by each tester.
 - The host may seat bots, which see just what a person would. A bot tests with whoever asks, and turns to other bots only once every person has tested or is ready. It reports every test, always fibs about purple, and fibs about one other test in five.
 - At the pairing off, a bot holds out for a free partner with whom it saw purple, until they say no. Otherwise it takes whoever asks.

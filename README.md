@@ -12,24 +12,42 @@ NOTES.md has the rules in full, and what was decided where SPEC.md is silent.
 
 ## What's proved, and what's tested
 
-**Proved for every change that the server can save,** whether a person or a bot makes it (src/state.stet and src/fair_play.stet):
+Each proof trusts Stet's libraries, such as the store and the sign-in, and stops at what the server sends. None is about the page.
+
+**Proved for every change that the server can save,** whether a person or a bot makes it (src/state.stet and src/fair_play.stet). No change may skip these proofs.
 - A test or a chosen pair needs both players' consent, given for that partner and that stage. The server gives a bot's.
-- Nobody invites, declines, reports or talks in someone else's name, and a player reports only their own tests.
+- Nobody invites, declines, reports, talks or gets ready in someone else's name. A player reports only their own tests, each once.
+- An invitation stands until its sender takes it back, its guest says no, either of them mixes, or the stage ends.
+- A stage ends only when the host ends it, when a player does after ten minutes, or on a move after which everyone but its maker is ready or paired off. The server counts as the maker for all the bots. No stage is skipped or played twice.
+- Only the host deals, and nobody comes, goes or changes seats after that. A dealt game has 4 to 12 players, and one jar for each. A new release also checks those numbers for the games that are already saved.
 - A jar never changes once it's dealt, and a test, a chosen pair or a report is never changed or taken back. A host can still call off a whole game before the reveal.
-- No stage is skipped or played twice. Only the host deals, and nobody comes or goes after that.
 
-**Proved for the function that decides.** That the rest of the app calls it and shows its answer is only tested.
-- Until a game is over, what the server sends for its screen is the same for any two deals in which the viewer's own tests have the same colors (src/secrecy.stet). So it gives away no strength, and no other test's color.
-- Both testers see their test's color, which is pink below zero, purple at zero and green above (src/sight.stet).
-- A player can invite any other while both are free, and an open invitation between two free players can be accepted. Neither move ever puts someone in two tests in one round, or in two chosen pairs (src/mixing.stet). That limit is also checked whenever a game changes.
-- A final pair's total is the sum of its two jars, and it wins just if no other pair is closer to zero (src/results.stet).
+**Proved about secrets** (src/secrecy.stet, and the claims in src/main.stet):
+- Once the jars are dealt, only two exports can look in them: a game's screen, and a person's list of games. Until a game is over, each sends the same reply or refusal for any two deals in which the viewer's own tests have the same colors. So neither gives away a strength, or another test's color. The deal saves the strengths in the jars and nowhere else.
+- A bot is shown only the colors of its own tests, and no export can ask what a bot was shown. Its moves do depend on those colors, as a person's would, so its reports and its choice of a partner can hint at them.
+- The function that makes a game's screen ignores invitations between other players. Someone who isn't in a game gets neither that screen nor its table talk.
+- None of this covers how long a reply takes.
 
-The compiler also checks that only two functions, both in src/access.stet, can open the table of jars.
+**Proved about what's accepted** (src/moves.stet, src/pace.stet, src/lobby.stet and src/deal.stet):
+- A player can invite any other while both are free, and accept an open invitation. They can say no or take an invitation back, and then it can't be accepted.
+- A tester's first report is accepted in any color until the reveal, and is saved as they gave it.
+- The last player's Ready ends the stage. The host can always end one, and any player can after ten minutes.
+- Anyone who is signed in and has the code can sit down while there's room, and the host's deal is saved if the table is as they saw it.
+- These are about calls that don't panic. The functions in src/mixing.stet that invite, accept and report are proved never to.
+
+**Proved about the screen that the server sends** (src/disclosure.stet, src/results.stet and src/scoring.stet):
+- Every player and the host get it, given that all who play or mix have a jar, as the rules above ensure. It lists every test and what its testers reported. Both testers see the color, which is pink below zero, purple at zero and green above. At the reveal everyone sees every color, and every strength as it was dealt.
+- The reveal lists each pair who chose each other, the rest paired in the order they sat down, and no others. Nobody is in two pairs, and at most one player is in none.
+- A pair's total is the sum of its two jars, and it wins just if no other pair is closer to zero.
+
+**Checked whenever a game changes:** that nobody is in two tests in one round, or two chosen pairs (src/game.stet). It's also proved that inviting and accepting never break that.
 
 **Only tested:**
-- That no other query or refusal gives a secret away, that invitations stay private, and that strangers are kept out.
-- That the deal is even, how those who are left over are paired, and when a stage ends.
-- The bots' choices, the notebook's odds, and everything that the page shows.
+- That no other reply or refusal gives an invitation away, and that strangers are kept out of the other exports.
+- The seats on a game's screen, places after the first, a person's list of games, that a new test clears its testers' readiness, and that the last pair to choose ends the game. src/model.tests compares these with a plain model, on generated games.
+- That the deal is even, that the host can ask for one with as few as 4 players or as many as 12, that there are four rounds, and that a table's talk is kept.
+- The bots' choices, and that they never hold up a game.
+- The notebook's odds, and everything that the page shows.
 - Races, lost replies and restarts.
 
 ## Finding your way

@@ -30,11 +30,10 @@ claim never uses private_rows.Private.new except [deal.Deal.save]
 // What a bot has seen is only for choosing its moves, so no query or mutation can learn it.
 claim never uses access.bot_sight except [bots.keep_playing]
 
-// These are the only exports that learn anything of the jars, and secrecy.stet has a proof for
-// each.
+// These are the only exports that look at the jars, and secrecy.stet has a proof for each.
 claim never uses access.own_sight except [board.visit, history.mine]
 
-// Their replies go only to whoever asked, so a mutation can't copy a color to where others see it.
+// No other file's exports call them, so a move can't copy a color to where others would see it.
 claim never uses board.visit except [board.add_routes]
 claim never uses history.mine except [history.add_routes]
 
