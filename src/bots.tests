@@ -123,6 +123,21 @@ test "a bot turns others down while its perfect match is free, and not after" {
   })
 }
 
+test "a bot answers one player while another keeps making a move that changes nothing" {
+  play(() => {
+    [ann, bo, cy] = gather(["Ann", "Bo", "Cy"]) else panic("three friends")
+    ann.client.send(Server.bots.add(ann.code))
+    ann.deal()
+    ann.client.send(Server.moves.invite(ann.code, :round(1), id_for("Bunsen")))
+    for _ in 0..15 {
+      bo.client.send(Server.moves.decline(bo.code, :round(1), cy.id))
+      wait(200ms)
+    }
+
+    expect seat_named(ann, "Bunsen").partner == "Ann"
+  })
+}
+
 // ## Generated games
 // These call the exports and the bots' job directly, so that people can move between any two turns.
 
@@ -223,5 +238,29 @@ test "whatever people do, the bots answer, report, come to rest and let the game
     for side in [it.first, it.second].filter(side => side.id != "ann" and side.id != "bo") {
       expect side.said is not none and not (it.color == some(:purple) and side.said == it.color)
     }
+  }
+}
+
+test "a bot answers one player while another bot keeps turning someone down" {
+  // Fizz finds that it cancels out Ann, and holds out for her. Pestle would take anyone.
+  var db = dealt_game([-1, 0, 1, 1, 1])
+  take_step(edit db, :round(1), :invite(:ann, :fizz))
+  let_bots_finish(edit db)
+  skip_to(edit db, :pairing)
+  let_bots_finish(edit db)
+
+  take_step(edit db, :pairing, :invite(:ann, :pestle))
+  for _ in 0..20 {
+    if not saved_game(db).is_free("ann") { break }
+    take_step(edit db, :pairing, :invite(:bo, :fizz))
+    run_bots(edit db, 1)
+  }
+
+  expect not saved_game(db).is_free("pestle")
+}
+
+fn skip_to(edit db: State, stage: Stage) {
+  while saved_game(db).stage != stage {
+    pace.move_on(backend.fake_user("ann"), edit db, Moment.epoch(), game_code, saved_game(db).stage)
   }
 }
