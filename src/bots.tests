@@ -195,8 +195,11 @@ fn let_bots_finish(edit db: State) {
 }
 
 // A person's move may be refused, as when the bots have got there first.
-fn take_step(edit db: State, stage: Stage, step: Step) {
-  now = Moment.epoch()
+fn try_step(edit db: State, stage: Stage, step: Step, now: Moment = Moment.epoch()) {
+  take_step(edit db, stage, step, now: now) catch CallError(e) { expect e.kind is :invalid }
+}
+
+fn take_step(edit db: State, stage: Stage, step: Step, now: Moment = Moment.epoch()) {
   match step {
     :invite(who, other) =>
       moves.invite(backend.fake_user(who.name), edit db, now, game_code, stage, other.name)
@@ -222,7 +225,7 @@ test "whatever people do, the bots answer, report, come to rest and let the game
   for steps in plans {
     stage = saved_game(db).stage
     for step in steps + [:all_turns, :set_ready(:ann, true), :set_ready(:bo, true), :all_turns] {
-      take_step(edit db, stage, step) catch CallError(e) { expect e.kind is :invalid }
+      try_step(edit db, stage, step)
       game = saved_game(db)
       if step is :all_turns {
         expect game.invitations.all(it => it.is_declined or not game.is_bot(it.to))
@@ -262,5 +265,56 @@ test "a bot answers one player while another bot keeps turning someone down" {
 fn skip_to(edit db: State, stage: Stage) {
   while saved_game(db).stage != stage {
     pace.move_on(backend.fake_user("ann"), edit db, Moment.epoch(), game_code, saved_game(db).stage)
+  }
+}
+
+// Bo repeats one move ten times a second, and the bots move only when they're due.
+fn pester(edit db: State, stage: Stage, step: Step) {
+  for tick in 0..100 {
+    now = Moment.epoch() + 100ms * tick
+    if saved_game(db).bots_due is some(due) and due <= now {
+      var tx = saved_state.fake_tx("", now)
+      take_turn(edit db, edit tx, game_code)
+    }
+
+    try_step(edit db, stage, step, now: now)
+  }
+}
+
+// All that the bots have done, apart from saying no.
+fn progress(game: Game) -> (Int, Int, Int, Int) {
+  bots_inviting = game.invitations.count(it => game.is_bot(it.from))
+  (game.mixes.size, game.reports.size, game.ready.count(id => game.is_bot(id)), bots_inviting)
+}
+
+test "whatever move someone keeps making, the bots get their own moves made" (
+  strengths: [Weak; 5],
+  tested: [Sitter; 3],
+  asked: Sitter,
+) {
+  var start = dealt_game(strengths)
+  for i, other in tested {
+    try_step(edit start, :round(i + 1), :invite(:ann, other))
+
+    take_step(edit start, :round(i + 1), :set_ready(:bo, true))
+    let_bots_finish(edit start)
+    skip_to(edit start, :round(i + 2))
+  }
+
+  steps = Sitter.all.map(other => Step.invite(:bo, other)) + [
+    :accept_all(:bo), :decline_all(:bo), :withdraw(:bo), :set_ready(:bo, true),
+    :set_ready(:bo, false),
+  ]
+  for stage in [Stage.round(4), Stage.pairing] {
+    skip_to(edit start, stage)
+    try_step(edit start, stage, :invite(:ann, asked))
+
+    for step in steps {
+      var db = copy start
+      pester(edit db, stage, step)
+      meanwhile = progress(saved_game(db))
+      let_bots_finish(edit db)
+      expect progress(saved_game(db)) == meanwhile
+    }
   }
 }

@@ -70,6 +70,12 @@ pub fn readiness_is_own(was: Game, now: Game, actor: Str) -> Bool {
     )
 }
 
+// Once the bots have a turn coming, nobody can delay it or take it away.
+pub fn bots_keep_their_turn(was: Game, now: Game, actor: Str) -> Bool {
+  due = was.bots_due else return true
+  actor == "" or (now.bots_due is some(next) and next <= due)
+}
+
 // The server makes the bots' moves, and does that for no user.
 fn speaks_for(was: Game, actor: Str, player: Str) -> Bool {
   actor == player or (actor == "" and was.players.get(player)?.is_bot == true)

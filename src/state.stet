@@ -97,6 +97,11 @@ pub State is saved_state.Stored {
     kept_readiness = tx.keeps_rule("only a player says whether they're ready", own_readiness)
     proved require kept_readiness
 
+    keep_turn =
+      all_edits(before, after, (was, now) => fair_play.bots_keep_their_turn(was, now, actor))
+    kept_turn = tx.keeps_rule("nobody puts off the bots' turn", keep_turn)
+    proved require kept_turn
+
     own_invitations =
       all_edits(before, after, (was, now) => fair_play.invitations_are_own(was, now, actor))
     kept_invitations =

@@ -134,6 +134,13 @@ test "only a player says whether they're ready, and that's for one stage" {
   expect not allows_edit("ann", ready, it => it.stage = :round(2))
 }
 
+test "nobody puts off the bots' turn, until they've taken it" {
+  (due, actor) = (Moment.epoch() + 1s, each("ann", "bo", ""))
+  start = Game { ..sample_game(:round(1)), bots_due: due }
+  expect allows_edit(actor, start, it => it.bots_due = due - 1ms)
+  expect allows_edit(actor, start, it => it.bots_due = each(some(due + 1ms), none)) == (actor == "")
+}
+
 test "a jar never changes once it's dealt" {
   expect allows_deal("ann", sample_game(:lobby), ["ann", "bo", "cy", "di"])
   expect not allows("ann", sample_game(:round(1)), db => db.jars.put(code, jars_of(2)))
