@@ -56,12 +56,10 @@ fn choose_partner(shown: Board, me: Seat) -> Move? {
   if inviter(matches) is some(from) { return :accept(from.id) }
 
   is_hopeful = not matches.is_empty() and not matches.any(seat => seat.asking is :they_declined)
-  if inviter(free) is some(from) {
-    return if is_hopeful { Move.decline(from.id) } else { Move.accept(from.id) }
-  }
-
+  if not is_hopeful and inviter(free) is some(from) { return :accept(from.id) }
   if is_hopeful and matches.all(seat => seat.asking is :nobody) { return :invite(matches[0].id) }
-  finish(me)
+  if not me.is_ready { return :get_ready }
+  :decline((try inviter(free)).id)
 }
 
 fn free_seats(shown: Board) -> List<Seat> {

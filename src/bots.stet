@@ -32,32 +32,37 @@ pub fn keep_playing() {
   jobs.when_due(database, db => db.games.times(it => it.bots_due), take_turn)
 }
 
-// The first bot that has a move makes it. If none has, they rest until a person moves.
+// One bot makes a move. If none has any, they rest until a person moves.
 fn take_turn(edit db: State, edit tx: Tx, code: Str) {
   var game = db.games.get(code) else panic("a row that's due is there")
+  game.bots_due = none
   if first_move(db, code, game) is some((bot, move)) {
     make(edit game, bot, move) catch _ { panic("a bot only makes a move that its board offers") }
     game.follow_move(tx.now)
-  } else {
-    game.bots_due = none
   }
 
   db.games.put(code, game)
 }
 
+// A no waits for every other move, since someone who keeps asking can cause any number of them.
 fn first_move(db: State, code: Str, game: Game) -> (PlayerId, Move)? {
-  claim if result is some((bot, _)) { game.is_bot(bot) }
+  claim if result is some((bot, _)) { game.is_bot(bot) and game.stage.is_in_play() }
 
   // Each bot's board has its own colors, and not another bot's.
   claim before board.of(_, _, seen, me) { last access.bot_sight(id: me) returned some(seen) }
 
+  var refusal: (PlayerId, Move)? = none
   for id in game.players.keys() {
+    invariant if refusal is some((bot, _)) { game.is_bot(bot) and game.stage.is_in_play() }
+
     if not game.is_bot(id) { continue }
     shown = board.of(code, game, try access.bot_sight(db, code, id), id)
-    if bot_mind.next_move(shown) is some(move) { return (id, move) }
+    move = bot_mind.next_move(shown) else continue
+    if move is not :decline(_) { return (id, move) }
+    if refusal is none { refusal = (id, move) }
   }
 
-  none
+  refusal
 }
 
 fn make(edit game: Game, bot: Str, move: Move) {

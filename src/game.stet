@@ -125,7 +125,8 @@ pub fn Game.follow_move(edit self, now: Moment) {
   if @players.all((id, _) => @is_ready(id)) { @begin_next_stage(now) } else { @wake_bots(now) }
 }
 
-// The pause lets people see each move happen.
+// The pause lets people see each move happen. A turn that's already coming keeps its time.
 fn Game.wake_bots(edit self, now: Moment) {
-  if @players.any((_, player) => player.is_bot) { @bots_due = now + 300ms }
+  soon = now + 300ms
+  if @players.any((_, player) => player.is_bot) { @bots_due = min(@bots_due else soon, soon) }
 }
