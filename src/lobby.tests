@@ -4,7 +4,7 @@ import server/scenarios { anonymous, becomes_true, wait }
 import ./account { join_by_form, joined }
 import ./bots
 import ./main { play }
-import ./party { gather }
+import ./party { Friend, gather }
 import ./board
 
 with scenarios
@@ -59,6 +59,22 @@ test "one person can't fill the server with games" {
     ann = joined("Ann")
     for _ in 0..20 { _ = ann.send(Server.lobby.host()) }
     expect ann.send(Server.lobby.host()) fails e and e.message.contains("hosting 20 games")
+  })
+}
+
+test "playing again opens a new table once the first rematch is over too" {
+  play(() => {
+    ann = copy gather(["Ann"])[0]
+    for _ in 0..3 { ann.client.send(Server.bots.add(ann.code)) }
+    ann.deal()
+    ann.move_on_to(:over)
+    second = Friend { ..ann, code: ann.client.send(Server.lobby.rematch(ann.code)) }
+    second.deal()
+    expect ann.client.send(Server.lobby.rematch(ann.code)) == second.code
+    second.move_on_to(:over)
+
+    third = Friend { ..ann, code: ann.client.send(Server.lobby.rematch(ann.code)) }
+    expect third.board().stage == :lobby and ann.board().rematch_code == third.code
   })
 }
 
