@@ -18,6 +18,14 @@ export mutation host(user: User, edit db: State, now: Now) -> Text {
 
 // Opens another game with the same bots, and returns its code. The people choose whether to come.
 export mutation rematch(user: User, edit db: State, now: Now, code: Text) -> Text {
+  // The host and the players are both sent to a game of the host's that's still to be played.
+  claim if succeeds {
+    db.games.row(result) is some(next)
+      and next.host_id == user.id
+      and next.stage is not :over
+      and db.games.row(code)?.rematch_code == result
+  }
+
   var game = access.hosted_game(db, user, code)
   if game.stage is not :over { fail calls.invalid("Finish this game first.") }
   if game.rematch_code is some(next) and db.games.has(next) { return next }
