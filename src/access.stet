@@ -47,6 +47,11 @@ pub fn hosted_game(db: State, user: User, code: Str) -> Game {
   found
 }
 
+// Whether this is a game of theirs that isn't over.
+pub fn is_hosting(db: State, user: User, code: Str) -> Bool {
+  db.games.get(code) is some(found) and found.host_id == user.id and found.stage is not :over
+}
+
 // The host may end a stage at any time. So that a host who has left can't strand the others, so may
 // any player once it has dragged on.
 pub fn may_move_on(found: Game, user: User, now: Moment) -> Bool {

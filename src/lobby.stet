@@ -28,7 +28,7 @@ export mutation rematch(user: User, edit db: State, now: Now, code: Text) -> Tex
 
   var game = access.hosted_game(db, user, code)
   if game.stage is not :over { fail calls.invalid("Finish this game first.") }
-  if game.rematch_code is some(next) and db.games.has(next) { return next }
+  if game.rematch_code is some(earlier) and access.is_hosting(db, user, earlier) { return earlier }
 
   var players = copy game.players
   players.retain((id, player) => id == user.id or player.is_bot)
