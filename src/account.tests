@@ -55,3 +55,16 @@ test "a name has to fit on a jar" with test_tabs {
     expect tab.is_visible("A name can't have a slash or an invisible character.")
   })
 }
+
+test "nobody takes a name that would pass for a bot, another player or the reader" with test_tabs {
+  (name, reason) = each(
+    ("Bunsen", "The game uses that name. Try adding an initial."),
+    ("You", "The game uses that name. Try adding an initial."),
+    ("Jo  Ann", "A name can't have two spaces in a row."),
+  )
+  play(() => {
+    (_, tab) = (joined("Jo Ann"), open_tab("/"))
+    join_by_form(tab, name)
+    expect tab.is_visible(reason)
+  })
+}
