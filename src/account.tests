@@ -1,7 +1,11 @@
 // Scenes get their users from `joined`.
 import test_tabs { BrowserTab, open_tab }
+import unicode
 import server/scenarios { TestClient, anonymous, as_user }
+import ./bots
+import ./lobby
 import ./main { play }
+import ./party { board_of }
 
 with scenarios
 
@@ -66,5 +70,34 @@ test "nobody takes a name that would pass for a bot, another player or the reade
     (_, tab) = (joined("Jo Ann"), open_tab("/"))
     join_by_form(tab, name)
     expect tab.is_visible(reason)
+  })
+}
+
+// A browser shows any run of spaces as one.
+fn as_read(name: Str) -> Text { unicode.name_key(unicode.words(name).join(" ")) }
+
+fn disguises(name: Str) -> List<Text> {
+  spaces = [" ", "  ", "\t", "\u{a0}"]
+  [Text(name), name.upper_ascii(), name.lower_ascii()]
+    + spaces.flat_map(space => ["{space}{name}", "{name}{space}", name.replace(" ", space)])
+}
+
+test "however they're typed, no two names that can be at a table read the same" {
+  play(() => {
+    host = joined("Jo Ann")
+    code = host.send(Server.lobby.host())
+    host.send(Server.lobby.stand_up(code))
+    for _ in 0..12 { host.send(Server.bots.add(code)) }
+    var names = board_of(host, code).seats.map(seat => seat.name) + ["Jo Ann", "You"]
+
+    for typed in (names + ["Di Lu"]).flat_map(disguises) {
+      reply = anonymous().post_call(Server.account.join(typed, "a-password"))
+      if reply.status() != 200 { continue }
+      name = as_user(typed).with_login(reply).send(Server.account.my_name())
+      expect not names.any(other => as_read(other) == as_read(name))
+      names.push(name)
+    }
+
+    expect names[14..] == ["Di Lu"]
   })
 }
