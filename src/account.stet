@@ -1,6 +1,9 @@
 // Joining, signing in, and a user's own account. An account is just a name and a password, so that
 // a friend can get from a link to the table without waiting for mail.
+import calls
+import unicode
 import server/backend { Password, Session, User }
+import ./bots
 import ./state { database, State }
 
 // A form shows the message that follows the `where`.
@@ -15,9 +18,22 @@ export query my_name(user: User, db: State) -> Text { name_of(db, user) }
 
 // The function that's passed last runs in the transaction that adds the user.
 export mutation join(edit session: Session, name: UserName, password: Password) by anyone {
+  check_distinct(name.trim())
   backend.sign_up(edit session, name.trim(), password, database, (draft, user) => {
     draft.state.names.insert(user.id, name.trim())
   })
+}
+
+// Players know each other only by name. The sign-up itself refuses another account's, in any case.
+fn check_distinct(name: Str) {
+  if name.contains("  ") {
+    fail calls.invalid("A name can't have two spaces in a row.", field: "name")
+  }
+
+  key = unicode.name_key(name)
+  if key == "you" or bots.names.any(other => unicode.name_key(other) == key) {
+    fail calls.invalid("The game uses that name. Try adding an initial.", field: "name")
+  }
 }
 
 export mutation sign_in(edit session: Session, name: Text, password: Password) by anyone {

@@ -10,7 +10,7 @@ import ./game { Game, Player, PlayerId }
 import ./mixing
 import ./state { database, State }
 
-const names = [
+pub const names = [
   "Bunsen", "Fizz", "Litmus", "Pipette", "Pestle", "Funnel",
   "Tongs", "Burette", "Crucible", "Spatula", "Stopper", "Retort",
 ]
