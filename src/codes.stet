@@ -18,3 +18,8 @@ pub fn random() -> Text {
 pub fn tidy(typed: Str) -> Text { typed.replace(" ", "").replace("-", "").upper_ascii() }
 
 expect tidy(" bcd-fg h ") == "BCDFGH"
+
+test "any kind of space is forgiven" {
+  space = each("\t", "\n", "\u{a0}", "\u{202f}", "\u{3000}")
+  expect tidy("{space}BCD{space}FGH{space}") == "BCDFGH"
+}
