@@ -1,4 +1,5 @@
 // The short code that names a game, and lets whoever knows it take a seat.
+import unicode
 
 // With no vowels, a code can't spell a word or confuse O with 0.
 const letters = "BCDFGHJKLMNPQRSTVWXZ"
@@ -15,7 +16,7 @@ pub fn random() -> Text {
 }
 
 // Forgives the case and the spacing of a code that someone has typed.
-pub fn tidy(typed: Str) -> Text { typed.replace(" ", "").replace("-", "").upper_ascii() }
+pub fn tidy(typed: Str) -> Text { unicode.words(typed).join("").replace("-", "").upper_ascii() }
 
 expect tidy(" bcd-fg h ") == "BCDFGH"
 
