@@ -62,6 +62,26 @@ test "one person can't fill the server with games" {
   })
 }
 
+test "one person can't try more than a few dozen codes a second" {
+  by_sitting = each(false, true)
+  play(() => {
+    (mal, began) = (joined("Mal"), Clock.now())
+    var answered = 0
+    for _ in 0..400 {
+      reply = if by_sitting {
+        mal.post_call(Server.lobby.sit_down(codes.random()))
+      } else {
+        mal.post_call(Server.board.visit(codes.random()))
+      }
+
+      if reply.status() == 404 { answered += 1 } else { expect reply.status() == 429 }
+    }
+
+    // A first burst of 100 is allowed, and then 20 a second.
+    expect 100 <= answered <= 101 + (Clock.now() - began).ms() / 50
+  })
+}
+
 test "playing again opens a new table once the first rematch is over too" {
   play(() => {
     ann = copy gather(["Ann"])[0]
