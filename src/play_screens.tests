@@ -196,6 +196,27 @@ test "someone on their own plays a whole game against bots" {
   })
 }
 
+test "the quickest host, with three tabs open on a full table, is never told to slow down" {
+  set_time_limit(2m)
+  play(() => {
+    ann = copy gather(["Ann"])[0]
+    tabs = List.filled_by(3, _ => ann.open_tab())
+    for _ in 0..11 { tabs[0].click("Add a bot") }
+    tabs[0].click("Deal the jars")
+    tabs[0].click("Ready for round 2")
+    for number in 0..20 {
+      tabs[0].type("Message", "{number}")
+      tabs[0].click("Send")
+      wait(500ms)
+    }
+
+    for tab in tabs {
+      expect sees(tab, "Round 2") and tab.count(css(".line")) == 20
+      expect not tab.received_text().contains("too quickly")
+    }
+  })
+}
+
 test "the rules are at hand during a game, and only the host can call it off" {
   set_time_limit(2m)
   play(() => {

@@ -12,8 +12,10 @@ import ./moves
 import ./state { database }
 import ./talk
 
-// The limit keeps one account from taking up the whole server.
-pub fn config() -> http.Config { http.Config { calls_per_tenant: 64 } }
+// The limits keep one account from taking up the whole server, or from trying every game's code.
+pub fn config() -> http.Config {
+  http.Config { calls_per_tenant: 64, calls_per_tenant_per_second: 20 }
+}
 
 // A file's add_routes serves its queries and mutations.
 pub fn add(edit router: backend.Router) {

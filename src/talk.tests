@@ -1,5 +1,5 @@
 import test_tabs { css }
-import server/scenarios { becomes_true }
+import server/scenarios { becomes_true, wait }
 import ./account { joined }
 import ./lobby
 import ./main { play }
@@ -42,7 +42,11 @@ test "nobody outside a game reads its talk or adds to it" {
 test "a game keeps its last 200 messages" {
   play(() => {
     ann = copy gather(["Ann"])[0]
-    for number in 1..=202 { ann.client.send(Server.talk.say(ann.code, "{number}")) }
+    for number in 1..=202 {
+      ann.client.send(Server.talk.say(ann.code, "{number}"))
+      wait(100ms)
+    }
+
     kept = ann.client.send(Server.talk.lines(ann.code))
     expect kept.size == 200 and kept[0].text == "3" and kept[199].text == "202"
   })
