@@ -1,5 +1,6 @@
 import tasks
 import test_tabs { css, open_tab }
+import server/backend
 import server/scenarios { anonymous, becomes_true, wait }
 import ./account { join_by_form, joined }
 import ./bots
@@ -54,12 +55,35 @@ test "only the host removes a player or calls the game off, even without a seat"
   })
 }
 
-test "one person can't fill the server with games" {
+test "one person can host 20 unfinished games" {
   play(() => {
     ann = joined("Ann")
     for _ in 0..20 { _ = ann.send(Server.lobby.host()) }
     expect ann.send(Server.lobby.host()) fails e and e.message.contains("hosting 20 games")
   })
+}
+
+// Ends a game as the host could in a moment, with some bots and five presses.
+fn finish(edit db: State, code: Str, now: Moment) {
+  _ = db.games.update(code, game => game = Game { ..game, stage: :over, stage_began: now })
+}
+
+test "one person can finish 200 games in a day, and then has to wait" {
+  (ann, bo, start) = (backend.fake_user("ann"), backend.fake_user("bo"), Moment.epoch())
+  var db = State {}, last = ""
+  for id in ["ann", "bo"] { db.names.put(id, id) }
+  for minute in 0..200 {
+    last = host(ann, edit db, start + 1m * minute)
+    finish(edit db, last, start + 1m * minute)
+  }
+
+  almost = start + 24h - 1ms
+  expect host(ann, edit db, almost) fails calls.CallError(e)
+    and e.message.contains("200 games in a day")
+  expect rematch(ann, edit db, almost, last) fails calls.CallError(e)
+    and e.message.contains("200 games in a day")
+  expect host(bo, edit db, almost) succeeds
+  expect host(ann, edit db, start + 24h) succeeds
 }
 
 test "one person can't try more than a few dozen codes a second" {
