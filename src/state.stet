@@ -46,6 +46,11 @@ pub type State {
 
 pub State is store.Tables
 
+// How many of the games that someone hosted or played have ended in the last 24 hours.
+pub fn State.finished_today(self, id: Str, now: Moment) -> Int {
+  @games.all_by(it => it.past_by_member).under(id).after((id, now - 24h)).count()
+}
+
 pub const database = saved_state.Database<State>.new()
 
 // Users sign in with a name and a password. Their session is in a cookie.
@@ -60,7 +65,7 @@ pub State is saved_state.Stored {
   // no mutation and no bot ever breaks one.
   fn rules(before: State, after: State, edit tx: saved_state.Tx) {
     State { names, games, jars, messages } = after
-    actor = tx.user_id
+    (actor, at) = (tx.user_id, tx.now)
 
     only_own_name = names.all_changes(before.names, (id, _, _) => id == actor)
     kept_names = tx.keeps_rule("nobody sets someone else's name", only_own_name)
@@ -71,6 +76,19 @@ pub State is saved_state.Stored {
     kept_host =
       tx.keeps_rule("only its host opens, deals, calls off or rematches a game", host_decides)
     proved require kept_host
+
+    // Games stay in memory for good, so this bounds what one account can add in a day.
+    within_limits = games.all_changes(before.games, (_, was, now) => {
+      if was is not none or now is none { return true }
+      before.games.count_by(it => it.open_by_host, actor) < 20
+        and before.finished_today(actor, at) < 200
+    })
+
+    kept_limits = tx.keeps_rule(
+      "nobody opens a game with 20 unfinished, or after finishing 200 in a day",
+      within_limits,
+    )
+    proved require kept_limits
 
     fair_seats = all_edits(before, after, (was, now) => fair_play.seats_are_fair(was, now, actor))
     kept_seats = tx.keeps_rule(
@@ -83,7 +101,6 @@ pub State is saved_state.Stored {
     kept_order = tx.keeps_rule("no stage is skipped or played twice", in_order)
     proved require kept_order
 
-    at = tx.now
     fair_pace =
       all_edits(before, after, (was, now) => fair_play.stage_ends_fairly(was, now, actor, at))
     kept_pace = tx.keeps_rule(

@@ -62,6 +62,25 @@ test "only its host opens, deals or calls off a game" {
   expect not allows(actor, sample_game(:over), db => db.games.remove(code))
 }
 
+test "nobody opens a game with 20 unfinished, or after finishing 200 in a day" {
+  (stage, count, age, is_allowed) = each(
+    (Stage.lobby, 19, 0s, true),
+    (Stage.lobby, 20, 48h, false),
+    (Stage.over, 199, 0s, true),
+    (Stage.over, 200, 24h - 1ms, false),
+    (Stage.over, 200, 24h, true),
+  )
+  var before = State {}
+  for i in 0..count {
+    before.games.insert("{i}", Game { ..sample_game(stage), stage_began: Moment.epoch() - age })
+  }
+
+  var after = copy before, tx = saved_state.fake_tx("ann", Moment.epoch())
+  after.games.insert(code, Game { ..sample_game(:lobby), players: Map() })
+  saved_state.run_rules(before, after, edit tx)
+  expect (tx.broken_rule is none) == is_allowed
+}
+
 test "people choose to sit down, and nobody comes or goes after the deal" {
   (lobby, dealt, actor) =
     (sample_game(:lobby), sample_game(:round(1)), each("ann", "bo", "cy", "ed"))
