@@ -8,6 +8,7 @@ import ./game { Game, Player, PlayerId }
 import ./state { State }
 
 const max_open_games = 20
+const max_games_a_day = 200
 
 // Opens a game with the host in its first seat, and returns its code.
 export mutation host(user: User, edit db: State, now: Now) -> Text {
@@ -41,6 +42,10 @@ export mutation rematch(user: User, edit db: State, now: Now, code: Text) -> Tex
 fn open_game(edit db: State, user: User, now: Moment, take players: Map<PlayerId, Player>) -> Text {
   if db.games.count_by(it => it.open_by_host, user.id) >= max_open_games {
     fail calls.invalid("You're hosting {max_open_games} games. Finish one or call it off first.")
+  }
+
+  if db.finished_today(user.id, now) >= max_games_a_day {
+    fail calls.invalid("You've finished {max_games_a_day} games in a day. Host another tomorrow.")
   }
 
   host_name = account.name_of(db, user)
