@@ -68,6 +68,20 @@ test "whoever is turned down is told, and can take back another invitation" {
   })
 }
 
+test "a tab in the background tells of an invitation, and of a new round" {
+  set_time_limit(2m)
+  play(() => {
+    (ann, bo, _, _) = four_with([-3, 2, -1, 2])
+    tab = bo.open_tab()
+    tab.hide()
+    wait(1s)
+    ann.invite(bo)
+    expect becomes_true(10s, () => tab.title() == "You're invited! Round 1")
+    ann.move_on()
+    expect becomes_true(10s, () => tab.title() == "Round 2")
+  })
+}
+
 test "a player whose yes is overtaken is told why" {
   set_time_limit(2m)
   play(() => {
