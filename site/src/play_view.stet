@@ -1,5 +1,6 @@
 // A game that's under way.
 import icons { Icon }
+import tab
 import widgets/dialog
 import ../../share/stage { Stage, round_count }
 import ../../src/board { Board }
@@ -14,6 +15,16 @@ import ./testimony { Testimony }
 
 pub view Play(board: Board) {
   live is_invited = board.seats.any(seat => seat.asking is :they_invite_me)
+
+  // A hidden tab doesn't follow changes, and that's when its title matters.
+  task keep_title_fresh {
+    run while not tab.visible
+
+    loop {
+      await sleep(5s)
+      Server.refresh()
+    }
+  }
 
   <title>"{if @is_invited { "You're invited! " } else { "" }}{board.stage.title()}"</title>
   <main class="flow">
