@@ -177,6 +177,8 @@ test "the notebook has one's own tests, and odds that go by them" {
     expect tab.is_visible("By your tests alone, it's 70% likely an acid and 22% a base.")
     bars = tab.texts(css(".bars li"))
     expect [bars[0], bars[5], bars[10]] == ["−5 is 18% likely", "0 is 8% likely", "+5 is 0% likely"]
+    printed = tab.texts(css(".bars .chance"))
+    expect printed.size == 11 and [printed[0], printed[5], printed[10]] == ["18%", "8%", "0%"]
 
     expect tab.texts(css(".seats .seen")) == ["You saw pink"]
     expect tab.has_text(css(".seats li", showing: "Cy"), "You saw pink")
