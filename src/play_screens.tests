@@ -1,6 +1,7 @@
 // Scenes in which a game is played through the page.
 import test_tabs { BrowserTab, css }
 import server/scenarios { becomes_true, wait }
+import ../share/stage { Stage }
 import ./account { joined }
 import ./main { play }
 import ./party { four_with, gather, sit_down }
@@ -185,6 +186,26 @@ test "the notebook has one's own tests, and odds that go by them" {
     tab.click("Say green for round 1")
     expect tab.is_visible("You told the table green, which is a fib.")
     expect bo.board().tests.map(it => it.second.said) == [some(:green), none, none]
+  })
+}
+
+test "no screen of a game keeps anything in a tooltip, which only a mouse can open" {
+  set_time_limit(2m)
+  play(() => {
+    [ann, bo, _, _] = gather(["Ann", "Bo", "Cy", "Di"]) else panic("four friends")
+    (tab, tooltips) = (ann.open_tab(), css("main [title], main svg title"))
+    expect tab.count(tooltips) == 0
+    ann.deal()
+    ann.mix_with(bo)
+    bo.report(1, :pink)
+    for (stage, sign) in [
+      (Stage.round(1), "What's in your jar?"),
+      (:pairing, "Pairing off"),
+      (:over, "The pairs"),
+    ] {
+      ann.move_on_to(stage)
+      expect sees(tab, sign) and tab.count(tooltips) == 0
+    }
   })
 }
 
