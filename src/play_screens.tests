@@ -176,7 +176,7 @@ test "the notebook has one's own tests, and odds that go by them" {
 
     // Counted separately, 5,395 deals fit. Ann has an acid in 3,760 of them, and a base in 1,210.
     expect tab.is_visible("By your tests alone, it's 70% likely an acid and 22% a base.")
-    bars = tab.texts(css(".bars li"))
+    bars = tab.texts(css(".bars small"))
     expect [bars[0], bars[5], bars[10]] == ["−5 is 18% likely", "0 is 8% likely", "+5 is 0% likely"]
     printed = tab.texts(css(".bars .chance"))
     expect printed.size == 11 and [printed[0], printed[5], printed[10]] == ["18%", "8%", "0%"]

@@ -67,7 +67,8 @@ view Hunch(chances: List<F64>) {
     <ol class="bars" aria-label="The chance of each strength">
       for i, chance in chances key i {
         strength = i - strongest
-        <li class={tint_class(color_of(strength))} title="{chance.to_fixed(0)}%">
+        <li class={tint_class(color_of(strength))}>
+          <span class="chance" aria-hidden="true">"{chance.to_fixed(0)}%"</span>
           <span class="bar" style.height="{(3.5 * chance / @tallest).round_to(2)}rem"></span>
           <small>
             {signed(strength)}<span class="sr-only">"is {chance.to_fixed(0)}% likely"</span>
