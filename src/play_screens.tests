@@ -209,6 +209,18 @@ test "no screen of a game keeps anything in a tooltip, which only a mouse can op
   })
 }
 
+test "the report buttons fit their card on a narrow phone" {
+  set_time_limit(2m)
+  play(() => {
+    (ann, bo, _, _) = four_with([-3, 3, -1, 2])
+    ann.mix_with(bo)
+    tab = ann.open_tab()
+    tab.resize(320, 640)
+    (card, button) = (tab.bounding_box(css(".move")), tab.bounding_box("Say green for round 1"))
+    expect button.x + button.width <= card.x + card.width
+  })
+}
+
 test "someone on their own plays a whole game against bots" {
   set_time_limit(2m)
   play(() => {
