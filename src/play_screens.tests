@@ -221,6 +221,38 @@ test "the report buttons fit their card on a narrow phone" {
   })
 }
 
+fn fits_phone(tab: BrowserTab) -> Bool {
+  boxes = tab.bounding_boxes(css("main :is(button, input, h1, h2, p, strong)"))
+  boxes.all(box => box.x >= 0.0 and box.x + box.width <= 320.0)
+    and not tab.overflows_horizontally(css("html"))
+}
+
+test "every screen of a game fits a narrow phone, even with the widest names" {
+  set_time_limit(2m)
+  play(() => {
+    [ann, bo, _, _] =
+      gather(["W".repeat(16), "M".repeat(16), "Cy", "Di"]) else panic("four friends")
+    tab = ann.open_tab()
+    tab.resize(320, 640)
+    expect fits_phone(tab)
+    ann.deal()
+    for stage in [Stage.round(1), Stage.round(2), Stage.pairing] {
+      ann.move_on_to(stage)
+      bo.invite(ann)
+      expect sees(tab, "No thanks") and fits_phone(tab)
+      ann.accept(bo)
+      expect sees(
+        tab,
+        "{if stage is :pairing { "Paired" } else { "Tested" }} with {"M".repeat(16)}",
+      )
+      expect fits_phone(tab)
+    }
+
+    ann.move_on()
+    expect sees(tab, "The pairs") and fits_phone(tab)
+  })
+}
+
 test "someone on their own plays a whole game against bots" {
   set_time_limit(2m)
   play(() => {
