@@ -30,6 +30,9 @@
   font-weight: 600;
 }
 
+/* Any of these may hold a name, which can be one word that's wider than a phone. */
+main :is(h1, h2, p, strong) { overflow-wrap: anywhere }
+
 main.flow > section { border-top: 1px solid var(--border) }
 h2 { font-family: var(--font-heading); font-size: 1.2rem }
 body { background: color-mix(in oklab, var(--background), var(--primary) 4%) }

@@ -16,6 +16,7 @@ h2 { margin-bottom: 0.2rem; font: 700 1.45rem/1.2 var(--font-heading) }
 .invited strong { flex: 1 1 12rem }
 
 .tell, .tell .row { --gap: 0.4rem }
+.tell .row { flex-shrink: 1; flex-wrap: wrap }
 .tell button { background: color-mix(in oklab, var(--tint) 18%, var(--card)); color: var(--tint-text); font-weight: 600 }
 .tell button:hover { background: color-mix(in oklab, var(--tint) 30%, var(--card)) }
 .told { margin: 0; color: var(--muted-foreground) }
