@@ -62,6 +62,9 @@ fn short_name(name: Str) -> Text {
   if name.char_count() <= 10 { name } else { "{name.first_bytes(9)}…" }
 }
 
+expect ["Alessandra", "Alessandria", "Александрина"].map(short_name)
+  == ["Alessandra", "Alessandr…", "Александр…"]
+
 view TestLine(board: Board, made: Test) {
   first = board.seats.find_where(seat => seat.id == made.first.id) else return
   second = board.seats.find_where(seat => seat.id == made.second.id) else return
