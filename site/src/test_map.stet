@@ -59,7 +59,7 @@ pub view TestMap(board: Board) {
 }
 
 fn short_name(name: Str) -> Text {
-  if name.char_count() <= 10 { name } else { "{name.first_bytes(9)}…" }
+  if name.char_count() <= 10 { name } else { "{name.first_chars(9)}…" }
 }
 
 expect ["Alessandra", "Alessandria", "Александрина"].map(short_name)
