@@ -13,6 +13,7 @@ import ./dealer { Dealer }
 import ./lobby
 import ./moves
 import ./talk
+import ./pace
 
 // This fails if a user can see or change what's another's. It finds each export by itself.
 test "each route keeps users apart" with scenarios {
@@ -79,27 +80,30 @@ fn post_deal(host: Friend, strengths: List<Strength>) -> Reply {
   host.client.post_call(Server.deal.start(host.code, players))
 }
 
+// The outsiders try every route when the scene ends, and an invitation lapses with its round.
 test "nothing tells the others that one player has invited another" with scenarios {
   set_time_limit(5m)
+  round_ends = each(false, true)
   two_worlds.run(play, worlds => {
     (ann, bo, cy, di) = four_with([-3, 3, -1, 2])
+    ann.move_on()
     _ = worlds.secretly(
       owner: cy.client,
       outsiders: [copy ann.client, copy di.client],
-      () => bo.client.post_call(Server.moves.invite(bo.code, :round(1), cy.id)),
+      () => bo.client.post_call(Server.moves.invite(bo.code, :round(2), cy.id)),
     )
 
     _ = cy.board()
     for other in [bo, cy] {
-      _ = di.client.post_call(Server.moves.accept(di.code, :round(1), other.id))
-      di.client.send(Server.moves.decline(di.code, :round(1), other.id))
+      _ = di.client.post_call(Server.moves.accept(di.code, :round(2), other.id))
+      di.client.send(Server.moves.decline(di.code, :round(2), other.id))
       di.invite(other)
-      di.client.send(Server.moves.withdraw(di.code, :round(1)))
+      di.client.send(Server.moves.withdraw(di.code, :round(2)))
     }
 
-    _ = di.client.post_call(Server.moves.report(di.code, 1, :pink))
+    _ = di.client.post_call(Server.moves.report(di.code, 2, :pink))
     di.set_ready(true)
-    ann.move_on()
+    if round_ends { ann.move_on() }
   })
 }
 
