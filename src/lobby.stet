@@ -33,6 +33,10 @@ export mutation rematch(user: User, edit db: State, now: Now, code: Text) -> Tex
 
   var players = copy game.players
   players.retain((id, player) => id == user.id or player.is_bot)
+  if players.has(user.id) {
+    players[user.id] = Player { name: account.name_of(db, user) }
+  }
+
   next_code = open_game(edit db, user, now, players)
   game.rematch_code = next_code
   db.games.put(code, game)

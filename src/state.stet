@@ -97,6 +97,13 @@ pub State is saved_state.Stored {
     )
     proved require kept_seats
 
+    true_names = games.all_changes(
+      before.games,
+      (_, was, now) => fair_play.names_are_true(was, now, names.get(actor)),
+    )
+    kept_true_names = tx.keeps_rule("people host and sit down under their own names", true_names)
+    proved require kept_true_names
+
     in_order = all_edits(before, after, fair_play.stages_are_in_order)
     kept_order = tx.keeps_rule("no stage is skipped or played twice", in_order)
     proved require kept_order
@@ -153,6 +160,7 @@ pub State is saved_state.Stored {
       said = now else return true
       was is none
         and said.author_id == actor
+        and names.get(actor) == said.author_name
         and games.get(key.0) is some(game)
         and game.has_member(actor)
     })

@@ -13,13 +13,20 @@ fn sample_game(stage: Stage) -> Game {
   sample
 }
 
+// Everyone has an account, and there are no games.
+fn accounts() -> State {
+  var db = State {}
+  for name in ["Ann", "Bo", "Cy", "Di", "Ed", "Mal"] { db.names.insert(name.lower_ascii(), name) }
+  db
+}
+
 fn jars_of(strength: Strength) -> Private<Jars> {
   Private(code, Map.of(["ann", "bo", "cy", "di"], id => (Text(id), strength)))
 }
 
 // Whether the rules let `actor` make this edit to a State that has just this game.
 fn allows(actor: Str, start: Game, make_edit: fn(edit State)) -> Bool {
-  var before = State {}
+  var before = accounts()
   before.games.insert(code, start)
   if start.stage is not :lobby { before.jars.insert(code, jars_of(1)) }
   var after = copy before, tx = saved_state.fake_tx(actor, Moment.epoch())
@@ -42,8 +49,8 @@ fn allows_deal(actor: Str, start: Game, holders: [Text]) -> Bool {
 }
 
 test "nobody sets someone else's name" {
-  expect allows("ann", sample_game(:lobby), db => db.names.put("ann", "Ann"))
-  expect not allows("bo", sample_game(:lobby), db => db.names.put("ann", "Ann"))
+  expect allows("ann", sample_game(:lobby), db => db.names.put("ann", "Annie"))
+  expect not allows("bo", sample_game(:lobby), db => db.names.put("ann", "Annie"))
 }
 
 test "only its host opens, deals or calls off a game" {
@@ -70,7 +77,7 @@ test "nobody opens a game with 20 unfinished, or after finishing 200 in a day" {
     (Stage.over, 200, 24h - 1ms, false),
     (Stage.over, 200, 24h, true),
   )
-  var before = State {}
+  var before = accounts()
   for i in 0..count {
     before.games.insert("{i}", Game { ..sample_game(stage), stage_began: Moment.epoch() - age })
   }
@@ -296,7 +303,26 @@ test "what has happened is never changed or taken back" {
 
 test "people talk only in their own name, and only in their own games" {
   (actor, author) = (each("bo", "mal"), each("bo", "mal"))
-  hello = Message { author_id: author, author_name: author, text: "Hello" }
+  hello = Message {
+    author_id: author,
+    author_name: if author == "bo" { "Bo" } else { "Mal" },
+    text: "Hello",
+  }
+
   expect allows(actor, sample_game(:lobby), db => db.messages.put((code, "1"), hello))
     == (actor == "bo" and author == "bo")
+}
+
+test "the name that others see is the one on the account" {
+  (lobby, name) = (sample_game(:lobby), each("Ann", "Ed"))
+  hello = Message { author_id: "ann", author_name: name, text: "Hello" }
+  expect allows("ann", lobby, db => db.messages.put((code, "1"), hello)) == (name == "Ann")
+  expect allows_edit("ed", lobby, it => it.players["ed"] = Player { name }) == (name == "Ed")
+  expect allows_edit("ed", lobby, it => it.host_name = name) == (name == "Ann")
+
+  empty = Game { ..lobby, players: Map() }
+  seated = Game { ..lobby, players: Map.of(["ann"], id => (Text(id), Player { name })) }
+  for opened in [Game { ..empty, host_name: name }, seated] {
+    expect allows("ann", lobby, db => db.games.put("OTHER", opened)) == (name == "Ann")
+  }
 }
