@@ -13,7 +13,6 @@ import ./dealer { Dealer }
 import ./lobby
 import ./moves
 import ./talk
-import ./pace
 
 // This fails if a user can see or change what's another's. It finds each export by itself.
 test "each route keeps users apart" with scenarios {

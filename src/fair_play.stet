@@ -45,10 +45,9 @@ pub fn seats_are_fair(was: Game, now: Game, actor: Str) -> Bool {
 pub fn names_are_true(old_game: Game?, new_game: Game?, own_name: Text?) -> Bool {
   now = new_game else return true
   host_name = if old_game is some(was) { some(was.host_name) } else { own_name }
-  host_name == now.host_name
-    and now.players.all((id, player) => {
-      player.is_bot or own_name == player.name or (old_game is some(was) and was.players.has(id))
-    })
+  host_name == now.host_name and now.players.all((id, player) => {
+    player.is_bot or own_name == player.name or (old_game is some(was) and was.players.has(id))
+  })
 }
 
 pub fn stages_are_in_order(was: Game, now: Game) -> Bool {

@@ -106,5 +106,5 @@ export mutation call_off(user: User, edit db: State, code: Text) {
 
   db.games.remove(code)
   db.jars.remove(code)
-  for key in db.messages.all().under(code).keys() { db.messages.remove(key) }
+  _ = db.messages.remove_range(:under(code))
 }

@@ -168,6 +168,13 @@ pub State is saved_state.Stored {
     kept_words =
       tx.keeps_rule("people talk only in their own name, and only in their own games", own_words)
     proved require kept_words
+
+    talk_stays = messages.all_changes(before.messages, (key, _, now) => {
+      now is not none or not games.has(key.0) or messages.count_under(key.0) >= 200
+    })
+
+    kept_talk = tx.keeps_rule("a message goes only with its game, or if 200 are left", talk_stays)
+    proved require kept_talk
   }
 
   // These are proved for every change too, and a new release tests all the saved rows against them.

@@ -326,3 +326,22 @@ test "the name that others see is the one on the account" {
     expect allows("ann", lobby, db => db.games.put("OTHER", opened)) == (name == "Ann")
   }
 }
+
+test "a message goes only with its game, or if 200 are left" {
+  (count, is_called_off) = (each(200, 201), each(false, true))
+  var before = accounts()
+  before.games.insert(code, sample_game(:lobby))
+  for i in 0..count {
+    before.messages.insert((code, "{i}"), Message {
+      author_id: "bo",
+      author_name: "Bo",
+      text: "Hi",
+    })
+  }
+
+  var after = copy before, tx = saved_state.fake_tx("ann", Moment.epoch())
+  after.messages.remove((code, "0"))
+  if is_called_off { after.games.remove(code) }
+  saved_state.run_rules(before, after, edit tx)
+  expect (tx.broken_rule is none) == (count == 201 or is_called_off)
+}

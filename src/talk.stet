@@ -28,5 +28,5 @@ export mutation say(user: User, edit db: State, edit tx: Tx, code: Text, text: M
   earlier = access.messages(db, user, code)
   message = Message { author_id: user.id, author_name: account.name_of(db, user), text }
   db.messages.insert((code, tx.new_id()), message)
-  if earlier.size >= max_messages { db.messages.remove((code, earlier[0].0)) }
+  if db.messages.count_under(code) > max_messages { db.messages.remove((code, earlier[0].0)) }
 }

@@ -1,4 +1,6 @@
 import test_tabs { css }
+import server/backend
+import server/saved_state
 import server/scenarios { becomes_true, wait }
 import ./account { joined }
 import ./lobby
@@ -50,4 +52,14 @@ test "a game keeps its last 200 messages" {
     kept = ann.client.send(Server.talk.lines(ann.code))
     expect kept.size == 200 and kept[0].text == "3" and kept[199].text == "202"
   })
+}
+
+test "calling a game off removes its talk, and no other game's" {
+  (ann, now) = (backend.fake_user("ann"), Moment.epoch())
+  var db = State {}, tx = saved_state.fake_tx("ann", now)
+  db.names.put("ann", "Ann")
+  (gone, kept) = (lobby.host(ann, edit db, now), lobby.host(ann, edit db, now))
+  for code in [gone, gone, kept] { say(ann, edit db, edit tx, code, "Hello") }
+  lobby.call_off(ann, edit db, gone)
+  expect db.messages.all().map(row => row.key().0) == [kept]
 }
