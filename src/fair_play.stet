@@ -35,6 +35,9 @@ pub fn seats_are_fair(was: Game, now: Game, actor: Str) -> Bool {
     return now.players == was.players and now.players.keys() == was.players.keys()
   }
 
+  stayed = was.players.keys().filter(id => now.players.has(id))
+  if not now.players.keys().starts_with(stayed) { return false }
+
   now.players.all((id, player) => match was.players.get(id) {
     some(seated) => seated == player
     none => actor == if player.is_bot { was.host_id } else { id }

@@ -94,8 +94,15 @@ export mutation remove_player(user: User, edit db: State, code: Text, player_id:
 }
 
 fn unseat(edit game: Game, player_id: Str) {
+  spec seats = (old game).players.keys()
+  claim if succeeds {
+    game.players.keys() == seats.filter(id => game.players.has(id))
+  }
+
   game.check_not_dealt()
   game.players.retain((id, _) => id != player_id)
+  prove game.players.keys() == seats.filter(id => id != player_id)
+  proof filter_same(seats, id => id != player_id, id => game.players.has(id))
 }
 
 export mutation call_off(user: User, edit db: State, code: Text) {

@@ -105,10 +105,19 @@ test "only its host links a game to a rematch, and only once it's over" {
     == (actor == "ann" and stage is :over)
 }
 
-test "the seats keep their order after the deal" {
-  start = sample_game(:round(1))
+test "the seats keep their order, before the deal and after" {
+  start = sample_game(each(Stage.lobby, Stage.round(1)))
   reversed = Map.of(start.players.keys().reversed(), id => (Text(id), Player { name: id }))
   expect not allows_edit("ann", start, it => it.players = reversed)
+}
+
+test "a newcomer takes the last seat, and nobody jumps into one that's left" {
+  lobby = sample_game(:lobby)
+  expect not allows_edit("bo", lobby, it => { _ = it.players.swap_remove("bo") })
+  expect not allows_edit("ed", lobby, it => {
+    it.players = Map.of(["ed"], id => (Text(id), Player { name: "Ed" }))
+    for id, player in lobby.players { it.players[id] = player }
+  })
 }
 
 test "only the host seats a bot, and nobody can be turned into one" {
