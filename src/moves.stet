@@ -22,7 +22,9 @@ export mutation invite(
   spec playing = access.playing(old db, user, code, stage)
   claim succeeds == (playing is some(was) and mixing.could_mix(was, user.id, player_id))
   claim if succeeds and playing is some(was) {
-    db.games.row(code) is some(saved) and has_invited(was, saved, user.id, player_id)
+    db.games.row(code) is some(saved)
+      and has_invited(was, saved, user.id, player_id)
+      and keeps_their_turn(was, saved, user.id)
   }
 
   var game = access.game_to_play(db, user, code)
@@ -30,6 +32,13 @@ export mutation invite(
   mixing.invite(edit game, user.id, player_id)
   game.follow_move(now)
   db.games.put(code, game)
+}
+
+// State's rules can't tell whether a move's maker was ready for it to end the stage.
+spec fn keeps_their_turn(was: Game, saved: Game, player: Str) -> Bool {
+  saved.stage == was.stage or was.ready.has(player) or any mix in saved.mixes {
+    mix.stage is :pairing and (mix.first == player or mix.second == player)
+  }
 }
 
 // They mix if the guest had invited them too. If not, this is their only invitation out.
@@ -58,9 +67,10 @@ export mutation accept(
     == (playing is some(was)
       and mixing.could_mix(was, user.id, player_id)
       and was.invitations.has(Invitation { stage, from: player_id, to: user.id }))
-  claim if succeeds {
+  claim if succeeds and playing is some(was) {
     db.games.row(code) is some(saved)
       and saved.mixes.last() == Mix { stage, first: player_id, second: user.id }
+      and keeps_their_turn(was, saved, user.id)
   }
 
   var game = access.game_to_play(db, user, code)
@@ -84,6 +94,7 @@ export mutation decline(
     db.games.row(code) is some(saved)
       and saved.mixes == was.mixes
       and not saved.invitations.has(Invitation { stage, from: player_id, to: user.id })
+      and keeps_their_turn(was, saved, user.id)
   }
 
   var game = access.game_to_play(db, user, code)
@@ -97,7 +108,9 @@ export mutation withdraw(user: User, edit db: State, code: Text, stage: Stage) {
   spec playing = access.playing(old db, user, code, stage)
   claim succeeds == (playing is not none)
   claim if succeeds {
-    db.games.row(code) is some(saved) and every it in saved.invitations { it.from != user.id }
+    db.games.row(code) is some(saved)
+      and saved.stage == stage
+      and every it in saved.invitations { it.from != user.id }
   }
 
   var game = access.game_to_play(db, user, code)
@@ -116,6 +129,7 @@ export mutation report(user: User, edit db: State, code: Text, round: Round, col
   claim if succeeds {
     db.games.row(code) is some(saved)
       and saved.reports.last() == Report { round, by: user.id, color }
+      and (old db.games.row(code))?.stage == saved.stage
   }
 
   var game = access.game_to_play(db, user, code)
