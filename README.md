@@ -16,23 +16,27 @@ Each proof trusts Stet's libraries, such as the store and the sign-in, and stops
 
 **Proved for every change that the server can save,** whether a person or a bot makes it (src/state.stet and src/fair_play.stet). No change may skip these proofs.
 - A test or a chosen pair needs both players' consent, given for that partner and that stage. The server gives a bot's.
-- Nobody invites, declines, reports, talks or gets ready in someone else's name. A player reports only their own tests, each once.
+- Nobody hosts, sits down, invites, declines, reports, talks or gets ready in someone else's name. A player reports only their own tests, each once.
 - An invitation stands until its sender takes it back, its guest says no, either of them mixes, or the stage ends.
 - A stage ends only when the host ends it, when a player does after ten minutes, or on a move after which everyone but its maker is ready or paired off. The server counts as the maker for all the bots. No stage is skipped or played twice.
-- Only the host deals, and nobody comes, goes or changes seats after that. A dealt game has 4 to 12 players, and one jar for each. A new release also checks those numbers for the games that are already saved.
+- The seats stay in the order that people sat down. Only the host deals, and nobody comes or goes after that. A dealt game has 4 to 12 players, and one jar for each. A new release also checks those numbers for the games that are already saved.
 - A jar never changes once it's dealt, and a test, a chosen pair or a report is never changed or taken back. A host can still call off a whole game before the reveal.
+- A message is never edited, and is deleted only with its game or if 200 are left.
+- No person's change delays or cancels a turn that the bots have coming.
+- Nobody opens a game while they host 20 unfinished ones, or after finishing 200 in a day. Counting those games is only tested.
 
 **Proved about secrets** (src/secrecy.stet, and the claims in src/main.stet):
 - Once the jars are dealt, only two exports can look in them: a game's screen, and a person's list of games. Until a game is over, each sends the same reply or refusal for any two deals in which the viewer's own tests have the same colors. So neither gives away a strength, or another test's color. The deal saves the strengths in the jars and nowhere else.
-- A bot is shown only the colors of its own tests, and no export can ask what a bot was shown. Its moves do depend on those colors, as a person's would, so its reports and its choice of a partner can hint at them.
+- A bot is shown only the colors of its own tests, and no export can ask what a bot was shown. Its moves do depend on those colors, as a person's would, so its reports and its choice of a partner can give them away, as NOTES.md says.
 - The function that makes a game's screen ignores invitations between other players. Someone who isn't in a game gets neither that screen nor its table talk.
-- None of this covers how long a reply takes.
+- None of this covers how long a reply takes, or when it comes.
 
 **Proved about what's accepted** (src/moves.stet, src/pace.stet, src/lobby.stet and src/deal.stet):
 - A player can invite any other while both are free, and accept an open invitation. They can say no or take an invitation back, and then it can't be accepted.
 - A tester's first report is accepted in any color until the reveal, and is saved as they gave it.
-- The last player's Ready ends the stage. The host can always end one, and any player can after ten minutes.
+- The last player's Ready ends the stage. The host can always end one, and any player can after ten minutes. Inviting, answering, taking back or reporting never ends a stage for a person who wasn't ready, unless they've paired off for good.
 - Anyone who is signed in and has the code can sit down while there's room, and the host's deal is saved if the table is as they saw it.
+- When a rematch is accepted, it's a game of the host's that isn't over, and the old game links to it.
 - These are about calls that don't panic. The functions in src/mixing.stet that invite, accept and report are proved never to.
 
 **Proved about the screen that the server sends** (src/disclosure.stet, src/results.stet and src/scoring.stet):
@@ -45,8 +49,9 @@ Each proof trusts Stet's libraries, such as the store and the sign-in, and stops
 **Only tested:**
 - That no other reply or refusal gives an invitation away, and that strangers are kept out of the other exports.
 - The seats on a game's screen, places after the first, a person's list of games, that a new test clears its testers' readiness, and that the last pair to choose ends the game. src/model.tests compares these with a plain model, on generated games.
-- That the deal is even, that the host can ask for one with as few as 4 players or as many as 12, that there are four rounds, and that a table's talk is kept.
-- The bots' choices, and that they never hold up a game.
+- That the deal is even, that the host can ask for one with as few as 4 players or as many as 12, that there are four rounds, that the message which goes is the oldest, and that someone under the limits can open a game.
+- The bots' choices, that they never hold up a game, and that nobody can keep them too busy to answer others.
+- That nobody can take a bot's name or another person's, even in another case or with extra spaces, and the limit on an account's calls.
 - The notebook's odds, and everything that the page shows.
 - Races, lost replies and restarts.
 
@@ -63,4 +68,4 @@ Stet's pages are experimental. For a hosting service, run `stet release --verify
 - STET_BEHIND_PROXY=https says that a proxy in front of it handles TLS. With no proxy, as on a local network, set it to `none`. Passwords and cookies then travel unencrypted.
 - DATA is the folder that it saves in, which has to be on a disk that lasts. After the first start, set DATA_THERE=1, so that it won't start empty if that disk is missing. Back it up with `out/backup --from FOLDER --to NEW_FOLDER`, and never with cp.
 
-Anyone can create an account. The server sends no mail and has no admin, so a lost password can't be reset. Whoever can read DATA can read the jars. Finished games are kept for good, in memory as well as on disk.
+Anyone can create an account. The server sends no mail and has no admin, so a lost password can't be reset. Whoever can read DATA can read the jars. Finished games are kept for good, in memory as well as on disk. The limits are for each account, so read the open questions in NOTES.md before you let strangers reach it.
