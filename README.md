@@ -68,4 +68,8 @@ Stet's pages are experimental. For a hosting service, run `stet release --verify
 - STET_BEHIND_PROXY=https says that a proxy in front of it handles TLS. With no proxy, as on a local network, set it to `none`. Passwords and cookies then travel unencrypted.
 - DATA is the folder that it saves in, which has to be on a disk that lasts. After the first start, set DATA_THERE=1, so that it won't start empty if that disk is missing. Back it up with `out/backup --from FOLDER --to NEW_FOLDER`, and never with cp.
 
-Anyone can create an account. The server sends no mail and has no admin, so a lost password can't be reset. Whoever can read DATA can read the jars. Finished games are kept for good, in memory as well as on disk. The limits are for each account, so read the open questions in NOTES.md before you let strangers reach it.
+Anyone can create an account. The server sends no mail and has no admin, so a lost password can't be reset. Whoever can read DATA can read the jars. Finished games are kept for good, in memory as well as on disk.
+
+The game is for friends, and has two limits that matter if strangers can reach it.
+- **Anyone may create any number of accounts,** up to 600 an hour from one address, and every other limit is for one account. Each can add about 60 MB of finished games a day, and try 40 codes a second. So someone with many can fill the server, or find a table and read its talk.
+- **A name may imitate another with letters that look alike.** Ann with a Cyrillic А is a separate account that looks the same. The host can remove a double before the deal.
