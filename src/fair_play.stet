@@ -27,6 +27,7 @@ fn is_fresh(now: Game) -> Bool {
     and now.ready.is_empty()
     and now.mixes.is_empty()
     and now.reports.is_empty()
+    and now.last_call is none
 }
 
 // The order of the seats decides how those left over are paired, and `==` on a Map ignores it.
@@ -71,6 +72,28 @@ fn nobody_waits(was: Game, now: Game, actor: Str) -> Bool {
     if was.stage is :pairing and has_mixed(now, :pairing, id) { return true }
     not has_just_mixed(was, now, id) and (was.ready.has(id) or speaks_for(was, actor, id))
   })
+}
+
+// A host who plays has a stake in the pairing off. So in its first ten minutes, they can only cut
+// it short once the table has had 60 seconds' notice.
+pub fn table_is_warned(was: Game, now: Game, actor: Str, at: Moment) -> Bool {
+  is_cut_short = was.stage is :pairing and now.stage != was.stage and not nobody_waits(was, now, actor)
+  if not is_cut_short or not was.players.has(actor) { return true }
+  at >= was.stage_began + 10m or (was.last_call is some(given) and at >= given + 60s)
+}
+
+// A last call has the time at which it was really given, and never another.
+pub fn last_call_is_fair(was: Game, now: Game, actor: Str, at: Moment) -> Bool {
+  if now.last_call == was.last_call { return true }
+  was.last_call is none
+    and now.last_call == some(at)
+    and was.stage is :pairing
+    and actor == was.host_id
+    and was.players.has(actor)
+    and now.stage == was.stage
+    and now.invitations == was.invitations
+    and now.ready == was.ready
+    and now.mixes == was.mixes
 }
 
 // Only a player says whether they're ready, but a new test or a new stage undoes it.

@@ -42,6 +42,7 @@ pub data Game {
   reports: List<Report> = [],
   bots_due: Moment? = none,  // when its bots next look for a move
   rematch_code: Text? = none,
+  last_call: Moment? = none,  // when the host gave it, at the pairing off
 }
   where players.size <= max_players
     // Nobody joins two tests in one round, or two final pairs.

@@ -116,6 +116,22 @@ pub State is saved_state.Stored {
     )
     proved require kept_pace
 
+    is_warned =
+      all_edits(before, after, (was, now) => fair_play.table_is_warned(was, now, actor, at))
+    kept_warning = tx.keeps_rule(
+      "for ten minutes, nobody who plays cuts the pairing off short without 60 seconds' notice",
+      is_warned,
+    )
+    proved require kept_warning
+
+    fair_call =
+      all_edits(before, after, (was, now) => fair_play.last_call_is_fair(was, now, actor, at))
+    kept_call = tx.keeps_rule(
+      "a host who plays gives the last call, once, at the pairing off, and it's all that changes",
+      fair_call,
+    )
+    proved require kept_call
+
     own_readiness =
       all_edits(before, after, (was, now) => fair_play.readiness_is_own(was, now, actor))
     kept_readiness = tx.keeps_rule("only a player says whether they're ready", own_readiness)

@@ -140,6 +140,57 @@ test "only the host ends a stage early, until it has lasted ten minutes" {
     == (actor == "ann" or (actor == "bo" and lasted == 10m))
 }
 
+test "a host who plays cuts the pairing off short only with 60 seconds' notice, or after ten minutes" {
+  (lasted, notice) = (each(10m - 1ms, 10m), each(none, some(60s - 1ms), some(60s)))
+  start = Game {
+    ..sample_game(:pairing),
+    stage_began: Moment.epoch() - lasted,
+    last_call: notice.map(time => Moment.epoch() - time),
+  }
+
+  ended = Game { ..sample_game(:over), last_call: start.last_call }
+  expect allows_edit("ann", start, it => it = ended) == (lasted == 10m or notice == some(60s))
+  expect allows_edit("bo", start, it => it = ended) == (lasted == 10m)
+}
+
+test "no notice is due from a host with no seat, or from one who's the last to be ready" {
+  expect allows_edit("ed", Game { ..sample_game(:pairing), host_id: "ed" }, it => it.stage = :over)
+  start = Game { ..sample_game(:pairing), ready: ["bo", "cy", "di"] }
+  expect allows_edit("ann", start, it => it = sample_game(:over))
+}
+
+test "only a host who plays gives a last call, and only at the pairing off" {
+  (host_id, actor) = (each("ann", "ed"), each("ann", "bo", "ed", ""))
+  stage = each(Stage.lobby, Stage.round(4), Stage.pairing, Stage.over)
+  expect allows_edit(
+    actor,
+    Game { ..sample_game(stage), host_id },
+    it => it.last_call = Moment.epoch(),
+  ) == (host_id == "ann" and actor == "ann" and stage is :pairing)
+}
+
+test "a last call is never backdated, moved or taken back" {
+  (now, earlier) = (Moment.epoch(), Moment.epoch() - 1ms)
+  expect not allows_edit("ann", sample_game(:pairing), it => it.last_call = earlier)
+  called = Game { ..sample_game(:pairing), last_call: earlier }
+  expect not allows_edit("ann", called, it => it.last_call = each(some(now), none))
+
+  opened = Game { ..sample_game(:lobby), players: Map(), last_call: earlier }
+  expect not allows("ann", called, db => db.games.put("OTHER", opened))
+}
+
+test "a last call changes nobody's invitation, readiness or partner, even the host's" {
+  bo_invites_ann = Invitation { stage: :pairing, from: "bo", to: "ann" }
+  start = Game { ..sample_game(:pairing), invitations: [bo_invites_ann] }
+  moved = each(
+    Game { ..start, invitations: [Invitation { ..bo_invites_ann, is_declined: true }] },
+    Game { ..start, ready: ["ann"] },
+    Game { ..start, mixes: [Mix { stage: :pairing, first: "bo", second: "ann" }] },
+  )
+  expect allows_edit("ann", start, it => it = moved)
+  expect not allows_edit("ann", start, it => it = Game { ..moved, last_call: Moment.epoch() })
+}
+
 test "a stage's clock starts with it, and is never moved" {
   earlier = Moment.epoch() - 10m
   expect not allows_edit("ann", sample_game(:round(1)), it => it.stage_began = earlier)
