@@ -3,6 +3,7 @@
 import calls
 import server/backend { User }
 import server/private_rows
+import ../share/limits { notice_seconds }
 import ../share/stage { Stage }
 import ./game { Game }
 import ./sight { Sight }
@@ -52,18 +53,32 @@ pub fn is_hosting(db: State, user: User, code: Str) -> Bool {
   db.games.get(code) is some(found) and found.host_id == user.id and found.stage is not :over
 }
 
-// The host may end a stage at any time. So that a host who has left can't strand the others, so may
-// any player once it has dragged on.
+// The host may end a stage, once any notice that they owe has run out. So that a host who has left
+// can't strand the others, so may any player once it has dragged on.
 pub fn may_move_on(found: Game, user: User, now: Moment) -> Bool {
-  found.stage.is_in_play() and (found.host_id == user.id or now >= found.stage_began + patience)
+  if not found.stage.is_in_play() { return false }
+  if now >= found.stage_began + patience { return true }
+  found.host_id == user.id and (not found.takes_last_call() or notice_left(found, now) == some(0s))
 }
 
 const patience = 10m
 
+// How much longer a last call holds the host back, or none if there hasn't been one.
+pub fn notice_left(found: Game, now: Moment) -> Duration? {
+  end = min((try found.last_call) + 1s * notice_seconds, found.stage_began + patience)
+  if now >= end { 0s } else { end - now }
+}
+
 pub fn check_may_move_on(found: Game, user: User, now: Moment) {
-  if not may_move_on(found, user, now) {
+  if may_move_on(found, user, now) { return }
+  if found.host_id != user.id {
     fail calls.forbidden("Only the host can move on, until a round has lasted ten minutes.")
   }
+
+  if found.last_call is none { fail calls.forbidden("Give the table a last call first.") }
+  fail calls.forbidden(
+    "The table has {notice_seconds} seconds from your last call, and they aren't up yet."
+  )
 }
 
 // Each comes with its code, and the newest is first.

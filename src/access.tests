@@ -69,6 +69,7 @@ test "nothing tells the others what a bot saw, at any stage up to the reveal" wi
     expect ann.board().tests[0].second.said == some(:pink)
     ann.mix_with(cy)
     ann.move_on_to(last_stage)
+    if last_stage is :pairing { ann.give_last_call() }
     wait(10s)
   })
 }
@@ -120,7 +121,7 @@ fn set_up_users(name: Str) -> Customer {
   host.report(1, :pink)
   host.move_on_to(:pairing)
   take_turn(host, friends[1])
-  host.move_on()
+  host.move_on_to(:over)
   _ = user.send(Server.lobby.rematch(code))
   Customer { people: [user], refused: [(signed_out, "/_calls/account/my_name")] }
 }

@@ -77,7 +77,8 @@ fn nobody_waits(was: Game, now: Game, actor: Str) -> Bool {
 // A host who plays has a stake in the pairing off. So in its first ten minutes, they can only cut
 // it short once the table has had 60 seconds' notice.
 pub fn table_is_warned(was: Game, now: Game, actor: Str, at: Moment) -> Bool {
-  is_cut_short = was.stage is :pairing and now.stage != was.stage and not nobody_waits(was, now, actor)
+  is_cut_short =
+    was.stage is :pairing and now.stage != was.stage and not nobody_waits(was, now, actor)
   if not is_cut_short or not was.players.has(actor) { return true }
   at >= was.stage_began + 10m or (was.last_call is some(given) and at >= given + 60s)
 }

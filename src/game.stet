@@ -72,6 +72,9 @@ pub fn Game.is_ready(self, id: Str) -> Bool {
   @ready.has(id) or (@stage is :pairing and not @is_free(id))
 }
 
+// A host who plays could win by ending the pairing off, so they have to warn the table first.
+pub fn Game.takes_last_call(self) -> Bool { @stage is :pairing and @players.has(@host_id) }
+
 pub fn Game.is_inviting(self, from: Str, to: Str) -> Bool {
   @invitations.has(Invitation { stage: @stage, from, to })
 }

@@ -22,7 +22,9 @@ type Action =
   | report(Who, Round, Color)
   | set_ready(Who, Bool)
   | move_on(Who)
+  | last_call(Who)
   | wait_five_minutes
+  | wait_half_a_minute
 
 const code = "BCDFGH"
 const stages: List<Stage> = [:round(1), :round(2), :round(3), :round(4), :pairing, :over]
@@ -36,7 +38,8 @@ data Offer { guest: Who, is_declined: Bool }
 data Model {
   strengths: [Strength; 5],
   stage: Int = 0,
-  minutes: Int = 0,
+  seconds: Int = 0,  // since the stage began
+  called_at: Int? = none,
   offers: List<Offer?> = List.filled(5, none),
   ready: List<Bool> = List.filled(5, false),
   pairs: List<(Int, Who, Who)> = [],
@@ -78,7 +81,7 @@ fn Model.end_stage(edit self) {
 
 // Returns whether the action is accepted.
 fn Model.apply(edit self, action: Action) -> Bool {
-  if @stage == over { return action is :wait_five_minutes }
+  if @stage == over { return action is :wait_five_minutes | :wait_half_a_minute }
   match action {
     :invite(from, to) if not @can_mix(from, to) => return false
     :invite(from, to) if @is_inviting(to, from) => @mix(to, from)
@@ -94,9 +97,14 @@ fn Model.apply(edit self, action: Action) -> Bool {
       @said[(round, Int(who))] = color
     }
     :set_ready(who, is_ready) => @ready[Int(who)] = is_ready
-    :move_on(who) if who is :ann or @minutes >= 10 => @end_stage()
+    :move_on(_) if @seconds >= 600 => @end_stage()
+    :move_on(:ann) if @stage != pairing => @end_stage()
+    :move_on(:ann) if @called_at is some(at) and @seconds - at >= 60 => @end_stage()
     :move_on(_) => return false
-    :wait_five_minutes => @minutes += 5
+    :last_call(:ann) if @stage == pairing => @called_at = @called_at else @seconds
+    :last_call(_) => return false
+    :wait_five_minutes => @seconds += 300
+    :wait_half_a_minute => @seconds += 30
   }
 
   if Who.all.all(who => @is_ready(who)) { @end_stage() }
@@ -163,7 +171,9 @@ fn Real.apply(edit self, stage: Stage, action: Action) {
     :report(who, round, color) => moves.report(user(who), edit @db, code, round, color)
     :set_ready(who, is_ready) => pace.set_ready(user(who), edit @db, @now, code, stage, is_ready)
     :move_on(who) => pace.move_on(user(who), edit @db, @now, code, stage)
+    :last_call(who) => pace.give_last_call(user(who), edit @db, @now, code)
     :wait_five_minutes => @now += 5m
+    :wait_half_a_minute => @now += 30s
   }
 }
 
@@ -209,7 +219,13 @@ fn compare(db: State, model: Model, me: Who) {
 }
 
 // Single actions seldom add up to a test, or to a table that's ready, so these do several at once.
-type Step = one(Action) | mix(Who, Who) | refuse(Who, Who) | all_ready_but(Who) | stall(Who)
+type Step =
+  | one(Action)
+  | mix(Who, Who)
+  | refuse(Who, Who)
+  | all_ready_but(Who)
+  | stall(Who)
+  | hurry(Who)
 
 fn actions(step: Step) -> List<Action> {
   match step {
@@ -218,6 +234,7 @@ fn actions(step: Step) -> List<Action> {
     :refuse(from, to) => [:invite(from, to), :decline(to, from)]
     :all_ready_but(last) => Who.all.filter(it => it != last).map(it => Action.set_ready(it, true))
     :stall(who) => [:wait_five_minutes, :move_on(who), :wait_five_minutes, :move_on(who)]
+    :hurry(who) => [:last_call(:ann), :wait_half_a_minute, :move_on(who)]
   }
 }
 
@@ -227,7 +244,9 @@ test "a whole game agrees with the model" (strengths: [Strength; 5], plans: [Ste
   var real = Real(strengths), model = Model { strengths }
   for stage, steps in plans {
     for action in steps.flat_map(actions) { play(edit real, edit model, action) }
-    if model.stage == stage { play(edit real, edit model, :move_on(:ann)) }
+    for action in actions(:hurry(:ann)) + actions(:hurry(:ann)) {
+      if model.stage == stage { play(edit real, edit model, action) }
+    }
   }
 
   expect model.stage == over

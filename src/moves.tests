@@ -146,7 +146,7 @@ test "a report is of one's own test, may come late, and can't be changed" {
     ann.report(1, :green)
     expect ann.report(1, :purple) fails e
       and e.message == "You've already told the table that it was green."
-    ann.move_on()
+    ann.move_on_to(:over)
     expect bo.report(1, :purple) fails e and e.message == "This game is over."
   })
 }

@@ -1,4 +1,5 @@
 // When a game goes on to its next stage: once everyone is ready, or when someone moves it on.
+import calls
 import server/backend { Now, User }
 import ../share/stage { Stage }
 import ./access
@@ -52,12 +53,39 @@ export mutation move_on(user: User, edit db: State, now: Now, code: Text, stage:
     == (old db.games.row(code) is some(was)
       and was.stage == stage
       and stage is :round(_) | :pairing
-      and (user.id == was.host_id or (was.players.has(user.id) and now >= was.stage_began + 10m)))
+      and ((user.id == was.host_id and owes_no_notice(was, now))
+        or (was.players.has(user.id) and now >= was.stage_began + 10m)))
   claim if succeeds { db.games.row(code)?.stage == stage.next() }
 
   var game = access.game(db, user, code)
   game.check_stage(stage)
   access.check_may_move_on(game, user, now)
   game.begin_next_stage(now)
+  db.games.put(code, game)
+}
+
+spec fn owes_no_notice(was: Game, now: Moment) -> Bool {
+  was.stage is not :pairing
+    or not was.players.has(was.host_id)
+    or (was.last_call is some(given) and now >= given + 60s)
+}
+
+// Warns the table that the host may soon end the pairing off. Giving it again changes nothing.
+export mutation give_last_call(user: User, edit db: State, now: Now, code: Text) {
+  spec playing = access.playing(old db, user, code, :pairing)
+  claim succeeds == (playing is some(was) and was.host_id == user.id)
+  claim if succeeds and playing is some(was) {
+    db.games.row(code) is some(saved)
+      and identical(saved, Game { ..was, last_call: some(was.last_call else now) })
+  }
+
+  var game = access.hosted_game(db, user, code)
+  game.check_in_play()
+  if not game.takes_last_call() {
+    fail calls.forbidden("A last call is only for the pairing off, from a host who plays.")
+  }
+
+  if game.last_call is not none { return }
+  game.last_call = now
   db.games.put(code, game)
 }

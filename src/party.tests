@@ -1,7 +1,7 @@
 // Helpers for scenes in which several friends play one game.
 import calls { Seen }
 import test_tabs { BrowserTab }
-import server/scenarios { TestClient }
+import server/scenarios { TestClient, wait }
 import ../share/chemistry { Color, Strength }
 import ../share/stage { Round, Stage }
 import ./account { joined }
@@ -75,6 +75,18 @@ pub fn Friend.set_ready(self, is_ready: Bool) {
 
 pub fn Friend.move_on(self) { @client.send(Server.pace.move_on(@code, @board().stage)) }
 
+pub fn Friend.give_last_call(self) { @client.send(Server.pace.give_last_call(@code)) }
+
+// A host who plays gives a last call on the way to the reveal, and waits it out.
 pub fn Friend.move_on_to(self, stage: Stage) {
-  while @board().stage != stage { @move_on() }
+  loop {
+    shown = @board()
+    if shown.stage == stage { return }
+    if shown.stage is :pairing and shown.is_playing {
+      @give_last_call()
+      wait(60s)
+    }
+
+    @move_on()
+  }
 }

@@ -248,7 +248,7 @@ test "every screen of a game fits a narrow phone, even with the widest names" {
       expect fits_phone(tab)
     }
 
-    ann.move_on()
+    ann.move_on_to(:over)
     expect sees(tab, "The pairs") and fits_phone(tab)
   })
 }

@@ -6,7 +6,7 @@ import ./party { Friend, four_with, gather }
 
 with scenarios
 
-fn ranking(friend: Friend) -> List<Text> {
+pub fn ranking(friend: Friend) -> List<Text> {
   shown = friend.board().results else panic("the game is over")
   shown.standings.map(it => "{it.place}. {it.first.name} and {it.second.name}: {it.total}")
 }
@@ -40,7 +40,7 @@ test "a host who cuts the pairing short can still lose to those who were left" {
     friends[1].mix_with(friends[4])  // A test doesn't make a pair.
     friends[0].move_on_to(:pairing)
     friends[0].mix_with(friends[2])
-    friends[0].move_on()
+    friends[0].move_on_to(:over)
     expect ranking(friends[4]) == ["1. Bo and Di: 0", "2. Ann and Cy: 6"]
     expect friends[4].board().results?.odd_one_out?.name == "Ed"
   })
@@ -71,7 +71,7 @@ test "the reveal shows the winners, the pairs, one's own jar and the fibs" with 
     bo.mix_with(di)  // green
     ann.move_on_to(:pairing)
     di.mix_with(cy)
-    ann.move_on()
+    ann.move_on_to(:over)
 
     tab = cy.open_tab()
     expect tab.texts(css("h1")) == ["You and Di win!"]
