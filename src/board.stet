@@ -34,6 +34,7 @@ pub data Board {
   is_host: Bool,
   is_playing: Bool,
   stage: Stage,
+  has_last_call: Bool,
   seats: List<Seat>,
   tests: List<Test>,
   results: Results?,
@@ -74,6 +75,7 @@ pub fn of(code: Str, game: Game, seen: Sight, me: Str) -> Board {
     is_host: me == game.host_id,
     is_playing: game.players.has(me),
     stage: game.stage,
+    has_last_call: game.stage is :pairing and game.last_call is not none,
     seats: game.players.keys().map(id => seat(game, id, me)),
     tests: tests(game, seen, me),
     results: seen.jars.map(jars => results.of(game, jars, me)),

@@ -32,6 +32,7 @@ pub fn shows_what_is_due(
   prove reveals_at_the_end(played, jars, user.id, shown)
   proof_only(
     shown.stage == played.stage
+      and shown.has_last_call == (played.stage is :pairing and played.last_call is not none)
       and board.lists_each_test(played.mixes, shown.tests)
       and every shown_test in shown.tests { is_true_test(played, jars, user.id, shown_test) }
       and reveals_at_the_end(played, jars, user.id, shown)

@@ -1,6 +1,7 @@
 // Scenes in which a host who plays wants to end the pairing off.
 import tasks
-import server/scenarios { kill, start, wait }
+import test_tabs { BrowserTab, css, role }
+import server/scenarios { becomes_true, kill, start, wait }
 import ./dealer { Dealer }
 import ./main { play }
 import ./lobby
@@ -81,12 +82,17 @@ test "a last call is only the host's to give and to act on, and only at the pair
   })
 }
 
+fn seatless_host() -> Friend {
+  host = copy gather(["Flo", "Ann", "Bo", "Cy", "Di"])[0]
+  host.client.send(Server.lobby.stand_up(host.code))
+  host.deal()
+  host.move_on_to(:pairing)
+  host
+}
+
 test "a host with no seat has no last call, and ends the pairing off at once" {
   play(() => {
-    host = copy gather(["Flo", "Ann", "Bo", "Cy", "Di"])[0]
-    host.client.send(Server.lobby.stand_up(host.code))
-    host.deal()
-    host.move_on_to(:pairing)
+    host = seatless_host()
     expect host.give_last_call() fails e and e.kind is :forbidden
     host.move_on()
     expect host.board().stage == :over
@@ -130,5 +136,92 @@ test "a yes that arrives with the last call and the host's Don't wait is never l
 
       expect statuses == [200, 403, 200] and ed.seat_of(ed).partner == "Cy"
     })
+  })
+}
+
+// ## Through the page
+
+fn counts(tab: BrowserTab, text: Str) -> Bool { tab.texts(role(:timer)) == [text] }
+
+test "all six see the last call and its seconds, and the host can go on once they're up"
+    with test_tabs {
+  set_time_limit(2m)
+  play(() => {
+    (ann, bo, cy, di, ed, flo) = six_pairing_off()
+    host = ann.open_tab()
+    guests = [bo, cy, di, ed, flo].map(friend => friend.open_tab())
+    expect not host.is_visible("Don't wait") and not host.is_visible("Last call!")
+    expect not guests.any(
+      tab => tab.is_visible(role(:button, "Last call")) or tab.is_visible("Last call!")
+    )
+
+    host.click("Last call")
+    host.click("Give it")
+    wait(500ms)
+    expect counts(host, "You can end the pairing off in 60 seconds.")
+    expect host.is_visible("Last call!") and guests.all(tab => tab.is_visible("Last call!"))
+    expect guests.all(tab => counts(tab, "Ann can end the pairing off in 60 seconds."))
+    for left in reverse 1..60 {
+      words = "Ann can end the pairing off in {left.with_noun("second", "seconds")}."
+      expect becomes_true(1100ms, () => counts(guests[0], words))
+      expect not host.is_visible("Don't wait") and not host.is_visible(role(:button, "Last call"))
+    }
+
+    wait(4s)
+    expect guests.all(tab => counts(tab, "Ann can end the pairing off at any moment."))
+    expect not guests.any(tab => tab.is_visible("Don't wait"))
+    host.click("Don't wait")
+    host.click("Go on")
+    expect host.is_visible("You and Bo win!") and not host.is_visible("Last call!")
+  })
+}
+
+test "a tab that's opened late counts only what's left, up to the ten minutes" with test_tabs {
+  set_time_limit(2m)
+  (before, left) = each((0s, 40), (9m + 30s, 10))
+  play(() => {
+    (ann, bo, _, _, _, _) = six_pairing_off()
+    wait(before)
+    ann.give_last_call()
+    wait(20s)
+    expect counts(bo.open_tab(), "Ann can end the pairing off in {left} seconds.")
+  })
+}
+
+test "a tab in the background tells of a last call, beside any invitation" with test_tabs {
+  set_time_limit(2m)
+  play(() => {
+    (ann, _, _, _, ed, _) = six_pairing_off()
+    tab = ed.open_tab()
+    tab.hide()
+    wait(1s)
+    ann.give_last_call()
+    expect becomes_true(11s, () => tab.title() == "Last call, 50 s! You're invited! Pairing off")
+    wait(55s)
+    expect tab.title() == "Last call! You're invited! Pairing off"
+    ann.move_on()
+    expect becomes_true(10s, () => tab.title() == "The reveal")
+  })
+}
+
+test "a last call is in sight for someone who's typing at the foot of a phone" with test_tabs {
+  set_time_limit(2m)
+  play(() => {
+    (ann, bo, _, _, _, _) = six_pairing_off()
+    tab = bo.open_tab()
+    tab.resize(320, 640)
+    tab.type("Message", "Hurry up")
+    ann.give_last_call()
+    wait(1s)
+    (bar, notice) = (tab.bounding_box(css(".shell > header")), tab.bounding_box(css(".last-call")))
+    expect notice.y >= max(0.0, bar.y + bar.height) and notice.y + notice.height <= 640.0
+  })
+}
+
+test "a host with no seat is offered Don't wait, and no last call" with test_tabs {
+  set_time_limit(2m)
+  play(() => {
+    tab = seatless_host().open_tab()
+    expect tab.is_visible("Don't wait") and not tab.is_visible(role(:button, "Last call"))
   })
 }

@@ -111,6 +111,8 @@ fn Model.apply(edit self, action: Action) -> Bool {
   true
 }
 
+fn Model.seconds_left(self) -> Int? { @called_at.map(at => max(0, min(at + 60, 600) - @seconds)) }
+
 fn Model.total(self, a: Who, b: Who) -> Int { @strengths[Int(a)] + @strengths[Int(b)] }
 
 fn Model.asking(self, me: Who, other: Who) -> Asking {
@@ -185,12 +187,18 @@ fn play(edit real: Real, edit model: Model, action: Action) {
     expect real.apply(stage, action) fails _
   }
 
-  for me in Who.all { compare(real.db, model, me) }
+  for me in Who.all {
+    compare(real.db, model, me)
+    if model.stage != over {
+      expect pace.seconds_left(user(me), real.db, real.now, code) == model.seconds_left()
+    }
+  }
 }
 
 fn compare(db: State, model: Model, me: Who) {
   :inside(shown) = board.visit(user(me), db, code) else panic("they have a seat")
   expect shown.stage == stages[model.stage]
+  expect shown.has_last_call == (model.called_at is not none)
   for who in Who.all {
     seat = shown.seats[Int(who)]
     expect seat.id == who.name and seat.is_me == (who == me) and seat.is_host == (who is :ann)

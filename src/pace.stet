@@ -47,6 +47,12 @@ export query may_move_on(user: User, db: State, now: Now, code: Text) -> Bool {
   access.may_move_on(access.game(db, user, code), user, now)
 }
 
+// What's left of a last call, rounded up. The server counts it, since a phone's clock may be wrong.
+export query seconds_left(user: User, db: State, now: Now, code: Text) -> Int? {
+  access.notice_left(access.game(db, user, code), now)
+    .map(left => left.micros().ceil_div(1_000_000))
+}
+
 // Ends a stage without waiting for everyone.
 export mutation move_on(user: User, edit db: State, now: Now, code: Text, stage: Stage) {
   claim succeeds

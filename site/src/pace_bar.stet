@@ -1,5 +1,6 @@
 // Who the game is waiting for, and the buttons that take it on.
 import widgets/dialog
+import ../../share/limits { notice_seconds }
 import ../../src/board { Board }
 import ../../src/pace
 import ./reading { join_names, my_seat }
@@ -27,6 +28,11 @@ pub view PaceBar(board: Board) {
       >
         "Don't wait"
       </button>
+    } else if board.stage is :pairing
+        and board.is_host
+        and board.is_playing
+        and not board.has_last_call {
+      <LastCallButton code={board.code}/>
     }
     if my_seat(board) is some(mine) and not (board.stage is :pairing and mine.partner is not none) {
       <button
@@ -37,4 +43,18 @@ pub view PaceBar(board: Board) {
       </button>
     }
   </div>
+}
+
+view LastCallButton(code: Text) {
+  <button
+    class="ghost"
+    on.click={
+      detail = "You can end the pairing off {notice_seconds} seconds later. It can't be taken back."
+      if await dialog.confirm("Give the table a last call?", detail: detail, accept: "Give it") {
+        await Server.pace.give_last_call(code)
+      }
+    }
+  >
+    "Last call"
+  </button>
 }

@@ -4,6 +4,7 @@ import tab
 import widgets/dialog
 import ../../share/stage { Stage, round_count }
 import ../../src/board { Board }
+import ./last_call { LastCall }
 import ./lobby_view { CallOffButton }
 import ./move_card { MoveCard }
 import ./notebook { Notebook }
@@ -15,6 +16,7 @@ import ./testimony { Testimony }
 
 pub view Play(board: Board) {
   live is_invited = board.seats.any(seat => seat.asking is :they_invite_me)
+  live title = "{if @is_invited { "You're invited! " } else { "" }}{board.stage.title()}"
 
   // A hidden tab doesn't follow changes, and that's when its title matters.
   task keep_title_fresh {
@@ -26,7 +28,7 @@ pub view Play(board: Board) {
     }
   }
 
-  <title>"{if @is_invited { "You're invited! " } else { "" }}{board.stage.title()}"</title>
+  <title>{@title}</title>
   <main class="flow">
     <header>
       <hgroup>
@@ -35,6 +37,7 @@ pub view Play(board: Board) {
       </hgroup>
       <div class="row"><Progress stage={board.stage}/><RulesButton/></div>
     </header>
+    if board.has_last_call { <LastCall board={board} title={@title}/> }
     <div class="kitchen">
       <div class="stack">
         <div class="card move">
