@@ -3,7 +3,7 @@ import server/backend
 import server/private_rows { Private }
 import server/saved_state
 import server/scenarios { becomes_true, kill, start, wait }
-import ../share/chemistry { Strength }
+import ../share/chemistry { Color, Strength }
 import ../share/stage { Stage }
 import ./board { Seat }
 import ./dealer { Dealer }
@@ -242,6 +242,22 @@ test "whatever people do, the bots answer, report, come to rest and let the game
       expect side.said is not none and not (it.color == some(:purple) and side.said == it.color)
     }
   }
+}
+
+// What Fizz tells the table, in each of 600 games, of a test with Ann that has this total.
+fn fizzs_reports(total: Weak) -> List<Color?> {
+  List.filled_by(600, _ => {
+    var db = dealt_game([0, 0, total, 0, 0])
+    take_step(edit db, :round(1), :invite(:ann, :fizz))
+    let_bots_finish(edit db)
+    saved_game(db).reported_color(1, "fizz")
+  })
+}
+
+test "a bot tells the truth about one purple test in three" {
+  reports = fizzs_reports(0)
+  expect 150 <= reports.count(said => said == some(:purple)) <= 250
+  expect reports.all(said => said is not none)
 }
 
 test "a bot answers one player while another bot keeps turning someone down" {
