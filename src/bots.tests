@@ -260,6 +260,15 @@ test "a bot tells the truth about one purple test in three" {
   expect reports.all(said => said is not none)
 }
 
+test "whatever a bot saw, it may say any color, so no report rules one out" {
+  // Of 600 reports, this many should say pink, purple and green.
+  (total, shares) = each((-1, [480, 60, 60]), (0, [200, 200, 200]), (1, [60, 60, 480]))
+  reports = fizzs_reports(total)
+  for i, color in Color.all {
+    expect (reports.count(said => said == some(color)) - shares[i]).abs() <= min(50, shares[i] / 2)
+  }
+}
+
 test "a bot answers one player while another bot keeps turning someone down" {
   // Fizz finds that it cancels out Ann, and holds out for her. Pestle would take anyone.
   var db = dealt_game([-1, 0, 1, 1, 1])
