@@ -65,7 +65,6 @@ test "nothing tells the others what a bot saw, at any stage up to the reveal" wi
     bo.client.send(Server.moves.invite(bo.code, :round(1), "bot:Bunsen"))
     for _ in 0..2 { Random.below.answer_next(0) }
     wait(10s)
-    _ = Random.below(1)  // A fib about purple takes just one number, so this uses up the other.
     expect ann.board().tests[0].second.said == some(:pink)
     ann.mix_with(cy)
     ann.move_on_to(last_stage)

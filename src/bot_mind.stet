@@ -28,9 +28,10 @@ fn unreported(shown: Board) -> Test? {
   shown.tests.first_where(it => [it.first, it.second].any(side => side.is_me and side.said is none))
 }
 
-// A bot always hides a perfect match. It fibs about some other tests too, or that would be a tell.
+// A bot usually hides a perfect match. It may say any color of any test, or that would be a tell.
 fn tale(seen: Color) -> Color {
-  if seen != :purple and Random.below(5) > 0 { return seen }
+  is_fib = if seen is :purple { Random.below(3) < 2 } else { Random.below(5) == 0 }
+  if not is_fib { return seen }
   fibs = Color.all.filter(color => color != seen)
   fibs[Random.below(fibs.size)]
 }
