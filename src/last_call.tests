@@ -2,6 +2,7 @@
 import tasks
 import test_tabs { BrowserTab, css, role }
 import server/scenarios { becomes_true, kill, start, wait }
+import ./account { joined }
 import ./dealer { Dealer }
 import ./main { play }
 import ./lobby
@@ -136,6 +137,16 @@ test "a yes that arrives with the last call and the host's Don't wait is never l
 
       expect statuses == [200, 403, 200] and ed.seat_of(ed).partner == "Cy"
     })
+  })
+}
+
+test "someone who isn't in the game isn't told of its last call" {
+  play(() => {
+    (ann, bo, _, _, _, _) = six_pairing_off()
+    ann.give_last_call()
+    asking = Server.pace.countdown(ann.code)
+    expect bo.client.send(asking)?.seconds == 60
+    expect joined("Mal").send(asking) fails e and e.kind is :forbidden
   })
 }
 

@@ -190,7 +190,7 @@ fn play(edit real: Real, edit model: Model, action: Action) {
   for me in Who.all {
     compare(real.db, model, me)
     if model.stage != over {
-      expect pace.seconds_left(user(me), real.db, real.now, code) == model.seconds_left()
+      expect pace.countdown(user(me), real.db, real.now, code)?.seconds == model.seconds_left()
     }
   }
 }

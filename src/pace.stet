@@ -47,10 +47,18 @@ export query may_move_on(user: User, db: State, now: Now, code: Text) -> Bool {
   access.may_move_on(access.game(db, user, code), user, now)
 }
 
-// What's left of a last call, rounded up. The server counts it, since a phone's clock may be wrong.
-export query seconds_left(user: User, db: State, now: Now, code: Text) -> Int? {
-  access.notice_left(access.game(db, user, code), now)
-    .map(left => left.micros().ceil_div(1_000_000))
+// Who gave a last call, and the seconds that are left, rounded up.
+pub data Countdown { host_name: Text, seconds: Int }
+
+// The server does the counting, since a phone's clock may be wrong.
+export query countdown(user: User, db: State, now: Now, code: Text) -> Countdown? {
+  claim succeeds
+    == (db.games.row(code) is some(found)
+      and (found.host_id == user.id or found.players.has(user.id)))
+
+  game = access.game(db, user, code)
+  left = try access.notice_left(game, now)
+  Countdown { host_name: game.host_name, seconds: left.micros().ceil_div(1_000_000) }
 }
 
 // Ends a stage without waiting for everyone.
