@@ -1,4 +1,4 @@
-import test_tabs { css }
+import test_tabs { BrowserTab, css }
 import server/backend
 import server/saved_state
 import server/scenarios { becomes_true, wait }
@@ -24,6 +24,41 @@ test "what one player says, the others read in order" with test_tabs {
     anns.type("Message", " ")
     anns.click("Send")
     expect anns.is_visible("Say something, in up to 280 characters.")
+  })
+}
+
+// Presses a key for each character, wherever the focus is.
+fn type_on(tab: BrowserTab, text: Str) {
+  for key in text.chars {
+    tab.press(if key == ' ' { "space" } else { "{key}" })
+  }
+}
+
+test "talk that's half typed outlasts the deal and the reveal, but not the game" with test_tabs {
+  set_time_limit(2m)
+  play(() => {
+    [ann, bo, _, _] = gather(["Ann", "Bo", "Cy", "Di"]) else panic("four friends")
+    tab = bo.open_tab()
+    tab.type("Message", "Shall we test")
+    ann.deal()
+    expect becomes_true(3s, () => tab.title() == "Round 1")
+    expect tab.value("Message") == "Shall we test" and not tab.has_text(css("body"), "has changed")
+    type_on(tab, " first?")
+    tab.press("enter")
+    expect tab.texts(css(".line p")) == ["Shall we test first?"]
+
+    ann.move_on_to(:pairing)
+    tab.type("Message", "Good game")
+    ann.move_on_to(:over)
+    _ = ann.client.send(Server.lobby.rematch(ann.code))
+    expect becomes_true(3s, () => tab.is_visible("Join the rematch"))
+    expect tab.value("Message") == "Good game" and not tab.has_text(css("body"), "has changed")
+
+    wait(1s)
+    tab.click("Join the rematch")
+    tab.click("Take a seat")
+    expect tab.value("Message") == "" and not tab.has_text(css("body"), "Good game")
+    expect ann.client.send(Server.talk.lines(ann.code)).size == 1
   })
 }
 
