@@ -2,10 +2,11 @@ import test_tabs { BrowserTab, css }
 import server/backend
 import server/saved_state
 import server/scenarios { becomes_true, wait }
+import ../share/stage { Stage }
 import ./account { joined }
 import ./lobby
 import ./main { play }
-import ./party { four_with, gather }
+import ./party { four_with, gather, sit_down }
 
 with scenarios
 
@@ -59,6 +60,46 @@ test "talk that's half typed outlasts the deal and the reveal, but not the game"
     tab.click("Take a seat")
     expect tab.value("Message") == "" and not tab.has_text(css("body"), "Good game")
     expect ann.client.send(Server.talk.lines(ann.code)).size == 1
+  })
+}
+
+// Whatever has just happened, the next key goes in where the caret was, which is before the "!".
+fn expect_typing_goes_on(tab: BrowserTab, edit typed: Text) {
+  wait(1s)
+  tab.press("o")
+  typed.add("o")
+  expect tab.value("Message") == "{typed}!" and not tab.has_text(css("body"), "has changed")
+}
+
+test "nothing that happens in a game disturbs someone who's typing" with test_tabs {
+  set_time_limit(2m)
+  typist = each("player", "host", "host with no seat")
+  play(() => {
+    [ann, bo, cy, _] = gather(["Ann", "Bo", "Cy", "Di"]) else panic("four friends")
+    tab = if typist == "player" { bo.open_tab() } else { ann.open_tab() }
+    var typed = "N"
+    tab.type("Message", "N!")
+    tab.press("left")
+
+    _ = sit_down(joined("Ed"), ann.code)
+    if typist == "host with no seat" { ann.client.send(Server.lobby.stand_up(ann.code)) }
+    cy.client.send(Server.talk.say(cy.code, "Hello"))
+    expect_typing_goes_on(tab, edit typed)
+    ann.deal()
+    for stage in [Stage.round(1), :round(2), :round(3), :round(4), :pairing] {
+      ann.move_on_to(stage)
+      expect_typing_goes_on(tab, edit typed)
+      cy.invite(bo)
+      expect_typing_goes_on(tab, edit typed)
+      bo.accept(cy)
+      expect_typing_goes_on(tab, edit typed)
+    }
+
+    ann.move_on_to(:over)
+    expect_typing_goes_on(tab, edit typed)
+    _ = ann.client.send(Server.lobby.rematch(ann.code))
+    expect_typing_goes_on(tab, edit typed)
+    expect tab.title() == "The reveal" and tab.texts(css(".line p")) == ["Hello"]
   })
 }
 
