@@ -1,21 +1,59 @@
 // One game, from the invitation to the reveal.
-import ../../src/board { Doorstep }
+import ../../src/board { Board, Doorstep }
 import ../../src/lobby
 import ./glassware { Jar }
 import ./layout { Shell }
-import ./lobby_view { Lobby }
-import ./play_view { Play }
-import ./reveal_view { Reveal }
+import ./lobby_view { CallOffButton, LobbyHeader, LobbyTable }
+import ./notebook { Notebook }
+import ./play_view { PlayHeader, PlayTable }
+import ./reveal_view { Hindsight, Pairs, Podium }
+import ./rules { HowToPlay }
+import ./table_talk { TableTalk }
+import ./testimony { Testimony }
 
 view GameScreen(code: Text) at "/games/{code}" in Shell {
   live visit = await Server.board.visit(code)
 
   match @visit {
     :outside(doorstep) => <Invitation doorstep={doorstep}/>
-    :inside(board) if board.stage is :lobby => <Lobby board={board}/>
-    :inside(board) if board.results is some(results) => <Reveal board={board} results={results}/>
-    :inside(board) => <Play board={board}/>
+    :inside(board) => <Kitchen board={board}/>
   }
+}
+
+// Every stage is drawn in this one frame, so the table talk is never replaced, and whoever is
+// typing there keeps their words, their caret and their phone's keyboard.
+view Kitchen(board: Board) {
+  <main class="flow">
+    match board.results {
+      some(results) => <Podium board={board} results={results}/>
+      none if board.stage is :lobby => <LobbyHeader board={board}/>
+      none => <PlayHeader board={board}/>
+    }
+    <div class="kitchen">
+      match board.results {
+        some(results) => <Pairs results={results}/>
+        none if board.stage is :lobby => <LobbyTable board={board}/>
+        none => <PlayTable board={board}/>
+      }
+      <div class="stack aside">
+        if board.results is some(results) {
+          <Hindsight board={board} results={results}/>
+        } else if board.stage.is_in_play() and board.is_playing {
+          <Notebook board={board}/>
+        }
+        <TableTalk code={board.code}/>
+      </div>
+      if board.stage is not :lobby { <Testimony board={board}/> }
+    </div>
+    if board.stage is :lobby {
+      <section>
+        <h2>"While you wait"</h2>
+        <HowToPlay/>
+      </section>
+    } else if board.stage.is_in_play() and board.is_host {
+      <div class="row"><CallOffButton code={board.code}/></div>
+    }
+  </main>
 }
 
 view Invitation(doorstep: Doorstep) {

@@ -11,37 +11,29 @@ import ../../src/bots
 import ../../src/deal
 import ../../src/lobby
 import ./glassware { Jar }
-import ./rules { HowToPlay }
-import ./table_talk { TableTalk }
 
-pub view Lobby(board: Board) {
+pub view LobbyHeader(board: Board) {
   <title>"{board.host_name}'s game"</title>
-  <main class="flow">
-    <header>
-      <hgroup>
-        <h1>"{board.host_name}'s game"</h1>
-        <p>"For {min_players} to {max_players} players. An even number is best."</p>
-      </hgroup>
-      <Exits board={board}/>
-    </header>
-    <div class="kitchen">
-      <div class="stack">
-        <CodeCard code={board.code}/>
-        <DealRow board={board}/>
-        <ul class="shelf" aria-label="Players">
-          for seat in board.seats { <LobbySeat board={board} seat={seat}/> }
-          for _vacancy in board.seats.size..min_players {
-            <li class="vacant"><Jar/><span class="muted">"Empty seat"</span></li>
-          }
-        </ul>
-      </div>
-      <div class="aside"><TableTalk code={board.code}/></div>
-    </div>
-    <section>
-      <h2>"While you wait"</h2>
-      <HowToPlay/>
-    </section>
-  </main>
+  <header>
+    <hgroup>
+      <h1>"{board.host_name}'s game"</h1>
+      <p>"For {min_players} to {max_players} players. An even number is best."</p>
+    </hgroup>
+    <Exits board={board}/>
+  </header>
+}
+
+pub view LobbyTable(board: Board) {
+  <div class="stack">
+    <CodeCard code={board.code}/>
+    <DealRow board={board}/>
+    <ul class="shelf" aria-label="Players">
+      for seat in board.seats { <LobbySeat board={board} seat={seat}/> }
+      for _vacancy in board.seats.size..min_players {
+        <li class="vacant"><Jar/><span class="muted">"Empty seat"</span></li>
+      }
+    </ul>
+  </div>
 }
 
 view CodeCard(code: Text) {

@@ -5,16 +5,12 @@ import widgets/dialog
 import ../../share/stage { Stage, round_count }
 import ../../src/board { Board }
 import ./last_call { LastCall }
-import ./lobby_view { CallOffButton }
 import ./move_card { MoveCard }
-import ./notebook { Notebook }
 import ./pace_bar { PaceBar }
 import ./rules { ColorKey, Steps }
 import ./seats { Seats }
-import ./table_talk { TableTalk }
-import ./testimony { Testimony }
 
-pub view Play(board: Board) {
+pub view PlayHeader(board: Board) {
   live is_invited = board.seats.any(seat => seat.asking is :they_invite_me)
   live title = "{if @is_invited { "You're invited! " } else { "" }}{board.stage.title()}"
 
@@ -29,31 +25,24 @@ pub view Play(board: Board) {
   }
 
   <title>{@title}</title>
-  <main class="flow">
-    <header>
-      <hgroup>
-        <h1 aria-live="polite">{board.stage.title()}</h1>
-        <p>"{board.host_name}'s game"</p>
-      </hgroup>
-      <div class="row"><Progress stage={board.stage}/><RulesButton/></div>
-    </header>
-    if board.has_last_call { <LastCall board={board} title={@title}/> }
-    <div class="kitchen">
-      <div class="stack">
-        <div class="card move">
-          <MoveCard board={board}/>
-          <PaceBar board={board}/>
-        </div>
-        <Seats board={board}/>
-      </div>
-      <div class="stack aside">
-        if board.is_playing { <Notebook board={board}/> }
-        <TableTalk code={board.code}/>
-      </div>
-      <Testimony board={board}/>
+  <header>
+    <hgroup>
+      <h1 aria-live="polite">{board.stage.title()}</h1>
+      <p>"{board.host_name}'s game"</p>
+    </hgroup>
+    <div class="row"><Progress stage={board.stage}/><RulesButton/></div>
+  </header>
+  if board.has_last_call { <LastCall board={board} title={@title}/> }
+}
+
+pub view PlayTable(board: Board) {
+  <div class="stack">
+    <div class="card move">
+      <MoveCard board={board}/>
+      <PaceBar board={board}/>
     </div>
-    if board.is_host { <div class="row"><CallOffButton code={board.code}/></div> }
-  </main>
+    <Seats board={board}/>
+  </div>
 }
 
 view Progress(stage: Stage) {

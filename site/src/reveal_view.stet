@@ -7,40 +7,36 @@ import ../../src/results { OpenJar, Results, Standing }
 import ./glassware { Jar, Tube, tint_class }
 import ./reading { join_names }
 import ./standings { Standings }
-import ./table_talk { TableTalk }
-import ./testimony { Testimony }
 
-pub view Reveal(board: Board, results: Results) {
+pub view Podium(board: Board, results: Results) {
   live winners = results.standings.filter(standing => standing.place == 1)
 
   <title>"The reveal"</title>
-  <main class="flow">
-    <div class="card podium">
-      <hgroup>
-        <p>"{board.host_name}'s game"</p>
-        <h1>{headline(@winners)}</h1>
-      </hgroup>
-      for pair in @winners key pair.first.id { <WinningPair pair={pair}/> }
-      <Rematch board={board}/>
-    </div>
-    <div class="kitchen">
-      <div class="card stack">
-        <h2>"The pairs"</h2>
-        <Standings results={results}/>
-      </div>
-      <div class="stack aside">
-        <div class="card stack">
-          if results.jars.first_where(jar => jar.is_me) is some(mine) {
-            <MyJar mine={mine} jars={results.jars}/>
-          }
-          <h2>"The fibs"</h2>
-          <p>{fib_summary(board)}</p>
-        </div>
-        <TableTalk code={board.code}/>
-      </div>
-      <Testimony board={board}/>
-    </div>
-  </main>
+  <div class="card podium">
+    <hgroup>
+      <p>"{board.host_name}'s game"</p>
+      <h1>{headline(@winners)}</h1>
+    </hgroup>
+    for pair in @winners key pair.first.id { <WinningPair pair={pair}/> }
+    <Rematch board={board}/>
+  </div>
+}
+
+pub view Pairs(results: Results) {
+  <div class="card stack">
+    <h2>"The pairs"</h2>
+    <Standings results={results}/>
+  </div>
+}
+
+pub view Hindsight(board: Board, results: Results) {
+  <div class="card stack">
+    if results.jars.first_where(jar => jar.is_me) is some(mine) {
+      <MyJar mine={mine} jars={results.jars}/>
+    }
+    <h2>"The fibs"</h2>
+    <p>{fib_summary(board)}</p>
+  </div>
 }
 
 fn headline(winners: [Standing]) -> Text {
