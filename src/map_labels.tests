@@ -23,3 +23,26 @@ test "the map shows which Christopher is which" {
     expect labels[0].ends_with("A") and labels[1].ends_with("B")
   })
 }
+
+// A name has up to 16 characters, so these fill it. They differ only at the end or in the middle,
+// and the second kind is about as wide as a name can be.
+test "at a table of any size, every label differs, fits the map, and covers no label or jar" {
+  set_time_limit(2m)
+  (start, end) = each(("Christopher No ", ""), ("WWWWWWWWWW", "WWWWW"))
+  count = each(4..=12)
+  play(() => {
+    tab = map_on_phone(List.filled_by(count, i => "{start}{"ABCDEFGHIJKL"[i..i + 1]}{end}"))
+    (map, jars) = (tab.bounding_box(css("figure svg")), tab.bounding_boxes(css("figure .glass")))
+    labels = tab.bounding_boxes(css("svg .name"))
+    for i, label in labels {
+      expect map.x <= label.x and label.x + label.width <= map.x + map.width
+      expect map.y <= label.y and label.y + label.height <= map.y + map.height
+      for other in 0..count {
+        if other == i { continue }
+        expect not label.overlaps(labels[other]) and not label.overlaps(jars[other])
+      }
+    }
+
+    expect Set.of(tab.texts(css("svg .name"))).size == count
+  })
+}
