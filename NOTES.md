@@ -48,6 +48,7 @@ There are none.
 - Calling a game off takes no last call, since it reveals nothing and nobody wins.
 - The host may seat bots, which see just what a person would. A bot tests with whoever asks, and turns to other bots only once every person has tested or is ready. It reports every test. At random, it tells the truth about one purple test in three, and fibs about one other test in five.
 - At the pairing off, a bot holds out for a free partner with whom it saw purple, and asks the first such by seat. If it has none, or that one is still free and has said no, it takes whoever asks. What its no suggests about its tests is fair to read, as a person's would be.
+- The map shows each name in full, squeezed if it's too wide.
 - Table talk is open before, during and after a game. A message has up to 280 characters, and a game keeps its last 200. What's half typed stays in the box, with its caret, through every stage of that game, and never carries over into another.
 - The first screen lists every unfinished game that someone is in, and their last 20 finished ones. An older one still opens by its link.
 - After the reveal, the host can open a rematch. It has the same bots, and the other players are offered a link to it. Play again leads to that same game until it's over or called off, and then opens a new one.

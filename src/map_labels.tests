@@ -19,8 +19,8 @@ fn map_on_phone(names: [Text]) -> BrowserTab {
 test "the map shows which Christopher is which" {
   set_time_limit(2m)
   play(() => {
-    labels = map_on_phone(["Christopher A", "Christopher B", "Cy", "Di"]).texts(css("svg .name"))
-    expect labels[0].ends_with("A") and labels[1].ends_with("B")
+    names: List<Text> = ["Christopher A", "Christopher B", "Alessandria", "Александрина"]
+    expect map_on_phone(names).texts(css("svg .name")) == names
   })
 }
 

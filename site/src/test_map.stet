@@ -1,5 +1,6 @@
 // The table from above, with a line for each test. Each half of a line has the color that the
 // player at that end reported, until the reveal gives the whole line its true one.
+import browser
 import ../../share/chemistry { Color, color_of, signed }
 import ../../share/stage { round_count }
 import ../../src/board { Board, Test }
@@ -38,14 +39,13 @@ pub view TestMap(board: Board) {
       for i, seat in board.seats {
         at = seat_point(i, board.seats.size)
         strength = board.results?.jars.get(i)?.strength
-        <g transform="translate({at.text()})">
-          <g class={tint_class(strength.map(color_of))} transform="scale(0.62) translate(-30 -36)">
-            <JarShape label={strength.map(signed) else "?"}/>
-          </g>
-          <text class="name" y={if at.y < center.y - 1.0 { -28 } else { 37 }}>
-            {short_name(seat.name)}
-          </text>
+        <g
+          class={tint_class(strength.map(color_of))}
+          transform="translate({at.text()}) scale(0.62) translate(-30 -36)"
+        >
+          <JarShape label={strength.map(signed) else "?"}/>
         </g>
+        <NameLabel name={seat.name} jar={at}/>
       }
     </svg>
     <figcaption class="muted">
@@ -58,12 +58,34 @@ pub view TestMap(board: Board) {
   </figure>
 }
 
-fn short_name(name: Str) -> Text {
-  if name.char_count() <= 10 { name } else { "{name.first_chars(9)}…" }
-}
+// At a full table there's room for a label this wide, so long as it reaches no further than this
+// toward the middle, where the next jar is.
+const widest_label = 96.0
+const inward_reach = 30.0
+const margin = 3.0
 
-expect ["Alessandra", "Alessandria", "Александрина"].map(short_name)
-  == ["Alessandra", "Alessandr…", "Александр…"]
+// A name is never cut short, since any part may be what tells two apart. A long one grows away from
+// the middle, and is squeezed if it has to be. Only the browser knows how wide its font is.
+view NameLabel(name: Text, jar: Point) {
+  var full_width = 0.0
+
+  half = min(@full_width, widest_label) / 2.0
+  squeeze = widest_label / max(@full_width, widest_label)
+  side = (jar.x - center.x).clamp(-1.0, 1.0)
+  x = jar.x + side * max(0.0, half - inward_reach)
+  at = Point {
+    x: x.clamp(margin + half, 2.0 * center.x - margin - half),
+    y: if jar.y < center.y - 1.0 { jar.y - 28.0 } else { jar.y + 37.0 },
+  }
+
+  <text
+    class="name"
+    transform="translate({at.text()}) scale({squeeze.to_fixed(3)} 1)"
+    on.mount={@full_width = element.get_computed_text_length()}
+  >
+    {name}
+  </text>
+}
 
 view TestLine(board: Board, made: Test) {
   first = board.seats.find_where(seat => seat.id == made.first.id) else return
