@@ -69,6 +69,20 @@ test "whoever is turned down is told, and can take back another invitation" {
   })
 }
 
+test "the button on the card of someone who's inviting me says that it accepts" {
+  set_time_limit(2m)
+  play(() => {
+    (ann, _, cy, _) = four_with([-3, 4, -2, -4])
+    ann.move_on()
+    cy.invite(ann)
+    tab = ann.open_tab()
+    expect tab.texts(css(".seats button"))
+      == ["Invite to test", "Accept and test", "Invite to test"]
+    tab.click(css(".seats button", text: "Accept and test"))
+    expect tab.is_visible("pink with Cy in round 2")
+  })
+}
+
 test "a tab in the background tells of an invitation, and of a new round" {
   set_time_limit(2m)
   play(() => {
