@@ -3,7 +3,9 @@ import test_tabs { BrowserTab, css }
 import server/scenarios { becomes_true, wait }
 import ../share/stage { Stage }
 import ./account { joined }
+import ./board { Asking }
 import ./main { play }
+import ./moves
 import ./party { four_with, gather, sit_down }
 
 with scenarios, test_tabs
@@ -80,6 +82,28 @@ test "the button on the card of someone who's inviting me says that it accepts" 
       == ["Invite to test", "Accept and test", "Invite to test"]
     tab.click(css(".seats button", text: "Accept and test"))
     expect tab.is_visible("pink with Cy in round 2")
+  })
+}
+
+test "the button on a player's card does what it says, to the eye and to a screen reader" {
+  set_time_limit(2m)
+  stage = each(Stage.round(1), Stage.pairing)
+  asking = each(Asking.nobody, Asking.they_invite_me, Asking.i_invite_them, Asking.they_declined)
+  play(() => {
+    (ann, bo, _, _) = four_with([-3, 4, -2, -4])
+    ann.move_on_to(stage)
+    if asking is :they_invite_me { bo.invite(ann) } else if asking is not :nobody { ann.invite(bo) }
+    if asking is :they_declined { bo.client.send(Server.moves.decline(bo.code, stage, ann.id)) }
+
+    (tab, button) = (ann.open_tab(), css(".seats li:nth-child(2) button"))
+    words = [copy tab.texts(button)[0], tab.name_of(button)]
+    tab.click(button)
+    if tab.count(css("dialog")) > 0 { tab.click(css("dialog button", text: "Pair off")) }
+    seat = ann.seat_of(bo)
+    for said in words {
+      expect said.starts_with("Accept") == (seat.partner == "Ann")
+      expect said.starts_with("Invite") == (seat.asking is :i_invite_them)
+    }
   })
 }
 
