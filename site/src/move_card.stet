@@ -1,6 +1,7 @@
 // What the player can do next, or what has just come of it.
 import widgets/dialog
 import ../../share/chemistry { Color }
+import ../../share/stage { Stage }
 import ../../src/board { Board, Seat, Test }
 import ../../src/moves
 import ./glassware { Jar, Tube, tint_class }
@@ -57,11 +58,7 @@ view Invited(board: Board, from: Seat) {
     <button
       class="primary"
       aria-label="Accept {from.name}"
-      on.click={
-        stage = board.stage
-        if stage is :pairing and not await confirm_partner(from.name) { return }
-        await Server.moves.accept(board.code, stage, from.id)
-      }
+      on.click={await accept(board.code, board.stage, from)}
     >
       "Accept"
     </button>
@@ -72,6 +69,11 @@ view Invited(board: Board, from: Seat) {
       "No thanks"
     </button>
   </div>
+}
+
+pub fn accept(take code: Text, stage: Stage, take from: Seat) {
+  if stage is :pairing and not await confirm_partner(from.name) { return }
+  await Server.moves.accept(code, stage, from.id)
 }
 
 pub fn confirm_partner(name: Str) -> Bool {

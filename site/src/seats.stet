@@ -1,9 +1,9 @@
-// The players of a game that's under way, with the buttons that invite them.
+// The players of a game that's under way, with the buttons that invite or accept them.
 import icons { Icon }
 import ../../src/board { Board, Seat }
 import ../../src/moves
 import ./glassware { Jar, tint_class }
-import ./move_card { confirm_partner }
+import ./move_card { accept, confirm_partner }
 import ./reading { my_seat, my_tests, their_side }
 
 pub view Seats(board: Board) {
@@ -55,6 +55,14 @@ view InviteButton(board: Board, seat: Seat) {
       on.click={await Server.moves.withdraw(board.code, board.stage)}
     >
       "Take it back"
+    </button>
+  } else if seat.asking is :they_invite_me {
+    <button
+      class="small invite"
+      aria-label="Accept {seat.name}'s invitation"
+      on.click={await accept(board.code, board.stage, seat)}
+    >
+      if board.stage is :pairing { "Accept and pair off" } else { "Accept and test" }
     </button>
   } else {
     <button
