@@ -291,6 +291,18 @@ test "every screen of a game fits a narrow phone, even with the widest names" {
   })
 }
 
+fn top_of(tab: BrowserTab, heading: Str) -> F64 { tab.bounding_box(css("h2", text: heading)).y }
+
+test "a phone has what's been said above the table talk" {
+  set_time_limit(2m)
+  play(() => {
+    (ann, _, _, _) = four_with([-3, 3, -1, 2])
+    tab = ann.open_tab()
+    tab.resize(390, 800)
+    expect top_of(tab, "What's been said") < top_of(tab, "Table talk")
+  })
+}
+
 test "someone on their own plays a whole game against bots" {
   set_time_limit(2m)
   play(() => {
