@@ -303,6 +303,33 @@ test "a phone has what's been said above the table talk" {
   })
 }
 
+test "at every stage, one column ends with the table talk, and two columns have it at the side" {
+  set_time_limit(2m)
+  play(() => {
+    (ann, bo, _, _) = four_with([-3, 3, -1, 2])
+    ann.mix_with(bo)
+    tab = ann.open_tab()
+    for (stage, first, own, tests) in [
+      (Stage.round(2), "Who will you test with?", "Your notebook", "What's been said"),
+      (:pairing, "Who cancels you out?", "Your notebook", "What's been said"),
+      (:over, "The pairs", "Your jar", "What really happened"),
+    ] {
+      ann.move_on_to(stage)
+      expect sees(tab, first)
+      headings = [first, own, tests, "Table talk"]
+      for width in [320, 390, 800] {
+        tab.resize(width, 800)
+        expect headings.sorted_by(heading => top_of(tab, heading).to_int_clamped(-9999, 9999))
+          == headings
+      }
+
+      tab.resize(1200, 800)
+      is_aside = headings.map(heading => tab.bounding_box(css("h2", text: heading)).x > 600.0)
+      expect is_aside == [false, true, false, true]
+    }
+  })
+}
+
 test "someone on their own plays a whole game against bots" {
   set_time_limit(2m)
   play(() => {
