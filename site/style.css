@@ -37,8 +37,14 @@ main.flow > section { border-top: 1px solid var(--border) }
 h2 { font-family: var(--font-heading); font-size: 1.2rem }
 body { background: color-mix(in oklab, var(--background), var(--primary) 4%) }
 
-/* A game's screens have a main column, and one beside it that a phone puts second. */
+/* A game's screens have a main column, and one beside it. */
 .kitchen { display: grid; grid-template-columns: minmax(0, 1fr); gap: 1rem; align-items: start }
+
+/* A phone has one column, with a player's own card second and the table talk last. */
+@media (width < 58rem) {
+  .kitchen > .aside { display: contents }
+  .kitchen > :first-child, .kitchen > .aside > :not(:last-child) { order: -1 }
+}
 
 @media (min-width: 58rem) {
   .kitchen { grid-template: auto 1fr / minmax(0, 1fr) 21rem }

@@ -35,6 +35,7 @@ view Kitchen(board: Board) {
         none if board.stage is :lobby => <LobbyTable board={board}/>
         none => <PlayTable board={board}/>
       }
+      if board.stage is not :lobby { <Testimony board={board}/> }
       <div class="stack aside">
         if board.results is some(results) {
           <Hindsight board={board} results={results}/>
@@ -43,7 +44,6 @@ view Kitchen(board: Board) {
         }
         <TableTalk code={board.code}/>
       </div>
-      if board.stage is not :lobby { <Testimony board={board}/> }
     </div>
     if board.stage is :lobby {
       <section>
