@@ -105,3 +105,15 @@ test "the reveal of a tie with no tests, and an odd one out" with test_tabs {
     expect tab.is_visible("Nobody reported a thing.") and tab.is_visible("Nobody tested at all.")
   })
 }
+
+test "the fibs have room under one's own jar" with test_tabs {
+  set_time_limit(2m)
+  play(() => {
+    (ann, _, _, _) = four_with([-5, 1, -1, 3])
+    ann.move_on_to(:over)
+    tab = ann.open_tab()
+    (jar, heading) =
+      (tab.bounding_box(css(".my-jar")), tab.bounding_box(css("h2", text: "The fibs")))
+    expect heading.y - (jar.y + jar.height) >= 20.0
+  })
+}
