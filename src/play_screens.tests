@@ -330,6 +330,24 @@ test "at every stage, one column ends with the table talk, and two columns have 
   })
 }
 
+test "at every stage, a heading partway down a card is set apart from what's above it" {
+  set_time_limit(2m)
+  play(() => {
+    (ann, bo, _, _) = four_with([-3, 3, -1, 2])
+    ann.mix_with(bo)
+    tab = ann.open_tab()
+    for stage in [Stage.round(1), :pairing, :over] {
+      ann.move_on_to(stage)
+      expect becomes_true(3s, () => tab.title() == stage.title())
+      if tab.count(css(".card * + h2")) == 0 { continue }
+      above = tab.bounding_boxes(css(".card :has(+ h2)"))
+      for i, heading in tab.bounding_boxes(css(".card * + h2")) {
+        expect heading.y - (above[i].y + above[i].height) >= 20.0
+      }
+    }
+  })
+}
+
 test "someone on their own plays a whole game against bots" {
   set_time_limit(2m)
   play(() => {
