@@ -20,6 +20,7 @@
 .tinted { color: var(--tint-text) }
 
 .card.stack { gap: 0.75rem }
+.card.stack > * + h2 { margin-top: 1rem }
 
 .swatch {
   padding: 0.1rem 0.55rem;
