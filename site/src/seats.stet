@@ -62,7 +62,7 @@ view InviteButton(board: Board, seat: Seat) {
       aria-label="Accept {seat.name}'s invitation"
       on.click={await accept(board.code, board.stage, seat)}
     >
-      if board.stage is :pairing { "Accept and pair off" } else { "Accept and test" }
+      if board.stage is :pairing { "Accept and pair" } else { "Accept and test" }
     </button>
   } else {
     <button
