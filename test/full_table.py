@@ -58,6 +58,12 @@ def play(pool):
         assert len(board["tests"]) == 24 and not board.get("results")
         assert sum(1 for test in board["tests"] if test.get("color")) == 4
 
+    def hears_last_call(seat):
+        assert players[seat].board(code)["has_last_call"]
+        assert 0 < players[seat].call("pace/countdown", code=code)["seconds"] <= 60
+
+    players[0].call("pace/give_last_call", code=code)
+    everyone(hears_last_call)
     everyone(lambda seat: invite_partner(seat, "pairing", 0))
     check_reveal(players[5].board(code))
 
