@@ -2,7 +2,7 @@
 
 A pairing game for 4 to 12 friends, each on their own phone or computer. Everyone is dealt a jar with a hidden strength, from a sour acid to a base. For four rounds, pairs agree to mix samples in cabbage juice, see the color in private, and tell the table the truth or a fib. Then everyone pairs off, and the pair closest to neutral wins.
 
-Players get a private notebook with the odds for their own jar, a map of who said what, and a chat. The reveal shows every jar and every fib. Bots can fill a table, so you can try it alone: create an account, set up a table, and add three.
+Players get a private notebook with the odds for their own jar, a map of who said what, and a chat. A host who plays has to give a last call, 60 seconds before cutting the pairing off short. The reveal shows every jar and every fib. Bots can fill a table, so you can try it alone: create an account, set up a table, and add three.
 
     stet run --watch    # serves it at http://127.0.0.1:8081, with no settings and no data
     stet prove          # proves the claims
@@ -19,6 +19,7 @@ Each proof trusts Stet's libraries, such as the store and the sign-in, and stops
 - Nobody hosts, sits down, invites, declines, reports, talks or gets ready in someone else's name. A player reports only their own tests, each once.
 - An invitation stands until its sender takes it back, its guest says no, either of them mixes, or the stage ends.
 - A stage ends only when the host ends it, when a player does after ten minutes, or on a move after which everyone but its maker is ready or paired off. The server counts as the maker for all the bots. No stage is skipped or played twice.
+- In the pairing off's first ten minutes, a host who plays can cut it short only from 60 seconds after a last call. Only such a host gives one, and only at that stage. It's never backdated, moved or taken back, and it changes nobody's invitation, readiness or partner.
 - The seats stay in the order that people sat down. Only the host deals, and nobody comes or goes after that. A dealt game has 4 to 12 players, and one jar for each. A new release also checks those numbers for the games that are already saved.
 - A jar never changes once it's dealt, and a test, a chosen pair or a report is never changed or taken back. A host can still call off a whole game before the reveal.
 - A message is never edited, and is deleted only with its game or if 200 are left.
@@ -27,20 +28,20 @@ Each proof trusts Stet's libraries, such as the store and the sign-in, and stops
 
 **Proved about secrets** (src/secrecy.stet, and the claims in src/main.stet):
 - Once the jars are dealt, only two exports can look in them: a game's screen, and a person's list of games. Until a game is over, each sends the same reply or refusal for any two deals in which the viewer's own tests have the same colors. So neither gives away a strength, or another test's color. The deal saves the strengths in the jars and nowhere else.
-- A bot is shown only the colors of its own tests, and no export can ask what a bot was shown. Its moves do depend on those colors, as a person's would, so its reports and its choice of a partner can give them away, as NOTES.md says.
-- The function that makes a game's screen ignores invitations between other players. Someone who isn't in a game gets neither that screen nor its table talk.
+- A bot is shown only the colors of its own tests, and no export can ask what a bot was shown. Its moves do depend on those colors, as a person's would, so its reports and its choice of a partner can hint at them, as NOTES.md says.
+- The function that makes a game's screen ignores invitations between other players. Someone who isn't in a game doesn't get that screen, its table talk or its countdown.
 - None of this covers how long a reply takes, or when it comes.
 
 **Proved about what's accepted** (src/moves.stet, src/pace.stet, src/lobby.stet and src/deal.stet):
 - A player can invite any other while both are free, and accept an open invitation. They can say no or take an invitation back, and then it can't be accepted.
 - A tester's first report is accepted in any color until the reveal, and is saved as they gave it.
-- The last player's Ready ends the stage. The host can always end one, and any player can after ten minutes. Inviting, answering, taking back or reporting never ends a stage for a person who wasn't ready, unless they've paired off for good.
+- The last player's Ready ends the stage. Any player can end one after ten minutes. The host can always end a round, and one with no seat can always end the pairing off. One who plays can always give a last call there, and end it from 60 seconds later. Inviting, answering, taking back or reporting never ends a stage for a person who wasn't ready, unless they've paired off for good.
 - Anyone who is signed in and has the code can sit down while there's room, and the host's deal is saved if the table is as they saw it.
 - When a rematch is accepted, it's a game of the host's that isn't over, and the old game links to it.
 - These are about calls that don't panic. The functions in src/mixing.stet that invite, accept and report are proved never to.
 
 **Proved about the screen that the server sends** (src/disclosure.stet, src/results.stet and src/scoring.stet):
-- Every player and the host get it, given that all who play or mix have a jar, as the rules above ensure. It lists every test and what its testers reported. Both testers see the color, which is pink below zero, purple at zero and green above. At the reveal everyone sees every color, and every strength as it was dealt.
+- Every player and the host get it, given that all who play or mix have a jar, as the rules above ensure. At the pairing off, it says whether there's been a last call. It lists every test and what its testers reported. Both testers see the color, which is pink below zero, purple at zero and green above. At the reveal everyone sees every color, and every strength as it was dealt.
 - The reveal lists each pair who chose each other, the rest paired in the order they sat down, and no others. Nobody is in two pairs, and at most one player is in none.
 - A pair's total is the sum of its two jars, and it wins just if no other pair is closer to zero.
 
@@ -48,11 +49,11 @@ Each proof trusts Stet's libraries, such as the store and the sign-in, and stops
 
 **Only tested:**
 - That no other reply or refusal gives an invitation away, and that strangers are kept out of the other exports.
-- The seats on a game's screen, places after the first, a person's list of games, that a new test clears its testers' readiness, and that the last pair to choose ends the game. src/model.tests compares these with a plain model, on generated games.
+- The seats on a game's screen, the seconds that are left of a last call, places after the first, a person's list of games, that a new test clears its testers' readiness, and that the last pair to choose ends the game. src/model.tests compares these with a plain model, on generated games.
 - That the deal is even, that the host can ask for one with as few as 4 players or as many as 12, that there are four rounds, that the message which goes is the oldest, and that someone under the limits can open a game.
-- The bots' choices, that they never hold up a game, and that nobody can keep them too busy to answer others.
+- The bots' choices and how often they fib, that they never hold up a game, and that nobody can keep them too busy to answer others.
 - That nobody can take a bot's name or another person's, even in another case or with extra spaces, and the limit on an account's calls.
-- The notebook's odds, and everything that the page shows.
+- The notebook's odds, and everything that the page shows, such as a last call's banner, the names on the map, and that half-typed talk stays in its box.
 - Races, lost replies and restarts.
 
 ## Finding your way
@@ -60,7 +61,7 @@ Each proof trusts Stet's libraries, such as the store and the sign-in, and stops
 - site/ is the page, which starts in site/src/app.stet. share/ has what both sides use.
 - The .tests files are the tests, and src/party.tests has their helpers.
 
-The page uses Stet's look, dialogs, toasts, icons, avatars, relative times and, for the final ranking, extra/data_table. The reports and a person's games are short lists with nothing to sort, so they don't use that table. The sign-in card keeps to the look's segmented buttons in place of widgets/tabs.
+The page uses Stet's look, dialogs, toasts, icons, avatars, relative times and, for the final ranking, extra/data_table. The reports and a person's games are short lists with nothing to sort, so they don't use that table. The sign-in card keeps to the look's segmented buttons in place of widgets/tabs. A last call is the look's alert, since a toast goes away, and it counts from the server's seconds, since a relative time goes by the device's clock.
 
 ## Putting it online
 Stet's pages are experimental. For a hosting service, run `stet release --verify --target x86_64-linux-gnu` and then `stet deploy docker`, which adds a Dockerfile and out/backup. Ship everything in out/, and give it these settings.
