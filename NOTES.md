@@ -8,7 +8,7 @@ There are none.
 ### Who may see and do what
 - **A visitor** may read how to play, sign in, and create any number of accounts, since the game is for friends.
 - **Anyone who is signed in** may host a game. With a game's code they see who hosts it, how many have sat down and whether there's room, and may take a seat until the deal. They see nothing else of it.
-- **A player** sees who is at the table, who tested with whom, every report and the table talk. They see the colors of their own tests and the invitations that they sent or got. They sit down, invite, answer, report and talk only in their own name. They may move on a game that has stalled.
+- **A player** sees who is at the table, who tested with whom, every report and the table talk. They see the colors of their own tests, and the invitations, whispers and tips that they sent or got. They sit down, invite, answer, report, talk, whisper and tip only in their own name. They may move on a game that has stalled.
 - **The host** has a seat unless they give it up before the deal. They may also seat bots and remove players before the deal, deal, move the game on, and call it off before the reveal. The server picks the strengths, and the host sees no secret that a player wouldn't.
 - Nobody is in charge of the site, and there are no roles outside a game.
 
@@ -34,6 +34,16 @@ There are none.
 19. Only a host who has a seat gives a last call, and only at the pairing off. It's never taken back or moved, even by a second one or a restart.
 20. A last call changes nobody's invitation, readiness or partner.
 
+### Whispers and tips
+21. They pass only between two people who have seats, from the deal on. Bots, and a host with no seat, neither send nor get them.
+22. Nobody but its two players learns of a whisper, ever, or of a tip before the reveal. That goes for the host too.
+23. A whisper has up to 280 characters, isn't blank, and is never edited. Each two people have one conversation in a game, which keeps its last 50 whispers, and never pushes out anything else.
+24. Until the reveal, a player may tip anyone but their partner in that test a color for one of their own tests, true or not. There's one tip for each sender, test and listener, and it's never changed, taken back or dropped.
+25. Before the reveal, nothing shows a tip's listener whether it's true. At the reveal, everyone at the table sees every tip, and which were false.
+26. Nobody is told what someone else has read.
+27. Whispering, tipping and reading change nothing in the play: no invitation, readiness, report, pair, clock or bot's turn.
+28. Whispers and tips go with a game that's called off, and don't carry into a rematch.
+
 ## Other rules that a user would notice
 - An account is a name of up to 16 characters and a password. No two names are the same, whatever their case. A new name can't be a bot's or You, or have two spaces in a row. Letters that only look alike are allowed, so Ann with a Cyrillic А is another account. There is no mail, so a lost password can't be reset.
 - One person can host up to 20 unfinished games. Someone who has hosted or played 200 that ended in the last 24 hours can't open another, but can still join one.
@@ -50,6 +60,11 @@ There are none.
 - At the pairing off, a bot holds out for a free partner with whom it saw purple, and asks the first such by seat. If it has none, or that one is still free and has said no, it takes whoever asks. What its no suggests about its tests is fair to read, as a person's would be.
 - The map shows each name in full, squeezed if it's too wide.
 - Table talk is open before, during and after a game. A message has up to 280 characters, and a game keeps its last 200. What's half typed stays in the box, with its caret, through every stage of that game, and never carries over into another.
+- A conversation is opened from a player's card or from the talk. The reveal has no cards, so there it's from the talk. A game's screen always opens on the table talk.
+- The box always says who will read it. What's half typed stays with its own conversation, and nothing that arrives switches the conversation or takes the caret.
+- A whisper of nothing but spaces is blank, whatever kind of spaces they are.
+- A tip is apart from the report, and may differ from it and from tips to others. It's sent from the conversation, after a warning that everyone will see it at the reveal. It shows there, in order, and beside its test, marked as private. "Someone fibs", the map and the notebook's odds ignore tips, and "The fibs" counts them apart from reports.
+- A player sees how many whispers and tips from each other player they haven't read, not counting whispers that were dropped. Only having that conversation open in a tab that's showing reads them, so seeing a tip beside its test doesn't. The counts are the same on every device.
 - The first screen lists every unfinished game that someone is in, and their last 20 finished ones. An older one still opens by its link.
 - After the reveal, the host can open a rematch. It has the same bots, and the other players are offered a link to it. Play again leads to that same game until it's over or called off, and then opens a new one.
-- While a game's tab is in the background, its title keeps up with the stage, any invitation and any last call, as often as the browser allows.
+- While a game's tab is in the background, its title keeps up with the stage, any invitation and any last call, as often as the browser allows. If there's no invitation or last call, it says how many whispers and tips are unread.
