@@ -2,9 +2,10 @@
 // test the user themselves.
 import calls
 import server/backend { User }
-import server/private_rows
+import server/private_rows { Private }
 import ../share/limits { notice_seconds }
 import ../share/stage { Stage }
+import ./conversation { Conversation, key_for }
 import ./game { Game }
 import ./sight { Sight }
 import ./state { Message, State }
@@ -94,6 +95,27 @@ pub fn past_games(db: State, user: User, limit: Int) -> List<(Text, Game)> {
 pub fn messages(db: State, user: User, code: Str) -> List<(Text, Message)> {
   _ = game(db, user, code)
   db.messages.all().under(code).map(row => (row.key().1, row.value()))
+}
+
+// ## Conversations
+// These functions are the only way into their table. Each makes its key from the user's own id.
+
+pub fn conversation(db: State, user: User, code: Str, other: Str) -> Conversation {
+  found = game_to_play(db, user, code)
+  found.check_dealt()
+  if other == user.id { fail calls.invalid("You can't whisper to yourself, or tip yourself off.") }
+  if not found.has_member(other) { fail calls.invalid("That player isn't in this game.") }
+  if found.is_bot(other) { fail calls.invalid("Bots don't get whispers or tips.") }
+  if not found.players.has(other) {
+    fail calls.invalid("A host with no seat doesn't get whispers or tips.")
+  }
+
+  stored = db.conversations.get(key_for(code, user.id, other)) else return Conversation {}
+  stored.read(private_rows.read_as(stored.owner)) else panic("that's its owner")
+}
+
+pub fn save_conversation(edit db: State, user: User, code: Str, other: Str, take said: Conversation) {
+  db.conversations.put(key_for(code, user.id, other), Private(code, said))
 }
 
 // ## The jars

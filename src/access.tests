@@ -118,6 +118,7 @@ fn set_up_users(name: Str) -> Customer {
   host.deal()
   take_turn(host, friends[0])
   host.report(1, :pink)
+  host.whisper(friends[1], "Psst from {name}")
   host.move_on_to(:pairing)
   take_turn(host, friends[1])
   host.move_on_to(:over)

@@ -96,8 +96,12 @@ pub fn Game.check_not_dealt(self) {
 
 const already_dealt = "The jars have already been dealt."
 
-pub fn Game.check_in_play(self) {
+pub fn Game.check_dealt(self) {
   if @stage is :lobby { fail calls.invalid("The jars haven't been dealt yet.") }
+}
+
+pub fn Game.check_in_play(self) {
+  @check_dealt()
   if @stage is :over { fail calls.invalid("This game is over.") }
 }
 

@@ -114,4 +114,5 @@ export mutation call_off(user: User, edit db: State, code: Text) {
   db.games.remove(code)
   db.jars.remove(code)
   _ = db.messages.remove_range(:under(code))
+  _ = db.conversations.remove_range(:under(code))
 }

@@ -23,9 +23,10 @@ import ./routes
 import ./secrecy  // so that its proof is checked
 import ./state { database }
 
-// Nothing else can look inside a jar, or make up some jars to compare with the saved ones.
-claim never uses private_rows.read_as except [access.own_sight, access.bot_sight, state.holders]
-claim never uses private_rows.Private.new except [deal.Deal.save]
+// Nothing else can look inside a jar or a conversation, or make one up to compare with a saved one.
+claim never uses private_rows.read_as except [access.own_sight, access.bot_sight, state.holders, access.conversation, state.contents]
+claim never uses private_rows.Private.new except [deal.Deal.save, access.save_conversation]
+claim never uses state.contents except [state.State.rules]
 
 // What a bot has seen is only for choosing its moves, so no query or mutation can learn it.
 claim never uses access.bot_sight except [bots.keep_playing]

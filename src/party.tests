@@ -11,6 +11,7 @@ import ./dealer { Dealer }
 import ./lobby
 import ./pace
 import ./moves
+import ./whispers { WhisperText }
 
 pub data Friend { client: TestClient, id: Text, code: Text }
 
@@ -89,4 +90,15 @@ pub fn Friend.move_on_to(self, stage: Stage) {
 
     @move_on()
   }
+}
+
+pub fn Friend.whisper(self, other: Friend, text: Str) {
+  said = WhisperText.of(text) else panic("the page would refuse that")
+  @client.send(Server.whispers.send(@code, other.id, said))
+}
+
+// Their conversation, with ">" before what this friend sent and "<" before what they got.
+pub fn Friend.lines_with(self, other: Friend) -> List<Text> {
+  lines = @client.send(Server.whispers.lines(@code, other.id))
+  lines.map(line => "{if line.is_mine { ">" } else { "<" }} {line.text}")
 }

@@ -11,6 +11,7 @@ import ./pace
 import ./moves
 import ./state { database }
 import ./talk
+import ./whispers
 
 // The limits keep one account from taking up the whole server, or from trying every game's code.
 pub fn config() -> http.Config {
@@ -28,6 +29,7 @@ pub fn add(edit router: backend.Router) {
   pace.add_routes(edit router)
   moves.add_routes(edit router)
   talk.add_routes(edit router)
+  whispers.add_routes(edit router)
   backend.add_sign_out(edit router, database)
   router.background(bots.keep_playing)
 }

@@ -5,7 +5,9 @@ import server/private_rows { Private }
 import server/saved_state
 import server/store
 import ../share/chemistry { Strength }
+import ./conversation { Conversation, ConversationKey }
 import ./fair_play
+import ./fair_talk
 import ./game { Game, PlayerId }
 
 pub data GameIndexes {
@@ -42,6 +44,10 @@ pub type State {
   pub jars: store.Table<Text, Private<Jars>> = store.Table(),
 
   pub messages: store.Table<(Text, Text), Message> = store.Table(),  // by code and id
+
+  // These are apart from their game, so nothing that's said in one can show in the play. Their
+  // owner is the game's code.
+  pub conversations: store.Table<ConversationKey, Private<Conversation>> = store.Table(),
 }
 
 pub State is store.Tables
@@ -64,7 +70,7 @@ pub State is saved_state.Stored {
   // This runs after every change, and nothing is saved if a rule is broken. It's also proved that
   // no mutation and no bot ever breaks one.
   fn rules(before: State, after: State, edit tx: saved_state.Tx) {
-    State { names, games, jars, messages } = after
+    State { names, games, jars, messages, conversations } = after
     (actor, at) = (tx.user_id, tx.now)
 
     only_own_name = names.all_changes(before.names, (id, _, _) => id == actor)
@@ -191,6 +197,32 @@ pub State is saved_state.Stored {
 
     kept_talk = tx.keeps_rule("a message goes only with its game, or if 200 are left", talk_stays)
     proved require kept_talk
+
+    only_players = conversations.all_changes(before.conversations, (key, _, now) => {
+      game = games.get(key.0) else return now is none
+      now is not none and fair_talk.is_between_players(game, key, actor)
+    })
+
+    kept_between = tx.keeps_rule(
+      "only its two players change a conversation, and it stays as long as its game",
+      only_players,
+    )
+    proved require kept_between
+
+    none_left = games.all_changes(
+      before.games,
+      (code, _, now) => now is not none or conversations.count_under(code) == 0,
+    )
+    kept_none_left = tx.keeps_rule("a game's conversations go with it", none_left)
+    proved require kept_none_left
+
+    own_whispers =
+      all_said(before, after, (_, was, now) => fair_talk.whispers_are_own(was, now, actor))
+    kept_whispers = tx.keeps_rule(
+      "people whisper only in their own name, and only the oldest of 50 whispers is dropped",
+      own_whispers,
+    )
+    proved require kept_whispers
   }
 
   // These are proved for every change too, and a new release tests all the saved rows against them.
@@ -230,4 +262,21 @@ fn all_edits(before: State, after: State, rule: fn(Game, Game) -> Bool) -> Bool 
   after.games.all_changes(before.games, (_, old_game, new_game) => {
     if old_game is some(was) and new_game is some(now) { rule(was, now) } else { true }
   })
+}
+
+// Likewise for each conversation that a change began or edited. One that it began was empty.
+fn all_said(
+  before: State,
+  after: State,
+  rule: fn(ConversationKey, Conversation, Conversation) -> Bool,
+) -> Bool {
+  after.conversations.all_changes(
+    before.conversations,
+    (key, was, now) => now is none or rule(key, contents(was), contents(now)),
+  )
+}
+
+fn contents(row: Private<Conversation>?) -> Conversation {
+  stored = row else return Conversation {}
+  stored.read(private_rows.read_as(stored.owner)) else panic("that's its owner")
 }

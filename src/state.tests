@@ -1,6 +1,7 @@
 // These tests break each of State's rules on purpose. The mutations never do, so nothing else
 // would notice if a rule were weakened or removed.
 import ../share/stage { Stage }
+import ./conversation { Whisper }
 import ./game { Invitation, Mix, Player, Report }
 
 const code = "BCDFGH"
@@ -404,4 +405,87 @@ test "a message goes only with its game, or if 200 are left" {
   if is_called_off { after.games.remove(code) }
   saved_state.run_rules(before, after, edit tx)
   expect (tx.broken_rule is none) == (count == 201 or is_called_off)
+}
+
+// ## Conversations
+
+const bo_and_cy: ConversationKey = (code, "bo", "cy")
+
+// Whether the rules let `actor` make this edit to a State in which Bo and Cy have said this.
+fn allows_after(actor: Str, start: Game, said: Conversation, make_edit: fn(edit State)) -> Bool {
+  var before = accounts()
+  before.games.insert(code, start)
+  before.jars.insert(code, jars_of(1))
+  before.conversations.insert(bo_and_cy, Private(code, said))
+  var after = copy before, tx = saved_state.fake_tx(actor, Moment.epoch())
+  make_edit(edit after)
+  saved_state.run_rules(before, after, edit tx)
+  tx.broken_rule is none
+}
+
+fn allows_saying(actor: Str, said: Conversation, make_edit: fn(edit Conversation)) -> Bool {
+  var edited = copy said
+  make_edit(edit edited)
+  allows_after(
+    actor,
+    sample_game(:round(2)),
+    said,
+    db => db.conversations.put(bo_and_cy, Private(code, edited)),
+  )
+}
+
+fn whispers_from(sender: Str, count: Int) -> Conversation {
+  var said = Conversation {}
+  for _ in 0..count { said.add_whisper(sender, "Psst") }
+  said
+}
+
+test "only its two players begin a conversation, once the jars are dealt" {
+  (actor, stage) = (each("ann", "bo", "cy", ""), each(Stage.lobby, Stage.round(1), Stage.over))
+  said = Private(code, whispers_from(actor, 1))
+  expect allows(actor, sample_game(stage), db => db.conversations.put(bo_and_cy, said))
+    == (actor is "bo" | "cy" and stage is not :lobby)
+}
+
+test "a conversation is between two people with seats, who have no second one" {
+  var start = sample_game(:round(1))
+  start.players["di"] = Player { name: "Fizz", is_bot: true }
+  key: ConversationKey = each(
+    (code, "bo", "bo"),
+    (code, "cy", "bo"),
+    (code, "bo", "di"),
+    (code, "bo", "mal"),
+    ("OTHER", "bo", "cy"),
+  )
+  expect not allows(
+    "bo",
+    start,
+    db => db.conversations.put(key, Private(code, whispers_from("bo", 1))),
+  )
+}
+
+test "a conversation goes with its game, and no sooner" {
+  (removes_game, removes_it) = (each(false, true), each(false, true))
+  is_allowed = allows_after("ann", sample_game(:round(1)), whispers_from("bo", 1), db => {
+    if removes_game {
+      db.games.remove(code)
+      db.jars.remove(code)
+    }
+
+    if removes_it { db.conversations.remove(bo_and_cy) }
+  })
+
+  expect is_allowed == (removes_game == removes_it)
+}
+
+test "people whisper only in their own name, and only the oldest of 50 whispers is dropped" {
+  said = whispers_from("bo", each(2, 49, 50))
+  expect allows_saying("cy", said, it => it.add_whisper("cy", "Hi"))
+  expect not allows_saying("cy", said, it => it.add_whisper("bo", "Hi"))
+  expect not allows_saying("bo", said, it => it.whispers[0].text = "Edited")
+  expect not allows_saying("bo", said, it => it.whispers.clear())
+  expect not allows_saying("bo", said, it => {
+    it.add_whisper("bo", "Hi")
+    _ = it.whispers.remove(0)
+  })
 }

@@ -1,0 +1,27 @@
+// What two players have said to each other in private, as it's saved.
+import ./game { PlayerId }
+import ./state { MessageText }
+
+// A game's code and two of its players, with the lower id first.
+pub type ConversationKey = (Text, PlayerId, PlayerId)
+
+pub fn key_for(code: Str, one: Str, other: Str) -> ConversationKey {
+  if one < other { (code, one, other) } else { (code, other, one) }
+}
+
+// A `number` counts from 1 within its conversation, so it says nothing about any other.
+pub data Whisper { number: Int, from: PlayerId, text: MessageText }
+
+const max_whispers = 50
+
+pub data Conversation {
+  last_number: Int = 0,
+  whispers: List<Whisper> = [],  // oldest first
+}
+  where whispers.size <= max_whispers
+
+pub fn Conversation.add_whisper(edit self, from: Str, take text: MessageText) {
+  if @whispers.size == max_whispers { _ = @whispers.remove(0) }
+  @last_number += 1
+  @whispers.push(Whisper { number: @last_number, from, text })
+}

@@ -1,0 +1,26 @@
+// How a conversation may change, as fair_play.stet says of a game. State.rules asks these of every
+// change, and they use none of the conversation's own helpers.
+import ./conversation { Conversation, ConversationKey }
+import ./game { Game }
+
+// The actor is one of the two, and both are people who have seats in a game that has been dealt.
+pub fn is_between_players(game: Game, key: ConversationKey, actor: Str) -> Bool {
+  (_, first, second) = key
+  game.stage is not :lobby
+    and first < second
+    and (actor == first or actor == second)
+    and game.players.get(first)?.is_bot == false
+    and game.players.get(second)?.is_bot == false
+}
+
+// A new whisper is the actor's own, and goes at the end. All that it may push out is the oldest of
+// 50.
+pub fn whispers_are_own(was: Conversation, now: Conversation, actor: Str) -> Bool {
+  if now.whispers == was.whispers { return true }
+  added = now.whispers.last() else return false
+  dropped = if was.whispers.size == 50 { 1 } else { 0 }
+  added.from == actor
+    and added.number == was.last_number + 1
+    and now.last_number == added.number
+    and now.whispers[..now.whispers.size - 1] == was.whispers[dropped..]
+}

@@ -1,0 +1,125 @@
+import json { Json }
+import server/backend
+import server/private_rows { Private }
+import server/scenarios { kill, start, wait }
+import ../share/stage { Stage }
+import ./account { joined }
+import ./bots
+import ./game { Game, Player }
+import ./lobby
+import ./main { play }
+import ./party { Friend, four_with, gather, sit_down }
+import ./talk
+
+with scenarios
+
+test "two players have one conversation, oldest first, from the deal to after the reveal" {
+  play(() => {
+    (ann, bo, cy, _) = four_with([-3, 3, -1, 2])
+    ann.whisper(bo, "Let's both say pink")
+    ann.move_on_to(:pairing)
+    bo.whisper(ann, "Agreed")
+    ann.move_on_to(:over)
+    bo.whisper(ann, "Well played")
+    expect ann.lines_with(bo) == ["> Let's both say pink", "< Agreed", "< Well played"]
+    expect bo.lines_with(ann) == ["< Let's both say pink", "> Agreed", "> Well played"]
+    expect cy.lines_with(ann).is_empty() and bo.lines_with(cy).is_empty()
+    expect cy.client.send(Server.talk.lines(cy.code)).is_empty()
+  })
+}
+
+test "a whisper has up to 280 characters, and isn't blank" {
+  play(() => {
+    (ann, bo, _, _) = four_with([-3, 3, -1, 2])
+    for text in ["", "  ", "\u{3000}", "é".repeat(281)] {
+      arguments = json.encode(Unchecked { code: ann.code, player_id: bo.id, text })
+      reply = ann.client.post("/_calls/whispers/send", arguments)
+      expect reply.status() == 400
+        and reply.body.contains("Say something, in up to 280 characters.")
+    }
+
+    ann.whisper(bo, "é".repeat(280))
+    expect bo.lines_with(ann) == ["< {"é".repeat(280)}"]
+  })
+}
+
+data Unchecked { code: Text, player_id: Text, text: Text }
+
+Unchecked is Json
+
+test "only people with seats whisper, and only once the jars are dealt" {
+  play(() => {
+    [flo, ann, bo, _] = gather(["Flo", "Ann", "Bo", "Cy"]) else panic("four friends")
+    mal = sit_down(joined("Mal"), flo.code)
+    for leaver in [flo, mal] { leaver.client.send(Server.lobby.stand_up(flo.code)) }
+    flo.client.send(Server.bots.add(flo.code))
+    bot = Friend { ..flo, id: "bot:Bunsen" }
+    expect ann.whisper(bo, "Hi") fails e and e.message == "The jars haven't been dealt yet."
+
+    flo.deal()
+    for stage in [Stage.round(1), :pairing, :over] {
+      flo.move_on_to(stage)
+      for (from, to, reason) in [
+        (ann, ann, "You can't whisper to yourself, or tip yourself off."),
+        (ann, bot, "Bots don't get whispers or tips."),
+        (ann, flo, "A host with no seat doesn't get whispers or tips."),
+        (flo, ann, "You don't have a jar in this game."),
+        (ann, mal, "That player isn't in this game."),
+        (mal, ann, "You aren't in this game."),
+      ] {
+        expect from.whisper(to, "Hi") fails e and e.message == reason
+        expect from.lines_with(to) fails e and e.message == reason
+      }
+
+      ann.whisper(bo, "Hi")
+    }
+  })
+}
+
+test "a conversation keeps its last 50 whispers through a restart, and pushes out nothing else" {
+  play(() => {
+    (ann, bo, cy, _) = four_with([-3, 3, -1, 2])
+    ann.client.send(Server.talk.say(ann.code, "Hello"))
+    ann.whisper(bo, "Let's both say pink")
+    for number in 1..=55 { ann.whisper(cy, "{number}") }
+    kill()
+    start([])
+    expect cy.lines_with(ann) == List.filled_by(50, i => "< {i + 6}")
+    expect bo.lines_with(ann) == ["< Let's both say pink"]
+    expect cy.client.send(Server.talk.lines(cy.code)).map(line => line.text) == ["Hello"]
+  })
+}
+
+test "calling a game off removes its conversations, and no other game's" {
+  (ann, now) = (backend.fake_user("ann"), Moment.epoch())
+  players = Map.of(["ann", "bo", "cy"], id => (Text(id), Player { name: id }))
+  dealt = Game {
+    host_id: "ann",
+    host_name: "ann",
+    created: now,
+    players,
+    stage: :round(1),
+    stage_began: now,
+  }
+
+  var db = State {}
+  for code in ["GONE", "KEPT"] { db.games.put(code, dealt) }
+  for (code, to) in [("GONE", "bo"), ("GONE", "cy"), ("KEPT", "bo")] {
+    send(ann, edit db, code, to, "Hi")
+  }
+
+  lobby.call_off(ann, edit db, "GONE")
+  expect db.conversations.all().map(row => row.key().0) == ["KEPT"]
+}
+
+test "a rematch starts with no whispers, and the old game keeps its own" {
+  play(() => {
+    (ann, bo, cy, di) = four_with([-3, 3, -1, 2])
+    ann.whisper(bo, "Hi")
+    ann.move_on_to(:over)
+    code = ann.client.send(Server.lobby.rematch(ann.code))
+    again = [ann, bo, cy, di].map(friend => sit_down(friend.client, code))
+    again[0].deal()
+    expect again[1].lines_with(ann).is_empty() and bo.lines_with(ann) == ["< Hi"]
+  })
+}
