@@ -6,7 +6,7 @@ import server/private_rows { Private }
 import ../share/limits { notice_seconds }
 import ../share/stage { Stage }
 import ./conversation { Conversation, key_for }
-import ./game { Game }
+import ./game { Game, PlayerId }
 import ./sight { Sight }
 import ./state { Message, State }
 
@@ -99,6 +99,13 @@ pub fn messages(db: State, user: User, code: Str) -> List<(Text, Message)> {
 
 // ## Conversations
 // These functions are the only way into their table. Each makes its key from the user's own id.
+
+// Whom the user has a conversation with, even if it's empty.
+pub fn confidants(db: State, user: User, code: Str) -> List<PlayerId> {
+  found = game(db, user, code)
+  if found.stage is :lobby or not found.players.has(user.id) { return [] }
+  found.players.keys().filter(id => id != user.id and not found.is_bot(id))
+}
 
 pub fn conversation(db: State, user: User, code: Str, other: Str) -> Conversation {
   found = game_to_play(db, user, code)

@@ -119,6 +119,8 @@ fn set_up_users(name: Str) -> Customer {
   take_turn(host, friends[0])
   host.report(1, :pink)
   host.whisper(friends[1], "Psst from {name}")
+  friends[1].whisper(host, "Psst to {name}")
+  host.mark_read(friends[1], 2)
   host.move_on_to(:pairing)
   take_turn(host, friends[1])
   host.move_on_to(:over)

@@ -17,6 +17,7 @@ const max_whispers = 50
 pub data Conversation {
   last_number: Int = 0,
   whispers: List<Whisper> = [],  // oldest first
+  read_through: Map<PlayerId, Int> = Map(),  // the number of the last that each has read
 }
   where whispers.size <= max_whispers
 
@@ -24,4 +25,9 @@ pub fn Conversation.add_whisper(edit self, from: Str, take text: MessageText) {
   if @whispers.size == max_whispers { _ = @whispers.remove(0) }
   @last_number += 1
   @whispers.push(Whisper { number: @last_number, from, text })
+}
+
+pub fn Conversation.unread_by(self, reader: Str) -> Int {
+  mark = @read_through.get(reader) else 0
+  @whispers.count(it => it.from != reader and it.number > mark)
 }

@@ -24,3 +24,9 @@ pub fn whispers_are_own(was: Conversation, now: Conversation, actor: Str) -> Boo
     and now.last_number == added.number
     and now.whispers[..now.whispers.size - 1] == was.whispers[dropped..]
 }
+
+// Only the actor's own mark moves, and only forward, over what has been said.
+pub fn reading_is_own(was: Conversation, now: Conversation, actor: Str) -> Bool {
+  was.read_through.all((id, mark) => now.read_through.get(id) is some(next) and next >= mark)
+    and now.read_through.all((id, mark) => was.read_through.get(id) == mark or (id == actor and mark <= was.last_number))
+}

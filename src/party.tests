@@ -102,3 +102,12 @@ pub fn Friend.lines_with(self, other: Friend) -> List<Text> {
   lines = @client.send(Server.whispers.lines(@code, other.id))
   lines.map(line => "{if line.is_mine { ">" } else { "<" }} {line.text}")
 }
+
+pub fn Friend.unread_from(self, other: Friend) -> Int {
+  counts = @client.send(Server.whispers.unread(@code))
+  counts.first_where(it => it.player_id == other.id)?.count else panic("they can whisper")
+}
+
+pub fn Friend.mark_read(self, other: Friend, number: Int) {
+  @client.send(Server.whispers.mark_read(@code, other.id, number))
+}

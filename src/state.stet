@@ -223,6 +223,11 @@ pub State is saved_state.Stored {
       own_whispers,
     )
     proved require kept_whispers
+
+    own_reading =
+      all_said(before, after, (_, was, now) => fair_talk.reading_is_own(was, now, actor))
+    kept_reading = tx.keeps_rule("only a player says what they've read", own_reading)
+    proved require kept_reading
   }
 
   // These are proved for every change too, and a new release tests all the saved rows against them.

@@ -489,3 +489,12 @@ test "people whisper only in their own name, and only the oldest of 50 whispers 
     _ = it.whispers.remove(0)
   })
 }
+
+test "only a player says what they've read" {
+  var said = whispers_from("bo", 3)
+  said.read_through["cy"] = 2
+  (actor, mark) = (each("bo", "cy"), each(1, 3, 4))
+  expect allows_saying(actor, said, it => it.read_through["cy"] = mark)
+    == (actor == "cy" and mark == 3)
+  expect not allows_saying(actor, said, it => it.read_through.clear())
+}

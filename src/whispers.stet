@@ -1,4 +1,5 @@
 // Whispers, which only their two players can read. `player_id` is always the other of the two.
+import calls
 import server/backend { User }
 import ./access
 import ./state { State }
@@ -16,5 +17,25 @@ export query lines(user: User, db: State, code: Text, player_id: Text) -> List<P
 export mutation send(user: User, edit db: State, code: Text, player_id: Text, text: WhisperText) {
   var between = access.conversation(db, user, code, player_id)
   between.add_whisper(user.id, text)
+  access.save_conversation(edit db, user, code, player_id, between)
+}
+
+pub data Unread { key player_id: Text, count: Int }
+
+// This has everyone that the user can whisper to, in the order of the seats.
+export query unread(user: User, db: State, code: Text) -> List<Unread> {
+  others = access.confidants(db, user, code)
+  others.map(id => Unread {
+    player_id: id,
+    count: access.conversation(db, user, code, id).unread_by(user.id),
+  })
+}
+
+// `number` is that of the last line that the page has shown, so one that's on its way stays unread.
+export mutation mark_read(user: User, edit db: State, code: Text, player_id: Text, number: Int) {
+  var between = access.conversation(db, user, code, player_id)
+  if number > between.last_number { fail calls.invalid("That hasn't been said yet.") }
+  if number <= (between.read_through.get(user.id) else 0) { return }
+  between.read_through[user.id] = number
   access.save_conversation(edit db, user, code, player_id, between)
 }

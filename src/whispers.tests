@@ -1,4 +1,5 @@
 import json { Json }
+import tasks
 import server/backend
 import server/private_rows { Private }
 import server/scenarios { kill, start, wait }
@@ -69,9 +70,12 @@ test "only people with seats whisper, and only once the jars are dealt" {
       ] {
         expect from.whisper(to, "Hi") fails e and e.message == reason
         expect from.lines_with(to) fails e and e.message == reason
+        expect from.mark_read(to, 0) fails e and e.message == reason
       }
 
       ann.whisper(bo, "Hi")
+      counts = [ann, flo].map(friend => friend.client.send(Server.whispers.unread(flo.code)))
+      expect counts.map(it => it.size) == [2, 0]
     }
   })
 }
@@ -121,5 +125,42 @@ test "a rematch starts with no whispers, and the old game keeps its own" {
     again = [ann, bo, cy, di].map(friend => sit_down(friend.client, code))
     again[0].deal()
     expect again[1].lines_with(ann).is_empty() and bo.lines_with(ann) == ["< Hi"]
+  })
+}
+
+// ## Reading
+
+test "what's unread is the other's kept whispers, after the last one that was shown" {
+  play(() => {
+    (ann, bo, cy, _) = four_with([-3, 3, -1, 2])
+    for number in 1..=55 { ann.whisper(bo, "{number}") }
+    expect [bo.unread_from(ann), bo.unread_from(cy), ann.unread_from(bo)] == [50, 0, 0]
+    bo.whisper(ann, "Slow down")
+    expect [bo.unread_from(ann), ann.unread_from(bo)] == [49, 1]
+
+    bo.mark_read(ann, 53)
+    bo.mark_read(ann, 20)  // from a tab that's behind
+    expect bo.mark_read(ann, 57) fails e and e.message == "That hasn't been said yet."
+    kill()
+    start([])
+    expect [bo.unread_from(ann), ann.unread_from(bo)] == [2, 1]
+  })
+}
+
+test "when both whisper and read at once, nothing is lost, and nothing new counts as read" {
+  play(() => {
+    (ann, bo, _, _) = four_with([-3, 3, -1, 2])
+    ann.whisper(bo, "First")
+    simulate(only: [], () => {
+      statuses = tasks.map_index(3, i => match i {
+        0 => ann.client.post_call(Server.whispers.send(ann.code, bo.id, "Second")).status()
+        1 => bo.client.post_call(Server.whispers.send(bo.code, ann.id, "Reply")).status()
+        else => bo.client.post_call(Server.whispers.mark_read(bo.code, ann.id, 1)).status()
+      })
+
+      expect statuses == [200, 200, 200]
+      expect ann.lines_with(bo).sorted() == ["< Reply", "> First", "> Second"]
+      expect [bo.unread_from(ann), ann.unread_from(bo)] == [1, 1]
+    })
   })
 }
