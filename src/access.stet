@@ -9,6 +9,7 @@ import ./conversation { Conversation, key_for }
 import ./game { Game, PlayerId }
 import ./sight { Sight }
 import ./state { Message, State }
+import ./tips { KnownTip }
 
 // The code is the invitation, so this is for whoever has it. They may only be shown what an
 // invitation would say.
@@ -98,7 +99,8 @@ pub fn messages(db: State, user: User, code: Str) -> List<(Text, Message)> {
 }
 
 // ## Conversations
-// These functions are the only way into their table. Each makes its key from the user's own id.
+// These functions are the only way into their table. Only `known_tips` opens one that isn't the
+// user's own.
 
 // Whom the user has a conversation with, even if it's empty.
 pub fn confidants(db: State, user: User, code: Str) -> List<PlayerId> {
@@ -123,6 +125,22 @@ pub fn conversation(db: State, user: User, code: Str, other: Str) -> Conversatio
 
 pub fn save_conversation(edit db: State, user: User, code: Str, other: Str, take said: Conversation) {
   db.conversations.put(key_for(code, user.id, other), Private(code, said))
+}
+
+// They're in the order of their senders' seats, and then their listeners'.
+pub fn known_tips(db: State, user: User, code: Str) -> List<KnownTip> {
+  found = game(db, user, code)
+  seats = found.players.keys()
+  pairs = seats.flat_map(from => seats.map(to => (copy from, copy to)))
+  visible = pairs.filter(((from, to)) => found.stage is :over or from == user.id or to == user.id)
+  visible.flat_map(((from, to)) => tips_told(db, code, from, to))
+}
+
+fn tips_told(db: State, code: Str, from: Str, to: Str) -> List<KnownTip> {
+  db.conversations.read(key_for(code, from, to), stored => {
+    between = stored.read(private_rows.read_as(stored.owner)) else panic("that's its owner")
+    between.tips.filter(it => it.from == from).map(it => KnownTip { from, to, round: it.round, color: it.color })
+  }) else []
 }
 
 // ## The jars

@@ -121,6 +121,7 @@ fn set_up_users(name: Str) -> Customer {
   host.whisper(friends[1], "Psst from {name}")
   friends[1].whisper(host, "Psst to {name}")
   host.mark_read(friends[1], 2)
+  host.tip(friends[1], 1, :green)
   host.move_on_to(:pairing)
   take_turn(host, friends[1])
   host.move_on_to(:over)

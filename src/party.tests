@@ -11,6 +11,7 @@ import ./dealer { Dealer }
 import ./lobby
 import ./pace
 import ./moves
+import ./tips
 import ./whispers { WhisperText }
 
 pub data Friend { client: TestClient, id: Text, code: Text }
@@ -46,6 +47,16 @@ pub fn four_with(strengths: List<Strength>) -> (Friend, Friend, Friend, Friend) 
   Dealer.fill.answer_next(strengths)
   friends[0].deal()
   (friends[0], friends[1], friends[2], friends[3])
+}
+
+// Ann, who hosts, has just seen purple with Bo, and Cy green with Di. Ed hasn't tested.
+pub fn five_in_round_one() -> (Friend, Friend, Friend, Friend, Friend) {
+  [ann, bo, cy, di, ed] = gather(["Ann", "Bo", "Cy", "Di", "Ed"]) else panic("five friends")
+  Dealer.fill.answer_next([-3, 3, -1, 2, 5])
+  ann.deal()
+  ann.mix_with(bo)
+  cy.mix_with(di)
+  (ann, bo, cy, di, ed)
 }
 
 pub fn Friend.seat_of(self, other: Friend) -> Seat {
@@ -100,7 +111,14 @@ pub fn Friend.whisper(self, other: Friend, text: Str) {
 // Their conversation, with ">" before what this friend sent and "<" before what they got.
 pub fn Friend.lines_with(self, other: Friend) -> List<Text> {
   lines = @client.send(Server.whispers.lines(@code, other.id))
-  lines.map(line => "{if line.is_mine { ">" } else { "<" }} {line.text}")
+  lines.map(line => (if line.is_mine { "> " } else { "< " }) + match line.said {
+    :whisper(text) => text
+    :tip(round, color) => "round {round}: {color.name}"
+  })
+}
+
+pub fn Friend.tip(self, other: Friend, round: Round, color: Color) {
+  @client.send(Server.tips.give(@code, other.id, round, color))
 }
 
 pub fn Friend.unread_from(self, other: Friend) -> Int {

@@ -11,6 +11,7 @@ import ./pace
 import ./moves
 import ./state { database }
 import ./talk
+import ./tips
 import ./whispers
 
 // The limits keep one account from taking up the whole server, or from trying every game's code.
@@ -29,6 +30,7 @@ pub fn add(edit router: backend.Router) {
   pace.add_routes(edit router)
   moves.add_routes(edit router)
   talk.add_routes(edit router)
+  tips.add_routes(edit router)
   whispers.add_routes(edit router)
   backend.add_sign_out(edit router, database)
   router.background(bots.keep_playing)

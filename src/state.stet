@@ -224,6 +224,16 @@ pub State is saved_state.Stored {
     )
     proved require kept_whispers
 
+    own_tips = all_said(before, after, (key, was, now) => {
+      games.get(key.0) is some(game) and fair_talk.tips_are_own(game, key, was, now, actor)
+    })
+
+    kept_tips = tx.keeps_rule(
+      "a player tips only their own tests, once to each listener, and for good",
+      own_tips,
+    )
+    proved require kept_tips
+
     own_reading =
       all_said(before, after, (_, was, now) => fair_talk.reading_is_own(was, now, actor))
     kept_reading = tx.keeps_rule("only a player says what they've read", own_reading)

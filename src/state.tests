@@ -498,3 +498,26 @@ test "only a player says what they've read" {
     == (actor == "cy" and mark == 3)
   expect not allows_saying(actor, said, it => it.read_through.clear())
 }
+
+test "a player tips only their own tests, once to each listener, and for good" {
+  mixes = [
+    Mix { stage: :round(1), first: "ann", second: "bo" },
+    Mix { stage: :round(2), first: "bo", second: "di" },
+    Mix { stage: :round(3), first: "cy", second: "bo" },
+    Mix { stage: :round(4), first: "ann", second: "di" },
+  ]
+
+  var said = Conversation {}
+  said.add_tip("bo", 1, :pink)
+  (actor, stage, round) = (each("bo", "cy"), each(Stage.pairing, Stage.over), each(1..=4))
+  var edited = copy said
+  edited.add_tip("bo", round, :green)
+  expect allows_after(
+    actor,
+    Game { ..sample_game(stage), mixes },
+    said,
+    db => db.conversations.put(bo_and_cy, Private(code, edited)),
+  ) == (actor == "bo" and stage is :pairing and round == 2)
+  expect not allows_saying(actor, said, it => it.tips[0].color = :green)
+  expect not allows_saying(actor, said, it => it.tips.clear())
+}

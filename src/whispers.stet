@@ -1,17 +1,33 @@
 // Whispers, which only their two players can read. `player_id` is always the other of the two.
 import calls
 import server/backend { User }
+import ../share/chemistry { Color }
+import ../share/stage { Round }
 import ./access
 import ./state { State }
 
 pub type WhisperText = state.MessageText
 
-pub data PrivateLine { key number: Int, is_mine: Bool, text: Text }
+pub type Said = whisper(Text) | tip(Round, Color)
 
-// The oldest comes first.
+pub data PrivateLine { key number: Int, is_mine: Bool, said: Said }
+
+// A conversation's whispers and tips. The oldest comes first.
 export query lines(user: User, db: State, code: Text, player_id: Text) -> List<PrivateLine> {
-  access.conversation(db, user, code, player_id).whispers
-    .map(it => PrivateLine { number: it.number, is_mine: it.from == user.id, text: it.text })
+  between = access.conversation(db, user, code, player_id)
+  whispered = between.whispers.map(it => PrivateLine {
+    number: it.number,
+    is_mine: it.from == user.id,
+    said: :whisper(it.text),
+  })
+
+  tipped = between.tips.map(it => PrivateLine {
+    number: it.number,
+    is_mine: it.from == user.id,
+    said: :tip(it.round, it.color),
+  })
+
+  (whispered + tipped).sorted_by(line => line.number)
 }
 
 export mutation send(user: User, edit db: State, code: Text, player_id: Text, text: WhisperText) {

@@ -11,6 +11,7 @@ import ./lobby
 import ./main { play }
 import ./party { Friend, four_with, gather, sit_down }
 import ./talk
+import ./tips
 
 with scenarios
 
@@ -48,7 +49,7 @@ data Unchecked { code: Text, player_id: Text, text: Text }
 
 Unchecked is Json
 
-test "only people with seats whisper, and only once the jars are dealt" {
+test "only people with seats whisper or tip, and only once the jars are dealt" {
   play(() => {
     [flo, ann, bo, _] = gather(["Flo", "Ann", "Bo", "Cy"]) else panic("four friends")
     mal = sit_down(joined("Mal"), flo.code)
@@ -56,8 +57,10 @@ test "only people with seats whisper, and only once the jars are dealt" {
     flo.client.send(Server.bots.add(flo.code))
     bot = Friend { ..flo, id: "bot:Bunsen" }
     expect ann.whisper(bo, "Hi") fails e and e.message == "The jars haven't been dealt yet."
+    expect ann.tip(bo, 1, :pink) fails e and e.message == "The jars haven't been dealt yet."
 
     flo.deal()
+    ann.mix_with(bo)
     for stage in [Stage.round(1), :pairing, :over] {
       flo.move_on_to(stage)
       for (from, to, reason) in [
@@ -69,6 +72,7 @@ test "only people with seats whisper, and only once the jars are dealt" {
         (mal, ann, "You aren't in this game."),
       ] {
         expect from.whisper(to, "Hi") fails e and e.message == reason
+        expect from.tip(to, 1, :pink) fails e and e.message == reason
         expect from.lines_with(to) fails e and e.message == reason
         expect from.mark_read(to, 0) fails e and e.message == reason
       }
@@ -116,15 +120,19 @@ test "calling a game off removes its conversations, and no other game's" {
   expect db.conversations.all().map(row => row.key().0) == ["KEPT"]
 }
 
-test "a rematch starts with no whispers, and the old game keeps its own" {
+test "a rematch starts with no whispers or tips, and the old game keeps its own" {
   play(() => {
     (ann, bo, cy, di) = four_with([-3, 3, -1, 2])
     ann.whisper(bo, "Hi")
+    ann.mix_with(cy)
+    ann.tip(bo, 1, :green)
     ann.move_on_to(:over)
     code = ann.client.send(Server.lobby.rematch(ann.code))
     again = [ann, bo, cy, di].map(friend => sit_down(friend.client, code))
     again[0].deal()
-    expect again[1].lines_with(ann).is_empty() and bo.lines_with(ann) == ["< Hi"]
+    expect again[1].lines_with(ann).is_empty() and again[1].unread_from(ann) == 0
+    expect bo.client.send(Server.tips.known(code)).is_empty()
+    expect bo.lines_with(ann) == ["< Hi", "< round 1: green"]
   })
 }
 
