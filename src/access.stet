@@ -112,7 +112,10 @@ pub fn confidants(db: State, user: User, code: Str) -> List<PlayerId> {
 pub fn conversation(db: State, user: User, code: Str, other: Str) -> Conversation {
   found = game_to_play(db, user, code)
   found.check_dealt()
-  if other == user.id { fail calls.invalid("You can't whisper to yourself, or tip yourself off.") }
+  if other == user.id {
+    fail calls.invalid("You can't whisper to yourself, or tip yourself off.")
+  }
+
   if not found.has_member(other) { fail calls.invalid("That player isn't in this game.") }
   if found.is_bot(other) { fail calls.invalid("Bots don't get whispers or tips.") }
   if not found.players.has(other) {
@@ -123,7 +126,13 @@ pub fn conversation(db: State, user: User, code: Str, other: Str) -> Conversatio
   stored.read(private_rows.read_as(stored.owner)) else panic("that's its owner")
 }
 
-pub fn save_conversation(edit db: State, user: User, code: Str, other: Str, take said: Conversation) {
+pub fn save_conversation(
+  edit db: State,
+  user: User,
+  code: Str,
+  other: Str,
+  take said: Conversation,
+) {
   db.conversations.put(key_for(code, user.id, other), Private(code, said))
 }
 
@@ -139,7 +148,9 @@ pub fn known_tips(db: State, user: User, code: Str) -> List<KnownTip> {
 fn tips_told(db: State, code: Str, from: Str, to: Str) -> List<KnownTip> {
   db.conversations.read(key_for(code, from, to), stored => {
     between = stored.read(private_rows.read_as(stored.owner)) else panic("that's its owner")
-    between.tips.filter(it => it.from == from).map(it => KnownTip { from, to, round: it.round, color: it.color })
+    between.tips
+      .filter(it => it.from == from)
+      .map(it => KnownTip { from, to, round: it.round, color: it.color })
   }) else []
 }
 

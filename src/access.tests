@@ -13,6 +13,8 @@ import ./dealer { Dealer }
 import ./lobby
 import ./moves
 import ./talk
+import ./tips
+import ./whispers
 
 // This fails if a user can see or change what's another's. It finds each export by itself.
 test "each route keeps users apart" with scenarios {
@@ -42,6 +44,7 @@ test "nothing tells a player or the host a strength, or another test's color" wi
     ann.mix_with(di)
     bo.report(1, :purple)
     ann.report(1, :green)
+    bo.tip(ann, 1, :green)  // This is true in just one of the worlds.
     ann.move_on()
     cy.invite(di)
     di.client.send(Server.moves.decline(di.code, :round(2), cy.id))
@@ -67,6 +70,7 @@ test "nothing tells the others what a bot saw, at any stage up to the reveal" wi
     wait(10s)
     expect ann.board().tests[0].second.said == some(:pink)
     ann.mix_with(cy)
+    pry(ann, bo)
     ann.move_on_to(last_stage)
     if last_stage is :pairing { ann.give_last_call() }
     wait(10s)
@@ -96,6 +100,7 @@ test "nothing tells the others that one player has invited another" with scenari
     for other in [bo, cy] {
       _ = di.client.post_call(Server.moves.accept(di.code, :round(2), other.id))
       di.client.send(Server.moves.decline(di.code, :round(2), other.id))
+      pry(di, other)
       di.invite(other)
       di.client.send(Server.moves.withdraw(di.code, :round(2)))
     }
@@ -103,6 +108,75 @@ test "nothing tells the others that one player has invited another" with scenari
     _ = di.client.post_call(Server.moves.report(di.code, 2, :pink))
     di.set_ready(true)
     if round_ends { ann.move_on() }
+  })
+}
+
+// These are refused or not by what has been said so far, so they could give that away.
+fn pry(outsider: Friend, other: Friend) {
+  (client, code) = (outsider.client, outsider.code)
+  for number in 0..=2 {
+    _ = client.post_call(Server.whispers.mark_read(code, other.id, number))
+  }
+
+  _ = client.post_call(Server.tips.give(code, other.id, 1, :pink))
+}
+
+// Bo and Cy are in on it. What comes next would show a gap if anything counted their whisper.
+test "nothing tells the others or the host of a whisper, even after the reveal" with scenarios {
+  set_time_limit(5m)
+  is_revealed = each(false, true)
+  two_worlds.run(play, worlds => {
+    (ann, bo, cy, di) = four_with([-3, 3, -1, 2])
+    bo.mix_with(di)
+    _ = worlds.secretly(
+      owner: cy.client,
+      outsiders: [copy ann.client, copy di.client],
+      () => bo.client.post_call(Server.whispers.send(bo.code, cy.id, "Psst")),
+    )
+
+    for other in [bo, cy] { pry(di, other) }
+    ann.move_on()
+    bo.tip(cy, 1, :pink)
+    bo.tip(ann, 1, :pink)
+    bo.whisper(di, "Hello")
+    bo.client.send(Server.talk.say(bo.code, "Hello, all"))
+    if is_revealed { ann.move_on_to(:over) }
+    _ = cy.lines_with(bo)
+  })
+}
+
+test "nothing tells the others or the host of a tip before the reveal" with scenarios {
+  set_time_limit(5m)
+  two_worlds.run(play, worlds => {
+    (ann, bo, cy, di) = four_with([-3, 3, -1, 2])
+    bo.mix_with(di)
+    _ = worlds.secretly(
+      owner: cy.client,
+      outsiders: [copy ann.client, copy di.client],
+      () => bo.client.post_call(Server.tips.give(bo.code, cy.id, 1, :pink)),
+    )
+
+    bo.tip(ann, 1, :green)
+    for other in [bo, cy] { pry(di, other) }
+    ann.move_on_to(:pairing)
+    take_turn(ann, di)
+  })
+}
+
+test "nothing tells a sender what has been read" with scenarios {
+  set_time_limit(5m)
+  two_worlds.run(play, worlds => {
+    (ann, bo, _, _) = four_with([-3, 3, -1, 2])
+    ann.whisper(bo, "Psst")
+    _ = worlds.secretly(
+      owner: bo.client,
+      outsiders: [copy ann.client],
+      () => bo.client.post_call(Server.whispers.mark_read(bo.code, ann.id, 1)),
+    )
+
+    ann.whisper(bo, "Are you there?")
+    ann.move_on()
+    pry(ann, bo)
   })
 }
 

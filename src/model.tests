@@ -10,6 +10,8 @@ import ./history { Outcome }
 import ./moves
 import ./pace
 import ./state { State }
+import ./tips { KnownTip }
+import ./whispers { Said }
 
 // Ann hosts. With five players, there's an odd one out.
 type Who = ann | bo | cy | di | ed
@@ -23,6 +25,9 @@ type Action =
   | set_ready(Who, Bool)
   | move_on(Who)
   | last_call(Who)
+  | whisper(Who, Who)
+  | tip(Who, Who, Round, Color)
+  | read(Who, Who)
   | wait_five_minutes
   | wait_half_a_minute
 
@@ -34,6 +39,12 @@ const over = 5
 // Someone's invitation, to a guest who may have said no.
 data Offer { guest: Who, is_declined: Bool }
 
+data Note { from: Who, to: Who, said: Said, is_read: Bool = false }
+
+fn Note.is_between(self, a: Who, b: Who) -> Bool {
+  (@from, @to) == (a, b) or (@from, @to) == (b, a)
+}
+
 // The lists of five have an entry for each player.
 data Model {
   strengths: [Strength; 5],
@@ -44,6 +55,7 @@ data Model {
   ready: List<Bool> = List.filled(5, false),
   pairs: List<(Int, Who, Who)> = [],
   said: Map<(Int, Int), Color> = Map(),  // by round and player
+  notes: List<Note> = [],  // Everyone's whispers and tips. A generated game never has 50.
 }
 
 fn Model.partner(self, stage: Int, who: Who) -> Who? {
@@ -76,12 +88,21 @@ fn Model.mix(edit self, a: Who, b: Who) {
 }
 
 fn Model.end_stage(edit self) {
-  self = Model { strengths: @strengths, stage: @stage + 1, pairs: @pairs, said: @said }
+  self = Model {
+    strengths: @strengths,
+    stage: @stage + 1,
+    pairs: @pairs,
+    said: @said,
+    notes: @notes,
+  }
 }
 
 // Returns whether the action is accepted.
 fn Model.apply(edit self, action: Action) -> Bool {
-  if @stage == over { return action is :wait_five_minutes | :wait_half_a_minute }
+  if @stage == over and action is not :whisper(_, _) | :read(_, _) {
+    return action is :wait_five_minutes | :wait_half_a_minute
+  }
+
   match action {
     :invite(from, to) if not @can_mix(from, to) => return false
     :invite(from, to) if @is_inviting(to, from) => @mix(to, from)
@@ -103,6 +124,19 @@ fn Model.apply(edit self, action: Action) -> Bool {
     :move_on(_) => return false
     :last_call(:ann) if @stage == pairing => @called_at = @called_at else @seconds
     :last_call(_) => return false
+    :whisper(a, b) | :tip(a, b, _, _) | :read(a, b) if a == b => return false
+    :whisper(from, to) => @notes.push(Note { from, to, said: :whisper("Psst, {to.name}") })
+    :tip(from, to, round, color) => {
+      partner = @partner(round - 1, from) else return false
+      is_repeat = @notes.any(
+        it => it.from == from and it.to == to and it.said is :tip(earlier, _) and earlier == round
+      )
+      if partner == to or is_repeat { return false }
+      @notes.push(Note { from, to, said: :tip(round, color) })
+    }
+    :read(reader, sender) => for edit note in @notes {
+      if note.from == sender and note.to == reader { note.is_read = true }
+    }
     :wait_five_minutes => @seconds += 300
     :wait_half_a_minute => @seconds += 30
   }
@@ -174,6 +208,13 @@ fn Real.apply(edit self, stage: Stage, action: Action) {
     :set_ready(who, is_ready) => pace.set_ready(user(who), edit @db, @now, code, stage, is_ready)
     :move_on(who) => pace.move_on(user(who), edit @db, @now, code, stage)
     :last_call(who) => pace.give_last_call(user(who), edit @db, @now, code)
+    :whisper(who, other) =>
+      whispers.send(user(who), edit @db, code, other.name, "Psst, {other.name}")
+    :tip(who, other, round, color) => tips.give(user(who), edit @db, code, other.name, round, color)
+    :read(who, other) => {
+      last = whispers.lines(user(who), @db, code, other.name).last()?.number else 0
+      whispers.mark_read(user(who), edit @db, code, other.name, last)
+    }
     :wait_five_minutes => @now += 5m
     :wait_half_a_minute => @now += 30s
   }
@@ -189,6 +230,7 @@ fn play(edit real: Real, edit model: Model, action: Action) {
 
   for me in Who.all {
     compare(real.db, model, me)
+    compare_notes(real.db, model, me)
     if model.stage != over {
       expect pace.countdown(user(me), real.db, real.now, code)?.seconds == model.seconds_left()
     }
@@ -226,6 +268,30 @@ fn compare(db: State, model: Model, me: Who) {
   }
 }
 
+fn compare_notes(db: State, model: Model, me: Who) {
+  others = Who.all.filter(it => it != me)
+  expect whispers.unread(user(me), db, code).map(it => (it.player_id, it.count)) == others.map(
+    other => (
+      Text(other.name),
+      model.notes.count(it => it.from == other and it.to == me and not it.is_read),
+    )
+  )
+  for other in others {
+    expect whispers.lines(user(me), db, code, other.name).map(it => (it.is_mine, it.said))
+      == model.notes.filter(it => it.is_between(me, other)).map(it => (it.from == me, it.said))
+  }
+
+  var due = List<KnownTip>()
+  for note in model.notes.sorted_by(it => (Int(it.from), Int(it.to))) {
+    :tip(round, color) = note.said else continue
+    if model.stage == over or me == note.from or me == note.to {
+      due.push(KnownTip { from: note.from.name, to: note.to.name, round, color })
+    }
+  }
+
+  expect tips.known(user(me), db, code) == due
+}
+
 // Single actions seldom add up to a test, or to a table that's ready, so these do several at once.
 type Step =
   | one(Action)
@@ -234,6 +300,7 @@ type Step =
   | all_ready_but(Who)
   | stall(Who)
   | hurry(Who)
+  | confide(Who, Who, Round, Color)
 
 fn actions(step: Step) -> List<Action> {
   match step {
@@ -243,6 +310,12 @@ fn actions(step: Step) -> List<Action> {
     :all_ready_but(last) => Who.all.filter(it => it != last).map(it => Action.set_ready(it, true))
     :stall(who) => [:wait_five_minutes, :move_on(who), :wait_five_minutes, :move_on(who)]
     :hurry(who) => [:last_call(:ann), :wait_half_a_minute, :move_on(who)]
+    :confide(from, to, round, color) => [
+      :whisper(from, to),
+      :read(to, from),
+      :tip(from, to, round, color),
+      :tip(to, from, 1, color),
+    ]
   }
 }
 
