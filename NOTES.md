@@ -61,7 +61,7 @@ There are none.
 - The map shows each name in full, squeezed if it's too wide.
 - Table talk is open before, during and after a game. A message has up to 280 characters, and a game keeps its last 200. What's half typed stays in the box, with its caret, through every stage of that game, and never carries over into another.
 - A conversation is opened from a player's card or from the talk. The reveal has no cards, so there it's from the talk. A game's screen always opens on the table talk.
-- The box always says who will read it. What's half typed stays with its own conversation, and nothing that arrives switches the conversation or takes the caret.
+- The box always says who will read it. What's half typed stays with its own conversation, and nothing that arrives switches the conversation or takes the caret. After a reload, a half-typed whisper is quoted in a notice, and isn't put back in a box.
 - A whisper of nothing but spaces is blank, whatever kind of spaces they are.
 - A tip is apart from the report, and may differ from it and from tips to others. It's sent from the conversation, after a warning that everyone will see it at the reveal. It shows there, in order, and beside its test, marked as private. "Someone fibs", the map and the notebook's odds ignore tips, and "The fibs" counts them apart from reports.
 - A player sees how many whispers and tips from each other player they haven't read, not counting whispers that were dropped. Only having that conversation open in a tab that's showing reads them, so seeing a tip beside its test doesn't. The counts are the same on every device.

@@ -24,8 +24,7 @@ pub data Conversation {
   whispers: List<Whisper> = [],  // oldest first
   tips: List<Tip> = [],
   read_through: Map<PlayerId, Int> = Map(),  // the number of the last that each has read
-}
-  where whispers.size <= max_whispers
+} where whispers.size <= max_whispers
 
 pub fn Conversation.add_whisper(edit self, from: Str, take text: MessageText) {
   if @whispers.size == max_whispers { _ = @whispers.remove(0) }

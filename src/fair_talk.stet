@@ -27,7 +27,13 @@ pub fn whispers_are_own(was: Conversation, now: Conversation, actor: Str) -> Boo
 
 // Tips are only ever added, one at a time and until the reveal. A new one is the actor's first to
 // this listener about a test that the actor made with someone else.
-pub fn tips_are_own(game: Game, key: ConversationKey, was: Conversation, now: Conversation, actor: Str) -> Bool {
+pub fn tips_are_own(
+  game: Game,
+  key: ConversationKey,
+  was: Conversation,
+  now: Conversation,
+  actor: Str,
+) -> Bool {
   if now.tips == was.tips { return true }
   added = now.tips.last() else return false
   listener = if actor == key.1 { key.2 } else { key.1 }
@@ -37,11 +43,18 @@ pub fn tips_are_own(game: Game, key: ConversationKey, was: Conversation, now: Co
     and added.number == was.last_number + 1
     and now.last_number == added.number
     and not was.tips.any(it => it.from == actor and it.round == added.round)
-    and game.mixes.any(mix => mix.stage == :round(added.round) and (mix.first == actor or mix.second == actor) and mix.first != listener and mix.second != listener)
+    and game.mixes.any(
+      mix => mix.stage == :round(added.round)
+        and (mix.first == actor or mix.second == actor)
+        and mix.first != listener
+        and mix.second != listener
+    )
 }
 
 // Only the actor's own mark moves, and only forward, over what has been said.
 pub fn reading_is_own(was: Conversation, now: Conversation, actor: Str) -> Bool {
   was.read_through.all((id, mark) => now.read_through.get(id) is some(next) and next >= mark)
-    and now.read_through.all((id, mark) => was.read_through.get(id) == mark or (id == actor and mark <= was.last_number))
+    and now.read_through.all(
+      (id, mark) => was.read_through.get(id) == mark or (id == actor and mark <= was.last_number)
+    )
 }

@@ -24,7 +24,15 @@ import ./secrecy  // so that its proof is checked
 import ./state { database }
 
 // Nothing else can look inside a jar or a conversation, or make one up to compare with a saved one.
-claim never uses private_rows.read_as except [access.own_sight, access.bot_sight, state.holders, access.conversation, access.known_tips, state.contents]
+claim never uses private_rows.read_as except [
+  access.own_sight,
+  access.bot_sight,
+  state.holders,
+  access.conversation,
+  access.known_tips,
+  state.contents,
+]
+
 claim never uses private_rows.Private.new except [deal.Deal.save, access.save_conversation]
 claim never uses state.contents except [state.State.rules]
 

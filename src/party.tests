@@ -111,10 +111,12 @@ pub fn Friend.whisper(self, other: Friend, text: Str) {
 // Their conversation, with ">" before what this friend sent and "<" before what they got.
 pub fn Friend.lines_with(self, other: Friend) -> List<Text> {
   lines = @client.send(Server.whispers.lines(@code, other.id))
-  lines.map(line => (if line.is_mine { "> " } else { "< " }) + match line.said {
-    :whisper(text) => text
-    :tip(round, color) => "round {round}: {color.name}"
-  })
+  lines.map(
+    line => (if line.is_mine { "> " } else { "< " }) + match line.said {
+      :whisper(text) => text
+      :tip(round, color) => "round {round}: {color.name}"
+    }
+  )
 }
 
 pub fn Friend.tip(self, other: Friend, round: Round, color: Color) {

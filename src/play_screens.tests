@@ -44,8 +44,8 @@ test "two players agree to a test, and see a color that the others don't" {
     expect sees(anns, "You and Bo add up to less than zero. Nobody else saw it.")
     expect cys.texts(css(".seats .state"))
       == ["Tested with Bo", "Tested with Ann", "That's you", "Free"]
-    expect cys.texts(css(".seats button")) == ["Invite to test"]
-      and anns.count(css(".seats button")) == 0
+    expect cys.texts(css(".seats button:not(.whisper)")) == ["Invite to test"]
+      and anns.count(css(".seats button:not(.whisper)")) == 0
     expect not cys.has_text(css("main"), "It turned")
 
     anns.click("Say green for round 1")
@@ -78,7 +78,7 @@ test "the button on the card of someone who's inviting me says that it accepts" 
     ann.move_on()
     cy.invite(ann)
     tab = ann.open_tab()
-    expect tab.texts(css(".seats button"))
+    expect tab.texts(css(".seats button:not(.whisper)"))
       == ["Invite to test", "Accept and test", "Invite to test"]
     tab.click(css(".seats button", text: "Accept and test"))
     expect tab.is_visible("pink with Cy in round 2")
@@ -95,7 +95,7 @@ test "the button on a player's card does what it says, to the eye and to a scree
     if asking is :they_invite_me { bo.invite(ann) } else if asking is not :nobody { ann.invite(bo) }
     if asking is :they_declined { bo.client.send(Server.moves.decline(bo.code, stage, ann.id)) }
 
-    (tab, button) = (ann.open_tab(), css(".seats li:nth-child(2) button"))
+    (tab, button) = (ann.open_tab(), css(".seats li:nth-child(2) button:not(.whisper)"))
     words = [copy tab.texts(button)[0], tab.name_of(button)]
     tab.click(button)
     if tab.count(css("dialog")) > 0 { tab.click(css("dialog button", text: "Pair off")) }

@@ -1,7 +1,6 @@
 import json { Json }
 import tasks
 import server/backend
-import server/private_rows { Private }
 import server/scenarios { kill, start, wait }
 import ../share/stage { Stage }
 import ./account { joined }

@@ -1,6 +1,7 @@
 // One game, from the invitation to the reveal.
 import ../../src/board { Board, Doorstep }
 import ../../src/lobby
+import ./chat { focus_box_for }
 import ./glassware { Jar }
 import ./layout { Shell }
 import ./lobby_view { CallOffButton, LobbyHeader, LobbyTable }
@@ -8,7 +9,7 @@ import ./notebook { Notebook }
 import ./play_view { PlayHeader, PlayTable }
 import ./reveal_view { Hindsight, Pairs, Podium }
 import ./rules { HowToPlay }
-import ./table_talk { TableTalk }
+import ./table_talk { Talk }
 import ./testimony { Testimony }
 
 view GameScreen(code: Text) at "/games/{code}" in Shell {
@@ -20,9 +21,11 @@ view GameScreen(code: Text) at "/games/{code}" in Shell {
   }
 }
 
-// Every stage is drawn in this one frame, so the table talk is never replaced, and whoever is
+// Every stage is drawn in this one frame, so the talk is never replaced, and whoever is
 // typing there keeps their words, their caret and their phone's keyboard.
 view Kitchen(board: Board) {
+  var confidant: Text? = none
+
   <main class="flow">
     match board.results {
       some(results) => <Podium board={board} results={results}/>
@@ -33,7 +36,13 @@ view Kitchen(board: Board) {
       match board.results {
         some(results) => <Pairs results={results}/>
         none if board.stage is :lobby => <LobbyTable board={board}/>
-        none => <PlayTable board={board}/>
+        none => <PlayTable
+          board={board}
+          on.whisper={
+            @confidant = value
+            focus_box_for(value)
+          }
+        />
       }
       if board.stage is not :lobby { <Testimony board={board}/> }
       <div class="stack aside">
@@ -42,7 +51,7 @@ view Kitchen(board: Board) {
         } else if board.stage.is_in_play() and board.is_playing {
           <Notebook board={board}/>
         }
-        <TableTalk code={board.code}/>
+        <Talk board={board} confidant={edit @confidant}/>
       </div>
     </div>
     if board.stage is :lobby {

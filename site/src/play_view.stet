@@ -35,13 +35,13 @@ pub view PlayHeader(board: Board) {
   if board.has_last_call { <LastCall board={board} title={@title}/> }
 }
 
-pub view PlayTable(board: Board) {
+pub view PlayTable(board: Board, on.whisper: Text) {
   <div class="stack">
     <div class="card move">
       <MoveCard board={board}/>
       <PaceBar board={board}/>
     </div>
-    <Seats board={board}/>
+    <Seats board={board} on.whisper={on.whisper(value)}/>
   </div>
 }
 

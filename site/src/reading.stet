@@ -3,6 +3,16 @@ import ../../src/board { Board, Seat, Test, Tester }
 
 pub fn my_seat(board: Board) -> Seat? { board.seats.first_where(seat => seat.is_me) }
 
+pub fn name_of(board: Board, id: Str) -> Text {
+  board.seats.first_where(seat => seat.id == id)?.name else "Someone"
+}
+
+// Those whom the viewer can whisper to.
+pub fn confidants(board: Board) -> List<Seat> {
+  if board.stage is :lobby or not board.is_playing { return [] }
+  board.seats.filter(seat => not seat.is_me and not seat.is_bot)
+}
+
 pub fn my_tests(board: Board) -> List<Test> {
   board.tests.filter(it => it.first.is_me or it.second.is_me)
 }

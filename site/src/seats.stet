@@ -1,12 +1,13 @@
-// The players of a game that's under way, with the buttons that invite or accept them.
+// The players of a game that's under way, with the buttons that invite them, accept them or
+// begin a whisper.
 import icons { Icon }
 import ../../src/board { Board, Seat }
 import ../../src/moves
 import ./glassware { Jar, tint_class }
 import ./move_card { accept, confirm_partner }
-import ./reading { my_seat, my_tests, their_side }
+import ./reading { confidants, my_seat, my_tests, their_side }
 
-pub view Seats(board: Board) {
+pub view Seats(board: Board, on.whisper: Text) {
   live is_choosing = my_seat(board) is some(mine) and mine.partner is none
 
   <ul class="seats" aria-label="Players">
@@ -28,6 +29,15 @@ pub view Seats(board: Board) {
         }
         if @is_choosing and not seat.is_me and seat.partner is none {
           <InviteButton board={board} seat={seat}/>
+        }
+        if confidants(board).has(seat) {
+          <button
+            class="small ghost whisper"
+            aria-label="Whisper to {seat.name}"
+            on.click={on.whisper(seat.id)}
+          >
+            <Icon name={icons.message_circle}/>"Whisper"
+          </button>
         }
       </li>
     }

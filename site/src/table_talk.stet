@@ -1,30 +1,63 @@
-// A game's chat, for friends who aren't in one room.
+// A game's chat, for friends who aren't in one room: the table talk, and a player's conversations.
 import icons { Icon }
+import widgets/tabs
+import ../../src/board { Board }
 import ../../src/talk
+import ./chat { Bubble, ChatBox, ChatLog }
+import ./reading { confidants, name_of }
+import ./whispering { Conversation }
 
-pub view TableTalk(code: Text) {
+// `confidant` is the player whose conversation is open, or none for the table talk. Each has a box
+// of its own, which is only hidden meanwhile, so what's half typed can't move to another.
+pub view Talk(board: Board, edit confidant: Text?) {
+  live others = confidants(board)
+  live choices: List<Text?> = [none] + @others.map(seat => some(copy seat.id))
+
+  <div class="card stack">
+    <h2>
+      if @confidant is some(id) { "Whispers with {name_of(board, id)}" } else { "Table talk" }
+    </h2>
+    if not @others.is_empty() {
+      <tabs.Tabs
+        id="talk"
+        class="choices"
+        aria-label="Conversations"
+        items={@choices}
+        selected={@confidant}
+        on.select={@confidant = value}
+      >
+        view label(choice) {
+          if choice is some(id) { {name_of(board, id)} } else { <Icon name={icons.users}/> "The table" }
+        }
+      </tabs.Tabs>
+    }
+    <tabs.Panel id="talk" aria-label="Talk">
+      <TableTalk code={board.code} is_open={@confidant is none}/>
+      for seat in @others {
+        <Conversation board={board} other={seat} is_open={@confidant == seat.id}/>
+      }
+    </tabs.Panel>
+  </div>
+}
+
+view TableTalk(code: Text, is_open: Bool) {
   live lines = Server.talk.lines(code)
   var sent_count = 0
 
-  <div class="card stack">
-    <h2>"Table talk"</h2>
-    <div class="lines" role="log" aria-label="Table talk" tabindex="0" follow={@sent_count}>
-      if @lines is some(lines) {
-        if lines.is_empty() {
-          <p class="muted">"Bargain, bluff or accuse. The whole table can read it."</p>
+  <div class="stack" hidden={not is_open}>
+    if is_open {
+      <ChatLog label="Table talk" sent_count={@sent_count}>
+        if @lines is some(lines) {
+          if lines.is_empty() {
+            <p class="muted">"Bargain, bluff or accuse. The whole table can read it."</p>
+          }
+          for line in lines {
+            <Bubble author={line.author} is_mine={line.is_mine}><p>{line.text}</p></Bubble>
+          }
         }
-        for line in lines {
-          <div class="line" class.mine={line.is_mine}>
-            <small class="muted">
-              if line.is_mine { "You" } else { {line.author} }
-            </small>
-            <p>{line.text}</p>
-          </div>
-        }
-      }
-    </div>
+      </ChatLog>
+    }
     <form
-      class="row"
       key={code}
       on.submit={
         await Server.talk.say(code, form)
@@ -32,16 +65,7 @@ pub view TableTalk(code: Text) {
         @sent_count += 1
       }
     >
-      <div>
-        <input
-          name="text"
-          aria-label="Message"
-          placeholder="Say something"
-          autocomplete="off"
-          required
-        />
-      </div>
-      <button class="icon" aria-label="Send"><Icon name={icons.send}/></button>
+      <ChatBox to={none}/>
     </form>
   </div>
 }
