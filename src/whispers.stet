@@ -49,6 +49,8 @@ export query unread(user: User, db: State, code: Text) -> List<Unread> {
 
 // `number` is that of the last line that the page has shown, so one that's on its way stays unread.
 export mutation mark_read(user: User, edit db: State, code: Text, player_id: Text, number: Int) {
+  run in background  // so that it never holds up a move
+
   var between = access.conversation(db, user, code, player_id)
   if number > between.last_number { fail calls.invalid("That hasn't been said yet.") }
   if number <= (between.read_through.get(user.id) else 0) { return }

@@ -1,16 +1,20 @@
 // One game, from the invitation to the reveal.
+import tab
 import ../../src/board { Board, Doorstep }
 import ../../src/lobby
+import ../../src/whispers
 import ./chat { focus_box_for }
 import ./glassware { Jar }
 import ./layout { Shell }
 import ./lobby_view { CallOffButton, LobbyHeader, LobbyTable }
 import ./notebook { Notebook }
 import ./play_view { PlayHeader, PlayTable }
+import ./reading { confidants }
 import ./reveal_view { Hindsight, Pairs, Podium }
 import ./rules { HowToPlay }
 import ./table_talk { Talk }
 import ./testimony { Testimony }
+import ./unread { UnreadTitle }
 
 view GameScreen(code: Text) at "/games/{code}" in Shell {
   live visit = await Server.board.visit(code)
@@ -25,6 +29,18 @@ view GameScreen(code: Text) at "/games/{code}" in Shell {
 // typing there keeps their words, their caret and their phone's keyboard.
 view Kitchen(board: Board) {
   var confidant: Text? = none
+  live counted = Server.whispers.unread(board.code)
+  live unread = @counted else []
+
+  // A hidden tab doesn't follow changes, and that's when its title matters.
+  task keep_title_fresh {
+    run while not tab.visible and (board.stage is not :over or not confidants(board).is_empty())
+
+    loop {
+      await sleep(5s)
+      Server.refresh()
+    }
+  }
 
   <main class="flow">
     match board.results {
@@ -32,12 +48,14 @@ view Kitchen(board: Board) {
       none if board.stage is :lobby => <LobbyHeader board={board}/>
       none => <PlayHeader board={board}/>
     }
+    <UnreadTitle board={board} counts={@unread}/>
     <div class="kitchen">
       match board.results {
         some(results) => <Pairs results={results}/>
         none if board.stage is :lobby => <LobbyTable board={board}/>
         none => <PlayTable
           board={board}
+          unread={@unread}
           on.whisper={
             @confidant = value
             focus_box_for(value)
@@ -51,7 +69,7 @@ view Kitchen(board: Board) {
         } else if board.stage.is_in_play() and board.is_playing {
           <Notebook board={board}/>
         }
-        <Talk board={board} confidant={edit @confidant}/>
+        <Talk board={board} unread={@unread} confidant={edit @confidant}/>
       </div>
     </div>
     if board.stage is :lobby {

@@ -1,28 +1,18 @@
 // A game that's under way.
 import icons { Icon }
-import tab
 import widgets/dialog
 import ../../share/stage { Stage, round_count }
 import ../../src/board { Board }
+import ../../src/whispers { Unread }
 import ./last_call { LastCall }
 import ./move_card { MoveCard }
 import ./pace_bar { PaceBar }
+import ./reading { is_invited }
 import ./rules { ColorKey, Steps }
 import ./seats { Seats }
 
 pub view PlayHeader(board: Board) {
-  live is_invited = board.seats.any(seat => seat.asking is :they_invite_me)
-  live title = "{if @is_invited { "You're invited! " } else { "" }}{board.stage.title()}"
-
-  // A hidden tab doesn't follow changes, and that's when its title matters.
-  task keep_title_fresh {
-    run while not tab.visible
-
-    loop {
-      await sleep(5s)
-      Server.refresh()
-    }
-  }
+  live title = "{if is_invited(board) { "You're invited! " } else { "" }}{board.stage.title()}"
 
   <title>{@title}</title>
   <header>
@@ -35,13 +25,13 @@ pub view PlayHeader(board: Board) {
   if board.has_last_call { <LastCall board={board} title={@title}/> }
 }
 
-pub view PlayTable(board: Board, on.whisper: Text) {
+pub view PlayTable(board: Board, unread: List<Unread>, on.whisper: Text) {
   <div class="stack">
     <div class="card move">
       <MoveCard board={board}/>
       <PaceBar board={board}/>
     </div>
-    <Seats board={board} on.whisper={on.whisper(value)}/>
+    <Seats board={board} unread={unread} on.whisper={on.whisper(value)}/>
   </div>
 }
 

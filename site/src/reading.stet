@@ -3,6 +3,8 @@ import ../../src/board { Board, Seat, Test, Tester }
 
 pub fn my_seat(board: Board) -> Seat? { board.seats.first_where(seat => seat.is_me) }
 
+pub fn is_invited(board: Board) -> Bool { board.seats.any(seat => seat.asking is :they_invite_me) }
+
 pub fn name_of(board: Board, id: Str) -> Text {
   board.seats.first_where(seat => seat.id == id)?.name else "Someone"
 }

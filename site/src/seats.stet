@@ -3,11 +3,13 @@
 import icons { Icon }
 import ../../src/board { Board, Seat }
 import ../../src/moves
+import ../../src/whispers { Unread }
 import ./glassware { Jar, tint_class }
 import ./move_card { accept, confirm_partner }
 import ./reading { confidants, my_seat, my_tests, their_side }
+import ./unread { UnreadBadge, unread_from }
 
-pub view Seats(board: Board, on.whisper: Text) {
+pub view Seats(board: Board, unread: List<Unread>, on.whisper: Text) {
   live is_choosing = my_seat(board) is some(mine) and mine.partner is none
 
   <ul class="seats" aria-label="Players">
@@ -31,12 +33,13 @@ pub view Seats(board: Board, on.whisper: Text) {
           <InviteButton board={board} seat={seat}/>
         }
         if confidants(board).has(seat) {
+          count = unread_from(unread, seat.id)
           <button
             class="small ghost whisper"
-            aria-label="Whisper to {seat.name}"
+            aria-label="Whisper to {seat.name}{if count > 0 { ", {count} unread" } else { "" }}"
             on.click={on.whisper(seat.id)}
           >
-            <Icon name={icons.message_circle}/>"Whisper"
+            <Icon name={icons.message_circle}/>"Whisper"<UnreadBadge count={count}/>
           </button>
         }
       </li>

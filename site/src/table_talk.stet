@@ -3,13 +3,15 @@ import icons { Icon }
 import widgets/tabs
 import ../../src/board { Board }
 import ../../src/talk
+import ../../src/whispers { Unread }
 import ./chat { Bubble, ChatBox, ChatLog }
 import ./reading { confidants, name_of }
+import ./unread { UnreadBadge, unread_from }
 import ./whispering { Conversation }
 
 // `confidant` is the player whose conversation is open, or none for the table talk. Each has a box
 // of its own, which is only hidden meanwhile, so what's half typed can't move to another.
-pub view Talk(board: Board, edit confidant: Text?) {
+pub view Talk(board: Board, unread: List<Unread>, edit confidant: Text?) {
   live others = confidants(board)
   live choices: List<Text?> = [none] + @others.map(seat => some(copy seat.id))
 
@@ -27,14 +29,27 @@ pub view Talk(board: Board, edit confidant: Text?) {
         on.select={@confidant = value}
       >
         view label(choice) {
-          if choice is some(id) { {name_of(board, id)} } else { <Icon name={icons.users}/> "The table" }
+          <span class="choice">
+            if choice is some(id) {
+              {name_of(board, id)}
+              <UnreadBadge count={unread_from(unread, id)}/>
+            } else {
+              <Icon name={icons.users}/>
+              "The table"
+            }
+          </span>
         }
       </tabs.Tabs>
     }
     <tabs.Panel id="talk" aria-label="Talk">
       <TableTalk code={board.code} is_open={@confidant is none}/>
       for seat in @others {
-        <Conversation board={board} other={seat} is_open={@confidant == seat.id}/>
+        <Conversation
+          board={board}
+          other={seat}
+          has_unread={unread_from(unread, seat.id) > 0}
+          is_open={@confidant == seat.id}
+        />
       }
     </tabs.Panel>
   </div>

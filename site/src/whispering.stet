@@ -1,14 +1,15 @@
 // A player's conversation with one other.
+import tab
 import ../../src/board { Board, Seat }
 import ../../src/whispers
 import ./chat { Bubble, ChatBox, ChatLog }
 
-pub view Conversation(board: Board, other: Seat, is_open: Bool) {
+pub view Conversation(board: Board, other: Seat, has_unread: Bool, is_open: Bool) {
   var sent_count = 0
 
   <div class="stack" hidden={not is_open}>
     if is_open {
-      <Lines board={board} other={other} sent_count={@sent_count}/>
+      <Lines board={board} other={other} has_unread={has_unread} sent_count={@sent_count}/>
     }
     // allow(unchecked-edit): The field always starts empty, and a whisper replaces nothing.
     <form
@@ -24,8 +25,25 @@ pub view Conversation(board: Board, other: Seat, is_open: Bool) {
   </div>
 }
 
-view Lines(board: Board, other: Seat, sent_count: Int) {
+view Lines(board: Board, other: Seat, has_unread: Bool, sent_count: Int) {
   live lines = Server.whispers.lines(board.code, other.id)
+  live last_shown = @lines?.last()?.number
+
+  task read_what_is_shown {
+    run while has_unread and tab.visible
+    restart on @last_shown
+
+    number = @last_shown else return
+    loop {
+      await Server.whispers.mark_read(board.code, other.id, number) catch _ {
+        // Nobody pressed anything, so there's nobody to tell, and they can't try again themselves.
+        await sleep(5s)
+        continue
+      }
+
+      return
+    }
+  }
 
   <ChatLog label="Whispers with {other.name}" sent_count={sent_count}>
     if @lines is some(lines) {
