@@ -2,6 +2,7 @@
 import tab
 import ../../src/board { Board, Doorstep }
 import ../../src/lobby
+import ../../src/tips
 import ../../src/whispers
 import ./chat { focus_box_for }
 import ./glassware { Jar }
@@ -31,6 +32,8 @@ view Kitchen(board: Board) {
   var confidant: Text? = none
   live counted = Server.whispers.unread(board.code)
   live unread = @counted else []
+  live told = Server.tips.known(board.code)
+  live known = @told else []
 
   // A hidden tab doesn't follow changes, and that's when its title matters.
   task keep_title_fresh {
@@ -62,14 +65,14 @@ view Kitchen(board: Board) {
           }
         />
       }
-      if board.stage is not :lobby { <Testimony board={board}/> }
+      if board.stage is not :lobby { <Testimony board={board} known={@known}/> }
       <div class="stack aside">
         if board.results is some(results) {
-          <Hindsight board={board} results={results}/>
+          <Hindsight board={board} known={@known} results={results}/>
         } else if board.stage.is_in_play() and board.is_playing {
           <Notebook board={board}/>
         }
-        <Talk board={board} unread={@unread} confidant={edit @confidant}/>
+        <Talk board={board} known={@known} unread={@unread} confidant={edit @confidant}/>
       </div>
     </div>
     if board.stage is :lobby {

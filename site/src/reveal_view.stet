@@ -4,9 +4,11 @@ import ../../share/chemistry { color_of, contents, signed }
 import ../../src/board { Board }
 import ../../src/lobby
 import ../../src/results { OpenJar, Results, Standing }
+import ../../src/tips { KnownTip }
 import ./glassware { Jar, Tube, tint_class }
 import ./reading { join_names }
 import ./standings { Standings }
+import ./tipping { is_shown_false }
 
 pub view Podium(board: Board, results: Results) {
   live winners = results.standings.filter(standing => standing.place == 1)
@@ -29,13 +31,18 @@ pub view Pairs(results: Results) {
   </div>
 }
 
-pub view Hindsight(board: Board, results: Results) {
+pub view Hindsight(board: Board, known: List<KnownTip>, results: Results) {
+  live false_tips = known.count(tip => is_shown_false(board, tip))
+
   <div class="card stack">
     if results.jars.first_where(jar => jar.is_me) is some(mine) {
       <MyJar mine={mine} jars={results.jars}/>
     }
     <h2>"The fibs"</h2>
-    <p>{fib_summary(board)}</p>
+    <p>{fib_summary(board, @false_tips)}</p>
+    if not known.is_empty() {
+      <p>"{@false_tips.with_noun("false tip", "false tips")} in {known.size}."</p>
+    }
   </div>
 }
 
@@ -101,14 +108,16 @@ view MyJar(mine: OpenJar, jars: List<OpenJar>) {
   </div>
 }
 
-fn fib_summary(board: Board) -> Text {
+fn fib_summary(board: Board, false_tips: Int) -> Text {
   sides = board.tests.flat_map(it => [(copy it.first, it.color), (copy it.second, it.color)])
   reports = sides.filter(((tester, _)) => tester.said is not none)
   if reports.is_empty() { return "Nobody reported a thing." }
 
   fibbers =
     reports.filter(((tester, color)) => tester.said != color).map(((tester, _)) => tester.id)
-  if fibbers.is_empty() { return "Every report was true. What an honest table!" }
+  if fibbers.is_empty() {
+    return "Every report was true.{if false_tips == 0 { " What an honest table!" } else { "" }}"
+  }
 
   counts = board.seats.map(seat => (copy seat.name, fibbers.count(id => id == seat.id)))
   ranked = counts.filter(((_, count)) => count > 0).sorted_by(((_, count)) => -count)

@@ -3,6 +3,7 @@ import icons { Icon }
 import widgets/tabs
 import ../../src/board { Board }
 import ../../src/talk
+import ../../src/tips { KnownTip }
 import ../../src/whispers { Unread }
 import ./chat { Bubble, ChatBox, ChatLog }
 import ./reading { confidants, name_of }
@@ -11,7 +12,7 @@ import ./whispering { Conversation }
 
 // `confidant` is the player whose conversation is open, or none for the table talk. Each has a box
 // of its own, which is only hidden meanwhile, so what's half typed can't move to another.
-pub view Talk(board: Board, unread: List<Unread>, edit confidant: Text?) {
+pub view Talk(board: Board, known: List<KnownTip>, unread: List<Unread>, edit confidant: Text?) {
   live others = confidants(board)
   live choices: List<Text?> = [none] + @others.map(seat => some(copy seat.id))
 
@@ -46,6 +47,7 @@ pub view Talk(board: Board, unread: List<Unread>, edit confidant: Text?) {
       for seat in @others {
         <Conversation
           board={board}
+          known={known}
           other={seat}
           has_unread={unread_from(unread, seat.id) > 0}
           is_open={@confidant == seat.id}

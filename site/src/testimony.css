@@ -13,4 +13,4 @@ ul { margin: 0; padding: 0 }
 }
 
 .word { display: grid; line-height: 1.25; overflow-wrap: anywhere }
-.word:last-child { text-align: end }
+.between + .word { text-align: end }

@@ -2,10 +2,12 @@
 import ../../share/chemistry { Color }
 import ../../share/stage { round_count }
 import ../../src/board { Board, Test, Tester }
+import ../../src/tips { KnownTip }
 import ./glassware { tint_class }
 import ./test_map { TestMap }
+import ./tipping { TipNote, is_about }
 
-pub view Testimony(board: Board) {
+pub view Testimony(board: Board, known: List<KnownTip>) {
   live is_over = board.stage is :over
 
   <div class="card stack">
@@ -30,7 +32,9 @@ pub view Testimony(board: Board) {
             <div>
               <h3>"Round {round}"</h3>
               <ul>
-                for made in tests key made.first.id { <TestRow made={made} is_over={@is_over}/> }
+                for made in tests key made.first.id {
+                  <TestRow board={board} known={known} made={made}/>
+                }
               </ul>
             </div>
           }
@@ -40,8 +44,8 @@ pub view Testimony(board: Board) {
   </div>
 }
 
-view TestRow(made: Test, is_over: Bool) {
-  live truth = if is_over { made.color } else { none }
+view TestRow(board: Board, known: List<KnownTip>, made: Test) {
+  live truth = if board.stage is :over { made.color } else { none }
 
   <li class="test-row">
     <Word tester={made.first} truth={@truth}/>
@@ -55,6 +59,9 @@ view TestRow(made: Test, is_over: Bool) {
       }
     </span>
     <Word tester={made.second} truth={@truth}/>
+    for tip in known.filter(it => is_about(it, made)) key (tip.from, tip.to) {
+      <TipNote board={board} tip={tip}/>
+    }
   </li>
 }
 

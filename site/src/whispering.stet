@@ -1,10 +1,18 @@
 // A player's conversation with one other.
 import tab
 import ../../src/board { Board, Seat }
+import ../../src/tips { KnownTip }
 import ../../src/whispers
 import ./chat { Bubble, ChatBox, ChatLog }
+import ./tipping { TipOffer, TipWords }
 
-pub view Conversation(board: Board, other: Seat, has_unread: Bool, is_open: Bool) {
+pub view Conversation(
+  board: Board,
+  known: List<KnownTip>,
+  other: Seat,
+  has_unread: Bool,
+  is_open: Bool,
+) {
   var sent_count = 0
 
   <div class="stack" hidden={not is_open}>
@@ -22,6 +30,9 @@ pub view Conversation(board: Board, other: Seat, has_unread: Bool, is_open: Bool
     >
       <ChatBox to={other}/>
     </form>
+    if is_open {
+      <TipOffer board={board} known={known} listener={other}/>
+    }
   </div>
 }
 
@@ -52,7 +63,10 @@ view Lines(board: Board, other: Seat, has_unread: Bool, sent_count: Int) {
       }
       for line in lines {
         <Bubble author={other.name} is_mine={line.is_mine}>
-          if line.said is :whisper(text) { <p>{text}</p> }
+          match line.said {
+            :whisper(text) => <p>{text}</p>
+            :tip(round, color) => <TipWords round={round} color={color}/>
+          }
         </Bubble>
       }
     }
