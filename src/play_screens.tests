@@ -398,8 +398,11 @@ test "the rules are at hand during a game, and only the host can call it off" {
   play(() => {
     (ann, bo, _, _) = four_with([-3, 3, -1, 2])
     tab = bo.open_tab()
+    tab.resize(390, 640)
     tab.click("How to play")
-    expect tab.is_visible("You cancel out exactly")
+    expect tab.bounding_box(css("dialog h2")).y >= 0.0
+    expect tab.is_visible("You cancel out exactly") and tab.is_visible("Whisper, and trade tips.")
+    expect tab.has_text(css("dialog"), "A tip is private until the reveal")
     tab.click("Back to the game")
     expect not tab.is_visible("Call off the game")
 

@@ -57,7 +57,8 @@ view RulesButton() {
   if @is_open {
     <dialog.Dialog aria-label="The rules" on.close={@is_open = false}>
       <div class="stack">
-        <h2>"How to play"</h2>
+        // Otherwise a phone would open it scrolled down to the button.
+        <h2 tabindex="-1" autofocus>"How to play"</h2>
         <Steps/>
         <ColorKey/>
         <button on.click={@is_open = false}>"Back to the game"</button>

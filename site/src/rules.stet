@@ -37,6 +37,10 @@ pub view Steps() {
       " Report any color you like. A fib can keep a good partner for yourself."
     </li>
     <li>
+      <strong>"Whisper, and trade tips."</strong>
+      " Whisper to anyone but a bot, and it stays between you two for good. You can also tip someone off with a color for one of your tests, true or not. A tip is private until the reveal, when everyone sees it and whether it was false."
+    </li>
+    <li>
       <strong>"Pair off for good."</strong>
       " Then the jars are revealed, and the pair whose total is closest to zero wins."
     </li>
