@@ -52,6 +52,11 @@ body { background: color-mix(in oklab, var(--background), var(--primary) 4%) }
   .kitchen > .aside { grid-area: 1 / 2 / 3 }
 }
 
+/* The talk's tabs are pills that wrap, so none is out of sight and each count is plainly on one. */
+.choices { flex-wrap: wrap; gap: 0.6rem 0.5rem; padding: 0.25rem 0; border: 0; box-shadow: none; overflow: visible }
+.choices > [role=tab] { position: relative; max-width: 100%; min-height: 2rem; margin: 0; padding: 0.2rem 0.75rem; border: 1px solid var(--border); border-radius: 1rem; box-shadow: none; white-space: normal; overflow-wrap: anywhere }
+.choices > [aria-selected=true] { border-color: var(--primary); background: var(--wash); color: var(--primary-text) }
+
 .sign-in { width: 100%; max-width: 24rem; margin-inline: auto }
 .sign-in .segmented > button { flex: 1 }
 .signed-out { visibility: hidden }

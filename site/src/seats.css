@@ -17,5 +17,5 @@
 button { grid-column: 1 / -1; margin-top: 0.6rem }
 .invite { background: var(--wash); color: var(--primary-text); font-weight: 600 }
 .invite:hover { background: var(--primary); color: var(--primary-foreground) }
-.whisper { position: relative; margin-top: 0.3rem; color: var(--muted-foreground) }
+.whisper { position: relative; margin-top: 0.3rem; color: var(--muted-foreground); --unread-inset: 0.25rem }
 .seen { font-weight: 600 }

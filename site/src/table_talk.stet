@@ -30,15 +30,13 @@ pub view Talk(board: Board, known: List<KnownTip>, unread: List<Unread>, edit co
         on.select={@confidant = value}
       >
         view label(choice) {
-          <span class="choice">
-            if choice is some(id) {
-              {name_of(board, id)}
-              <UnreadBadge count={unread_from(unread, id)}/>
-            } else {
-              <Icon name={icons.users}/>
-              "The table"
-            }
-          </span>
+          if choice is some(id) {
+            {name_of(board, id)}
+            <UnreadBadge count={unread_from(unread, id)}/>
+          } else {
+            <Icon name={icons.users}/>
+            "The table"
+          }
         }
       </tabs.Tabs>
     }

@@ -1,7 +1,7 @@
 .unread {
   position: absolute;
-  top: 0;
-  inset-inline-end: 0;
+  top: var(--unread-inset, -0.45rem);
+  inset-inline-end: var(--unread-inset, -0.3rem);
   min-width: 1.15rem;
   padding-inline: 0.25rem;
   border-radius: 1rem;
