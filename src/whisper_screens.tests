@@ -244,3 +244,39 @@ test "what was shown during an outage counts as read once it's over" {
     expect becomes_true(40s, () => bo.unread_from(ann) == 0)
   })
 }
+
+test "a whisper that was shown is read, even if its conversation is left at once" {
+  set_time_limit(2m)
+  play(() => {
+    (ann, bo, _, _, _) = five_in_round_one()
+    tab = bo.open_tab()
+    choose(tab, "Ann")
+    for text in ["One", "Two"] {
+      ann.whisper(bo, text)
+      expect becomes_true(1s, () => shown_lines(tab).last() == text)
+    }
+
+    choose(tab, "Cy")
+    ann.whisper(bo, "Three")
+    wait(3s)
+    expect bo.unread_from(ann) == 1
+  })
+}
+
+test "a flood of whispers doesn't use up the calls of the player who's reading them" {
+  set_time_limit(2m)
+  play(() => {
+    (ann, bo, _, _, _) = five_in_round_one()
+    tabs = List.filled_by(3, _ => bo.open_tab())
+    for tab in tabs { choose(tab, "Ann") }
+    for number in 1..=120 {
+      ann.whisper(bo, "{number}")
+      wait(60ms)
+    }
+
+    bo.set_ready(true)
+    wait(2s)
+    expect not tabs.any(tab => tab.received_text().contains("too quickly"))
+    expect bo.unread_from(ann) == 0
+  })
+}

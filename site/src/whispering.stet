@@ -14,10 +14,35 @@ pub view Conversation(
   is_open: Bool,
 ) {
   var sent_count = 0
+  var read_through = 0
+
+  // This waits between calls, or a flood of whispers would use up those that the reader is allowed.
+  // Nobody pressed anything, so a failure isn't shown, and is just tried again.
+  task save_reading {
+    var saved = 0
+    loop {
+      await until @read_through > saved
+      number = @read_through
+      saved = {
+        await Server.whispers.mark_read(board.code, other.id, number)
+        number
+      } catch _ {
+        saved
+      }
+
+      await sleep(1s)
+    }
+  }
 
   <div class="stack" hidden={not is_open}>
     if is_open {
-      <Lines board={board} other={other} has_unread={has_unread} sent_count={@sent_count}/>
+      <Lines
+        board={board}
+        other={other}
+        has_unread={has_unread}
+        sent_count={@sent_count}
+        on.read={@read_through = value}
+      />
     }
     // allow(unchecked-edit): The field always starts empty, and a whisper replaces nothing.
     <form
@@ -36,7 +61,7 @@ pub view Conversation(
   </div>
 }
 
-view Lines(board: Board, other: Seat, has_unread: Bool, sent_count: Int) {
+view Lines(board: Board, other: Seat, has_unread: Bool, sent_count: Int, on.read: Int) {
   live lines = Server.whispers.lines(board.code, other.id)
   live last_shown = @lines?.last()?.number
 
@@ -44,16 +69,7 @@ view Lines(board: Board, other: Seat, has_unread: Bool, sent_count: Int) {
     run while has_unread and tab.visible
     restart on @last_shown
 
-    number = @last_shown else return
-    loop {
-      await Server.whispers.mark_read(board.code, other.id, number) catch _ {
-        // Nobody pressed anything, so there's nobody to tell, and they can't try again themselves.
-        await sleep(5s)
-        continue
-      }
-
-      return
-    }
+    if @last_shown is some(number) { on.read(number) }
   }
 
   <ChatLog label="Whispers with {other.name}" sent_count={sent_count}>
