@@ -19,6 +19,10 @@ class Player:
         )
         return json.load(self.browser.open(request, timeout=30))
 
+    def call_slowly(self, export, **arguments):
+        time.sleep(0.05)  # An account may make 20 calls a second.
+        return self.call(export, **arguments)
+
     def board(self, code):
         return self.call("board/visit", typed_code=code)["inside"]
 
@@ -58,6 +62,30 @@ def play(pool):
         assert len(board["tests"]) == 24 and not board.get("results")
         assert sum(1 for test in board["tests"] if test.get("color")) == 4
 
+    # Every conversation gets all the tips that it can, and 52 of the longest whispers.
+    def confide(seat):
+        for other in set(range(12)) - {seat}:
+            to = {"code": code, "player_id": ids[other]}
+            for number in range(1, 5):
+                if other != (2 * number + 1 - seat) % 12:
+                    players[seat].call_slowly("tips/give", **to, round=number, color="purple")
+            for _ in range(26):
+                players[seat].call_slowly("whispers/send", **to, text="🧪" * 280)
+
+    def catches_up(seat):
+        player = players[seat]
+        assert len(player.call("tips/known", code=code)) == 80
+        for unread in player.call("whispers/unread", code=code):
+            to = {"code": code, "player_id": unread["player_id"]}
+            lines = player.call_slowly("whispers/lines", **to)
+            assert sum(1 for line in lines if "whisper" in line["said"]) == 50
+            assert unread["count"] == sum(1 for line in lines if not line["is_mine"])
+            player.call_slowly("whispers/mark_read", **to, number=lines[-1]["number"])
+        assert [unread["count"] for unread in player.call("whispers/unread", code=code)] == [0] * 11
+
+    everyone(confide)
+    everyone(catches_up)
+
     def hears_last_call(seat):
         assert players[seat].board(code)["has_last_call"]
         assert 0 < players[seat].call("pace/countdown", code=code)["seconds"] <= 60
@@ -66,6 +94,7 @@ def play(pool):
     everyone(hears_last_call)
     everyone(lambda seat: invite_partner(seat, "pairing", 0))
     check_reveal(players[5].board(code))
+    assert len(players[5].call("tips/known", code=code)) == 12 * 4 * 10
 
 
 def check_reveal(board):
