@@ -109,6 +109,22 @@ pub fn confidants(db: State, user: User, code: Str) -> List<PlayerId> {
   found.players.keys().filter(id => id != user.id and not found.is_bot(id))
 }
 
+// For the claims about whispers and tips: whether these two people may have a conversation.
+pub spec fn may_confide(db: State, user: User, code: Str, other: Str) -> Bool {
+  db.games.row(code) is some(found)
+    and found.stage is not :lobby
+    and user.id != other
+    and found.players.get(user.id)?.is_bot == false
+    and found.players.get(other)?.is_bot == false
+}
+
+// For those claims too: whether a change saved nothing but their conversation, so nothing in the
+// play.
+pub spec fn saved_only_between(was: State, now: State, user: User, code: Str, other: Str) -> Bool {
+  identical(now, State { ..was, conversations: now.conversations })
+    and now.conversations.differs_only_at(was.conversations, key_for(code, user.id, other))
+}
+
 pub fn conversation(db: State, user: User, code: Str, other: Str) -> Conversation {
   found = game_to_play(db, user, code)
   found.check_dealt()
@@ -117,7 +133,10 @@ pub fn conversation(db: State, user: User, code: Str, other: Str) -> Conversatio
   }
 
   if not found.has_member(other) { fail calls.invalid("That player isn't in this game.") }
-  if found.is_bot(other) { fail calls.invalid("Bots don't get whispers or tips.") }
+  if found.is_bot(user.id) or found.is_bot(other) {
+    fail calls.invalid("Bots don't send or get whispers or tips.")
+  }
+
   if not found.players.has(other) {
     fail calls.invalid("A host with no seat doesn't get whispers or tips.")
   }
@@ -136,21 +155,28 @@ pub fn save_conversation(
   db.conversations.put(key_for(code, user.id, other), Private(code, said))
 }
 
-// They're in the order of their senders' seats, and then their listeners'.
 pub fn known_tips(db: State, user: User, code: Str) -> List<KnownTip> {
-  found = game(db, user, code)
-  seats = found.players.keys()
-  pairs = seats.flat_map(from => seats.map(to => (copy from, copy to)))
-  visible = pairs.filter(((from, to)) => found.stage is :over or from == user.id or to == user.id)
-  visible.flat_map(((from, to)) => tips_told(db, code, from, to))
+  open_pairs(game(db, user, code), user).flat_map(((from, to)) => tips_told(db, code, from, to))
 }
 
-fn tips_told(db: State, code: Str, from: Str, to: Str) -> List<KnownTip> {
+// Each sender and listener whose tips the user may see, in the order of the seats.
+pub fn open_pairs(found: Game, user: User) -> List<(PlayerId, PlayerId)> {
+  claim every pair in result {
+    found.stage is :over or pair.0 == user.id or pair.1 == user.id
+  }
+
+  seats = found.players.keys()
+  pairs = seats.flat_map(from => seats.map(to => (copy from, copy to)))
+  pairs.filter(((from, to)) => found.stage is :over or from == user.id or to == user.id)
+}
+
+// This is only for `known_tips`, and for the proofs about it.
+pub fn tips_told(db: State, code: Str, from: Str, to: Str) -> List<KnownTip> {
   db.conversations.read(key_for(code, from, to), stored => {
     between = stored.read(private_rows.read_as(stored.owner)) else panic("that's its owner")
     between.tips
+      .map(it => KnownTip { from: it.from, to, round: it.round, color: it.color })
       .filter(it => it.from == from)
-      .map(it => KnownTip { from, to, round: it.round, color: it.color })
   }) else []
 }
 

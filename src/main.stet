@@ -19,9 +19,12 @@ import ./deal
 import ./dealer { Dealer }
 import ./disclosure  // so that its proof is checked
 import ./history
+import ./privacy  // so that its proof is checked
 import ./routes
 import ./secrecy  // so that its proof is checked
 import ./state { database }
+import ./tips
+import ./whispers
 
 // Nothing else can look inside a jar or a conversation, or make one up to compare with a saved one.
 claim never uses private_rows.read_as except [
@@ -45,6 +48,23 @@ claim never uses access.own_sight except [board.visit, history.mine]
 // No other file's exports call them, so a move can't copy a color to where others would see it.
 claim never uses board.visit except [board.add_routes]
 claim never uses history.mine except [history.add_routes]
+
+// These are the only exports that look inside a conversation, and privacy.stet has proofs for each.
+claim never uses access.conversation except [
+  whispers.lines,
+  whispers.unread,
+  whispers.send,
+  whispers.mark_read,
+  tips.give,
+]
+
+claim never uses access.save_conversation except [whispers.send, whispers.mark_read, tips.give]
+claim never uses access.known_tips except [tips.known]
+
+// No other file's exports call those that read one, and nor do the bots.
+claim never uses whispers.lines except [whispers.add_routes]
+claim never uses whispers.unread except [whispers.add_routes]
+claim never uses tips.known except [tips.add_routes]
 
 fn main() {
   system.private_file_modes()  // so that this machine's other users can't read what it saves

@@ -131,8 +131,8 @@ fn sign_of_total(jars: Jars, mix: Mix) -> Int? {
   ((try jars.get(mix.first)) + (try jars.get(mix.second))).clamp(-1, 1)
 }
 
-type Outcome<T, E> = replied(T) | refused(E)
+pub type Outcome<T, E> = replied(T) | refused(E)
 
-fn outcome<T, E>(call: fn() -> T fails E) -> Outcome<T, E> {
+pub fn outcome<T, E>(call: fn() -> T fails E) -> Outcome<T, E> {
   :replied(call() catch failure { return :refused(failure) })
 }

@@ -24,6 +24,19 @@ export mutation give(
   round: Round,
   color: Color,
 ) {
+  // Whether it's accepted doesn't depend on the color, and that's saved just as it was given.
+  claim succeeds
+    == (access.may_confide(old db, user, code, player_id)
+      and could_tip(old db, user, code, player_id, round))
+  claim access.saved_only_between(old db, db, user, code, player_id)
+  claim if succeeds {
+    access.conversation(db, user, code, player_id) returns saved
+      and saved.tips.last() is some(last)
+      and last.from == user.id
+      and last.round == round
+      and last.color == color
+  }
+
   var between = access.conversation(db, user, code, player_id)
   game = access.game_to_play(db, user, code)
   game.check_in_play()
@@ -40,4 +53,19 @@ export mutation give(
 
   between.add_tip(user.id, round, color)
   access.save_conversation(edit db, user, code, player_id, between)
+}
+
+// The game isn't over, they tested with someone else in that round, and they haven't told this
+// listener about it.
+spec fn could_tip(db: State, user: User, code: Str, listener: Str, round: Round) -> Bool {
+  db.games.row(code) is some(game)
+    and game.stage is not :over
+    and any mix in game.mixes {
+      mix.stage == :round(round)
+        and (mix.first == user.id or mix.second == user.id)
+        and mix.first != listener
+        and mix.second != listener
+    }
+    and access.conversation(db, user, code, listener) returns earlier
+    and every tip in earlier.tips { tip.from != user.id or tip.round != round }
 }

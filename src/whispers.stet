@@ -31,6 +31,15 @@ export query lines(user: User, db: State, code: Text, player_id: Text) -> List<P
 }
 
 export mutation send(user: User, edit db: State, code: Text, player_id: Text, text: WhisperText) {
+  claim succeeds == access.may_confide(old db, user, code, player_id)
+  claim access.saved_only_between(old db, db, user, code, player_id)
+  claim if succeeds {
+    access.conversation(db, user, code, player_id) returns saved
+      and saved.whispers.last() is some(last)
+      and last.from == user.id
+      and last.text == text
+  }
+
   var between = access.conversation(db, user, code, player_id)
   between.add_whisper(user.id, text)
   access.save_conversation(edit db, user, code, player_id, between)
@@ -50,6 +59,8 @@ export query unread(user: User, db: State, code: Text) -> List<Unread> {
 // `number` is that of the last line that the page has shown, so one that's on its way stays unread.
 export mutation mark_read(user: User, edit db: State, code: Text, player_id: Text, number: Int) {
   run in background  // so that it never holds up a move
+
+  claim access.saved_only_between(old db, db, user, code, player_id)
 
   var between = access.conversation(db, user, code, player_id)
   if number > between.last_number { fail calls.invalid("That hasn't been said yet.") }

@@ -64,7 +64,7 @@ test "only people with seats whisper or tip, and only once the jars are dealt" {
       flo.move_on_to(stage)
       for (from, to, reason) in [
         (ann, ann, "You can't whisper to yourself, or tip yourself off."),
-        (ann, bot, "Bots don't get whispers or tips."),
+        (ann, bot, "Bots don't send or get whispers or tips."),
         (ann, flo, "A host with no seat doesn't get whispers or tips."),
         (flo, ann, "You don't have a jar in this game."),
         (ann, mal, "That player isn't in this game."),

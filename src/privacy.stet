@@ -1,0 +1,204 @@
+// The proofs that a conversation stays between its two players. They cover every export that
+// main.stet lets look inside one. Nothing calls these.
+import server/backend { User }
+import server/private_rows { Private }
+import ../share/chemistry { Color }
+import ../share/stage { Round }
+import ./access
+import ./conversation { Conversation, ConversationKey, Tip }
+import ./game { PlayerId }
+import ./secrecy { outcome }
+import ./state { State }
+import ./tips { KnownTip }
+import ./whispers { PrivateLine, Unread, WhisperText }
+
+// A call of one of those exports, apart from `tips.known`, after its game's code.
+pub type Call =
+  | lines(PlayerId)
+  | unread
+  | whisper(PlayerId, WhisperText)
+  | tip(PlayerId, Round, Color)
+  | mark_read(PlayerId, Int)
+
+type Reply = lines(List<PrivateLine>) | unread(List<Unread>) | saved
+
+fn reply(saved: State, user: User, code: Text, call: Call) -> Reply {
+  var db = copy saved
+
+  // allow(lost-edit): Only a mutation's reply matters here.
+  match call {
+    :lines(other) => return :lines(whispers.lines(user, db, code, other))
+    :unread => return :unread(whispers.unread(user, db, code))
+    :whisper(other, text) => whispers.send(user, edit db, code, other, text)
+    :tip(other, round, color) => tips.give(user, edit db, code, other, round, color)
+    :mark_read(other, number) => whispers.mark_read(user, edit db, code, other, number)
+  }
+
+  :saved
+}
+
+// Take a conversation that the user isn't in, whether it has begun or not. Whatever is said in it,
+// every reply and refusal that they get stays the same.
+pub fn hides_others_conversations(
+  db: State,
+  user: User,
+  code: Text,
+  call: Call,
+  key: ConversationKey,
+  said: Conversation,
+) -> ProofOnly<Bool> fails nothing {
+  claim result
+
+  if user.id == key.1 or user.id == key.2 { return proof_only(true) }
+  changed = with_conversation(db, key, said)
+  prove every other: Text {
+    identical(
+      db.conversations.row(conversation.key_for(code, user.id, other)),
+      changed.conversations.row(conversation.key_for(code, user.id, other)),
+    )
+  }
+
+  prove every other: Text {
+    if access.conversation(changed, user, code, other) returns seen {
+      identical(access.conversation(db, user, code, other), seen)
+    }
+  }
+
+  first = outcome(() => reply(db, user, code, call))
+  second = outcome(() => reply(changed, user, code, call))
+  prove identical(first, second) by { cases call }
+  proof_only(identical(first, second))
+}
+
+// Until its game is over, that goes for their list of tips too.
+pub fn hides_others_tips(
+  db: State,
+  user: User,
+  code: Text,
+  key: ConversationKey,
+  said: Conversation,
+) -> ProofOnly<Bool> fails nothing {
+  claim result
+
+  is_over = db.games.get(key.0) is some(played) and played.stage is :over
+  if is_over or user.id == key.1 or user.id == key.2 { return proof_only(true) }
+  changed = with_conversation(db, key, said)
+  if db.games.get(code) is some(found) {
+    proof tips_agree(db, changed, code, access.open_pairs(found, user))
+  }
+
+  first = outcome(() => tips.known(user, db, code))
+  second = outcome(() => tips.known(user, changed, code))
+  proof_only(identical(first, second))
+}
+
+// Even at the reveal, that list is the same whatever was whispered or read, and however the tips
+// are numbered. Whispers with no tips look just like a conversation that hasn't begun.
+pub fn tips_show_no_whisper(
+  db: State,
+  user: User,
+  code: Text,
+  key: ConversationKey,
+  one: Conversation,
+  other: Conversation,
+) -> ProofOnly<Bool> fails nothing {
+  claim result
+
+  if not has_same_tips(one, other) { return proof_only(true) }
+  var first_db = with_conversation(db, key, one)
+
+  // allow(lost-edit): This copy is only for comparing.
+  if one.tips.is_empty() { first_db.conversations.remove(key) }
+  second_db = with_conversation(db, key, other)
+  prove every to: Text {
+    identical(
+      one.tips.map(it => KnownTip { from: it.from, to, round: it.round, color: it.color }),
+      other.tips.map(it => KnownTip { from: it.from, to, round: it.round, color: it.color }),
+    )
+  }
+
+  if db.games.get(code) is some(found) {
+    proof tips_agree(first_db, second_db, code, access.open_pairs(found, user))
+  }
+
+  first = outcome(() => tips.known(user, first_db, code))
+  second = outcome(() => tips.known(user, second_db, code))
+  proof_only(identical(first, second))
+}
+
+fn has_same_tips(one: Conversation, other: Conversation) -> Bool {
+  one.tips.size == other.tips.size and every i in 0..one.tips.size {
+    Tip { ..one.tips[i], number: 0 } == Tip { ..other.tips[i], number: 0 }
+  }
+}
+
+// What someone else has read makes no difference, even in the user's own conversation.
+pub fn hides_what_others_have_read(
+  db: State,
+  user: User,
+  code: Text,
+  call: Call,
+  key: ConversationKey,
+  said: Conversation,
+  reader: Text,
+  mark: Int,
+) -> ProofOnly<Bool> fails nothing {
+  claim result
+
+  if reader == user.id { return proof_only(true) }
+  var marked = copy said
+  marked.read_through[reader] = mark
+  (first_db, second_db) = (with_conversation(db, key, said), with_conversation(db, key, marked))
+  prove said.unread_by(user.id) == marked.unread_by(user.id)
+  prove every other: Text {
+    if access.conversation(second_db, user, code, other) returns seen {
+      access.conversation(first_db, user, code, other).unread_by(user.id) == seen.unread_by(user.id)
+    }
+  }
+
+  prove every other: Text {
+    if access.conversation(second_db, user, code, other) returns seen {
+      access.conversation(first_db, user, code, other) returns was
+        and identical(was.whispers, seen.whispers)
+        and identical(was.tips, seen.tips)
+        and was.last_number == seen.last_number
+    }
+  }
+
+  first = outcome(() => reply(first_db, user, code, call))
+  second = outcome(() => reply(second_db, user, code, call))
+  prove if call is :lines(_) { identical(first, second) }
+  prove if call is :whisper(_, _) { identical(first, second) }
+  prove if call is :tip(_, _, _) { identical(first, second) }
+  prove if call is :mark_read(_, _) { identical(first, second) }
+  prove if call is :unread { identical(first, second) }
+  prove identical(first, second) by { cases call }
+  proof_only(identical(first, second))
+}
+
+proof fn tips_agree(one: State, other: State, code: Str, pairs: [(PlayerId, PlayerId)]) {
+  require every pair in pairs {
+    identical(
+      access.tips_told(one, code, pair.0, pair.1),
+      access.tips_told(other, code, pair.0, pair.1),
+    )
+  }
+
+  claim identical(
+    pairs.flat_map(((from, to)) => access.tips_told(one, code, from, to)),
+    pairs.flat_map(((from, to)) => access.tips_told(other, code, from, to)),
+  )
+
+  flat_map_same(
+    pairs,
+    ((from, to)) => access.tips_told(one, code, from, to),
+    pairs,
+    ((from, to)) => access.tips_told(other, code, from, to),
+  )
+}
+
+fn with_conversation(db: State, key: ConversationKey, said: Conversation) -> State {
+  var changed = copy db
+  changed.conversations.put(key, Private(key.0, said))
+  changed
+}
