@@ -188,13 +188,6 @@ proof fn tips_agree(one: State, other: State, code: Str, pairs: [(PlayerId, Play
     pairs.flat_map(((from, to)) => access.tips_told(one, code, from, to)),
     pairs.flat_map(((from, to)) => access.tips_told(other, code, from, to)),
   )
-
-  flat_map_same(
-    pairs,
-    ((from, to)) => access.tips_told(one, code, from, to),
-    pairs,
-    ((from, to)) => access.tips_told(other, code, from, to),
-  )
 }
 
 fn with_conversation(db: State, key: ConversationKey, said: Conversation) -> State {
