@@ -8,7 +8,7 @@ import ./access
 import ./conversation { Conversation, ConversationKey, Tip }
 import ./game { PlayerId }
 import ./secrecy { outcome }
-import ./state { State }
+import ./state { Jars, State }
 import ./tips { KnownTip }
 import ./whispers { PrivateLine, Unread, WhisperText }
 
@@ -174,6 +174,47 @@ pub fn hides_what_others_have_read(
   prove if call is :unread { identical(first, second) }
   prove identical(first, second) by { cases call }
   proof_only(identical(first, second))
+}
+
+// None of those exports gives anything away about the jars, such as whether a tip is true.
+pub fn ignores_the_jars(
+  db: State,
+  user: User,
+  code: Text,
+  call: Call,
+  dealt_code: Text,
+  jars: Jars,
+) -> ProofOnly<Bool> fails nothing {
+  claim result
+
+  var changed = copy db
+
+  // allow(lost-edit): This copy is only for comparing.
+  changed.jars.put(dealt_code, Private(dealt_code, jars))
+  first = outcome(() => reply(db, user, code, call))
+  second = outcome(() => reply(changed, user, code, call))
+  first_tips = outcome(() => tips.known(user, db, code))
+  second_tips = outcome(() => tips.known(user, changed, code))
+  proof_only(identical(first, second) and identical(first_tips, second_tips))
+}
+
+// Likewise, what a person or a bot is shown of the jars has nothing from any conversation.
+pub fn sights_ignore_conversations(
+  db: State,
+  user: User,
+  bot: Text,
+  code: Text,
+  key: ConversationKey,
+  said: Conversation,
+) -> ProofOnly<Bool> fails nothing {
+  claim result
+
+  changed = with_conversation(db, key, said)
+  first = outcome(() => access.own_sight(db, user, code))
+  second = outcome(() => access.own_sight(changed, user, code))
+  (first_bots, second_bots) =
+    (access.bot_sight(db, code, bot), access.bot_sight(changed, code, bot))
+  proof_only(identical(first, second) and identical(first_bots, second_bots))
 }
 
 proof fn tips_agree(one: State, other: State, code: Str, pairs: [(PlayerId, PlayerId)]) {

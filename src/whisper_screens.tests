@@ -162,7 +162,8 @@ test "a background tab tells of a whisper, which is read only when the tab is sh
     (ann, bo, cy, di, ed) = five_in_round_one()
     (anns, bos) = (ann.open_tab(), bo.open_tab())
     others = [cy, di, ed].map(friend => friend.open_tab())
-    screens = others.map(tab => tab.screen())
+    wait(1s)
+    received = others.map(tab => tab.received_text())
     bos.click("Whisper to Ann")
     bos.hide()
     anns.click("Whisper to Bo")
@@ -172,17 +173,17 @@ test "a background tab tells of a whisper, which is read only when the tab is sh
     wait(10s)
     expect bo.unread_from(ann) == 1 and counts_for(bos, "Ann") == ["1 unread", "Ann 1 unread"]
 
-    before = anns.screen()
+    before = anns.received_text()
     bos.show()
     wait(1s)
     expect bo.unread_from(ann) == 0 and counts_for(bos, "Ann") == ["Ann"]
-    expect bos.title() == "Round 1" and anns.screen() == before
+    expect bos.title() == "Round 1" and anns.received_text() == before
 
     bos.type("Message to Ann", "Agreed")
     bos.press("enter")
     wait(1s)
     expect shown_lines(anns) == ["Let's both say pink", "Agreed"] and ann.unread_from(bo) == 0
-    expect others.map(tab => tab.screen()) == screens
+    expect others.map(tab => tab.received_text()) == received
   })
 }
 
