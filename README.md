@@ -2,7 +2,7 @@
 
 A pairing game for 4 to 12 friends, each on their own phone or computer. Everyone is dealt a jar with a hidden strength, from a sour acid to a base. For four rounds, pairs agree to mix samples in cabbage juice, see the color in private, and tell the table the truth or a fib. Then everyone pairs off, and the pair closest to neutral wins.
 
-Players get a private notebook with the odds for their own jar, a map of who said what, and a chat. A host who plays has to give a last call, 60 seconds before cutting the pairing off short. The reveal shows every jar and every fib. Bots can fill a table, so you can try it alone: create an account, set up a table, and add three.
+Players get a private notebook with the odds for their own jar, a map of who said what, and a chat. Any two can also whisper, which stays private for good, or trade tips about their tests. A host who plays has to give a last call, 60 seconds before cutting the pairing off short. The reveal shows every jar, every tip and every fib. Bots can fill a table, so you can try it alone: create an account, set up a table, and add three.
 
     stet run --watch    # serves it at http://127.0.0.1:8081, with no settings and no data
     stet prove          # proves the claims
@@ -14,7 +14,7 @@ NOTES.md has the rules in full, and what was decided where SPEC.md is silent.
 
 Each proof trusts Stet's libraries, such as the store and the sign-in, and stops at what the server sends. None is about the page.
 
-**Proved for every change that the server can save,** whether a person or a bot makes it (src/state.stet and src/fair_play.stet). No change may skip these proofs.
+**Proved for every change that the server can save,** whether a person or a bot makes it (src/state.stet, src/fair_play.stet and src/fair_talk.stet). No change may skip these proofs.
 - A test or a chosen pair needs both players' consent, given for that partner and that stage. The server gives a bot's.
 - Nobody hosts, sits down, invites, declines, reports, talks or gets ready in someone else's name. A player reports only their own tests, each once.
 - An invitation stands until its sender takes it back, its guest says no, either of them mixes, or the stage ends.
@@ -23,21 +23,26 @@ Each proof trusts Stet's libraries, such as the store and the sign-in, and stops
 - The seats stay in the order that people sat down. Only the host deals, and nobody comes or goes after that. A dealt game has 4 to 12 players, and one jar for each. A new release also checks those numbers for the games that are already saved.
 - A jar never changes once it's dealt, and a test, a chosen pair or a report is never changed or taken back. A host can still call off a whole game before the reveal.
 - A message is never edited, and is deleted only with its game or if 200 are left.
+- Only its two players change a conversation, and both are people with seats in a dealt game. Neither whispers, tips or reads in the other's name. A conversation goes with its game, and no sooner.
+- A whisper is never edited, and a new one pushes out only the oldest of 50. A tip is never changed or dropped. It comes before the reveal, is about its sender's own test with someone other than the listener, and is their first to that listener about that test.
 - No person's change delays or cancels a turn that the bots have coming.
 - Nobody opens a game while they host 20 unfinished ones, or after finishing 200 in a day. Counting those games is only tested.
 
-**Proved about secrets** (src/secrecy.stet, and the claims in src/main.stet):
+**Proved about secrets** (src/secrecy.stet, src/privacy.stet, and the claims in src/main.stet):
 - Once the jars are dealt, only two exports can look in them: a game's screen, and a person's list of games. Until a game is over, each sends the same reply or refusal for any two deals in which the viewer's own tests have the same colors. So neither gives away a strength, or another test's color. The deal saves the strengths in the jars and nowhere else.
 - A bot is shown only the colors of its own tests, and no export can ask what a bot was shown. Its moves do depend on those colors, as a person's would, so its reports and its choice of a partner can hint at them, as NOTES.md says.
 - The function that makes a game's screen ignores invitations between other players. Someone who isn't in a game doesn't get that screen, its table talk or its countdown.
+- Only the six exports for whispers and tips can look inside a conversation. Each gives someone who isn't in it the same reply or refusal whatever has been said there, or if nothing has. The one exception is the list of tips at the reveal, and that's the same whatever was whispered or read.
+- Those six answer the same for any deal, so they can't show whether a tip is true. What someone else has read makes no difference to their answers either.
 - None of this covers how long a reply takes, or when it comes.
 
-**Proved about what's accepted** (src/moves.stet, src/pace.stet, src/lobby.stet and src/deal.stet):
+**Proved about what's accepted** (src/moves.stet, src/pace.stet, src/lobby.stet, src/deal.stet, src/whispers.stet and src/tips.stet):
 - A player can invite any other while both are free, and accept an open invitation. They can say no or take an invitation back, and then it can't be accepted.
 - A tester's first report is accepted in any color until the reveal, and is saved as they gave it.
 - The last player's Ready ends the stage. Any player can end one after ten minutes. The host can always end a round, and one with no seat can always end the pairing off. One who plays can always give a last call there, and end it from 60 seconds later. Inviting, answering, taking back or reporting never ends a stage for a person who wasn't ready, unless they've paired off for good.
 - Anyone who is signed in and has the code can sit down while there's room, and the host's deal is saved if the table is as they saw it.
 - When a rematch is accepted, it's a game of the host's that isn't over, and the old game links to it.
+- From the deal on, a person with a seat can whisper to any other. A tip that the rules above allow is accepted in any color. Each is saved as it was given, and whispering, tipping and reading change nothing but that one conversation.
 - These are about calls that don't panic. The functions in src/mixing.stet that invite, accept and report are proved never to.
 
 **Proved about the screen that the server sends** (src/disclosure.stet, src/results.stet and src/scoring.stet):
@@ -49,19 +54,22 @@ Each proof trusts Stet's libraries, such as the store and the sign-in, and stops
 
 **Only tested:**
 - That no other reply or refusal gives an invitation away, and that strangers are kept out of the other exports.
+- That no other export gives away that a conversation exists. The proofs only keep them from looking inside one.
+- That two players are shown their whole conversation in order, their unread counts, and that the reveal lists every tip. src/model.tests checks these too.
 - The seats on a game's screen, the seconds that are left of a last call, places after the first, a person's list of games, that a new test clears its testers' readiness, and that the last pair to choose ends the game. src/model.tests compares these with a plain model, on generated games.
 - That the deal is even, that the host can ask for one with as few as 4 players or as many as 12, that there are four rounds, that the message which goes is the oldest, and that someone under the limits can open a game.
 - The bots' choices and how often they fib, that they never hold up a game, and that nobody can keep them too busy to answer others.
 - That nobody can take a bot's name or another person's, even in another case or with extra spaces, and the limit on an account's calls.
-- The notebook's odds, and everything that the page shows, such as a last call's banner, the names on the map, and that half-typed talk stays in its box.
+- The notebook's odds, and everything that the page shows, such as a last call's banner, the names on the map, which tips are marked false, when a conversation counts as read, and that what's half typed stays in its own box.
 - Races, lost replies and restarts.
 
 ## Finding your way
 - src/game.stet is a game as it's saved, src/mixing.stet has the moves, and src/board.stet is what one person is shown. src/access.stet says who may see and do what.
+- src/conversation.stet is two players' whispers and tips as they're saved, and src/whispers.stet and src/tips.stet have their exports.
 - site/ is the page, which starts in site/src/app.stet. share/ has what both sides use.
 - The .tests files are the tests, and src/party.tests has their helpers.
 
-The page uses Stet's look, dialogs, toasts, icons, avatars, relative times and, for the final ranking, extra/data_table. The reports and a person's games are short lists with nothing to sort, so they don't use that table. The sign-in card keeps to the look's segmented buttons in place of widgets/tabs. A last call is the look's alert, since a toast goes away, and it counts from the server's seconds, since a relative time goes by the device's clock.
+The page uses Stet's look, dialogs, toasts, tabs, icons, avatars, relative times and, for the final ranking, extra/data_table. The reports and a person's games are short lists with nothing to sort, so they don't use that table. The sign-in card keeps to the look's segmented buttons in place of widgets/tabs. A last call is the look's alert, since a toast goes away, and it counts from the server's seconds, since a relative time goes by the device's clock.
 
 ## Putting it online
 Stet's pages are experimental. For a hosting service, run `stet release --verify --target x86_64-linux-gnu` and then `stet deploy docker`, which adds a Dockerfile and out/backup. Ship everything in out/, and give it these settings.
@@ -69,8 +77,8 @@ Stet's pages are experimental. For a hosting service, run `stet release --verify
 - STET_BEHIND_PROXY=https says that a proxy in front of it handles TLS. With no proxy, as on a local network, set it to `none`. Passwords and cookies then travel unencrypted.
 - DATA is the folder that it saves in, which has to be on a disk that lasts. After the first start, set DATA_THERE=1, so that it won't start empty if that disk is missing. Back it up with `out/backup --from FOLDER --to NEW_FOLDER`, and never with cp.
 
-Anyone can create an account. The server sends no mail and has no admin, so a lost password can't be reset. Whoever can read DATA can read the jars. Finished games are kept for good, in memory as well as on disk.
+Anyone can create an account. The server sends no mail and has no admin, so a lost password can't be reset. Whoever can read DATA can read the jars and the whispers. Finished games are kept for good with their conversations, in memory as well as on disk.
 
 The game is for friends, and has two limits that matter if strangers can reach it.
-- **Anyone may create any number of accounts,** up to 600 an hour from one address, and every other limit is for one account. Each can add about 60 MB of finished games a day, and try 40 codes a second. So someone with many can fill the server, or find a table and read its talk.
-- **A name may imitate another with letters that look alike.** Ann with a Cyrillic А is a separate account that looks the same. The host can remove a double before the deal.
+- **Anyone may create any number of accounts,** up to 600 an hour from one address, and every other limit is for one account. Each can add about 60 MB of finished games a day by itself, and try 40 codes a second. A full table's 66 conversations can hold about 5 MB more, so twelve accounts together can add about 1 GB a day, and more if they have others to host for them. So someone with many can fill the server, or find a table and read its talk, though not its other players' whispers.
+- **A name may imitate another with letters that look alike.** Ann with a Cyrillic А is a separate account that looks the same, and could be sent a whisper that's meant for her. The host can remove a double before the deal.
