@@ -187,6 +187,25 @@ test "all six see the last call and its seconds, and the host can go on once the
   })
 }
 
+test "no second of a last call is drawn out, whenever the server's count comes" with test_tabs {
+  set_time_limit(2m)
+  lag = each(0ms, 300ms, 700ms, 1200ms)
+  play(() => {
+    (ann, bo, _, di, ed, _) = six_pairing_off()
+    tab = bo.open_tab()
+    wait(lag)
+    ann.give_last_call()
+    expect becomes_true(500ms, () => counts(tab, "Ann can end the pairing off in 60 seconds."))
+    end = Clock.now() + 60s + 50ms
+    for left in reverse 52..60 {
+      wait(end - 1s * left - Clock.now())
+      expect counts(tab, "Ann can end the pairing off in {left} seconds.")
+      wait(600ms)
+      di.whisper(ed, "Hurry")
+    }
+  })
+}
+
 test "a tab that's opened late counts only what's left, up to the ten minutes" with test_tabs {
   set_time_limit(2m)
   (before, left) = each((0s, 40), (9m + 30s, 10))

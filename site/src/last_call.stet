@@ -9,15 +9,21 @@ pub view LastCall(board: Board, title: Str) {
   var shown: Countdown? = none
   live seconds = @shown?.seconds else 0
 
-  // The server's count comes only every few seconds, so this fills in between.
-  task count_down {
+  // A count that agrees with what's shown is ignored, or it would start that second over.
+  task catch_up {
     restart on @counted
 
     some(some(latest)) = @counted else return
-    for left in reverse 0..=latest.seconds {
-      @shown = Countdown { ..latest, seconds: left }
-      await sleep(1s)
-    }
+    if @shown is none or latest.seconds < @seconds { @shown = latest }
+  }
+
+  // The server's count comes only every few seconds, so this fills in between.
+  task count_down {
+    run while @seconds > 0
+    restart on @seconds
+
+    await sleep(1s)
+    @shown = @shown.map(it => Countdown { ..it, seconds: it.seconds - 1 })
   }
 
   <title>"Last call{if @seconds > 0 { ", {@seconds} s" } else { "" }}! {title}"</title>
