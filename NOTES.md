@@ -1,7 +1,7 @@
 # Notes
 
 ## Open questions about the spec
-There are none.
+- **Should a private move end a player's quiet for the whole table?** The count is to start again "whenever the player is heard from". But a note that went with nothing to show for it would tell everyone of an invitation, a whisper or a tip, against rules 6 and 22. Those rules are kept, by rule 31. So a player who only invites or whispers to others still looks quiet to the rest, the host included.
 
 ## Rules that must always hold
 
@@ -44,6 +44,11 @@ There are none.
 27. Whispering, tipping and reading change nothing in the play: no invitation, readiness, report, pair, clock or bot's turn.
 28. Whispers and tips go with a game that's called off, and don't carry into a rematch.
 
+### Who has gone quiet
+29. Being quiet changes nothing in the play. It costs nobody a turn, and gives nobody a right to end a stage sooner.
+30. The minutes are the same after a reload or a restart, whatever a device's clock says.
+31. A note gives away no secret. An invitation, a no, a whisper or a tip starts its sender's count again only for the player who gets it. Reading counts for nobody.
+
 ## Other rules that a user would notice
 - An account is a name of up to 16 characters and a password. No two names are the same, whatever their case. A new name can't be a bot's or You, or have two spaces in a row. Letters that only look alike are allowed, so Ann with a Cyrillic А is another account. There is no mail, so a lost password can't be reset.
 - One person can host up to 20 unfinished games. Someone who has hosted or played 200 that ended in the last 24 hours can't open another, but can still join one.
@@ -65,6 +70,11 @@ There are none.
 - A whisper of nothing but spaces is blank, whatever kind of spaces they are.
 - A tip is apart from the report, and may differ from it and from tips to others. It's sent from the conversation, after a warning that everyone will see it at the reveal. It shows there, in order, and beside its test, marked as private. "Someone fibs", the map and the notebook's odds ignore tips, and "The fibs" counts them apart from reports.
 - A player sees how many whispers and tips from each other player they haven't read, not counting whispers that were dropped. Only having that conversation open in a tab that's showing reads them, so seeing a tip beside its test doesn't. The counts are the same on every device.
+- During the rounds and the pairing off, a card says "Quiet for 2 min" once its player hasn't been heard from in that game for two minutes. It counts whole minutes, rounded down, and from 60 says "Quiet for over an hour". A host with no seat sees the notes too. There's none on a bot's card, on the viewer's own, or for a player who's ready.
+- A note comes, counts up and goes within five seconds, with no reload, and moves no button.
+- The count starts at the deal. It starts again for the whole table with a report, a line of talk, Ready, "I'm not ready", a last call or anyone's "Don't wait", and for both players with a test. Having the game open, a refused move and anything in another game don't count.
+- Taking back an open invitation counts for its guest alone. So does replacing it, so that the guest can't tell which happened.
+- A new stage starts the count again for those who were ready, and for the others it runs on. In a game that was saved before there were notes, it starts from the beginning of the stage that the game was then in.
 - The first screen lists every unfinished game that someone is in, and their last 20 finished ones. An older one still opens by its link.
 - After the reveal, the host can open a rematch. It has the same bots, and the other players are offered a link to it. Play again leads to that same game until it's over or called off, and then opens a new one.
 - While a game's tab is in the background, its title keeps up with the stage, any invitation and any last call, as often as the browser allows. If there's no invitation or last call, it says how many whispers and tips are unread.
