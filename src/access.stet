@@ -83,6 +83,13 @@ pub fn check_may_move_on(found: Game, user: User, now: Moment) {
   )
 }
 
+// The other people whom the stage is waiting for, in the order of the seats.
+pub fn awaited(found: Game, user: User) -> List<PlayerId> {
+  if not found.stage.is_in_play() { return [] }
+  found.players.keys()
+    .filter(id => id != user.id and not found.is_bot(id) and not found.is_ready(id))
+}
+
 // Each comes with its code, and the newest is first.
 pub fn open_games(db: State, user: User) -> List<(Text, Game)> {
   db.games.all_by(it => it.open_by_member).under(user.id).reversed().to_list()

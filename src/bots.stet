@@ -37,7 +37,10 @@ fn take_turn(edit db: State, edit tx: Tx, code: Str) {
   var game = db.games.get(code) else panic("a row that's due is there")
   game.bots_due = none
   if first_move(db, code, game) is some((bot, move)) {
-    make(edit game, bot, move) catch _ { panic("a bot only makes a move that its board offers") }
+    make(edit game, bot, move, tx.now) catch _ {
+      panic("a bot only makes a move that its board offers")
+    }
+
     game.follow_move(tx.now)
   }
 
@@ -65,10 +68,10 @@ fn first_move(db: State, code: Str, game: Game) -> (PlayerId, Move)? {
   refusal
 }
 
-fn make(edit game: Game, bot: Str, move: Move) {
+fn make(edit game: Game, bot: Str, move: Move, now: Moment) {
   match move {
-    :invite(other) => mixing.invite(edit game, bot, other)
-    :accept(other) => mixing.accept(edit game, bot, other)
+    :invite(other) => mixing.invite(edit game, bot, other, now)
+    :accept(other) => mixing.accept(edit game, bot, other, now)
     :decline(other) => mixing.decline(edit game, bot, other)
     :report(round, color) => mixing.report(edit game, bot, round, color)
     :get_ready => game.set_ready(bot, true)

@@ -42,7 +42,8 @@ pub data Game {
   reports: List<Report> = [],
   bots_due: Moment? = none,  // when its bots next look for a move
   rematch_code: Text? = none,
-  last_call: Moment? = none,  // when the host gave it, at the pairing off
+  last_call: Moment? = none,             // when the host gave it, at the pairing off
+  heard: Map<PlayerId, Moment> = Map(),  // when the whole table last heard from each
 }
   where players.size <= max_players
     // Nobody joins two tests in one round, or two final pairs.
@@ -83,6 +84,14 @@ pub fn Game.reported_color(self, round: Round, id: Str) -> Color? {
   @reports.first_where(report => report.round == round and report.by == id)?.color
 }
 
+// A game that was saved before these times were kept has none, until it's next played.
+pub fn Game.last_heard(self, id: Str) -> Moment { @heard.get(id) else @stage_began }
+
+// This is only for what the whole table may know of, since everyone sees the player's note go.
+pub fn Game.hear_from(edit self, id: Str, now: Moment) {
+  if @players.has(id) { @heard[id] = now }
+}
+
 // Returns why nobody can sit down, or none if they can.
 pub fn Game.why_closed(self) -> Text? {
   if @stage is not :lobby { return already_dealt }
@@ -114,6 +123,11 @@ pub fn Game.check_stage(self, seen: Stage) {
 }
 
 pub fn Game.begin_next_stage(edit self, now: Moment) {
+  // Those who were only waiting, for the deal or for the others, weren't being quiet.
+  @heard = Map.of(
+    @players.keys(),
+    id => (copy id, if @stage is :lobby or @is_ready(id) { now } else { @last_heard(id) }),
+  )
   @stage = @stage.next()
   @stage_began = now
   @invitations.clear()

@@ -7,17 +7,17 @@ import ./game { Game, Invitation, Mix, Report }
 
 // A player has one invitation out at a time, so this replaces any other. Two who have invited each
 // other have both consented, and mix at once.
-pub fn invite(edit game: Game, from: Str, to: Str) {
+pub fn invite(edit game: Game, from: Str, to: Str, now: Moment) {
   claim succeeds == could_mix(old game, from, to)
   claim never panics
 
   check_can_mix(game, from, to)
-  if game.is_inviting(to, from) { return mix(edit game, to, from) }
+  if game.is_inviting(to, from) { return mix(edit game, to, from, now) }
   withdraw(edit game, from)
   game.invitations.push(Invitation { stage: game.stage, from, to })
 }
 
-pub fn accept(edit game: Game, guest: Str, from: Str) {
+pub fn accept(edit game: Game, guest: Str, from: Str, now: Moment) {
   spec is_invited =
     (old game).invitations.has(Invitation { stage: (old game).stage, from, to: guest })
   claim succeeds == (is_invited and could_mix(old game, guest, from))
@@ -32,7 +32,7 @@ pub fn accept(edit game: Game, guest: Str, from: Str) {
     fail calls.invalid("{game.name_of(from)} isn't inviting you any more.")
   }
 
-  mix(edit game, from, guest)
+  mix(edit game, from, guest, now)
 }
 
 // The invitation is kept, so that whoever sent it sees the answer.
@@ -91,9 +91,11 @@ fn check_can_mix(game: Game, player: Str, other: Str) {
   if not game.is_free(other) { fail calls.invalid("{game.name_of(other)} has {already}.") }
 }
 
-fn mix(edit game: Game, first: Str, second: Str) {
+fn mix(edit game: Game, first: Str, second: Str, now: Moment) {
   made = Mix { stage: game.stage, first, second }
   game.invitations.retain(it => not made.has(it.from) and not made.has(it.to))
   game.ready.retain(id => not made.has(id))  // They need time to see the color.
   game.mixes.push(made)
+  game.hear_from(first, now)
+  game.hear_from(second, now)
 }

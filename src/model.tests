@@ -204,7 +204,7 @@ fn Real.apply(edit self, stage: Stage, action: Action) {
     :accept(who, other) => moves.accept(user(who), edit @db, @now, code, stage, other.name)
     :decline(who, other) => moves.decline(user(who), edit @db, @now, code, stage, other.name)
     :withdraw(who) => moves.withdraw(user(who), edit @db, code, stage)
-    :report(who, round, color) => moves.report(user(who), edit @db, code, round, color)
+    :report(who, round, color) => moves.report(user(who), edit @db, @now, code, round, color)
     :set_ready(who, is_ready) => pace.set_ready(user(who), edit @db, @now, code, stage, is_ready)
     :move_on(who) => pace.move_on(user(who), edit @db, @now, code, stage)
     :last_call(who) => pace.give_last_call(user(who), edit @db, @now, code)

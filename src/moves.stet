@@ -29,7 +29,7 @@ export mutation invite(
 
   var game = access.game_to_play(db, user, code)
   game.check_stage(stage)
-  mixing.invite(edit game, user.id, player_id)
+  mixing.invite(edit game, user.id, player_id, now)
   game.follow_move(now)
   db.games.put(code, game)
 }
@@ -75,7 +75,7 @@ export mutation accept(
 
   var game = access.game_to_play(db, user, code)
   game.check_stage(stage)
-  mixing.accept(edit game, user.id, player_id)
+  mixing.accept(edit game, user.id, player_id, now)
   game.follow_move(now)
   db.games.put(code, game)
 }
@@ -120,7 +120,14 @@ export mutation withdraw(user: User, edit db: State, code: Text, stage: Stage) {
 }
 
 // A test may be reported in a later round too, up to the reveal.
-export mutation report(user: User, edit db: State, code: Text, round: Round, color: Color) {
+export mutation report(
+  user: User,
+  edit db: State,
+  now: Now,
+  code: Text,
+  round: Round,
+  color: Color,
+) {
   // Whether it's accepted doesn't depend on the color, and that's saved just as it was given.
   claim succeeds
     == (old db.games.row(code) is some(was)
@@ -134,5 +141,6 @@ export mutation report(user: User, edit db: State, code: Text, round: Round, col
 
   var game = access.game_to_play(db, user, code)
   mixing.report(edit game, user.id, round, color)
+  game.hear_from(user.id, now)
   db.games.put(code, game)
 }

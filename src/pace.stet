@@ -29,6 +29,7 @@ export mutation set_ready(
   var game = access.game_to_play(db, user, code)
   game.check_stage(stage)
   game.set_ready(user.id, is_ready)
+  game.hear_from(user.id, now)
   game.follow_move(now)
   db.games.put(code, game)
 }
@@ -74,6 +75,7 @@ export mutation move_on(user: User, edit db: State, now: Now, code: Text, stage:
   var game = access.game(db, user, code)
   game.check_stage(stage)
   access.check_may_move_on(game, user, now)
+  game.hear_from(user.id, now)
   game.begin_next_stage(now)
   db.games.put(code, game)
 }
@@ -84,13 +86,16 @@ spec fn owes_no_notice(was: Game, now: Moment) -> Bool {
     or (was.last_call is some(given) and now >= given + 60s)
 }
 
-// Warns the table that the host may soon end the pairing off. Giving it again changes nothing.
+// Warns the table that the host may soon end the pairing off. Giving it again doesn't move it.
 export mutation give_last_call(user: User, edit db: State, now: Now, code: Text) {
   spec playing = access.playing(old db, user, code, :pairing)
   claim succeeds == (playing is some(was) and was.host_id == user.id)
   claim if succeeds and playing is some(was) {
-    db.games.row(code) is some(saved)
-      and identical(saved, Game { ..was, last_call: some(was.last_call else now) })
+    db.games.row(code) is some(saved) and identical(saved, Game {
+      ..was,
+      last_call: some(was.last_call else now),
+      heard: saved.heard,
+    })
   }
 
   var game = access.hosted_game(db, user, code)
@@ -99,7 +104,7 @@ export mutation give_last_call(user: User, edit db: State, now: Now, code: Text)
     fail calls.forbidden("A last call is only for the pairing off, from a host who plays.")
   }
 
-  if game.last_call is not none { return }
-  game.last_call = now
+  if game.last_call is none { game.last_call = now }
+  game.hear_from(user.id, now)
   db.games.put(code, game)
 }

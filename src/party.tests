@@ -11,6 +11,8 @@ import ./dealer { Dealer }
 import ./lobby
 import ./pace
 import ./moves
+import ./quiet
+import ./talk { MessageText }
 import ./tips
 import ./whispers { WhisperText }
 
@@ -101,6 +103,19 @@ pub fn Friend.move_on_to(self, stage: Stage) {
 
     @move_on()
   }
+}
+
+pub fn Friend.say(self, text: Str) {
+  said = MessageText.of(text) else panic("the page would refuse that")
+  @client.send(Server.talk.say(@code, said))
+}
+
+// Who is quiet on their screen, and for how many minutes, as in "Bo 2, Di 5".
+pub fn Friend.notes(self) -> Text {
+  seats = @board().seats
+  @client.send(Server.quiet.notes(@code))
+    .map(it => "{seats.first_where(seat => seat.id == it.player_id)?.name else "?"} {it.minutes}")
+    .join(", ")
 }
 
 pub fn Friend.whisper(self, other: Friend, text: Str) {

@@ -9,6 +9,7 @@ import ./history
 import ./lobby
 import ./pace
 import ./moves
+import ./quiet
 import ./state { database }
 import ./talk
 import ./tips
@@ -29,6 +30,7 @@ pub fn add(edit router: backend.Router) {
   lobby.add_routes(edit router)
   pace.add_routes(edit router)
   moves.add_routes(edit router)
+  quiet.add_routes(edit router)
   talk.add_routes(edit router)
   tips.add_routes(edit router)
   whispers.add_routes(edit router)

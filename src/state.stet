@@ -133,7 +133,7 @@ pub State is saved_state.Stored {
     fair_call =
       all_edits(before, after, (was, now) => fair_play.last_call_is_fair(was, now, actor, at))
     kept_call = tx.keeps_rule(
-      "a host who plays gives the last call, once, at the pairing off, and it's all that changes",
+      "a host who plays gives the last call, once, at the pairing off, and it's no other move",
       fair_call,
     )
     proved require kept_call

@@ -29,4 +29,10 @@ export mutation say(user: User, edit db: State, edit tx: Tx, code: Text, text: M
   message = Message { author_id: user.id, author_name: account.name_of(db, user), text }
   db.messages.insert((code, tx.new_id()), message)
   if db.messages.count_under(code) > max_messages { db.messages.remove((code, earlier[0].0)) }
+
+  var game = access.game(db, user, code)
+  if game.stage.is_in_play() {
+    game.hear_from(user.id, tx.now)
+    db.games.put(code, game)
+  }
 }
