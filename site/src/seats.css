@@ -13,7 +13,11 @@
 
 .seats .mine { border-color: var(--primary) }
 .who { display: grid; overflow-wrap: anywhere }
-.ready { position: absolute; top: -0.7rem; inset-inline-end: 0.5rem }
+
+/* These sit on the card's edge, so that their coming and going moves no button. */
+.ready, .quiet { position: absolute; top: -0.7rem; inset-inline-end: 0.5rem }
+.quiet { font-size: 0.75rem }
+
 button { grid-column: 1 / -1; margin-top: 0.6rem }
 .invite { background: var(--wash); color: var(--primary-text); font-weight: 600 }
 .invite:hover { background: var(--primary); color: var(--primary-foreground) }

@@ -3,6 +3,7 @@
 import icons { Icon }
 import ../../src/board { Board, Seat }
 import ../../src/moves
+import ../../src/quiet
 import ../../src/whispers { Unread }
 import ./glassware { Jar, tint_class }
 import ./move_card { accept, confirm_partner }
@@ -11,6 +12,7 @@ import ./unread { UnreadBadge, unread_from }
 
 pub view Seats(board: Board, unread: List<Unread>, on.whisper: Text) {
   live is_choosing = my_seat(board) is some(mine) and mine.partner is none
+  live notes = Server.quiet.notes(board.code)
 
   <ul class="seats" aria-label="Players">
     for seat in board.seats {
@@ -28,6 +30,8 @@ pub view Seats(board: Board, unread: List<Unread>, on.whisper: Text) {
         </div>
         if seat.is_ready {
           <span class="badge success ready"><Icon name={icons.check}/>"Ready"</span>
+        } else if (@notes else []).first_where(it => it.player_id == seat.id) is some(note) {
+          <span class="badge quiet">{quiet_words(note.minutes)}</span>
         }
         if @is_choosing and not seat.is_me and seat.partner is none {
           <InviteButton board={board} seat={seat}/>
@@ -58,6 +62,10 @@ fn situation(board: Board, seat: Seat) -> Text {
     :they_declined => "Said no thanks"
     :nobody => if seat.is_me { "That's you" } else { "Free" }
   }
+}
+
+fn quiet_words(minutes: Int) -> Text {
+  if minutes < 60 { "Quiet for {minutes} min" } else { "Quiet for over an hour" }
 }
 
 view InviteButton(board: Board, seat: Seat) {
