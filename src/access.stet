@@ -90,6 +90,13 @@ pub fn awaited(found: Game, user: User) -> List<PlayerId> {
     .filter(id => id != user.id and not found.is_bot(id) and not found.is_ready(id))
 }
 
+// When the user last heard from this player, at the table or in private. What passed between others
+// is left out, or the note's going would give it away.
+pub fn last_heard(found: Game, user: User, other: Str) -> Moment {
+  at_table = found.last_heard(other)
+  max(at_table, found.heard_in_private.get((other, user.id)) else at_table)
+}
+
 // Each comes with its code, and the newest is first.
 pub fn open_games(db: State, user: User) -> List<(Text, Game)> {
   db.games.all_by(it => it.open_by_member).under(user.id).reversed().to_list()

@@ -72,7 +72,7 @@ fn make(edit game: Game, bot: Str, move: Move, now: Moment) {
   match move {
     :invite(other) => mixing.invite(edit game, bot, other, now)
     :accept(other) => mixing.accept(edit game, bot, other, now)
-    :decline(other) => mixing.decline(edit game, bot, other)
+    :decline(other) => mixing.decline(edit game, bot, other, now)
     :report(round, color) => mixing.report(edit game, bot, round, color)
     :get_ready => game.set_ready(bot, true)
   }

@@ -209,7 +209,7 @@ fn take_step(edit db: State, stage: Stage, step: Step, now: Moment = Moment.epoc
     :decline_all(who) => for other in Sitter.all {
       moves.decline(backend.fake_user(who.name), edit db, now, game_code, stage, other.name)
     }
-    :withdraw(who) => moves.withdraw(backend.fake_user(who.name), edit db, game_code, stage)
+    :withdraw(who) => moves.withdraw(backend.fake_user(who.name), edit db, now, game_code, stage)
     :set_ready(who, is_ready) =>
       pace.set_ready(backend.fake_user(who.name), edit db, now, game_code, stage, is_ready)
     :one_turn => run_bots(edit db, 1)

@@ -44,6 +44,10 @@ pub data Game {
   rematch_code: Text? = none,
   last_call: Moment? = none,             // when the host gave it, at the pairing off
   heard: Map<PlayerId, Moment> = Map(),  // when the whole table last heard from each
+
+  // When the first last sent, took back or declined an invitation with the second. It's as secret
+  // as the invitation.
+  heard_in_private: Map<(PlayerId, PlayerId), Moment> = Map(),
 }
   where players.size <= max_players
     // Nobody joins two tests in one round, or two final pairs.
@@ -90,6 +94,10 @@ pub fn Game.last_heard(self, id: Str) -> Moment { @heard.get(id) else @stage_beg
 // This is only for what the whole table may know of, since everyone sees the player's note go.
 pub fn Game.hear_from(edit self, id: Str, now: Moment) {
   if @players.has(id) { @heard[id] = now }
+}
+
+pub fn Game.hear_in_private(edit self, from: Str, to: Str, now: Moment) {
+  @heard_in_private[(from, to)] = now
 }
 
 // Returns why nobody can sit down, or none if they can.

@@ -13,8 +13,9 @@ pub fn invite(edit game: Game, from: Str, to: Str, now: Moment) {
 
   check_can_mix(game, from, to)
   if game.is_inviting(to, from) { return mix(edit game, to, from, now) }
-  withdraw(edit game, from)
+  withdraw(edit game, from, now)
   game.invitations.push(Invitation { stage: game.stage, from, to })
+  game.hear_in_private(from, to, now)
 }
 
 pub fn accept(edit game: Game, guest: Str, from: Str, now: Moment) {
@@ -36,14 +37,20 @@ pub fn accept(edit game: Game, guest: Str, from: Str, now: Moment) {
 }
 
 // The invitation is kept, so that whoever sent it sees the answer.
-pub fn decline(edit game: Game, guest: Str, from: Str) {
+pub fn decline(edit game: Game, guest: Str, from: Str, now: Moment) {
   if not game.is_inviting(from, guest) { return }
   open = Invitation { stage: game.stage, from, to: guest }
   game.invitations.retain(it => it != open)
   game.invitations.push(Invitation { ..open, is_declined: true })
+  game.hear_in_private(guest, from, now)
 }
 
-pub fn withdraw(edit game: Game, from: Str) { game.invitations.retain(it => it.from != from) }
+// A guest who has already said no doesn't see the invitation go, and so hears nothing.
+pub fn withdraw(edit game: Game, from: Str, now: Moment) {
+  guest = game.invitations.first_where(it => it.from == from and not it.is_declined)?.to
+  if guest is some(to) { game.hear_in_private(from, to, now) }
+  game.invitations.retain(it => it.from != from)
+}
 
 // This isn't given the jars, so nothing about it can show whether the report is true.
 pub fn report(edit game: Game, by: Str, round: Round, color: Color) {

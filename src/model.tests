@@ -203,7 +203,7 @@ fn Real.apply(edit self, stage: Stage, action: Action) {
     :invite(who, other) => moves.invite(user(who), edit @db, @now, code, stage, other.name)
     :accept(who, other) => moves.accept(user(who), edit @db, @now, code, stage, other.name)
     :decline(who, other) => moves.decline(user(who), edit @db, @now, code, stage, other.name)
-    :withdraw(who) => moves.withdraw(user(who), edit @db, code, stage)
+    :withdraw(who) => moves.withdraw(user(who), edit @db, @now, code, stage)
     :report(who, round, color) => moves.report(user(who), edit @db, @now, code, round, color)
     :set_ready(who, is_ready) => pace.set_ready(user(who), edit @db, @now, code, stage, is_ready)
     :move_on(who) => pace.move_on(user(who), edit @db, @now, code, stage)

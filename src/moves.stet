@@ -99,12 +99,12 @@ export mutation decline(
 
   var game = access.game_to_play(db, user, code)
   game.check_stage(stage)
-  mixing.decline(edit game, user.id, player_id)
+  mixing.decline(edit game, user.id, player_id, now)
   game.follow_move(now)
   db.games.put(code, game)
 }
 
-export mutation withdraw(user: User, edit db: State, code: Text, stage: Stage) {
+export mutation withdraw(user: User, edit db: State, now: Now, code: Text, stage: Stage) {
   spec playing = access.playing(old db, user, code, stage)
   claim succeeds == (playing is not none)
   claim if succeeds {
@@ -115,7 +115,7 @@ export mutation withdraw(user: User, edit db: State, code: Text, stage: Stage) {
 
   var game = access.game_to_play(db, user, code)
   game.check_stage(stage)
-  mixing.withdraw(edit game, user.id)
+  mixing.withdraw(edit game, user.id, now)
   db.games.put(code, game)
 }
 

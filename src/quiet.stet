@@ -14,6 +14,6 @@ pub data Quiet { key player_id: PlayerId, minutes: Int }
 export query notes(user: User, db: State, now: Now, code: Text) -> List<Quiet> {
   game = access.game(db, user, code)
   access.awaited(game, user)
-    .map(id => Quiet { player_id: id, minutes: (now - game.last_heard(id)) / 1m })
+    .map(id => Quiet { player_id: id, minutes: (now - access.last_heard(game, user, id)) / 1m })
     .filter(it => it.minutes >= min_minutes)
 }

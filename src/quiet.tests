@@ -161,3 +161,43 @@ test "in a game that's already saved, the count starts with its stage and runs o
   expect notes(ann, db, began + 10m, code).map(it => "{it.player_id} {it.minutes}")
     == ["bo 10", "cy 2", "di 10"]
 }
+
+// ## Private moves
+
+test "an invitation and its no each count only for the player who gets it" {
+  play(() => {
+    (ann, bo, cy, di) = four_with([-3, 3, -1, 2])
+    wait(3m)
+    bo.invite(cy)
+    expect cy.notes() == "Ann 3, Di 3" and ann.notes() == "Bo 3, Cy 3, Di 3"
+    wait(2m)
+    for guest in [cy, di] {
+      guest.client.send(Server.moves.decline(bo.code, :round(1), bo.id))
+    }
+
+    expect bo.notes() == "Ann 5, Di 5" and ann.notes() == "Bo 5, Cy 5, Di 5"
+    ann.move_on()
+    expect cy.notes() == "Bo 2, Di 5" and di.notes() == "Bo 5, Cy 5"
+  })
+}
+
+test "a guest hears the same whether an invitation is taken back or replaced, and nothing after a no" {
+  (is_replaced, is_declined) = (each(false, true), each(false, true))
+  play(() => {
+    (ann, bo, cy, di) = four_with([-3, 3, -1, 2])
+    bo.invite(cy)
+    if is_declined {
+      cy.client.send(Server.moves.decline(cy.code, :round(1), bo.id))
+    }
+
+    wait(3m)
+    if is_replaced {
+      bo.invite(di)
+    } else {
+      bo.client.send(Server.moves.withdraw(bo.code, :round(1)))
+    }
+
+    expect cy.notes() == if is_declined { "Ann 3, Bo 3, Di 3" } else { "Ann 3, Di 3" }
+    expect ann.notes() == "Bo 3, Cy 3, Di 3"
+  })
+}
