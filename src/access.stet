@@ -92,9 +92,13 @@ pub fn awaited(found: Game, user: User) -> List<PlayerId> {
 
 // When the user last heard from this player, at the table or in private. What passed between others
 // is left out, or the note's going would give it away.
-pub fn last_heard(found: Game, user: User, other: Str) -> Moment {
+pub fn last_heard(db: State, user: User, code: Str, other: Str) -> Moment {
+  found = game(db, user, code)
   at_table = found.last_heard(other)
-  max(at_table, found.heard_in_private.get((other, user.id)) else at_table)
+  if not found.players.has(user.id) { return at_table }
+  invited = found.heard_in_private.get((other, user.id)) else at_table
+  confided = conversation(db, user, code, other).heard.get(other) else at_table
+  max(at_table, max(invited, confided))
 }
 
 // Each comes with its code, and the newest is first.

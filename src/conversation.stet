@@ -24,6 +24,7 @@ pub data Conversation {
   whispers: List<Whisper> = [],  // oldest first
   tips: List<Tip> = [],
   read_through: Map<PlayerId, Int> = Map(),  // the number of the last that each has read
+  heard: Map<PlayerId, Moment> = Map(),      // when each last whispered or tipped
 } where whispers.size <= max_whispers
 
 pub fn Conversation.add_whisper(edit self, from: Str, take text: MessageText) {

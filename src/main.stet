@@ -20,6 +20,7 @@ import ./dealer { Dealer }
 import ./disclosure  // so that its proof is checked
 import ./history
 import ./privacy  // so that its proof is checked
+import ./quiet
 import ./routes
 import ./secrecy  // so that its proof is checked
 import ./state { database }
@@ -56,6 +57,7 @@ claim never uses access.conversation except [
   whispers.send,
   whispers.mark_read,
   tips.give,
+  quiet.notes,
 ]
 
 claim never uses access.save_conversation except [whispers.send, whispers.mark_read, tips.give]
@@ -65,6 +67,7 @@ claim never uses access.known_tips except [tips.known]
 claim never uses whispers.lines except [whispers.add_routes]
 claim never uses whispers.unread except [whispers.add_routes]
 claim never uses tips.known except [tips.add_routes]
+claim never uses quiet.notes except [quiet.add_routes]
 
 fn main() {
   system.private_file_modes()  // so that this machine's other users can't read what it saves

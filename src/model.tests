@@ -209,8 +209,9 @@ fn Real.apply(edit self, stage: Stage, action: Action) {
     :move_on(who) => pace.move_on(user(who), edit @db, @now, code, stage)
     :last_call(who) => pace.give_last_call(user(who), edit @db, @now, code)
     :whisper(who, other) =>
-      whispers.send(user(who), edit @db, code, other.name, "Psst, {other.name}")
-    :tip(who, other, round, color) => tips.give(user(who), edit @db, code, other.name, round, color)
+      whispers.send(user(who), edit @db, @now, code, other.name, "Psst, {other.name}")
+    :tip(who, other, round, color) =>
+      tips.give(user(who), edit @db, @now, code, other.name, round, color)
     :read(who, other) => {
       last = whispers.lines(user(who), @db, code, other.name).last()?.number else 0
       whispers.mark_read(user(who), edit @db, code, other.name, last)

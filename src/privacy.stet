@@ -7,20 +7,23 @@ import ../share/stage { Round }
 import ./access
 import ./conversation { Conversation, ConversationKey, Tip }
 import ./game { PlayerId }
+import ./quiet { Quiet }
 import ./secrecy { outcome }
 import ./state { Jars, State }
 import ./tips { KnownTip }
 import ./whispers { PrivateLine, Unread, WhisperText }
 
-// A call of one of those exports, apart from `tips.known`, after its game's code.
+// A call of one of those exports, apart from `tips.known`, with its time if it takes one, and what
+// comes after its game's code.
 pub type Call =
   | lines(PlayerId)
   | unread
-  | whisper(PlayerId, WhisperText)
-  | tip(PlayerId, Round, Color)
+  | whisper(Moment, PlayerId, WhisperText)
+  | tip(Moment, PlayerId, Round, Color)
   | mark_read(PlayerId, Int)
+  | notes(Moment)
 
-type Reply = lines(List<PrivateLine>) | unread(List<Unread>) | saved
+type Reply = lines(List<PrivateLine>) | unread(List<Unread>) | notes(List<Quiet>) | saved
 
 fn reply(saved: State, user: User, code: Text, call: Call) -> Reply {
   var db = copy saved
@@ -29,9 +32,10 @@ fn reply(saved: State, user: User, code: Text, call: Call) -> Reply {
   match call {
     :lines(other) => return :lines(whispers.lines(user, db, code, other))
     :unread => return :unread(whispers.unread(user, db, code))
-    :whisper(other, text) => whispers.send(user, edit db, code, other, text)
-    :tip(other, round, color) => tips.give(user, edit db, code, other, round, color)
+    :whisper(now, other, text) => whispers.send(user, edit db, now, code, other, text)
+    :tip(now, other, round, color) => tips.give(user, edit db, now, code, other, round, color)
     :mark_read(other, number) => whispers.mark_read(user, edit db, code, other, number)
+    :notes(now) => return :notes(quiet.notes(user, db, now, code))
   }
 
   :saved
@@ -168,8 +172,8 @@ pub fn hides_what_others_have_read(
   first = outcome(() => reply(first_db, user, code, call))
   second = outcome(() => reply(second_db, user, code, call))
   prove if call is :lines(_) { identical(first, second) }
-  prove if call is :whisper(_, _) { identical(first, second) }
-  prove if call is :tip(_, _, _) { identical(first, second) }
+  prove if call is :whisper(_, _, _) { identical(first, second) }
+  prove if call is :tip(_, _, _, _) { identical(first, second) }
   prove if call is :mark_read(_, _) { identical(first, second) }
   prove if call is :unread { identical(first, second) }
   prove identical(first, second) by { cases call }

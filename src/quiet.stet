@@ -12,8 +12,7 @@ pub data Quiet { key player_id: PlayerId, minutes: Int }
 // The server does the counting, since a phone's clock may be wrong. This is apart from the board,
 // since a query that takes the time is run every two seconds.
 export query notes(user: User, db: State, now: Now, code: Text) -> List<Quiet> {
-  game = access.game(db, user, code)
-  access.awaited(game, user)
-    .map(id => Quiet { player_id: id, minutes: (now - access.last_heard(game, user, id)) / 1m })
+  access.awaited(access.game(db, user, code), user)
+    .map(id => Quiet { player_id: id, minutes: (now - access.last_heard(db, user, code, id)) / 1m })
     .filter(it => it.minutes >= min_minutes)
 }

@@ -201,3 +201,18 @@ test "a guest hears the same whether an invitation is taken back or replaced, an
     expect ann.notes() == "Bo 3, Cy 3, Di 3"
   })
 }
+
+test "a whisper or a tip counts only for its listener, and reading it counts for nobody" {
+  is_tip = each(false, true)
+  play(() => {
+    (ann, bo, cy, di) = four_with([-3, 3, -1, 2])
+    bo.mix_with(di)
+    wait(3m)
+    if is_tip { bo.tip(cy, 1, :pink) } else { bo.whisper(cy, "Psst") }
+    expect cy.notes() == "Ann 3, Di 3" and ann.notes() == "Bo 3, Cy 3, Di 3"
+    wait(2m)
+    cy.mark_read(bo, 1)
+    expect bo.tip(cy, 2, :pink) fails _
+    expect cy.notes() == "Ann 5, Bo 2, Di 5" and bo.notes() == "Ann 5, Cy 5, Di 5"
+  })
+}

@@ -1,7 +1,7 @@
 // Tips: a color for one of a player's own tests, told in private. Nothing here is given the jars,
 // so nothing about a tip can show whether it's true.
 import calls
-import server/backend { User }
+import server/backend { Now, User }
 import ../share/chemistry { Color }
 import ../share/stage { Round }
 import ./access
@@ -19,6 +19,7 @@ export query known(user: User, db: State, code: Text) -> List<KnownTip> {
 export mutation give(
   user: User,
   edit db: State,
+  now: Now,
   code: Text,
   player_id: Text,
   round: Round,
@@ -52,6 +53,7 @@ export mutation give(
   }
 
   between.add_tip(user.id, round, color)
+  between.heard[user.id] = now
   access.save_conversation(edit db, user, code, player_id, between)
 }
 

@@ -1,6 +1,6 @@
 // Whispers, which only their two players can read. `player_id` is always the other of the two.
 import calls
-import server/backend { User }
+import server/backend { Now, User }
 import ../share/chemistry { Color }
 import ../share/stage { Round }
 import ./access
@@ -30,7 +30,14 @@ export query lines(user: User, db: State, code: Text, player_id: Text) -> List<P
   (whispered + tipped).sorted_by(line => line.number)
 }
 
-export mutation send(user: User, edit db: State, code: Text, player_id: Text, text: WhisperText) {
+export mutation send(
+  user: User,
+  edit db: State,
+  now: Now,
+  code: Text,
+  player_id: Text,
+  text: WhisperText,
+) {
   claim succeeds == access.may_confide(old db, user, code, player_id)
   claim access.saved_only_between(old db, db, user, code, player_id)
   claim if succeeds {
@@ -42,6 +49,7 @@ export mutation send(user: User, edit db: State, code: Text, player_id: Text, te
 
   var between = access.conversation(db, user, code, player_id)
   between.add_whisper(user.id, text)
+  between.heard[user.id] = now
   access.save_conversation(edit db, user, code, player_id, between)
 }
 

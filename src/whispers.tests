@@ -112,7 +112,7 @@ test "calling a game off removes its conversations, and no other game's" {
   var db = State {}
   for code in ["GONE", "KEPT"] { db.games.put(code, dealt) }
   for (code, to) in [("GONE", "bo"), ("GONE", "cy"), ("KEPT", "bo")] {
-    send(ann, edit db, code, to, "Hi")
+    send(ann, edit db, Moment.epoch(), code, to, "Hi")
   }
 
   lobby.call_off(ann, edit db, "GONE")
