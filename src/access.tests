@@ -180,6 +180,29 @@ test "nothing tells a sender what has been read" with scenarios {
   })
 }
 
+// By then the others see a note on Bo's card, which mustn't go or start again.
+test "a quiet player's note tells the others of no invitation or whisper" with scenarios {
+  set_time_limit(5m)
+  is_whisper = each(false, true)
+  two_worlds.run(play, worlds => {
+    (ann, bo, cy, di) = four_with([-3, 3, -1, 2])
+    wait(3m + 10s)
+    _ = worlds.secretly(
+      owner: cy.client,
+      outsiders: [copy ann.client, copy di.client],
+      () => if is_whisper {
+        bo.client.post_call(Server.whispers.send(bo.code, cy.id, "Psst"))
+      } else {
+        bo.client.post_call(Server.moves.invite(bo.code, :round(1), cy.id))
+      },
+    )
+
+    expect ann.notes() == "Bo 3, Cy 3, Di 3" and di.notes() == "Ann 3, Bo 3, Cy 3"
+    take_turn(ann, di)
+    ann.move_on()
+  })
+}
+
 // This is called for each of two hosts, on one server. Each plays a game, and opens another.
 fn set_up_users(name: Str) -> Customer {
   (user, signed_out) = (joined(name), joined("old-{name}"))
@@ -192,6 +215,7 @@ fn set_up_users(name: Str) -> Customer {
   host.deal()
   take_turn(host, friends[0])
   host.report(1, :pink)
+  _ = host.notes()
   host.whisper(friends[1], "Psst from {name}")
   friends[1].whisper(host, "Psst to {name}")
   host.mark_read(friends[1], 2)

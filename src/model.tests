@@ -2,6 +2,7 @@
 // each person is shown after every move. The model uses none of the game's code.
 import server/backend
 import server/private_rows { Private }
+import server/saved_state
 import ../share/chemistry { Color, Strength }
 import ../share/stage { Round, Stage }
 import ./board { Asking }
@@ -9,7 +10,9 @@ import ./game { Game, Player }
 import ./history { Outcome }
 import ./moves
 import ./pace
+import ./quiet
 import ./state { State }
+import ./talk
 import ./tips { KnownTip }
 import ./whispers { Said }
 
@@ -25,6 +28,7 @@ type Action =
   | set_ready(Who, Bool)
   | move_on(Who)
   | last_call(Who)
+  | say(Who)
   | whisper(Who, Who)
   | tip(Who, Who, Round, Color)
   | read(Who, Who)
@@ -56,6 +60,8 @@ data Model {
   pairs: List<(Int, Who, Who)> = [],
   said: Map<(Int, Int), Color> = Map(),  // by round and player
   notes: List<Note> = [],  // Everyone's whispers and tips. A generated game never has 50.
+  // seconds, by listener and speaker
+  silences: List<List<Int>> = List.filled(5, List.filled(5, 0)),
 }
 
 fn Model.partner(self, stage: Int, who: Who) -> Who? {
@@ -79,7 +85,23 @@ fn Model.can_mix(self, a: Who, b: Who) -> Bool {
   a != b and @partner(@stage, a) is none and @partner(@stage, b) is none
 }
 
+fn Model.hear(edit self, speaker: Who, listeners: [Who]) {
+  for listener in listeners { @silences[Int(listener)][Int(speaker)] = 0 }
+}
+
+fn Model.pass(edit self, seconds: Int) {
+  @seconds += seconds
+  @silences = @silences.map(row => row.map(it => it + seconds))
+}
+
+// Its guest sees an open invitation go.
+fn Model.take_back(edit self, who: Who) {
+  if @offers[Int(who)] is some(offer) and not offer.is_declined { @hear(who, [offer.guest]) }
+  @offers[Int(who)] = none
+}
+
 fn Model.mix(edit self, a: Who, b: Who) {
+  for who in [a, b] { @hear(who, Who.all) }
   @pairs.push((@stage, a, b))
   for who in Who.all {
     if who == a or who == b { @ready[Int(who)] = false }
@@ -88,31 +110,37 @@ fn Model.mix(edit self, a: Who, b: Who) {
 }
 
 fn Model.end_stage(edit self) {
+  for who in Who.all.filter(it => @is_ready(it)) { @hear(who, Who.all) }
   self = Model {
     strengths: @strengths,
     stage: @stage + 1,
     pairs: @pairs,
     said: @said,
     notes: @notes,
+    silences: @silences,
   }
 }
 
 // Returns whether the action is accepted.
 fn Model.apply(edit self, action: Action) -> Bool {
-  if @stage == over and action is not :whisper(_, _) | :read(_, _) {
+  if @stage == over and action is not :say(_) | :whisper(_, _) | :read(_, _) {
     return action is :wait_five_minutes | :wait_half_a_minute
   }
 
   match action {
     :invite(from, to) if not @can_mix(from, to) => return false
     :invite(from, to) if @is_inviting(to, from) => @mix(to, from)
-    :invite(from, to) => @offers[Int(from)] = Offer { guest: to, is_declined: false }
+    :invite(from, to) => {
+      @take_back(from)
+      @offers[Int(from)] = Offer { guest: to, is_declined: false }
+    }
     :accept(guest, from) if @is_inviting(from, guest) => @mix(from, guest)
     :accept(_, _) => return false
     :decline(guest, from) => if @is_inviting(from, guest) {
       @offers[Int(from)] = Offer { guest, is_declined: true }
+      @hear(guest, [from])
     }
-    :withdraw(who) => @offers[Int(who)] = none
+    :withdraw(who) => @take_back(who)
     :report(who, round, color) => {
       if @partner(round - 1, who) is none or @said.has((round, Int(who))) { return false }
       @said[(round, Int(who))] = color
@@ -124,6 +152,7 @@ fn Model.apply(edit self, action: Action) -> Bool {
     :move_on(_) => return false
     :last_call(:ann) if @stage == pairing => @called_at = @called_at else @seconds
     :last_call(_) => return false
+    :say(_) => {}
     :whisper(a, b) | :tip(a, b, _, _) | :read(a, b) if a == b => return false
     :whisper(from, to) => @notes.push(Note { from, to, said: :whisper("Psst, {to.name}") })
     :tip(from, to, round, color) => {
@@ -137,8 +166,15 @@ fn Model.apply(edit self, action: Action) -> Bool {
     :read(reader, sender) => for edit note in @notes {
       if note.from == sender and note.to == reader { note.is_read = true }
     }
-    :wait_five_minutes => @seconds += 300
-    :wait_half_a_minute => @seconds += 30
+    :wait_five_minutes => @pass(300)
+    :wait_half_a_minute => @pass(30)
+  }
+
+  match action {
+    :report(who, _, _) | :set_ready(who, _) | :move_on(who) | :last_call(who) | :say(who) =>
+      @hear(who, Who.all)
+    :invite(from, to) | :whisper(from, to) | :tip(from, to, _, _) => @hear(from, [to])
+    else => {}
   }
 
   if Who.all.all(who => @is_ready(who)) { @end_stage() }
@@ -146,6 +182,13 @@ fn Model.apply(edit self, action: Action) -> Bool {
 }
 
 fn Model.seconds_left(self) -> Int? { @called_at.map(at => max(0, min(at + 60, 600) - @seconds)) }
+
+fn Model.quiet_minutes(self, me: Who) -> List<(Text, Int)> {
+  Who.all
+    .filter(it => @stage != over and it != me and not @is_ready(it))
+    .filter(it => @silences[Int(me)][Int(it)] >= 120)
+    .map(it => (Text(it.name), @silences[Int(me)][Int(it)] / 60))
+}
 
 fn Model.total(self, a: Who, b: Who) -> Int { @strengths[Int(a)] + @strengths[Int(b)] }
 
@@ -192,6 +235,7 @@ fn Real.new(strengths: [Strength; 5]) -> Real {
     stage_began: start,
   })
 
+  for who in Who.all { db.names.put(who.name, who.name) }
   db.jars.put(code, Private(code, Map.of(Who.all, who => (Text(who.name), strengths[Int(who)]))))
   Real { db }
 }
@@ -208,6 +252,10 @@ fn Real.apply(edit self, stage: Stage, action: Action) {
     :set_ready(who, is_ready) => pace.set_ready(user(who), edit @db, @now, code, stage, is_ready)
     :move_on(who) => pace.move_on(user(who), edit @db, @now, code, stage)
     :last_call(who) => pace.give_last_call(user(who), edit @db, @now, code)
+    :say(who) => {
+      var tx = saved_state.fake_tx(who.name, @now)
+      talk.say(user(who), edit @db, edit tx, code, "Hello")
+    }
     :whisper(who, other) =>
       whispers.send(user(who), edit @db, @now, code, other.name, "Psst, {other.name}")
     :tip(who, other, round, color) =>
@@ -232,6 +280,8 @@ fn play(edit real: Real, edit model: Model, action: Action) {
   for me in Who.all {
     compare(real.db, model, me)
     compare_notes(real.db, model, me)
+    expect quiet.notes(user(me), real.db, real.now, code).map(it => (it.player_id, it.minutes))
+      == model.quiet_minutes(me)
     if model.stage != over {
       expect pace.countdown(user(me), real.db, real.now, code)?.seconds == model.seconds_left()
     }
@@ -300,6 +350,7 @@ type Step =
   | refuse(Who, Who)
   | all_ready_but(Who)
   | stall(Who)
+  | after_silence(Action)
   | hurry(Who)
   | confide(Who, Who, Round, Color)
 
@@ -310,6 +361,7 @@ fn actions(step: Step) -> List<Action> {
     :refuse(from, to) => [:invite(from, to), :decline(to, from)]
     :all_ready_but(last) => Who.all.filter(it => it != last).map(it => Action.set_ready(it, true))
     :stall(who) => [:wait_five_minutes, :move_on(who), :wait_five_minutes, :move_on(who)]
+    :after_silence(action) => [:wait_five_minutes, action]
     :hurry(who) => [:last_call(:ann), :wait_half_a_minute, :move_on(who)]
     :confide(from, to, round, color) => [
       :whisper(from, to),

@@ -82,6 +82,7 @@ def play(pool):
             assert unread["count"] == sum(1 for line in lines if not line["is_mine"])
             player.call_slowly("whispers/mark_read", **to, number=lines[-1]["number"])
         assert [unread["count"] for unread in player.call("whispers/unread", code=code)] == [0] * 11
+        assert all(note["minutes"] >= 2 for note in player.call("quiet/notes", code=code))
 
     everyone(confide)
     everyone(catches_up)
