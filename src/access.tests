@@ -198,6 +198,7 @@ test "a quiet player's note tells the others of no invitation or whisper" with s
     )
 
     expect ann.notes() == "Bo 3, Cy 3, Di 3" and di.notes() == "Ann 3, Bo 3, Cy 3"
+    pry(di, bo)
     take_turn(ann, di)
     ann.move_on()
   })

@@ -20,7 +20,12 @@ export mutation add(user: User, edit db: State, code: Text) {
   if game.why_closed() is some(reason) { fail calls.invalid(reason) }
   name = names.first_where(it => not game.players.has(id_for(it)))
     else panic("there's a name for each seat")
+  spec was = game
   game.players[id_for(name)] = Player { name, is_bot: true }
+
+  // For State's rule that the seats keep their order.
+  prove game.players.keys().starts_with(was.players.keys())
+  prove was.players.keys().filter(id => game.players.has(id)) == was.players.keys()
   db.games.put(code, game)
 }
 

@@ -166,6 +166,7 @@ pub fn hides_what_others_have_read(
         and identical(was.whispers, seen.whispers)
         and identical(was.tips, seen.tips)
         and was.last_number == seen.last_number
+        and identical(was.heard, seen.heard)
     }
   }
 
@@ -176,6 +177,7 @@ pub fn hides_what_others_have_read(
   prove if call is :tip(_, _, _, _) { identical(first, second) }
   prove if call is :mark_read(_, _) { identical(first, second) }
   prove if call is :unread { identical(first, second) }
+  prove if call is :notes(_) { identical(first, second) }
   prove identical(first, second) by { cases call }
   proof_only(identical(first, second))
 }

@@ -1,11 +1,14 @@
 // The proofs that secrets are kept. There's one for each function that main.stet lets learn about
-// the jars, and one for invitations. Nothing calls these.
+// the jars, and two for invitations. Nothing calls these.
 import server/backend { User }
 import server/private_rows { Private }
+import ../share/stage { Stage }
 import ./access
 import ./board
 import ./game { Game, Mix }
 import ./history
+import ./moves
+import ./quiet
 import ./sight { Sight }
 import ./state { Jars, State }
 
@@ -89,7 +92,8 @@ pub fn bots_see_only_own_colors(
   proof_only(identical(first_sight, second_sight))
 }
 
-// A game's screen is just as it would be if the other players had never invited each other.
+// A game's screen is just as it would be if the other players had never invited each other. Nor
+// does it depend on who has been quiet, and it's all that a bot goes by.
 pub fn shows_only_own_invitations(
   code: Text,
   played: Game,
@@ -101,6 +105,8 @@ pub fn shows_only_own_invitations(
   without = Game {
     ..played,
     invitations: played.invitations.filter(it => it.from == me or it.to == me),
+    heard: Map(),
+    heard_in_private: Map(),
   }
 
   seen = sight.of(played, jars, me)
@@ -112,6 +118,66 @@ pub fn shows_only_own_invitations(
   prove identical(one.tests, other.tests)
   prove identical(one.results, other.results)
   proof_only(identical(one, other))
+}
+
+pub type PrivateMove = invite | decline | withdraw
+
+// Take an invitation, a no or a taking back between two others, which makes no test or pair and
+// doesn't end the stage. The user's notes are just what they'd have been without it.
+pub fn notes_show_only_own_invitations(
+  db: State,
+  user: User,
+  now: Moment,
+  code: Text,
+  mover: User,
+  move: PrivateMove,
+  at: Moment,
+  stage: Stage,
+  other: Text,
+) -> ProofOnly<Bool> fails nothing {
+  claim result
+
+  was = db.games.get(code) else return proof_only(true)
+  is_told = user.id == other
+    or was.invitations.any(it => it.from == mover.id and it.to == user.id and not it.is_declined)
+  if is_told { return proof_only(true) }
+
+  var changed = copy db
+
+  // allow(lost-edit): This copy is only for comparing.
+  {
+    match move {
+      :invite => moves.invite(mover, edit changed, at, code, stage, other)
+      :decline => moves.decline(mover, edit changed, at, code, stage, other)
+      :withdraw => moves.withdraw(mover, edit changed, at, code, stage)
+    }
+  } catch _ {
+    return proof_only(true)
+  }
+
+  saved = changed.games.get(code) else return proof_only(false)
+  if saved.mixes != was.mixes or saved.stage != was.stage { return proof_only(true) }
+  prove identical(saved, Game {
+    ..was,
+    invitations: saved.invitations,
+    bots_due: saved.bots_due,
+    heard_in_private: saved.heard_in_private,
+  })
+
+  prove every id: Text {
+    saved.heard_in_private.get((id, user.id)) == was.heard_in_private.get((id, user.id))
+  }
+
+  prove identical(access.awaited(was, user), access.awaited(saved, user))
+  prove every id: Text {
+    if access.last_heard(changed, user, code, id) returns heard {
+      identical(access.last_heard(db, user, code, id), heard)
+    }
+  }
+
+  first = outcome(() => quiet.notes(user, db, now, code))
+  second = outcome(() => quiet.notes(user, changed, now, code))
+  proof_only(identical(first, second))
 }
 
 proof fn sights_agree(played: Game, viewer: Str, one: Jars, other: Jars) {

@@ -2,6 +2,7 @@
 import server/backend { Tx, User }
 import ./access
 import ./account
+import ./game { Game }
 import ./state { Message, State }
 
 pub type MessageText = state.MessageText
@@ -25,6 +26,11 @@ export query lines(user: User, db: State, code: Text) -> List<Line> {
 }
 
 export mutation say(user: User, edit db: State, edit tx: Tx, code: Text, text: MessageText) {
+  // Talking ends the speaker's quiet, and changes nothing in the play.
+  claim if succeeds and old db.games.row(code) is some(was) {
+    db.games.row(code) is some(saved) and identical(saved, Game { ..was, heard: saved.heard })
+  }
+
   earlier = access.messages(db, user, code)
   message = Message { author_id: user.id, author_name: account.name_of(db, user), text }
   db.messages.insert((code, tx.new_id()), message)

@@ -5,6 +5,7 @@ import server/backend { Now, User }
 import ../share/chemistry { Color }
 import ../share/stage { Round }
 import ./access
+import ./fair_talk
 import ./game { PlayerId }
 import ./state { State }
 
@@ -52,8 +53,10 @@ export mutation give(
     fail calls.invalid("You've already told {name} that it was {given.color.name}.")
   }
 
+  spec earlier = between
   between.add_tip(user.id, round, color)
   between.heard[user.id] = now
+  prove fair_talk.reading_is_own(earlier, between, user.id)
   access.save_conversation(edit db, user, code, player_id, between)
 }
 

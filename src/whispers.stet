@@ -4,6 +4,7 @@ import server/backend { Now, User }
 import ../share/chemistry { Color }
 import ../share/stage { Round }
 import ./access
+import ./fair_talk
 import ./state { State }
 
 pub type WhisperText = state.MessageText
@@ -48,8 +49,10 @@ export mutation send(
   }
 
   var between = access.conversation(db, user, code, player_id)
+  spec earlier = between
   between.add_whisper(user.id, text)
   between.heard[user.id] = now
+  prove fair_talk.reading_is_own(earlier, between, user.id)
   access.save_conversation(edit db, user, code, player_id, between)
 }
 
@@ -69,6 +72,13 @@ export mutation mark_read(user: User, edit db: State, code: Text, player_id: Tex
   run in background  // so that it never holds up a move
 
   claim access.saved_only_between(old db, db, user, code, player_id)
+
+  // Reading doesn't count as being heard from, or the sender would be told of it.
+  claim if succeeds {
+    access.conversation(old db, user, code, player_id) returns was
+      and access.conversation(db, user, code, player_id) returns saved
+      and identical(saved.heard, was.heard)
+  }
 
   var between = access.conversation(db, user, code, player_id)
   if number > between.last_number { fail calls.invalid("That hasn't been said yet.") }
