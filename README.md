@@ -2,7 +2,7 @@
 
 A pairing game for 4 to 12 friends, each on their own phone or computer. Everyone is dealt a jar with a hidden strength, from a sour acid to a base. For four rounds, pairs agree to mix samples in cabbage juice, see the color in private, and tell the table the truth or a fib. Then everyone pairs off, and the pair closest to neutral wins.
 
-Players get a private notebook with the odds for their own jar, a map of who said what, and a chat. Any two can also whisper, which stays private for good, or trade tips about their tests. A host who plays has to give a last call, 60 seconds before cutting the pairing off short. The reveal shows every jar, every tip and every fib. Bots can fill a table, so you can try it alone: create an account, set up a table, and add three.
+Players get a private notebook with the odds for their own jar, a map of who said what, and a chat. Any two can also whisper, which stays private for good, or trade tips about their tests. A host who plays has to give a last call, 60 seconds before cutting the pairing off short. A card says when its player has been quiet for two minutes or more. The reveal shows every jar, every tip and every fib. Bots can fill a table, so you can try it alone: create an account, set up a table, and add three.
 
     stet run --watch    # serves it at http://127.0.0.1:8081, with no settings and no data
     stet prove          # proves the claims
@@ -31,24 +31,27 @@ Each proof trusts Stet's libraries, such as the store and the sign-in, and stops
 **Proved about secrets** (src/secrecy.stet, src/privacy.stet, and the claims in src/main.stet):
 - Once the jars are dealt, only two exports can look in them: a game's screen, and a person's list of games. Until a game is over, each sends the same reply or refusal for any two deals in which the viewer's own tests have the same colors. So neither gives away a strength, or another test's color. The deal saves the strengths in the jars and nowhere else.
 - A bot is shown only the colors of its own tests, and no export can ask what a bot was shown. Its moves do depend on those colors, as a person's would, so its reports and its choice of a partner can hint at them, as NOTES.md says.
-- The function that makes a game's screen ignores invitations between other players. Someone who isn't in a game doesn't get that screen, its table talk or its countdown.
-- Only the six exports for whispers and tips can look inside a conversation. Each gives someone who isn't in it the same reply or refusal whatever has been said there, or if nothing has. The one exception is the list of tips at the reveal, and that's the same whatever was whispered or read.
-- Those six answer the same for any deal, so they can't show whether a tip is true. What someone else has read makes no difference to their answers either.
+- The function that makes a game's screen ignores invitations between other players. Someone who isn't in a game doesn't get that screen, its table talk, its countdown or its notes.
+- Only seven exports can look inside a conversation: the six for whispers and tips, and the notes on who is quiet. Each gives someone who isn't in it the same reply or refusal whatever has been said there, or if nothing has. The one exception is the list of tips at the reveal, and that's the same whatever was whispered or read.
+- Those seven answer the same for any deal, so they can't show whether a tip is true. What someone else has read makes no difference to their answers either.
+- An invitation, a no or a taking back between two others makes no difference to someone's notes, unless it makes a test or a pair, or ends the stage. Reading a conversation doesn't count as being heard from.
 - None of this covers how long a reply takes, or when it comes.
 
-**Proved about what's accepted** (src/moves.stet, src/pace.stet, src/lobby.stet, src/deal.stet, src/whispers.stet and src/tips.stet):
+**Proved about what's accepted** (src/moves.stet, src/pace.stet, src/lobby.stet, src/deal.stet, src/talk.stet, src/whispers.stet and src/tips.stet):
 - A player can invite any other while both are free, and accept an open invitation. They can say no or take an invitation back, and then it can't be accepted.
 - A tester's first report is accepted in any color until the reveal, and is saved as they gave it.
 - The last player's Ready ends the stage. Any player can end one after ten minutes. The host can always end a round, and one with no seat can always end the pairing off. One who plays can always give a last call there, and end it from 60 seconds later. Inviting, answering, taking back or reporting never ends a stage for a person who wasn't ready, unless they've paired off for good.
 - Anyone who is signed in and has the code can sit down while there's room, and the host's deal is saved if the table is as they saw it.
 - When a rematch is accepted, it's a game of the host's that isn't over, and the old game links to it.
 - From the deal on, a person with a seat can whisper to any other. A tip that the rules above allow is accepted in any color. Each is saved as it was given, and whispering, tipping and reading change nothing but that one conversation.
+- Being quiet makes no difference to whether a move is accepted, to who may end a stage, or to the screen that a bot goes by. A line of talk changes nothing in a game but the times at which its players were heard from.
 - These are about calls that don't panic. The functions in src/mixing.stet that invite, accept and report are proved never to.
 
-**Proved about the screen that the server sends** (src/disclosure.stet, src/results.stet and src/scoring.stet):
+**Proved about the screen that the server sends** (src/disclosure.stet, src/results.stet, src/scoring.stet and src/quiet.stet):
 - Every player and the host get it, given that all who play or mix have a jar, as the rules above ensure. At the pairing off, it says whether there's been a last call. It lists every test and what its testers reported. Both testers see the color, which is pink below zero, purple at zero and green above. At the reveal everyone sees every color, and every strength as it was dealt.
 - The reveal lists each pair who chose each other, the rest paired in the order they sat down, and no others. Nobody is in two pairs, and at most one player is in none.
 - A pair's total is the sum of its two jars, and it wins just if no other pair is closer to zero.
+- A quiet note is only sent in a round or the pairing off, about another person who hasn't said that they're ready. It's for at least two minutes, and no longer than since the saved time at which the table last heard from them. Saving that time is only tested.
 
 **Checked whenever a game changes:** that nobody is in two tests in one round, or two chosen pairs (src/game.stet). It's also proved that inviting and accepting never break that.
 
@@ -57,19 +60,21 @@ Each proof trusts Stet's libraries, such as the store and the sign-in, and stops
 - That no other export gives away that a conversation exists. The proofs only keep them from looking inside one.
 - That two players are shown their whole conversation in order, their unread counts, and that the reveal lists every tip. src/model.tests checks these too.
 - The seats on a game's screen, the seconds that are left of a last call, places after the first, a person's list of games, that a new test clears its testers' readiness, and that the last pair to choose ends the game. src/model.tests compares these with a plain model, on generated games.
+- What starts a quiet player's count again, that each note which is due is sent with the right minutes, and that a final pair has none. src/model.tests checks these too. No scene can give a device a wrong clock, but the notes never read it.
 - That the deal is even, that the host can ask for one with as few as 4 players or as many as 12, that there are four rounds, that the message which goes is the oldest, and that someone under the limits can open a game.
 - The bots' choices and how often they fib, that they never hold up a game, and that nobody can keep them too busy to answer others.
 - That nobody can take a bot's name or another person's, even in another case or with extra spaces, and the limit on an account's calls.
-- The notebook's odds, and everything that the page shows, such as a last call's banner, the names on the map, which tips are marked false, when a conversation counts as read, and that what's half typed stays in its own box.
+- The notebook's odds, and everything that the page shows, such as a last call's banner, that a quiet note moves no button, the names on the map, which tips are marked false, when a conversation counts as read, and that what's half typed stays in its own box.
 - Races, lost replies and restarts.
 
 ## Finding your way
 - src/game.stet is a game as it's saved, src/mixing.stet has the moves, and src/board.stet is what one person is shown. src/access.stet says who may see and do what.
 - src/conversation.stet is two players' whispers and tips as they're saved, and src/whispers.stet and src/tips.stet have their exports.
+- src/quiet.stet says who has gone quiet. The times are saved with the game, or for whispers and tips with their conversation.
 - site/ is the page, which starts in site/src/app.stet. share/ has what both sides use.
 - The .tests files are the tests, and src/party.tests has their helpers.
 
-The page uses Stet's look, dialogs, toasts, tabs, icons, avatars, relative times and, for the final ranking, extra/data_table. The reports and a person's games are short lists with nothing to sort, so they don't use that table. The sign-in card keeps to the look's segmented buttons in place of widgets/tabs. A last call is the look's alert, since a toast goes away, and it counts from the server's seconds, since a relative time goes by the device's clock.
+The page uses Stet's look, dialogs, toasts, tabs, icons, avatars, relative times and, for the final ranking, extra/data_table. The reports and a person's games are short lists with nothing to sort, so they don't use that table. The sign-in card keeps to the look's segmented buttons in place of widgets/tabs. A last call is the look's alert, since a toast goes away, and it counts from the server's seconds, since a relative time goes by the device's clock. A quiet note is the look's badge, and shows the server's minutes for the same reason.
 
 ## Putting it online
 Stet's pages are experimental. For a hosting service, run `stet release --verify --target x86_64-linux-gnu` and then `stet deploy docker`, which adds a Dockerfile and out/backup. Ship everything in out/, and give it these settings.
