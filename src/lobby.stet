@@ -38,12 +38,20 @@ export mutation rematch(user: User, edit db: State, now: Now, code: Text) -> Tex
   }
 
   next_code = open_game(edit db, user, now, players)
+  prove next_code != code
   game.rematch_code = next_code
   db.games.put(code, game)
   next_code
 }
 
 fn open_game(edit db: State, user: User, now: Moment, take players: Map<PlayerId, Player>) -> Text {
+  claim if succeeds {
+    old db.games.row(result) is none
+      and db.games.differs_only_at(old db.games, result)
+      and old db.games.count_by(it => it.open_by_host, user.id) < max_open_games
+      and old db.finished_today(user.id, now) < max_games_a_day
+  }
+
   if db.games.count_by(it => it.open_by_host, user.id) >= max_open_games {
     fail calls.invalid("You're hosting {max_open_games} games. Finish one or call it off first.")
   }
