@@ -253,7 +253,9 @@ fn Real.apply(edit self, stage: Stage, action: Action) {
     :move_on(who) => pace.move_on(user(who), edit @db, @now, code, stage)
     :last_call(who) => pace.give_last_call(user(who), edit @db, @now, code)
     :say(who) => {
+      // Unlike the store's, each fake Tx begins its ids afresh, so this skips those that are taken.
       var tx = saved_state.fake_tx(who.name, @now)
+      for _ in 0..@db.messages.size() { _ = tx.new_id() }
       talk.say(user(who), edit @db, edit tx, code, "Hello")
     }
     :whisper(who, other) =>
