@@ -12,17 +12,17 @@ NOTES.md has the rules in full, and what was decided where SPEC.md is silent.
 
 ## What's proved, and what's tested
 
-Each proof trusts Stet's libraries, such as the store and the sign-in, and stops at what the server sends. None is about the page.
+Each proof trusts Stet's libraries, such as the store and the sign-in, and stops at what the server sends. None is about the page. An *export* is a call that a page can make to the server, and a *note* is a card's "Quiet for 2 min".
 
 **Proved for every change that the server can save,** whether a person or a bot makes it (src/state.stet, src/fair_play.stet and src/fair_talk.stet). No change may skip these proofs.
 - A test or a chosen pair needs both players' consent, given for that partner and that stage. The server gives a bot's.
 - Nobody hosts, sits down, invites, declines, reports, talks or gets ready in someone else's name. A player reports only their own tests, each once.
 - An invitation stands until its sender takes it back, its guest says no, either of them mixes, or the stage ends.
-- A stage ends only when the host ends it, when a player does after ten minutes, or on a move after which everyone but its maker is ready or paired off. The server counts as the maker for all the bots. No stage is skipped or played twice.
+- A stage ends only when the host ends it, when a player does after ten minutes, or when someone moves and everyone else is ready or paired off. For this, all the bots count as one player. No stage is skipped or played twice.
 - In the pairing off's first ten minutes, a host who plays can cut it short only from 60 seconds after a last call. Only such a host gives one, and only at that stage. It's never backdated, moved or taken back, and it changes nobody's invitation, readiness or partner.
 - The seats stay in the order that people sat down. Only the host deals, and nobody comes or goes after that. A dealt game has 4 to 12 players, and one jar for each. A new release also checks those numbers for the games that are already saved.
 - A jar never changes once it's dealt, and a test, a chosen pair or a report is never changed or taken back. A host can still call off a whole game before the reveal.
-- A message is never edited, and is deleted only with its game or if 200 are left.
+- A line of table talk is never edited. It's deleted only with its game, or when the game has more than 200.
 - Only its two players change a conversation, and both are people with seats in a dealt game. Neither whispers, tips or reads in the other's name. A conversation goes with its game, and no sooner.
 - A whisper is never edited, and a new one pushes out only the oldest of 50. A tip is never changed or dropped. It comes before the reveal, is about its sender's own test with someone other than the listener, and is their first to that listener about that test.
 - No person's change delays or cancels a turn that the bots have coming.
@@ -30,34 +30,36 @@ Each proof trusts Stet's libraries, such as the store and the sign-in, and stops
 
 **Proved about secrets** (src/secrecy.stet, src/privacy.stet, and the claims in src/main.stet):
 - Once the jars are dealt, only two exports can look in them: a game's screen, and a person's list of games. Until a game is over, each sends the same reply or refusal for any two deals in which the viewer's own tests have the same colors. So neither gives away a strength, or another test's color. The deal saves the strengths in the jars and nowhere else.
-- A bot is shown only the colors of its own tests, and no export can ask what a bot was shown. Its moves do depend on those colors, as a person's would, so its reports and its choice of a partner can hint at them, as NOTES.md says.
+- A bot is shown only the colors of its own tests, and no export can ask what a bot was shown. Its moves do depend on those colors, as a person's would, so its reports and its choice of a partner can hint at them.
 - The function that makes a game's screen ignores invitations between other players. Someone who isn't in a game doesn't get that screen, its table talk, its countdown or its notes.
-- Only seven exports can look inside a conversation: the six for whispers and tips, and the notes on who is quiet. Each gives someone who isn't in it the same reply or refusal whatever has been said there, or if nothing has. The one exception is the list of tips at the reveal, and that's the same whatever was whispered or read.
+- Only seven exports can look inside a conversation: the six for whispers and tips, and the notes on who is quiet. Only a conversation's two players can learn from them what was said in it, or whether anything was. The one exception is the list of tips at the reveal, which shows nothing of what was whispered or read.
 - Those seven answer the same for any deal, so they can't show whether a tip is true. What someone else has read makes no difference to their answers either.
-- An invitation, a no or a taking back between two others makes no difference to someone's notes, unless it makes a test or a pair, or ends the stage. Reading a conversation doesn't count as being heard from.
-- None of this covers how long a reply takes, or when it comes.
+- The notes that you see don't change when one player invites another, says no or takes an invitation back, so long as you're neither of them. That leaves out a move by someone who is inviting you, and one that makes a test or a pair or ends the stage. Reading a conversation doesn't count as being heard from.
+- **None of this covers timing, and timing does give two things away.** At the pairing off, a bot gets ready a moment later if it saw purple with someone who is still free. And during a last call, a player who watches their browser's traffic can tell when something private is saved, such as a whisper, though not whose or what. REVIEWS.md has both.
 
 **Proved about what's accepted** (src/moves.stet, src/pace.stet, src/lobby.stet, src/deal.stet, src/talk.stet, src/whispers.stet and src/tips.stet):
 - A player can invite any other while both are free, and accept an open invitation. They can say no or take an invitation back, and then it can't be accepted.
-- A tester's first report is accepted in any color until the reveal, and is saved as they gave it.
-- The last player's Ready ends the stage. Any player can end one after ten minutes. The host can always end a round, and one with no seat can always end the pairing off. One who plays can always give a last call there, and end it from 60 seconds later. Inviting, answering, taking back or reporting never ends a stage for a person who wasn't ready, unless they've paired off for good.
+- A tester's first report of a test is accepted in any color until the reveal, and is saved as they gave it.
+- The last player's Ready ends the stage. Any player can end one after ten minutes. The host can always end a round. A host with no seat can always end the pairing off, and one who plays can always give a last call and end it 60 seconds later.
+- Inviting, answering, taking back or reporting never ends a stage for a person who wasn't ready, unless they've paired off for good.
 - Anyone who is signed in and has the code can sit down while there's room, and the host's deal is saved if the table is as they saw it.
-- When a rematch is accepted, it's a game of the host's that isn't over, and the old game links to it.
+- When Play again works, it leads to a game of the host's that isn't over, and the old game links to it.
 - From the deal on, a person with a seat can whisper to any other. A tip that the rules above allow is accepted in any color. Each is saved as it was given, and whispering, tipping and reading change nothing but that one conversation.
 - Being quiet makes no difference to whether a move is accepted, to who may end a stage, or to the screen that a bot goes by. A line of talk changes nothing in a game but the times at which its players were heard from.
-- These are about calls that don't panic. The functions in src/mixing.stet that invite, accept and report are proved never to.
+- These are about calls that don't panic, that is, stop on an internal error. The functions in src/mixing.stet that invite, accept and report are proved never to.
 
 **Proved about the screen that the server sends** (src/disclosure.stet, src/results.stet, src/scoring.stet and src/quiet.stet):
-- Every player and the host get it, given that all who play or mix have a jar, as the rules above ensure. At the pairing off, it says whether there's been a last call. It lists every test and what its testers reported. Both testers see the color, which is pink below zero, purple at zero and green above. At the reveal everyone sees every color, and every strength as it was dealt.
+- Every player and the host always get it. At the pairing off, it says whether there's been a last call. It lists every test and what its testers reported. Both testers see the color, which is pink below zero, purple at zero and green above. At the reveal everyone sees every color, and every strength as it was dealt.
 - The reveal lists each pair who chose each other, the rest paired in the order they sat down, and no others. Nobody is in two pairs, and at most one player is in none.
 - A pair's total is the sum of its two jars, and it wins just if no other pair is closer to zero.
-- A quiet note is only sent in a round or the pairing off, about another person who hasn't said that they're ready. It's for at least two minutes, and no longer than since the saved time at which the table last heard from them. Saving that time is only tested.
+- A quiet note is only sent in a round or the pairing off, about another person who hasn't said that they're ready. It says at least two minutes, and never more than have passed since the table last heard from them. Keeping track of when that was is only tested.
 
 **Checked whenever a game changes:** that nobody is in two tests in one round, or two chosen pairs (src/game.stet). It's also proved that inviting and accepting never break that.
 
 **Only tested:**
 - That no other reply or refusal gives an invitation away, and that strangers are kept out of the other exports.
 - That no other export gives away that a conversation exists. The proofs only keep them from looking inside one.
+- That a line of table talk is accepted, and shown to the table in order.
 - That two players are shown their whole conversation in order, their unread counts, and that the reveal lists every tip. src/model.tests checks these too.
 - The seats on a game's screen, the seconds that are left of a last call, places after the first, a person's list of games, that a new test clears its testers' readiness, and that the last pair to choose ends the game. src/model.tests compares these with a plain model, on generated games.
 - What starts a quiet player's count again, that each note which is due is sent with the right minutes, and that a final pair has none. src/model.tests checks these too. No scene can give a device a wrong clock, but the notes never read it.
