@@ -12,6 +12,7 @@ import ./main { play }
 import ./moves
 import ./pace
 import ./party { Friend, gather }
+import ./results { ranking }
 
 with scenarios
 
@@ -135,6 +136,55 @@ test "a bot answers one player while another keeps making a move that changes no
     }
 
     expect seat_named(ann, "Bunsen").partner == "Ann"
+  })
+}
+
+// Four people sit down, and bots have the other jars. Only Bo and Bunsen test. This returns who is
+// ready on Di's screen at each tenth of a second of the pairing off, and whether Bo is then
+// invited.
+fn watched_by_di(strengths: List<Strength>) -> (List<List<Text>>, Bool) {
+  var sightings = List<List<Text>>(), is_invited = false
+  play(() => {
+    [ann, bo, _, di] = gather(["Ann", "Bo", "Cy", "Di"]) else panic("four friends")
+    for _ in 4..strengths.size { ann.client.send(Server.bots.add(ann.code)) }
+    Dealer.fill.answer_next(strengths)
+    ann.deal()
+    invite_bot(bo, "Bunsen")
+    ann.move_on_to(:round(4))
+    wait(10s)
+    ann.move_on()
+    wait(50ms)
+    for _ in 0..20 {
+      sightings.push(di.board().seats.filter(seat => seat.is_ready).map(seat => seat.name))
+      wait(100ms)
+    }
+
+    is_invited = seat_named(bo, "Bunsen").asking is :they_invite_me
+  })
+
+  (sightings, is_invited)
+}
+
+test "the bots get ready as soon, and in the same order, after a purple test as after a green one" {
+  more_bots = each(0, 2)
+  purple: List<Strength> = [1, -3, 2, 5, 3, -1, -2]
+  green: List<Strength> = [1, -3, 2, 5, 4, -1, -2]
+  (after_purple, is_invited_after_purple) = watched_by_di(purple[..5 + more_bots])
+  (after_green, is_invited_after_green) = watched_by_di(green[..5 + more_bots])
+  expect is_invited_after_purple and not is_invited_after_green
+  expect after_purple == after_green
+  expect after_purple.last()?.size == 1 + more_bots
+}
+
+test "two bots who saw purple choose each other, even if the only person is ready at once" {
+  play(() => {
+    ann = ann_with_bots([1, -3, 3, 5])
+    invite_bot(ann, "Litmus")
+    ann.move_on_to(:pairing)
+    ann.set_ready(true)
+    wait(10s)
+    expect ranking(ann) == ["1. Bunsen and Fizz: 0", "2. Ann and Litmus: 6"]
+    expect ann.board().results?.standings.map(it => it.is_chosen) == [true, false]
   })
 }
 
