@@ -7,6 +7,7 @@ import ../share/chemistry { Color, Strength }
 import ../share/stage { Stage }
 import ./board { Seat }
 import ./dealer { Dealer }
+import ./game { Mix }
 import ./lobby
 import ./main { play }
 import ./moves
@@ -239,6 +240,13 @@ fn run_bots(edit db: State, turns: Int) {
   }
 }
 
+fn run_bots_if_due(edit db: State, now: Moment) {
+  if saved_game(db).bots_due is some(due) and due <= now {
+    var tx = saved_state.fake_tx("", now)
+    take_turn(edit db, edit tx, game_code)
+  }
+}
+
 fn let_bots_finish(edit db: State) {
   run_bots(edit db, 40)
   expect saved_game(db).bots_due is none
@@ -347,11 +355,7 @@ fn skip_to(edit db: State, stage: Stage) {
 fn pester(edit db: State, stage: Stage, step: Step) {
   for tick in 0..100 {
     now = Moment.epoch() + 100ms * tick
-    if saved_game(db).bots_due is some(due) and due <= now {
-      var tx = saved_state.fake_tx("", now)
-      take_turn(edit db, edit tx, game_code)
-    }
-
+    run_bots_if_due(edit db, now)
     try_step(edit db, stage, step, now: now)
   }
 }
@@ -391,5 +395,130 @@ test "whatever move someone keeps making, the bots get their own moves made" (
       let_bots_finish(edit db)
       expect progress(saved_game(db)) == meanwhile
     }
+  }
+}
+
+// ## What the bots' timing shows
+
+// What anyone at the table can tell at one moment. `unanswered` has the people who are waiting for
+// a bot's yes or no.
+data Glance { stage: Stage, pairs: List<List<Text>>, ready: List<Text>, unanswered: List<Text> }
+
+fn glance(game: Game) -> Glance {
+  Glance {
+    stage: game.stage,
+    pairs: game.mixes
+      .filter(it => it.stage is :pairing)
+      .map(it => [it.first, it.second].sorted())
+      .sorted(),
+    ready: game.players.keys().filter(id => game.is_bot(id) and game.is_ready(id)),
+    unanswered: game.invitations
+      .filter(it => game.is_bot(it.to) and not it.is_declined)
+      .map(it => it.from)
+      .filter(id => not game.is_bot(id))
+      .sorted(),
+  }
+}
+
+// In tenths of a second.
+type Pause = Int where 0 <= it <= 7
+type Moves = List<(Pause, Step)> where it.size <= 8
+
+// These pairs test in the four rounds. At the pairing off, people then make each move after its
+// pause, and the bots move only when they're due. There's a glance for each tenth of a second.
+fn glances(strengths: [Weak; 5], tested: [(Sitter, Sitter); 4], plan: Moves) -> List<Glance> {
+  var db = dealt_game(strengths), now = Moment.epoch()
+  var game = saved_game(db)
+  for i, (one, other) in tested {
+    if one != other {
+      game.mixes.push(Mix { stage: :round(i + 1), first: one.name, second: other.name })
+    }
+  }
+
+  db.games.put(game_code, game)
+  let_bots_finish(edit db)
+  skip_to(edit db, :pairing)
+
+  var seen = List<Glance>()
+  for (pause, step) in plan.map(it => (Int(it.0), it.1)) + [(40, Step.one_turn)] {
+    for _ in 0..pause {
+      now += 100ms
+      run_bots_if_due(edit db, now)
+      seen.push(glance(saved_game(db)))
+    }
+
+    if step is not :one_turn | :all_turns { try_step(edit db, :pairing, step, now: now) }
+  }
+
+  seen
+}
+
+// Who pairs with whom is fair to read, so two games may go their own ways once that differs. Even
+// then, each bot is ready as soon in both, and two bots who pair off in both do that as soon.
+fn expect_same_timing(one: [Glance], other: [Glance]) {
+  for i in 0..one.size {
+    if one[i].stage == other[i].stage { expect one[i].ready == other[i].ready }
+  }
+
+  for i in 0..one.size {
+    if one[i].pairs != other[i].pairs { break }
+    expect one[i] == other[i]
+  }
+
+  for pair in one[one.size - 1].pairs.filter(pair => not pair.has("ann") and not pair.has("bo")) {
+    when = other.find_where(it => it.pairs.has(pair)) else continue
+    expect one.find_where(it => it.pairs.has(pair)) == when
+  }
+}
+
+test "at the pairing off, the bots get ready, answer and pair as soon for any deal as for another" (
+  one: [Weak; 5],
+  other: [Weak; 5],
+  tested: [(Sitter, Sitter); 4],
+  plan: Moves,
+) {
+  expect_same_timing(glances(one, tested, plan), glances(other, tested, plan))
+}
+
+test "two bots choose each other no later for having seen purple with people too" {
+  tested: [(Sitter, Sitter); 4] = [(:ann, :fizz), (:bo, :tongs), (:fizz, :tongs), (:ann, :ann)]
+  plan: Moves = [(7, :all_turns), (7, :all_turns), (7, :all_turns), (7, :invite(:ann, :pestle))]
+  (with_people, without) =
+    (glances([-1, 1, 1, -1, 0], tested, plan), glances([0, 0, 1, -1, 0], tested, plan))
+  expect [with_people, without].all(seen => seen[seen.size - 1].pairs.has(["fizz", "tongs"]))
+  expect_same_timing(with_people, without)
+}
+
+// Or the one who's waiting could tell that Bo had answered a bot's invitation.
+test "at the pairing off, a bot answers no sooner for someone else's private move" (
+  before: Pause,
+  between: Pause,
+) {
+  tested: [(Sitter, Sitter); 4] = [(:bo, :fizz); 4]
+  watch = [Step.decline_all(:bo), Step.all_turns].map(step => glances([0, 1, -1, 0, 0], tested, [
+    (7, :all_turns),
+    (7, :all_turns),
+    (before, step),
+    (between, :invite(:ann, :pestle)),
+  ]))
+  expect watch[0] == watch[1]
+}
+
+test "in a round, each of the bots' turns shows the table one move, so none hints at an invitation" (
+  strengths: [Weak; 5],
+  steps: Steps,
+) {
+  var db = dealt_game(strengths)
+  for step in steps + [:set_ready(:ann, true), :set_ready(:bo, true)] {
+    try_step(edit db, :round(1), step)
+  }
+
+  while saved_game(db).stage == :round(1) {
+    was = saved_game(db)
+    run_bots(edit db, 1)
+    now = saved_game(db)
+    if now.stage != was.stage { break }
+    shown = [now.mixes != was.mixes, now.reports != was.reports, now.ready.size > was.ready.size]
+    expect shown.count(it => it) == 1
   }
 }
