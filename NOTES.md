@@ -29,7 +29,7 @@
 14. An invitation stands until its sender takes it back or replaces it, its guest says no, either of the two mixes, or the stage ends.
 15. Only a player says whether they're ready. A new test clears both testers' readiness, and pairing off counts as being ready.
 16. A stage ends when every player is ready. The host may end it early, subject to rule 18, and so may any player, the host included, once it has lasted ten minutes. Nothing ends by the clock alone.
-17. However often someone moves, the bots still get their turns. Only a bot's no can be kept waiting.
+17. However often someone moves, the bots still get their turns. How soon a bot moves or gets ready tells nobody what it saw, or whom it has invited.
 18. In the pairing off's first ten minutes, a host who has a seat may end it only from 60 seconds after giving the whole table a last call.
 19. Only a host who has a seat gives a last call, and only at the pairing off. It's never taken back or moved, even by a second one or a restart.
 20. A last call changes nobody's invitation, readiness or partner.
@@ -62,7 +62,8 @@
 - Everyone at the table sees a last call, and the seconds until the host may end the pairing off. Those are fewer than 60 if its ten minutes are up sooner. A game that was saved before there were last calls has had none.
 - Calling a game off takes no last call, since it reveals nothing and nobody wins.
 - The host may seat bots, which see just what a person would. A bot tests with whoever asks, and turns to other bots only once every person has tested or is ready. It reports every test. At random, it tells the truth about one purple test in three, and fibs about one other test in five.
-- At the pairing off, a bot holds out for a free partner with whom it saw purple, and asks the first such by seat. If it has none, or that one is still free and has said no, it takes whoever asks. What its no suggests about its tests is fair to read, as a person's would be.
+- At the pairing off, a bot holds out for a free partner with whom it saw purple, and asks the first such by seat, with bots before people. If it has none, or that one is still free and has said no, it takes whoever asks. What its reports, its no and its choice of partner suggest about its tests is fair to read, as a person's would be.
+- In a round, the table sees the bots move one at a time. At the pairing off they all move at once, on a beat of 0.3 seconds, so they're all ready by the first.
 - The map shows each name in full, squeezed if it's too wide.
 - Table talk is open before, during and after a game. A message has up to 280 characters, and a game keeps its last 200. What's half typed stays in the box, with its caret, through every stage of that game, and never carries over into another.
 - A conversation is opened from a player's card or from the talk. The reveal has no cards, so there it's from the talk. A game's screen always opens on the table talk.

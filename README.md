@@ -35,7 +35,7 @@ Each proof trusts Stet's libraries, such as the store and the sign-in, and stops
 - Only seven exports can look inside a conversation: the six for whispers and tips, and the notes on who is quiet. Only a conversation's two players can learn from them what was said in it, or whether anything was. The one exception is the list of tips at the reveal, which shows nothing of what was whispered or read.
 - Those seven answer the same for any deal, so they can't show whether a tip is true. What someone else has read makes no difference to their answers either.
 - The notes that you see don't change when one player invites another, says no or takes an invitation back, so long as you're neither of them. That leaves out a move by someone who is inviting you, and one that makes a test or a pair or ends the stage. Reading a conversation doesn't count as being heard from.
-- **None of this covers timing, and timing does give two things away.** At the pairing off, a bot gets ready a moment later if it saw purple with someone who is still free. And during a last call, a player who watches their browser's traffic can tell when something private is saved, such as a whisper, though not whose or what. REVIEWS.md has both.
+- **None of this covers timing, and timing does give something away.** During a last call, a player who watches their browser's traffic can tell when something private is saved, such as a whisper, though not whose or what.
 
 **Proved about what's accepted** (src/moves.stet, src/pace.stet, src/lobby.stet, src/deal.stet, src/talk.stet, src/whispers.stet and src/tips.stet):
 - A player can invite any other while both are free, and accept an open invitation. They can say no or take an invitation back, and then it can't be accepted.
@@ -65,6 +65,7 @@ Each proof trusts Stet's libraries, such as the store and the sign-in, and stops
 - What starts a quiet player's count again, that each note which is due is sent with the right minutes, and that a final pair has none. src/model.tests checks these too. No scene can give a device a wrong clock, but the notes never read it.
 - That the deal is even, that the host can ask for one with as few as 4 players or as many as 12, that there are four rounds, that the message which goes is the oldest, and that someone under the limits can open a game.
 - The bots' choices and how often they fib, that they never hold up a game, and that nobody can keep them too busy to answer others.
+- That the bots get ready, answer and pair off as soon for one deal as for another. src/bots.tests compares generated deals, to a tenth of a second.
 - That nobody can take a bot's name or another person's, even in another case or with extra spaces, and the limit on an account's calls.
 - The notebook's odds, and everything that the page shows, such as a last call's banner, that a quiet note moves no button, the names on the map, which tips are marked false, when a conversation counts as read, and that what's half typed stays in its own box.
 - Races, lost replies and restarts.

@@ -58,7 +58,11 @@ fn choose_partner(shown: Board, me: Seat) -> Move? {
 
   is_hopeful = not matches.is_empty() and not matches.any(seat => seat.asking is :they_declined)
   if not is_hopeful and inviter(free) is some(from) { return :accept(from.id) }
-  if is_hopeful and matches.all(seat => seat.asking is :nobody) { return :invite(matches[0].id) }
+  if is_hopeful and matches.all(seat => seat.asking is :nobody) {
+    // Two bots who only turned to each other later would show that they'd had other matches.
+    return :invite(matches.first_where(seat => seat.is_bot)?.id else matches[0].id)
+  }
+
   if not me.is_ready { return :get_ready }
   :decline((try inviter(free)).id)
 }

@@ -1,11 +1,12 @@
-// Computer players, who fill a table or let someone practice. They make one move at a time, in the
-// background, and under the same checks as a person's.
+// Computer players, who fill a table or let someone practice. They move in the background, under
+// the same checks as a person.
 import calls
 import server/backend { Tx, User }
 import server/jobs
 import ./access
 import ./board
 import ./bot_mind { Move }
+import ./fair_play
 import ./game { Game, Player, PlayerId }
 import ./mixing
 import ./state { database, State }
@@ -37,22 +38,67 @@ pub fn keep_playing() {
   jobs.when_due(database, db => db.games.times(it => it.bots_due), take_turn)
 }
 
-// One bot makes a move. If none has any, they rest until a person moves.
+// If no bot has a move, they rest until a person makes one.
 fn take_turn(edit db: State, edit tx: Tx, code: Str) {
   var game = db.games.get(code) else panic("a row that's due is there")
   game.bots_due = none
-  if first_move(db, code, game) is some((bot, move)) {
-    make(edit game, bot, move, tx.now) catch _ {
-      panic("a bot only makes a move that its board offers")
-    }
-
-    game.follow_move(tx.now)
-  }
-
+  if make_moves(db, code, edit game, tx.now) { game.follow_move(tx.now) }
   db.games.put(code, game)
 }
 
-// A no waits for every other move, since someone who keeps asking can cause any number of them.
+// A secret mustn't take any time, or the table could read it from the bots' pace. So in a round, a
+// turn goes on past any invitations, to one move that everyone sees. At the pairing off, the moves
+// depend on what the bots saw, so a turn has them all. Returns whether there were any.
+fn make_moves(db: State, code: Str, edit game: Game, now: Moment) -> Bool {
+  claim only_bots_moved(old game, game)
+  claim if result { game.stage.is_in_play() }
+  claim game.stage is :pairing or every mix in game.mixes {
+    (old game).mixes.has(mix) or not (game.ready.has(mix.first) or game.ready.has(mix.second))
+  }
+
+  var has_moved = false
+  while first_move(db, code, game) is some((bot, move)) {
+    invariant only_bots_moved(old game, game)
+    invariant if has_moved { game.stage.is_in_play() }
+    invariant game.stage is :pairing or game.mixes == (old game).mixes
+
+    make(edit game, bot, move, now) catch _ {
+      panic("a bot only makes a move that its board offers")
+    }
+
+    has_moved = true
+    is_secret = move is :invite(guest) and game.is_inviting(bot, guest)
+    if not is_secret and game.stage is not :pairing { break }
+  }
+
+  has_moved
+}
+
+// State's rules compare the start of a turn with its end, so each move has to keep them that far.
+// A new invitation is a bot's, and a new no is to a person, who must have asked before the turn.
+spec fn only_bots_moved(was: Game, now: Game) -> Bool {
+  identical(now, Game {
+    ..was,
+    invitations: now.invitations,
+    ready: now.ready,
+    mixes: now.mixes,
+    reports: now.reports,
+    heard: now.heard,
+    heard_in_private: now.heard_in_private,
+  })
+    and fair_play.readiness_is_own(was, now, "")
+    and fair_play.invitations_are_own(was, now, "")
+    and fair_play.invitations_stand(was, now, "")
+    and fair_play.both_consent(was, now, "")
+    and fair_play.reports_are_own(was, now, "")
+    and fair_play.history_is_kept(was, now)
+    and every it in now.invitations {
+      was.invitations.has(it) or it.is_declined != was.is_bot(it.from)
+    }
+}
+
+// A no waits for every other move, since one of those may leave the bot free to say yes. `game` may
+// be ahead of `db`, though never by a test, so the colors are the same.
 fn first_move(db: State, code: Str, game: Game) -> (PlayerId, Move)? {
   claim if result is some((bot, _)) { game.is_bot(bot) and game.stage.is_in_play() }
 
@@ -74,6 +120,12 @@ fn first_move(db: State, code: Str, game: Game) -> (PlayerId, Move)? {
 }
 
 fn make(edit game: Game, bot: Str, move: Move, now: Moment) {
+  require game.is_bot(bot) and game.stage.is_in_play()
+
+  // Bots who ask each other have both seen purple, or are only testing, so neither says no.
+  require if move is :decline(other) { not game.is_bot(other) }
+  claim if succeeds { only_bots_moved(old game, game) }
+
   match move {
     :invite(other) => mixing.invite(edit game, bot, other, now)
     :accept(other) => mixing.accept(edit game, bot, other, now)

@@ -336,13 +336,14 @@ test "a bot answers one player while another bot keeps turning someone down" {
   let_bots_finish(edit db)
 
   take_step(edit db, :pairing, :invite(:ann, :pestle))
+  chosen = Mix { stage: :pairing, first: "ann", second: "pestle" }
   for _ in 0..20 {
-    if not saved_game(db).is_free("ann") { break }
+    if saved_game(db).mixes.has(chosen) { break }
     take_step(edit db, :pairing, :invite(:bo, :fizz))
     run_bots(edit db, 1)
   }
 
-  expect not saved_game(db).is_free("pestle")
+  expect saved_game(db).mixes.has(chosen)
 }
 
 fn skip_to(edit db: State, stage: Stage) {
@@ -517,7 +518,7 @@ test "in a round, each of the bots' turns shows the table one move, so none hint
     was = saved_game(db)
     run_bots(edit db, 1)
     now = saved_game(db)
-    if now.stage != was.stage { break }
+    if now.stage != was.stage or now.bots_due is none { break }
     shown = [now.mixes != was.mixes, now.reports != was.reports, now.ready.size > was.ready.size]
     expect shown.count(it => it) == 1
   }

@@ -155,8 +155,16 @@ pub fn Game.follow_move(edit self, now: Moment) {
   if @players.all((id, _) => @is_ready(id)) { @begin_next_stage(now) } else { @wake_bots(now) }
 }
 
-// The pause lets people see each move happen. A turn that's already coming keeps its time.
+// The pause lets people see each move happen. A turn that's already coming keeps its time. At the
+// pairing off the turns keep to a beat, or an early answer would tell of someone's private move.
 fn Game.wake_bots(edit self, now: Moment) {
-  soon = now + 300ms
+  pause = 300ms
+  from = if @stage is :pairing {
+    @stage_began + (now - @stage_began).round_down(pause)
+  } else {
+    now
+  }
+
+  soon = from + pause
   if @players.any((_, player) => player.is_bot) { @bots_due = min(@bots_due else soon, soon) }
 }
