@@ -86,3 +86,40 @@ test "what was sent doesn't come back with the rest" {
     expect sent_by(bo, [ann, cy, di]) == [[], [], ["< pair with me"], []]
   })
 }
+
+type Step = type_in(Box) | send(Box) | open(Box) | go_on(Trip) | home_and_link | next_stage
+type Steps = List<Step> where it.size <= 8
+
+test "whatever Bo does, each box has what he last typed there and hasn't sent" (steps: Steps) {
+  set_time_limit(2m)
+  play(() => {
+    (ann, bo, cy, di) = four_with([-3, 3, -1, 2])
+    tab = bo.open_tab()
+    var typed = Box.all.map(_ => Text("")), sent = Box.all.map(_ => List<Text>())
+    for i, step in steps + [:go_on(:reload)] {
+      match step {
+        :type_in(box) => {
+          typed[Int(box)] = "Words {i}"
+          type_in(tab, box, typed[Int(box)])
+        }
+        :send(box) => if typed[Int(box)] != "" {
+          choose(tab, box.title)
+          tab.press_in(box.label, "enter")
+          sent[Int(box)].push("< {replace(edit typed[Int(box)], "")}")
+        }
+        :open(box) => choose(tab, box.title)
+        :go_on(trip) => go_on(tab, trip)
+        :home_and_link => {
+          tab.click(css(".brand"))
+          tab.click("Ann's game")
+        }
+        :next_stage => if ann.board().stage is :round(_) { ann.move_on() }
+      }
+
+      wait(1s)
+    }
+
+    expect not tab.has_text(css("body"), "You had typed")
+    expect contents(tab) == typed and sent_by(bo, [ann, cy, di]) == sent
+  })
+}
