@@ -49,6 +49,9 @@
 30. The minutes are the same after a reload or a restart, whatever a device's clock says.
 31. A note gives away no secret. An invitation, a no, a whisper or a tip starts its sender's count again only for the player who gets it. Reading counts for nobody.
 
+### What's half typed
+32. After a reload or Back, what someone had half typed in a game is in its own box, or is quoted to them. It's never in another conversation's box, never sent by itself, and never shown to another account. What was sent doesn't come back.
+
 ## Other rules that a user would notice
 - An account is a name of up to 16 characters and a password. No two names are the same, whatever their case. A new name can't be a bot's or You, or have two spaces in a row. Letters that only look alike are allowed, so Ann with a Cyrillic А is another account. There is no mail, so a lost password can't be reset.
 - One person can host up to 20 unfinished games. Someone who has hosted or played 200 that ended in the last 24 hours can't open another, but can still join one.
@@ -67,7 +70,8 @@
 - The map shows each name in full, squeezed if it's too wide.
 - Table talk is open before, during and after a game. A message has up to 280 characters, and a game keeps its last 200. What's half typed stays in the box, with its caret, through every stage of that game, and never carries over into another.
 - A conversation is opened from a player's card or from the talk. The reveal has no cards, so there it's from the talk. A game's screen always opens on the table talk.
-- The box always says who will read it. What's half typed stays with its own conversation, and nothing that arrives switches the conversation or takes the caret. After a reload, a half-typed whisper is quoted in a notice, and isn't put back in a box.
+- The box always says who will read it. What's half typed stays with its own conversation, and nothing that arrives switches the conversation or takes the caret.
+- What's half typed stays on the device until it's sent or discarded, its typist signs out, or six months pass. Its box says that it was typed earlier, and another tab offers to continue it. If the game has been called off, or the player has lost their seat, it's quoted at the game's link.
 - A whisper of nothing but spaces is blank, whatever kind of spaces they are.
 - A tip is apart from the report, and may differ from it and from tips to others. It's sent from the conversation, after a warning that everyone will see it at the reveal. It shows there, in order, and beside its test, marked as private. "Someone fibs", the map and the notebook's odds ignore tips, and "The fibs" counts them apart from reports.
 - A player sees how many whispers and tips from each other player they haven't read, not counting whispers that were dropped. Only having that conversation open in a tab that's showing reads them, so seeing a tip beside its test doesn't. The counts are the same on every device.

@@ -67,7 +67,8 @@ Each proof trusts Stet's libraries, such as the store and the sign-in, and stops
 - The bots' choices and how often they fib, that they never hold up a game, and that nobody can keep them too busy to answer others.
 - That the bots get ready, answer and pair off as soon for one deal as for another. src/bots.tests compares generated deals, to a tenth of a second.
 - That nobody can take a bot's name or another person's, even in another case or with extra spaces, and the limit on an account's calls.
-- The notebook's odds, and everything that the page shows, such as a last call's banner, that a quiet note moves no button, the names on the map, which tips are marked false, when a conversation counts as read, and that what's half typed stays in its own box.
+- The notebook's odds, and everything that the page shows, such as a last call's banner, that a quiet note moves no button, the names on the map, which tips are marked false, and when a conversation counts as read.
+- That what's half typed stays in its own box, through a reload or Back too, and goes at a sign-out. src/typing.tests compares generated visits with a plain model.
 - Races, lost replies and restarts.
 
 ## Finding your way
@@ -77,7 +78,7 @@ Each proof trusts Stet's libraries, such as the store and the sign-in, and stops
 - site/ is the page, which starts in site/src/app.stet. share/ has what both sides use.
 - The .tests files are the tests, and src/party.tests has their helpers.
 
-The page uses Stet's look, dialogs, toasts, tabs, icons, avatars, relative times and, for the final ranking, extra/data_table. The reports and a person's games are short lists with nothing to sort, so they don't use that table. The sign-in card keeps to the look's segmented buttons in place of widgets/tabs. A last call is the look's alert, since a toast goes away, and it counts from the server's seconds, since a relative time goes by the device's clock. A quiet note is the look's badge, and shows the server's minutes for the same reason.
+The page uses Stet's look, dialogs, toasts, tabs, drafts, icons, avatars, relative times and, for the final ranking, extra/data_table. The reports and a person's games are short lists with nothing to sort, so they don't use that table. The sign-in card keeps to the look's segmented buttons in place of widgets/tabs. A last call is the look's alert, since a toast goes away, and it counts from the server's seconds, since a relative time goes by the device's clock. A quiet note is the look's badge, and shows the server's minutes for the same reason.
 
 ## Putting it online
 Stet's pages are experimental. For a hosting service, run `stet release --verify --target x86_64-linux-gnu` and then `stet deploy docker`, which adds a Dockerfile and out/backup. Ship everything in out/, and give it these settings.

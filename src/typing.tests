@@ -1,9 +1,10 @@
 // Scenes in which Bo has half typed something, and leaves the game's screen.
-import test_tabs { BrowserTab, css, open_tab }
-import server/scenarios { wait }
-import ./account
+import test_tabs { BrowserTab, css }
+import server/scenarios { anonymous, as_user, wait }
+import ./account { sign_in_by_form }
+import ./lobby
 import ./main { play }
-import ./party { Friend, four_with }
+import ./party { Friend, four_with, gather }
 import ./talk
 import ./whisper_screens { choose }
 
@@ -84,6 +85,87 @@ test "what was sent doesn't come back with the rest" {
     expect not tab.has_text(css("body"), "pair with me")
     expect contents(tab) == ["Ann is fibbing", "", "", "not you"]
     expect sent_by(bo, [ann, cy, di]) == [[], [], ["< pair with me"], []]
+  })
+}
+
+test "a whisper that's on its way at a reload comes back only if it didn't arrive" {
+  set_time_limit(2m)
+  has_arrived = each(true, false)
+  play(() => {
+    (_, bo, _, di) = four_with([-3, 3, -1, 2])
+    tab = bo.open_tab()
+    type_in(tab, :di, "not you")
+    tab.set_network(if has_arrived { :lost_reply(1000) } else { :lost_request(1000) })
+    tab.press("enter")
+    choose(tab, "The table")
+    tab.reload()
+    tab.set_network(:ok)
+    wait(45s)
+    expect contents(tab) == ["", "", "", if has_arrived { "" } else { "not you" }]
+    expect di.lines_with(bo).size == if has_arrived { 1 } else { 0 }
+  })
+}
+
+test "signing out leaves none of it for the next person, or on the device" {
+  set_time_limit(2m)
+  (next, is_another_tab) = (each("Cy", "Bo"), each(false, true))
+  play(() => {
+    (_, bo, _, _) = four_with([-3, 3, -1, 2])
+    first = three_half_typed(bo)
+    tab = if is_another_tab { bo.open_tab() } else { first }
+    tab.click("Your account")
+    tab.click("Sign out")
+    tab.click("I have an account")
+    sign_in_by_form(tab, next, "a-password")
+    tab.click("Ann's game")
+    for box in Box.all.filter(it => it.title != next) {
+      choose(tab, box.title)
+      expect tab.value(box.label) == "" and not tab.has_text(css("body"), "You typed")
+    }
+  })
+}
+
+test "if his session ends and he reloads, it's back once he signs in, and nobody else is shown it" {
+  set_time_limit(2m)
+  (next, password, words) = each(("Bo", "another-password", "not you"), ("Cy", "a-password", ""))
+  play(() => {
+    (_, bo, _, _) = four_with([-3, 3, -1, 2])
+    tab = three_half_typed(bo)
+    login = anonymous().post_call(Server.account.sign_in("Bo", "a-password"))
+    changing = Server.account.change_password("a-password", "another-password")
+    expect as_user("Bo elsewhere").with_login(login).post_call(changing).status() == 200
+    go_on(tab, :reload)
+    tab.click("I have an account")
+    sign_in_by_form(tab, next, password)
+    choose(tab, "Di")
+    expect tab.value("Message to Di") == words and not tab.has_text(css("body"), "not you")
+  })
+}
+
+test "it's quoted if the game is called off, even after a reload" {
+  set_time_limit(2m)
+  play(() => {
+    (ann, bo, _, _) = four_with([-3, 3, -1, 2])
+    tab = three_half_typed(bo)
+    ann.client.send(Server.lobby.call_off(ann.code))
+    go_on(tab, :reload)
+    for words in ["Ann is fibbing", "pair with me", "not you"] {
+      expect tab.has_text(css("main"), words)
+    }
+  })
+}
+
+test "it's quoted to a player who has been removed, and is back in its box if he sits down again" {
+  set_time_limit(2m)
+  play(() => {
+    [ann, bo] = gather(["Ann", "Bo"]) else panic("two friends")
+    tab = bo.open_tab()
+    tab.type("Message", "Wait for me")
+    ann.client.send(Server.lobby.remove_player(ann.code, bo.id))
+    go_on(tab, :reload)
+    expect tab.has_text(css("main"), "Wait for me")
+    tab.click("Take a seat")
+    expect tab.value("Message") == "Wait for me"
   })
 }
 

@@ -99,7 +99,7 @@ test "a slow or repeated whisper goes once to its own listener, and clears no ot
   })
 }
 
-test "a reload quotes a half-typed whisper, and puts it in no box" {
+test "a reload puts a half-typed whisper back in its own box, and in no other" {
   set_time_limit(2m)
   play(() => {
     (_, bo, _, _, _) = five_in_round_one()
@@ -108,11 +108,11 @@ test "a reload quotes a half-typed whisper, and puts it in no box" {
     tab.type("Message to Cy", "Trust me")
     wait(2s)
     tab.reload()
-    expect tab.value("Message") == "" and tab.has_text(css("#notices"), "You had typed: “Trust me”")
+    expect tab.value("Message") == "" and not tab.has_text(css("body"), "Trust me")
     choose(tab, "Ann")
     expect tab.value("Message to Ann") == ""
     choose(tab, "Cy")
-    expect tab.value("Message to Cy") == ""
+    expect tab.value("Message to Cy") == "Trust me"
   })
 }
 

@@ -1,4 +1,5 @@
 // A user's own account.
+import drafts
 import ../../src/account
 import ./layout { Field, Shell }
 
@@ -9,10 +10,17 @@ view AccountScreen() at "/account" in Shell {
   <main class="flow narrow">
     <header>
       <hgroup><h1>"Your account"</h1><p>"You play as {@name}."</p></hgroup>
-      <button on.click={Server.sign_out("/")}>"Sign out"</button>
+      <button on.click={sign_out()}>"Sign out"</button>
     </header>
     <PasswordForm/>
   </main>
+}
+
+// A half-typed whisper mustn't stay on a shared device. The site's `erase_unsent_at_sign_out` would
+// see to that, but would also lose it at a reload once a session has ended.
+fn sign_out() {
+  for draft in copy drafts.all { drafts.discard(draft) }
+  Server.sign_out("/")
 }
 
 view PasswordForm() {

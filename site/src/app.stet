@@ -1,5 +1,6 @@
 // The page. Each screen is a view with an address, in one of the files that's imported here.
 import calls { CallError }
+import drafts
 import site
 import ./account_screen
 import ./game_screen
@@ -23,6 +24,7 @@ view ErrorPage(error: CallError) at else in Layout {
         <h1>{error.message}</h1>
         <a class="button" href="/">"Back to your games"</a>
       </div>
+      <drafts.UnsavedDrafts/>  // what was half typed in a game that's been called off
     </main>
   }
 }

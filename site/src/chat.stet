@@ -1,6 +1,8 @@
 // The parts that the table talk and a conversation share.
+import editing { Draft }
 import icons { Icon }
 import ../../src/board { Seat }
+import ../../src/talk { MessageText }
 
 // It goes back to its end whenever `sent_count` changes.
 pub view ChatLog(label: Str, sent_count: Int, children: view()) {
@@ -18,7 +20,7 @@ pub view Bubble(author: Str, is_mine: Bool, children: view()) {
 
 // A form's field and button. `to` is none for the whole table. Who will read it is said right above
 // the field, since a phone's keyboard may leave little else in sight.
-pub view ChatBox(to: Seat?) {
+pub view ChatBox(to: Seat?, edit words: Draft<MessageText>) {
   live id: HtmlName = "box-{to?.id else "table"}"
 
   <div class="box" class.private={to is not none}>
@@ -34,7 +36,7 @@ pub view ChatBox(to: Seat?) {
     <div>
       <input
         id={@id}
-        name="text"
+        value={edit @words}
         aria-label={if to is some(seat) { "Message to {seat.name}" } else { "Message" }}
         aria-describedby="{@id}-readers"
         placeholder={if to is some(seat) { "Whisper to {seat.name}" } else { "Say something" }}

@@ -1,4 +1,5 @@
 // One game, from the invitation to the reveal.
+import drafts
 import tab
 import ../../src/board { Board, Doorstep }
 import ../../src/lobby
@@ -104,5 +105,6 @@ view Invitation(doorstep: Doorstep) {
         </button>
       }
     </div>
+    <drafts.UnsavedDrafts/>  // what they'd half typed, if they've left the table or been removed
   </main>
 }

@@ -1,8 +1,10 @@
 // A game's chat, for friends who aren't in one room: the table talk, and a player's conversations.
+import drafts
+import editing { Draft }
 import icons { Icon }
 import widgets/tabs
 import ../../src/board { Board }
-import ../../src/talk
+import ../../src/talk { MessageText }
 import ../../src/tips { KnownTip }
 import ../../src/whispers { Unread }
 import ./chat { Bubble, ChatBox, ChatLog }
@@ -11,7 +13,8 @@ import ./unread { UnreadBadge, unread_from }
 import ./whispering { Conversation }
 
 // `confidant` is the player whose conversation is open, or none for the table talk. Each has a box
-// of its own, which is only hidden meanwhile, so what's half typed can't move to another.
+// of its own, which is only hidden meanwhile, so what's half typed can't move to another. Each form
+// keeps a draft, since the page doesn't keep a hidden field's text through a reload by itself.
 pub view Talk(board: Board, known: List<KnownTip>, unread: List<Unread>, edit confidant: Text?) {
   live others = confidants(board)
   live choices: List<Text?> = [none] + @others.map(seat => some(copy seat.id))
@@ -57,6 +60,7 @@ pub view Talk(board: Board, known: List<KnownTip>, unread: List<Unread>, edit co
 
 view TableTalk(code: Text, is_open: Bool) {
   live lines = Server.talk.lines(code)
+  var words = Draft<MessageText>.blank()
   var sent_count = 0
 
   <div class="stack" hidden={not is_open}>
@@ -73,6 +77,7 @@ view TableTalk(code: Text, is_open: Bool) {
       </ChatLog>
     }
     <form
+      edits={edit @words}
       key={code}
       on.submit={
         await Server.talk.say(code, form)
@@ -80,7 +85,8 @@ view TableTalk(code: Text, is_open: Bool) {
         @sent_count += 1
       }
     >
-      <ChatBox to={none}/>
+      <ChatBox to={none} words={edit @words}/>
+      <drafts.Autosave name="/games/{code} table"/>
     </form>
   </div>
 }

@@ -1,8 +1,10 @@
 // A player's conversation with one other.
+import drafts
+import editing { Draft }
 import tab
 import ../../src/board { Board, Seat }
 import ../../src/tips { KnownTip }
-import ../../src/whispers
+import ../../src/whispers { WhisperText }
 import ./chat { Bubble, ChatBox, ChatLog }
 import ./tipping { TipOffer, TipWords }
 
@@ -13,6 +15,7 @@ pub view Conversation(
   has_unread: Bool,
   is_open: Bool,
 ) {
+  var words = Draft<WhisperText>.blank()
   var sent_count = 0
   var read_through = 0
 
@@ -44,8 +47,8 @@ pub view Conversation(
         on.read={@read_through = value}
       />
     }
-    // allow(unchecked-edit): The field always starts empty, and a whisper replaces nothing.
     <form
+      edits={edit @words}
       key={"{board.code} {other.id}"}
       on.submit={
         await Server.whispers.send(board.code, other.id, form)
@@ -53,7 +56,8 @@ pub view Conversation(
         @sent_count += 1
       }
     >
-      <ChatBox to={other}/>
+      <ChatBox to={other} words={edit @words}/>
+      <drafts.Autosave name="/games/{board.code} {other.id}"/>
     </form>
     if is_open {
       <TipOffer board={board} known={known} listener={other}/>
