@@ -1,0 +1,78 @@
+// Scenes in which a player watches his browser's traffic, while others move in private.
+import test_tabs { BrowserTab }
+import server/scenarios { TestClient, wait }
+import ./account { joined }
+import ./bots
+import ./lobby
+import ./main { play }
+import ./party { Friend, sit_down }
+
+with scenarios, test_tabs
+
+// It has a browser of its own, so that a late reply to an earlier tab isn't counted.
+fn fresh_tab(watcher: Friend, code: Str) -> BrowserTab {
+  watcher.client.open_tab("/games/{code}", browser: code)
+}
+
+// The tenths of a second at which the tab gets anything. `act` is called before each.
+fn reply_times(tab: BrowserTab, tenths: Int, act: fn(Int)) -> List<Int> {
+  var times = List<Int>(), size = tab.received_text().size
+  start = Clock.now()
+  for tenth in 0..tenths {
+    act(tenth)
+    wait(start + 100ms * (tenth + 1) - Clock.now())
+    if tab.received_text().size > size { times.push(tenth) }
+    size = tab.received_text().size
+  }
+
+  times
+}
+
+// He hosts it, and plays against three bots.
+fn practice_game(host: Friend) -> Friend {
+  practicing = Friend { ..host, code: host.client.send(Server.lobby.host()) }
+  for _ in 0..3 { host.client.send(Server.bots.add(practicing.code)) }
+  practicing.deal()
+  practicing
+}
+
+// Ann hosts a new game, which has just been dealt.
+fn new_game(clients: [TestClient]) -> (Friend, Friend, Friend, Friend) {
+  code = clients[0].send(Server.lobby.host())
+  [ann, bo, cy, di] = clients.map(client => sit_down(client, code)) else panic("four friends")
+  ann.deal()
+  (ann, bo, cy, di)
+}
+
+fn four_clients() -> List<TestClient> { ["Ann", "Bo", "Cy", "Di"].map(name => joined(name)) }
+
+// The times in either list that the other has nothing to match. The simulated network takes a few
+// milliseconds at random, which can put a reply in the next tenth.
+fn unmatched(one: [Int], other: [Int]) -> List<Int> {
+  one.filter(time => not other.any(it => (it - time).abs() <= 1))
+    + other.filter(time => not one.any(it => (it - time).abs() <= 1))
+}
+
+fn cys_replies(clients: [TestClient], is_practice: Bool, whispers_at: List<Int>) -> List<Int> {
+  (ann, bo, cy, di) = new_game(clients)
+  host = if is_practice { practice_game(cy) } else { copy ann }
+  host.move_on_to(:pairing)
+  tab = fresh_tab(cy, host.code)
+  wait(1s)
+  host.give_last_call()
+  wait(50ms)
+  times = reply_times(tab, 310, tenth => if whispers_at.has(tenth) { bo.whisper(di, "Psst") })
+  expect tab.is_visible("Last call!")
+  tab.close()
+  times
+}
+
+test "during a last call, Cy's page gets its replies at the same times whether or not Bo whispers" {
+  set_time_limit(2m)
+  is_practice = each(false, true)
+  play(() => {
+    clients = four_clients()
+    with_whispers = cys_replies(clients, is_practice, [74, 149, 223, 296])
+    expect unmatched(with_whispers, cys_replies(clients, is_practice, [])) == []
+  })
+}
