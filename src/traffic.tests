@@ -1,10 +1,12 @@
 // Scenes in which a player watches his browser's traffic, while others move in private.
 import test_tabs { BrowserTab }
 import server/scenarios { TestClient, wait }
+import ../share/stage { Round, round_count }
 import ./account { joined }
 import ./bots
 import ./lobby
 import ./main { play }
+import ./moves
 import ./party { Friend, sit_down }
 
 with scenarios, test_tabs
@@ -74,5 +76,75 @@ test "during a last call, Cy's page gets its replies at the same times whether o
     clients = four_clients()
     with_whispers = cys_replies(clients, is_practice, [74, 149, 223, 296])
     expect unmatched(with_whispers, cys_replies(clients, is_practice, [])) == []
+  })
+}
+
+type Secret = whisper | tip | reading | invitation | no
+
+// Bo and Di make a move that's for the two of them alone. He has tested with Cy in every round.
+fn move_in_private(bo: Friend, di: Friend, secret: Secret, count: Int) {
+  match secret {
+    :tip if count < 4 => bo.tip(di, Round(count + 1), :purple)
+    :whisper | :tip => bo.whisper(di, "Psst")
+    :reading => di.mark_read(bo, count + 1)
+    :invitation => bo.invite(di)
+    :no if count % 2 == 0 => bo.invite(di)
+    :no => di.client.send(Server.moves.decline(di.code, di.board().stage, bo.id))
+  }
+}
+
+// Something on the screen changes with the time alone at each of these.
+type Change = countdown_ends | first_quiet_note | next_quiet_minute | anyone_may_move_on
+
+// From two seconds before the change, for six. Ann gives a last call, and may be the one who
+// watches.
+fn replies_around(
+  clients: [TestClient],
+  change: Change,
+  is_host: Bool,
+  secret: Secret?,
+) -> List<Int> {
+  (ann, bo, cy, di) = new_game(clients)
+  for _ in 0..round_count {
+    bo.mix_with(cy)
+    ann.move_on()
+  }
+
+  began = Clock.now()
+  for _ in 0..20 { bo.whisper(di, "Psst") }
+  due = began + match change {
+    :countdown_ends => 70s
+    :first_quiet_note => 2m
+    :next_quiet_minute => 3m
+    :anyone_may_move_on => 10m
+  }
+
+  wait(due - (if change is :countdown_ends { 60s } else { 30s }) - Clock.now())
+  ann.give_last_call()
+  wait(due - 5500ms - Clock.now())
+  tab = fresh_tab(if is_host { ann } else { cy }, ann.code)
+  wait(due - 2s - Clock.now())
+  times = reply_times(tab, 60, tenth => if tenth % 5 == 2 and secret is some(kind) {
+    move_in_private(bo, di, kind, tenth / 5)
+  })
+
+  tab.close()
+  times
+}
+
+test "whatever the clock changes on a screen, no private move makes a difference to its replies" (
+  secret: Secret,
+) {
+  set_time_limit(2m)
+  (change, is_host) = each(
+    (Change.countdown_ends, true),
+    (Change.first_quiet_note, false),
+    (Change.next_quiet_minute, true),
+    (Change.anyone_may_move_on, false),
+  )
+  play(() => {
+    clients = four_clients()
+    busy = replies_around(clients, change, is_host, secret)
+    expect unmatched(busy, replies_around(clients, change, is_host, none)) == []
   })
 }
