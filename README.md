@@ -35,7 +35,7 @@ Each proof trusts Stet's libraries, such as the store and the sign-in, and stops
 - Only seven exports can look inside a conversation: the six for whispers and tips, and the notes on who is quiet. Only a conversation's two players can learn from them what was said in it, or whether anything was. The one exception is the list of tips at the reveal, which shows nothing of what was whispered or read.
 - Those seven answer the same for any deal, so they can't show whether a tip is true. What someone else has read makes no difference to their answers either.
 - The notes that you see don't change when one player invites another, says no or takes an invitation back, so long as you're neither of them. That leaves out a move by someone who is inviting you, and one that makes a test or a pair or ends the stage. Reading a conversation doesn't count as being heard from.
-- **None of this covers timing, and timing does give something away.** During a last call, a player who watches their browser's traffic can tell when something private is saved, such as a whisper, though not whose or what.
+- **None of this covers timing.** The bots' pace and the page's traffic are only tested, and "What timing can still show" has the rest.
 
 **Proved about what's accepted** (src/moves.stet, src/pace.stet, src/lobby.stet, src/deal.stet, src/talk.stet, src/whispers.stet and src/tips.stet):
 - A player can invite any other while both are free, and accept an open invitation. They can say no or take an invitation back, and then it can't be accepted.
@@ -69,7 +69,18 @@ Each proof trusts Stet's libraries, such as the store and the sign-in, and stops
 - That nobody can take a bot's name or another person's, even in another case or with extra spaces, and the limit on an account's calls.
 - The notebook's odds, and everything that the page shows, such as a last call's banner, that a quiet note moves no button, the names on the map, which tips are marked false, and when a conversation counts as read.
 - That what's half typed stays in its own box, through a reload or Back too, and goes at a sign-out. src/typing.tests compares generated visits with a plain model.
+- That other people's whispers, tips, reading and invitations make no difference to when a page gets its replies, during a last call or as a quiet note changes.
 - Races, lost replies and restarts.
+
+### What timing can still show
+Watching the page's own traffic doesn't show when others move in private. But anyone with an account can call the server from a script, and so tell **when something was saved**, in these ways.
+- **Following a query that takes the time.** Those are the countdown, the quiet notes and whether one may move on. The server runs a followed query again after every save, and replies if its answer has changed. The page doesn't follow these, but a script can. With a last call in a practice game of its own, it hears of most saves within about 0.01 seconds, for a minute, and can then start another. The other two show a save in the two seconds after their answer changes. So this works at any stage of any game, and needs no seat in it.
+- **Timing its own calls.** Saves take turns, so a call may take a little longer while someone else's is being saved. That needs no game at all.
+- **Timing a bot in a round.** Any invitation, no or Ready starts the bots' pause of 0.3 seconds, so a bot that answers sooner shows that someone else at that table has just moved. Whispers and tips don't start it.
+
+A save may be a whisper, a tip, reading one, an invitation, a no, a bot's turn or any other change, in any game on the server. None of these says whose it was, whom it was for or what it said. But on a server with one table, a save with nothing to show for it is probably a private move at that table.
+
+The server also does a little more work in a bots' turn that has an invitation in it. That was too little to see in 72 games with 11 bots, where they were ready after 0.30 to 0.32 seconds with or without a purple test.
 
 ## Finding your way
 - src/game.stet is a game as it's saved, src/mixing.stet has the moves, and src/board.stet is what one person is shown. src/access.stet says who may see and do what.

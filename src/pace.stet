@@ -43,7 +43,7 @@ spec fn all_would_be_ready(was: Game, speaker: Str, is_ready: Bool) -> Bool {
   }
 }
 
-// This is apart from the board, since a query that takes the time is run every two seconds.
+// This is apart from the board, since a page mustn't follow a query that takes the time.
 export query may_move_on(user: User, db: State, now: Now, code: Text) -> Bool {
   access.may_move_on(access.game(db, user, code), user, now)
 }

@@ -10,7 +10,7 @@ const min_minutes = 2
 pub data Quiet { key player_id: PlayerId, minutes: Int }
 
 // The server does the counting, since a phone's clock may be wrong. This is apart from the board,
-// since a query that takes the time is run every two seconds.
+// since a page mustn't follow a query that takes the time.
 export query notes(user: User, db: State, now: Now, code: Text) -> List<Quiet> {
   claim succeeds
     == (db.games.row(code) is some(found)

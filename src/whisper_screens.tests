@@ -156,6 +156,12 @@ fn counts_for(tab: BrowserTab, name: Str) -> List<Text> {
   places.flat_map(place => tab.texts(place))
 }
 
+// All that a tab has received, apart from the answers on its beat that it can't move on and that
+// nobody is quiet. traffic.tests checks when those come.
+fn news(tab: BrowserTab) -> List<Text> {
+  tab.received_text().lines().filter(line => line != "false" and line != "[]").map(it => Text(it))
+}
+
 test "a background tab tells of a whisper, which is read only when the tab is shown" {
   set_time_limit(2m)
   play(() => {
@@ -163,7 +169,7 @@ test "a background tab tells of a whisper, which is read only when the tab is sh
     (anns, bos) = (ann.open_tab(), bo.open_tab())
     others = [cy, di, ed].map(friend => friend.open_tab())
     wait(1s)
-    received = others.map(tab => tab.received_text())
+    received = others.map(tab => news(tab))
     bos.click("Whisper to Ann")
     bos.hide()
     anns.click("Whisper to Bo")
@@ -173,17 +179,17 @@ test "a background tab tells of a whisper, which is read only when the tab is sh
     wait(10s)
     expect bo.unread_from(ann) == 1 and counts_for(bos, "Ann") == ["1 unread", "Ann 1 unread"]
 
-    before = anns.received_text()
+    before = news(anns)
     bos.show()
     wait(1s)
     expect bo.unread_from(ann) == 0 and counts_for(bos, "Ann") == ["Ann"]
-    expect bos.title() == "Round 1" and anns.received_text() == before
+    expect bos.title() == "Round 1" and news(anns) == before
 
     bos.type("Message to Ann", "Agreed")
     bos.press("enter")
     wait(1s)
     expect shown_lines(anns) == ["Let's both say pink", "Agreed"] and ann.unread_from(bo) == 0
-    expect others.map(tab => tab.received_text()) == received
+    expect others.map(tab => news(tab)) == received
   })
 }
 

@@ -2,19 +2,21 @@
 import icons { Icon }
 import ../../src/board { Board }
 import ../../src/pace { Countdown }
+import ./beat { keep_asking }
 
 // `title` is the tab's usual one.
 pub view LastCall(board: Board, title: Str) {
-  live counted = Server.pace.countdown(board.code)
   var shown: Countdown? = none
   live seconds = @shown?.seconds else 0
 
   // A count that agrees with what's shown is ignored, or it would start that second over.
   task catch_up {
-    restart on @counted
+    run while @shown is none or @seconds > 0
 
-    some(some(latest)) = @counted else return
-    if @shown is none or latest.seconds < @seconds { @shown = latest }
+    await keep_asking(() => {
+      latest = await Server.pace.countdown(board.code) else return
+      if @shown is none or latest.seconds < @seconds { @shown = latest }
+    })
   }
 
   // The server's count comes only every few seconds, so this fills in between.

@@ -1,21 +1,30 @@
 // Who the game is waiting for, and the buttons that take it on.
+import tab
 import widgets/dialog
 import ../../share/limits { notice_seconds }
 import ../../src/board { Board }
 import ../../src/pace
+import ./beat { keep_asking }
 import ./reading { join_names, my_seat }
 
 pub view PaceBar(board: Board) {
-  live may_move_on = Server.pace.may_move_on(board.code)
+  var may_move_on = false
   live unready = board.seats.filter(seat => not seat.is_ready)
   live waiting_for = join_names(@unready.map(seat => if seat.is_me { "you" } else { seat.name }))
   live next = board.stage.next().title().lower_ascii()
+
+  task ask_about_moving_on {
+    run while tab.visible
+    restart on board.stage
+
+    await keep_asking(() => { @may_move_on = await Server.pace.may_move_on(board.code) })
+  }
 
   <div class="pace">
     <p class="muted waiting">
       if not @unready.is_empty() { "Waiting for {@waiting_for}." }
     </p>
-    if @may_move_on else false {
+    if @may_move_on {
       <button
         class="ghost"
         on.click={

@@ -1,10 +1,12 @@
 // The players of a game that's under way, with the buttons that invite them, accept them or
 // begin a whisper.
 import icons { Icon }
+import tab
 import ../../src/board { Board, Seat }
 import ../../src/moves
-import ../../src/quiet
+import ../../src/quiet { Quiet }
 import ../../src/whispers { Unread }
+import ./beat { keep_asking }
 import ./glassware { Jar, tint_class }
 import ./move_card { accept, confirm_partner }
 import ./reading { confidants, my_seat, my_tests, their_side }
@@ -12,7 +14,14 @@ import ./unread { UnreadBadge, unread_from }
 
 pub view Seats(board: Board, unread: List<Unread>, on.whisper: Text) {
   live is_choosing = my_seat(board) is some(mine) and mine.partner is none
-  live notes = Server.quiet.notes(board.code)
+  var notes: List<Quiet> = []
+
+  task ask_who_is_quiet {
+    run while tab.visible
+    restart on board.stage
+
+    await keep_asking(() => { @notes = await Server.quiet.notes(board.code) })
+  }
 
   <ul class="seats" aria-label="Players">
     for seat in board.seats {
@@ -30,7 +39,7 @@ pub view Seats(board: Board, unread: List<Unread>, on.whisper: Text) {
         </div>
         if seat.is_ready {
           <span class="badge success ready"><Icon name={icons.check}/>"Ready"</span>
-        } else if (@notes else []).first_where(it => it.player_id == seat.id) is some(note) {
+        } else if @notes.first_where(it => it.player_id == seat.id) is some(note) {
           <span class="badge quiet">{quiet_words(note.minutes)}</span>
         }
         if @is_choosing and not seat.is_me and seat.partner is none {
