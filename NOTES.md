@@ -67,6 +67,7 @@
 - The host may seat bots, which see just what a person would. A bot tests with whoever asks, and turns to other bots only once every person has tested or is ready. It reports every test. At random, it tells the truth about one purple test in three, and fibs about one other test in five.
 - At the pairing off, a bot holds out for a free partner with whom it saw purple, and asks the first such by seat, with bots before people. If it has none, or that one is still free and has said no, it takes whoever asks. What its reports, its no and its choice of partner suggest about its tests is fair to read, as a person's would be.
 - In a round, the table sees the bots move one at a time. At the pairing off they all move at once, on a beat of 0.3 seconds, so they're all ready by the first.
+- Wherever a name is shown, the words, numbers and other names round it keep their order, even if it's written from right to left.
 - The map shows each name in full, squeezed if it's too wide.
 - Table talk is open before, during and after a game. A message has up to 280 characters, and a game keeps its last 200. What's half typed stays in the box, with its caret, through every stage of that game, and never carries over into another.
 - A conversation is opened from a player's card or from the talk. The reveal has no cards, so there it's from the talk. A game's screen always opens on the table talk.

@@ -69,6 +69,7 @@ Each proof trusts Stet's libraries, such as the store and the sign-in, and stops
 - That nobody can take a bot's name or another person's, even in another case or with extra spaces, and the limit on an account's calls.
 - The notebook's odds, and everything that the page shows, such as a last call's banner, that a quiet note moves no button, the names on the map, which tips are marked false, and when a conversation counts as read.
 - That what's half typed stays in its own box, through a reload or Back too, and goes at a sign-out. src/typing.tests compares generated visits with a plain model.
+- That a right-to-left name leaves what's round it in order. The scenes look for the marks that isolate it, and don't measure what's drawn.
 - That other people's whispers, tips, reading and invitations make no difference to when a page gets its replies, during a last call or as a quiet note changes.
 - Races, lost replies and restarts.
 

@@ -3,6 +3,7 @@
 import calls
 import unicode
 import server/backend { Password, Session, User }
+import ../share/name { Name }
 import ./bots
 import ./state { database, State }
 
@@ -14,7 +15,7 @@ pub fn name_of(db: State, user: User) -> Text {
   db.names.get(user.id) else panic("joining saves a name")
 }
 
-export query my_name(user: User, db: State) -> Text { name_of(db, user) }
+export query my_name(user: User, db: State) -> Name { Name(name_of(db, user)) }
 
 // The function that's passed last runs in the transaction that adds the user.
 export mutation join(edit session: Session, name: UserName, password: Password) by anyone {

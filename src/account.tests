@@ -88,12 +88,12 @@ test "however they're typed, no two names that can be at a table read the same" 
     code = host.send(Server.lobby.host())
     host.send(Server.lobby.stand_up(code))
     for _ in 0..12 { host.send(Server.bots.add(code)) }
-    var names = board_of(host, code).seats.map(seat => seat.name) + ["Jo Ann", "You"]
+    var names = board_of(host, code).seats.map(seat => Text(seat.name)) + ["Jo Ann", "You"]
 
     for typed in (names + ["Di Lu"]).flat_map(disguises) {
       reply = anonymous().post_call(Server.account.join(typed, "a-password"))
       if reply.status() != 200 { continue }
-      name = as_user(typed).with_login(reply).send(Server.account.my_name())
+      name = Text(as_user(typed).with_login(reply).send(Server.account.my_name()))
       expect not names.any(other => as_read(other) == as_read(name))
       names.push(name)
     }

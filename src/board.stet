@@ -1,6 +1,7 @@
 // What one person is shown of a game.
 import server/backend { User }
 import ../share/chemistry { Color }
+import ../share/name { Name }
 import ../share/stage { Round, Stage }
 import ./access
 import ./codes
@@ -14,23 +15,23 @@ pub type Asking = nobody | they_invite_me | i_invite_them | they_declined
 
 pub data Seat {
   key id: PlayerId,
-  name: Text,
+  name: Name,
   is_me: Bool,
   is_host: Bool,
   is_bot: Bool,
-  partner: Text?,  // The name of whoever they've mixed with in this stage.
+  partner: Name?,  // The name of whoever they've mixed with in this stage.
   asking: Asking,
   is_ready: Bool,
 }
 
-pub data Tester { id: PlayerId, name: Text, is_me: Bool, said: Color? }
+pub data Tester { id: PlayerId, name: Name, is_me: Bool, said: Color? }
 
 // `color` is none unless the viewer may see it.
 pub data Test { round: Round, first: Tester, second: Tester, color: Color? }
 
 pub data Board {
   code: Text,
-  host_name: Text,
+  host_name: Name,
   is_host: Bool,
   is_playing: Bool,
   stage: Stage,
@@ -42,7 +43,7 @@ pub data Board {
 }
 
 // All that's shown to someone who has the code but isn't in the game.
-pub data Doorstep { code: Text, host_name: Text, player_count: Int, why_closed: Text? }
+pub data Doorstep { code: Text, host_name: Name, player_count: Int, why_closed: Text? }
 
 pub type Visit = outside(Doorstep) | inside(Board)
 
@@ -62,7 +63,7 @@ export query visit(user: User, db: State, typed_code: Text) -> Visit {
 fn doorstep(code: Str, game: Game) -> Doorstep {
   Doorstep {
     code,
-    host_name: game.host_name,
+    host_name: Name(game.host_name),
     player_count: game.players.size,
     why_closed: game.why_closed(),
   }
@@ -71,7 +72,7 @@ fn doorstep(code: Str, game: Game) -> Doorstep {
 pub fn of(code: Str, game: Game, seen: Sight, me: Str) -> Board {
   Board {
     code,
-    host_name: game.host_name,
+    host_name: Name(game.host_name),
     is_host: me == game.host_id,
     is_playing: game.players.has(me),
     stage: game.stage,

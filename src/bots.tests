@@ -32,7 +32,7 @@ fn invite_bot(ann: Friend, name: Str) {
 }
 
 fn seat_named(ann: Friend, name: Str) -> Seat {
-  ann.board().seats.first_where(seat => seat.name == name) else panic("they have a seat")
+  ann.board().seats.first_where(seat => Str(seat.name) == name) else panic("they have a seat")
 }
 
 test "only the host adds a bot, and only while there's room" {
@@ -156,7 +156,7 @@ fn watched_by_di(strengths: List<Strength>) -> (List<List<Text>>, Bool) {
     ann.move_on()
     wait(50ms)
     for _ in 0..20 {
-      sightings.push(di.board().seats.filter(seat => seat.is_ready).map(seat => seat.name))
+      sightings.push(di.board().seats.filter(seat => seat.is_ready).map(seat => Text(seat.name)))
       wait(100ms)
     }
 

@@ -2,6 +2,7 @@
 import calls
 import ../share/chemistry { Color }
 import ../share/limits { max_players }
+import ../share/name { Name }
 import ../share/stage { Round, Stage }
 
 // A person's is their account's id, and a bot's is made from its name.
@@ -65,7 +66,7 @@ pub fn Game.members(self) -> List<PlayerId> {
 
 pub fn Game.is_bot(self, id: Str) -> Bool { @players.get(id)?.is_bot == true }
 
-pub fn Game.name_of(self, id: Str) -> Text { @players.get(id)?.name else "Someone" }
+pub fn Game.name_of(self, id: Str) -> Name { Name(@players.get(id)?.name else "Someone") }
 
 // Whether they have yet to mix in this stage.
 pub fn Game.is_free(self, id: Str) -> Bool {

@@ -1,6 +1,7 @@
 // The games that someone is in, and how their last ones ended.
 import server/backend { User }
 import ../share/chemistry { Total }
+import ../share/name { Name }
 import ../share/stage { Stage }
 import ./access
 import ./game { Game }
@@ -8,11 +9,11 @@ import ./results
 import ./sight { Sight }
 import ./state { State }
 
-pub data OpenGame { key code: Text, host_name: Text, stage: Stage, player_count: Int }
+pub data OpenGame { key code: Text, host_name: Name, stage: Stage, player_count: Int }
 
-pub type Outcome = paired(place: Int, partner: Text, total: Total) | odd_one_out | only_hosted
+pub type Outcome = paired(place: Int, partner: Name, total: Total) | odd_one_out | only_hosted
 
-pub data PastGame { key code: Text, host_name: Text, ended: Moment, outcome: Outcome }
+pub data PastGame { key code: Text, host_name: Name, ended: Moment, outcome: Outcome }
 
 // Each list has the newest first.
 pub data History { open: List<OpenGame>, past: List<PastGame> }
@@ -29,7 +30,7 @@ export query mine(user: User, db: State) -> History {
 fn of(unfinished: [(Text, Game)], finished: [(Text, Game)], sights: [Sight], me: Str) -> History {
   open = unfinished.map(((code, game)) => OpenGame {
     code,
-    host_name: game.host_name,
+    host_name: Name(game.host_name),
     stage: game.stage,
     player_count: game.players.size,
   })
@@ -38,7 +39,7 @@ fn of(unfinished: [(Text, Game)], finished: [(Text, Game)], sights: [Sight], me:
   for i, (code, game) in finished {
     past.push(PastGame {
       code,
-      host_name: game.host_name,
+      host_name: Name(game.host_name),
       ended: game.stage_began,
       outcome: outcome(game, sights[i], me),
     })

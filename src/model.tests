@@ -4,6 +4,7 @@ import server/backend
 import server/private_rows { Private }
 import server/saved_state
 import ../share/chemistry { Color, Strength }
+import ../share/name { Name }
 import ../share/stage { Round, Stage }
 import ./board { Asking }
 import ./game { Game, Player }
@@ -215,7 +216,7 @@ fn Model.outcome(self, me: Who) -> Outcome {
   total = @total(me, partner)
   players_ahead =
     Who.all.count(it => @final_partner(it) is some(other) and @total(it, other).abs() < total.abs())
-  :paired(1 + players_ahead / 2, partner.name, total)
+  :paired(1 + players_ahead / 2, Name(partner.name), total)
 }
 
 // ## The real game
@@ -297,7 +298,7 @@ fn compare(db: State, model: Model, me: Who) {
   for who in Who.all {
     seat = shown.seats[Int(who)]
     expect seat.id == who.name and seat.is_me == (who == me) and seat.is_host == (who is :ann)
-    expect seat.partner == model.partner(model.stage, who).map(it => Text(it.name))
+    expect seat.partner == model.partner(model.stage, who).map(it => Name(it.name))
     expect seat.asking == model.asking(me, who) and seat.is_ready == model.is_ready(who)
   }
 
@@ -305,7 +306,9 @@ fn compare(db: State, model: Model, me: Who) {
   expect shown.tests.size == tests.size
   for i, (stage, a, b) in tests {
     it = shown.tests[i]
-    expect it.round == stage + 1 and it.first.name == a.name and it.second.name == b.name
+    expect it.round == stage + 1
+      and it.first.name == Name(a.name)
+      and it.second.name == Name(b.name)
     expect it.first.is_me == (a == me) and it.second.is_me == (b == me)
     expect it.color == model.color_seen(me, a, b)
     expect it.first.said == model.said.get((stage + 1, Int(a)))

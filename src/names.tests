@@ -2,7 +2,7 @@
 // in its direction too, unless it's between the two marks that Unicode has for isolating it.
 import calls { CallError }
 import test_tabs { BrowserTab, css }
-import server/scenarios { wait }
+import server/scenarios { anonymous, wait }
 import ./account { joined }
 import ./dealer { Dealer }
 import ./main { play }
@@ -90,9 +90,10 @@ test "every screen, dialog and refusal isolates every such name" {
     host.give_last_call()
     expect_isolated(tabs, names)
     tabs[1].click(css(".seats li:first-child .invite"))
-    host.mix_with(cy)
     expect_isolated(tabs, names)
     tabs[1].click("Cancel")
+    host.mix_with(cy)
+    expect_isolated(tabs, names)
     tabs[1].click(css(".brand"))
     expect_isolated(tabs, names)
 
@@ -101,5 +102,14 @@ test "every screen, dialog and refusal isolates every such name" {
     tabs[0].click(css(".brand"))
     tabs[1].click("Your account")
     expect_isolated(tabs, names)
+  })
+}
+
+test "no name has a character that would end its isolation, or turn round what follows it" {
+  play(() => {
+    marks = "\u{61c}\u{200f}\u{202b}\u{202e}\u{2067}\u{2068}\u{2069}\u{2029}\u{85}\n"
+    for mark in marks.chars {
+      expect anonymous().post_call(Server.account.join("A{mark}B", "a-password")).status() == 400
+    }
   })
 }

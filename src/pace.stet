@@ -1,6 +1,7 @@
 // When a game goes on to its next stage: once everyone is ready, or when someone moves it on.
 import calls
 import server/backend { Now, User }
+import ../share/name { Name }
 import ../share/stage { Stage }
 import ./access
 import ./game { Game }
@@ -49,7 +50,7 @@ export query may_move_on(user: User, db: State, now: Now, code: Text) -> Bool {
 }
 
 // Who gave a last call, and the seconds that are left, rounded up.
-pub data Countdown { host_name: Text, seconds: Int }
+pub data Countdown { host_name: Name, seconds: Int }
 
 // The server does the counting, since a phone's clock may be wrong.
 export query countdown(user: User, db: State, now: Now, code: Text) -> Countdown? {
@@ -59,7 +60,7 @@ export query countdown(user: User, db: State, now: Now, code: Text) -> Countdown
 
   game = access.game(db, user, code)
   left = try access.notice_left(game, now)
-  Countdown { host_name: game.host_name, seconds: left.micros().ceil_div(1_000_000) }
+  Countdown { host_name: Name(game.host_name), seconds: left.micros().ceil_div(1_000_000) }
 }
 
 // Ends a stage without waiting for everyone.

@@ -1,10 +1,11 @@
 // What everyone is shown once a game is over.
 import ../share/chemistry { Strength, Total }
+import ../share/name { Name }
 import ./game { Game, PlayerId }
 import ./scoring { Couple }
 import ./state { Jars }
 
-pub data OpenJar { key id: PlayerId, name: Text, is_me: Bool, strength: Strength }
+pub data OpenJar { key id: PlayerId, name: Name, is_me: Bool, strength: Strength }
 
 // `is_chosen` is false for two who were left over.
 pub data Standing { place: Int, first: OpenJar, second: OpenJar, total: Total, is_chosen: Bool }
@@ -96,7 +97,7 @@ pub spec fn shows_true_jars(game: Game, jars: Jars, me: Str, shown: Results) -> 
 spec fn is_true_jar(game: Game, jars: Jars, me: Str, jar: OpenJar) -> Bool {
   jars.get(jar.id) == jar.strength
     and jar.is_me == (jar.id == me)
-    and if game.players.get(jar.id) is some(player) { jar.name == player.name }
+    and if game.players.get(jar.id) is some(player) { jar.name == Name(player.name) }
 }
 
 // A pair's total is its two strengths, and it wins just if no other pair is closer to zero.

@@ -1,5 +1,6 @@
 // Table talk, which everyone in a game can read.
 import server/backend { Tx, User }
+import ../share/name { Name }
 import ./access
 import ./account
 import ./game { Game }
@@ -7,7 +8,7 @@ import ./state { Message, State }
 
 pub type MessageText = state.MessageText
 
-pub data Line { key id: Text, author: Text, is_mine: Bool, text: Text }
+pub data Line { key id: Text, author: Name, is_mine: Bool, text: Text }
 
 const max_messages = 200
 
@@ -19,7 +20,7 @@ export query lines(user: User, db: State, code: Text) -> List<Line> {
 
   access.messages(db, user, code).map(((id, message)) => Line {
     id,
-    author: message.author_name,
+    author: Name(message.author_name),
     is_mine: message.author_id == user.id,
     text: message.text,
   })

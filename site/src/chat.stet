@@ -1,6 +1,7 @@
 // The parts that the table talk and a conversation share.
 import editing { Draft }
 import icons { Icon }
+import ../../share/name { Name }
 import ../../src/board { Seat }
 import ../../src/talk { MessageText }
 
@@ -9,7 +10,7 @@ pub view ChatLog(label: Str, sent_count: Int, children: view()) {
   <div class="lines" role="log" aria-label={label} tabindex="0" follow={sent_count}>children()</div>
 }
 
-pub view Bubble(author: Str, is_mine: Bool, children: view()) {
+pub view Bubble(author: Name, is_mine: Bool, children: view()) {
   <div class="line" class.mine={is_mine}>
     <small class="muted">
       if is_mine { "You" } else { {author} }

@@ -36,7 +36,7 @@ pub view Shell(children: view()) in Layout {
         "Pink, Purple or Green"
       </a>
       <a class="me end" href="/account" aria-label="Your account">
-        <Avatar name={@name}/>
+        <Avatar name={Str(@name)}/>
         <span class="wide-only">{@name}</span>
       </a>
     </header>

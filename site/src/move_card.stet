@@ -1,6 +1,7 @@
 // What the player can do next, or what has just come of it.
 import widgets/dialog
 import ../../share/chemistry { Color }
+import ../../share/name { Name }
 import ../../share/stage { Stage }
 import ../../src/board { Board, Seat, Test }
 import ../../src/moves
@@ -76,7 +77,7 @@ pub fn accept(take code: Text, stage: Stage, take from: Seat) {
   await Server.moves.accept(code, stage, from.id)
 }
 
-pub fn confirm_partner(name: Str) -> Bool {
+pub fn confirm_partner(name: Name) -> Bool {
   detail = "Once you've both said yes, it can't be undone."
   await dialog.confirm("Pair off with {name} for good?", detail: detail, accept: "Pair off")
 }

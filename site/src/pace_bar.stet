@@ -10,7 +10,8 @@ import ./reading { join_names, my_seat }
 pub view PaceBar(board: Board) {
   var may_move_on = false
   live unready = board.seats.filter(seat => not seat.is_ready)
-  live waiting_for = join_names(@unready.map(seat => if seat.is_me { "you" } else { seat.name }))
+  live waiting_for =
+    join_names(@unready.map(seat => if seat.is_me { "you" } else { "{seat.name}" }))
   live next = board.stage.next().title().lower_ascii()
 
   task ask_about_moving_on {

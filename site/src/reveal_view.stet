@@ -103,7 +103,7 @@ view MyJar(mine: OpenJar, jars: List<OpenJar>) {
     <Jar strength={mine.strength}/>
     <p>
       "You had {contents(mine.strength)}, at {signed(mine.strength)}. "
-      "Nobody suited you better than {join_names(@matches.map(jar => jar.name))}."
+      "Nobody suited you better than {join_names(@matches.map(jar => "{jar.name}"))}."
     </p>
   </div>
 }

@@ -2,6 +2,7 @@
 // player at that end reported, until the reveal gives the whole line its true one.
 import browser
 import ../../share/chemistry { Color, color_of, signed }
+import ../../share/name { Name }
 import ../../share/stage { round_count }
 import ../../src/board { Board, Test }
 import ./glassware { JarShape, tint_class }
@@ -66,7 +67,7 @@ const margin = 3.0
 
 // A name is never cut short, since any part may be what tells two apart. A long one grows away from
 // the middle, and is squeezed if it has to be. Only the browser knows how wide its font is.
-view NameLabel(name: Text, jar: Point) {
+view NameLabel(name: Name, jar: Point) {
   var full_width = 0.0
 
   half = min(@full_width, widest_label) / 2.0
