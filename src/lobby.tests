@@ -1,11 +1,11 @@
 import tasks
 import test_tabs { css, open_tab }
 import server/backend
-import server/scenarios { anonymous, becomes_true, wait }
+import server/scenarios { anonymous, becomes_true, kill, start, wait }
 import ./account { join_by_form, joined }
 import ./bots
 import ./main { play }
-import ./party { Friend, gather }
+import ./party { Friend, four_with, gather }
 import ./board
 
 with scenarios
@@ -181,4 +181,40 @@ test "a rematch keeps the host and the bots, and invites the others" with test_t
     guest.click("Take a seat")
     expect guest.texts(css(".shelf strong")) == ["Ann", "Bunsen", "Fizz", "Bo"]
   })
+}
+
+test "the offer of a rematch goes when it's called off, and comes back with another"
+    with test_tabs {
+  set_time_limit(2m)
+  play(() => {
+    (ann, bo, _, _) = four_with([-3, 3, -1, 2])
+    ann.move_on_to(:over)
+    tab = bo.open_tab()
+    first = ann.client.send(Server.lobby.rematch(ann.code))
+    expect becomes_true(3s, () => tab.is_visible("Join the rematch"))
+    ann.client.send(Server.lobby.call_off(first))
+    expect becomes_true(5s, () => not tab.is_visible("Join the rematch"))
+    kill()
+    start([])
+    tab.reload()
+    expect tab.is_visible("The pairs") and not tab.is_visible("Join the rematch")
+
+    second = ann.client.send(Server.lobby.rematch(ann.code))
+    expect becomes_true(5s, () => tab.is_visible("Join the rematch"))
+    wait(1s)
+    tab.click("Join the rematch")
+    expect tab.address() == "/games/{second}" and tab.is_visible("Take a seat")
+  })
+}
+
+test "a saved game doesn't offer a rematch that's gone, even if a stranger's game has its code" {
+  (ann, mal, now) = (backend.fake_user("ann"), backend.fake_user("mal"), Moment.epoch())
+  var db = State {}
+  for id in ["ann", "mal"] { db.names.put(id, id) }
+  (code, strangers) = (host(ann, edit db, now), host(mal, edit db, now))
+  stand_up(ann, edit db, code)  // so that the reveal needs no jars
+  finish(edit db, code, now)
+  _ = db.games.update(code, game => game.rematch_code = each("BCDFGH", strangers))
+  :inside(shown) = board.visit(ann, db, code) else panic("she hosts")
+  expect shown.rematch_code is none
 }
