@@ -54,6 +54,12 @@ export query visit(user: User, db: State, typed_code: Text) -> Visit {
       and (found.host_id == user.id or found.players.has(user.id))
   }
 
+  // A rematch is offered just while it exists. Another host may since have been given its code.
+  claim if succeeds and result is :inside(shown) and db.games.row(shown.code) is some(found) {
+    is_there = found.rematch_code is some(next) and db.games.row(next)?.host_id == found.host_id
+    shown.rematch_code == if is_there { found.rematch_code } else { none }
+  }
+
   code = codes.tidy(typed_code)
   game = access.game_by_code(db, code)
   if not game.has_member(user.id) { return :outside(doorstep(code, game)) }
