@@ -52,6 +52,9 @@
 ### What's half typed
 32. After a reload or Back, what someone had half typed in a game is in its own box, or is quoted to them. It's never in another conversation's box, never sent by itself, and never shown to another account. What was sent doesn't come back.
 
+### Rematches
+33. A game never offers a rematch that has been called off.
+
 ## Other rules that a user would notice
 - An account is a name of up to 16 characters and a password. No two names are the same, whatever their case. A new name can't be a bot's or You, or have two spaces in a row. Letters that only look alike are allowed, so Ann with a Cyrillic А is another account. There is no mail, so a lost password can't be reset.
 - One person can host up to 20 unfinished games. Someone who has hosted or played 200 that ended in the last 24 hours can't open another, but can still join one.
@@ -82,5 +85,5 @@
 - Taking back an open invitation counts for its guest alone. So does replacing it, so that the guest can't tell which happened.
 - A new stage starts the count again for those who were ready, and for the others it runs on. In a game that was saved before there were notes, it starts from the beginning of the stage that the game was then in.
 - The first screen lists every unfinished game that someone is in, and their last 20 finished ones. An older one still opens by its link.
-- After the reveal, the host can open a rematch. It has the same bots, and the other players are offered a link to it. Play again leads to that same game until it's over or called off, and then opens a new one.
+- After the reveal, the host can open a rematch. It has the same bots, and the other players are offered a link to it. The link goes within five seconds if it's called off. Play again leads to that same game until it's over or called off, and then opens a new one.
 - While a game's tab is in the background, its title keeps up with the stage, any invitation and any last call, as often as the browser allows. If there's no invitation or last call, it says how many whispers and tips are unread.

@@ -48,8 +48,9 @@ Each proof trusts Stet's libraries, such as the store and the sign-in, and stops
 - Being quiet makes no difference to whether a move is accepted, to who may end a stage, or to the screen that a bot goes by. A line of talk changes nothing in a game but the times at which its players were heard from.
 - These are about calls that don't panic, that is, stop on an internal error. The functions in src/mixing.stet that invite, accept and report are proved never to.
 
-**Proved about the screen that the server sends** (src/disclosure.stet, src/results.stet, src/scoring.stet and src/quiet.stet):
+**Proved about the screen that the server sends** (src/board.stet, src/disclosure.stet, src/results.stet, src/scoring.stet and src/quiet.stet):
 - Every player and the host always get it. At the pairing off, it says whether there's been a last call. It lists every test and what its testers reported. Both testers see the color, which is pink below zero, purple at zero and green above. At the reveal everyone sees every color, and every strength as it was dealt.
+- It offers the game's rematch just while that still exists, under the same host.
 - The reveal lists each pair who chose each other, the rest paired in the order they sat down, and no others. Nobody is in two pairs, and at most one player is in none.
 - A pair's total is the sum of its two jars, and it wins just if no other pair is closer to zero.
 - A quiet note is only sent in a round or the pairing off, about another person who hasn't said that they're ready. It says at least two minutes, and never more than have passed since the table last heard from them. Keeping track of when that was is only tested.

@@ -55,6 +55,13 @@ pub fn is_hosting(db: State, user: User, code: Str) -> Bool {
   db.games.get(code) is some(found) and found.host_id == user.id and found.stage is not :over
 }
 
+// A game keeps the code of a rematch that has been called off, so this looks for the rematch
+// itself.
+pub fn rematch_on_offer(db: State, found: Game) -> Text? {
+  code = try found.rematch_code
+  if db.games.get(code)?.host_id == found.host_id { code } else { none }
+}
+
 // The host may end a stage, once any notice that they owe has run out. So that a host who has left
 // can't strand the others, so may any player once it has dragged on.
 pub fn may_move_on(found: Game, user: User, now: Moment) -> Bool {

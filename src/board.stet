@@ -63,7 +63,8 @@ export query visit(user: User, db: State, typed_code: Text) -> Visit {
   code = codes.tidy(typed_code)
   game = access.game_by_code(db, code)
   if not game.has_member(user.id) { return :outside(doorstep(code, game)) }
-  :inside(of(code, game, access.own_sight(db, user, code), user.id))
+  seen = access.own_sight(db, user, code)
+  :inside(of(code, game, seen, user.id, rematch_code: access.rematch_on_offer(db, game)))
 }
 
 fn doorstep(code: Str, game: Game) -> Doorstep {
@@ -75,7 +76,7 @@ fn doorstep(code: Str, game: Game) -> Doorstep {
   }
 }
 
-pub fn of(code: Str, game: Game, seen: Sight, me: Str) -> Board {
+pub fn of(code: Str, game: Game, seen: Sight, me: Str, rematch_code: Text? = none) -> Board {
   Board {
     code,
     host_name: Name(game.host_name),
@@ -86,7 +87,7 @@ pub fn of(code: Str, game: Game, seen: Sight, me: Str) -> Board {
     seats: game.players.keys().map(id => seat(game, id, me)),
     tests: tests(game, seen, me),
     results: seen.jars.map(jars => results.of(game, jars, me)),
-    rematch_code: game.rematch_code,
+    rematch_code,
   }
 }
 

@@ -26,7 +26,16 @@ pub fn shows_what_is_due(
 
   db.jars.put(code, Private(code, jars))
   :inside(shown) = board.visit(user, db, typed_code) else return proof_only(false)
-  prove identical(shown, board.of(code, played, sight.of(played, jars, user.id), user.id))
+  prove identical(
+    shown,
+    board.of(
+      code,
+      played,
+      sight.of(played, jars, user.id),
+      user.id,
+      rematch_code: shown.rematch_code,
+    ),
+  )
   prove board.lists_each_test(played.mixes, shown.tests)
   prove every shown_test in shown.tests { is_true_test(played, jars, user.id, shown_test) }
   prove reveals_at_the_end(played, jars, user.id, shown)
