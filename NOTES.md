@@ -1,7 +1,7 @@
 # Notes
 
 ## Open questions about the spec
-- **Should a private move end a player's quiet for the whole table?** The count is to start again "whenever the player is heard from". But a note that went with nothing to show for it would tell everyone of an invitation, a whisper or a tip, against rules 6 and 22. Those rules are kept, by rule 31. So a player who only invites or whispers to others still looks quiet to the rest, the host included.
+None.
 
 ## Rules that must always hold
 
