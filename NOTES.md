@@ -36,7 +36,7 @@ None.
 
 ### Whispers and tips
 21. They pass only between two people who have seats, from the deal on. Bots, and a host with no seat, neither send nor get them.
-22. Nobody but its two players learns of a whisper, ever, or of a tip before the reveal. That goes for the host too. Nor do other people's whispers, tips or invitations make a difference to when a page gets its replies. README.md says what a script can still time.
+22. Nobody but its two players learns of a whisper, ever, or of a tip before the reveal. That goes for the host too. Other people's whispers and tips make no difference to when a page gets its replies, and at the pairing off nor do their invitations. README.md says what timing can still show.
 23. A whisper has up to 280 characters, isn't blank, and is never edited. Each two people have one conversation in a game, which keeps its last 50 whispers, and never pushes out anything else.
 24. Until the reveal, a player may tip anyone but their partner in that test a color for one of their own tests, true or not. There's one tip for each sender, test and listener, and it's never changed, taken back or dropped.
 25. Before the reveal, nothing shows a tip's listener whether it's true. At the reveal, everyone at the table sees every tip, and which were false.

@@ -75,7 +75,7 @@ Each proof trusts Stet's libraries, such as the store and the sign-in, and stops
 - Races, lost replies and restarts.
 
 ### What timing can still show
-Watching the page's own traffic doesn't show when others move in private. But anyone with an account can call the server from a script, and so tell **when something was saved**, in these ways.
+Just watching a page's traffic doesn't show when others move in private. But anyone with an account who times the server, as from a script, can still tell **when something was saved**, in these ways.
 - **Following a query that takes the time.** Those are the countdown, the quiet notes and whether one may move on. The server runs a followed query again after every save, and replies if its answer has changed. The page doesn't follow these, but a script can. With a last call in a practice game of its own, it hears of most saves within about 0.01 seconds, for a minute, and can then start another. The other two show a save in the two seconds after their answer changes. So this works at any stage of any game, and needs no seat in it.
 - **Timing its own calls.** Saves take turns, so a call may take a little longer while someone else's is being saved. That needs no game at all.
 - **Timing a bot in a round.** Any invitation, no or Ready starts the bots' pause of 0.3 seconds, so a bot that answers sooner shows that someone else at that table has just moved. Whispers and tips don't start it.
