@@ -4,9 +4,8 @@ import server/scenarios { Reply, wait }
 import server/two_worlds
 import ../share/chemistry { Strength }
 import ../share/stage { Stage }
-import ./account { joined }
 import ./main { play }
-import ./party { Friend, four_with, gather, sit_down }
+import ./party { Friend, four_with, gather, joined, sit_down }
 import ./bots
 import ./deal
 import ./dealer { Dealer }

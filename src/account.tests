@@ -1,29 +1,13 @@
-// Scenes get their users from `joined`.
-import test_tabs { BrowserTab, open_tab }
+import test_tabs { open_tab }
 import unicode
-import server/scenarios { TestClient, anonymous, as_user }
+import server/scenarios { anonymous, as_user }
 import ./bots
+import ./browsing { join_by_form, sign_in_by_form }
 import ./lobby
 import ./main { play }
-import ./party { board_of }
+import ./party { board_of, joined }
 
 with scenarios
-
-pub fn joined(name: Str) -> TestClient {
-  as_user(name).with_login(anonymous().post_call(Server.account.join(name, "a-password")))
-}
-
-pub fn join_by_form(tab: BrowserTab, name: Str) {
-  tab.type("Name", name)
-  tab.type("Password", "a-password")
-  tab.click("Create my account")
-}
-
-pub fn sign_in_by_form(tab: BrowserTab, name: Str, password: Str) {
-  tab.type("Name", name)
-  tab.type("Password", password)
-  tab.click("Sign in")
-}
 
 test "signing in takes the right password, which its owner can change" with test_tabs {
   play(() => {

@@ -13,7 +13,6 @@ import ./main { play }
 import ./moves
 import ./pace
 import ./party { Friend, gather }
-import ./results { ranking }
 
 with scenarios
 
@@ -184,7 +183,7 @@ test "two bots who saw purple choose each other, even if the only person is read
     ann.move_on_to(:pairing)
     ann.set_ready(true)
     wait(10s)
-    expect ranking(ann) == ["1. Bunsen and Fizz: 0", "2. Ann and Litmus: 6"]
+    expect ann.ranking() == ["1. Bunsen and Fizz: 0", "2. Ann and Litmus: 6"]
     expect ann.board().results?.standings.map(it => it.is_chosen) == [true, false]
   })
 }

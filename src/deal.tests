@@ -1,7 +1,6 @@
 import server/scenarios
-import ./account { joined }
 import ./main { play }
-import ./party { four_with, gather, sit_down }
+import ./party { four_with, gather, joined, sit_down }
 import ./lobby
 
 with scenarios

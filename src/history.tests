@@ -1,10 +1,9 @@
 import test_tabs { css }
 import server/scenarios { wait }
-import ./account { joined }
 import ./dealer { Dealer }
 import ./lobby
 import ./main { play }
-import ./party { Friend, four_with, gather }
+import ./party { Friend, four_with, gather, joined }
 
 with scenarios, test_tabs
 

@@ -2,14 +2,12 @@
 import tasks
 import test_tabs { BrowserTab, css, role }
 import server/scenarios { becomes_true, kill, start, wait }
-import ./account { joined }
 import ./dealer { Dealer }
 import ./main { play }
 import ./lobby
 import ./moves
 import ./pace
-import ./party { Friend, four_with, gather }
-import ./results { ranking }
+import ./party { Friend, four_with, gather, joined, wait_until }
 
 with scenarios
 
@@ -46,7 +44,7 @@ test "a last call gives the others 60 seconds to pair off" {
       and e.message == "The table has 60 seconds from your last call, and they aren't up yet."
     wait(1s)
     ann.move_on()
-    expect ranking(ann) == ["1. Cy and Ed: 0", "2. Ann and Bo: 1", "2. Di and Flo: 1"]
+    expect ann.ranking() == ["1. Cy and Ed: 0", "2. Ann and Bo: 1", "2. Di and Flo: 1"]
   })
 }
 
@@ -59,12 +57,12 @@ test "neither a second last call nor a restart moves the end of the 60 seconds" 
     ann.give_last_call()
     kill()
     start([])
-    wait(end - 1s - Clock.now())
+    wait_until(end - 1s)
     expect ann.move_on() fails e and e.kind is :forbidden
-    wait(end - Clock.now())
+    wait_until(end)
     expect ann.board().stage == :pairing and ed.seat_of(cy).asking is :they_invite_me
     ann.move_on()
-    expect ranking(ann) == ["1. Ann and Bo: 1", "2. Cy and Di: -6", "3. Ed and Flo: 7"]
+    expect ann.ranking() == ["1. Ann and Bo: 1", "2. Cy and Di: -6", "3. Ed and Flo: 7"]
   })
 }
 
@@ -107,7 +105,7 @@ test "the reveal doesn't wait for a last call to run out once everyone is ready"
     wait(9s)
     ed.accept(cy)
     di.mix_with(flo)
-    expect ranking(ann)[0] == "1. Cy and Ed: 0"
+    expect ann.ranking()[0] == "1. Cy and Ed: 0"
   })
 }
 
@@ -198,7 +196,7 @@ test "no second of a last call is drawn out, whenever the server's count comes" 
     expect becomes_true(500ms, () => counts(tab, "Ann can end the pairing off in 60 seconds."))
     end = Clock.now() + 60s + 50ms
     for left in reverse 52..60 {
-      wait(end - 1s * left - Clock.now())
+      wait_until(end - 1s * left)
       expect counts(tab, "Ann can end the pairing off in {left} seconds.")
       wait(600ms)
       di.whisper(ed, "Hurry")

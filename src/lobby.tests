@@ -2,10 +2,10 @@ import tasks
 import test_tabs { css, open_tab }
 import server/backend
 import server/scenarios { anonymous, becomes_true, kill, start, wait }
-import ./account { join_by_form, joined }
 import ./bots
+import ./browsing { join_by_form }
 import ./main { play }
-import ./party { Friend, four_with, gather }
+import ./party { Friend, four_with, gather, joined }
 import ./board
 
 with scenarios

@@ -1,9 +1,8 @@
 import tasks
 import server/scenarios { anonymous, kill, start }
 import ../share/chemistry { Color }
-import ./account { joined }
 import ./main { play }
-import ./party { Friend, four_with }
+import ./party { Friend, four_with, joined }
 import ./board
 
 with scenarios

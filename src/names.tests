@@ -3,10 +3,10 @@
 import calls { CallError }
 import test_tabs { BrowserTab, css }
 import server/scenarios { anonymous, wait }
-import ./account { joined }
+import ./account
 import ./dealer { Dealer }
 import ./main { play }
-import ./party { gather }
+import ./party { gather, joined }
 
 with scenarios, test_tabs
 

@@ -1,10 +1,10 @@
 // Helpers for scenes in which several friends play one game.
 import calls { Seen }
 import test_tabs { BrowserTab }
-import server/scenarios { TestClient, wait }
+import server/scenarios { TestClient, anonymous, as_user, wait }
 import ../share/chemistry { Color, Strength }
 import ../share/stage { Round, Stage }
-import ./account { joined }
+import ./account
 import ./board { Board, Seat }
 import ./deal
 import ./dealer { Dealer }
@@ -15,6 +15,12 @@ import ./quiet
 import ./talk { MessageText }
 import ./tips
 import ./whispers { WhisperText }
+
+pub fn wait_until(time: Moment) { wait(time - Clock.now()) }
+
+pub fn joined(name: Str) -> TestClient {
+  as_user(name).with_login(anonymous().post_call(Server.account.join(name, "a-password")))
+}
 
 pub data Friend { client: TestClient, id: Text, code: Text }
 
@@ -103,6 +109,12 @@ pub fn Friend.move_on_to(self, stage: Stage) {
 
     @move_on()
   }
+}
+
+// The pairs at the reveal, as in "1. Cy and Ed: 0".
+pub fn Friend.ranking(self) -> List<Text> {
+  shown = @board().results else panic("the game is over")
+  shown.standings.map(it => "{it.place}. {it.first.name} and {it.second.name}: {it.total}")
 }
 
 pub fn Friend.say(self, text: Str) {

@@ -2,20 +2,13 @@
 import test_tabs { BrowserTab, css }
 import server/scenarios { becomes_true, wait }
 import ../share/stage { Stage }
-import ./account { joined }
 import ./board { Asking }
+import ./browsing { sees }
 import ./main { play }
 import ./moves
-import ./party { four_with, gather, sit_down }
+import ./party { four_with, gather, joined, sit_down }
 
 with scenarios, test_tabs
-
-// Waits for someone else's move to show, and then for the page to trust a click again.
-fn sees(tab: BrowserTab, text: Str) -> Bool {
-  is_shown = becomes_true(3s, () => tab.is_visible(text))
-  wait(1s)
-  is_shown
-}
 
 test "the host can deal once four have sat down" {
   set_time_limit(2m)

@@ -2,14 +2,13 @@
 import tasks
 import server/backend
 import server/scenarios { kill, start, wait }
-import ./account { joined }
 import ./bots
 import ./game { Game, Player }
 import ./lobby
 import ./main { play }
 import ./moves
 import ./pace
-import ./party { Friend, four_with, gather }
+import ./party { Friend, four_with, gather, joined }
 import ./talk
 
 with scenarios

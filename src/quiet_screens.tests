@@ -4,7 +4,7 @@ import server/scenarios { becomes_true, kill, move_clock, start, wait }
 import ./bots
 import ./lobby
 import ./main { play }
-import ./party { Friend, four_with, gather }
+import ./party { Friend, gather, wait_until }
 
 with scenarios, test_tabs
 
@@ -17,8 +17,6 @@ fn notes(tab: BrowserTab) -> List<Text> {
 fn quiet_for(minutes: Int, names: [Str]) -> List<Text> {
   names.map(name => "{name}: Quiet for {minutes} min")
 }
-
-fn wait_until(time: Moment) { wait(time - Clock.now()) }
 
 test "the notes come, count up and go by themselves, through a new round and a restart" {
   set_time_limit(3m)

@@ -2,14 +2,9 @@ import test_tabs { css }
 import server/scenarios
 import ./dealer { Dealer }
 import ./main { play }
-import ./party { Friend, four_with, gather }
+import ./party { four_with, gather }
 
 with scenarios
-
-pub fn ranking(friend: Friend) -> List<Text> {
-  shown = friend.board().results else panic("the game is over")
-  shown.standings.map(it => "{it.place}. {it.first.name} and {it.second.name}: {it.total}")
-}
 
 test "the pair closest to neutral wins, and not the one with the lowest total" {
   play(() => {
@@ -18,7 +13,7 @@ test "the pair closest to neutral wins, and not the one with the lowest total" {
     ann.mix_with(bo)
     expect ann.board().results is none
     di.mix_with(cy)
-    expect ranking(bo) == ["1. Di and Cy: 2", "2. Ann and Bo: -4"]
+    expect bo.ranking() == ["1. Di and Cy: 2", "2. Ann and Bo: -4"]
   })
 }
 
@@ -28,7 +23,7 @@ test "pairs that are equally close share the win, on either side of zero" {
     ann.move_on_to(:pairing)
     ann.mix_with(bo)
     cy.mix_with(di)
-    expect ranking(cy) == ["1. Ann and Bo: -1", "1. Cy and Di: 1"]
+    expect cy.ranking() == ["1. Ann and Bo: -1", "1. Cy and Di: 1"]
   })
 }
 
@@ -41,7 +36,7 @@ test "a host who cuts the pairing short can still lose to those who were left" {
     friends[0].move_on_to(:pairing)
     friends[0].mix_with(friends[2])
     friends[0].move_on_to(:over)
-    expect ranking(friends[4]) == ["1. Bo and Di: 0", "2. Ann and Cy: 6"]
+    expect friends[4].ranking() == ["1. Bo and Di: 0", "2. Ann and Cy: 6"]
     expect friends[4].board().results?.odd_one_out?.name == "Ed"
   })
 }

@@ -3,10 +3,10 @@ import server/backend
 import server/saved_state
 import server/scenarios { becomes_true, wait }
 import ../share/stage { Stage }
-import ./account { joined }
+import ./browsing { shown_lines }
 import ./lobby
 import ./main { play }
-import ./party { four_with, gather, sit_down }
+import ./party { four_with, gather, joined, sit_down }
 
 with scenarios
 
@@ -19,7 +19,7 @@ test "what one player says, the others read in order" with test_tabs {
     anns.type("Message", "Trust me")
     anns.click("Send")
     expect anns.value("Message") == ""
-    expect becomes_true(3s, () => bos.texts(css(".line p")) == ["I feel sour", "Trust me"])
+    expect becomes_true(3s, () => shown_lines(bos) == ["I feel sour", "Trust me"])
     expect bos.texts(css(".line small")) == ["You", "Ann"]
 
     anns.type("Message", " ")
@@ -46,7 +46,7 @@ test "talk that's half typed outlasts the deal and the reveal, but not the game"
     expect tab.value("Message") == "Shall we test" and not tab.has_text(css("body"), "has changed")
     type_on(tab, " first?")
     tab.press("enter")
-    expect tab.texts(css(".line p")) == ["Shall we test first?"]
+    expect shown_lines(tab) == ["Shall we test first?"]
 
     ann.move_on_to(:pairing)
     tab.type("Message", "Good game")
@@ -99,7 +99,7 @@ test "nothing that happens in a game disturbs someone who's typing" with test_ta
     expect_typing_goes_on(tab, edit typed)
     _ = ann.client.send(Server.lobby.rematch(ann.code))
     expect_typing_goes_on(tab, edit typed)
-    expect tab.title() == "The reveal" and tab.texts(css(".line p")) == ["Hello"]
+    expect tab.title() == "The reveal" and shown_lines(tab) == ["Hello"]
   })
 }
 

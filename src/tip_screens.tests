@@ -2,9 +2,9 @@
 import test_tabs { BrowserTab, css, role }
 import server/scenarios { wait }
 import ../share/stage { Stage }
+import ./browsing { choose, shown_lines }
 import ./main { play }
 import ./party { five_in_round_one, gather }
-import ./whisper_screens { choose }
 
 with scenarios, test_tabs
 
@@ -34,7 +34,7 @@ test "a player is warned before giving a tip, and is offered only those that are
     tab.click("Send the tip")
     cy.whisper(ann, "Really?")
     wait(1s)
-    expect tab.texts(css(".line p")) == ["Tip: my round 1 test was green", "Really?"]
+    expect shown_lines(tab) == ["Tip: my round 1 test was green", "Really?"]
     expect tab.texts(css(".offer > :first-child")) == ["Round 2, with Ed"]
     expect cy.lines_with(ann) == ["< round 1: green", "> Really?"]
 

@@ -1,10 +1,9 @@
 import tasks
 import server/scenarios { kill, start, wait }
 import ../share/chemistry { Color }
-import ./account { joined }
 import ./lobby
 import ./main { play }
-import ./party { Friend, five_in_round_one, gather }
+import ./party { Friend, five_in_round_one, gather, joined, wait_until }
 
 with scenarios
 
@@ -123,9 +122,9 @@ test "whispers, tips and reading leave an invitation, readiness and a last call 
     di.tip(ed, 1, :pink)
     ed.mark_read(di, 2)
     expect [ann, bo, cy, di, ed].map(friend => friend.board()) == boards
-    wait(end - 1s - Clock.now())
+    wait_until(end - 1s)
     expect ann.move_on() fails e and e.kind is :forbidden
-    wait(end - Clock.now())
+    wait_until(end)
     ann.move_on()
   })
 }

@@ -2,12 +2,11 @@
 import test_tabs { BrowserTab }
 import server/scenarios { TestClient, wait }
 import ../share/stage { Round, round_count }
-import ./account { joined }
 import ./bots
 import ./lobby
 import ./main { play }
 import ./moves
-import ./party { Friend, sit_down }
+import ./party { Friend, joined, sit_down, wait_until }
 
 with scenarios, test_tabs
 
@@ -22,7 +21,7 @@ fn reply_times(tab: BrowserTab, tenths: Int, act: fn(Int)) -> List<Int> {
   start = Clock.now()
   for tenth in 0..tenths {
     act(tenth)
-    wait(start + 100ms * (tenth + 1) - Clock.now())
+    wait_until(start + 100ms * (tenth + 1))
     if tab.received_text().size > size { times.push(tenth) }
     size = tab.received_text().size
   }
@@ -119,11 +118,11 @@ fn replies_around(
     :anyone_may_move_on => 10m
   }
 
-  wait(due - (if change is :countdown_ends { 60s } else { 30s }) - Clock.now())
+  wait_until(due - (if change is :countdown_ends { 60s } else { 30s }))
   ann.give_last_call()
-  wait(due - 5500ms - Clock.now())
+  wait_until(due - 5500ms)
   tab = fresh_tab(if is_host { ann } else { cy }, ann.code)
-  wait(due - 2s - Clock.now())
+  wait_until(due - 2s)
   times = reply_times(tab, 60, tenth => if tenth % 5 == 2 and secret is some(kind) {
     move_in_private(bo, di, kind, tenth / 5)
   })

@@ -1,12 +1,12 @@
 // Scenes in which Bo has half typed something, and leaves the game's screen.
 import test_tabs { BrowserTab, css }
 import server/scenarios { anonymous, as_user, wait }
-import ./account { sign_in_by_form }
+import ./account
+import ./browsing { choose, sign_in_by_form }
 import ./lobby
 import ./main { play }
 import ./party { Friend, four_with, gather }
 import ./talk
-import ./whisper_screens { choose }
 
 with scenarios, test_tabs
 

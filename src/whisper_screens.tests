@@ -3,17 +3,13 @@ import test_tabs { BrowserTab, css, role }
 import server/scenarios { becomes_true, kill, start, wait }
 import ../share/stage { Stage }
 import ./bots
+import ./browsing { choose, shown_lines }
 import ./lobby
 import ./main { play }
 import ./party { five_in_round_one, gather, sit_down }
 import ./talk
 
 with scenarios, test_tabs
-
-// "The table" is the table talk.
-pub fn choose(tab: BrowserTab, name: Str) { tab.click(css("[role=tab]", showing: name)) }
-
-fn shown_lines(tab: BrowserTab) -> List<Text> { tab.texts(css(".line p")) }
 
 test "a whisper that's begun on a phone stays in its own box, and goes to her alone, once" {
   set_time_limit(2m)

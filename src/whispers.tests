@@ -3,12 +3,11 @@ import tasks
 import server/backend
 import server/scenarios { kill, start, wait }
 import ../share/stage { Stage }
-import ./account { joined }
 import ./bots
 import ./game { Game, Player }
 import ./lobby
 import ./main { play }
-import ./party { Friend, four_with, gather, sit_down }
+import ./party { Friend, four_with, gather, joined, sit_down }
 import ./talk
 import ./tips
 
