@@ -6,12 +6,10 @@ import ../share/chemistry { Strength }
 import ../share/stage { Stage }
 import ./main { play }
 import ./party { Friend, four_with, gather, joined, sit_down }
-import ./bots
 import ./deal
 import ./dealer { Dealer }
 import ./lobby
 import ./moves
-import ./talk
 import ./tips
 import ./whispers
 
@@ -46,7 +44,7 @@ test "nothing tells a player or the host a strength, or another test's color" wi
     bo.tip(ann, 1, :green)  // This is true in just one of the worlds.
     ann.move_on()
     cy.invite(di)
-    di.client.send(Server.moves.decline(di.code, :round(2), cy.id))
+    di.decline(cy)
   })
 }
 
@@ -56,7 +54,7 @@ test "nothing tells the others what a bot saw, at any stage up to the reveal" wi
   last_stage = each(Stage.round(4), Stage.pairing)
   two_worlds.run(play, worlds => {
     [ann, bo, cy] = gather(["Ann", "Bo", "Cy"]) else panic("three friends")
-    ann.client.send(Server.bots.add(ann.code))
+    ann.add_bots(1)
     _ = worlds.secretly_either(
       owner: bo.client,
       outsiders: [copy ann.client, copy cy.client, joined("Mal")],
@@ -64,7 +62,7 @@ test "nothing tells the others what a bot saw, at any stage up to the reveal" wi
       () => post_deal(ann, [2, 4, -3, -1]),
     )
 
-    bo.client.send(Server.moves.invite(bo.code, :round(1), "bot:Bunsen"))
+    bo.invite(bo.bot("Bunsen"))
     for _ in 0..2 { Random.below.answer_next(0) }
     wait(10s)
     expect ann.board().tests[0].second.said == some(:pink)
@@ -98,10 +96,10 @@ test "nothing tells the others that one player has invited another" with scenari
     _ = cy.board()
     for other in [bo, cy] {
       _ = di.client.post_call(Server.moves.accept(di.code, :round(2), other.id))
-      di.client.send(Server.moves.decline(di.code, :round(2), other.id))
+      di.decline(other)
       pry(di, other)
       di.invite(other)
-      di.client.send(Server.moves.withdraw(di.code, :round(2)))
+      di.withdraw()
     }
 
     _ = di.client.post_call(Server.moves.report(di.code, 2, :pink))
@@ -138,7 +136,7 @@ test "nothing tells the others or the host of a whisper, even after the reveal" 
     bo.tip(cy, 1, :pink)
     bo.tip(ann, 1, :pink)
     bo.whisper(di, "Hello")
-    bo.client.send(Server.talk.say(bo.code, "Hello, all"))
+    bo.say("Hello, all")
     if is_revealed { ann.move_on_to(:over) }
     _ = cy.lines_with(bo)
   })
@@ -211,7 +209,7 @@ fn set_up_users(name: Str) -> Customer {
   code = user.send(Server.lobby.host())
   host = sit_down(user, code)
   friends = ["b", "c", "d"].map(letter => sit_down(joined("{letter}-{name}"), code))
-  user.send(Server.talk.say(code, "Hello from {name}"))
+  host.say("Hello from {name}")
   host.deal()
   take_turn(host, friends[0])
   host.report(1, :pink)
@@ -223,18 +221,17 @@ fn set_up_users(name: Str) -> Customer {
   host.move_on_to(:pairing)
   take_turn(host, friends[1])
   host.move_on_to(:over)
-  _ = user.send(Server.lobby.rematch(code))
+  _ = host.play_again()
   Customer { people: [user], refused: [(signed_out, "/_calls/account/my_name")] }
 }
 
 // Makes every kind of move once, which shows the test what a request that works looks like.
 fn take_turn(host: Friend, friend: Friend) {
-  stage = host.board().stage
   host.set_ready(true)
   host.set_ready(false)
   host.invite(friend)
-  host.client.send(Server.moves.withdraw(host.code, stage))
+  host.withdraw()
   friend.invite(host)
-  host.client.send(Server.moves.decline(host.code, stage, friend.id))
+  host.decline(friend)
   friend.mix_with(host)
 }

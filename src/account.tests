@@ -1,11 +1,9 @@
 import test_tabs { open_tab }
 import unicode
 import server/scenarios { anonymous, as_user }
-import ./bots
 import ./browsing { join_by_form, sign_in_by_form }
-import ./lobby
 import ./main { play }
-import ./party { board_of, joined }
+import ./party { gather, joined }
 
 with scenarios
 
@@ -68,11 +66,10 @@ fn disguises(name: Str) -> List<Text> {
 
 test "however they're typed, no two names that can be at a table read the same" {
   play(() => {
-    host = joined("Jo Ann")
-    code = host.send(Server.lobby.host())
-    host.send(Server.lobby.stand_up(code))
-    for _ in 0..12 { host.send(Server.bots.add(code)) }
-    var names = board_of(host, code).seats.map(seat => Text(seat.name)) + ["Jo Ann", "You"]
+    host = copy gather(["Jo Ann"])[0]
+    host.stand_up()
+    host.add_bots(12)
+    var names = host.board().seats.map(seat => Text(seat.name)) + ["Jo Ann", "You"]
 
     for typed in (names + ["Di Lu"]).flat_map(disguises) {
       reply = anonymous().post_call(Server.account.join(typed, "a-password"))

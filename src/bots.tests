@@ -2,13 +2,12 @@ import calls { CallError }
 import server/backend
 import server/private_rows { Private }
 import server/saved_state
-import server/scenarios { becomes_true, kill, start, wait }
+import server/scenarios { kill, start, wait }
 import ../share/chemistry { Color, Strength }
 import ../share/stage { Stage }
 import ./board { Seat }
 import ./dealer { Dealer }
 import ./game { Mix }
-import ./lobby
 import ./main { play }
 import ./moves
 import ./pace
@@ -19,14 +18,14 @@ with scenarios
 // Ann has the first of these, and bots have the rest.
 fn ann_with_bots(strengths: List<Strength>) -> Friend {
   ann = copy gather(["Ann"])[0]
-  for _ in 1..strengths.size { ann.client.send(Server.bots.add(ann.code)) }
+  ann.add_bots(strengths.size - 1)
   Dealer.fill.answer_next(strengths)
   ann.deal()
   ann
 }
 
 fn invite_bot(ann: Friend, name: Str) {
-  ann.client.send(Server.moves.invite(ann.code, ann.board().stage, id_for(name)))
+  ann.invite(ann.bot(name))
   wait(10s)
 }
 
@@ -37,13 +36,12 @@ fn seat_named(ann: Friend, name: Str) -> Seat {
 test "only the host adds a bot, and only while there's room" {
   play(() => {
     [ann, bo] = gather(["Ann", "Bo"]) else panic("two friends")
-    adding = Server.bots.add(ann.code)
-    expect bo.client.send(adding) fails e and e.kind is :forbidden
-    for _ in 0..10 { ann.client.send(adding) }
-    expect ann.client.send(adding) fails e and e.message == "The table is full."
-    ann.client.send(Server.lobby.remove_player(ann.code, id_for("Fizz")))
+    expect bo.add_bots(1) fails e and e.kind is :forbidden
+    ann.add_bots(10)
+    expect ann.add_bots(1) fails e and e.message == "The table is full."
+    ann.remove(ann.bot("Fizz"))
     ann.deal()
-    expect ann.client.send(adding) fails e and e.message == "The jars have already been dealt."
+    expect ann.add_bots(1) fails e and e.message == "The jars have already been dealt."
   })
 }
 
@@ -52,7 +50,7 @@ test "bots let a person choose first, and then test, report and get ready, throu
     ann = ann_with_bots([-3, 1, 3, 2])
     wait(1m)
     expect ann.board().tests.is_empty()
-    ann.client.send(Server.moves.invite(ann.code, :round(1), id_for("Fizz")))
+    ann.invite(ann.bot("Fizz"))
     kill()
     start([])
     wait(10s)
@@ -84,7 +82,7 @@ test "a bot invites a person who's its perfect match, and takes no for an answer
     ann.move_on_to(:pairing)
     wait(10s)
     expect seat_named(ann, "Bunsen").asking is :they_invite_me
-    ann.client.send(Server.moves.decline(ann.code, :pairing, id_for("Bunsen")))
+    ann.decline(ann.bot("Bunsen"))
     wait(10s)
     expect seat_named(ann, "Bunsen").asking is :nobody
     invite_bot(ann, "Bunsen")
@@ -111,7 +109,7 @@ test "bots never hold up a game, even at a full table of perfect matches" {
 test "a bot turns others down while its perfect match is free, and not after" {
   play(() => {
     [ann, bo, cy] = gather(["Ann", "Bo", "Cy"]) else panic("three friends")
-    ann.client.send(Server.bots.add(ann.code))
+    ann.add_bots(1)
     Dealer.fill.answer_next([-3, 1, 2, 3])
     ann.deal()
     invite_bot(ann, "Bunsen")
@@ -127,11 +125,11 @@ test "a bot turns others down while its perfect match is free, and not after" {
 test "a bot answers one player while another keeps making a move that changes nothing" {
   play(() => {
     [ann, bo, cy] = gather(["Ann", "Bo", "Cy"]) else panic("three friends")
-    ann.client.send(Server.bots.add(ann.code))
+    ann.add_bots(1)
     ann.deal()
-    ann.client.send(Server.moves.invite(ann.code, :round(1), id_for("Bunsen")))
+    ann.invite(ann.bot("Bunsen"))
     for _ in 0..15 {
-      bo.client.send(Server.moves.decline(bo.code, :round(1), cy.id))
+      bo.decline(cy)
       wait(200ms)
     }
 
@@ -146,7 +144,7 @@ fn watched_by_di(strengths: List<Strength>) -> (List<List<Text>>, Bool) {
   var sightings = List<List<Text>>(), is_invited = false
   play(() => {
     [ann, bo, _, di] = gather(["Ann", "Bo", "Cy", "Di"]) else panic("four friends")
-    for _ in 4..strengths.size { ann.client.send(Server.bots.add(ann.code)) }
+    ann.add_bots(strengths.size - 4)
     Dealer.fill.answer_next(strengths)
     ann.deal()
     invite_bot(bo, "Bunsen")

@@ -32,11 +32,10 @@ test "the host is asked again if someone sat down just before the deal" {
 test "nobody comes or goes once the jars are dealt" {
   play(() => {
     (ann, bo, _, _) = four_with([-3, 3, -1, 2])
-    (code, ed) = (ann.code, joined("Ed"))
-    expect ed.send(Server.lobby.sit_down(code)) fails e
+    expect joined("Ed").send(Server.lobby.sit_down(ann.code)) fails e
       and e.message == "The jars have already been dealt."
-    expect bo.client.send(Server.lobby.stand_up(code)) fails e and e.kind is :invalid
-    expect ann.client.send(Server.lobby.remove_player(code, bo.id)) fails e and e.kind is :invalid
+    expect bo.stand_up() fails e and e.kind is :invalid
+    expect ann.remove(bo) fails e and e.kind is :invalid
     expect ann.board().seats.size == 4
   })
 }

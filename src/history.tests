@@ -1,7 +1,6 @@
 import test_tabs { css }
 import server/scenarios { wait }
 import ./dealer { Dealer }
-import ./lobby
 import ./main { play }
 import ./party { Friend, four_with, gather, joined }
 
@@ -12,9 +11,9 @@ test "the first screen lists one's own games, newest first, and leads back to th
   play(() => {
     (ann, bo, _, _) = four_with([-3, 3, -1, 2])
     ann.move_on()
-    _ = ann.client.send(Server.lobby.host())
+    _ = ann.host_another()
     wait(1m)
-    _ = bo.client.send(Server.lobby.host())
+    _ = bo.host_another()
 
     tab = bo.client.open_tab("/")
     expect tab.texts(css(".open a")) == ["Bo's game", "Ann's game"]
@@ -34,7 +33,7 @@ test "a past game says how it ended for each person" {
   set_time_limit(2m)
   play(() => {
     [host, ann, bo, cy, di, ed] = gather(["Flo", "Ann", "Bo", "Cy", "Di", "Ed"]) else panic("six")
-    host.client.send(Server.lobby.stand_up(host.code))
+    host.stand_up()
     Dealer.fill.answer_next([5, -2, 1, -2, 0])
     host.deal()
     expect host.invite(ann) fails e and e.message == "You don't have a jar in this game."

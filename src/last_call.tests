@@ -4,7 +4,6 @@ import test_tabs { BrowserTab, css, role }
 import server/scenarios { becomes_true, kill, start, wait }
 import ./dealer { Dealer }
 import ./main { play }
-import ./lobby
 import ./moves
 import ./pace
 import ./party { Friend, four_with, gather, joined, wait_until }
@@ -83,7 +82,7 @@ test "a last call is only the host's to give and to act on, and only at the pair
 
 fn seatless_host() -> Friend {
   host = copy gather(["Flo", "Ann", "Bo", "Cy", "Di"])[0]
-  host.client.send(Server.lobby.stand_up(host.code))
+  host.stand_up()
   host.deal()
   host.move_on_to(:pairing)
   host

@@ -2,10 +2,9 @@ import tasks
 import test_tabs { css, open_tab }
 import server/backend
 import server/scenarios { anonymous, becomes_true, kill, start, wait }
-import ./bots
 import ./browsing { join_by_form }
 import ./main { play }
-import ./party { Friend, four_with, gather, joined }
+import ./party { four_with, gather, joined }
 import ./board
 
 with scenarios
@@ -42,16 +41,15 @@ test "of three people who race for the last seat, one gets it" {
 test "only the host removes a player or calls the game off, even without a seat" {
   play(() => {
     [ann, bo, cy] = gather(["Ann", "Bo", "Cy"]) else panic("three friends")
-    (code, remove_cy) = (ann.code, Server.lobby.remove_player(ann.code, cy.id))
-    expect bo.client.send(remove_cy) fails e and e.message == "Only the host can do that."
-    expect bo.client.send(Server.lobby.call_off(code)) fails e and e.kind is :forbidden
+    expect bo.remove(cy) fails e and e.message == "Only the host can do that."
+    expect bo.call_off() fails e and e.kind is :forbidden
 
-    ann.client.send(Server.lobby.stand_up(code))
-    ann.client.send(remove_cy)
+    ann.stand_up()
+    ann.remove(cy)
     expect ann.board().seats.map(seat => seat.name) == ["Bo"]
-    expect cy.client.send(Server.board.visit(code)) is :outside(_)
-    ann.client.send(Server.lobby.call_off(code))
-    expect bo.client.send(Server.board.visit(code)) fails e and e.kind is :not_found
+    expect cy.client.send(Server.board.visit(ann.code)) is :outside(_)
+    ann.call_off()
+    expect bo.client.send(Server.board.visit(ann.code)) fails e and e.kind is :not_found
   })
 }
 
@@ -109,15 +107,15 @@ test "one person can't try more than a few dozen codes a second" {
 test "playing again opens a new table once the first rematch is over too" {
   play(() => {
     ann = copy gather(["Ann"])[0]
-    for _ in 0..3 { ann.client.send(Server.bots.add(ann.code)) }
+    ann.add_bots(3)
     ann.deal()
     ann.move_on_to(:over)
-    second = Friend { ..ann, code: ann.client.send(Server.lobby.rematch(ann.code)) }
+    second = ann.play_again()
     second.deal()
-    expect ann.client.send(Server.lobby.rematch(ann.code)) == second.code
+    expect ann.play_again().code == second.code
     second.move_on_to(:over)
 
-    third = Friend { ..ann, code: ann.client.send(Server.lobby.rematch(ann.code)) }
+    third = ann.play_again()
     expect third.board().stage == :lobby and ann.board().rematch_code == third.code
   })
 }
@@ -165,16 +163,15 @@ test "a rematch keeps the host and the bots, and invites the others" with test_t
   set_time_limit(2m)
   play(() => {
     [ann, bo] = gather(["Ann", "Bo"]) else panic("two friends")
-    for _ in 0..2 { ann.client.send(Server.bots.add(ann.code)) }
+    ann.add_bots(2)
     ann.deal()
-    rematch = Server.lobby.rematch(ann.code)
-    expect ann.client.send(rematch) fails e and e.message == "Finish this game first."
+    expect ann.play_again() fails e and e.message == "Finish this game first."
     ann.move_on_to(:over)
-    expect bo.client.send(rematch) fails e and e.kind is :forbidden
+    expect bo.play_again() fails e and e.kind is :forbidden
 
     (host, guest) = (ann.open_tab(), bo.open_tab())
     host.click("Play again")
-    expect host.address() == "/games/{ann.client.send(rematch)}"
+    expect host.address() == "/games/{ann.play_again().code}"
     expect becomes_true(3s, () => guest.is_visible("Join the rematch"))
     wait(1s)
     guest.click("Join the rematch")
@@ -190,16 +187,16 @@ test "the offer of a rematch goes when it's called off, and comes back with anot
     (ann, bo, _, _) = four_with([-3, 3, -1, 2])
     ann.move_on_to(:over)
     tab = bo.open_tab()
-    first = ann.client.send(Server.lobby.rematch(ann.code))
+    first = ann.play_again()
     expect becomes_true(3s, () => tab.is_visible("Join the rematch"))
-    ann.client.send(Server.lobby.call_off(first))
+    first.call_off()
     expect becomes_true(5s, () => not tab.is_visible("Join the rematch"))
     kill()
     start([])
     tab.reload()
     expect tab.is_visible("The pairs") and not tab.is_visible("Join the rematch")
 
-    second = ann.client.send(Server.lobby.rematch(ann.code))
+    second = ann.play_again().code
     expect becomes_true(5s, () => tab.is_visible("Join the rematch"))
     wait(1s)
     tab.click("Join the rematch")

@@ -37,9 +37,9 @@ test "an invitation that was withdrawn, replaced or declined can't be accepted" 
     (ann, bo, cy, _) = four_with([-3, 3, -1, 2])
     ann.invite(bo)
     match ending {
-      "withdrawn" => ann.client.send(Server.moves.withdraw(ann.code, :round(1)))
+      "withdrawn" => ann.withdraw()
       "replaced" => ann.invite(cy)
-      else => bo.client.send(Server.moves.decline(bo.code, :round(1), ann.id))
+      else => bo.decline(ann)
     }
 
     expect bo.accept(ann) fails e and e.message == "Ann isn't inviting you any more."
@@ -52,12 +52,10 @@ test "an invitation outlasts whatever the other players do" {
     (ann, bo, cy, di) = four_with([-3, 3, -1, 2])
     ann.invite(bo)
     cy.invite(bo)
-    bo.client.send(Server.moves.decline(bo.code, :round(1), cy.id))
-    for other in [copy bo, copy cy, copy di] {
-      other.client.send(Server.moves.withdraw(other.code, :round(1)))
-    }
+    bo.decline(cy)
+    for other in [copy bo, copy cy, copy di] { other.withdraw() }
 
-    di.client.send(Server.moves.decline(di.code, :round(1), ann.id))
+    di.decline(ann)
     cy.mix_with(di)
     expect bo.accept(ann) succeeds
   })

@@ -2,7 +2,6 @@ import tasks
 import server/scenarios { wait }
 import ./main { play }
 import ./party { four_with }
-import ./lobby
 import ./moves
 
 with scenarios
@@ -88,7 +87,6 @@ test "the game ends once everyone has paired off, and then takes no more moves" 
     expect ann.board().stage == :over
     expect ann.invite(cy) fails e and e.message == "This game is over."
     expect ann.move_on() fails e and e.message == "This game is over."
-    expect ann.client.send(Server.lobby.call_off(ann.code)) fails e
-      and e.message == "This game is over, and its result stands."
+    expect ann.call_off() fails e and e.message == "This game is over, and its result stands."
   })
 }

@@ -6,6 +6,7 @@ import ../share/chemistry { Color, Strength }
 import ../share/stage { Round, Stage }
 import ./account
 import ./board { Board, Seat }
+import ./bots
 import ./deal
 import ./dealer { Dealer }
 import ./lobby
@@ -45,6 +46,30 @@ pub fn board_of(client: TestClient, code: Str) -> Board {
 pub fn Friend.board(self) -> Board { board_of(@client, @code) }
 pub fn Friend.open_tab(self) -> BrowserTab { @client.open_tab("/games/{@code}") }
 
+// A bot at their table, for naming in a move. It can't be made to move itself.
+pub fn Friend.bot(self, name: Str) -> Friend { Friend { ..self, id: "bot:{name}" } }
+
+// These two open a game, and return its host as they are in that one.
+pub fn Friend.host_another(self) -> Friend {
+  Friend { ..self, code: @client.send(Server.lobby.host()) }
+}
+
+pub fn Friend.play_again(self) -> Friend {
+  Friend { ..self, code: @client.send(Server.lobby.rematch(@code)) }
+}
+
+pub fn Friend.add_bots(self, count: Int) {
+  for _ in 0..count { @client.send(Server.bots.add(@code)) }
+}
+
+pub fn Friend.stand_up(self) { @client.send(Server.lobby.stand_up(@code)) }
+
+pub fn Friend.remove(self, other: Friend) {
+  @client.send(Server.lobby.remove_player(@code, other.id))
+}
+
+pub fn Friend.call_off(self) { @client.send(Server.lobby.call_off(@code)) }
+
 pub fn Friend.deal(self) {
   @client.send(Server.deal.start(@code, Seen.of(@board().seats.map(seat => seat.id))))
 }
@@ -79,6 +104,12 @@ pub fn Friend.invite(self, other: Friend) {
 pub fn Friend.accept(self, other: Friend) {
   @client.send(Server.moves.accept(@code, @board().stage, other.id))
 }
+
+pub fn Friend.decline(self, other: Friend) {
+  @client.send(Server.moves.decline(@code, @board().stage, other.id))
+}
+
+pub fn Friend.withdraw(self) { @client.send(Server.moves.withdraw(@code, @board().stage)) }
 
 pub fn Friend.mix_with(self, other: Friend) {
   @invite(other)
@@ -120,6 +151,10 @@ pub fn Friend.ranking(self) -> List<Text> {
 pub fn Friend.say(self, text: Str) {
   said = MessageText.of(text) else panic("the page would refuse that")
   @client.send(Server.talk.say(@code, said))
+}
+
+pub fn Friend.table_talk(self) -> List<Text> {
+  @client.send(Server.talk.lines(@code)).map(line => line.text)
 }
 
 // Who is quiet on their screen, and for how many minutes, as in "Bo 2, Di 5".

@@ -5,7 +5,6 @@ import ../share/stage { Stage }
 import ./board { Asking }
 import ./browsing { sees }
 import ./main { play }
-import ./moves
 import ./party { four_with, gather, joined, sit_down }
 
 with scenarios, test_tabs
@@ -86,7 +85,7 @@ test "the button on a player's card does what it says, to the eye and to a scree
     (ann, bo, _, _) = four_with([-3, 4, -2, -4])
     ann.move_on_to(stage)
     if asking is :they_invite_me { bo.invite(ann) } else if asking is not :nobody { ann.invite(bo) }
-    if asking is :they_declined { bo.client.send(Server.moves.decline(bo.code, stage, ann.id)) }
+    if asking is :they_declined { bo.decline(ann) }
 
     (tab, button) = (ann.open_tab(), css(".seats li:nth-child(2) button:not(.whisper)"))
     words = [copy tab.texts(button)[0], tab.name_of(button)]

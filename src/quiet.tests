@@ -2,13 +2,11 @@
 import tasks
 import server/backend
 import server/scenarios { kill, start, wait }
-import ./bots
 import ./game { Game, Player }
-import ./lobby
 import ./main { play }
 import ./moves
 import ./pace
-import ./party { Friend, four_with, gather, joined }
+import ./party { four_with, gather, joined }
 import ./talk
 
 with scenarios
@@ -16,7 +14,7 @@ with scenarios
 test "the count starts at the deal, and is in whole minutes from two" {
   play(() => {
     [ann, bo, _] = gather(["Ann", "Bo", "Cy"]) else panic("three friends")
-    ann.client.send(Server.bots.add(ann.code))
+    ann.add_bots(1)
     bo.say("Hello")
     wait(5m)
     expect ann.notes() == ""
@@ -56,12 +54,12 @@ test "a report, a line of talk or a word on being ready starts just that player'
 test "a test counts for both of its players from when it's made, even with a bot" {
   play(() => {
     [ann, bo, cy, di] = gather(["Ann", "Bo", "Cy", "Di"]) else panic("four friends")
-    ann.client.send(Server.bots.add(ann.code))
+    ann.add_bots(1)
     ann.deal()
     bo.invite(cy)
     wait(3m)
     cy.accept(bo)
-    di.client.send(Server.moves.invite(di.code, :round(1), "bot:Bunsen"))
+    di.invite(di.bot("Bunsen"))
     wait(2m + 5s)
     expect ann.notes() == "Bo 2, Cy 2, Di 2" and di.notes() == "Ann 5, Bo 2, Cy 2"
   })
@@ -105,7 +103,7 @@ test "a refused move, another game and a restart make no difference" {
     expect bo.accept(cy) fails _
     expect bo.move_on() fails _
     expect bo.client.send(Server.pace.set_ready(bo.code, :round(2), false)) fails _
-    Friend { ..bo, code: bo.client.send(Server.lobby.host()) }.say("Anyone here?")
+    bo.host_another().say("Anyone here?")
     kill()
     start([])
     expect ann.notes() == "Bo 3, Cy 3, Di 3"
@@ -170,9 +168,7 @@ test "an invitation and its no each count only for the player who gets it" {
     bo.invite(cy)
     expect cy.notes() == "Ann 3, Di 3" and ann.notes() == "Bo 3, Cy 3, Di 3"
     wait(2m)
-    for guest in [cy, di] {
-      guest.client.send(Server.moves.decline(bo.code, :round(1), bo.id))
-    }
+    for guest in [cy, di] { guest.decline(bo) }
 
     expect bo.notes() == "Ann 5, Di 5" and ann.notes() == "Bo 5, Cy 5, Di 5"
     ann.move_on()
@@ -185,17 +181,10 @@ test "a guest hears the same whether an invitation is taken back or replaced, an
   play(() => {
     (ann, bo, cy, di) = four_with([-3, 3, -1, 2])
     bo.invite(cy)
-    if is_declined {
-      cy.client.send(Server.moves.decline(cy.code, :round(1), bo.id))
-    }
+    if is_declined { cy.decline(bo) }
 
     wait(3m)
-    if is_replaced {
-      bo.invite(di)
-    } else {
-      bo.client.send(Server.moves.withdraw(bo.code, :round(1)))
-    }
-
+    if is_replaced { bo.invite(di) } else { bo.withdraw() }
     expect cy.notes() == if is_declined { "Ann 3, Bo 3, Di 3" } else { "Ann 3, Di 3" }
     expect ann.notes() == "Bo 3, Cy 3, Di 3"
   })

@@ -1,10 +1,8 @@
 // Scenes in which the cards say who has gone quiet.
 import test_tabs { BrowserTab, css }
 import server/scenarios { becomes_true, kill, move_clock, start, wait }
-import ./bots
-import ./lobby
 import ./main { play }
-import ./party { Friend, gather, wait_until }
+import ./party { gather, wait_until }
 
 with scenarios, test_tabs
 
@@ -22,7 +20,7 @@ test "the notes come, count up and go by themselves, through a new round and a r
   set_time_limit(3m)
   play(() => {
     [ann, bo, cy, di] = gather(["Ann", "Bo", "Cy", "Di"]) else panic("four friends")
-    ann.client.send(Server.bots.add(ann.code))
+    ann.add_bots(1)
     ann.deal()
     deal = Clock.now()
     (anns, bos) = (ann.open_tab(), bo.open_tab())
@@ -61,7 +59,7 @@ test "the notes come, count up and go by themselves, through a new round and a r
     kill()
     start([])
     bos.reload()
-    Friend { ..bo, code: bo.client.send(Server.lobby.host()) }.say("Anyone here?")
+    bo.host_another().say("Anyone here?")
     expect bo.report(1, :pink) fails e and e.message == "You didn't test in round 1."
     wait_until(deal + 9m + 20s)
     expect notes(anns) == quiet_for(6, ["Bo"]) + quiet_for(5, ["Di"])
@@ -82,7 +80,7 @@ test "a host with no seat sees the notes from the deal on, and a pair never has 
   set_time_limit(3m)
   play(() => {
     [ed, ann, bo, _, _] = gather(["Ed", "Ann", "Bo", "Cy", "Di"]) else panic("five friends")
-    ed.client.send(Server.lobby.stand_up(ed.code))
+    ed.stand_up()
     tab = ed.open_tab()
     wait(5m)
     expect not tab.screen().contains("Quiet")

@@ -1,7 +1,6 @@
 // These tests break each of State's rules on purpose. The mutations never do, so nothing else
 // would notice if a rule were weakened or removed.
 import ../share/stage { Stage }
-import ./conversation { Whisper }
 import ./game { Invitation, Mix, Player, Report }
 
 const code = "BCDFGH"

@@ -15,7 +15,7 @@ test "what one player says, the others read in order" with test_tabs {
   play(() => {
     (ann, bo, _, _) = four_with([-3, 3, -1, 2])
     (anns, bos) = (ann.open_tab(), bo.open_tab())
-    bo.client.send(Server.talk.say(bo.code, "I feel sour"))
+    bo.say("I feel sour")
     anns.type("Message", "Trust me")
     anns.click("Send")
     expect anns.value("Message") == ""
@@ -51,7 +51,7 @@ test "talk that's half typed outlasts the deal and the reveal, but not the game"
     ann.move_on_to(:pairing)
     tab.type("Message", "Good game")
     ann.move_on_to(:over)
-    _ = ann.client.send(Server.lobby.rematch(ann.code))
+    _ = ann.play_again()
     expect becomes_true(3s, () => tab.is_visible("Join the rematch"))
     expect tab.value("Message") == "Good game" and not tab.has_text(css("body"), "has changed")
 
@@ -59,7 +59,7 @@ test "talk that's half typed outlasts the deal and the reveal, but not the game"
     tab.click("Join the rematch")
     tab.click("Take a seat")
     expect tab.value("Message") == "" and not tab.has_text(css("body"), "Good game")
-    expect ann.client.send(Server.talk.lines(ann.code)).size == 1
+    expect ann.table_talk().size == 1
   })
 }
 
@@ -82,8 +82,8 @@ test "nothing that happens in a game disturbs someone who's typing" with test_ta
     tab.press("left")
 
     _ = sit_down(joined("Ed"), ann.code)
-    if typist == "host with no seat" { ann.client.send(Server.lobby.stand_up(ann.code)) }
-    cy.client.send(Server.talk.say(cy.code, "Hello"))
+    if typist == "host with no seat" { ann.stand_up() }
+    cy.say("Hello")
     expect_typing_goes_on(tab, edit typed)
     ann.deal()
     for stage in [Stage.round(1), :round(2), :round(3), :round(4), :pairing] {
@@ -97,7 +97,7 @@ test "nothing that happens in a game disturbs someone who's typing" with test_ta
 
     ann.move_on_to(:over)
     expect_typing_goes_on(tab, edit typed)
-    _ = ann.client.send(Server.lobby.rematch(ann.code))
+    _ = ann.play_again()
     expect_typing_goes_on(tab, edit typed)
     expect tab.title() == "The reveal" and shown_lines(tab) == ["Hello"]
   })
@@ -106,14 +106,14 @@ test "nothing that happens in a game disturbs someone who's typing" with test_ta
 test "nobody outside a game reads its talk or adds to it" {
   play(() => {
     [ann, bo] = gather(["Ann", "Bo"]) else panic("two friends")
-    ann.client.send(Server.talk.say(ann.code, "Hello"))
-    ann.client.send(Server.lobby.remove_player(ann.code, bo.id))
+    ann.say("Hello")
+    ann.remove(bo)
     for outsider in [joined("Mal"), copy bo.client] {
       expect outsider.send(Server.talk.lines(ann.code)) fails e and e.kind is :forbidden
       expect outsider.send(Server.talk.say(ann.code, "Hi")) fails e and e.kind is :forbidden
     }
 
-    expect ann.client.send(Server.talk.lines(ann.client.send(Server.lobby.host()))).is_empty()
+    expect ann.host_another().table_talk().is_empty()
   })
 }
 
@@ -121,12 +121,12 @@ test "a game keeps its last 200 messages" {
   play(() => {
     ann = copy gather(["Ann"])[0]
     for number in 1..=202 {
-      ann.client.send(Server.talk.say(ann.code, "{number}"))
+      ann.say("{number}")
       wait(100ms)
     }
 
-    kept = ann.client.send(Server.talk.lines(ann.code))
-    expect kept.size == 200 and kept[0].text == "3" and kept[199].text == "202"
+    kept = ann.table_talk()
+    expect kept.size == 200 and kept[0] == "3" and kept[199] == "202"
   })
 }
 

@@ -1,7 +1,6 @@
 import tasks
 import server/scenarios { kill, start, wait }
 import ../share/chemistry { Color }
-import ./lobby
 import ./main { play }
 import ./party { Friend, five_in_round_one, gather, joined, wait_until }
 
@@ -62,7 +61,7 @@ test "there's one tip for each sender, test and listener, and none for a partner
 test "a host with no seat sees the tips only at the reveal" {
   play(() => {
     [flo, ann, bo, cy, _] = gather(["Flo", "Ann", "Bo", "Cy", "Di"]) else panic("five friends")
-    flo.client.send(Server.lobby.stand_up(flo.code))
+    flo.stand_up()
     flo.deal()
     ann.mix_with(bo)
     ann.tip(cy, 1, :green)

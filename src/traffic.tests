@@ -2,10 +2,8 @@
 import test_tabs { BrowserTab }
 import server/scenarios { TestClient, wait }
 import ../share/stage { Round, round_count }
-import ./bots
 import ./lobby
 import ./main { play }
-import ./moves
 import ./party { Friend, joined, sit_down, wait_until }
 
 with scenarios, test_tabs
@@ -31,8 +29,8 @@ fn reply_times(tab: BrowserTab, tenths: Int, act: fn(Int)) -> List<Int> {
 
 // He hosts it, and plays against three bots.
 fn practice_game(host: Friend) -> Friend {
-  practicing = Friend { ..host, code: host.client.send(Server.lobby.host()) }
-  for _ in 0..3 { host.client.send(Server.bots.add(practicing.code)) }
+  practicing = host.host_another()
+  practicing.add_bots(3)
   practicing.deal()
   practicing
 }
@@ -88,7 +86,7 @@ fn move_in_private(bo: Friend, di: Friend, secret: Secret, count: Int) {
     :reading => di.mark_read(bo, count + 1)
     :invitation => bo.invite(di)
     :no if count % 2 == 0 => bo.invite(di)
-    :no => di.client.send(Server.moves.decline(di.code, di.board().stage, bo.id))
+    :no => di.decline(bo)
   }
 }
 

@@ -3,10 +3,8 @@ import test_tabs { BrowserTab, css }
 import server/scenarios { anonymous, as_user, wait }
 import ./account
 import ./browsing { choose, sign_in_by_form }
-import ./lobby
 import ./main { play }
 import ./party { Friend, four_with, gather }
-import ./talk
 
 with scenarios, test_tabs
 
@@ -46,8 +44,7 @@ fn contents(tab: BrowserTab) -> List<Text> {
 
 // What has reached the table, and each of the others.
 fn sent_by(bo: Friend, others: [Friend]) -> List<List<Text>> {
-  [bo.client.send(Server.talk.lines(bo.code)).map(line => "< {line.text}")]
-    + others.map(friend => friend.lines_with(bo))
+  [bo.table_talk().map(line => "< {line}")] + others.map(friend => friend.lines_with(bo))
 }
 
 fn three_half_typed(bo: Friend, width: Int = 1280) -> BrowserTab {
@@ -147,7 +144,7 @@ test "it's quoted if the game is called off, even after a reload" {
   play(() => {
     (ann, bo, _, _) = four_with([-3, 3, -1, 2])
     tab = three_half_typed(bo)
-    ann.client.send(Server.lobby.call_off(ann.code))
+    ann.call_off()
     go_on(tab, :reload)
     for words in ["Ann is fibbing", "pair with me", "not you"] {
       expect tab.has_text(css("main"), words)
@@ -161,7 +158,7 @@ test "it's quoted to a player who has been removed, and is back in its box if he
     [ann, bo] = gather(["Ann", "Bo"]) else panic("two friends")
     tab = bo.open_tab()
     tab.type("Message", "Wait for me")
-    ann.client.send(Server.lobby.remove_player(ann.code, bo.id))
+    ann.remove(bo)
     go_on(tab, :reload)
     expect tab.has_text(css("main"), "Wait for me")
     tab.click("Take a seat")

@@ -2,12 +2,9 @@
 import test_tabs { BrowserTab, css, role }
 import server/scenarios { becomes_true, kill, start, wait }
 import ../share/stage { Stage }
-import ./bots
 import ./browsing { choose, shown_lines }
-import ./lobby
 import ./main { play }
 import ./party { five_in_round_one, gather, sit_down }
-import ./talk
 
 with scenarios, test_tabs
 
@@ -42,7 +39,7 @@ test "a whisper that's begun on a phone stays in its own box, and goes to her al
     tab.press_in("Message to Ann", "enter")
     expect tab.value("Message to Ann") == "" and shown_lines(tab) == ["Trust me"]
     expect ann.lines_with(bo) == ["< Trust me"] and cy.lines_with(bo) == ["> Psst"]
-    expect cy.client.send(Server.talk.lines(cy.code)).is_empty()
+    expect cy.table_talk().is_empty()
   })
 }
 
@@ -66,7 +63,7 @@ test "a whisper that's half typed keeps its caret through every stage, but not i
     choose(tab, "The table")
     expect tab.value("Message") == "To all"
 
-    code = ann.client.send(Server.lobby.rematch(ann.code))
+    code = ann.play_again().code
     again = [ann, bo, cy, di].map(friend => sit_down(friend.client, code))
     again[0].deal()
     wait(2s)
@@ -129,8 +126,8 @@ test "only people with seats are offered whispers, and only to each other, after
   set_time_limit(2m)
   play(() => {
     [flo, ann, _, _] = gather(["Flo", "Ann", "Bo", "Cy"]) else panic("four friends")
-    flo.client.send(Server.lobby.stand_up(flo.code))
-    flo.client.send(Server.bots.add(flo.code))
+    flo.stand_up()
+    flo.add_bots(1)
     (host, player) = (flo.open_tab(), ann.open_tab())
     expect player.count(role(:tab)) == 0
     flo.deal()

@@ -1,14 +1,12 @@
 import json { Json }
 import tasks
 import server/backend
-import server/scenarios { kill, start, wait }
+import server/scenarios { kill, start }
 import ../share/stage { Stage }
-import ./bots
 import ./game { Game, Player }
 import ./lobby
 import ./main { play }
-import ./party { Friend, four_with, gather, joined, sit_down }
-import ./talk
+import ./party { four_with, gather, joined, sit_down }
 import ./tips
 
 with scenarios
@@ -24,7 +22,7 @@ test "two players have one conversation, oldest first, from the deal to after th
     expect ann.lines_with(bo) == ["> Let's both say pink", "< Agreed", "< Well played"]
     expect bo.lines_with(ann) == ["< Let's both say pink", "> Agreed", "> Well played"]
     expect cy.lines_with(ann).is_empty() and bo.lines_with(cy).is_empty()
-    expect cy.client.send(Server.talk.lines(cy.code)).is_empty()
+    expect cy.table_talk().is_empty()
   })
 }
 
@@ -51,9 +49,9 @@ test "only people with seats whisper or tip, and only once the jars are dealt" {
   play(() => {
     [flo, ann, bo, _] = gather(["Flo", "Ann", "Bo", "Cy"]) else panic("four friends")
     mal = sit_down(joined("Mal"), flo.code)
-    for leaver in [flo, mal] { leaver.client.send(Server.lobby.stand_up(flo.code)) }
-    flo.client.send(Server.bots.add(flo.code))
-    bot = Friend { ..flo, id: "bot:Bunsen" }
+    for leaver in [flo, mal] { leaver.stand_up() }
+    flo.add_bots(1)
+    bot = flo.bot("Bunsen")
     expect ann.whisper(bo, "Hi") fails e and e.message == "The jars haven't been dealt yet."
     expect ann.tip(bo, 1, :pink) fails e and e.message == "The jars haven't been dealt yet."
 
@@ -85,14 +83,14 @@ test "only people with seats whisper or tip, and only once the jars are dealt" {
 test "a conversation keeps its last 50 whispers through a restart, and pushes out nothing else" {
   play(() => {
     (ann, bo, cy, _) = four_with([-3, 3, -1, 2])
-    ann.client.send(Server.talk.say(ann.code, "Hello"))
+    ann.say("Hello")
     ann.whisper(bo, "Let's both say pink")
     for number in 1..=55 { ann.whisper(cy, "{number}") }
     kill()
     start([])
     expect cy.lines_with(ann) == List.filled_by(50, i => "< {i + 6}")
     expect bo.lines_with(ann) == ["< Let's both say pink"]
-    expect cy.client.send(Server.talk.lines(cy.code)).map(line => line.text) == ["Hello"]
+    expect cy.table_talk() == ["Hello"]
   })
 }
 
@@ -125,7 +123,7 @@ test "a rematch starts with no whispers or tips, and the old game keeps its own"
     ann.mix_with(cy)
     ann.tip(bo, 1, :green)
     ann.move_on_to(:over)
-    code = ann.client.send(Server.lobby.rematch(ann.code))
+    code = ann.play_again().code
     again = [ann, bo, cy, di].map(friend => sit_down(friend.client, code))
     again[0].deal()
     expect again[1].lines_with(ann).is_empty() and again[1].unread_from(ann) == 0
