@@ -5,10 +5,9 @@ import server/two_worlds
 import ../share/chemistry { Strength }
 import ../share/stage { Stage }
 import ./main { play }
-import ./party { Friend, four_with, gather, joined, sit_down }
+import ./party { Friend, four_with, gather, joined, new_table }
 import ./deal
 import ./dealer { Dealer }
-import ./lobby
 import ./moves
 import ./tips
 import ./whispers
@@ -29,7 +28,7 @@ test "each route keeps users apart" with scenarios {
 test "nothing tells a player or the host a strength, or another test's color" with scenarios {
   set_time_limit(5m)
   two_worlds.run(play, worlds => {
-    [ann, bo, cy, di] = gather(["Ann", "Bo", "Cy", "Di"]) else panic("four friends")
+    [ann, bo, cy, di] = gather(["Ann", "Bo", "Cy", "Di"])
     _ = worlds.secretly_either(
       owner: bo.client,
       outsiders: [copy ann.client, copy di.client, joined("Mal")],
@@ -53,8 +52,7 @@ test "nothing tells the others what a bot saw, at any stage up to the reveal" wi
   set_time_limit(5m)
   last_stage = each(Stage.round(4), Stage.pairing)
   two_worlds.run(play, worlds => {
-    [ann, bo, cy] = gather(["Ann", "Bo", "Cy"]) else panic("three friends")
-    ann.add_bots(1)
+    [ann, bo, cy] = gather(["Ann", "Bo", "Cy"], bots: 1)
     _ = worlds.secretly_either(
       owner: bo.client,
       outsiders: [copy ann.client, copy cy.client, joined("Mal")],
@@ -206,20 +204,19 @@ fn set_up_users(name: Str) -> Customer {
   (user, signed_out) = (joined(name), joined("old-{name}"))
   expect signed_out.post("/_calls/sign_out", "").status() == 204
 
-  code = user.send(Server.lobby.host())
-  host = sit_down(user, code)
-  friends = ["b", "c", "d"].map(letter => sit_down(joined("{letter}-{name}"), code))
+  others = ["b", "c", "d"].map(letter => joined("{letter}-{name}"))
+  [host, partner, listener, _] = new_table([user] + others) else panic("four friends")
   host.say("Hello from {name}")
   host.deal()
-  take_turn(host, friends[0])
+  take_turn(host, partner)
   host.report(1, :pink)
   _ = host.notes()
-  host.whisper(friends[1], "Psst from {name}")
-  friends[1].whisper(host, "Psst to {name}")
-  host.mark_read(friends[1], 2)
-  host.tip(friends[1], 1, :green)
+  host.whisper(listener, "Psst from {name}")
+  listener.whisper(host, "Psst to {name}")
+  host.mark_read(listener, 2)
+  host.tip(listener, 1, :green)
   host.move_on_to(:pairing)
-  take_turn(host, friends[1])
+  take_turn(host, listener)
   host.move_on_to(:over)
   _ = host.play_again()
   Customer { people: [user], refused: [(signed_out, "/_calls/account/my_name")] }

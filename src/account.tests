@@ -66,7 +66,7 @@ fn disguises(name: Str) -> List<Text> {
 
 test "however they're typed, no two names that can be at a table read the same" {
   play(() => {
-    host = copy gather(["Jo Ann"])[0]
+    [host] = gather(["Jo Ann"])
     host.stand_up()
     host.add_bots(12)
     var names = host.board().seats.map(seat => Text(seat.name)) + ["Jo Ann", "You"]

@@ -5,8 +5,7 @@ import server/saved_state
 import server/scenarios { kill, start, wait }
 import ../share/chemistry { Color, Strength }
 import ../share/stage { Stage }
-import ./board { Seat }
-import ./dealer { Dealer }
+import ./board
 import ./game { Mix }
 import ./main { play }
 import ./moves
@@ -15,27 +14,15 @@ import ./party { Friend, gather }
 
 with scenarios
 
-// Ann has the first of these, and bots have the rest.
-fn ann_with_bots(strengths: List<Strength>) -> Friend {
-  ann = copy gather(["Ann"])[0]
-  ann.add_bots(strengths.size - 1)
-  Dealer.fill.answer_next(strengths)
-  ann.deal()
-  ann
-}
-
-fn invite_bot(ann: Friend, name: Str) {
-  ann.invite(ann.bot(name))
+// This gives the bots time to answer, and to make all their other moves.
+fn invite_bot(friend: Friend, name: Str) {
+  friend.invite(friend.bot(name))
   wait(10s)
-}
-
-fn seat_named(ann: Friend, name: Str) -> Seat {
-  ann.board().seats.first_where(seat => Str(seat.name) == name) else panic("they have a seat")
 }
 
 test "only the host adds a bot, and only while there's room" {
   play(() => {
-    [ann, bo] = gather(["Ann", "Bo"]) else panic("two friends")
+    [ann, bo] = gather(["Ann", "Bo"])
     expect bo.add_bots(1) fails e and e.kind is :forbidden
     ann.add_bots(10)
     expect ann.add_bots(1) fails e and e.message == "The table is full."
@@ -47,7 +34,8 @@ test "only the host adds a bot, and only while there's room" {
 
 test "bots let a person choose first, and then test, report and get ready, through a restart" {
   play(() => {
-    ann = ann_with_bots([-3, 1, 3, 2])
+    [ann] = gather(["Ann"], bots: 3)
+    ann.deal(jars: [-3, 1, 3, 2])
     wait(1m)
     expect ann.board().tests.is_empty()
     ann.invite(ann.bot("Fizz"))
@@ -65,11 +53,12 @@ test "bots let a person choose first, and then test, report and get ready, throu
 
 test "a bot holds out for its perfect match, and one with none takes whoever asks" {
   play(() => {
-    ann = ann_with_bots([-3, 1, 2, -2])
+    [ann] = gather(["Ann"], bots: 3)
+    ann.deal(jars: [-3, 1, 2, -2])
     invite_bot(ann, "Bunsen")  // That leaves Fizz and Litmus, who cancel out.
     ann.move_on_to(:pairing)
     wait(10s)
-    expect seat_named(ann, "Fizz").partner == "Litmus"
+    expect ann.seat_of(ann.bot("Fizz")).partner == "Litmus"
     invite_bot(ann, "Bunsen")
     expect ann.board().results?.standings.map(it => it.total) == [0, -2]
   })
@@ -77,14 +66,15 @@ test "a bot holds out for its perfect match, and one with none takes whoever ask
 
 test "a bot invites a person who's its perfect match, and takes no for an answer" {
   play(() => {
-    ann = ann_with_bots([-3, 3, 1, 2])
+    [ann] = gather(["Ann"], bots: 3)
+    ann.deal(jars: [-3, 3, 1, 2])
     invite_bot(ann, "Bunsen")
     ann.move_on_to(:pairing)
     wait(10s)
-    expect seat_named(ann, "Bunsen").asking is :they_invite_me
+    expect ann.seat_of(ann.bot("Bunsen")).asking is :they_invite_me
     ann.decline(ann.bot("Bunsen"))
     wait(10s)
-    expect seat_named(ann, "Bunsen").asking is :nobody
+    expect ann.seat_of(ann.bot("Bunsen")).asking is :nobody
     invite_bot(ann, "Bunsen")
     winners = ann.board().results?.standings.first() else panic("that was the last choice")
     expect winners.is_chosen and (winners.first.name, winners.second.name) == ("Ann", "Bunsen")
@@ -94,7 +84,8 @@ test "a bot invites a person who's its perfect match, and takes no for an answer
 test "bots never hold up a game, even at a full table of perfect matches" {
   count = each(4, 5, 12)
   play(() => {
-    ann = ann_with_bots(List.filled_by(count, i => if i % 2 == 0 { Strength(1) } else { -1 }))
+    [ann] = gather(["Ann"], bots: count - 1)
+    ann.deal(jars: List.filled_by(count, i => if i % 2 == 0 { Strength(1) } else { -1 }))
     for _ in 0..5 {
       stage = ann.board().stage
       ann.set_ready(true)
@@ -108,14 +99,12 @@ test "bots never hold up a game, even at a full table of perfect matches" {
 
 test "a bot turns others down while its perfect match is free, and not after" {
   play(() => {
-    [ann, bo, cy] = gather(["Ann", "Bo", "Cy"]) else panic("three friends")
-    ann.add_bots(1)
-    Dealer.fill.answer_next([-3, 1, 2, 3])
-    ann.deal()
+    [ann, bo, cy] = gather(["Ann", "Bo", "Cy"], bots: 1)
+    ann.deal(jars: [-3, 1, 2, 3])
     invite_bot(ann, "Bunsen")
     ann.move_on_to(:pairing)
     invite_bot(bo, "Bunsen")
-    expect seat_named(bo, "Bunsen").asking is :they_declined
+    expect bo.seat_of(bo.bot("Bunsen")).asking is :they_declined
     ann.mix_with(cy)
     invite_bot(bo, "Bunsen")
     expect bo.board().results?.standings.map(it => it.is_chosen) == [true, true]
@@ -124,8 +113,7 @@ test "a bot turns others down while its perfect match is free, and not after" {
 
 test "a bot answers one player while another keeps making a move that changes nothing" {
   play(() => {
-    [ann, bo, cy] = gather(["Ann", "Bo", "Cy"]) else panic("three friends")
-    ann.add_bots(1)
+    [ann, bo, cy] = gather(["Ann", "Bo", "Cy"], bots: 1)
     ann.deal()
     ann.invite(ann.bot("Bunsen"))
     for _ in 0..15 {
@@ -133,7 +121,7 @@ test "a bot answers one player while another keeps making a move that changes no
       wait(200ms)
     }
 
-    expect seat_named(ann, "Bunsen").partner == "Ann"
+    expect ann.seat_of(ann.bot("Bunsen")).partner == "Ann"
   })
 }
 
@@ -143,10 +131,8 @@ test "a bot answers one player while another keeps making a move that changes no
 fn watched_by_di(strengths: List<Strength>) -> (List<List<Text>>, Bool) {
   var sightings = List<List<Text>>(), is_invited = false
   play(() => {
-    [ann, bo, _, di] = gather(["Ann", "Bo", "Cy", "Di"]) else panic("four friends")
-    ann.add_bots(strengths.size - 4)
-    Dealer.fill.answer_next(strengths)
-    ann.deal()
+    [ann, bo, _, di] = gather(["Ann", "Bo", "Cy", "Di"], bots: strengths.size - 4)
+    ann.deal(jars: strengths)
     invite_bot(bo, "Bunsen")
     ann.move_on_to(:round(4))
     wait(10s)
@@ -157,7 +143,7 @@ fn watched_by_di(strengths: List<Strength>) -> (List<List<Text>>, Bool) {
       wait(100ms)
     }
 
-    is_invited = seat_named(bo, "Bunsen").asking is :they_invite_me
+    is_invited = bo.seat_of(bo.bot("Bunsen")).asking is :they_invite_me
   })
 
   (sightings, is_invited)
@@ -176,7 +162,8 @@ test "the bots get ready as soon, and in the same order, after a purple test as 
 
 test "two bots who saw purple choose each other, even if the only person is ready at once" {
   play(() => {
-    ann = ann_with_bots([1, -3, 3, 5])
+    [ann] = gather(["Ann"], bots: 3)
+    ann.deal(jars: [1, -3, 3, 5])
     invite_bot(ann, "Litmus")
     ann.move_on_to(:pairing)
     ann.set_ready(true)

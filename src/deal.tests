@@ -7,10 +7,9 @@ with scenarios
 
 test "only the host deals, only once, and only to four or more" {
   play(() => {
-    var friends = gather(["Ann", "Bo", "Cy"])
-    (ann, bo) = (copy friends[0], copy friends[1])
+    [ann, bo, _] = gather(["Ann", "Bo", "Cy"])
     expect ann.deal() fails e and e.message == "It takes 4 to 12 players."
-    friends.push(sit_down(joined("Di"), ann.code))
+    _ = sit_down(joined("Di"), ann.code)
     expect bo.deal() fails e and e.message == "Only the host can do that."
     ann.deal()
     expect bo.board().stage == :round(1)

@@ -1,6 +1,5 @@
 import test_tabs { css }
 import server/scenarios { wait }
-import ./dealer { Dealer }
 import ./main { play }
 import ./party { Friend, four_with, gather, joined }
 
@@ -32,10 +31,9 @@ fn past_lines(friend: Friend) -> List<Text> {
 test "a past game says how it ended for each person" {
   set_time_limit(2m)
   play(() => {
-    [host, ann, bo, cy, di, ed] = gather(["Flo", "Ann", "Bo", "Cy", "Di", "Ed"]) else panic("six")
+    [host, ann, bo, cy, di, ed] = gather(["Flo", "Ann", "Bo", "Cy", "Di", "Ed"])
     host.stand_up()
-    Dealer.fill.answer_next([5, -2, 1, -2, 0])
-    host.deal()
+    host.deal(jars: [5, -2, 1, -2, 0])
     expect host.invite(ann) fails e and e.message == "You don't have a jar in this game."
     host.move_on_to(:over)
 

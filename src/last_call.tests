@@ -2,25 +2,12 @@
 import tasks
 import test_tabs { BrowserTab, css, role }
 import server/scenarios { becomes_true, kill, start, wait }
-import ./dealer { Dealer }
 import ./main { play }
 import ./moves
 import ./pace
-import ./party { Friend, four_with, gather, joined, wait_until }
+import ./party { four_with, gather, joined, six_pairing_off, wait_until }
 
 with scenarios
-
-// The pairing off has just begun. Ann, who hosts, has paired with Bo at +1. Cy has invited Ed, and
-// they would total 0.
-fn six_pairing_off() -> (Friend, Friend, Friend, Friend, Friend, Friend) {
-  [ann, bo, cy, di, ed, flo] = gather(["Ann", "Bo", "Cy", "Di", "Ed", "Flo"]) else panic("six")
-  Dealer.fill.answer_next([-3, 4, -2, -4, 2, 5])
-  ann.deal()
-  ann.move_on_to(:pairing)
-  ann.mix_with(bo)
-  cy.invite(ed)
-  (ann, bo, cy, di, ed, flo)
-}
 
 test "a host who plays can't end the pairing off without warning" {
   play(() => {
@@ -80,17 +67,12 @@ test "a last call is only the host's to give and to act on, and only at the pair
   })
 }
 
-fn seatless_host() -> Friend {
-  host = copy gather(["Flo", "Ann", "Bo", "Cy", "Di"])[0]
-  host.stand_up()
-  host.deal()
-  host.move_on_to(:pairing)
-  host
-}
-
 test "a host with no seat has no last call, and ends the pairing off at once" {
   play(() => {
-    host = seatless_host()
+    [host, _, _, _, _] = gather(["Flo", "Ann", "Bo", "Cy", "Di"])
+    host.stand_up()
+    host.deal()
+    host.move_on_to(:pairing)
     expect host.give_last_call() fails e and e.kind is :forbidden
     host.move_on()
     expect host.board().stage == :over
@@ -248,7 +230,11 @@ test "a last call is in sight for someone who's typing at the foot of a phone" w
 test "a host with no seat is offered Don't wait, and no last call" with test_tabs {
   set_time_limit(2m)
   play(() => {
-    tab = seatless_host().open_tab()
+    [host, _, _, _, _] = gather(["Flo", "Ann", "Bo", "Cy", "Di"])
+    host.stand_up()
+    host.deal()
+    host.move_on_to(:pairing)
+    tab = host.open_tab()
     expect tab.is_visible("Don't wait") and not tab.is_visible(role(:button, "Last call"))
   })
 }

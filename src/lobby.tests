@@ -20,7 +20,7 @@ test "each game gets a code of its own, and a visitor can't host" {
 
 test "friends sit down in order, once each, however they type the code" {
   play(() => {
-    [ann, bo] = gather(["Ann", "Bo"]) else panic("two friends")
+    [ann, bo] = gather(["Ann", "Bo"])
     expect joined("Cy").send(Server.lobby.sit_down(" {ann.code.lower_ascii()} ")) == ann.code
     _ = bo.client.send(Server.lobby.sit_down(bo.code))
     expect ann.board().seats.map(seat => seat.name) == ["Ann", "Bo", "Cy"]
@@ -40,7 +40,7 @@ test "of three people who race for the last seat, one gets it" {
 
 test "only the host removes a player or calls the game off, even without a seat" {
   play(() => {
-    [ann, bo, cy] = gather(["Ann", "Bo", "Cy"]) else panic("three friends")
+    [ann, bo, cy] = gather(["Ann", "Bo", "Cy"])
     expect bo.remove(cy) fails e and e.message == "Only the host can do that."
     expect bo.call_off() fails e and e.kind is :forbidden
 
@@ -106,8 +106,7 @@ test "one person can't try more than a few dozen codes a second" {
 
 test "playing again opens a new table once the first rematch is over too" {
   play(() => {
-    ann = copy gather(["Ann"])[0]
-    ann.add_bots(3)
+    [ann] = gather(["Ann"], bots: 3)
     ann.deal()
     ann.move_on_to(:over)
     second = ann.play_again()
@@ -150,7 +149,7 @@ test "friends join by the link and by the code, and the host sees them arrive" w
 test "a player is told when the host calls the game off" with test_tabs {
   set_time_limit(2m)
   play(() => {
-    [ann, bo] = gather(["Ann", "Bo"]) else panic("two friends")
+    [ann, bo] = gather(["Ann", "Bo"])
     (host, guest) = (ann.open_tab(), bo.open_tab())
     host.click("Call off the game")
     host.click("Call it off")
@@ -162,8 +161,7 @@ test "a player is told when the host calls the game off" with test_tabs {
 test "a rematch keeps the host and the bots, and invites the others" with test_tabs {
   set_time_limit(2m)
   play(() => {
-    [ann, bo] = gather(["Ann", "Bo"]) else panic("two friends")
-    ann.add_bots(2)
+    [ann, bo] = gather(["Ann", "Bo"], bots: 2)
     ann.deal()
     expect ann.play_again() fails e and e.message == "Finish this game first."
     ann.move_on_to(:over)

@@ -2,13 +2,13 @@
 import test_tabs { BrowserTab, css }
 import server/scenarios
 import ./main { play }
-import ./party { gather }
+import ./party { joined, new_table }
 
 with scenarios, test_tabs
 
 // The map is drawn once there's a test.
 fn map_on_phone(names: [Text]) -> BrowserTab {
-  friends = gather(names.map(name => name[..]))
+  friends = new_table(names.map(name => joined(name)))
   friends[0].deal()
   friends[0].mix_with(friends[1])
   tab = friends[0].open_tab()

@@ -4,9 +4,8 @@ import calls { CallError }
 import test_tabs { BrowserTab, css }
 import server/scenarios { anonymous, wait }
 import ./account
-import ./dealer { Dealer }
 import ./main { play }
-import ./party { gather, joined }
+import ./party { gather, joined, new_table }
 
 with scenarios, test_tabs
 
@@ -20,9 +19,8 @@ fn read_all(tab: BrowserTab, selector: Str) -> List<Text> {
 test "a right-to-left name doesn't turn round its strength, or the names beside it" {
   set_time_limit(2m)
   play(() => {
-    [ann, bo, dana, ali, sara] = gather(["Ann", "Bo", "דנה", "علی", "سارا"]) else panic("five")
-    Dealer.fill.answer_next([2, -1, -3, 1, -2])
-    ann.deal()
+    [ann, bo, dana, ali, sara] = gather(["Ann", "Bo", "דנה", "علی", "سارا"])
+    ann.deal(jars: [2, -1, -3, 1, -2])
     tab = ann.open_tab()
     expect read_all(tab, ".waiting") == ["Waiting for you, Bo, ⟦דנה⟧, ⟦علی⟧ and ⟦سارا⟧."]
 
@@ -62,7 +60,7 @@ test "every screen, dialog and refusal isolates every such name" {
   stem = each("דנה", "علی 2", "Ali علی", "٤٢", "𞤀𞤤𞤭")
   names = ["!", "?", "-", "+", "."].map(mark => "{stem}{mark}")
   play(() => {
-    [host, bo, cy, di, ed] = gather(names.map(name => name[..])) else panic("five friends")
+    [host, bo, cy, di, ed] = new_table(names.map(name => joined(name))) else panic("five friends")
     tabs = [host.open_tab(), bo.open_tab(), joined("Mal").open_tab("/games/{host.code}")]
     cy.say("Hello")
     expect_isolated(tabs, names)

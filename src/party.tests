@@ -1,4 +1,4 @@
-// Helpers for scenes in which several friends play one game.
+// Helpers for scenes in which several friends play one game. browsing.tests has those for the page.
 import calls { Seen }
 import test_tabs { BrowserTab }
 import server/scenarios { TestClient, anonymous, as_user, wait }
@@ -23,39 +23,33 @@ pub fn joined(name: Str) -> TestClient {
   as_user(name).with_login(anonymous().post_call(Server.account.join(name, "a-password")))
 }
 
+// Someone in one game.
 pub data Friend { client: TestClient, id: Text, code: Text }
 
-// The first of them hosts.
-pub fn gather(names: [Str]) -> List<Friend> {
-  clients = names.map(name => joined(name))
+// ## Setting a table
+// Every scene's table comes from `new_table`, and is dealt by `Friend.deal`.
+
+// The first of them hosts, and the bots sit down last.
+pub fn new_table(clients: [TestClient], bots: Int = 0) -> List<Friend> {
   code = clients[0].send(Server.lobby.host())
-  clients.map(client => sit_down(client, code))
+  friends = clients.map(client => sit_down(client, code))
+  friends[0].add_bots(bots)
+  friends
+}
+
+// A new table of new accounts. It's an array, so that a scene can write `[ann, bo] = gather(…)`.
+pub fn gather<count>(names: [Str; count], bots: Int = 0) -> [Friend; count] {
+  seated = new_table(names.map(name => joined(name)), bots: bots)
+  var friends = [seated[0]; count]
+  for i in 1..count { friends[i] = seated[i] }
+  friends
 }
 
 pub fn sit_down(client: TestClient, code: Str) -> Friend {
   _ = client.send(Server.lobby.sit_down(code))
-  seat = board_of(client, code).seats.first_where(it => it.is_me) else panic("they sat down")
-  Friend { client, id: seat.id, code }
-}
-
-pub fn board_of(client: TestClient, code: Str) -> Board {
-  :inside(shown) = client.send(Server.board.visit(code)) else panic("they aren't in the game")
-  shown
-}
-
-pub fn Friend.board(self) -> Board { board_of(@client, @code) }
-pub fn Friend.open_tab(self) -> BrowserTab { @client.open_tab("/games/{@code}") }
-
-// A bot at their table, for naming in a move. It can't be made to move itself.
-pub fn Friend.bot(self, name: Str) -> Friend { Friend { ..self, id: "bot:{name}" } }
-
-// These two open a game, and return its host as they are in that one.
-pub fn Friend.host_another(self) -> Friend {
-  Friend { ..self, code: @client.send(Server.lobby.host()) }
-}
-
-pub fn Friend.play_again(self) -> Friend {
-  Friend { ..self, code: @client.send(Server.lobby.rematch(@code)) }
+  seated = Friend { client, id: "", code }
+  seat = seated.board().seats.first_where(it => it.is_me) else panic("they sat down")
+  Friend { ..seated, id: seat.id }
 }
 
 pub fn Friend.add_bots(self, count: Int) {
@@ -70,33 +64,84 @@ pub fn Friend.remove(self, other: Friend) {
 
 pub fn Friend.call_off(self) { @client.send(Server.lobby.call_off(@code)) }
 
-pub fn Friend.deal(self) {
+// `jars` has the strengths in the order of the seats. Without it, they're picked at random.
+pub fn Friend.deal(self, jars: List<Strength> = []) {
+  if not jars.is_empty() { Dealer.fill.answer_next(jars) }
   @client.send(Server.deal.start(@code, Seen.of(@board().seats.map(seat => seat.id))))
 }
 
-// Starts a game in which Ann, who hosts, Bo, Cy and Di have these strengths.
-pub fn four_with(strengths: List<Strength>) -> (Friend, Friend, Friend, Friend) {
-  friends = gather(["Ann", "Bo", "Cy", "Di"])
-  Dealer.fill.answer_next(strengths)
-  friends[0].deal()
-  (friends[0], friends[1], friends[2], friends[3])
+// These two open a game, and return its host as they are in that one.
+pub fn Friend.host_another(self) -> Friend {
+  Friend { ..self, code: @client.send(Server.lobby.host()) }
 }
 
-// Ann, who hosts, has just seen purple with Bo, and Cy green with Di. Ed hasn't tested.
+pub fn Friend.play_again(self) -> Friend {
+  Friend { ..self, code: @client.send(Server.lobby.rematch(@code)) }
+}
+
+// ## Where many scenes begin
+// Ann hosts each of these.
+
+// Round 1 has just begun, and Ann, Bo, Cy and Di have these strengths.
+pub fn four_with(jars: List<Strength>) -> (Friend, Friend, Friend, Friend) {
+  [ann, bo, cy, di] = gather(["Ann", "Bo", "Cy", "Di"])
+  ann.deal(jars: jars)
+  (ann, bo, cy, di)
+}
+
+// Ann has just seen purple with Bo, and Cy green with Di. Ed hasn't tested.
 pub fn five_in_round_one() -> (Friend, Friend, Friend, Friend, Friend) {
-  [ann, bo, cy, di, ed] = gather(["Ann", "Bo", "Cy", "Di", "Ed"]) else panic("five friends")
-  Dealer.fill.answer_next([-3, 3, -1, 2, 5])
-  ann.deal()
+  [ann, bo, cy, di, ed] = gather(["Ann", "Bo", "Cy", "Di", "Ed"])
+  ann.deal(jars: [-3, 3, -1, 2, 5])
   ann.mix_with(bo)
   cy.mix_with(di)
   (ann, bo, cy, di, ed)
+}
+
+// The pairing off has just begun. Ann has paired with Bo at +1. Cy has invited Ed, and they would
+// total 0.
+pub fn six_pairing_off() -> (Friend, Friend, Friend, Friend, Friend, Friend) {
+  [ann, bo, cy, di, ed, flo] = gather(["Ann", "Bo", "Cy", "Di", "Ed", "Flo"])
+  ann.deal(jars: [-3, 4, -2, -4, 2, 5])
+  ann.move_on_to(:pairing)
+  ann.mix_with(bo)
+  cy.invite(ed)
+  (ann, bo, cy, di, ed, flo)
+}
+
+// ## What they're shown
+
+pub fn Friend.open_tab(self) -> BrowserTab { @client.open_tab("/games/{@code}") }
+
+pub fn Friend.board(self) -> Board {
+  :inside(shown) = @client.send(Server.board.visit(@code)) else panic("they aren't in the game")
+  shown
 }
 
 pub fn Friend.seat_of(self, other: Friend) -> Seat {
   @board().seats.first_where(seat => seat.id == other.id) else panic("they have a seat")
 }
 
-// These moves are made from a screen that's up to date.
+// Who is quiet on their screen, and for how many minutes, as in "Bo 2, Di 5".
+pub fn Friend.notes(self) -> Text {
+  seats = @board().seats
+  @client.send(Server.quiet.notes(@code))
+    .map(it => "{seats.first_where(seat => seat.id == it.player_id)?.name else "?"} {it.minutes}")
+    .join(", ")
+}
+
+// The pairs at the reveal, as in "1. Cy and Ed: 0".
+pub fn Friend.ranking(self) -> List<Text> {
+  shown = @board().results else panic("the game is over")
+  shown.standings.map(it => "{it.place}. {it.first.name} and {it.second.name}: {it.total}")
+}
+
+// ## Moves
+// These are made from a screen that's up to date.
+
+// A bot at their table, for naming in a move. It can't be made to move itself.
+pub fn Friend.bot(self, name: Str) -> Friend { Friend { ..self, id: "bot:{name}" } }
+
 pub fn Friend.invite(self, other: Friend) {
   @client.send(Server.moves.invite(@code, @board().stage, other.id))
 }
@@ -142,11 +187,7 @@ pub fn Friend.move_on_to(self, stage: Stage) {
   }
 }
 
-// The pairs at the reveal, as in "1. Cy and Ed: 0".
-pub fn Friend.ranking(self) -> List<Text> {
-  shown = @board().results else panic("the game is over")
-  shown.standings.map(it => "{it.place}. {it.first.name} and {it.second.name}: {it.total}")
-}
+// ## Talk, whispers and tips
 
 pub fn Friend.say(self, text: Str) {
   said = MessageText.of(text) else panic("the page would refuse that")
@@ -155,14 +196,6 @@ pub fn Friend.say(self, text: Str) {
 
 pub fn Friend.table_talk(self) -> List<Text> {
   @client.send(Server.talk.lines(@code)).map(line => line.text)
-}
-
-// Who is quiet on their screen, and for how many minutes, as in "Bo 2, Di 5".
-pub fn Friend.notes(self) -> Text {
-  seats = @board().seats
-  @client.send(Server.quiet.notes(@code))
-    .map(it => "{seats.first_where(seat => seat.id == it.player_id)?.name else "?"} {it.minutes}")
-    .join(", ")
 }
 
 pub fn Friend.whisper(self, other: Friend, text: Str) {

@@ -12,7 +12,7 @@ with scenarios, test_tabs
 test "the host can deal once four have sat down" {
   set_time_limit(2m)
   play(() => {
-    [ann, bo, _] = gather(["Ann", "Bo", "Cy"]) else panic("three friends")
+    [ann, bo, _] = gather(["Ann", "Bo", "Cy"])
     (host, guest) = (ann.open_tab(), bo.open_tab())
     expect host.is_disabled("Deal the jars") and host.is_visible("It takes 1 more player.")
     _ = sit_down(joined("Di"), ann.code)
@@ -222,7 +222,7 @@ test "the notebook has one's own tests, and odds that go by them" {
 test "no screen of a game keeps anything in a tooltip, which only a mouse can open" {
   set_time_limit(2m)
   play(() => {
-    [ann, bo, _, _] = gather(["Ann", "Bo", "Cy", "Di"]) else panic("four friends")
+    [ann, bo, _, _] = gather(["Ann", "Bo", "Cy", "Di"])
     (tab, tooltips) = (ann.open_tab(), css("main [title], main svg title"))
     expect tab.count(tooltips) == 0
     ann.deal()
@@ -260,8 +260,7 @@ fn fits_phone(tab: BrowserTab) -> Bool {
 test "every screen of a game fits a narrow phone, even with the widest names" {
   set_time_limit(2m)
   play(() => {
-    [ann, bo, _, _] =
-      gather(["W".repeat(16), "M".repeat(16), "Cy", "Di"]) else panic("four friends")
+    [ann, bo, _, _] = gather(["W".repeat(16), "M".repeat(16), "Cy", "Di"])
     tab = ann.open_tab()
     tab.resize(320, 640)
     expect fits_phone(tab)
@@ -367,7 +366,7 @@ test "someone on their own plays a whole game against bots" {
 test "the quickest host, with three tabs open on a full table, is never told to slow down" {
   set_time_limit(2m)
   play(() => {
-    ann = copy gather(["Ann"])[0]
+    [ann] = gather(["Ann"])
     tabs = List.filled_by(3, _ => ann.open_tab())
     for _ in 0..11 { tabs[0].click("Add a bot") }
     tabs[0].click("Deal the jars")

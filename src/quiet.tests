@@ -13,8 +13,7 @@ with scenarios
 
 test "the count starts at the deal, and is in whole minutes from two" {
   play(() => {
-    [ann, bo, _] = gather(["Ann", "Bo", "Cy"]) else panic("three friends")
-    ann.add_bots(1)
+    [ann, bo, _] = gather(["Ann", "Bo", "Cy"], bots: 1)
     bo.say("Hello")
     wait(5m)
     expect ann.notes() == ""
@@ -53,8 +52,7 @@ test "a report, a line of talk or a word on being ready starts just that player'
 
 test "a test counts for both of its players from when it's made, even with a bot" {
   play(() => {
-    [ann, bo, cy, di] = gather(["Ann", "Bo", "Cy", "Di"]) else panic("four friends")
-    ann.add_bots(1)
+    [ann, bo, cy, di] = gather(["Ann", "Bo", "Cy", "Di"], bots: 1)
     ann.deal()
     bo.invite(cy)
     wait(3m)

@@ -19,8 +19,7 @@ fn quiet_for(minutes: Int, names: [Str]) -> List<Text> {
 test "the notes come, count up and go by themselves, through a new round and a restart" {
   set_time_limit(3m)
   play(() => {
-    [ann, bo, cy, di] = gather(["Ann", "Bo", "Cy", "Di"]) else panic("four friends")
-    ann.add_bots(1)
+    [ann, bo, cy, di] = gather(["Ann", "Bo", "Cy", "Di"], bots: 1)
     ann.deal()
     deal = Clock.now()
     (anns, bos) = (ann.open_tab(), bo.open_tab())
@@ -79,7 +78,7 @@ test "the notes come, count up and go by themselves, through a new round and a r
 test "a host with no seat sees the notes from the deal on, and a pair never has one" {
   set_time_limit(3m)
   play(() => {
-    [ed, ann, bo, _, _] = gather(["Ed", "Ann", "Bo", "Cy", "Di"]) else panic("five friends")
+    [ed, ann, bo, _, _] = gather(["Ed", "Ann", "Bo", "Cy", "Di"])
     ed.stand_up()
     tab = ed.open_tab()
     wait(5m)
@@ -104,7 +103,7 @@ test "a note is whole on a phone, covers no name, and moves no button" {
   set_time_limit(3m)
   width = each(320, 362)
   play(() => {
-    [ann, _, _, _] = gather(["Ann", "W".repeat(16), "Cy", "Di"]) else panic("four friends")
+    [ann, _, _, _] = gather(["Ann", "W".repeat(16), "Cy", "Di"])
     ann.deal()
     tab = ann.open_tab()
     tab.resize(width, 640)

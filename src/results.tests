@@ -1,6 +1,5 @@
 import test_tabs { css }
 import server/scenarios
-import ./dealer { Dealer }
 import ./main { play }
 import ./party { four_with, gather }
 
@@ -30,8 +29,7 @@ test "pairs that are equally close share the win, on either side of zero" {
 test "a host who cuts the pairing short can still lose to those who were left" {
   play(() => {
     friends = gather(["Ann", "Bo", "Cy", "Di", "Ed"])
-    Dealer.fill.answer_next([5, -2, 1, 2, 0])
-    friends[0].deal()
+    friends[0].deal(jars: [5, -2, 1, 2, 0])
     friends[1].mix_with(friends[4])  // A test doesn't make a pair.
     friends[0].move_on_to(:pairing)
     friends[0].mix_with(friends[2])
@@ -90,8 +88,7 @@ test "the reveal of a tie with no tests, and an odd one out" with test_tabs {
   set_time_limit(2m)
   play(() => {
     friends = gather(["Ann", "Bo", "Cy", "Di", "Ed"])
-    Dealer.fill.answer_next([2, -2, 4, -4, 0])
-    friends[0].deal()
+    friends[0].deal(jars: [2, -2, 4, -4, 0])
     friends[0].move_on_to(:over)
     tab = friends[4].open_tab()
     expect tab.texts(css("h1")) == ["2 pairs share the win!"] and tab.count(css(".equation")) == 2

@@ -38,7 +38,7 @@ fn type_on(tab: BrowserTab, text: Str) {
 test "talk that's half typed outlasts the deal and the reveal, but not the game" with test_tabs {
   set_time_limit(2m)
   play(() => {
-    [ann, bo, _, _] = gather(["Ann", "Bo", "Cy", "Di"]) else panic("four friends")
+    [ann, bo, _, _] = gather(["Ann", "Bo", "Cy", "Di"])
     tab = bo.open_tab()
     tab.type("Message", "Shall we test")
     ann.deal()
@@ -75,7 +75,7 @@ test "nothing that happens in a game disturbs someone who's typing" with test_ta
   set_time_limit(2m)
   typist = each("player", "host", "host with no seat")
   play(() => {
-    [ann, bo, cy, _] = gather(["Ann", "Bo", "Cy", "Di"]) else panic("four friends")
+    [ann, bo, cy, _] = gather(["Ann", "Bo", "Cy", "Di"])
     tab = if typist == "player" { bo.open_tab() } else { ann.open_tab() }
     var typed = "N"
     tab.type("Message", "N!")
@@ -105,7 +105,7 @@ test "nothing that happens in a game disturbs someone who's typing" with test_ta
 
 test "nobody outside a game reads its talk or adds to it" {
   play(() => {
-    [ann, bo] = gather(["Ann", "Bo"]) else panic("two friends")
+    [ann, bo] = gather(["Ann", "Bo"])
     ann.say("Hello")
     ann.remove(bo)
     for outsider in [joined("Mal"), copy bo.client] {
@@ -119,7 +119,7 @@ test "nobody outside a game reads its talk or adds to it" {
 
 test "a game keeps its last 200 messages" {
   play(() => {
-    ann = copy gather(["Ann"])[0]
+    [ann] = gather(["Ann"])
     for number in 1..=202 {
       ann.say("{number}")
       wait(100ms)

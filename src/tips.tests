@@ -60,7 +60,7 @@ test "there's one tip for each sender, test and listener, and none for a partner
 
 test "a host with no seat sees the tips only at the reveal" {
   play(() => {
-    [flo, ann, bo, cy, _] = gather(["Flo", "Ann", "Bo", "Cy", "Di"]) else panic("five friends")
+    [flo, ann, bo, cy, _] = gather(["Flo", "Ann", "Bo", "Cy", "Di"])
     flo.stand_up()
     flo.deal()
     ann.mix_with(bo)

@@ -2,9 +2,8 @@
 import test_tabs { BrowserTab }
 import server/scenarios { TestClient, wait }
 import ../share/stage { Round, round_count }
-import ./lobby
 import ./main { play }
-import ./party { Friend, joined, sit_down, wait_until }
+import ./party { Friend, joined, new_table, wait_until }
 
 with scenarios, test_tabs
 
@@ -27,22 +26,6 @@ fn reply_times(tab: BrowserTab, tenths: Int, act: fn(Int)) -> List<Int> {
   times
 }
 
-// He hosts it, and plays against three bots.
-fn practice_game(host: Friend) -> Friend {
-  practicing = host.host_another()
-  practicing.add_bots(3)
-  practicing.deal()
-  practicing
-}
-
-// Ann hosts a new game, which has just been dealt.
-fn new_game(clients: [TestClient]) -> (Friend, Friend, Friend, Friend) {
-  code = clients[0].send(Server.lobby.host())
-  [ann, bo, cy, di] = clients.map(client => sit_down(client, code)) else panic("four friends")
-  ann.deal()
-  (ann, bo, cy, di)
-}
-
 fn four_clients() -> List<TestClient> { ["Ann", "Bo", "Cy", "Di"].map(name => joined(name)) }
 
 // The times in either list that the other has nothing to match. The simulated network takes a few
@@ -52,9 +35,12 @@ fn unmatched(one: [Int], other: [Int]) -> List<Int> {
     + other.filter(time => not one.any(it => (it - time).abs() <= 1))
 }
 
+// The last call is Ann's, or else Cy's own, in a practice game that he plays against bots.
 fn cys_replies(clients: [TestClient], is_practice: Bool, whispers_at: List<Int>) -> List<Int> {
-  (ann, bo, cy, di) = new_game(clients)
-  host = if is_practice { practice_game(cy) } else { copy ann }
+  [ann, bo, cy, di] = new_table(clients) else panic("four friends")
+  ann.deal()
+  host = if is_practice { copy new_table([cy.client], bots: 3)[0] } else { copy ann }
+  if is_practice { host.deal() }
   host.move_on_to(:pairing)
   tab = fresh_tab(cy, host.code)
   wait(1s)
@@ -101,7 +87,8 @@ fn replies_around(
   is_host: Bool,
   secret: Secret?,
 ) -> List<Int> {
-  (ann, bo, cy, di) = new_game(clients)
+  [ann, bo, cy, di] = new_table(clients) else panic("four friends")
+  ann.deal()
   for _ in 0..round_count {
     bo.mix_with(cy)
     ann.move_on()

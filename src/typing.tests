@@ -155,7 +155,7 @@ test "it's quoted if the game is called off, even after a reload" {
 test "it's quoted to a player who has been removed, and is back in its box if he sits down again" {
   set_time_limit(2m)
   play(() => {
-    [ann, bo] = gather(["Ann", "Bo"]) else panic("two friends")
+    [ann, bo] = gather(["Ann", "Bo"])
     tab = bo.open_tab()
     tab.type("Message", "Wait for me")
     ann.remove(bo)

@@ -125,7 +125,7 @@ test "a whisper that's blank or too long is refused at its box" {
 test "only people with seats are offered whispers, and only to each other, after the deal" {
   set_time_limit(2m)
   play(() => {
-    [flo, ann, _, _] = gather(["Flo", "Ann", "Bo", "Cy"]) else panic("four friends")
+    [flo, ann, _, _] = gather(["Flo", "Ann", "Bo", "Cy"])
     flo.stand_up()
     flo.add_bots(1)
     (host, player) = (flo.open_tab(), ann.open_tab())
@@ -209,7 +209,7 @@ test "two devices have the same counts after a restart, and opening it on one re
 test "a background tab's title puts an invitation and a last call before what's unread" {
   set_time_limit(2m)
   play(() => {
-    [ann, bo, cy, _] = gather(["Ann", "Bo", "Cy", "Di"]) else panic("four friends")
+    [ann, bo, cy, _] = gather(["Ann", "Bo", "Cy", "Di"])
     tab = bo.open_tab()
     tab.hide()
     ann.deal()

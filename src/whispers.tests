@@ -47,7 +47,7 @@ Unchecked is Json
 
 test "only people with seats whisper or tip, and only once the jars are dealt" {
   play(() => {
-    [flo, ann, bo, _] = gather(["Flo", "Ann", "Bo", "Cy"]) else panic("four friends")
+    [flo, ann, bo, _] = gather(["Flo", "Ann", "Bo", "Cy"])
     mal = sit_down(joined("Mal"), flo.code)
     for leaver in [flo, mal] { leaver.stand_up() }
     flo.add_bots(1)
