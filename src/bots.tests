@@ -1,6 +1,5 @@
 import calls { CallError }
 import server/backend
-import server/private_rows { Private }
 import server/saved_state
 import server/scenarios { kill, start, wait }
 import ../share/chemistry { Color, Strength }
@@ -11,6 +10,7 @@ import ./main { play }
 import ./moves
 import ./pace
 import ./party { Friend, gather }
+import ./samples { game_code, sample_game, sample_state }
 
 with scenarios
 
@@ -176,8 +176,6 @@ test "two bots who saw purple choose each other, even if the only person is read
 // ## Generated games
 // These call the exports and the bots' job directly, so that people can move between any two turns.
 
-const game_code = "BCDFGH"
-
 // Ann hosts.
 type Person = ann | bo
 type Sitter = ann | bo | fizz | tongs | pestle
@@ -197,20 +195,9 @@ type Step =
 type Steps = List<Step> where it.size <= 8
 
 fn dealt_game(strengths: [Weak; 5]) -> State {
-  now = Moment.epoch()
-  players = Map.of(
-    Sitter.all,
-    it => (Text(it.name), Player { name: it.name, is_bot: it is not :ann | :bo }),
-  )
-  var game = Game { host_id: "ann", host_name: "ann", created: now, players, stage_began: now }
-  game.begin_next_stage(now)
-  var db = State {}
-  db.games.put(game_code, game)
-  db.jars.put(
-    game_code,
-    Private(game_code, Map.of(Sitter.all, it => (Text(it.name), Strength(strengths[Int(it)])))),
-  )
-  db
+  var game = sample_game(:lobby, ["ann", "bo"], bots: ["fizz", "tongs", "pestle"])
+  game.begin_next_stage(Moment.epoch())
+  sample_state(game, strengths.map(it => Strength(it)))
 }
 
 fn saved_game(db: State) -> Game { db.games.get(game_code) else panic("it isn't called off") }

@@ -1,17 +1,16 @@
 // Plays generated games on both the real exports and a plain model of NOTES.md, and compares what
 // each person is shown after every move. The model uses none of the game's code.
 import server/backend
-import server/private_rows { Private }
 import server/saved_state
 import ../share/chemistry { Color, Strength }
 import ../share/name { Name }
 import ../share/stage { Round, Stage }
 import ./board { Asking }
-import ./game { Game, Player }
 import ./history { Outcome }
 import ./moves
 import ./pace
 import ./quiet
+import ./samples { game_code, sample_game, sample_state }
 import ./state { State }
 import ./talk
 import ./tips { KnownTip }
@@ -36,7 +35,6 @@ type Action =
   | wait_five_minutes
   | wait_half_a_minute
 
-const code = "BCDFGH"
 const stages: List<Stage> = [:round(1), :round(2), :round(3), :round(4), :pairing, :over]
 const pairing = 4
 const over = 5
@@ -224,48 +222,35 @@ fn Model.outcome(self, me: Who) -> Outcome {
 data Real { db: State, now: Moment = Moment.epoch() }
 
 fn Real.new(strengths: [Strength; 5]) -> Real {
-  start = Moment.epoch()
-  players = Map.of(Who.all, who => (Text(who.name), Player { name: who.name }))
-  var db = State {}
-  db.games.put(code, Game {
-    host_id: "ann",
-    host_name: "ann",
-    created: start,
-    players,
-    stage: :round(1),
-    stage_began: start,
-  })
-
-  for who in Who.all { db.names.put(who.name, who.name) }
-  db.jars.put(code, Private(code, Map.of(Who.all, who => (Text(who.name), strengths[Int(who)]))))
-  Real { db }
+  Real { db: sample_state(sample_game(:round(1), Who.all.map(who => who.name)), strengths) }
 }
 
 fn user(who: Who) -> backend.User { backend.fake_user(who.name) }
 
 fn Real.apply(edit self, stage: Stage, action: Action) {
   match action {
-    :invite(who, other) => moves.invite(user(who), edit @db, @now, code, stage, other.name)
-    :accept(who, other) => moves.accept(user(who), edit @db, @now, code, stage, other.name)
-    :decline(who, other) => moves.decline(user(who), edit @db, @now, code, stage, other.name)
-    :withdraw(who) => moves.withdraw(user(who), edit @db, @now, code, stage)
-    :report(who, round, color) => moves.report(user(who), edit @db, @now, code, round, color)
-    :set_ready(who, is_ready) => pace.set_ready(user(who), edit @db, @now, code, stage, is_ready)
-    :move_on(who) => pace.move_on(user(who), edit @db, @now, code, stage)
-    :last_call(who) => pace.give_last_call(user(who), edit @db, @now, code)
+    :invite(who, other) => moves.invite(user(who), edit @db, @now, game_code, stage, other.name)
+    :accept(who, other) => moves.accept(user(who), edit @db, @now, game_code, stage, other.name)
+    :decline(who, other) => moves.decline(user(who), edit @db, @now, game_code, stage, other.name)
+    :withdraw(who) => moves.withdraw(user(who), edit @db, @now, game_code, stage)
+    :report(who, round, color) => moves.report(user(who), edit @db, @now, game_code, round, color)
+    :set_ready(who, is_ready) =>
+      pace.set_ready(user(who), edit @db, @now, game_code, stage, is_ready)
+    :move_on(who) => pace.move_on(user(who), edit @db, @now, game_code, stage)
+    :last_call(who) => pace.give_last_call(user(who), edit @db, @now, game_code)
     :say(who) => {
       // Unlike the store's, each fake Tx begins its ids afresh, so this skips those that are taken.
       var tx = saved_state.fake_tx(who.name, @now)
       for _ in 0..@db.messages.size() { _ = tx.new_id() }
-      talk.say(user(who), edit @db, edit tx, code, "Hello")
+      talk.say(user(who), edit @db, edit tx, game_code, "Hello")
     }
     :whisper(who, other) =>
-      whispers.send(user(who), edit @db, @now, code, other.name, "Psst, {other.name}")
+      whispers.send(user(who), edit @db, @now, game_code, other.name, "Psst, {other.name}")
     :tip(who, other, round, color) =>
-      tips.give(user(who), edit @db, @now, code, other.name, round, color)
+      tips.give(user(who), edit @db, @now, game_code, other.name, round, color)
     :read(who, other) => {
-      last = whispers.lines(user(who), @db, code, other.name).last()?.number else 0
-      whispers.mark_read(user(who), edit @db, code, other.name, last)
+      last = whispers.lines(user(who), @db, game_code, other.name).last()?.number else 0
+      whispers.mark_read(user(who), edit @db, game_code, other.name, last)
     }
     :wait_five_minutes => @now += 5m
     :wait_half_a_minute => @now += 30s
@@ -283,16 +268,16 @@ fn play(edit real: Real, edit model: Model, action: Action) {
   for me in Who.all {
     compare(real.db, model, me)
     compare_notes(real.db, model, me)
-    expect quiet.notes(user(me), real.db, real.now, code).map(it => (it.player_id, it.minutes))
+    expect quiet.notes(user(me), real.db, real.now, game_code).map(it => (it.player_id, it.minutes))
       == model.quiet_minutes(me)
     if model.stage != over {
-      expect pace.countdown(user(me), real.db, real.now, code)?.seconds == model.seconds_left()
+      expect pace.countdown(user(me), real.db, real.now, game_code)?.seconds == model.seconds_left()
     }
   }
 }
 
 fn compare(db: State, model: Model, me: Who) {
-  :inside(shown) = board.visit(user(me), db, code) else panic("they have a seat")
+  :inside(shown) = board.visit(user(me), db, game_code) else panic("they have a seat")
   expect shown.stage == stages[model.stage]
   expect shown.has_last_call == (model.called_at is not none)
   for who in Who.all {
@@ -326,14 +311,14 @@ fn compare(db: State, model: Model, me: Who) {
 
 fn compare_notes(db: State, model: Model, me: Who) {
   others = Who.all.filter(it => it != me)
-  expect whispers.unread(user(me), db, code).map(it => (it.player_id, it.count)) == others.map(
+  expect whispers.unread(user(me), db, game_code).map(it => (it.player_id, it.count)) == others.map(
     other => (
       Text(other.name),
       model.notes.count(it => it.from == other and it.to == me and not it.is_read),
     )
   )
   for other in others {
-    expect whispers.lines(user(me), db, code, other.name).map(it => (it.is_mine, it.said))
+    expect whispers.lines(user(me), db, game_code, other.name).map(it => (it.is_mine, it.said))
       == model.notes.filter(it => it.is_between(me, other)).map(it => (it.from == me, it.said))
   }
 
@@ -345,7 +330,7 @@ fn compare_notes(db: State, model: Model, me: Who) {
     }
   }
 
-  expect tips.known(user(me), db, code) == due
+  expect tips.known(user(me), db, game_code) == due
 }
 
 // Single actions seldom add up to a test, or to a table that's ready, so these do several at once.

@@ -2,11 +2,12 @@
 import tasks
 import server/backend
 import server/scenarios { kill, start, wait }
-import ./game { Game, Player }
+import ./game { Game }
 import ./main { play }
 import ./moves
 import ./pace
 import ./party { four_with, gather, joined }
+import ./samples { game_code, sample_game, sample_state }
 import ./talk
 
 with scenarios
@@ -138,22 +139,13 @@ test "a line of talk that comes with a test and the host's Don't wait loses neit
 
 // An earlier release's row is read with the defaults, so it has no times.
 test "in a game that's already saved, the count starts with its stage and runs on into the next" {
-  (code, began, ann) = ("BCDFGH", Moment.epoch() + 1h, backend.fake_user("ann"))
-  var db = State {}
-  db.games.put(code, Game {
-    host_id: "ann",
-    host_name: "ann",
-    created: Moment.epoch(),
-    players: Map.of(["ann", "bo", "cy", "di"], id => (Text(id), Player { name: id })),
-    stage: :round(3),
-    stage_began: began,
-    ready: ["cy"],
-  })
-
-  expect notes(ann, db, began + 7m + 30s, code).map(it => "{it.player_id} {it.minutes}")
+  (began, ann) = (Moment.epoch() + 1h, backend.fake_user("ann"))
+  saved = sample_game(:round(3), ["ann", "bo", "cy", "di"])
+  var db = sample_state(Game { ..saved, stage_began: began, ready: ["cy"] }, [-3, 3, -1, 2])
+  expect notes(ann, db, began + 7m + 30s, game_code).map(it => "{it.player_id} {it.minutes}")
     == ["bo 7", "di 7"]
-  pace.move_on(ann, edit db, began + 8m, code, :round(3))
-  expect notes(ann, db, began + 10m, code).map(it => "{it.player_id} {it.minutes}")
+  pace.move_on(ann, edit db, began + 8m, game_code, :round(3))
+  expect notes(ann, db, began + 10m, game_code).map(it => "{it.player_id} {it.minutes}")
     == ["bo 10", "cy 2", "di 10"]
 }
 

@@ -1,4 +1,5 @@
-import ./game { Mix, Player }
+import ./game { Mix }
+import ./samples { sample_game }
 
 type SeatNumber = Int where 0 <= it <= 11
 
@@ -6,16 +7,8 @@ test "everyone ends up in one pair, but for an odd one out" (
   last_seat: SeatNumber,
   choices: List<(SeatNumber, SeatNumber)>,
 ) {
-  start = Moment.epoch()
-  var played = Game {
-    host_id: "0",
-    host_name: "",
-    created: start,
-    stage: :pairing,
-    stage_began: start,
-  }
-
-  for seat in 0..=last_seat { played.players["{seat}"] = Player { name: "" } }
+  ids = List.filled_by(last_seat + 1, seat => "{seat}")
+  var played = sample_game(:pairing, ids.map(id => id[..]))
   for (a, b) in choices {
     if a == b or max(a, b) > last_seat { continue }
     if played.is_free("{a}") and played.is_free("{b}") {

@@ -2,15 +2,11 @@
 // would notice if a rule were weakened or removed.
 import ../share/stage { Stage }
 import ./game { Invitation, Mix, Player, Report }
-
-const code = "BCDFGH"
+import ./samples { game_code, sample_game, sample_jars }
 
 // Ann hosts, and plays with Bo, Cy and Di.
-fn sample_game(stage: Stage) -> Game {
-  start = Moment.epoch()
-  var sample = Game { host_id: "ann", host_name: "Ann", created: start, stage, stage_began: start }
-  for id in ["ann", "bo", "cy", "di"] { sample.players[id] = Player { name: id } }
-  sample
+fn game_at(stage: Stage) -> Game {
+  Game { ..sample_game(stage, ["ann", "bo", "cy", "di"]), host_name: "Ann" }
 }
 
 // Everyone has an account, and there are no games.
@@ -20,41 +16,48 @@ fn accounts() -> State {
   db
 }
 
-fn jars_of(strength: Strength) -> Private<Jars> {
-  Private(code, Map.of(["ann", "bo", "cy", "di"], id => (Text(id), strength)))
+fn jars_of(strength: Strength) -> Private<Jars> { sample_jars(game_at(:round(1)), [strength; 4]) }
+
+fn with_game(game: Game) -> State {
+  var db = accounts()
+  db.games.insert(game_code, game)
+  if game.stage is not :lobby { db.jars.insert(game_code, jars_of(1)) }
+  db
 }
 
-// Whether the rules let `actor` make this edit to a State that has just this game.
-fn allows(actor: Str, start: Game, make_edit: fn(edit State)) -> Bool {
-  var before = accounts()
-  before.games.insert(code, start)
-  if start.stage is not :lobby { before.jars.insert(code, jars_of(1)) }
+// Whether the rules let `actor` make this change. Every test here comes down to this.
+fn allows_change(actor: Str, before: State, change: fn(edit State)) -> Bool {
   var after = copy before, tx = saved_state.fake_tx(actor, Moment.epoch())
-  make_edit(edit after)
+  change(edit after)
   saved_state.run_rules(before, after, edit tx)
   tx.broken_rule is none
+}
+
+// The same, for a State that has just this game.
+fn allows(actor: Str, start: Game, change: fn(edit State)) -> Bool {
+  allows_change(actor, with_game(start), change)
 }
 
 fn allows_edit(actor: Str, start: Game, make_edit: fn(edit Game)) -> Bool {
   var edited = copy start
   make_edit(edit edited)
-  allows(actor, start, db => db.games.put(code, edited))
+  allows(actor, start, db => db.games.put(game_code, edited))
 }
 
 fn allows_deal(actor: Str, start: Game, holders: [Text]) -> Bool {
   allows(actor, start, db => {
-    db.games.put(code, Game { ..start, stage: :round(1) })
-    db.jars.put(code, Private(code, Map.of(holders, id => (Text(id), Strength(2)))))
+    db.games.put(game_code, Game { ..start, stage: :round(1) })
+    db.jars.put(game_code, Private(game_code, Map.of(holders, id => (Text(id), Strength(2)))))
   })
 }
 
 test "nobody sets someone else's name" {
-  expect allows("ann", sample_game(:lobby), db => db.names.put("ann", "Annie"))
-  expect not allows("bo", sample_game(:lobby), db => db.names.put("ann", "Annie"))
+  expect allows("ann", game_at(:lobby), db => db.names.put("ann", "Annie"))
+  expect not allows("bo", game_at(:lobby), db => db.names.put("ann", "Annie"))
 }
 
 test "only its host opens, deals or calls off a game" {
-  (lobby, actor) = (sample_game(:lobby), each("ann", "bo"))
+  (lobby, actor) = (game_at(:lobby), each("ann", "bo"))
   fresh = Game { ..lobby, players: Map() }
   expect allows(actor, lobby, db => db.games.put("OTHER", fresh)) == (actor == "ann")
   expect not allows(actor, lobby, db => db.games.put("OTHER", lobby))
@@ -63,10 +66,10 @@ test "only its host opens, deals or calls off a game" {
     mixes: [ann_with_bo],
   }))
 
-  expect allows(actor, lobby, db => db.games.remove(code)) == (actor == "ann")
+  expect allows(actor, lobby, db => db.games.remove(game_code)) == (actor == "ann")
   expect allows_deal(actor, lobby, lobby.players.keys()) == (actor == "ann")
   expect not allows_edit(actor, lobby, it => it.host_id = "bo")
-  expect not allows(actor, sample_game(:over), db => db.games.remove(code))
+  expect not allows(actor, game_at(:over), db => db.games.remove(game_code))
 }
 
 test "nobody opens a game with 20 unfinished, or after finishing 200 in a day" {
@@ -79,18 +82,15 @@ test "nobody opens a game with 20 unfinished, or after finishing 200 in a day" {
   )
   var before = accounts()
   for i in 0..count {
-    before.games.insert("{i}", Game { ..sample_game(stage), stage_began: Moment.epoch() - age })
+    before.games.insert("{i}", Game { ..game_at(stage), stage_began: Moment.epoch() - age })
   }
 
-  var after = copy before, tx = saved_state.fake_tx("ann", Moment.epoch())
-  after.games.insert(code, Game { ..sample_game(:lobby), players: Map() })
-  saved_state.run_rules(before, after, edit tx)
-  expect (tx.broken_rule is none) == is_allowed
+  opened = Game { ..game_at(:lobby), players: Map() }
+  expect allows_change("ann", before, db => db.games.insert(game_code, opened)) == is_allowed
 }
 
 test "people choose to sit down, and nobody comes or goes after the deal" {
-  (lobby, dealt, actor) =
-    (sample_game(:lobby), sample_game(:round(1)), each("ann", "bo", "cy", "ed"))
+  (lobby, dealt, actor) = (game_at(:lobby), game_at(:round(1)), each("ann", "bo", "cy", "ed"))
   expect allows_edit(actor, lobby, it => it.players["ed"] = Player { name: "Ed" })
     == (actor == "ed")
   expect allows_edit(actor, lobby, it => it.players.retain((id, _) => id != "bo"))
@@ -101,18 +101,18 @@ test "people choose to sit down, and nobody comes or goes after the deal" {
 
 test "only its host links a game to a rematch, and only once it's over" {
   (actor, stage) = (each("ann", "bo"), each(Stage.pairing, Stage.over))
-  expect allows_edit(actor, sample_game(stage), it => it.rematch_code = "OTHER")
+  expect allows_edit(actor, game_at(stage), it => it.rematch_code = "OTHER")
     == (actor == "ann" and stage is :over)
 }
 
 test "the seats keep their order, before the deal and after" {
-  start = sample_game(each(Stage.lobby, Stage.round(1)))
+  start = game_at(each(Stage.lobby, Stage.round(1)))
   reversed = Map.of(start.players.keys().reversed(), id => (Text(id), Player { name: id }))
   expect not allows_edit("ann", start, it => it.players = reversed)
 }
 
 test "a newcomer takes the last seat, and nobody jumps into one that's left" {
-  lobby = sample_game(:lobby)
+  lobby = game_at(:lobby)
   expect not allows_edit("bo", lobby, it => { _ = it.players.swap_remove("bo") })
   expect not allows_edit("ed", lobby, it => {
     it.players = Map.of(["ed"], id => (Text(id), Player { name: "Ed" }))
@@ -121,67 +121,64 @@ test "a newcomer takes the last seat, and nobody jumps into one that's left" {
 }
 
 test "only the host seats a bot, and nobody can be turned into one" {
-  (lobby, actor) = (sample_game(:lobby), each("ann", "bo"))
+  (lobby, actor) = (game_at(:lobby), each("ann", "bo"))
   bot = Player { name: "Fizz", is_bot: true }
   expect allows_edit(actor, lobby, it => it.players["bot:Fizz"] = bot) == (actor == "ann")
   expect not allows_edit(actor, lobby, it => it.players["bo"] = bot)
 }
 
 test "no stage is skipped or played twice" {
-  expect allows_edit("ann", sample_game(:round(4)), it => it.stage = :pairing)
-  expect not allows_edit("ann", sample_game(:round(4)), it => it.stage = each(:round(3), :over))
-  expect not allows_edit("ann", sample_game(:round(3)), it => it.stage = :pairing)
+  expect allows_edit("ann", game_at(:round(4)), it => it.stage = :pairing)
+  expect not allows_edit("ann", game_at(:round(4)), it => it.stage = each(:round(3), :over))
+  expect not allows_edit("ann", game_at(:round(3)), it => it.stage = :pairing)
 }
 
 test "only the host ends a stage early, until it has lasted ten minutes" {
   (actor, lasted) = (each("ann", "bo", "mal", ""), each(10m - 1ms, 10m))
-  start = Game { ..sample_game(:round(1)), stage_began: Moment.epoch() - lasted }
-  expect allows_edit(actor, start, it => it = sample_game(:round(2)))
+  start = Game { ..game_at(:round(1)), stage_began: Moment.epoch() - lasted }
+  expect allows_edit(actor, start, it => it = game_at(:round(2)))
     == (actor == "ann" or (actor == "bo" and lasted == 10m))
 }
 
 test "a host who plays cuts the pairing off short only with 60 seconds' notice, or after ten minutes" {
   (lasted, notice) = (each(10m - 1ms, 10m), each(none, some(60s - 1ms), some(60s)))
   start = Game {
-    ..sample_game(:pairing),
+    ..game_at(:pairing),
     stage_began: Moment.epoch() - lasted,
     last_call: notice.map(time => Moment.epoch() - time),
   }
 
-  ended = Game { ..sample_game(:over), last_call: start.last_call }
+  ended = Game { ..game_at(:over), last_call: start.last_call }
   expect allows_edit("ann", start, it => it = ended) == (lasted == 10m or notice == some(60s))
   expect allows_edit("bo", start, it => it = ended) == (lasted == 10m)
 }
 
 test "no notice is due from a host with no seat, or from one who's the last to be ready" {
-  expect allows_edit("ed", Game { ..sample_game(:pairing), host_id: "ed" }, it => it.stage = :over)
-  start = Game { ..sample_game(:pairing), ready: ["bo", "cy", "di"] }
-  expect allows_edit("ann", start, it => it = sample_game(:over))
+  expect allows_edit("ed", Game { ..game_at(:pairing), host_id: "ed" }, it => it.stage = :over)
+  start = Game { ..game_at(:pairing), ready: ["bo", "cy", "di"] }
+  expect allows_edit("ann", start, it => it = game_at(:over))
 }
 
 test "only a host who plays gives a last call, and only at the pairing off" {
   (host_id, actor) = (each("ann", "ed"), each("ann", "bo", "ed", ""))
   stage = each(Stage.lobby, Stage.round(4), Stage.pairing, Stage.over)
-  expect allows_edit(
-    actor,
-    Game { ..sample_game(stage), host_id },
-    it => it.last_call = Moment.epoch(),
-  ) == (host_id == "ann" and actor == "ann" and stage is :pairing)
+  expect allows_edit(actor, Game { ..game_at(stage), host_id }, it => it.last_call = Moment.epoch())
+    == (host_id == "ann" and actor == "ann" and stage is :pairing)
 }
 
 test "a last call is never backdated, moved or taken back" {
   (now, earlier) = (Moment.epoch(), Moment.epoch() - 1ms)
-  expect not allows_edit("ann", sample_game(:pairing), it => it.last_call = earlier)
-  called = Game { ..sample_game(:pairing), last_call: earlier }
+  expect not allows_edit("ann", game_at(:pairing), it => it.last_call = earlier)
+  called = Game { ..game_at(:pairing), last_call: earlier }
   expect not allows_edit("ann", called, it => it.last_call = each(some(now), none))
 
-  opened = Game { ..sample_game(:lobby), players: Map(), last_call: earlier }
+  opened = Game { ..game_at(:lobby), players: Map(), last_call: earlier }
   expect not allows("ann", called, db => db.games.put("OTHER", opened))
 }
 
 test "a last call changes nobody's invitation, readiness or partner, even the host's" {
   bo_invites_ann = Invitation { stage: :pairing, from: "bo", to: "ann" }
-  start = Game { ..sample_game(:pairing), invitations: [bo_invites_ann] }
+  start = Game { ..game_at(:pairing), invitations: [bo_invites_ann] }
   moved = each(
     Game { ..start, invitations: [Invitation { ..bo_invites_ann, is_declined: true }] },
     Game { ..start, ready: ["ann"] },
@@ -193,27 +190,26 @@ test "a last call changes nobody's invitation, readiness or partner, even the ho
 
 test "a stage's clock starts with it, and is never moved" {
   earlier = Moment.epoch() - 10m
-  expect not allows_edit("ann", sample_game(:round(1)), it => it.stage_began = earlier)
-  start = Game { ..sample_game(:round(1)), stage_began: earlier }
+  expect not allows_edit("ann", game_at(:round(1)), it => it.stage_began = earlier)
+  start = Game { ..game_at(:round(1)), stage_began: earlier }
   expect not allows_edit("ann", start, it => it.stage = :round(2))
 }
 
 test "the last player who isn't ready can end a stage, and nobody can for them" {
-  (start, actor) =
-    (Game { ..sample_game(:round(1)), ready: ["ann", "bo", "cy"] }, each("cy", "di", ""))
-  expect allows_edit(actor, start, it => it = sample_game(:round(2))) == (actor == "di")
+  (start, actor) = (Game { ..game_at(:round(1)), ready: ["ann", "bo", "cy"] }, each("cy", "di", ""))
+  expect allows_edit(actor, start, it => it = game_at(:round(2))) == (actor == "di")
 }
 
 test "pairing off counts as being ready, but a test doesn't" {
   stage = each(Stage.round(4), Stage.pairing)
   invitation = Invitation { stage, from: "cy", to: "di" }
-  start = Game { ..sample_game(stage), ready: ["ann", "bo", "cy"], invitations: [invitation] }
-  ended = Game { ..sample_game(stage.next()), mixes: [Mix { stage, first: "cy", second: "di" }] }
+  start = Game { ..game_at(stage), ready: ["ann", "bo", "cy"], invitations: [invitation] }
+  ended = Game { ..game_at(stage.next()), mixes: [Mix { stage, first: "cy", second: "di" }] }
   expect allows_edit("di", start, it => it = ended) == (stage is :pairing)
 }
 
 test "only a player says whether they're ready, and that's for one stage" {
-  (waiting, actor) = (sample_game(:round(1)), each("ann", "bo", ""))
+  (waiting, actor) = (game_at(:round(1)), each("ann", "bo", ""))
   ready = Game { ..waiting, ready: ["bo"] }
   expect allows_edit(actor, waiting, it => it = ready) == (actor == "bo")
   expect allows_edit(actor, ready, it => it = waiting) == (actor == "bo")
@@ -222,37 +218,37 @@ test "only a player says whether they're ready, and that's for one stage" {
 
 test "nobody puts off the bots' turn, until they've taken it" {
   (due, actor) = (Moment.epoch() + 1s, each("ann", "bo", ""))
-  start = Game { ..sample_game(:round(1)), bots_due: due }
+  start = Game { ..game_at(:round(1)), bots_due: due }
   expect allows_edit(actor, start, it => it.bots_due = due - 1ms)
   expect allows_edit(actor, start, it => it.bots_due = each(some(due + 1ms), none)) == (actor == "")
 }
 
 test "a jar never changes once it's dealt" {
-  expect allows_deal("ann", sample_game(:lobby), ["ann", "bo", "cy", "di"])
-  expect not allows("ann", sample_game(:round(1)), db => db.jars.put(code, jars_of(2)))
-  expect not allows("ann", sample_game(:round(1)), db => db.jars.remove(code))
+  expect allows_deal("ann", game_at(:lobby), ["ann", "bo", "cy", "di"])
+  expect not allows("ann", game_at(:round(1)), db => db.jars.put(game_code, jars_of(2)))
+  expect not allows("ann", game_at(:round(1)), db => db.jars.remove(game_code))
 }
 
 test "a deal takes four players or more" {
-  var start = sample_game(:lobby)
+  var start = game_at(:lobby)
   start.players.retain((id, _) => id != "di")
   expect not allows_deal("ann", start, ["ann", "bo", "cy"])
 }
 
 test "each player is dealt one jar, and nobody else is" {
   holders: List<Text> = ["ann", "bo", "cy"]
-  expect not allows_deal("ann", sample_game(:lobby), holders)
-  expect not allows_deal("ann", sample_game(:lobby), holders + ["ed"])
-  expect not allows_deal("ann", sample_game(:lobby), holders + ["di", "ed"])
+  expect not allows_deal("ann", game_at(:lobby), holders)
+  expect not allows_deal("ann", game_at(:lobby), holders + ["ed"])
+  expect not allows_deal("ann", game_at(:lobby), holders + ["di", "ed"])
 }
 
 test "jars come with the deal, and go with the game" {
-  expect not allows_edit("ann", sample_game(:lobby), it => it.stage = :round(1))
-  expect not allows("ann", sample_game(:lobby), db => db.jars.put(code, jars_of(2)))
-  expect not allows("ann", sample_game(:round(1)), db => db.games.remove(code))
-  expect allows("ann", sample_game(:round(1)), db => {
-    db.games.remove(code)
-    db.jars.remove(code)
+  expect not allows_edit("ann", game_at(:lobby), it => it.stage = :round(1))
+  expect not allows("ann", game_at(:lobby), db => db.jars.put(game_code, jars_of(2)))
+  expect not allows("ann", game_at(:round(1)), db => db.games.remove(game_code))
+  expect allows("ann", game_at(:round(1)), db => {
+    db.games.remove(game_code)
+    db.jars.remove(game_code)
   })
 }
 
@@ -262,15 +258,15 @@ const ann_with_bo = Mix { stage: :round(2), first: "ann", second: "bo" }
 
 test "nobody invites or declines in someone else's name" {
   actor = each("ann", "bo", "cy")
-  expect allows_edit(actor, sample_game(:round(2)), it => it.invitations.push(ann_invites_bo))
+  expect allows_edit(actor, game_at(:round(2)), it => it.invitations.push(ann_invites_bo))
     == (actor == "ann")
-  invited = Game { ..sample_game(:round(2)), invitations: [ann_invites_bo] }
+  invited = Game { ..game_at(:round(2)), invitations: [ann_invites_bo] }
   expect allows_edit(actor, invited, it => it.invitations = [bo_says_no]) == (actor == "bo")
-  expect not allows_edit(actor, sample_game(:round(2)), it => it.invitations.push(bo_says_no))
+  expect not allows_edit(actor, game_at(:round(2)), it => it.invitations.push(bo_says_no))
 }
 
 test "nobody cancels someone else's invitation" {
-  invited = Game { ..sample_game(:round(2)), invitations: [ann_invites_bo] }
+  invited = Game { ..game_at(:round(2)), invitations: [ann_invites_bo] }
   actor = each("ann", "bo", "cy", "")
   expect allows_edit(actor, invited, it => it.invitations.clear()) == (actor == "ann")
 }
@@ -278,7 +274,7 @@ test "nobody cancels someone else's invitation" {
 test "an invitation lapses when one of its two mixes, and not when others do" {
   tester = each("ann", "bo", "cy")
   di_invites = Invitation { stage: :round(2), from: "di", to: tester }
-  start = Game { ..sample_game(:round(2)), invitations: [ann_invites_bo, di_invites] }
+  start = Game { ..game_at(:round(2)), invitations: [ann_invites_bo, di_invites] }
   expect allows_edit(tester, start, it => {
     it.mixes.push(Mix { stage: :round(2), first: "di", second: tester })
     it.invitations.clear()
@@ -286,13 +282,13 @@ test "an invitation lapses when one of its two mixes, and not when others do" {
 }
 
 test "an invitation ends with its stage" {
-  invited = Game { ..sample_game(:round(2)), invitations: [ann_invites_bo] }
+  invited = Game { ..game_at(:round(2)), invitations: [ann_invites_bo] }
   expect not allows_edit("ann", invited, it => it.stage = :round(3))
-  expect allows_edit("ann", invited, it => it = sample_game(:round(3)))
+  expect allows_edit("ann", invited, it => it = game_at(:round(3)))
 }
 
 test "a test needs both players' consent" {
-  (uninvited, actor) = (sample_game(:round(2)), each("ann", "bo", "cy"))
+  (uninvited, actor) = (game_at(:round(2)), each("ann", "bo", "cy"))
   invited = Game { ..uninvited, invitations: [ann_invites_bo] }
   expect allows_edit(actor, invited, it => it.mixes.push(ann_with_bo)) == (actor == "bo")
   expect not allows_edit(actor, uninvited, it => it.mixes.push(ann_with_bo))
@@ -300,13 +296,13 @@ test "a test needs both players' consent" {
 
 test "only those with a jar mix, and only while the game is being played" {
   (stage, guest) = (each(Stage.lobby, Stage.round(2), Stage.pairing, Stage.over), each("bo", "ed"))
-  start = Game { ..sample_game(stage), invitations: [Invitation { stage, from: "ann", to: guest }] }
+  start = Game { ..game_at(stage), invitations: [Invitation { stage, from: "ann", to: guest }] }
   expect allows_edit(guest, start, it => it.mixes.push(Mix { stage, first: "ann", second: guest }))
     == (guest == "bo" and stage.is_in_play())
 }
 
 test "the server consents for a bot, but never for a person" {
-  var start = Game { ..sample_game(:round(2)), invitations: [ann_invites_bo] }
+  var start = Game { ..game_at(:round(2)), invitations: [ann_invites_bo] }
   expect not allows_edit("", start, it => it.mixes.push(ann_with_bo))
   start.players["bo"] = Player { name: "Fizz", is_bot: true }
   expect allows_edit("", start, it => it.mixes.push(ann_with_bo))
@@ -319,14 +315,14 @@ test "an invitation isn't consent once it's declined, or for another stage or pa
     Invitation { ..ann_invites_bo, stage: :round(1) },
     Invitation { ..ann_invites_bo, to: "cy" },
   )
-  start = Game { ..sample_game(:round(2)), invitations: [other] }
+  start = Game { ..game_at(:round(2)), invitations: [other] }
   expect not allows_edit("bo", start, it => it.mixes.push(ann_with_bo))
 }
 
 const ann_says_pink = Report { round: 2, by: "ann", color: :pink }
 
 test "a player reports only their own tests, and each only once" {
-  (tested, actor) = (Game { ..sample_game(:round(3)), mixes: [ann_with_bo] }, each("ann", "bo"))
+  (tested, actor) = (Game { ..game_at(:round(3)), mixes: [ann_with_bo] }, each("ann", "bo"))
   expect allows_edit(actor, tested, it => it.reports.push(ann_says_pink)) == (actor == "ann")
   expect not allows_edit("cy", tested, it => it.reports.push(Report { ..ann_says_pink, by: "cy" }))
   expect not allows_edit("ann", tested, it => it.reports.push(Report { ..ann_says_pink, round: 1 }))
@@ -339,7 +335,7 @@ test "a player reports only their own tests, and each only once" {
 }
 
 test "a report isn't repeated, or made in two colors at once" {
-  tested = Game { ..sample_game(:round(3)), mixes: [ann_with_bo] }
+  tested = Game { ..game_at(:round(3)), mixes: [ann_with_bo] }
   second = each(ann_says_pink, Report { ..ann_says_pink, color: :green })
   expect not allows_edit("ann", tested, it => it.reports = [ann_says_pink, second])
   expect not allows_edit(
@@ -350,14 +346,14 @@ test "a report isn't repeated, or made in two colors at once" {
 }
 
 test "what has happened is never changed or taken back" {
-  start = Game { ..sample_game(:round(2)), mixes: [ann_with_bo], reports: [ann_says_pink] }
+  start = Game { ..game_at(:round(2)), mixes: [ann_with_bo], reports: [ann_says_pink] }
   expect not allows_edit("ann", start, it => it.mixes.clear())
   expect not allows_edit("ann", start, it => it.reports.clear())
 
   two_tests = Game { ..start, mixes: [Mix { ..ann_with_bo, stage: :round(1) }, ann_with_bo] }
   expect not allows_edit("ann", two_tests, it => it.mixes.reverse())
 
-  finished = Game { ..sample_game(:over), mixes: [ann_with_bo] }
+  finished = Game { ..game_at(:over), mixes: [ann_with_bo] }
   expect not allows_edit("ann", finished, it => it.reports.push(ann_says_pink))
 }
 
@@ -369,14 +365,14 @@ test "people talk only in their own name, and only in their own games" {
     text: "Hello",
   }
 
-  expect allows(actor, sample_game(:lobby), db => db.messages.put((code, "1"), hello))
+  expect allows(actor, game_at(:lobby), db => db.messages.put((game_code, "1"), hello))
     == (actor == "bo" and author == "bo")
 }
 
 test "the name that others see is the one on the account" {
-  (lobby, name) = (sample_game(:lobby), each("Ann", "Ed"))
+  (lobby, name) = (game_at(:lobby), each("Ann", "Ed"))
   hello = Message { author_id: "ann", author_name: name, text: "Hello" }
-  expect allows("ann", lobby, db => db.messages.put((code, "1"), hello)) == (name == "Ann")
+  expect allows("ann", lobby, db => db.messages.put((game_code, "1"), hello)) == (name == "Ann")
   expect allows_edit("ed", lobby, it => it.players["ed"] = Player { name }) == (name == "Ed")
   expect allows_edit("ed", lobby, it => it.host_name = name) == (name == "Ann")
 
@@ -389,48 +385,42 @@ test "the name that others see is the one on the account" {
 
 test "a message goes only with its game, or if 200 are left" {
   (count, is_called_off) = (each(200, 201), each(false, true))
-  var before = accounts()
-  before.games.insert(code, sample_game(:lobby))
+  var before = with_game(game_at(:lobby))
   for i in 0..count {
-    before.messages.insert((code, "{i}"), Message {
+    before.messages.insert((game_code, "{i}"), Message {
       author_id: "bo",
       author_name: "Bo",
       text: "Hi",
     })
   }
 
-  var after = copy before, tx = saved_state.fake_tx("ann", Moment.epoch())
-  after.messages.remove((code, "0"))
-  if is_called_off { after.games.remove(code) }
-  saved_state.run_rules(before, after, edit tx)
-  expect (tx.broken_rule is none) == (count == 201 or is_called_off)
+  expect allows_change("ann", before, db => {
+    db.messages.remove((game_code, "0"))
+    if is_called_off { db.games.remove(game_code) }
+  }) == (count == 201 or is_called_off)
 }
 
 // ## Conversations
 
-const bo_and_cy: ConversationKey = (code, "bo", "cy")
+const bo_and_cy: ConversationKey = (game_code, "bo", "cy")
 
-// Whether the rules let `actor` make this edit to a State in which Bo and Cy have said this.
-fn allows_after(actor: Str, start: Game, said: Conversation, make_edit: fn(edit State)) -> Bool {
-  var before = accounts()
-  before.games.insert(code, start)
-  before.jars.insert(code, jars_of(1))
-  before.conversations.insert(bo_and_cy, Private(code, said))
-  var after = copy before, tx = saved_state.fake_tx(actor, Moment.epoch())
-  make_edit(edit after)
-  saved_state.run_rules(before, after, edit tx)
-  tx.broken_rule is none
+// Bo and Cy have said this to each other.
+fn with_conversation(game: Game, said: Conversation) -> State {
+  var db = with_game(game)
+  db.conversations.insert(bo_and_cy, Private(game_code, said))
+  db
 }
 
-fn allows_saying(actor: Str, said: Conversation, make_edit: fn(edit Conversation)) -> Bool {
+fn allows_saying(
+  actor: Str,
+  said: Conversation,
+  make_edit: fn(edit Conversation),
+  game: Game = game_at(:round(2)),
+) -> Bool {
   var edited = copy said
   make_edit(edit edited)
-  allows_after(
-    actor,
-    sample_game(:round(2)),
-    said,
-    db => db.conversations.put(bo_and_cy, Private(code, edited)),
-  )
+  before = with_conversation(game, said)
+  allows_change(actor, before, db => db.conversations.put(bo_and_cy, Private(game_code, edited)))
 }
 
 fn whispers_from(sender: Str, count: Int) -> Conversation {
@@ -441,34 +431,35 @@ fn whispers_from(sender: Str, count: Int) -> Conversation {
 
 test "only its two players begin a conversation, once the jars are dealt" {
   (actor, stage) = (each("ann", "bo", "cy", ""), each(Stage.lobby, Stage.round(1), Stage.over))
-  said = Private(code, whispers_from(actor, 1))
-  expect allows(actor, sample_game(stage), db => db.conversations.put(bo_and_cy, said))
+  said = Private(game_code, whispers_from(actor, 1))
+  expect allows(actor, game_at(stage), db => db.conversations.put(bo_and_cy, said))
     == (actor is "bo" | "cy" and stage is not :lobby)
 }
 
 test "a conversation is between two people with seats, who have no second one" {
-  var start = sample_game(:round(1))
+  var start = game_at(:round(1))
   start.players["di"] = Player { name: "Fizz", is_bot: true }
   key: ConversationKey = each(
-    (code, "bo", "bo"),
-    (code, "cy", "bo"),
-    (code, "bo", "di"),
-    (code, "bo", "mal"),
+    (game_code, "bo", "bo"),
+    (game_code, "cy", "bo"),
+    (game_code, "bo", "di"),
+    (game_code, "bo", "mal"),
     ("OTHER", "bo", "cy"),
   )
   expect not allows(
     "bo",
     start,
-    db => db.conversations.put(key, Private(code, whispers_from("bo", 1))),
+    db => db.conversations.put(key, Private(game_code, whispers_from("bo", 1))),
   )
 }
 
 test "a conversation goes with its game, and no sooner" {
   (removes_game, removes_it) = (each(false, true), each(false, true))
-  is_allowed = allows_after("ann", sample_game(:round(1)), whispers_from("bo", 1), db => {
+  before = with_conversation(game_at(:round(1)), whispers_from("bo", 1))
+  is_allowed = allows_change("ann", before, db => {
     if removes_game {
-      db.games.remove(code)
-      db.jars.remove(code)
+      db.games.remove(game_code)
+      db.jars.remove(game_code)
     }
 
     if removes_it { db.conversations.remove(bo_and_cy) }
@@ -509,14 +500,9 @@ test "a player tips only their own tests, once to each listener, and for good" {
   var said = Conversation {}
   said.add_tip("bo", 1, :pink)
   (actor, stage, round) = (each("bo", "cy"), each(Stage.pairing, Stage.over), each(1..=4))
-  var edited = copy said
-  edited.add_tip("bo", round, :green)
-  expect allows_after(
-    actor,
-    Game { ..sample_game(stage), mixes },
-    said,
-    db => db.conversations.put(bo_and_cy, Private(code, edited)),
-  ) == (actor == "bo" and stage is :pairing and round == 2)
+  tested = Game { ..game_at(stage), mixes }
+  expect allows_saying(actor, said, it => it.add_tip("bo", round, :green), game: tested)
+    == (actor == "bo" and stage is :pairing and round == 2)
   expect not allows_saying(actor, said, it => it.tips[0].color = :green)
   expect not allows_saying(actor, said, it => it.tips.clear())
 }

@@ -3,10 +3,10 @@ import tasks
 import server/backend
 import server/scenarios { kill, start }
 import ../share/stage { Stage }
-import ./game { Game, Player }
 import ./lobby
 import ./main { play }
 import ./party { four_with, gather, joined, sit_down }
+import ./samples { sample_game }
 import ./tips
 
 with scenarios
@@ -95,17 +95,7 @@ test "a conversation keeps its last 50 whispers through a restart, and pushes ou
 }
 
 test "calling a game off removes its conversations, and no other game's" {
-  (ann, now) = (backend.fake_user("ann"), Moment.epoch())
-  players = Map.of(["ann", "bo", "cy"], id => (Text(id), Player { name: id }))
-  dealt = Game {
-    host_id: "ann",
-    host_name: "ann",
-    created: now,
-    players,
-    stage: :round(1),
-    stage_began: now,
-  }
-
+  (ann, dealt) = (backend.fake_user("ann"), sample_game(:round(1), ["ann", "bo", "cy"]))
   var db = State {}
   for code in ["GONE", "KEPT"] { db.games.put(code, dealt) }
   for (code, to) in [("GONE", "bo"), ("GONE", "cy"), ("KEPT", "bo")] {
