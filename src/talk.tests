@@ -1,12 +1,11 @@
-import test_tabs { BrowserTab, css }
+import test_tabs { css }
 import server/backend
 import server/saved_state
 import server/scenarios { becomes_true, wait }
-import ../share/stage { Stage }
 import ./browsing { shown_lines }
 import ./lobby
 import ./main { play }
-import ./party { four_with, gather, joined, sit_down }
+import ./party { four_with, gather, joined }
 
 with scenarios
 
@@ -25,81 +24,6 @@ test "what one player says, the others read in order" with test_tabs {
     anns.type("Message", " ")
     anns.click("Send")
     expect anns.is_visible("Say something, in up to 280 characters.")
-  })
-}
-
-// Presses a key for each character, wherever the focus is.
-fn type_on(tab: BrowserTab, text: Str) {
-  for key in text.chars {
-    tab.press(if key == ' ' { "space" } else { "{key}" })
-  }
-}
-
-test "talk that's half typed outlasts the deal and the reveal, but not the game" with test_tabs {
-  set_time_limit(2m)
-  play(() => {
-    [ann, bo, _, _] = gather(["Ann", "Bo", "Cy", "Di"])
-    tab = bo.open_tab()
-    tab.type("Message", "Shall we test")
-    ann.deal()
-    expect becomes_true(3s, () => tab.title() == "Round 1")
-    expect tab.value("Message") == "Shall we test" and not tab.has_text(css("body"), "has changed")
-    type_on(tab, " first?")
-    tab.press("enter")
-    expect shown_lines(tab) == ["Shall we test first?"]
-
-    ann.move_on_to(:pairing)
-    tab.type("Message", "Good game")
-    ann.move_on_to(:over)
-    _ = ann.play_again()
-    expect becomes_true(3s, () => tab.is_visible("Join the rematch"))
-    expect tab.value("Message") == "Good game" and not tab.has_text(css("body"), "has changed")
-
-    wait(1s)
-    tab.click("Join the rematch")
-    tab.click("Take a seat")
-    expect tab.value("Message") == "" and not tab.has_text(css("body"), "Good game")
-    expect ann.table_talk().size == 1
-  })
-}
-
-// Whatever has just happened, the next key goes in where the caret was, which is before the "!".
-fn expect_typing_goes_on(tab: BrowserTab, edit typed: Text) {
-  wait(1s)
-  tab.press("o")
-  typed.add("o")
-  expect tab.value("Message") == "{typed}!" and not tab.has_text(css("body"), "has changed")
-}
-
-test "nothing that happens in a game disturbs someone who's typing" with test_tabs {
-  set_time_limit(2m)
-  typist = each("player", "host", "host with no seat")
-  play(() => {
-    [ann, bo, cy, _] = gather(["Ann", "Bo", "Cy", "Di"])
-    tab = if typist == "player" { bo.open_tab() } else { ann.open_tab() }
-    var typed = "N"
-    tab.type("Message", "N!")
-    tab.press("left")
-
-    _ = sit_down(joined("Ed"), ann.code)
-    if typist == "host with no seat" { ann.stand_up() }
-    cy.say("Hello")
-    expect_typing_goes_on(tab, edit typed)
-    ann.deal()
-    for stage in [Stage.round(1), :round(2), :round(3), :round(4), :pairing] {
-      ann.move_on_to(stage)
-      expect_typing_goes_on(tab, edit typed)
-      cy.invite(bo)
-      expect_typing_goes_on(tab, edit typed)
-      bo.accept(cy)
-      expect_typing_goes_on(tab, edit typed)
-    }
-
-    ann.move_on_to(:over)
-    expect_typing_goes_on(tab, edit typed)
-    _ = ann.play_again()
-    expect_typing_goes_on(tab, edit typed)
-    expect tab.title() == "The reveal" and shown_lines(tab) == ["Hello"]
   })
 }
 

@@ -1,12 +1,176 @@
-// Scenes in which Bo has half typed something, and leaves the game's screen.
+// Scenes about half-typed words. It's usually Bo who is typing.
 import test_tabs { BrowserTab, css }
-import server/scenarios { anonymous, as_user, wait }
+import server/scenarios { anonymous, as_user, becomes_true, wait }
+import ../share/stage { Stage }
 import ./account
-import ./browsing { choose, sign_in_by_form }
+import ./browsing { choose, shown_lines, sign_in_by_form }
 import ./main { play }
-import ./party { Friend, four_with, gather }
+import ./party { Friend, five_in_round_one, four_with, gather, joined, sit_down }
 
 with scenarios, test_tabs
+
+// ## While the game goes on
+
+// Presses a key for each character, wherever the focus is.
+fn type_on(tab: BrowserTab, text: Str) {
+  for key in text.chars {
+    tab.press(if key == ' ' { "space" } else { "{key}" })
+  }
+}
+
+test "talk that's half typed outlasts the deal and the reveal, but not the game" {
+  set_time_limit(2m)
+  play(() => {
+    [ann, bo, _, _] = gather(["Ann", "Bo", "Cy", "Di"])
+    tab = bo.open_tab()
+    tab.type("Message", "Shall we test")
+    ann.deal()
+    expect becomes_true(3s, () => tab.title() == "Round 1")
+    expect tab.value("Message") == "Shall we test" and not tab.has_text(css("body"), "has changed")
+    type_on(tab, " first?")
+    tab.press("enter")
+    expect shown_lines(tab) == ["Shall we test first?"]
+
+    ann.move_on_to(:pairing)
+    tab.type("Message", "Good game")
+    ann.move_on_to(:over)
+    _ = ann.play_again()
+    expect becomes_true(3s, () => tab.is_visible("Join the rematch"))
+    expect tab.value("Message") == "Good game" and not tab.has_text(css("body"), "has changed")
+
+    wait(1s)
+    tab.click("Join the rematch")
+    tab.click("Take a seat")
+    expect tab.value("Message") == "" and not tab.has_text(css("body"), "Good game")
+    expect ann.table_talk().size == 1
+  })
+}
+
+// Whatever has just happened, the next key goes in where the caret was, which is before the "!".
+fn expect_typing_goes_on(tab: BrowserTab, edit typed: Text) {
+  wait(1s)
+  tab.press("o")
+  typed.add("o")
+  expect tab.value("Message") == "{typed}!" and not tab.has_text(css("body"), "has changed")
+}
+
+test "nothing that happens in a game disturbs someone who's typing" {
+  set_time_limit(2m)
+  typist = each("player", "host", "host with no seat")
+  play(() => {
+    [ann, bo, cy, _] = gather(["Ann", "Bo", "Cy", "Di"])
+    tab = if typist == "player" { bo.open_tab() } else { ann.open_tab() }
+    var typed = "N"
+    tab.type("Message", "N!")
+    tab.press("left")
+
+    _ = sit_down(joined("Ed"), ann.code)
+    if typist == "host with no seat" { ann.stand_up() }
+    cy.say("Hello")
+    expect_typing_goes_on(tab, edit typed)
+    ann.deal()
+    for stage in [Stage.round(1), :round(2), :round(3), :round(4), :pairing] {
+      ann.move_on_to(stage)
+      expect_typing_goes_on(tab, edit typed)
+      cy.invite(bo)
+      expect_typing_goes_on(tab, edit typed)
+      bo.accept(cy)
+      expect_typing_goes_on(tab, edit typed)
+    }
+
+    ann.move_on_to(:over)
+    expect_typing_goes_on(tab, edit typed)
+    _ = ann.play_again()
+    expect_typing_goes_on(tab, edit typed)
+    expect tab.title() == "The reveal" and shown_lines(tab) == ["Hello"]
+  })
+}
+
+test "a whisper that's begun on a phone stays in its own box, and goes to her alone, once" {
+  set_time_limit(2m)
+  play(() => {
+    (ann, bo, cy, _, _) = five_in_round_one()
+    tab = bo.open_tab()
+    tab.resize(390, 800)
+    tab.click("Whisper to Ann")
+    expect tab.is_focused("Message to Ann")
+    expect tab.texts(css(".readers")) == ["Only Ann will read this"]
+    (words, box) = (tab.bounding_box(css(".readers")), tab.bounding_box("Message to Ann"))
+    expect words.y >= 0.0 and box.y + box.height <= 800.0
+
+    tab.type("Message to Ann", "Trust e")
+    tab.press("left")
+    cy.whisper(bo, "Psst")
+    ann.move_on()
+    expect becomes_true(3s, () => tab.title() == "Round 2")
+    tab.press("m")
+    expect tab.value("Message to Ann") == "Trust me" and shown_lines(tab).is_empty()
+
+    wait(1s)
+    choose(tab, "Cy")
+    expect tab.value("Message to Cy") == "" and shown_lines(tab) == ["Psst"]
+    choose(tab, "The table")
+    expect tab.value("Message") == "" and shown_lines(tab).is_empty()
+    expect tab.texts(css(".readers")) == ["The whole table will read this"]
+    choose(tab, "Ann")
+    expect tab.value("Message to Ann") == "Trust me"
+    tab.press_in("Message to Ann", "enter")
+    expect tab.value("Message to Ann") == "" and shown_lines(tab) == ["Trust me"]
+    expect ann.lines_with(bo) == ["< Trust me"] and cy.lines_with(bo) == ["> Psst"]
+    expect cy.table_talk().is_empty()
+  })
+}
+
+test "a whisper that's half typed keeps its caret through every stage, but not into a rematch" {
+  set_time_limit(2m)
+  play(() => {
+    (ann, bo, cy, di, _) = five_in_round_one()
+    tab = bo.open_tab()
+    tab.type("Message", "To all")
+    choose(tab, "Cy")
+    tab.type("Message to Cy", "N!")
+    tab.press("left")
+    for stage in [Stage.round(2), :round(3), :round(4), :pairing, :over] {
+      ann.move_on_to(stage)
+      for friend in [ann, cy] { friend.whisper(bo, "Psst") }
+      wait(1s)
+      tab.press("o")
+    }
+
+    expect tab.value("Message to Cy") == "Nooooo!" and tab.title() == "The reveal"
+    choose(tab, "The table")
+    expect tab.value("Message") == "To all"
+
+    code = ann.play_again().code
+    again = [ann, bo, cy, di].map(friend => sit_down(friend.client, code))
+    again[0].deal()
+    wait(2s)
+    tab.click("Join the rematch")
+    expect tab.value("Message") == ""
+    choose(tab, "Cy")
+    expect tab.value("Message to Cy") == "" and shown_lines(tab).is_empty()
+  })
+}
+
+test "a slow or repeated whisper goes once to its own listener, and clears no other box" {
+  set_time_limit(2m)
+  play(() => {
+    (ann, bo, cy, _, _) = five_in_round_one()
+    tab = bo.open_tab()
+    choose(tab, "Ann")
+    tab.type("Message to Ann", "For Ann")
+    tab.set_network(each(:late_request(5s), :lost_reply(1), :repeat(5s)))
+    tab.press("enter")
+    choose(tab, "Cy")
+    tab.type("Message to Cy", "For Cy")
+    wait(45s)
+    expect tab.value("Message to Cy") == "For Cy" and cy.lines_with(bo).is_empty()
+    choose(tab, "Ann")
+    expect tab.value("Message to Ann") == "" and ann.lines_with(bo) == ["< For Ann"]
+  })
+}
+
+// ## When he leaves the game's screen
 
 table Box  | title: Str  | label: Str {
   everyone | "The table" | "Message"
@@ -54,6 +218,23 @@ fn three_half_typed(bo: Friend, width: Int = 1280) -> BrowserTab {
   type_in(tab, :cy, "pair with me")
   type_in(tab, :di, "not you")
   tab
+}
+
+test "a reload puts a half-typed whisper back in its own box, and in no other" {
+  set_time_limit(2m)
+  play(() => {
+    (_, bo, _, _, _) = five_in_round_one()
+    tab = bo.open_tab()
+    choose(tab, "Cy")
+    tab.type("Message to Cy", "Trust me")
+    wait(2s)
+    tab.reload()
+    expect tab.value("Message") == "" and not tab.has_text(css("body"), "Trust me")
+    choose(tab, "Ann")
+    expect tab.value("Message to Ann") == ""
+    choose(tab, "Cy")
+    expect tab.value("Message to Cy") == "Trust me"
+  })
 }
 
 test "what's half typed in three conversations comes back, whichever was open" {

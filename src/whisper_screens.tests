@@ -1,113 +1,11 @@
 // Scenes in which players whisper through the page.
 import test_tabs { BrowserTab, css, role }
 import server/scenarios { becomes_true, kill, start, wait }
-import ../share/stage { Stage }
 import ./browsing { choose, shown_lines }
 import ./main { play }
-import ./party { five_in_round_one, gather, sit_down }
+import ./party { five_in_round_one, gather }
 
 with scenarios, test_tabs
-
-test "a whisper that's begun on a phone stays in its own box, and goes to her alone, once" {
-  set_time_limit(2m)
-  play(() => {
-    (ann, bo, cy, _, _) = five_in_round_one()
-    tab = bo.open_tab()
-    tab.resize(390, 800)
-    tab.click("Whisper to Ann")
-    expect tab.is_focused("Message to Ann")
-    expect tab.texts(css(".readers")) == ["Only Ann will read this"]
-    (words, box) = (tab.bounding_box(css(".readers")), tab.bounding_box("Message to Ann"))
-    expect words.y >= 0.0 and box.y + box.height <= 800.0
-
-    tab.type("Message to Ann", "Trust e")
-    tab.press("left")
-    cy.whisper(bo, "Psst")
-    ann.move_on()
-    expect becomes_true(3s, () => tab.title() == "Round 2")
-    tab.press("m")
-    expect tab.value("Message to Ann") == "Trust me" and shown_lines(tab).is_empty()
-
-    wait(1s)
-    choose(tab, "Cy")
-    expect tab.value("Message to Cy") == "" and shown_lines(tab) == ["Psst"]
-    choose(tab, "The table")
-    expect tab.value("Message") == "" and shown_lines(tab).is_empty()
-    expect tab.texts(css(".readers")) == ["The whole table will read this"]
-    choose(tab, "Ann")
-    expect tab.value("Message to Ann") == "Trust me"
-    tab.press_in("Message to Ann", "enter")
-    expect tab.value("Message to Ann") == "" and shown_lines(tab) == ["Trust me"]
-    expect ann.lines_with(bo) == ["< Trust me"] and cy.lines_with(bo) == ["> Psst"]
-    expect cy.table_talk().is_empty()
-  })
-}
-
-test "a whisper that's half typed keeps its caret through every stage, but not into a rematch" {
-  set_time_limit(2m)
-  play(() => {
-    (ann, bo, cy, di, _) = five_in_round_one()
-    tab = bo.open_tab()
-    tab.type("Message", "To all")
-    choose(tab, "Cy")
-    tab.type("Message to Cy", "N!")
-    tab.press("left")
-    for stage in [Stage.round(2), :round(3), :round(4), :pairing, :over] {
-      ann.move_on_to(stage)
-      for friend in [ann, cy] { friend.whisper(bo, "Psst") }
-      wait(1s)
-      tab.press("o")
-    }
-
-    expect tab.value("Message to Cy") == "Nooooo!" and tab.title() == "The reveal"
-    choose(tab, "The table")
-    expect tab.value("Message") == "To all"
-
-    code = ann.play_again().code
-    again = [ann, bo, cy, di].map(friend => sit_down(friend.client, code))
-    again[0].deal()
-    wait(2s)
-    tab.click("Join the rematch")
-    expect tab.value("Message") == ""
-    choose(tab, "Cy")
-    expect tab.value("Message to Cy") == "" and shown_lines(tab).is_empty()
-  })
-}
-
-test "a slow or repeated whisper goes once to its own listener, and clears no other box" {
-  set_time_limit(2m)
-  play(() => {
-    (ann, bo, cy, _, _) = five_in_round_one()
-    tab = bo.open_tab()
-    choose(tab, "Ann")
-    tab.type("Message to Ann", "For Ann")
-    tab.set_network(each(:late_request(5s), :lost_reply(1), :repeat(5s)))
-    tab.press("enter")
-    choose(tab, "Cy")
-    tab.type("Message to Cy", "For Cy")
-    wait(45s)
-    expect tab.value("Message to Cy") == "For Cy" and cy.lines_with(bo).is_empty()
-    choose(tab, "Ann")
-    expect tab.value("Message to Ann") == "" and ann.lines_with(bo) == ["< For Ann"]
-  })
-}
-
-test "a reload puts a half-typed whisper back in its own box, and in no other" {
-  set_time_limit(2m)
-  play(() => {
-    (_, bo, _, _, _) = five_in_round_one()
-    tab = bo.open_tab()
-    choose(tab, "Cy")
-    tab.type("Message to Cy", "Trust me")
-    wait(2s)
-    tab.reload()
-    expect tab.value("Message") == "" and not tab.has_text(css("body"), "Trust me")
-    choose(tab, "Ann")
-    expect tab.value("Message to Ann") == ""
-    choose(tab, "Cy")
-    expect tab.value("Message to Cy") == "Trust me"
-  })
-}
 
 test "a whisper that's blank or too long is refused at its box" {
   set_time_limit(2m)
