@@ -183,16 +183,19 @@ type Sitter = ann | bo | fizz | tongs | pestle
 // With such weak jars, a third of the tests are purple.
 type Weak = Int where -1 <= it <= 1
 
+// What a person does.
 type Step =
   | invite(Person, Sitter)
   | accept_all(Person)
   | decline_all(Person)
   | withdraw(Person)
   | set_ready(Person, Bool)
-  | one_turn
-  | all_turns
+  | do_nothing
 
-type Steps = List<Step> where it.size <= 8
+// How far the bots get before a person's step.
+type Turns = no_turn | one_turn | all_turns
+
+type Steps = List<(Turns, Step)> where it.size <= 8
 
 fn dealt_game(strengths: [Weak; 5]) -> State {
   var game = sample_game(:lobby, ["ann", "bo"], bots: ["fizz", "tongs", "pestle"])
@@ -223,6 +226,14 @@ fn let_bots_finish(edit db: State) {
   expect saved_game(db).bots_due is none
 }
 
+fn give_turns(edit db: State, turns: Turns) {
+  match turns {
+    :no_turn => {}
+    :one_turn => run_bots(edit db, 1)
+    :all_turns => let_bots_finish(edit db)
+  }
+}
+
 // A person's move may be refused, as when the bots have got there first.
 fn try_step(edit db: State, stage: Stage, step: Step, now: Moment = Moment.epoch()) {
   take_step(edit db, stage, step, now: now) catch CallError(e) { expect e.kind is :invalid }
@@ -241,8 +252,7 @@ fn take_step(edit db: State, stage: Stage, step: Step, now: Moment = Moment.epoc
     :withdraw(who) => moves.withdraw(backend.fake_user(who.name), edit db, now, game_code, stage)
     :set_ready(who, is_ready) =>
       pace.set_ready(backend.fake_user(who.name), edit db, now, game_code, stage, is_ready)
-    :one_turn => run_bots(edit db, 1)
-    :all_turns => let_bots_finish(edit db)
+    :do_nothing => {}
   }
 }
 
@@ -250,15 +260,23 @@ test "whatever people do, the bots answer, report, come to rest and let the game
   strengths: [Weak; 5],
   plans: [Steps; 5],
 ) {
+  ending: Steps = [
+    (:all_turns, :set_ready(:ann, true)),
+    (:no_turn, :set_ready(:bo, true)),
+    (:all_turns, :do_nothing),
+  ]
+
   var db = dealt_game(strengths)
   for steps in plans {
     stage = saved_game(db).stage
-    for step in steps + [:all_turns, :set_ready(:ann, true), :set_ready(:bo, true), :all_turns] {
-      try_step(edit db, stage, step)
+    for (turns, step) in steps + ending {
+      give_turns(edit db, turns)
       game = saved_game(db)
-      if step is :all_turns {
+      if turns is :all_turns {
         expect game.invitations.all(it => it.is_declined or not game.is_bot(it.to))
       }
+
+      try_step(edit db, stage, step)
     }
 
     expect saved_game(db).stage != stage
@@ -412,14 +430,14 @@ fn glances(strengths: [Weak; 5], tested: [(Sitter, Sitter); 4], plan: Moves) -> 
   skip_to(edit db, :pairing)
 
   var seen = List<Glance>()
-  for (pause, step) in plan.map(it => (Int(it.0), it.1)) + [(40, Step.one_turn)] {
+  for (pause, step) in plan.map(it => (Int(it.0), it.1)) + [(40, Step.do_nothing)] {
     for _ in 0..pause {
       now += 100ms
       run_bots_if_due(edit db, now)
       seen.push(glance(saved_game(db)))
     }
 
-    if step is not :one_turn | :all_turns { try_step(edit db, :pairing, step, now: now) }
+    try_step(edit db, :pairing, step, now: now)
   }
 
   seen
@@ -454,7 +472,7 @@ test "at the pairing off, the bots get ready, answer and pair as soon for any de
 
 test "two bots choose each other no later for having seen purple with people too" {
   tested: [(Sitter, Sitter); 4] = [(:ann, :fizz), (:bo, :tongs), (:fizz, :tongs), (:ann, :ann)]
-  plan: Moves = [(7, :all_turns), (7, :all_turns), (7, :all_turns), (7, :invite(:ann, :pestle))]
+  plan: Moves = [(7, :do_nothing), (7, :do_nothing), (7, :do_nothing), (7, :invite(:ann, :pestle))]
   (with_people, without) =
     (glances([-1, 1, 1, -1, 0], tested, plan), glances([0, 0, 1, -1, 0], tested, plan))
   expect [with_people, without].all(seen => seen[seen.size - 1].pairs.has(["fizz", "tongs"]))
@@ -467,9 +485,9 @@ test "at the pairing off, a bot answers no sooner for someone else's private mov
   between: Pause,
 ) {
   tested: [(Sitter, Sitter); 4] = [(:bo, :fizz); 4]
-  watch = [Step.decline_all(:bo), Step.all_turns].map(step => glances([0, 1, -1, 0, 0], tested, [
-    (7, :all_turns),
-    (7, :all_turns),
+  watch = [Step.decline_all(:bo), Step.do_nothing].map(step => glances([0, 1, -1, 0, 0], tested, [
+    (7, :do_nothing),
+    (7, :do_nothing),
     (before, step),
     (between, :invite(:ann, :pestle)),
   ]))
@@ -481,7 +499,9 @@ test "in a round, each of the bots' turns shows the table one move, so none hint
   steps: Steps,
 ) {
   var db = dealt_game(strengths)
-  for step in steps + [:set_ready(:ann, true), :set_ready(:bo, true)] {
+  for (turns, step) in steps
+      + [(:no_turn, :set_ready(:ann, true)), (:no_turn, :set_ready(:bo, true))] {
+    give_turns(edit db, turns)
     try_step(edit db, :round(1), step)
   }
 
