@@ -111,6 +111,26 @@ test "a bot turns others down while its perfect match is free, and not after" {
   })
 }
 
+test "a bot with two perfect matches asks the first by seat, and after her no takes whoever asks" {
+  play(() => {
+    [ann, bo, cy] = gather(["Ann", "Bo", "Cy"], bots: 1)
+    bunsen = ann.bot("Bunsen")
+    ann.deal(jars: [-2, -2, 1, 2])
+    invite_bot(bo, "Bunsen")
+    ann.move_on()
+    invite_bot(ann, "Bunsen")
+    ann.move_on_to(:pairing)
+    wait(10s)
+    expect [ann, bo, cy].map(it => it.seat_of(bunsen).asking) == [:they_invite_me, :nobody, :nobody]
+
+    ann.decline(bunsen)
+    wait(10s)
+    expect [ann, bo, cy].all(it => it.seat_of(bunsen).asking is :nobody)
+    invite_bot(cy, "Bunsen")
+    expect cy.seat_of(bunsen).partner == "Cy"
+  })
+}
+
 test "a bot answers one player while another keeps making a move that changes nothing" {
   play(() => {
     [ann, bo, cy] = gather(["Ann", "Bo", "Cy"], bots: 1)

@@ -1,7 +1,7 @@
 import test_tabs { css }
 import server/scenarios { wait }
 import ./main { play }
-import ./party { Friend, four_with, gather, joined }
+import ./party { Friend, four_with, gather, joined, new_table }
 
 with scenarios, test_tabs
 
@@ -42,5 +42,27 @@ test "a past game says how it ended for each person" {
     expect past_lines(ed) == ["You were left without a partner"]
     expect past_lines(host) == ["You hosted"]
     expect cy.client.send(Server.history.mine()).open.is_empty()
+  })
+}
+
+test "the first screen lists the last 20 past games, and an older one opens by its link" {
+  set_time_limit(2m)
+  play(() => {
+    ann = joined("Ann")
+    links = List.filled_by(21, _ => {
+      host = copy new_table([ann], bots: 3)[0]
+      host.deal()
+      host.move_on_to(:over)
+      "/games/{host.code}"
+    })
+
+    tab = ann.open_tab("/")
+    expect tab.is_visible("Past games") and tab.count(css(".past a")) == 20
+    for row in 1..=20 {
+      expect tab.attribute(css(".past li:nth-child({row}) a"), "href") == links[21 - row]
+    }
+
+    tab.visit(links[0])
+    expect tab.title() == "The reveal" and tab.is_visible("The pairs")
   })
 }

@@ -2,6 +2,7 @@
 import tasks
 import test_tabs { BrowserTab, css, role }
 import server/scenarios { becomes_true, kill, start, wait }
+import ./history
 import ./main { play }
 import ./moves
 import ./pace
@@ -236,5 +237,25 @@ test "a host with no seat is offered Don't wait, and no last call" with test_tab
     host.move_on_to(:pairing)
     tab = host.open_tab()
     expect tab.is_visible("Don't wait") and not tab.is_visible(role(:button, "Last call"))
+  })
+}
+
+test "the host can call the game off during a last call, and its title goes with it"
+    with test_tabs {
+  set_time_limit(2m)
+  play(() => {
+    (ann, bo, cy, _) = four_with([-3, 3, -1, 2])
+    ann.move_on_to(:pairing)
+    bo.mix_with(cy)
+    tab = bo.open_tab()
+    ann.give_last_call()
+    wait(10s)
+    expect tab.title().starts_with("Last call, ")
+    ann.call_off()
+    gone = "There's no game with that code. It may have been called off."
+    expect becomes_true(5s, () => tab.is_visible(gone))
+    expect tab.title() == "Pink, Purple or Green"
+    games = bo.client.send(Server.history.mine())
+    expect games.open.is_empty() and games.past.is_empty()
   })
 }

@@ -2,7 +2,7 @@ import tasks
 import test_tabs { css, open_tab }
 import server/backend
 import server/scenarios { anonymous, becomes_true, kill, start, wait }
-import ./browsing { join_by_form }
+import ./browsing { join_by_form, sees }
 import ./main { play }
 import ./party { four_with, gather, joined }
 import ./board
@@ -199,6 +199,54 @@ test "the offer of a rematch goes when it's called off, and comes back with anot
     wait(1s)
     tab.click("Join the rematch")
     expect tab.address() == "/games/{second}" and tab.is_visible("Take a seat")
+  })
+}
+
+test "a rematch that was played without Bo is offered to him until there's another" with test_tabs {
+  set_time_limit(2m)
+  play(() => {
+    (ann, bo, _, _) = four_with([-3, 3, -1, 2])
+    ann.move_on_to(:over)
+    second = ann.play_again()
+    second.add_bots(3)
+    second.deal()
+    second.move_on_to(:over)
+
+    guest = bo.open_tab()
+    guest.click("Join the rematch")
+    expect guest.address() == "/games/{second.code}" and guest.texts(css("h1")) == ["Ann's game"]
+    expect guest.is_visible("The jars have already been dealt.")
+    guest.back()
+
+    host = ann.open_tab()
+    host.click("Play again")
+    third = host.address()
+    expect third != "/games/{ann.code}" and third != "/games/{second.code}"
+    wait(3s)
+    guest.click("Join the rematch")
+    expect guest.address() == third and guest.is_visible("Take a seat")
+  })
+}
+
+test "a host with no seat keeps the bots in their order for a rematch, and still has no seat"
+    with test_tabs {
+  set_time_limit(2m)
+  play(() => {
+    [ed, _, _] = gather(["Ed", "Ann", "Bo"])
+    (tab, seats) = (ed.open_tab(), css(".shelf strong"))
+    tab.click("Host without playing")
+    for _ in 0..3 { tab.click("Add a bot") }
+    expect sees(tab, "With 5 players, one will end up without a partner.")
+    tab.click("Remove Bunsen")
+    tab.click("Add a bot")
+    expect tab.texts(seats) == ["Ann", "Bo", "Fizz", "Litmus", "Bunsen"]
+
+    tab.click("Deal the jars")
+    ed.move_on_to(:over)
+    expect sees(tab, "Play again")
+    tab.click("Play again")
+    expect tab.texts(seats) == ["Fizz", "Litmus", "Bunsen"]
+    expect tab.is_visible("It takes 1 more player.") and tab.is_visible("Take a seat")
   })
 }
 

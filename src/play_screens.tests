@@ -99,6 +99,22 @@ test "the button on a player's card does what it says, to the eye and to a scree
   })
 }
 
+test "a tab that's showing has its stage for a title, after any invitation but not what's unread" {
+  set_time_limit(2m)
+  play(() => {
+    [ann, bo, _, _] = gather(["Ann", "Bo", "Cy", "Di"])
+    tab = bo.open_tab()
+    expect tab.title() == "Ann's game"
+    ann.deal()
+    ann.whisper(bo, "Psst")
+    expect sees(tab, "Whisper to Ann, 1 unread") and tab.title() == "Round 1"
+    ann.invite(bo)
+    expect becomes_true(3s, () => tab.title() == "You're invited! Round 1")
+    ann.move_on_to(:over)
+    expect sees(tab, "The pairs") and tab.title() == "The reveal"
+  })
+}
+
 test "a tab in the background tells of an invitation, and of a new round" {
   set_time_limit(2m)
   play(() => {
@@ -160,6 +176,20 @@ test "pairing off and not waiting both ask first" {
     anns.click(css("dialog button", text: "Pair off"))
     expect anns.is_visible("You've paired off with Bo")
       and not anns.has_text(css("main"), "It turned")
+  })
+}
+
+test "a player is offered Don't wait once a round has lasted ten minutes, and not in the next" {
+  set_time_limit(2m)
+  play(() => {
+    (_, bo, _, _) = four_with([-3, 2, -1, 2])
+    wait(9m + 50s)
+    tab = bo.open_tab()
+    expect not tab.is_visible("Don't wait")
+    wait(15s)
+    tab.click("Don't wait")
+    tab.click("Go on")
+    expect becomes_true(3s, () => tab.title() == "Round 2" and not tab.is_visible("Don't wait"))
   })
 }
 

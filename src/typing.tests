@@ -266,6 +266,25 @@ test "what was sent doesn't come back with the rest" {
   })
 }
 
+test "what he discards in one box stays gone, and the other boxes keep theirs" {
+  set_time_limit(2m)
+  play(() => {
+    (ann, bo, cy, di) = four_with([-3, 3, -1, 2])
+    tab = bo.open_tab()
+    type_in(tab, :everyone, "Ann is fibbing")
+    type_in(tab, :cy, "pair with me")
+    go_on(tab, :reload)
+    choose(tab, "Cy")
+    expect tab.has_text(css("[role=tabpanel]"), "You typed this earlier, and it hasn't been saved.")
+    tab.click("Discard")
+    expect tab.value("Message to Cy") == ""
+
+    go_on(tab, :reload)
+    expect contents(tab) == ["Ann is fibbing", "", "", ""]
+    expect sent_by(bo, [ann, cy, di]) == [[], [], [], []]
+  })
+}
+
 test "a whisper that's on its way at a reload comes back only if it didn't arrive" {
   set_time_limit(2m)
   has_arrived = each(true, false)
@@ -303,15 +322,36 @@ test "signing out leaves none of it for the next person, or on the device" {
   })
 }
 
+// That ends his other sessions.
+fn change_password_elsewhere() {
+  login = anonymous().post_call(Server.account.sign_in("Bo", "a-password"))
+  changing = Server.account.change_password("a-password", "another-password")
+  expect as_user("Bo elsewhere").with_login(login).post_call(changing).status() == 200
+}
+
+test "if his session ends, the game is hidden until he signs in, and is then as he left it" {
+  set_time_limit(2m)
+  play(() => {
+    (_, bo, cy, _) = four_with([-3, 3, -1, 2])
+    tab = bo.open_tab()
+    type_in(tab, :cy, "pair with me")
+    change_password_elsewhere()
+    expect becomes_true(10s, () => tab.title() == "Sign in again")
+    expect tab.is_visible("Your session has ended.") and not tab.is_visible("Round 1")
+
+    sign_in_by_form(tab, "Bo", "another-password")
+    expect tab.title() == "Round 1" and tab.is_visible("Whispers with Cy")
+    expect tab.value("Message to Cy") == "pair with me" and cy.lines_with(bo).is_empty()
+  })
+}
+
 test "if his session ends and he reloads, it's back once he signs in, and nobody else is shown it" {
   set_time_limit(2m)
   (next, password, words) = each(("Bo", "another-password", "not you"), ("Cy", "a-password", ""))
   play(() => {
     (_, bo, _, _) = four_with([-3, 3, -1, 2])
     tab = three_half_typed(bo)
-    login = anonymous().post_call(Server.account.sign_in("Bo", "a-password"))
-    changing = Server.account.change_password("a-password", "another-password")
-    expect as_user("Bo elsewhere").with_login(login).post_call(changing).status() == 200
+    change_password_elsewhere()
     go_on(tab, :reload)
     tab.click("I have an account")
     sign_in_by_form(tab, next, password)
