@@ -101,7 +101,7 @@ pub fn awaited(found: Game, user: User) -> List<PlayerId> {
 // is left out, or the note's going would give it away.
 pub fn last_heard(db: State, user: User, code: Str, other: Str) -> Moment {
   found = game(db, user, code)
-  at_table = found.last_heard(other)
+  at_table = found.last_heard_at_table(other)
   if not found.players.has(user.id) or found.is_bot(user.id) { return at_table }
   invited = found.heard_in_private.get((other, user.id)) else at_table
   confided = conversation(db, user, code, other).heard.get(other) else at_table

@@ -90,7 +90,7 @@ pub fn Game.reported_color(self, round: Round, id: Str) -> Color? {
 }
 
 // A game that was saved before these times were kept has none, until it's next played.
-pub fn Game.last_heard(self, id: Str) -> Moment { @heard.get(id) else @stage_began }
+pub fn Game.last_heard_at_table(self, id: Str) -> Moment { @heard.get(id) else @stage_began }
 
 // This is only for what the whole table may know of, since everyone sees the player's note go.
 pub fn Game.hear_from(edit self, id: Str, now: Moment) {
@@ -135,7 +135,7 @@ pub fn Game.begin_next_stage(edit self, now: Moment) {
   // Those who were only waiting, for the deal or for the others, weren't being quiet.
   @heard = Map.of(
     @players.keys(),
-    id => (copy id, if @stage is :lobby or @is_ready(id) { now } else { @last_heard(id) }),
+    id => (copy id, if @stage is :lobby or @is_ready(id) { now } else { @last_heard_at_table(id) }),
   )
   @stage = @stage.next()
   @stage_began = now

@@ -42,9 +42,9 @@ const over = 5
 // Someone's invitation, to a guest who may have said no.
 data Offer { guest: Who, is_declined: Bool }
 
-data Note { from: Who, to: Who, said: Said, is_read: Bool = false }
+data Confidence { from: Who, to: Who, said: Said, is_read: Bool = false }
 
-fn Note.is_between(self, a: Who, b: Who) -> Bool {
+fn Confidence.is_between(self, a: Who, b: Who) -> Bool {
   (@from, @to) == (a, b) or (@from, @to) == (b, a)
 }
 
@@ -58,7 +58,8 @@ data Model {
   ready: List<Bool> = List.filled(5, false),
   pairs: List<(Int, Who, Who)> = [],
   said: Map<(Int, Int), Color> = Map(),  // by round and player
-  notes: List<Note> = [],  // Everyone's whispers and tips. A generated game never has 50.
+  // Everyone's whispers and tips. A generated game never has 50.
+  confidences: List<Confidence> = [],
   // seconds, by listener and speaker
   silences: List<List<Int>> = List.filled(5, List.filled(5, 0)),
 }
@@ -115,7 +116,7 @@ fn Model.end_stage(edit self) {
     stage: @stage + 1,
     pairs: @pairs,
     said: @said,
-    notes: @notes,
+    confidences: @confidences,
     silences: @silences,
   }
 }
@@ -153,17 +154,18 @@ fn Model.apply(edit self, action: Action) -> Bool {
     :last_call(_) => return false
     :say(_) => {}
     :whisper(a, b) | :tip(a, b, _, _) | :read(a, b) if a == b => return false
-    :whisper(from, to) => @notes.push(Note { from, to, said: :whisper("Psst, {to.name}") })
+    :whisper(from, to) =>
+      @confidences.push(Confidence { from, to, said: :whisper("Psst, {to.name}") })
     :tip(from, to, round, color) => {
       partner = @partner(round - 1, from) else return false
-      is_repeat = @notes.any(
+      is_repeat = @confidences.any(
         it => it.from == from and it.to == to and it.said is :tip(earlier, _) and earlier == round
       )
       if partner == to or is_repeat { return false }
-      @notes.push(Note { from, to, said: :tip(round, color) })
+      @confidences.push(Confidence { from, to, said: :tip(round, color) })
     }
-    :read(reader, sender) => for edit note in @notes {
-      if note.from == sender and note.to == reader { note.is_read = true }
+    :read(reader, sender) => for edit told in @confidences {
+      if told.from == sender and told.to == reader { told.is_read = true }
     }
     :wait_five_minutes => @pass(300)
     :wait_half_a_minute => @pass(30)
@@ -267,7 +269,7 @@ fn play(edit real: Real, edit model: Model, action: Action) {
 
   for me in Who.all {
     compare(real.db, model, me)
-    compare_notes(real.db, model, me)
+    compare_conversations(real.db, model, me)
     expect quiet.notes(user(me), real.db, real.now, game_code).map(it => (it.player_id, it.minutes))
       == model.quiet_minutes(me)
     if model.stage != over {
@@ -309,24 +311,26 @@ fn compare(db: State, model: Model, me: Who) {
   }
 }
 
-fn compare_notes(db: State, model: Model, me: Who) {
+fn compare_conversations(db: State, model: Model, me: Who) {
   others = Who.all.filter(it => it != me)
   expect whispers.unread(user(me), db, game_code).map(it => (it.player_id, it.count)) == others.map(
     other => (
       Text(other.name),
-      model.notes.count(it => it.from == other and it.to == me and not it.is_read),
+      model.confidences.count(it => it.from == other and it.to == me and not it.is_read),
     )
   )
   for other in others {
     expect whispers.lines(user(me), db, game_code, other.name).map(it => (it.is_mine, it.said))
-      == model.notes.filter(it => it.is_between(me, other)).map(it => (it.from == me, it.said))
+      == model.confidences
+        .filter(it => it.is_between(me, other))
+        .map(it => (it.from == me, it.said))
   }
 
   var due = List<KnownTip>()
-  for note in model.notes.sorted_by(it => (Int(it.from), Int(it.to))) {
-    :tip(round, color) = note.said else continue
-    if model.stage == over or me == note.from or me == note.to {
-      due.push(KnownTip { from: note.from.name, to: note.to.name, round, color })
+  for told in model.confidences.sorted_by(it => (Int(it.from), Int(it.to))) {
+    :tip(round, color) = told.said else continue
+    if model.stage == over or me == told.from or me == told.to {
+      due.push(KnownTip { from: told.from.name, to: told.to.name, round, color })
     }
   }
 

@@ -6,8 +6,8 @@ import server/saved_state
 import server/store
 import ../share/chemistry { Strength }
 import ./conversation { Conversation, ConversationKey }
+import ./fair_conversation
 import ./fair_play
-import ./fair_talk
 import ./game { Game, PlayerId }
 
 pub data GameIndexes {
@@ -200,7 +200,7 @@ pub State is saved_state.Stored {
 
     only_players = conversations.all_changes(before.conversations, (key, _, now) => {
       game = games.get(key.0) else return now is none
-      now is not none and fair_talk.is_between_players(game, key, actor)
+      now is not none and fair_conversation.is_between_players(game, key, actor)
     })
 
     kept_between = tx.keeps_rule(
@@ -217,7 +217,7 @@ pub State is saved_state.Stored {
     proved require kept_none_left
 
     own_whispers =
-      all_said(before, after, (_, was, now) => fair_talk.whispers_are_own(was, now, actor))
+      all_said(before, after, (_, was, now) => fair_conversation.whispers_are_own(was, now, actor))
     kept_whispers = tx.keeps_rule(
       "people whisper only in their own name, and only the oldest of 50 whispers is dropped",
       own_whispers,
@@ -225,7 +225,7 @@ pub State is saved_state.Stored {
     proved require kept_whispers
 
     own_tips = all_said(before, after, (key, was, now) => {
-      games.get(key.0) is some(game) and fair_talk.tips_are_own(game, key, was, now, actor)
+      games.get(key.0) is some(game) and fair_conversation.tips_are_own(game, key, was, now, actor)
     })
 
     kept_tips = tx.keeps_rule(
@@ -235,7 +235,7 @@ pub State is saved_state.Stored {
     proved require kept_tips
 
     own_reading =
-      all_said(before, after, (_, was, now) => fair_talk.reading_is_own(was, now, actor))
+      all_said(before, after, (_, was, now) => fair_conversation.reading_is_own(was, now, actor))
     kept_reading = tx.keeps_rule("only a player says what they've read", own_reading)
     proved require kept_reading
   }

@@ -5,7 +5,7 @@ import server/backend { Now, User }
 import ../share/chemistry { Color }
 import ../share/stage { Round }
 import ./access
-import ./fair_talk
+import ./fair_conversation
 import ./game { PlayerId }
 import ./state { State }
 
@@ -56,7 +56,7 @@ export mutation give(
   spec earlier = between
   between.add_tip(user.id, round, color)
   between.heard[user.id] = now
-  prove fair_talk.reading_is_own(earlier, between, user.id)
+  prove fair_conversation.reading_is_own(earlier, between, user.id)
   access.save_conversation(edit db, user, code, player_id, between)
 }
 

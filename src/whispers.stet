@@ -4,7 +4,7 @@ import server/backend { Now, User }
 import ../share/chemistry { Color }
 import ../share/stage { Round }
 import ./access
-import ./fair_talk
+import ./fair_conversation
 import ./state { State }
 
 pub type WhisperText = state.MessageText
@@ -52,7 +52,7 @@ export mutation send(
   spec earlier = between
   between.add_whisper(user.id, text)
   between.heard[user.id] = now
-  prove fair_talk.reading_is_own(earlier, between, user.id)
+  prove fair_conversation.reading_is_own(earlier, between, user.id)
   access.save_conversation(edit db, user, code, player_id, between)
 }
 

@@ -5,16 +5,16 @@ import ../../src/board { Board, Doorstep }
 import ../../src/lobby
 import ../../src/tips
 import ../../src/whispers
+import ./board_questions { confidants }
 import ./chat { focus_box_for }
 import ./glassware { Jar }
 import ./layout { Shell }
 import ./lobby_view { CallOffButton, LobbyHeader, LobbyTable }
 import ./notebook { Notebook }
 import ./play_view { PlayHeader, PlayTable }
-import ./reading { confidants }
 import ./reveal_view { Hindsight, Pairs, Podium }
 import ./rules { HowToPlay }
-import ./table_talk { Talk }
+import ./talk_tabs { TalkTabs }
 import ./testimony { Testimony }
 import ./unread { UnreadTitle }
 
@@ -73,7 +73,7 @@ view Kitchen(board: Board) {
         } else if board.stage.is_in_play() and board.is_playing {
           <Notebook board={board}/>
         }
-        <Talk board={board} known={@known} unread={@unread} confidant={edit @confidant}/>
+        <TalkTabs board={board} known={@known} unread={@unread} confidant={edit @confidant}/>
       </div>
     </div>
     if board.stage is :lobby {

@@ -5,8 +5,8 @@ import ../../share/name { Name }
 import ../../share/stage { Stage }
 import ../../src/board { Board, Seat, Test }
 import ../../src/moves
+import ./board_questions { my_seat, my_side, my_tests, their_side }
 import ./glassware { Jar, Tube, tint_class }
-import ./reading { my_seat, my_side, my_tests, their_side }
 
 pub view MoveCard(board: Board) {
   live my_test = my_tests(board).first_where(it => board.stage == :round(it.round))

@@ -2,10 +2,10 @@
 import icons { Icon }
 import ../../share/chemistry { Color, color_of, signed, strongest }
 import ../../src/board { Board, Test }
+import ./board_questions { my_tests, their_side }
 import ./glassware { Tube, tint_class }
 import ./move_card { Telling }
 import ./odds
-import ./reading { my_tests, their_side }
 
 pub view Notebook(board: Board) {
   live tests = my_tests(board)

@@ -5,7 +5,7 @@ import ../../share/limits { notice_seconds }
 import ../../src/board { Board }
 import ../../src/pace
 import ./beat { keep_asking }
-import ./reading { join_names, my_seat }
+import ./board_questions { join_names, my_seat }
 
 pub view PaceBar(board: Board) {
   var may_move_on = false

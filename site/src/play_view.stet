@@ -4,10 +4,10 @@ import widgets/dialog
 import ../../share/stage { Stage, round_count }
 import ../../src/board { Board }
 import ../../src/whispers { Unread }
+import ./board_questions { is_invited }
 import ./last_call { LastCall }
 import ./move_card { MoveCard }
 import ./pace_bar { PaceBar }
-import ./reading { is_invited }
 import ./rules { ColorKey, Steps }
 import ./seats { Seats }
 

@@ -5,8 +5,8 @@ import ../../src/board { Board }
 import ../../src/lobby
 import ../../src/results { OpenJar, Results, Standing }
 import ../../src/tips { KnownTip }
+import ./board_questions { join_names }
 import ./glassware { Jar, Tube, tint_class }
-import ./reading { join_names }
 import ./standings { Standings }
 import ./tipping { is_shown_false }
 

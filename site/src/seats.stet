@@ -7,9 +7,9 @@ import ../../src/moves
 import ../../src/quiet { Quiet }
 import ../../src/whispers { Unread }
 import ./beat { keep_asking }
+import ./board_questions { confidants, my_seat, my_tests, their_side }
 import ./glassware { Jar, tint_class }
 import ./move_card { accept, confirm_partner }
-import ./reading { confidants, my_seat, my_tests, their_side }
 import ./unread { UnreadBadge, unread_from }
 
 pub view Seats(board: Board, unread: List<Unread>, on.whisper: Text) {

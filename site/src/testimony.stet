@@ -5,7 +5,7 @@ import ../../src/board { Board, Test, Tester }
 import ../../src/tips { KnownTip }
 import ./glassware { tint_class }
 import ./test_map { TestMap }
-import ./tipping { TipNote, is_about }
+import ./tipping { TipBesideTest, is_about }
 
 pub view Testimony(board: Board, known: List<KnownTip>) {
   live is_over = board.stage is :over
@@ -60,7 +60,7 @@ view TestRow(board: Board, known: List<KnownTip>, made: Test) {
     </span>
     <Word tester={made.second} truth={@truth}/>
     for tip in known.filter(it => is_about(it, made)) key (tip.from, tip.to) {
-      <TipNote board={board} tip={tip}/>
+      <TipBesideTest board={board} tip={tip}/>
     }
   </li>
 }

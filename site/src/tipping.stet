@@ -5,8 +5,8 @@ import ../../share/chemistry { Color }
 import ../../share/stage { Round }
 import ../../src/board { Board, Seat, Test }
 import ../../src/tips { KnownTip }
+import ./board_questions { my_seat, my_tests, name_of, their_side }
 import ./glassware { tint_class }
-import ./reading { my_seat, my_tests, name_of, their_side }
 
 pub fn is_about(tip: KnownTip, made: Test) -> Bool {
   tip.round == made.round and (tip.from == made.first.id or tip.from == made.second.id)
@@ -64,8 +64,7 @@ pub view TipWords(round: Round, color: Color) {
   </p>
 }
 
-// A tip beside its test.
-pub view TipNote(board: Board, tip: KnownTip) {
+pub view TipBesideTest(board: Board, tip: KnownTip) {
   live is_private = board.stage is not :over
   live me = if @is_private { my_seat(board)?.id } else { none }
 

@@ -2,7 +2,7 @@
 import tab
 import ../../src/board { Board }
 import ../../src/whispers { Unread }
-import ./reading { is_invited }
+import ./board_questions { is_invited }
 
 pub fn unread_from(counts: [Unread], player_id: Str) -> Int {
   counts.first_where(it => it.player_id == player_id)?.count else 0
