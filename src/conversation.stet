@@ -1,8 +1,8 @@
 // What two players have said to each other in private, as it's saved.
 import ../share/chemistry { Color }
+import ../share/message_text { MessageText }
 import ../share/stage { Round }
 import ./game { PlayerId }
-import ./state { MessageText }
 
 // A game's code and two of its players, with the lower id first.
 pub type ConversationKey = (Text, PlayerId, PlayerId)

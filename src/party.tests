@@ -3,6 +3,7 @@ import calls { Seen }
 import test_tabs { BrowserTab }
 import server/scenarios { TestClient, anonymous, as_user, wait }
 import ../share/chemistry { Color, Strength }
+import ../share/message_text { MessageText }
 import ../share/stage { Round, Stage }
 import ./account
 import ./board { Board, Seat }
@@ -13,9 +14,9 @@ import ./lobby
 import ./pace
 import ./moves
 import ./quiet
-import ./talk { MessageText }
+import ./talk
 import ./tips
-import ./whispers { WhisperText }
+import ./whispers
 
 pub fn wait_until(time: Moment) { wait(time - Clock.now()) }
 
@@ -199,7 +200,7 @@ pub fn Friend.table_talk(self) -> List<Text> {
 }
 
 pub fn Friend.whisper(self, other: Friend, text: Str) {
-  said = WhisperText.of(text) else panic("the page would refuse that")
+  said = MessageText.of(text) else panic("the page would refuse that")
   @client.send(Server.whispers.send(@code, other.id, said))
 }
 

@@ -3,6 +3,7 @@
 import server/backend { User }
 import server/private_rows { Private }
 import ../share/chemistry { Color }
+import ../share/message_text { MessageText }
 import ../share/stage { Round }
 import ./access
 import ./conversation { Conversation, ConversationKey, Tip }
@@ -11,14 +12,14 @@ import ./quiet { Quiet }
 import ./secrecy { outcome }
 import ./state { Jars, State }
 import ./tips { KnownTip }
-import ./whispers { PrivateLine, Unread, WhisperText }
+import ./whispers { PrivateLine, Unread }
 
 // A call of one of those exports, apart from `tips.known`, with its time if it takes one, and what
 // comes after its game's code.
 pub type Call =
   | lines(PlayerId)
   | unread
-  | whisper(Moment, PlayerId, WhisperText)
+  | whisper(Moment, PlayerId, MessageText)
   | tip(Moment, PlayerId, Round, Color)
   | mark_read(PlayerId, Int)
   | notes(Moment)

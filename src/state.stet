@@ -5,6 +5,7 @@ import server/private_rows { Private }
 import server/saved_state
 import server/store
 import ../share/chemistry { Strength }
+import ../share/message_text { MessageText }
 import ./conversation { Conversation, ConversationKey }
 import ./fair_conversation
 import ./fair_play
@@ -30,9 +31,6 @@ pub GameIndexes is store.Indexes<Text, Game> {
 }
 
 pub type Jars = Map<PlayerId, Strength>
-
-pub type MessageText = Text
-  where not it.is_blank() and it.char_count() <= 280, "Say something, in up to 280 characters."
 
 pub data Message { author_id: Text, author_name: Text, text: MessageText }
 

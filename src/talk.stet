@@ -1,12 +1,11 @@
 // Table talk, which everyone in a game can read.
 import server/backend { Tx, User }
+import ../share/message_text { MessageText }
 import ../share/name { Name }
 import ./access
 import ./account
 import ./game { Game }
 import ./state { Message, State }
-
-pub type MessageText = state.MessageText
 
 pub data Line { key id: Text, author: Name, is_mine: Bool, text: Text }
 

@@ -2,12 +2,11 @@
 import calls
 import server/backend { Now, User }
 import ../share/chemistry { Color }
+import ../share/message_text { MessageText }
 import ../share/stage { Round }
 import ./access
 import ./fair_conversation
 import ./state { State }
-
-pub type WhisperText = state.MessageText
 
 pub type Said = whisper(Text) | tip(Round, Color)
 
@@ -37,7 +36,7 @@ export mutation send(
   now: Now,
   code: Text,
   player_id: Text,
-  text: WhisperText,
+  text: MessageText,
 ) {
   claim succeeds == access.may_confide(old db, user, code, player_id)
   claim access.saved_only_between(old db, db, user, code, player_id)

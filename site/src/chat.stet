@@ -1,9 +1,9 @@
 // The parts that the table talk and a conversation share.
 import editing { Draft }
 import icons { Icon }
+import ../../share/message_text { MessageText }
 import ../../share/name { Name }
 import ../../src/board { Seat }
-import ../../src/talk { MessageText }
 
 // It goes back to its end whenever `sent_count` changes.
 pub view ChatLog(label: Str, sent_count: Int, children: view()) {

@@ -1,7 +1,8 @@
 // The table talk, which everyone in a game can read.
 import drafts
 import editing { Draft }
-import ../../src/talk { MessageText }
+import ../../share/message_text { MessageText }
+import ../../src/talk
 import ./chat { Bubble, ChatBox, ChatLog }
 
 pub view TableTalk(code: Text, is_open: Bool) {

@@ -2,9 +2,10 @@
 import drafts
 import editing { Draft }
 import tab
+import ../../share/message_text { MessageText }
 import ../../src/board { Board, Seat }
 import ../../src/tips { KnownTip }
-import ../../src/whispers { WhisperText }
+import ../../src/whispers
 import ./chat { Bubble, ChatBox, ChatLog }
 import ./tipping { TipOffer, TipWords }
 
@@ -15,7 +16,7 @@ pub view Conversation(
   has_unread: Bool,
   is_open: Bool,
 ) {
-  var words = Draft<WhisperText>.blank()
+  var words = Draft<MessageText>.blank()
   var sent_count = 0
   var read_through = 0
 
