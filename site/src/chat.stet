@@ -1,13 +1,55 @@
-// The parts that the table talk and a conversation share.
+// What the table talk and a conversation both are: some lines, and a form for adding one.
+import drafts
 import editing { Draft }
 import icons { Icon }
 import ../../share/message_text { MessageText }
 import ../../share/name { Name }
 import ../../src/board { Seat }
+import ../../src/talk
+import ../../src/whispers
 
-// It goes back to its end whenever `sent_count` changes.
-pub view ChatLog(label: Str, sent_count: Int, children: view()) {
-  <div class="lines" role="log" aria-label={label} tabindex="0" follow={sent_count}>children()</div>
+// The lines of one chat, its form, and what goes `below` that. `to` is none for the table talk.
+//
+// A chat that isn't open only hides its form, so what's half typed can't move to another. The form
+// keeps a draft, since the page doesn't keep a hidden field's text through a reload by itself.
+pub view Chat(code: Text, to: Seat?, is_open: Bool, lines: view(), below: view() = view() {}) {
+  var words = Draft<MessageText>.blank()
+  var sent_count = 0
+
+  // Drafts are stored on people's devices under this, so changing it would lose them.
+  live draft_name = "/games/{code} {to?.id else "table"}"
+
+  <div class="stack" hidden={not is_open}>
+    if is_open {
+      // This goes back to its end whenever the viewer sends a line.
+      <div
+        class="lines"
+        role="log"
+        aria-label={if to is some(seat) { "Whispers with {seat.name}" } else { "Table talk" }}
+        tabindex="0"
+        follow={@sent_count}
+      >
+        lines()
+      </div>
+    }
+    <form
+      edits={edit @words}
+      key={@draft_name}
+      on.submit={
+        match to {
+          some(seat) => await Server.whispers.send(code, seat.id, form)
+          none => await Server.talk.say(code, form)
+        }
+
+        form.reset()
+        @sent_count += 1
+      }
+    >
+      <ChatBox to={to} words={edit @words}/>
+      <drafts.Autosave name={@draft_name}/>
+    </form>
+    if is_open { below() }
+  </div>
 }
 
 pub view Bubble(author: Name, is_mine: Bool, children: view()) {
@@ -19,9 +61,9 @@ pub view Bubble(author: Name, is_mine: Bool, children: view()) {
   </div>
 }
 
-// A form's field and button. `to` is none for the whole table. Who will read it is said right above
-// the field, since a phone's keyboard may leave little else in sight.
-pub view ChatBox(to: Seat?, edit words: Draft<MessageText>) {
+// Who will read it is said right above the field, since a phone's keyboard may leave little else in
+// sight.
+view ChatBox(to: Seat?, edit words: Draft<MessageText>) {
   live id: HtmlName = "box-{to?.id else "table"}"
 
   <div class="box" class.private={to is not none}>

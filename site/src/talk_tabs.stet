@@ -10,9 +10,7 @@ import ./table_talk { TableTalk }
 import ./unread { UnreadBadge, unread_from }
 import ./whispering { Conversation }
 
-// `confidant` is the player whose conversation is open, or none for the table talk. Each has a box
-// of its own, which is only hidden meanwhile, so what's half typed can't move to another. Each form
-// keeps a draft, since the page doesn't keep a hidden field's text through a reload by itself.
+// `confidant` is the player whose conversation is open, or none for the table talk.
 pub view TalkTabs(
   board: Board,
   known: List<KnownTip>,

@@ -1,12 +1,9 @@
 // A player's conversation with one other.
-import drafts
-import editing { Draft }
 import tab
-import ../../share/message_text { MessageText }
 import ../../src/board { Board, Seat }
 import ../../src/tips { KnownTip }
 import ../../src/whispers
-import ./chat { Bubble, ChatBox, ChatLog }
+import ./chat { Bubble, Chat }
 import ./tipping { TipOffer, TipWords }
 
 pub view Conversation(
@@ -16,8 +13,6 @@ pub view Conversation(
   has_unread: Bool,
   is_open: Bool,
 ) {
-  var words = Draft<MessageText>.blank()
-  var sent_count = 0
   var read_through = 0
 
   // This waits between calls, or a flood of whispers would use up those that the reader is allowed.
@@ -38,35 +33,17 @@ pub view Conversation(
     }
   }
 
-  <div class="stack" hidden={not is_open}>
-    if is_open {
-      <Lines
-        board={board}
-        other={other}
-        has_unread={has_unread}
-        sent_count={@sent_count}
-        on.read={@read_through = value}
-      />
+  <Chat code={board.code} to={other} is_open={is_open}>
+    view lines() {
+      <Lines board={board} other={other} has_unread={has_unread} on.read={@read_through = value}/>
     }
-    <form
-      edits={edit @words}
-      key={"{board.code} {other.id}"}
-      on.submit={
-        await Server.whispers.send(board.code, other.id, form)
-        form.reset()
-        @sent_count += 1
-      }
-    >
-      <ChatBox to={other} words={edit @words}/>
-      <drafts.Autosave name="/games/{board.code} {other.id}"/>
-    </form>
-    if is_open {
+    view below() {
       <TipOffer board={board} known={known} listener={other}/>
     }
-  </div>
+  </Chat>
 }
 
-view Lines(board: Board, other: Seat, has_unread: Bool, sent_count: Int, on.read: Int) {
+view Lines(board: Board, other: Seat, has_unread: Bool, on.read: Int) {
   live lines = Server.whispers.lines(board.code, other.id)
   live last_shown = @lines?.last()?.number
 
@@ -77,19 +54,17 @@ view Lines(board: Board, other: Seat, has_unread: Bool, sent_count: Int, on.read
     if @last_shown is some(number) { on.read(number) }
   }
 
-  <ChatLog label="Whispers with {other.name}" sent_count={sent_count}>
-    if @lines is some(lines) {
-      if lines.is_empty() {
-        <p class="muted">"Whispers stay between you two, even after the reveal."</p>
-      }
-      for line in lines {
-        <Bubble author={other.name} is_mine={line.is_mine}>
-          match line.said {
-            :whisper(text) => <p>{text}</p>
-            :tip(round, color) => <TipWords round={round} color={color}/>
-          }
-        </Bubble>
-      }
+  if @lines is some(lines) {
+    if lines.is_empty() {
+      <p class="muted">"Whispers stay between you two, even after the reveal."</p>
     }
-  </ChatLog>
+    for line in lines {
+      <Bubble author={other.name} is_mine={line.is_mine}>
+        match line.said {
+          :whisper(text) => <p>{text}</p>
+          :tip(round, color) => <TipWords round={round} color={color}/>
+        }
+      </Bubble>
+    }
+  }
 }
