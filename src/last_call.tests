@@ -2,6 +2,7 @@
 import tasks
 import test_tabs { BrowserTab, css, role }
 import server/scenarios { becomes_true, kill, start, wait }
+import ./browsing { sees }
 import ./history
 import ./main { play }
 import ./moves
@@ -195,6 +196,24 @@ test "a tab that's opened late counts only what's left, up to the ten minutes" w
     ann.give_last_call()
     wait(20s)
     expect counts(bo.open_tab(), "Ann can end the pairing off in {left} seconds.")
+  })
+}
+
+test "a rematch's last call is counted afresh, in a tab that counted down the first"
+    with test_tabs {
+  set_time_limit(2m)
+  play(() => {
+    [ann] = gather(["Ann"], bots: 3)
+    ann.deal()
+    tab = ann.open_tab()
+    ann.move_on_to(:over)
+    expect sees(tab, "Play again")
+    tab.click("Play again")
+    again = ann.play_again()
+    again.deal()
+    again.move_on_to(:pairing)
+    again.give_last_call()
+    expect becomes_true(1s, () => tab.title() == "Last call, 60 s! Pairing off")
   })
 }
 

@@ -4,8 +4,6 @@ import ../../src/board { Board, Seat, Test, Tester }
 
 pub fn my_seat(board: Board) -> Seat? { board.seats.first_where(seat => seat.is_me) }
 
-pub fn is_invited(board: Board) -> Bool { board.seats.any(seat => seat.asking is :they_invite_me) }
-
 pub fn name_of(board: Board, id: Str) -> Name {
   board.seats.first_where(seat => seat.id == id)?.name else "Someone"
 }

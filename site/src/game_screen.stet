@@ -7,7 +7,9 @@ import ../../src/tips
 import ../../src/whispers
 import ./board_questions { confidants }
 import ./chat { focus_box_for }
+import ./game_title { GameTitle }
 import ./glassware { Jar }
+import ./last_call { LastCall, last_call_clock }
 import ./layout { Shell }
 import ./lobby_view { CallOffButton, LobbyHeader, LobbyTable }
 import ./notebook { Notebook }
@@ -16,7 +18,6 @@ import ./reveal_view { Hindsight, Pairs, Podium }
 import ./rules { HowToPlay }
 import ./talk_tabs { TalkTabs }
 import ./testimony { Testimony }
-import ./unread { UnreadTitle }
 
 view GameScreen(code: Text) at "/games/{code}" in Shell {
   live visit = await Server.board.visit(code)
@@ -35,6 +36,7 @@ view Kitchen(board: Board) {
   live unread = @counted else []
   live told = Server.tips.known(board.code)
   live known = @told else []
+  live clock = last_call_clock(board)
 
   // A hidden tab doesn't follow changes, and that's when its title matters.
   task keep_title_fresh {
@@ -46,13 +48,14 @@ view Kitchen(board: Board) {
     }
   }
 
+  <GameTitle board={board} unread={@unread} clock={@clock}/>
   <main class="flow">
     match board.results {
       some(results) => <Podium board={board} results={results}/>
       none if board.stage is :lobby => <LobbyHeader board={board}/>
       none => <PlayHeader board={board}/>
     }
-    <UnreadTitle board={board} counts={@unread}/>
+    if board.has_last_call { <LastCall board={board} clock={@clock}/> }
     <div class="kitchen">
       match board.results {
         some(results) => <Pairs results={results}/>

@@ -4,14 +4,15 @@ import ../../src/board { Board }
 import ../../src/pace { Countdown }
 import ./beat { keep_asking }
 
-// `title` is the tab's usual one.
-pub view LastCall(board: Board, title: Str) {
+// The banner and the tab's title share one of these. It does nothing until there's a last call.
+pub helper last_call_clock(board: Board) {
   var shown: Countdown? = none
-  live seconds = @shown?.seconds else 0
+  pub live countdown = @shown
+  pub live seconds = @shown?.seconds else 0
 
   // A count that agrees with what's shown is ignored, or it would start that second over.
   task catch_up {
-    run while @shown is none or @seconds > 0
+    run while board.has_last_call and (@shown is none or @seconds > 0)
 
     await keep_asking(() => {
       latest = await Server.pace.countdown(board.code) else return
@@ -21,24 +22,25 @@ pub view LastCall(board: Board, title: Str) {
 
   // The server's count comes only every few seconds, so this fills in between.
   task count_down {
-    run while @seconds > 0
+    run while board.has_last_call and @seconds > 0
     restart on @seconds
 
     await sleep(1s)
     @shown = @shown.map(it => Countdown { ..it, seconds: it.seconds - 1 })
   }
+}
 
-  <title>"Last call{if @seconds > 0 { ", {@seconds} s" } else { "" }}! {title}"</title>
+pub view LastCall(board: Board, clock: last_call_clock) {
   <div class="alert warning last-call">
     <Icon name={icons.bell_ring}/>
     <p>
       <strong role="alert">"Last call!"</strong>
       " "
-      if @shown is some(shown) {
+      if clock.countdown is some(shown) {
         <span role="timer">
           "{if board.is_host { "You" } else { shown.host_name }} can end the pairing off "
-          if @seconds > 0 {
-            "in {@seconds.with_noun("second", "seconds")}."
+          if clock.seconds > 0 {
+            "in {clock.seconds.with_noun("second", "seconds")}."
           } else {
             "at any moment."
           }

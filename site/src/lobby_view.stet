@@ -13,7 +13,6 @@ import ../../src/lobby
 import ./glassware { Jar }
 
 pub view LobbyHeader(board: Board) {
-  <title>"{board.host_name}'s game"</title>
   <header>
     <hgroup>
       <h1>"{board.host_name}'s game"</h1>

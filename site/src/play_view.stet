@@ -4,17 +4,12 @@ import widgets/dialog
 import ../../share/stage { Stage, round_count }
 import ../../src/board { Board }
 import ../../src/whispers { Unread }
-import ./board_questions { is_invited }
-import ./last_call { LastCall }
 import ./move_card { MoveCard }
 import ./pace_bar { PaceBar }
 import ./rules { ColorKey, Steps }
 import ./seats { Seats }
 
 pub view PlayHeader(board: Board) {
-  live title = "{if is_invited(board) { "You're invited! " } else { "" }}{board.stage.title()}"
-
-  <title>{@title}</title>
   <header>
     <hgroup>
       <h1 aria-live="polite">{board.stage.title()}</h1>
@@ -22,7 +17,6 @@ pub view PlayHeader(board: Board) {
     </hgroup>
     <div class="row"><Progress stage={board.stage}/><RulesButton/></div>
   </header>
-  if board.has_last_call { <LastCall board={board} title={@title}/> }
 }
 
 pub view PlayTable(board: Board, unread: List<Unread>, on.whisper: Text) {

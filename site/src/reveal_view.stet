@@ -13,7 +13,6 @@ import ./tipping { is_shown_false }
 pub view Podium(board: Board, results: Results) {
   live winners = results.standings.filter(standing => standing.place == 1)
 
-  <title>"The reveal"</title>
   <div class="card podium">
     <hgroup>
       <p>"{board.host_name}'s game"</p>
