@@ -14,7 +14,7 @@ NOTES.md has the rules in full, and what was decided where SPEC.md is silent.
 
 Each proof trusts Stet's libraries, such as the store and the sign-in, and stops at what the server sends. None is about the page. An *export* is a call that a page can make to the server, and a *note* is a card's "Quiet for 2 min".
 
-**Proved for every change that the server can save,** whether a person or a bot makes it (src/state.stet, src/fair_play.stet and src/fair_conversation.stet). No change may skip these proofs.
+**Proved for every change that the server can save,** whether a person or a bot makes it (src/state.stet and the src/fair_*.stet files). No change may skip these proofs.
 - A test or a chosen pair needs both players' consent, given for that partner and that stage. The server gives a bot's.
 - Nobody hosts, sits down, invites, declines, reports, talks or gets ready in someone else's name. A player reports only their own tests, each once.
 - An invitation stands until its sender takes it back, its guest says no, either of them mixes, or the stage ends.

@@ -1,12 +1,60 @@
-// How a conversation may change, as fair_play.stet says of a game. State.rules asks these of every
-// change, and they use none of the conversation's own helpers.
+// How a conversation may change, as fair_play.stet says of a game. These use none of the
+// conversation's own helpers.
+import server/private_rows { Private }
+import server/saved_state { Tx }
 import ./conversation { Conversation, ConversationKey }
 import ./game { Game }
+import ./state { State }
 
-// The actor is one of the two, and both are people who have seats in a game that has been dealt.
-pub fn is_between_players(game: Game, key: ConversationKey, actor: Str) -> Bool {
+pub fn keep_rules(before: State, after: State, edit tx: Tx) {
+  actor = tx.user_id
+
+  var kept = tx.keeps_rule(
+    "only its two players change a conversation, and it stays as long as its game",
+    after.conversations.all_changes(
+      before.conversations,
+      (key, _, now) => is_between_players(after.games.get(key.0), key, now is not none, actor),
+    ),
+  )
+  proved require kept
+
+  kept = tx.keeps_rule(
+    "a game's conversations go with it",
+    after.games.all_changes(
+      before.games,
+      (code, _, now) => now is not none or after.conversations.count_under(code) == 0,
+    ),
+  )
+  proved require kept
+
+  kept = tx.keeps_rule(
+    "people whisper only in their own name, and only the oldest of 50 whispers is dropped",
+    all_said(before, after, (_, was, now) => whispers_are_own(was, now, actor)),
+  )
+  proved require kept
+
+  kept = tx.keeps_rule(
+    "a player tips only their own tests, once to each listener, and for good",
+    all_said(before, after, (key, was, now) => {
+      after.games.get(key.0) is some(game) and tips_are_own(game, key, was, now, actor)
+    }),
+  )
+  proved require kept
+
+  kept = tx.keeps_rule(
+    "only a player says what they've read",
+    all_said(before, after, (_, was, now) => reading_is_own(was, now, actor)),
+  )
+  proved require kept
+}
+
+// A conversation stays for as long as its game does. The actor is one of its two, and both are
+// people who have seats in a game that has been dealt.
+fn is_between_players(found: Game?, key: ConversationKey, is_there: Bool, actor: Str) -> Bool {
+  game = found else return not is_there
   (_, first, second) = key
-  game.stage is not :lobby
+  is_there
+    and game.stage is not :lobby
     and first < second
     and (actor == first or actor == second)
     and game.players.get(first)?.is_bot == false
@@ -15,7 +63,7 @@ pub fn is_between_players(game: Game, key: ConversationKey, actor: Str) -> Bool 
 
 // A new whisper is the actor's own, and goes at the end. All that it may push out is the oldest of
 // 50.
-pub fn whispers_are_own(was: Conversation, now: Conversation, actor: Str) -> Bool {
+fn whispers_are_own(was: Conversation, now: Conversation, actor: Str) -> Bool {
   if now.whispers == was.whispers { return true }
   added = now.whispers.last() else return false
   dropped = if was.whispers.size == 50 { 1 } else { 0 }
@@ -27,7 +75,7 @@ pub fn whispers_are_own(was: Conversation, now: Conversation, actor: Str) -> Boo
 
 // Tips are only ever added, one at a time and until the reveal. A new one is the actor's first to
 // this listener about a test that the actor made with someone else.
-pub fn tips_are_own(
+fn tips_are_own(
   game: Game,
   key: ConversationKey,
   was: Conversation,
@@ -57,4 +105,22 @@ pub fn reading_is_own(was: Conversation, now: Conversation, actor: Str) -> Bool 
     and now.read_through.all(
       (id, mark) => was.read_through.get(id) == mark or (id == actor and mark <= was.last_number)
     )
+}
+
+// Whether `rule` is true of each conversation that a change began or edited. One that it began was
+// empty.
+fn all_said(
+  before: State,
+  after: State,
+  rule: fn(ConversationKey, Conversation, Conversation) -> Bool,
+) -> Bool {
+  after.conversations.all_changes(
+    before.conversations,
+    (key, was, now) => now is none or rule(key, contents(was), contents(now)),
+  )
+}
+
+fn contents(row: Private<Conversation>?) -> Conversation {
+  stored = row else return Conversation {}
+  stored.read(private_rows.read_as(stored.owner)) else panic("that's its owner")
 }

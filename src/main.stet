@@ -18,6 +18,8 @@ import ./bots
 import ./deal
 import ./dealer { Dealer }
 import ./disclosure  // so that its proof is checked
+import ./fair_conversation
+import ./fair_jars
 import ./history
 import ./privacy  // so that its proof is checked
 import ./quiet
@@ -31,14 +33,15 @@ import ./whispers
 claim never uses private_rows.read_as except [
   access.own_sight,
   access.bot_sight,
-  state.holders,
+  fair_jars.holders,
   access.conversation,
   access.known_tips,
-  state.contents,
+  fair_conversation.contents,
 ]
 
 claim never uses private_rows.Private.new except [deal.Deal.save, access.save_conversation]
-claim never uses state.contents except [state.State.rules]
+claim never uses fair_conversation.contents except [state.State.rules]
+claim never uses fair_jars.holders except [state.State.invariants]
 
 // What a bot has seen is only for choosing its moves, so no query or mutation can learn it.
 claim never uses access.bot_sight except [bots.keep_playing]
