@@ -66,16 +66,8 @@ pub fn rematch_on_offer(db: State, found: Game) -> Text? {
 // can't strand the others, so may any player once it has dragged on.
 pub fn may_move_on(found: Game, user: User, now: Moment) -> Bool {
   if not found.stage.is_in_play() { return false }
-  if now >= found.stage_began + patience { return true }
-  found.host_id == user.id and (not found.takes_last_call() or notice_left(found, now) == some(0s))
-}
-
-const patience = 10m
-
-// How much longer a last call holds the host back, or none if there hasn't been one.
-pub fn notice_left(found: Game, now: Moment) -> Duration? {
-  end = min((try found.last_call) + 1s * notice_seconds, found.stage_began + patience)
-  if now >= end { 0s } else { end - now }
+  if now >= found.stalls_at() { return true }
+  found.host_id == user.id and (not found.takes_last_call() or found.notice_left(now) == some(0s))
 }
 
 pub fn check_may_move_on(found: Game, user: User, now: Moment) {
@@ -88,24 +80,6 @@ pub fn check_may_move_on(found: Game, user: User, now: Moment) {
   fail calls.forbidden(
     "The table has {notice_seconds} seconds from your last call, and they aren't up yet."
   )
-}
-
-// The other people whom the stage is waiting for, in the order of the seats.
-pub fn awaited(found: Game, user: User) -> List<PlayerId> {
-  if not found.stage.is_in_play() { return [] }
-  found.players.keys()
-    .filter(id => id != user.id and not found.is_bot(id) and not found.is_ready(id))
-}
-
-// When the user last heard from this player, at the table or in private. What passed between others
-// is left out, or the note's going would give it away.
-pub fn last_heard(db: State, user: User, code: Str, other: Str) -> Moment {
-  found = game(db, user, code)
-  at_table = found.last_heard_at_table(other)
-  if not found.players.has(user.id) or found.is_bot(user.id) { return at_table }
-  invited = found.heard_in_private.get((other, user.id)) else at_table
-  confided = conversation(db, user, code, other).heard.get(other) else at_table
-  max(at_table, max(invited, confided))
 }
 
 // Each comes with its code, and the newest is first.
@@ -126,6 +100,11 @@ pub fn messages(db: State, user: User, code: Str) -> List<(Text, Message)> {
 // ## Conversations
 // These functions are the only way into their table. Only `known_tips` opens one that isn't the
 // user's own.
+
+// Only a person with a seat has any.
+pub fn has_conversations(found: Game, user: User) -> Bool {
+  found.players.has(user.id) and not found.is_bot(user.id)
+}
 
 // Whom the user has a conversation with, even if it's empty.
 pub fn confidants(db: State, user: User, code: Str) -> List<PlayerId> {

@@ -1,7 +1,7 @@
 // One game, as it's saved.
 import calls
 import ../share/chemistry { Color }
-import ../share/limits { max_players }
+import ../share/limits { max_players, notice_seconds }
 import ../share/name { Name }
 import ../share/stage { Round, Stage }
 
@@ -80,6 +80,15 @@ pub fn Game.is_ready(self, id: Str) -> Bool {
 
 // A host who plays could win by ending the pairing off, so they have to warn the table first.
 pub fn Game.takes_last_call(self) -> Bool { @stage is :pairing and @players.has(@host_id) }
+
+// From then on, any player may end the stage.
+pub fn Game.stalls_at(self) -> Moment { @stage_began + 10m }
+
+// How much longer a last call holds the host back, or none if there hasn't been one.
+pub fn Game.notice_left(self, now: Moment) -> Duration? {
+  end = min((try @last_call) + 1s * notice_seconds, @stalls_at())
+  if now >= end { 0s } else { end - now }
+}
 
 pub fn Game.is_inviting(self, from: Str, to: Str) -> Bool {
   @invitations.has(Invitation { stage: @stage, from, to })

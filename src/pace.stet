@@ -59,7 +59,7 @@ export query countdown(user: User, db: State, now: Now, code: Text) -> Countdown
       and (found.host_id == user.id or found.players.has(user.id)))
 
   game = access.game(db, user, code)
-  left = try access.notice_left(game, now)
+  left = try game.notice_left(now)
   Countdown { host_name: Name(game.host_name), seconds: left.micros().ceil_div(1_000_000) }
 }
 

@@ -19,9 +19,26 @@ export query notes(user: User, db: State, now: Now, code: Text) -> List<Quiet> {
     every note in result { is_deserved(found, user.id, now, note) }
   }
 
-  access.awaited(access.game(db, user, code), user)
-    .map(id => Quiet { player_id: id, minutes: (now - access.last_heard(db, user, code, id)) / 1m })
+  awaited(access.game(db, user, code), user.id)
+    .map(id => Quiet { player_id: id, minutes: (now - last_heard_by(db, user, code, id)) / 1m })
     .filter(it => it.minutes >= min_minutes)
+}
+
+// The other people whom the stage is waiting for, in the order of the seats.
+pub fn awaited(game: Game, me: Str) -> List<PlayerId> {
+  if not game.stage.is_in_play() { return [] }
+  game.players.keys().filter(id => id != me and not game.is_bot(id) and not game.is_ready(id))
+}
+
+// When the user last heard from this player, at the table or in private. What passed between others
+// is left out, or the note's going would give it away.
+pub fn last_heard_by(db: State, user: User, code: Str, other: Str) -> Moment {
+  game = access.game(db, user, code)
+  at_table = game.last_heard_at_table(other)
+  if not access.has_conversations(game, user) { return at_table }
+  invited = game.heard_in_private.get((other, user.id)) else at_table
+  confided = access.conversation(db, user, code, other).heard.get(other) else at_table
+  max(at_table, max(invited, confided))
 }
 
 // A note is on another person who isn't ready, and is never for longer than the table has gone

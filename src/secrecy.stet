@@ -168,10 +168,10 @@ pub fn notes_show_only_own_invitations(
     saved.heard_in_private.get((id, user.id)) == was.heard_in_private.get((id, user.id))
   }
 
-  prove identical(access.awaited(was, user), access.awaited(saved, user))
+  prove identical(quiet.awaited(was, user.id), quiet.awaited(saved, user.id))
   prove every id: Text {
-    if access.last_heard(changed, user, code, id) returns heard {
-      identical(access.last_heard(db, user, code, id), heard)
+    if quiet.last_heard_by(changed, user, code, id) returns heard {
+      identical(quiet.last_heard_by(db, user, code, id), heard)
     }
   }
 
