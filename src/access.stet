@@ -3,13 +3,13 @@
 import calls
 import server/backend { User }
 import server/private_rows { Private }
+import ../share/chemistry { Color }
 import ../share/limits { notice_seconds }
-import ../share/stage { Stage }
+import ../share/stage { Round, Stage }
 import ./conversation { Conversation, key_for }
 import ./game { Game, PlayerId }
 import ./sight { Sight }
 import ./state { Message, State }
-import ./tips { KnownTip }
 
 // The code is the invitation, so this is for whoever has it. They may only be shown what an
 // invitation would say.
@@ -98,8 +98,9 @@ pub fn messages(db: State, user: User, code: Str) -> List<(Text, Message)> {
 }
 
 // ## Conversations
-// These functions are the only way into their table. Only `known_tips` opens one that isn't the
-// user's own.
+// An export can only look inside one through `conversation`, which opens the user's own, or through
+// `tips_told`. State's rules open them too, in fair_conversation.stet. main.stet holds all code to
+// that.
 
 // Only a person with a seat has any.
 pub fn has_conversations(found: Game, user: User) -> Bool {
@@ -159,33 +160,29 @@ pub fn save_conversation(
   db.conversations.put(key_for(code, user.id, other), Private(code, said))
 }
 
-pub fn known_tips(db: State, user: User, code: Str) -> List<KnownTip> {
-  open_pairs(game(db, user, code), user).flat_map(((from, to)) => tips_told(db, code, from, to))
-}
-
-// Each sender and listener whose tips the user may see, in the order of the seats.
-pub fn open_pairs(found: Game, user: User) -> List<(PlayerId, PlayerId)> {
-  claim every pair in result {
-    found.stage is :over or pair.0 == user.id or pair.1 == user.id
+// The round and the color of each tip that `from` gave `to`, oldest first. Until the reveal, it's
+// empty for anyone but those two. A tip's number is left out, since it counts the whispers too.
+pub fn tips_told(db: State, user: User, code: Str, from: Str, to: Str) -> List<(Round, Color)> {
+  claim if not result.is_empty() and user.id != from and user.id != to {
+    db.games.row(code) is some(found)
+      and found.stage is :over
+      and (found.host_id == user.id or found.players.has(user.id))
   }
 
-  seats = found.players.keys()
-  pairs = seats.flat_map(from => seats.map(to => (copy from, copy to)))
-  pairs.filter(((from, to)) => found.stage is :over or from == user.id or to == user.id)
-}
+  may_see = user.id == from
+    or user.id == to
+    or db.games.read(code, found => found.stage is :over and found.has_member(user.id)) == true
+  if not may_see { return [] }
 
-// This is only for `known_tips`, and for the proofs about it.
-pub fn tips_told(db: State, code: Str, from: Str, to: Str) -> List<KnownTip> {
   db.conversations.read(key_for(code, from, to), stored => {
     between = stored.read(private_rows.read_as(stored.owner)) else panic("that's its owner")
-    between.tips
-      .map(it => KnownTip { from: it.from, to, round: it.round, color: it.color })
-      .filter(it => it.from == from)
+    between.tips.filter_map(it => if it.from == from { some((it.round, it.color)) } else { none })
   }) else []
 }
 
 // ## The jars
-// These two functions are the only way into their table.
+// An export or a bot can only look inside them through these two functions. State's invariant opens
+// them too, in fair_jars.stet, but only to see whose they are. main.stet holds all code to that.
 
 pub fn own_sight(db: State, user: User, code: Str) -> Sight {
   sight_of(db, code, game(db, user, code), user.id)

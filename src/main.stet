@@ -35,7 +35,7 @@ claim never uses private_rows.read_as except [
   access.bot_sight,
   fair_jars.holders,
   access.conversation,
-  access.known_tips,
+  access.tips_told,
   fair_conversation.contents,
 ]
 
@@ -64,7 +64,7 @@ claim never uses access.conversation except [
 ]
 
 claim never uses access.save_conversation except [whispers.send, whispers.mark_read, tips.give]
-claim never uses access.known_tips except [tips.known]
+claim never uses access.tips_told except [tips.known]
 
 // No other file's exports call those that read one, and nor do the bots.
 claim never uses whispers.lines except [whispers.add_routes]

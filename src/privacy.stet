@@ -89,7 +89,7 @@ pub fn hides_others_tips(
   if is_over or user.id == key.1 or user.id == key.2 { return proof_only(true) }
   changed = with_conversation(db, key, said)
   if db.games.get(code) is some(found) {
-    proof tips_agree(db, changed, code, access.open_pairs(found, user))
+    proof tips_agree(db, changed, user, code, tips.senders_and_listeners(found))
   }
 
   first = outcome(() => tips.known(user, db, code))
@@ -115,15 +115,15 @@ pub fn tips_show_no_whisper(
   // allow(lost-edit): This copy is only for comparing.
   if one.tips.is_empty() { first_db.conversations.remove(key) }
   second_db = with_conversation(db, key, other)
-  prove every to: Text {
+  prove every from: Text {
     identical(
-      one.tips.map(it => KnownTip { from: it.from, to, round: it.round, color: it.color }),
-      other.tips.map(it => KnownTip { from: it.from, to, round: it.round, color: it.color }),
+      one.tips.filter_map(it => if it.from == from { some((it.round, it.color)) } else { none }),
+      other.tips.filter_map(it => if it.from == from { some((it.round, it.color)) } else { none }),
     )
   }
 
   if db.games.get(code) is some(found) {
-    proof tips_agree(first_db, second_db, code, access.open_pairs(found, user))
+    proof tips_agree(first_db, second_db, user, code, tips.senders_and_listeners(found))
   }
 
   first = outcome(() => tips.known(user, first_db, code))
@@ -224,17 +224,23 @@ pub fn sights_ignore_conversations(
   proof_only(identical(first, second) and identical(first_bots, second_bots))
 }
 
-proof fn tips_agree(one: State, other: State, code: Str, pairs: [(PlayerId, PlayerId)]) {
+proof fn tips_agree(
+  one: State,
+  other: State,
+  user: User,
+  code: Str,
+  pairs: [(PlayerId, PlayerId)],
+) {
   require every pair in pairs {
     identical(
-      access.tips_told(one, code, pair.0, pair.1),
-      access.tips_told(other, code, pair.0, pair.1),
+      tips.told(one, user, code, pair.0, pair.1),
+      tips.told(other, user, code, pair.0, pair.1),
     )
   }
 
   claim identical(
-    pairs.flat_map(((from, to)) => access.tips_told(one, code, from, to)),
-    pairs.flat_map(((from, to)) => access.tips_told(other, code, from, to)),
+    pairs.flat_map(((from, to)) => tips.told(one, user, code, from, to)),
+    pairs.flat_map(((from, to)) => tips.told(other, user, code, from, to)),
   )
 }
 

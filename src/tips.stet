@@ -6,15 +6,27 @@ import ../share/chemistry { Color }
 import ../share/stage { Round }
 import ./access
 import ./fair_conversation
-import ./game { PlayerId }
+import ./game { Game, PlayerId }
 import ./state { State }
 
-// This leaves out its place in the conversation, which would count the whispers before it.
 pub data KnownTip { from: PlayerId, to: PlayerId, round: Round, color: Color }
 
-// The tips that the user sent or got, or at the reveal, everyone's.
+// The tips that the user sent or got, or at the reveal, everyone's. They're in the order of their
+// senders' seats, and then of their listeners'.
 export query known(user: User, db: State, code: Text) -> List<KnownTip> {
-  access.known_tips(db, user, code)
+  pairs = senders_and_listeners(access.game(db, user, code))
+  pairs.flat_map(((from, to)) => told(db, user, code, from, to))
+}
+
+// This and `told` are only public for the proofs in privacy.stet.
+pub fn senders_and_listeners(game: Game) -> List<(PlayerId, PlayerId)> {
+  seats = game.players.keys()
+  seats.flat_map(from => seats.map(to => (copy from, copy to)))
+}
+
+pub fn told(db: State, user: User, code: Str, from: Str, to: Str) -> List<KnownTip> {
+  access.tips_told(db, user, code, from, to)
+    .map(((round, color)) => KnownTip { from, to, round, color })
 }
 
 export mutation give(
