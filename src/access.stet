@@ -50,16 +50,15 @@ pub fn hosted_game(db: State, user: User, code: Str) -> Game {
   found
 }
 
-// Whether this is a game of theirs that isn't over.
-pub fn is_hosting(db: State, user: User, code: Str) -> Bool {
-  db.games.get(code) is some(found) and found.host_id == user.id and found.stage is not :over
-}
+pub data Rematch { code: Text, is_over: Bool }
 
-// A game keeps the code of a rematch that has been called off, so this looks for the rematch
-// itself.
-pub fn rematch_on_offer(db: State, found: Game) -> Text? {
+// A game keeps the code of a rematch that has been called off, and another host may since have been
+// given that code. So this looks for the rematch itself.
+pub fn rematch_of(db: State, found: Game) -> Rematch? {
   code = try found.rematch_code
-  if db.games.get(code)?.host_id == found.host_id { code } else { none }
+  next = try db.games.get(code)
+  if next.host_id != found.host_id { return none }
+  Rematch { code, is_over: next.stage is :over }
 }
 
 // The host may end a stage, once any notice that they owe has run out. So that a host who has left

@@ -64,7 +64,7 @@ export query visit(user: User, db: State, typed_code: Text) -> Visit {
   game = access.game_by_code(db, code)
   if not game.has_member(user.id) { return :outside(doorstep(code, game)) }
   seen = access.own_sight(db, user, code)
-  :inside(of(code, game, seen, user.id, rematch_code: access.rematch_on_offer(db, game)))
+  :inside(of(code, game, seen, user.id, access.rematch_of(db, game)?.code))
 }
 
 fn doorstep(code: Str, game: Game) -> Doorstep {
@@ -76,7 +76,7 @@ fn doorstep(code: Str, game: Game) -> Doorstep {
   }
 }
 
-pub fn of(code: Str, game: Game, seen: Sight, me: Str, rematch_code: Text? = none) -> Board {
+pub fn of(code: Str, game: Game, seen: Sight, me: Str, rematch_code: Text?) -> Board {
   Board {
     code,
     host_name: Name(game.host_name),

@@ -103,14 +103,14 @@ fn first_move(db: State, code: Str, game: Game) -> (PlayerId, Move)? {
   claim if result is some((bot, _)) { game.is_bot(bot) and game.stage.is_in_play() }
 
   // Each bot's board has its own colors, and not another bot's.
-  claim before board.of(_, _, seen, me) { last access.bot_sight(id: me) returned some(seen) }
+  claim before board.of(_, _, seen, me, _) { last access.bot_sight(id: me) returned some(seen) }
 
   var refusal: (PlayerId, Move)? = none
   for id in game.players.keys() {
     invariant if refusal is some((bot, _)) { game.is_bot(bot) and game.stage.is_in_play() }
 
     if not game.is_bot(id) { continue }
-    shown = board.of(code, game, try access.bot_sight(db, code, id), id)
+    shown = board.of(code, game, try access.bot_sight(db, code, id), id, none)
     move = bot_mind.next_move(shown) else continue
     if move is not :decline(_) { return (id, move) }
     if refusal is none { refusal = (id, move) }

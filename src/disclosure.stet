@@ -28,13 +28,7 @@ pub fn shows_what_is_due(
   :inside(shown) = board.visit(user, db, typed_code) else return proof_only(false)
   prove identical(
     shown,
-    board.of(
-      code,
-      played,
-      sight.of(played, jars, user.id),
-      user.id,
-      rematch_code: shown.rematch_code,
-    ),
+    board.of(code, played, sight.of(played, jars, user.id), user.id, shown.rematch_code),
   )
   prove board.lists_each_test(played.mixes, shown.tests)
   prove every shown_test in shown.tests { is_true_test(played, jars, user.id, shown_test) }
@@ -76,11 +70,11 @@ spec fn reveals_at_the_end(played: Game, jars: Jars, me: Str, shown: Board) -> B
 
 // That claim says nothing of a call that panics. State's rules see to it that each player has a jar
 // and that only players mix, and then there's no panic in making the screen.
-pub fn screen_is_made(code: Text, played: Game, jars: Jars, me: Text) -> Bool {
+pub fn screen_is_made(code: Text, played: Game, jars: Jars, me: Text, rematch: Text?) -> Bool {
   claim result
   claim never panics
 
   has_every_jar = played.players.all((id, _) => jars.has(id))
     and played.mixes.all(mix => played.players.has(mix.first) and played.players.has(mix.second))
-  not has_every_jar or board.of(code, played, sight.of(played, jars, me), me).code == code
+  not has_every_jar or board.of(code, played, sight.of(played, jars, me), me, rematch).code == code
 }

@@ -29,7 +29,7 @@ export mutation rematch(user: User, edit db: State, now: Now, code: Text) -> Tex
 
   var game = access.hosted_game(db, user, code)
   if game.stage is not :over { fail calls.invalid("Finish this game first.") }
-  if game.rematch_code is some(earlier) and access.is_hosting(db, user, earlier) { return earlier }
+  if access.rematch_of(db, game) is some(earlier) and not earlier.is_over { return earlier.code }
 
   var players = copy game.players
   players.retain((id, player) => id == user.id or player.is_bot)

@@ -99,6 +99,7 @@ pub fn shows_only_own_invitations(
   played: Game,
   jars: Jars,
   me: Text,
+  rematch: Text?,
 ) -> ProofOnly<Bool> {
   claim result
 
@@ -112,8 +113,8 @@ pub fn shows_only_own_invitations(
   seen = sight.of(played, jars, me)
   seen_without = sight.of(without, jars, me)
   prove identical(seen, seen_without)
-  one = board.of(code, played, seen, me)
-  other = board.of(code, without, seen_without, me)
+  one = board.of(code, played, seen, me, rematch)
+  other = board.of(code, without, seen_without, me, rematch)
   prove identical(one.seats, other.seats)
   prove identical(one.tests, other.tests)
   prove identical(one.results, other.results)
