@@ -6,7 +6,8 @@ import server/jobs
 import ./access
 import ./board
 import ./bot_mind { Move }
-import ./fair_play
+import ./bot_pace
+import ./fair_play { the_server }
 import ./game { Game, Player, PlayerId }
 import ./mixing
 import ./state { database, State }
@@ -46,9 +47,7 @@ fn take_turn(edit db: State, edit tx: Tx, code: Str) {
   db.games.put(code, game)
 }
 
-// A secret mustn't take any time, or the table could read it from the bots' pace. So in a round, a
-// turn goes on past any invitations, to one move that everyone sees. At the pairing off, the moves
-// depend on what the bots saw, so a turn has them all. Returns whether there were any.
+// Makes as many as bot_pace.stet allows in one turn, and returns whether there were any.
 fn make_moves(db: State, code: Str, edit game: Game, now: Moment) -> Bool {
   claim only_bots_moved(old game, game)
   claim if result { game.stage.is_in_play() }
@@ -56,43 +55,39 @@ fn make_moves(db: State, code: Str, edit game: Game, now: Moment) -> Bool {
     (old game).mixes.has(mix) or not (game.ready.has(mix.first) or game.ready.has(mix.second))
   }
 
-  var has_moved = false
-  while first_move(db, code, game) is some((bot, move)) {
+  bot_pace.play_turn(copy game.stage, () => {
     invariant only_bots_moved(old game, game)
-    invariant if has_moved { game.stage.is_in_play() }
     invariant game.stage is :pairing or game.mixes == (old game).mixes
 
+    (bot, move) = first_move(db, code, game) else return :no_move
     make(edit game, bot, move, now) catch _ {
       panic("a bot only makes a move that its board offers")
     }
 
-    has_moved = true
     is_secret = move is :invite(guest) and game.is_inviting(bot, guest)
-    if not is_secret and game.stage is not :pairing { break }
-  }
-
-  has_moved
+    if is_secret { :secret_invitation } else { :other_move }
+  })
 }
 
 // State's rules compare the start of a turn with its end, so each move has to keep them that far.
 // A new invitation is a bot's, and a new no is to a person, who must have asked before the turn.
-spec fn only_bots_moved(was: Game, now: Game) -> Bool {
-  identical(now, Game {
+spec fn only_bots_moved(was: Game, moved: Game) -> Bool {
+  identical(moved, Game {
     ..was,
-    invitations: now.invitations,
-    ready: now.ready,
-    mixes: now.mixes,
-    reports: now.reports,
-    heard: now.heard,
-    heard_in_private: now.heard_in_private,
+    invitations: moved.invitations,
+    ready: moved.ready,
+    mixes: moved.mixes,
+    reports: moved.reports,
+    heard: moved.heard,
+    heard_in_private: moved.heard_in_private,
   })
-    and fair_play.readiness_is_own(was, now, "")
-    and fair_play.invitations_are_own(was, now, "")
-    and fair_play.invitations_stand(was, now, "")
-    and fair_play.both_consent(was, now, "")
-    and fair_play.reports_are_own(was, now, "")
-    and fair_play.history_is_kept(was, now)
-    and every it in now.invitations {
+    and fair_play.readiness_is_own(was, moved, the_server)
+    and fair_play.invitations_are_own(was, moved, the_server)
+    and fair_play.invitations_stand(was, moved, the_server)
+    and fair_play.both_consent(was, moved, the_server)
+    and fair_play.reports_are_own(was, moved, the_server)
+    and fair_play.history_is_kept(was, moved)
+    and every it in moved.invitations {
       was.invitations.has(it) or it.is_declined != was.is_bot(it.from)
     }
 }

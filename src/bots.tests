@@ -229,14 +229,14 @@ fn saved_game(db: State) -> Game { db.games.get(game_code) else panic("it isn't 
 fn run_bots(edit db: State, turns: Int) {
   for _ in 0..turns {
     if saved_game(db).bots_due is none { return }
-    var tx = saved_state.fake_tx("", Moment.epoch())
+    var tx = saved_state.fake_tx(the_server, Moment.epoch())
     take_turn(edit db, edit tx, game_code)
   }
 }
 
 fn run_bots_if_due(edit db: State, now: Moment) {
   if saved_game(db).bots_due is some(due) and due <= now {
-    var tx = saved_state.fake_tx("", now)
+    var tx = saved_state.fake_tx(the_server, now)
     take_turn(edit db, edit tx, game_code)
   }
 }

@@ -195,7 +195,7 @@ pub fn readiness_is_own(was: Game, now: Game, actor: Str) -> Bool {
 // Once the bots have a turn coming, nobody can delay it or take it away.
 fn bots_keep_their_turn(was: Game, now: Game, actor: Str) -> Bool {
   due = was.bots_due else return true
-  actor == "" or (now.bots_due is some(next) and next <= due)
+  actor == the_server or (now.bots_due is some(next) and next <= due)
 }
 
 // ## Inviting, mixing and reporting
@@ -303,9 +303,11 @@ fn all_edits(before: State, after: State, rule: fn(Game, Game) -> Bool) -> Bool 
   })
 }
 
-// The server makes the bots' moves, and does that for no user.
+// The actor in a change that's made for no user, as the bots' turns are.
+pub const the_server = ""
+
 fn speaks_for(was: Game, actor: Str, player: Str) -> Bool {
-  actor == player or (actor == "" and was.players.get(player)?.is_bot == true)
+  actor == player or (actor == the_server and was.players.get(player)?.is_bot == true)
 }
 
 fn has_mixed(now: Game, stage: Stage, player: Str) -> Bool {

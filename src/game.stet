@@ -4,6 +4,7 @@ import ../share/chemistry { Color }
 import ../share/limits { max_players, notice_seconds }
 import ../share/name { Name }
 import ../share/stage { Round, Stage }
+import ./bot_pace
 
 // A person's is their account's id, and a bot's is made from its name.
 pub type PlayerId = Text
@@ -165,16 +166,8 @@ pub fn Game.follow_move(edit self, now: Moment) {
   if @players.all((id, _) => @is_ready(id)) { @begin_next_stage(now) } else { @wake_bots(now) }
 }
 
-// The pause lets people see each move happen. A turn that's already coming keeps its time. At the
-// pairing off the turns keep to a beat, or an early answer would tell of someone's private move.
+// A turn that's already coming keeps its time.
 fn Game.wake_bots(edit self, now: Moment) {
-  pause = 300ms
-  from = if @stage is :pairing {
-    @stage_began + (now - @stage_began).round_down(pause)
-  } else {
-    now
-  }
-
-  soon = from + pause
+  soon = bot_pace.next_turn(@stage, @stage_began, now)
   if @players.any((_, player) => player.is_bot) { @bots_due = min(@bots_due else soon, soon) }
 }

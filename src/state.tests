@@ -1,6 +1,7 @@
 // These tests break each of State's rules on purpose. The mutations never do, so nothing else
 // would notice if a rule were weakened or removed.
 import ../share/stage { Stage }
+import ./fair_play { the_server }
 import ./game { Invitation, Mix, Player, Report }
 import ./samples { game_code, sample_game, sample_jars }
 
@@ -134,7 +135,7 @@ test "no stage is skipped or played twice" {
 }
 
 test "only the host ends a stage early, until it has lasted ten minutes" {
-  (actor, lasted) = (each("ann", "bo", "mal", ""), each(10m - 1ms, 10m))
+  (actor, lasted) = (each("ann", "bo", "mal", the_server), each(10m - 1ms, 10m))
   start = Game { ..game_at(:round(1)), stage_began: Moment.epoch() - lasted }
   expect allows_edit(actor, start, it => it = game_at(:round(2)))
     == (actor == "ann" or (actor == "bo" and lasted == 10m))
@@ -160,7 +161,7 @@ test "no notice is due from a host with no seat, or from one who's the last to b
 }
 
 test "only a host who plays gives a last call, and only at the pairing off" {
-  (host_id, actor) = (each("ann", "ed"), each("ann", "bo", "ed", ""))
+  (host_id, actor) = (each("ann", "ed"), each("ann", "bo", "ed", the_server))
   stage = each(Stage.lobby, Stage.round(4), Stage.pairing, Stage.over)
   expect allows_edit(actor, Game { ..game_at(stage), host_id }, it => it.last_call = Moment.epoch())
     == (host_id == "ann" and actor == "ann" and stage is :pairing)
@@ -196,7 +197,8 @@ test "a stage's clock starts with it, and is never moved" {
 }
 
 test "the last player who isn't ready can end a stage, and nobody can for them" {
-  (start, actor) = (Game { ..game_at(:round(1)), ready: ["ann", "bo", "cy"] }, each("cy", "di", ""))
+  (start, actor) =
+    (Game { ..game_at(:round(1)), ready: ["ann", "bo", "cy"] }, each("cy", "di", the_server))
   expect allows_edit(actor, start, it => it = game_at(:round(2))) == (actor == "di")
 }
 
@@ -209,7 +211,7 @@ test "pairing off counts as being ready, but a test doesn't" {
 }
 
 test "only a player says whether they're ready, and that's for one stage" {
-  (waiting, actor) = (game_at(:round(1)), each("ann", "bo", ""))
+  (waiting, actor) = (game_at(:round(1)), each("ann", "bo", the_server))
   ready = Game { ..waiting, ready: ["bo"] }
   expect allows_edit(actor, waiting, it => it = ready) == (actor == "bo")
   expect allows_edit(actor, ready, it => it = waiting) == (actor == "bo")
@@ -217,10 +219,11 @@ test "only a player says whether they're ready, and that's for one stage" {
 }
 
 test "nobody puts off the bots' turn, until they've taken it" {
-  (due, actor) = (Moment.epoch() + 1s, each("ann", "bo", ""))
+  (due, actor) = (Moment.epoch() + 1s, each("ann", "bo", the_server))
   start = Game { ..game_at(:round(1)), bots_due: due }
   expect allows_edit(actor, start, it => it.bots_due = due - 1ms)
-  expect allows_edit(actor, start, it => it.bots_due = each(some(due + 1ms), none)) == (actor == "")
+  expect allows_edit(actor, start, it => it.bots_due = each(some(due + 1ms), none))
+    == (actor == the_server)
 }
 
 test "a jar never changes once it's dealt" {
@@ -267,7 +270,7 @@ test "nobody invites or declines in someone else's name" {
 
 test "nobody cancels someone else's invitation" {
   invited = Game { ..game_at(:round(2)), invitations: [ann_invites_bo] }
-  actor = each("ann", "bo", "cy", "")
+  actor = each("ann", "bo", "cy", the_server)
   expect allows_edit(actor, invited, it => it.invitations.clear()) == (actor == "ann")
 }
 
@@ -303,9 +306,9 @@ test "only those with a jar mix, and only while the game is being played" {
 
 test "the server consents for a bot, but never for a person" {
   var start = Game { ..game_at(:round(2)), invitations: [ann_invites_bo] }
-  expect not allows_edit("", start, it => it.mixes.push(ann_with_bo))
+  expect not allows_edit(the_server, start, it => it.mixes.push(ann_with_bo))
   start.players["bo"] = Player { name: "Fizz", is_bot: true }
-  expect allows_edit("", start, it => it.mixes.push(ann_with_bo))
+  expect allows_edit(the_server, start, it => it.mixes.push(ann_with_bo))
   expect not allows_edit("ann", start, it => it.mixes.push(ann_with_bo))
 }
 
@@ -430,7 +433,8 @@ fn whispers_from(sender: Str, count: Int) -> Conversation {
 }
 
 test "only its two players begin a conversation, once the jars are dealt" {
-  (actor, stage) = (each("ann", "bo", "cy", ""), each(Stage.lobby, Stage.round(1), Stage.over))
+  (actor, stage) =
+    (each("ann", "bo", "cy", the_server), each(Stage.lobby, Stage.round(1), Stage.over))
   said = Private(game_code, whispers_from(actor, 1))
   expect allows(actor, game_at(stage), db => db.conversations.put(bo_and_cy, said))
     == (actor is "bo" | "cy" and stage is not :lobby)
