@@ -105,7 +105,7 @@ fn first_move(db: State, code: Str, game: Game) -> (PlayerId, Move)? {
     invariant if refusal is some((bot, _)) { game.is_bot(bot) and game.stage.is_in_play() }
 
     if not game.is_bot(id) { continue }
-    shown = board.of(code, game, try access.bot_sight(db, code, id), id, none)
+    shown = board.of(code, game, try access.bot_sight(db, code, id), id, rematch_code: none)
     move = bot_mind.next_move(shown) else continue
     if move is not :decline(_) { return (id, move) }
     if refusal is none { refusal = (id, move) }
