@@ -303,6 +303,24 @@ test "a whisper that's on its way at a reload comes back only if it didn't arriv
   })
 }
 
+// A new release only puts back a draft that has the name and the key that it would give one.
+test "drafts are stored under the names and keys that earlier releases gave them" {
+  set_time_limit(2m)
+  play(() => {
+    (_, bo, cy, di) = four_with([-3, 3, -1, 2])
+    tab = three_half_typed(bo)
+    wait(1s)
+    stored = tab.stored_keys(:unsent).filter_map(key => tab.stored(:unsent, key))
+    for (name, key) in [
+      ("{bo.code} table", "{bo.code}"),
+      ("{bo.code} {cy.id}", "{bo.code} {cy.id}"),
+      ("{bo.code} {di.id}", "{bo.code} {di.id}"),
+    ] {
+      expect stored.any(it => it.contains("\"/games/{name}\"") and it.contains("\"{key}[]\""))
+    }
+  })
+}
+
 test "signing out leaves none of it for the next person, or on the device" {
   set_time_limit(2m)
   (next, is_another_tab) = (each("Cy", "Bo"), each(false, true))

@@ -16,7 +16,8 @@ pub view Chat(code: Text, to: Seat?, is_open: Bool, lines: view(), below: view()
   var words = Draft<MessageText>.blank()
   var sent_count = 0
 
-  // Drafts are stored on people's devices under this, so changing it would lose them.
+  // People's devices store a draft with both of these, and only put it back if both are the same.
+  live form_key = if to is some(seat) { "{code} {seat.id}" } else { copy code }
   live draft_name = "/games/{code} {to?.id else "table"}"
 
   <div class="stack" hidden={not is_open}>
@@ -34,7 +35,7 @@ pub view Chat(code: Text, to: Seat?, is_open: Bool, lines: view(), below: view()
     }
     <form
       edits={edit @words}
-      key={@draft_name}
+      key={@form_key}
       on.submit={
         match to {
           some(seat) => await Server.whispers.send(code, seat.id, form)
