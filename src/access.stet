@@ -159,23 +159,43 @@ pub fn save_conversation(
   db.conversations.put(key_for(code, user.id, other), Private(code, said))
 }
 
-// The round and the color of each tip that `from` gave `to`, oldest first. Until the reveal, it's
-// empty for anyone but those two. A tip's number is left out, since it counts the whispers too.
-pub fn tips_told(db: State, user: User, code: Str, from: Str, to: Str) -> List<(Round, Color)> {
-  claim if not result.is_empty() and user.id != from and user.id != to {
-    db.games.row(code) is some(found)
-      and found.stage is :over
-      and (found.host_id == user.id or found.players.has(user.id))
+// A sender and a listener whose tips someone may see. No other module can make or alter one.
+pub type OpenPair {
+  pub readonly code: Text,
+  pub readonly from: PlayerId,
+  pub readonly to: PlayerId,
+}
+
+// The user's own pairs, or at the reveal everyone's, in the order of the seats.
+pub fn open_pairs(db: State, user: User, code: Str) -> List<OpenPair> {
+  claim if succeeds and db.games.row(code) is some(saved) {
+    every pair in result {
+      pair.code == code and (saved.stage is :over or pair.from == user.id or pair.to == user.id)
+    }
   }
 
-  may_see = user.id == from
-    or user.id == to
-    or db.games.read(code, found => found.stage is :over and found.has_member(user.id)) == true
-  if not may_see { return [] }
+  found = game(db, user, code)
+  var pairs = List<OpenPair>()
+  for from, _ in found.players {
+    for to, _ in found.players {
+      if found.stage is :over or from == user.id or to == user.id {
+        pairs.push(OpenPair { code, from, to })
+      }
+    }
+  }
 
-  db.conversations.read(key_for(code, from, to), stored => {
+  pairs
+}
+
+// Only each tip's round and color. Its number would count the whispers before it.
+pub fn tips_told(db: State, pair: OpenPair) -> List<(Round, Color)> {
+  db.conversations.read(key_for(pair.code, pair.from, pair.to), stored => {
     between = stored.read(private_rows.read_as(stored.owner)) else panic("that's its owner")
-    between.tips.filter_map(it => if it.from == from { some((it.round, it.color)) } else { none })
+    between.tips.filter_map(it => if it.from == pair.from {
+      some((it.round, it.color))
+    } else {
+      none
+    })
   }) else []
 }
 

@@ -5,13 +5,13 @@ import server/private_rows { Private }
 import ../share/chemistry { Color }
 import ../share/message_text { MessageText }
 import ../share/stage { Round }
-import ./access
+import ./access { OpenPair }
 import ./conversation { Conversation, ConversationKey, Tip }
 import ./game { PlayerId }
 import ./quiet { Quiet }
 import ./secrecy { outcome }
 import ./state { Jars, State }
-import ./tips { KnownTip }
+import ./tips
 import ./whispers { PrivateLine, Unread }
 
 // A call of one of those exports, apart from `tips.known`, with its time if it takes one, and what
@@ -88,8 +88,9 @@ pub fn hides_others_tips(
   is_over = db.games.get(key.0) is some(played) and played.stage is :over
   if is_over or user.id == key.1 or user.id == key.2 { return proof_only(true) }
   changed = with_conversation(db, key, said)
-  if db.games.get(code) is some(found) {
-    proof tips_agree(db, changed, user, code, tips.senders_and_listeners(found))
+  if outcome(() => access.open_pairs(db, user, code)) is :replied(pairs) {
+    prove every pair in pairs { conversation.key_for(pair.code, pair.from, pair.to) != key }
+    proof tips_agree(db, changed, pairs)
   }
 
   first = outcome(() => tips.known(user, db, code))
@@ -122,8 +123,8 @@ pub fn tips_show_no_whisper(
     )
   }
 
-  if db.games.get(code) is some(found) {
-    proof tips_agree(first_db, second_db, user, code, tips.senders_and_listeners(found))
+  if outcome(() => access.open_pairs(first_db, user, code)) is :replied(pairs) {
+    proof tips_agree(first_db, second_db, pairs)
   }
 
   first = outcome(() => tips.known(user, first_db, code))
@@ -224,23 +225,11 @@ pub fn sights_ignore_conversations(
   proof_only(identical(first, second) and identical(first_bots, second_bots))
 }
 
-proof fn tips_agree(
-  one: State,
-  other: State,
-  user: User,
-  code: Str,
-  pairs: [(PlayerId, PlayerId)],
-) {
-  require every pair in pairs {
-    identical(
-      tips.told(one, user, code, pair.0, pair.1),
-      tips.told(other, user, code, pair.0, pair.1),
-    )
-  }
-
+proof fn tips_agree(one: State, other: State, pairs: [OpenPair]) {
+  require every pair in pairs { identical(tips.told(one, pair), tips.told(other, pair)) }
   claim identical(
-    pairs.flat_map(((from, to)) => tips.told(one, user, code, from, to)),
-    pairs.flat_map(((from, to)) => tips.told(other, user, code, from, to)),
+    pairs.flat_map(pair => tips.told(one, pair)),
+    pairs.flat_map(pair => tips.told(other, pair)),
   )
 }
 

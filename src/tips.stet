@@ -4,29 +4,22 @@ import calls
 import server/backend { Now, User }
 import ../share/chemistry { Color }
 import ../share/stage { Round }
-import ./access
+import ./access { OpenPair }
 import ./fair_conversation
-import ./game { Game, PlayerId }
+import ./game { PlayerId }
 import ./state { State }
 
 pub data KnownTip { from: PlayerId, to: PlayerId, round: Round, color: Color }
 
-// The tips that the user sent or got, or at the reveal, everyone's. They're in the order of their
-// senders' seats, and then of their listeners'.
+// The tips that the user sent or got, or at the reveal, everyone's.
 export query known(user: User, db: State, code: Text) -> List<KnownTip> {
-  pairs = senders_and_listeners(access.game(db, user, code))
-  pairs.flat_map(((from, to)) => told(db, user, code, from, to))
+  access.open_pairs(db, user, code).flat_map(pair => told(db, pair))
 }
 
-// This and `told` are only public for the proofs in privacy.stet.
-pub fn senders_and_listeners(game: Game) -> List<(PlayerId, PlayerId)> {
-  seats = game.players.keys()
-  seats.flat_map(from => seats.map(to => (copy from, copy to)))
-}
-
-pub fn told(db: State, user: User, code: Str, from: Str, to: Str) -> List<KnownTip> {
-  access.tips_told(db, user, code, from, to)
-    .map(((round, color)) => KnownTip { from, to, round, color })
+// This is only public for the proofs in privacy.stet.
+pub fn told(db: State, pair: OpenPair) -> List<KnownTip> {
+  access.tips_told(db, pair)
+    .map(((round, color)) => KnownTip { from: pair.from, to: pair.to, round, color })
 }
 
 export mutation give(
