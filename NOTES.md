@@ -63,7 +63,7 @@ A line that begins "Today" says how its rule is carried out, and a ticket may ch
 - A strength is a whole number from −5 to +5, picked at random, so two jars may be the same and a jar may have no perfect match. A deal always has at least one acid and one base.
 - A player has one invitation out at a time. Two who invite each other mix at once, and the same two may test again in a later round.
 - A test can be reported at any time until the reveal, once by each tester.
-- Choosing a partner takes both players' consent. Whoever is still single at the reveal is paired off in the order they sat down, so that they can still win. With an odd number, the last of them has no partner and can't win.
+- Those who are still single at the reveal can win too, in the pairs that they're given. With an odd number, the last of them to sit down has no partner and can't win.
 
 ### Bots
 - A bot sees just what a person would. It tests with whoever asks, and turns to other bots only once every person has tested or is ready. It reports every test. At random, it tells the truth about one purple test in three, and fibs about one other test in five.
