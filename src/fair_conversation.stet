@@ -20,10 +20,7 @@ pub fn keep_rules(before: State, after: State, edit tx: Tx) {
 
   kept = tx.keeps_rule(
     "a game's conversations go with it",
-    after.games.all_changes(
-      before.games,
-      (code, _, now) => now is not none or after.conversations.count_under(code) == 0,
-    ),
+    after.games.all_changes(before.games, (code, _, now) => leaves_none_behind(after, code, now)),
   )
   proved require kept
 
@@ -59,6 +56,11 @@ fn is_between_players(found: Game?, key: ConversationKey, is_there: Bool, actor:
     and (actor == first or actor == second)
     and game.players.get(first)?.is_bot == false
     and game.players.get(second)?.is_bot == false
+}
+
+// Or they'd turn up in the next game to be given that code.
+fn leaves_none_behind(after: State, code: Str, now: Game?) -> Bool {
+  now is not none or after.conversations.count_under(code) == 0
 }
 
 // A new whisper is the actor's own, and goes at the end. All that it may push out is the oldest of

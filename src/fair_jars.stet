@@ -7,9 +7,14 @@ import ./state { Jars, State }
 pub fn keep_rules(before: State, after: State, edit tx: Tx) {
   kept = tx.keeps_rule(
     "a jar never changes once it's dealt",
-    after.jars.all_changes(before.jars, (code, was, _) => was is none or not after.games.has(code)),
+    after.jars.all_changes(before.jars, (code, was, _) => come_or_go(after, code, was)),
   )
   proved require kept
+}
+
+// A game's jars are only ever added, or removed with it.
+fn come_or_go(after: State, code: Str, was: Private<Jars>?) -> Bool {
+  was is none or not after.games.has(code)
 }
 
 // This is State's one invariant.
