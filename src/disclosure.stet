@@ -31,6 +31,15 @@ pub fn shows_what_is_due(
     board.of(code, played, sight.of(played, jars, user.id), user.id, shown.rematch_code),
   )
   prove board.lists_each_test(played.mixes, shown.tests)
+  spec colors = sight.of(played, jars, user.id).colors
+  prove every i in 0..played.mixes.size {
+    mix = played.mixes[i]
+    is_due = played.stage is :over or user.id == mix.first or user.id == mix.second
+    if mix.stage is :round(_) {
+      colors[i] == if is_due { true_color(jars, mix.first, mix.second) } else { none }
+    }
+  }
+
   prove every shown_test in shown.tests { is_true_test(played, jars, user.id, shown_test) }
   prove reveals_at_the_end(played, jars, user.id, shown)
   proof_only(
