@@ -31,12 +31,23 @@ pub fn shows_what_is_due(
     board.of(code, played, sight.of(played, jars, user.id), user.id, shown.rematch_code),
   )
   prove board.lists_each_test(played.mixes, shown.tests)
+
+  // Each test's color is right in the sight, and each test that's shown takes its color from there.
   spec colors = sight.of(played, jars, user.id).colors
   prove every i in 0..played.mixes.size {
     mix = played.mixes[i]
     is_due = played.stage is :over or user.id == mix.first or user.id == mix.second
     if mix.stage is :round(_) {
       colors[i] == if is_due { true_color(jars, mix.first, mix.second) } else { none }
+    }
+  }
+
+  prove every it in shown.tests {
+    any i in 0..played.mixes.size {
+      played.mixes[i].stage is :round(_)
+        and it.first.id == played.mixes[i].first
+        and it.second.id == played.mixes[i].second
+        and it.color == colors[i]
     }
   }
 
